@@ -1,0 +1,106 @@
+// These tests run the real main on a simulated network, disk and clock.
+import server/scenarios { checkpoint, power_loss, set_disk_fault, start, write_bytes }
+import ./client { frame, reading, refusal }
+
+with scenarios
+
+const setup_file = `
+  {
+    "top_speed_mm_per_s": 30000,
+    "scanners": [
+      {"id": 1, "distance_mm": 10000, "encoder": {"nm_per_count": 1000000, "counter_bits": 16}},
+      {"id": 2, "distance_mm": 50000, "encoder": {"nm_per_count": 500000, "counter_bits": 32}}
+    ]
+  }
+  `
+
+fn with_server(scenario: fn()) {
+  scenarios.run(
+    main,
+    settings: ["--listen", "127.0.0.1:8090", "--setup", "line.json"],
+    files: [("line.json", setup_file)],
+    scenario,
+  )
+}
+
+// Sends bytes on the named connection, which stays open, and returns all that comes back.
+fn send(connection: Str, bytes: [u8]) -> List<u8> { write_bytes(connection, bytes, 10s).bytes() }
+
+const saved: List<u8> = frame(0x81, [])
+
+test "a reading is saved, and only the latest can be sent again" {
+  with_server(() => {
+    expect send("a", reading(1, 1_000, 5)) == saved
+    expect send("a", reading(1, 2_000, 6)) == saved
+
+    power_loss()
+    start([])
+    expect send("b", reading(1, 2_000, 6)) == saved
+    expect send("b", reading(1, 2_000, 7)) == refusal(4)
+    expect send("b", reading(1, 1_000, 5)) == refusal(4)
+    expect send("b", reading(2, 1_000, 5)) == saved
+  })
+}
+
+test "a reading that can't be right is refused, and the connection stays open" {
+  with_server(() => {
+    expect send("a", reading(3, 1_000, 5)) == refusal(2)
+    expect send("a", reading(255, 1_000, 5)) == refusal(2)
+    expect send("a", reading(1, 1_000, 65_536)) == refusal(3)
+    expect send("a", reading(1, (Clock.now() + 1m).micros(), 5)) == refusal(5)
+    expect send("a", reading(1, 1_000, 65_535)) == saved
+  })
+}
+
+test "frames may be split anywhere, or sent together" {
+  with_server(() => {
+    frames = reading(1, 1_000, 5) + reading(1, 2_000, 6)
+    expect send("a", frames[..3]) == []
+    expect send("a", frames[3..9]) == []
+    expect send("a", frames[9..]) == saved + saved
+  })
+}
+
+test "a malformed frame closes the connection, and the frames behind it aren't run" {
+  with_server(() => {
+    for index, bad in [
+      copy "junk".bytes,
+      frame(0x7E, []),
+      frame(0x01, [1, 2, 3]),
+      frame(0x01, List.filled(14, u8(0))),
+      reading(1, (1 << 53) + 1, 0),
+    ] {
+      reply = write_bytes("stranger-{index}", bad + reading(1, 9_000, 0), 1s)
+      expect reply.bytes() == refusal(1)
+      expect reply.is_closed()
+    }
+
+    expect send("a", reading(1, 1_000, 5)) == saved
+  })
+}
+
+test "a reading that can't be saved closes the connection, and can be sent again" {
+  with_server(() => {
+    set_disk_fault(:full)
+    reply = write_bytes("a", reading(1, 1_000, 5) + reading(1, 2_000, 6), 10s)
+    expect reply.bytes() == refusal(6)
+    expect reply.is_closed()
+
+    set_disk_fault(:ok)
+    expect send("b", reading(1, 1_000, 5)) == saved
+  })
+}
+
+test "the server doesn't start with a setup that can't be right" {
+  (right, wrong) = each(
+    (`"id": 2`, `"id": 1`),
+    (`"counter_bits": 32`, `"counter_bits": 33`),
+    (`"nm_per_count": 500000`, `"nm_per_count": 0`),
+    (`"distance_mm": 10000`, `"distance_mm": -1`),
+    (`"scanners"`, `"misspelled": 1, "scanners"`),
+  )
+  bad_file = setup_file.replace(right, wrong)
+  scenarios.run(main, autostart: false, files: [("line.json", bad_file)], () => {
+    expect scenarios.run_command("--listen 127.0.0.1:8090 --setup line.json").exit_code == 2
+  })
+}

@@ -1,0 +1,28 @@
+// What the operator says about the line. README.md explains each setting.
+import json { Json }
+import ./units { ScannerId }
+
+pub type Speed = Int where 1 <= it <= 1_000_000
+pub type CountLength = Int where 1 <= it <= 1_000_000_000
+pub type CounterBits = Int where 1 <= it <= 32
+pub type Distance = Int where 0 <= it <= 100_000_000
+
+pub data Encoder is Json { nm_per_count: CountLength, counter_bits: CounterBits }
+
+pub data ScannerSetup is Json { id: ScannerId, distance_mm: Distance, encoder: Encoder }
+
+pub type ScannerSetups = List<ScannerSetup>
+  where not it.is_empty() and has_distinct_ids(it), "must list one or more, each with its own id"
+
+pub data Setup is Json { top_speed_mm_per_s: Speed, scanners: ScannerSetups }
+
+fn has_distinct_ids(scanners: [ScannerSetup]) -> Bool {
+  Set.of(scanners.map(scanner => scanner.id)).size == scanners.size
+}
+
+pub fn Setup.scanner(self, id: Int) -> ScannerSetup? {
+  @scanners.first_where(scanner => scanner.id == id)
+}
+
+// How many counts the counter goes through before it rolls over.
+pub fn Encoder.lap(self) -> Int { 1 << @counter_bits }

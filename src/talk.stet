@@ -1,0 +1,88 @@
+// Handles one connection. Each request gets one reply, and a write gets it only once it's on disk.
+import error
+import net
+import server/listener
+import server/rules
+import ./protocol { Request }
+import ./refusal { Refusal }
+import ./setup { Setup }
+import ./state { database, State }
+import ./units { Time }
+
+// Times never go back, so one frame from a clock that's set years ahead would shut out the rest.
+const max_clock_lead = 5s
+
+pub const options: listener.Options = listener.Options {
+  idle_timeout: 10m,
+  request_read_timeout: 30s,
+  shutdown_timeout: 4s,
+}
+
+pub fn handle_connection(edit connection: listener.Connection, setup: Setup) {
+  loop {
+    connection.mark_idle()  // A shutdown doesn't wait for a connection that is between requests.
+
+    // After a malformed frame, there's no telling where the next one starts.
+    request =
+      read_request(edit connection) else return connection.send(protocol.refusal_reply(:malformed))
+
+    reply = respond(request, setup) catch e {
+      match e {
+        Refusal(refusal) => protocol.refusal_reply(refusal)
+        // If the frames behind this one were saved, it would be too late to send it again.
+        error.Error(failure) => {
+          Log.line("the store failed: {failure}")
+          return connection.send(protocol.refusal_reply(:unavailable))
+        }
+      }
+    }
+
+    connection.send(reply)
+  }
+}
+
+pub fn send_goodbye(socket: net.Conn, reason: listener.EndReason) {
+  match reason {
+    :full => _ = Net.write(socket, protocol.refusal_reply(:unavailable))
+    :draining | :idle | :too_long | :stopped(_) | :closed | :aborted => {}
+  }
+}
+
+fn read_request(edit connection: listener.Connection) -> Request? {
+  header = try protocol.parse_header(connection.read_exact(protocol.header_size))
+  protocol.parse_request(header.kind, connection.read_exact(header.body_size))
+}
+
+fn respond(request: Request, setup: Setup) -> List<u8> {
+  match request {
+    :reading(scanner, reading) => {
+      check_not_in_future(reading.time)
+      change(state => {
+        state.report(setup, scanner, reading)
+        protocol.reading_reply()
+      })
+    }
+  }
+}
+
+fn check_not_in_future(time: Time) {
+  if time > (Clock.now() + max_clock_lead).micros() { fail Refusal.in_the_future }
+}
+
+type Outcome = replied(List<u8>) | refused(Refusal)
+
+// Returns the reply that `apply` makes, once its edits are on disk. If it fails, they're discarded.
+fn change(apply: pure fn(edit State) -> List<u8> fails Refusal uses nothing) -> List<u8> {
+  // database.change can't pass on a failure of our own type.
+  outcome = database.change(rules.no_caller(), (state, tx) => {
+    Outcome.replied(apply(edit state)) catch refusal {
+      tx.rollback()
+      Outcome.refused(refusal)
+    }
+  })
+
+  match outcome {
+    :replied(reply) => reply
+    :refused(refusal) => fail refusal
+  }
+}
