@@ -26,19 +26,35 @@ fn with_server(scenario: fn()) {
 // Sends bytes on the named connection, which stays open, and returns all that comes back.
 fn send(connection: Str, bytes: [u8]) -> List<u8> { write_bytes(connection, bytes, 10s).bytes() }
 
-const saved: List<u8> = frame(0x81, [])
+const first: List<u8> = frame(0x81, [0])
+const forward: List<u8> = frame(0x81, [1])
 
 test "a reading is saved, and only the latest can be sent again" {
   with_server(() => {
-    expect send("a", reading(1, 1_000, 5)) == saved
-    expect send("a", reading(1, 2_000, 6)) == saved
+    expect send("a", reading(1, 1_000, 5)) == first
+    expect send("a", reading(1, 2_000, 6)) == forward
 
     power_loss()
     start([])
-    expect send("b", reading(1, 2_000, 6)) == saved
+    expect send("b", reading(1, 2_000, 6)) == forward
     expect send("b", reading(1, 2_000, 7)) == refusal(4)
     expect send("b", reading(1, 1_000, 5)) == refusal(4)
-    expect send("b", reading(2, 1_000, 5)) == saved
+    expect send("b", reading(2, 1_000, 5)) == first
+  })
+}
+
+test "a scanner is told what its count was taken to mean" {
+  with_server(() => {
+    for (ms, count, verdict) in [
+      (0, 63_000, 0),
+      (100, 65_000, 1),
+      (200, 1_000, 2),
+      (300, 900, 3),
+      (400, 30_000, 4),
+      (9_000, 30_000, 5),
+    ] {
+      expect send("a", reading(1, ms * 1000, count)) == frame(0x81, [u8(verdict)])
+    }
   })
 }
 
@@ -48,7 +64,7 @@ test "a reading that can't be right is refused, and the connection stays open" {
     expect send("a", reading(255, 1_000, 5)) == refusal(2)
     expect send("a", reading(1, 1_000, 65_536)) == refusal(3)
     expect send("a", reading(1, (Clock.now() + 1m).micros(), 5)) == refusal(5)
-    expect send("a", reading(1, 1_000, 65_535)) == saved
+    expect send("a", reading(1, 1_000, 65_535)) == first
   })
 }
 
@@ -57,7 +73,7 @@ test "frames may be split anywhere, or sent together" {
     frames = reading(1, 1_000, 5) + reading(1, 2_000, 6)
     expect send("a", frames[..3]) == []
     expect send("a", frames[3..9]) == []
-    expect send("a", frames[9..]) == saved + saved
+    expect send("a", frames[9..]) == first + forward
   })
 }
 
@@ -75,7 +91,7 @@ test "a malformed frame closes the connection, and the frames behind it aren't r
       expect reply.is_closed()
     }
 
-    expect send("a", reading(1, 1_000, 5)) == saved
+    expect send("a", reading(1, 1_000, 5)) == first
   })
 }
 
@@ -87,7 +103,7 @@ test "a reading that can't be saved closes the connection, and can be sent again
     expect reply.is_closed()
 
     set_disk_fault(:ok)
-    expect send("b", reading(1, 1_000, 5)) == saved
+    expect send("b", reading(1, 1_000, 5)) == first
   })
 }
 

@@ -1,7 +1,7 @@
 // Turns frames into requests, and replies into frames. README.md has the layout.
 import cursor { Cursor }
 import ./refusal { Refusal }
-import ./scanners { Reading }
+import ./scanners { Reading, Verdict }
 import ./units { Time }
 
 // No protocol that a browser speaks begins with this byte.
@@ -61,4 +61,4 @@ fn frame(code: u8, body: [u8]) -> List<u8> {
 
 pub fn refusal_reply(refusal: Refusal) -> List<u8> { frame(refusal_type, [refusal.code]) }
 
-pub fn reading_reply() -> List<u8> { frame(Kind.reading.reply, []) }
+pub fn reading_reply(verdict: Verdict) -> List<u8> { frame(Kind.reading.reply, [verdict.code]) }

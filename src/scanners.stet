@@ -1,6 +1,96 @@
-// What a scanner sends, and what's remembered of it from one reading to the next.
+// Turns each of a scanner's readings into a step: how far the sheet has moved since the last one.
+import ./counter { Change, Reach }
+import ./setup { CountLength, Encoder, Setup }
 import ./units { Time }
+
+// A wrong guess that went further back would mix new paper up with reels that are finished.
+const max_guessed_reversal_nm = 100_000_000_000
 
 pub data Reading { time: Time, count: u32 }
 
-pub data Scanner { last: Reading }
+// What the server made of a reading, and the code that the scanner is sent.
+pub table Verdict | code: u8 | is_measured: Bool {
+  first           | 0        | false  // There's no earlier count to compare it with.
+  forward         | 1        | true  // The sheet moved forward, or stood still.
+  rollover        | 2        | true  // It moved forward, and the counter rolled over.
+  backward        | 3        | true  // It moved backward, perhaps through the counter's zero.
+  broke           | 4        | false  // No movement explains the jump.
+  unclear         | 5        | false  // Several movements do, or the scanner was silent for too long.
+}
+
+// Unless the verdict is a measured one, `travel_um` is a guess.
+pub data Step { since: Time, until: Time, travel_um: Int, verdict: Verdict }
+
+// The part of a micrometer that's left over from a step, and is carried into the next.
+type Carry = Int where 0 <= it < 1000
+
+pub data Scanner {
+  encoder: Encoder,
+  last: Reading,
+  step: Step,  // the one that ended at `last`
+  carry_nm: Carry = 0,
+  counts_per_s: Int = 0,  // in the latest step that was measured
+}
+
+pub fn Scanner.new(encoder: Encoder, reading: Reading) -> Scanner {
+  step = Step { since: 0, until: reading.time, travel_um: 0, verdict: :first }
+  Scanner { encoder, last: reading, step }
+}
+
+pub fn Scanner.advance(edit self, setup: Setup, reading: Reading) {
+  require reading.time > @last.time
+
+  elapsed = reading.time - @last.time
+  change = Change {
+    lap: @encoder.lap(),
+    before: @last.count,
+    after: reading.count,
+    reach: reach(setup, @encoder, elapsed),
+  }
+
+  verdict = judge(change, is_after_silence: elapsed > setup.max_silence())
+  counts = if verdict is :broke { 0 } else { change.likeliest(@expected_counts(elapsed)) }
+  if verdict is not :unclear { @counts_per_s = Int(counts * 1_000_000 / elapsed) }
+
+  is_wild_guess = verdict is :unclear and counts * @encoder.nm_per_count < -max_guessed_reversal_nm
+  travel_um =
+    to_micrometers(if is_wild_guess { 0 } else { counts }, @encoder.nm_per_count, edit @carry_nm)
+  @step = Step { since: @last.time, until: reading.time, travel_um, verdict }
+  @last = reading
+}
+
+fn Scanner.expected_counts(self, elapsed: Int) -> i128 { i128(@counts_per_s) * elapsed / 1_000_000 }
+
+// The margins are for a wheel that's a little off its size, a time that's stamped a little late,
+// and a count that was about to tick.
+fn reach(setup: Setup, encoder: Encoder, elapsed: Time) -> Reach {
+  // A millimeter a second is a nanometer a microsecond.
+  claim result * encoder.nm_per_count >= setup.top_speed_mm_per_s * elapsed
+
+  allowed_time = i128(elapsed) + elapsed / 50 + 5_000
+  allowed_time * setup.top_speed_mm_per_s / encoder.nm_per_count + 1
+}
+
+// After a silence, even a change with just one explanation is unclear. The sheet could have broken
+// and been threaded again meanwhile, and nothing says where it was at the times in between.
+fn judge(change: Change, is_after_silence: Bool) -> Verdict {
+  claim (result is :broke) == (change.meaning() is :impossible)
+  claim result.is_measured == (change.meaning() is :moved(_) and not is_after_silence)
+
+  match change.meaning() {
+    :impossible => :broke
+    :ambiguous => :unclear
+    :moved(_) if is_after_silence => :unclear
+    :moved(counts) if counts < 0 => :backward
+    :moved(_) => if change.after < change.before { :rollover } else { :forward }
+  }
+}
+
+fn to_micrometers(counts: i128, nm_per_count: CountLength, edit carry_nm: Carry) -> Int {
+  // Rounding neither adds nor loses length, so going back and forth can't build up an error.
+  claim result * 1000 + carry_nm == counts * nm_per_count + old carry_nm
+
+  total_nm = counts * nm_per_count + carry_nm
+  carry_nm = Int(total_nm.floor_mod(1000))
+  Int(total_nm.floor_div(1000))
+}

@@ -2,9 +2,10 @@
 import json { Json }
 import ./units { ScannerId }
 
-pub type Speed = Int where 1 <= it <= 1_000_000
+pub type Speed = Int where 1 <= it <= 100_000
 pub type CountLength = Int where 1 <= it <= 1_000_000_000
 pub type CounterBits = Int where 1 <= it <= 32
+pub type Silence = Int where 1 <= it <= 600_000
 pub type Distance = Int where 0 <= it <= 100_000_000
 
 pub data Encoder is Json { nm_per_count: CountLength, counter_bits: CounterBits }
@@ -14,7 +15,11 @@ pub data ScannerSetup is Json { id: ScannerId, distance_mm: Distance, encoder: E
 pub type ScannerSetups = List<ScannerSetup>
   where not it.is_empty() and has_distinct_ids(it), "must list one or more, each with its own id"
 
-pub data Setup is Json { top_speed_mm_per_s: Speed, scanners: ScannerSetups }
+pub data Setup is Json {
+  top_speed_mm_per_s: Speed,
+  scanners: ScannerSetups,
+  max_silence_ms: Silence = 2_000,
+}
 
 fn has_distinct_ids(scanners: [ScannerSetup]) -> Bool {
   Set.of(scanners.map(scanner => scanner.id)).size == scanners.size
@@ -23,6 +28,9 @@ fn has_distinct_ids(scanners: [ScannerSetup]) -> Bool {
 pub fn Setup.scanner(self, id: Int) -> ScannerSetup? {
   @scanners.first_where(scanner => scanner.id == id)
 }
+
+// The longest time between two readings, in microseconds, over which the sheet can be measured.
+pub fn Setup.max_silence(self) -> Int { @max_silence_ms * 1000 }
 
 // How many counts the counter goes through before it rolls over.
 pub fn Encoder.lap(self) -> Int { 1 << @counter_bits }

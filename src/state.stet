@@ -2,7 +2,7 @@
 import server/saved_state
 import server/store
 import ./refusal { Refusal }
-import ./scanners { Reading, Scanner }
+import ./scanners { Reading, Scanner, Verdict }
 import ./setup { Setup }
 import ./units { ScannerId }
 
@@ -25,14 +25,22 @@ pub const database = saved_state.Database<State>.new()
 pub fn State.new() -> State { State {} }
 
 // Takes in a scanner's reading. Its latest one may be sent again, which changes nothing.
-pub fn State.report(edit self, setup: Setup, id: Int, reading: Reading) fails Refusal {
+pub fn State.report(edit self, setup: Setup, id: Int, reading: Reading) -> Verdict fails Refusal {
   scanner_setup = setup.scanner(id) else fail Refusal.unknown_scanner
   if reading.count >= scanner_setup.encoder.lap() { fail Refusal.count_too_large }
 
-  if @scanners.get(scanner_setup.id) is some(scanner) {
-    if reading == scanner.last { return }
-    if reading.time <= scanner.last.time { fail Refusal.out_of_order }
+  var scanner = Scanner(scanner_setup.encoder, reading)
+  if @scanners.get(scanner_setup.id) is some(known) {
+    if reading == known.last { return known.step.verdict }
+    if reading.time <= known.last.time { fail Refusal.out_of_order }
+
+    // If the operator has changed the encoder, its old count means nothing.
+    if known.encoder == scanner.encoder {
+      scanner = known
+      scanner.advance(setup, reading)
+    }
   }
 
-  @scanners.put(scanner_setup.id, Scanner { last: reading })
+  @scanners.put(scanner_setup.id, scanner)
+  scanner.step.verdict
 }

@@ -57,10 +57,7 @@ fn respond(request: Request, setup: Setup) -> List<u8> {
   match request {
     :reading(scanner, reading) => {
       check_not_in_future(reading.time)
-      change(state => {
-        state.report(setup, scanner, reading)
-        protocol.reading_reply()
-      })
+      change(state => protocol.reading_reply(state.report(setup, scanner, reading)))
     }
   }
 }
