@@ -6,4 +6,5 @@ pub table Refusal | code: u8 {
   out_of_order    | 4  // Something at least as late has been saved already.
   in_the_future   | 5  // The time is well ahead of the server's clock.
   unavailable     | 6  // The store failed, or the server is full. A write may have been saved.
+  too_old         | 7  // The server no longer knows, or never knew, where the sheet was at that time.
 }

@@ -6,6 +6,7 @@ pub type Speed = Int where 1 <= it <= 100_000
 pub type CountLength = Int where 1 <= it <= 1_000_000_000
 pub type CounterBits = Int where 1 <= it <= 32
 pub type Silence = Int where 1 <= it <= 600_000
+pub type StepCount = Int where 1 <= it <= 100_000_000
 pub type Distance = Int where 0 <= it <= 100_000_000
 
 pub data Encoder is Json { nm_per_count: CountLength, counter_bits: CounterBits }
@@ -19,6 +20,7 @@ pub data Setup is Json {
   top_speed_mm_per_s: Speed,
   scanners: ScannerSetups,
   max_silence_ms: Silence = 2_000,
+  history_steps: StepCount = 500_000,
 }
 
 fn has_distinct_ids(scanners: [ScannerSetup]) -> Bool {
@@ -31,6 +33,8 @@ pub fn Setup.scanner(self, id: Int) -> ScannerSetup? {
 
 // The longest time between two readings, in microseconds, over which the sheet can be measured.
 pub fn Setup.max_silence(self) -> Int { @max_silence_ms * 1000 }
+
+pub fn ScannerSetup.distance_um(self) -> Int { @distance_mm * 1000 }
 
 // How many counts the counter goes through before it rolls over.
 pub fn Encoder.lap(self) -> Int { 1 << @counter_bits }

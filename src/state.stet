@@ -1,12 +1,18 @@
 // All that the server saves, and the changes that requests make to it.
 import server/saved_state
 import server/store
+import ./backlog { Backlog, Entry }
 import ./refusal { Refusal }
 import ./scanners { Reading, Scanner, Verdict }
 import ./setup { Setup }
-import ./units { ScannerId }
+import ./track { Track }
+import ./units { ScannerId, Time }
 
-pub type State { scanners: store.Table<ScannerId, Scanner> = store.Table() }
+pub type State {
+  scanners: store.Table<ScannerId, Scanner> = store.Table(),
+  backlog: Backlog = Backlog(),
+  pub readonly track: Track = Track(),
+}
 
 pub State is store.Tables
 
@@ -41,6 +47,35 @@ pub fn State.report(edit self, setup: Setup, id: Int, reading: Reading) -> Verdi
     }
   }
 
+  if @track.start() is some(start) and reading.time < start.time { fail Refusal.too_old }
+
   @scanners.put(scanner_setup.id, scanner)
+  @backlog.add(Entry {
+    scanner: scanner_setup.id,
+    distance_um: scanner_setup.distance_um(),
+    step: scanner.step,
+  })
+
+  @catch_up(setup)
   scanner.step.verdict
+}
+
+// Takes the track as far as the scanners' readings allow.
+fn State.catch_up(edit self, setup: Setup) {
+  if @track.end() is none { @track.begin(@backlog.first_time(setup) else return) }
+  end = @extend_track(setup)
+  _ = @backlog.take_through(end)
+  @track.forget_old_points(keep: setup.history_steps + 1)
+}
+
+// Returns the time of the track's new end.
+fn State.extend_track(edit self, setup: Setup) -> Time {
+  horizon = @backlog.horizon(setup) else panic("a scanner has reported")
+  var end = @track.end()?.time else panic("the track has begun")
+  while backlog.choose(@backlog.next_entries(end)) is some(entry) and entry.step.until <= horizon {
+    @track.extend(entry.step)
+    end = entry.step.until
+  }
+
+  end
 }

@@ -1,0 +1,95 @@
+import ./helpers { Bench, far, near, two_scanners }
+
+// The track's end, in milliseconds and millimeters.
+fn Bench.end(self) -> (Int, Int)? {
+  @state.track.end().map(end => (end.time / 1000, end.position / 1000))
+}
+
+test "the track is the sheet's net travel, through rollovers and reversals" {
+  var bench = Bench {}
+  bench.run(0, 20_000)
+  expect bench.end() == (20_000, 200_000)
+  expect bench.state.track.position_at(50_000) == 500_000
+  expect bench.state.track.position_at(20_000_001) is none
+
+  for step in 1..=10 { bench.read_both(20_000 + 100 * step, 200_000 - 700 * step) }
+  expect bench.end() == (21_000, 193_000)
+  for step in 1..=7 { bench.read_both(21_000 + 100 * step, 193_000 + 1_000 * step) }
+  expect bench.end() == (21_700, 200_000)
+}
+
+test "the track waits for a scanner that's behind, but only for 4 s" {
+  var bench = Bench {}
+  bench.run(0, 1_000)
+  for ms in 1_100..=5_000 by 100 { _ = bench.read(far, ms, 10 * ms) }
+  expect bench.end() == (1_000, 10_000)
+  _ = bench.read(far, 5_100, 51_000)
+  expect bench.end() == (5_100, 51_000)
+}
+
+test "the track starts at the earliest reading, even if that arrives second" {
+  var bench = Bench {}
+  _ = bench.read(near, 1_000, 10_000)
+  expect bench.end() is none
+  _ = bench.read(far, 950, 9_500)
+  expect bench.end() == (950, 0)
+}
+
+test "the track starts without a scanner that never reports" {
+  var bench = Bench {}
+  for ms in 0..=4_100 by 100 { _ = bench.read(far, ms, 10 * ms) }
+  expect bench.end() == (4_100, 41_000)
+}
+
+test "the scanner nearest the reel does the measuring" {
+  var bench = Bench {}
+  for ms in 0..=10_000 by 100 {
+    _ = bench.read(far, ms, 10 * ms + ms / 100)
+    _ = bench.read(near, ms, 10 * ms)
+  }
+
+  expect bench.end() == (10_000, 100_000)
+}
+
+test "another scanner measures while the nearest can't, and no length is counted twice" {
+  var bench = Bench {}
+  for ms in 0..=30_000 by 100 {
+    if ms <= 1_000 or ms >= 20_000 { _ = bench.read(near, ms, 10 * ms) }
+    _ = bench.read(far, ms + 30, 10 * (ms + 30))
+  }
+
+  expect bench.end() == (30_000, 300_000)
+}
+
+test "a flood of readings doesn't pile up behind a scanner that's waited for" {
+  var bench = Bench {}
+  bench.run(0, 0)
+  for time in 1..=4_096 {
+    _ = bench.state.report(two_scanners, near, Reading { ..bench.last_reading(near), time })
+  }
+
+  expect bench.state.track.end()?.time == 4_096
+}
+
+fn Bench.last_reading(self, id: ScannerId) -> Reading {
+  @state.scanners.get(id)?.last else panic("it has reported")
+}
+
+test "a reading from before the oldest point that's remembered is refused" {
+  var bench = Bench { setup: Setup { ..two_scanners, history_steps: 10 } }
+  bench.run(0, 0)
+  for ms in 100..=10_000 by 100 { _ = bench.read(near, ms, 10 * ms) }
+  expect bench.read(far, 8_999, 89_990) fails :too_old
+  expect bench.read(far, 9_000, 90_000) is :unclear
+}
+
+test "a scanner starts afresh when the operator changes its encoder" {
+  var bench = Bench {}
+  bench.run(0, 1_000)
+  var scanners = copy bench.setup.scanners
+  scanners[0].encoder.counter_bits = 20
+  bench.setup.scanners = scanners
+  expect bench.read(near, 1_100, 11_000) is :first
+  _ = bench.read(far, 1_100, 11_000)
+  expect bench.end() == (1_100, 11_000)
+}

@@ -1,0 +1,71 @@
+// How far the sheet had traveled at each moment. There's one track for the whole line, and every
+// flaw and turn-up is placed on it by its time. So wheels that differ a little in size still put a
+// flaw in the same place, however long the reel is.
+import server/store
+import ./scanners { Step }
+import ./units { Position, Time }
+
+pub data Point { time: Time, position: Position }
+
+pub type Track { points: store.Table<Time, Position> = store.Table() }
+
+pub Track is store.Tables
+
+pub fn Track.new() -> Track { Track {} }
+
+fn first_point(take points: store.Iter<Time, Position>) -> Point? {
+  row = try points.next()
+  Point { time: row.key(), position: row.value() }
+}
+
+// The oldest point that's still remembered.
+pub fn Track.start(self) -> Point? { first_point(@points.all()) }
+
+pub fn Track.end(self) -> Point? { first_point(@points.all().reversed()) }
+
+// Returns none for a time outside the track.
+pub fn Track.position_at(self, time: Time) -> Position? {
+  before = try first_point(@points.all().through(time).reversed())
+  if before.time == time { return before.position }
+  interpolate(before, try first_point(@points.all().after(time)), time)
+}
+
+// The sheet is taken to move steadily between two points.
+fn interpolate(from: Point, to: Point, time: Time) -> Position {
+  require from.time <= time < to.time
+  claim min(from.position, to.position) <= result <= max(from.position, to.position)
+  claim if time == from.time { result == from.position }
+
+  travel = i128(to.position) - from.position
+  Int(from.position + travel * (time - from.time) / (to.time - from.time))
+}
+
+pub fn Track.begin(edit self, time: Time) { @points.insert(time, 0) }
+
+// Adds the part of a step that comes after the track's end.
+pub fn Track.extend(edit self, step: Step) {
+  end = @end() else panic("the track has begun")
+  @points.insert(step.until, position_after(end, step))
+}
+
+fn position_after(end: Point, step: Step) -> Position {
+  require step.since <= end.time < step.until
+
+  // While one scanner does the measuring, the track is its net travel: backing up subtracts exactly
+  // what passing again adds.
+  claim if step.since == end.time { result == end.position + step.travel_um }
+
+  already_counted = interpolate(
+    Point { time: step.since, position: 0 },
+    Point { time: step.until, position: step.travel_um },
+    end.time,
+  )
+  end.position + step.travel_um - already_counted
+}
+
+// Forgets the oldest points beyond `keep`. It takes a few at a time, in case `keep` has been
+// lowered.
+pub fn Track.forget_old_points(edit self, keep: Int) {
+  excess = @points.size() - keep
+  if excess > 0 { _ = @points.remove_range(:all, limit: min(excess, 10_000)) }
+}
