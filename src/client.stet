@@ -1,5 +1,6 @@
 // A client's side of the protocol, for the tests and the scripts. It's written from README.md, and
 // shares nothing with the server.
+import cursor
 
 pub fn frame(code: u8, body: [u8]) -> List<u8> {
   concat([[0xA5, code], u16(body.size).be_bytes(), body])
@@ -9,4 +10,31 @@ pub fn refusal(code: u8) -> List<u8> { frame(0xFF, [code]) }
 
 pub fn reading(scanner: u8, time: Int, count: Int) -> List<u8> {
   frame(0x01, concat([[scanner], u64(time).be_bytes(), u32(count).be_bytes()]))
+}
+
+pub fn turn_up(reel: u32, time: Int) -> List<u8> {
+  frame(0x02, concat([reel.be_bytes(), u64(time).be_bytes()]))
+}
+
+pub fn ask_reel(reel: u32?) -> List<u8> {
+  if reel is some(number) { frame(0x03, number.be_bytes()) } else { frame(0x03, []) }
+}
+
+pub data Reel { number: u32, previous: u32, started: u64, until: u64, length_um: u64, finished: u8 }
+
+fn body_of(reply: [u8], code: u8) -> [u8] {
+  if reply.size < 4 or reply != frame(code, reply[4..]) { panic("that isn't the reply expected") }
+  reply[4..]
+}
+
+pub fn parse_reel(reply: [u8]) -> Reel {
+  var fields = cursor.new(body_of(reply, 0x83))
+  Reel {
+    number: fields.be32(),
+    previous: fields.be32(),
+    started: fields.be64(),
+    until: fields.be64(),
+    length_um: fields.be64(),
+    finished: fields.u8(),
+  }
 }

@@ -1,6 +1,6 @@
 // These tests run the real main on a simulated network, disk and clock.
 import server/scenarios { checkpoint, power_loss, set_disk_fault, start, write_bytes }
-import ./client { frame, reading, refusal }
+import ./client { ask_reel, frame, reading, refusal, turn_up }
 
 with scenarios
 
@@ -65,6 +65,32 @@ test "a reading that can't be right is refused, and the connection stays open" {
     expect send("a", reading(1, 1_000, 65_536)) == refusal(3)
     expect send("a", reading(1, (Clock.now() + 1m).micros(), 5)) == refusal(5)
     expect send("a", reading(1, 1_000, 65_535)) == first
+  })
+}
+
+test "a client can ask for a reel, or for the one that's being wound" {
+  with_server(() => {
+    expect send("winder", ask_reel(none)) == refusal(10)
+    expect send("winder", turn_up(41, 1_000_000)) == frame(0x82, [])
+    for ms in 1_000..=1_200 by 100 {
+      _ = send("a", reading(1, ms * 1000, 10 * ms) + reading(2, ms * 1000, 20 * ms))
+    }
+
+    expect send("winder", turn_up(42, 1_150_000)) == frame(0x82, [])
+    expect client.parse_reel(send("office", ask_reel(41))) == client.Reel {
+      number: 41,
+      previous: 0,
+      started: 1_000_000,
+      until: 1_150_000,
+      length_um: 1_500_000,
+      finished: 1,
+    }
+
+    current = client.parse_reel(send("office", ask_reel(none)))
+    expect (current.number, current.previous, current.finished) == (42, 41, 0)
+    expect send("office", ask_reel(43)) == refusal(9)
+    expect send("winder", turn_up(41, 1_160_000)) == refusal(8)
+    expect send("winder", turn_up(43, (Clock.now() + 1m).micros())) == refusal(5)
   })
 }
 

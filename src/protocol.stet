@@ -1,5 +1,7 @@
 // Turns frames into requests, and replies into frames. README.md has the layout.
 import cursor { Cursor }
+import ./queries { Summary }
+import ./reels { ReelNumber }
 import ./refusal { Refusal }
 import ./scanners { Reading, Verdict }
 import ./units { Time }
@@ -11,13 +13,18 @@ pub const header_size = 4
 
 table Kind | request: u8 | reply: u8 {
   reading  | 0x01        | 0x81
+  turn_up  | 0x02        | 0x82
+  reel     | 0x03        | 0x83
 }
 
 const refusal_type: u8 = 0xFF
 
 pub data Header { kind: Kind, body_size: u16 }
 
-pub type Request = | reading(scanner: u8, reading: Reading)
+pub type Request =
+  | reading(scanner: u8, reading: Reading)
+  | turn_up(reel: ReelNumber, time: Time)
+  | reel(ReelNumber?)
 
 // ## Requests
 
@@ -46,6 +53,8 @@ fn read_request(kind: Kind, edit fields: Cursor) -> Request {
       scanner = fields.u8()
       :reading(scanner, Reading { time: read_time(edit fields), count: fields.be32() })
     }
+    :turn_up => :turn_up(fields.be32(), read_time(edit fields))
+    :reel => :reel(if fields.is_at_end() { none } else { fields.be32() })
   }
 }
 
@@ -62,3 +71,16 @@ fn frame(code: u8, body: [u8]) -> List<u8> {
 pub fn refusal_reply(refusal: Refusal) -> List<u8> { frame(refusal_type, [refusal.code]) }
 
 pub fn reading_reply(verdict: Verdict) -> List<u8> { frame(Kind.reading.reply, [verdict.code]) }
+
+pub fn turn_up_reply() -> List<u8> { frame(Kind.turn_up.reply, []) }
+
+pub fn reel_reply(summary: Summary) -> List<u8> {
+  var body = List<u8>()
+  body.put_be32(summary.reel)
+  body.put_be32(summary.previous)
+  body.put_be64(u64(summary.started))
+  body.put_be64(u64(summary.until))
+  body.put_be64(u64(summary.length_um))
+  body.push(if summary.is_finished { 1 } else { 0 })
+  frame(Kind.reel.reply, body)
+}

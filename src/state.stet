@@ -2,6 +2,7 @@
 import server/saved_state
 import server/store
 import ./backlog { Backlog, Entry }
+import ./reels { ReelNumber, Reels }
 import ./refusal { Refusal }
 import ./scanners { Reading, Scanner, Verdict }
 import ./setup { Setup }
@@ -12,6 +13,7 @@ pub type State {
   scanners: store.Table<ScannerId, Scanner> = store.Table(),
   backlog: Backlog = Backlog(),
   pub readonly track: Track = Track(),
+  pub readonly reels: Reels = Reels(),
 }
 
 pub State is store.Tables
@@ -60,11 +62,16 @@ pub fn State.report(edit self, setup: Setup, id: Int, reading: Reading) -> Verdi
   scanner.step.verdict
 }
 
+pub fn State.turn_up(edit self, reel: ReelNumber, time: Time) fails Refusal {
+  @reels.turn_up(@track, reel, time)
+}
+
 // Takes the track as far as the scanners' readings allow.
 fn State.catch_up(edit self, setup: Setup) {
   if @track.end() is none { @track.begin(@backlog.first_time(setup) else return) }
   end = @extend_track(setup)
   _ = @backlog.take_through(end)
+  @reels.place_cuts(@track)
   @track.forget_old_points(keep: setup.history_steps + 1)
 }
 

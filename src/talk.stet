@@ -4,6 +4,7 @@ import net
 import server/listener
 import server/rules
 import ./protocol { Request }
+import ./queries
 import ./refusal { Refusal }
 import ./setup { Setup }
 import ./state { database, State }
@@ -59,6 +60,14 @@ fn respond(request: Request, setup: Setup) -> List<u8> {
       check_not_in_future(reading.time)
       change(state => protocol.reading_reply(state.report(setup, scanner, reading)))
     }
+    :turn_up(reel, time) => {
+      check_not_in_future(time)
+      change(state => {
+        state.turn_up(reel, time)
+        protocol.turn_up_reply()
+      })
+    }
+    :reel(number) => protocol.reel_reply(queries.summary(database.state(), number))
   }
 }
 

@@ -7,7 +7,10 @@ import ./units { Position, Time }
 
 pub data Point { time: Time, position: Position }
 
-pub type Track { points: store.Table<Time, Position> = store.Table() }
+pub type Track {
+  points: store.Table<Time, Position> = store.Table(),
+  is_trimmed: Bool = false,  // whether any point has been forgotten
+}
 
 pub Track is store.Tables
 
@@ -67,5 +70,11 @@ fn position_after(end: Point, step: Step) -> Position {
 // lowered.
 pub fn Track.forget_old_points(edit self, keep: Int) {
   excess = @points.size() - keep
-  if excess > 0 { _ = @points.remove_range(:all, limit: min(excess, 10_000)) }
+  if excess <= 0 { return }
+  _ = @points.remove_range(:all, limit: min(excess, 10_000))
+  @is_trimmed = true
+}
+
+pub fn Track.has_forgotten(self, time: Time) -> Bool {
+  @is_trimmed and @start() is some(start) and time < start.time
 }
