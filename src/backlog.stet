@@ -1,18 +1,22 @@
 // The readings that the track hasn't reached yet. Scanners' frames arrive in no fixed order, so a
 // reading waits here until the other scanners have reported on the same moment.
 import server/store
-import ./scanners { Step }
+import ./scanners { Flaws, Step }
 import ./setup { Setup }
 import ./units { Position, ScannerId, Time }
 
-// With this many waiting, the track goes on without the scanners that are behind.
-const max_entries = 4_096
+// With this many readings and flaws waiting, the track goes on without the scanners that are
+// behind.
+const max_load = 10_000
 
-pub data Entry { scanner: ScannerId, distance_um: Position, step: Step }
+pub data Entry { scanner: ScannerId, distance_um: Position, step: Step, flaws: Flaws }
+
+fn Entry.load(self) -> Int { 1 + @flaws.size }
 
 pub type Backlog {
   entries: store.Table<(ScannerId, Time), Entry> = store.Table(),
   latest: store.Table<ScannerId, Time> = store.Table(),  // when each scanner last reported
+  load: Int = 0,
 }
 
 pub Backlog is store.Tables
@@ -20,13 +24,14 @@ pub Backlog is store.Tables
 pub fn Backlog.new() -> Backlog { Backlog {} }
 
 pub fn Backlog.add(edit self, take entry: Entry) {
+  @load += entry.load()
   @latest.put(entry.scanner, entry.step.until)
   @entries.insert((entry.scanner, entry.step.until), entry)
 }
 
 // Whether to go on waiting for a scanner that has reported up to `time`.
 fn Backlog.waits_for(self, setup: Setup, time: Time, newest: Time) -> Bool {
-  @entries.size() < max_entries and newest - time <= 2 * setup.max_silence()
+  @load < max_load and newest - time <= 2 * setup.max_silence()
 }
 
 // Returns the time of the first reading, once every scanner has had the chance to send an earlier.
@@ -53,6 +58,7 @@ pub fn Backlog.next_entries(self, time: Time) -> List<Entry> {
 pub fn Backlog.take_through(edit self, time: Time) -> List<Entry> {
   taken = @latest.all().keys().flat_map(id => @entries.all().under(id).through((id, time)).values())
   for entry in taken { @entries.remove((entry.scanner, entry.step.until)) }
+  @load -= taken.sum(entry => entry.load())
   taken.sorted_by(entry => entry.step.until)
 }
 

@@ -8,8 +8,15 @@ pub fn frame(code: u8, body: [u8]) -> List<u8> {
 
 pub fn refusal(code: u8) -> List<u8> { frame(0xFF, [code]) }
 
-pub fn reading(scanner: u8, time: Int, count: Int) -> List<u8> {
-  frame(0x01, concat([[scanner], u64(time).be_bytes(), u32(count).be_bytes()]))
+// Each flaw is its distance across the sheet, and its kind.
+pub fn reading(scanner: u8, time: Int, count: Int, flaws: [(u16, u8)] = []) -> List<u8> {
+  var body = concat([[scanner], u64(time).be_bytes(), u32(count).be_bytes()])
+  for (across_mm, kind) in flaws {
+    body.put_be16(across_mm)
+    body.push(kind)
+  }
+
+  frame(0x01, body)
 }
 
 pub fn turn_up(reel: u32, time: Int) -> List<u8> {
@@ -37,4 +44,32 @@ pub fn parse_reel(reply: [u8]) -> Reel {
     length_um: fields.be64(),
     finished: fields.u8(),
   }
+}
+
+pub data Defect { position_um: Int, across_mm: u16, scanners: u64, kinds: u64 }
+
+pub data Page { defects: List<Defect>, has_more: Bool }
+
+pub fn ask_defects(reel: u32, after: Defect? = none) -> List<u8> {
+  last = after else return frame(0x04, reel.be_bytes())
+  frame(0x04, concat([
+    reel.be_bytes(),
+    u64.wrap(last.position_um).be_bytes(),
+    last.across_mm.be_bytes(),
+  ]))
+}
+
+pub fn parse_defects(reply: [u8]) -> Page {
+  var fields = cursor.new(body_of(reply, 0x84)), defects = List<Defect>()
+  has_more = fields.u8() == 1
+  while not fields.is_at_end() {
+    defects.push(Defect {
+      position_um: Int.wrap(fields.be64()),
+      across_mm: fields.be16(),
+      scanners: fields.be64(),
+      kinds: fields.be64(),
+    })
+  }
+
+  Page { defects, has_more }
 }

@@ -8,6 +8,7 @@ import system
 import tasks
 import server/listener
 import server/saved_state
+import server/saved_state_disk
 import ./setup { Setup }
 import ./state { database }
 import ./talk
@@ -35,7 +36,7 @@ fn main() {
   options = cli.read<Options>("reel_aligner")
   line_setup = settings.json_file<Setup>(options.setup.path())
   data: Path = options.data?.path() else "data"
-  with saved_state.Store = database.open_in(data, saved_state.Options {}) {
+  with saved_state.Store = saved_state_disk.open_in(database, data) {
     database.upkeep().run(() => run_listener(options.listen, line_setup))
   }
 }

@@ -1,6 +1,6 @@
 // These tests run the real main on a simulated network, disk and clock.
 import server/scenarios { checkpoint, power_loss, set_disk_fault, start, write_bytes }
-import ./client { ask_reel, frame, reading, refusal, turn_up }
+import ./client { ask_defects, ask_reel, frame, reading, refusal, turn_up }
 
 with scenarios
 
@@ -94,6 +94,37 @@ test "a client can ask for a reel, or for the one that's being wound" {
   })
 }
 
+test "two scanners' reports of a flaw come back as one defect, after a power failure" {
+  with_server(() => {
+    _ = send("winder", turn_up(41, 0))
+    for second in 0..=4 {
+      time = second * 1_000_000
+      _ = send(
+        "near",
+        reading(1, time, 10_000 * second, if second == 4 { [(1_205, 63)] } else { [] }),
+      )
+      _ = send(
+        "far",
+        reading(2, time, 20_000 * second, if second == 0 { [(1_200, 2)] } else { [] }),
+      )
+    }
+
+    power_loss()
+    start([])
+    defect = client.Defect {
+      position_um: 50_000_000,
+      across_mm: 1_200,
+      scanners: 0b110,
+      kinds: 0x8000_0000_0000_0004,
+    }
+
+    expect client.parse_defects(send("office", ask_defects(41)))
+      == client.Page { defects: [defect], has_more: false }
+    expect send("office", ask_defects(41, after: defect)) == frame(0x84, [0])
+    expect send("office", ask_defects(42)) == refusal(9)
+  })
+}
+
 test "frames may be split anywhere, or sent together" {
   with_server(() => {
     frames = reading(1, 1_000, 5) + reading(1, 2_000, 6)
@@ -111,6 +142,9 @@ test "a malformed frame closes the connection, and the frames behind it aren't r
       frame(0x01, [1, 2, 3]),
       frame(0x01, List.filled(14, u8(0))),
       reading(1, (1 << 53) + 1, 0),
+      reading(1, 1_000, 0, [(0, 64)]),
+      reading(1, 1_000, 0, List.filled(257, (u16(0), u8(0)))),
+      frame(0x04, [0, 0, 0, 0, 0x7F, 0, 0, 0, 0, 0, 0, 0, 0, 0]),
     ] {
       reply = write_bytes("stranger-{index}", bad + reading(1, 9_000, 0), 1s)
       expect reply.bytes() == refusal(1)

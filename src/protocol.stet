@@ -1,9 +1,10 @@
 // Turns frames into requests, and replies into frames. README.md has the layout.
 import cursor { Cursor }
-import ./queries { Summary }
+import ./defects { Place }
+import ./queries { Page, Summary }
 import ./reels { ReelNumber }
 import ./refusal { Refusal }
-import ./scanners { Reading, Verdict }
+import ./scanners { Flaw, FlawKind, Flaws, Reading, Verdict }
 import ./units { Time }
 
 // No protocol that a browser speaks begins with this byte.
@@ -15,7 +16,11 @@ table Kind | request: u8 | reply: u8 {
   reading  | 0x01        | 0x81
   turn_up  | 0x02        | 0x82
   reel     | 0x03        | 0x83
+  defects  | 0x04        | 0x84
 }
+
+// This is further than the sheet can go at any speed before times run out.
+const max_position_um = 1 << 61
 
 const refusal_type: u8 = 0xFF
 
@@ -25,6 +30,7 @@ pub type Request =
   | reading(scanner: u8, reading: Reading)
   | turn_up(reel: ReelNumber, time: Time)
   | reel(ReelNumber?)
+  | defects(reel: ReelNumber, after: Place?)
 
 // ## Requests
 
@@ -51,15 +57,36 @@ fn read_request(kind: Kind, edit fields: Cursor) -> Request {
   match kind {
     :reading => {
       scanner = fields.u8()
-      :reading(scanner, Reading { time: read_time(edit fields), count: fields.be32() })
+      time = read_time(edit fields)
+      :reading(scanner, Reading { time, count: fields.be32(), flaws: read_flaws(edit fields) })
     }
     :turn_up => :turn_up(fields.be32(), read_time(edit fields))
     :reel => :reel(if fields.is_at_end() { none } else { fields.be32() })
+    :defects => {
+      reel = fields.be32()
+      :defects(reel, if fields.is_at_end() { none } else { read_place(edit fields) })
+    }
   }
 }
 
 fn read_time(edit fields: Cursor) -> Time {
   Time.of(Int.of(fields.be64()) else fail Refusal.malformed) else fail Refusal.malformed
+}
+
+fn read_flaws(edit fields: Cursor) -> Flaws {
+  var flaws = List<Flaw>()
+  while not fields.is_at_end() and flaws.size < scanners.max_flaws {
+    across_mm = fields.be16()
+    flaws.push(Flaw { across_mm, kind: FlawKind.of(fields.u8()) else fail Refusal.malformed })
+  }
+
+  flaws
+}
+
+fn read_place(edit fields: Cursor) -> Place {
+  position_um = Int.wrap(fields.be64())
+  if not -max_position_um <= position_um <= max_position_um { fail Refusal.malformed }
+  (position_um, fields.be16())
 }
 
 // ## Replies
@@ -83,4 +110,16 @@ pub fn reel_reply(summary: Summary) -> List<u8> {
   body.put_be64(u64(summary.length_um))
   body.push(if summary.is_finished { 1 } else { 0 })
   frame(Kind.reel.reply, body)
+}
+
+pub fn defects_reply(page: Page) -> List<u8> {
+  var body: List<u8> = [if page.has_more { 1 } else { 0 }]
+  for defect in page.defects {
+    body.put_be64(u64.wrap(defect.position_um))
+    body.put_be16(defect.across_mm)
+    body.put_be64(defect.scanners)
+    body.put_be64(defect.kinds)
+  }
+
+  frame(Kind.defects.reply, body)
 }

@@ -1,9 +1,12 @@
 // Answers questions about a reel.
+import ./defects { Place }
 import ./reels { ReelNumber }
 import ./refusal { Refusal }
 import ./state { State }
 import ./track { Point }
 import ./units { Time }
+
+const page_size = 1_000
 
 pub data Summary {
   reel: ReelNumber,
@@ -31,4 +34,32 @@ pub fn summary(state: State, number: ReelNumber?) -> Summary fails Refusal {
     // A reel that has been unwound past its start is empty.
     length_um: max(end.position - reel.cut.position, 0),
   }
+}
+
+// A defect's `position_um` is from the start of its reel, at the core.
+pub data Listed { position_um: Int, across_mm: u16, scanners: u64, kinds: u64 }
+
+pub data Page { defects: List<Listed>, has_more: Bool }
+
+// `after` is the position and the distance across of the last defect on the page before.
+pub fn defects_on(state: State, number: ReelNumber, after: Place?) -> Page fails Refusal {
+  reel = state.reels.reel(number)
+  start = reel.cut.position
+  var found = state.defects.between(
+    from: if number == 0 { none } else { start },
+    until: reel.next?.position,
+    after: after.map(((position_um, across_mm)) => (start + position_um, across_mm)),
+    limit: page_size + 1,
+  )
+  has_more = found.size > page_size
+  found.truncate(page_size)
+
+  listed = found.map(defect => Listed {
+    position_um: defect.position - start,
+    across_mm: defect.across_mm,
+    scanners: defect.scanners,
+    kinds: defect.kinds,
+  })
+
+  Page { defects: listed, has_more }
 }

@@ -6,7 +6,14 @@ import ./units { Time }
 // A wrong guess that went further back would mix new paper up with reels that are finished.
 const max_guessed_reversal_nm = 100_000_000_000
 
-pub data Reading { time: Time, count: u32 }
+pub const max_flaws = 256
+
+pub type FlawKind = Int where 0 <= it <= 63
+pub data Flaw { across_mm: u16, kind: FlawKind }
+pub type Flaws = List<Flaw> where it.size <= max_flaws
+
+// The flaws are those that were under the scanner when the counter showed `count`.
+pub data Reading { time: Time, count: u32, flaws: Flaws = [] }
 
 // What the server made of a reading, and the code that the scanner is sent.
 pub table Verdict | code: u8 | is_measured: Bool {

@@ -57,7 +57,7 @@ test "any readings make a step, however far apart" (
   }
 
   var scanner = Scanner(encoder, Reading { time: 0, count: 0 })
-  for Reading { time, count } in readings.sorted_by(reading => reading.time) {
+  for Reading { time, count, .. } in readings.sorted_by(reading => reading.time) {
     if time == scanner.last.time { continue }
     scanner.advance(line, Reading { time, count: u32(Int(count) % encoder.lap()) })
     expect scanner.step.until == time

@@ -7,6 +7,7 @@ pub type CountLength = Int where 1 <= it <= 1_000_000_000
 pub type CounterBits = Int where 1 <= it <= 32
 pub type Silence = Int where 1 <= it <= 600_000
 pub type StepCount = Int where 1 <= it <= 100_000_000
+pub type ToleranceLength = Int where 1 <= it <= 100_000
 pub type Distance = Int where 0 <= it <= 100_000_000
 
 pub data Encoder is Json { nm_per_count: CountLength, counter_bits: CounterBits }
@@ -16,9 +17,13 @@ pub data ScannerSetup is Json { id: ScannerId, distance_mm: Distance, encoder: E
 pub type ScannerSetups = List<ScannerSetup>
   where not it.is_empty() and has_distinct_ids(it), "must list one or more, each with its own id"
 
+// Sightings that are this close, both along the sheet and across it, are of the same flaw.
+pub data Tolerance is Json { along_mm: ToleranceLength = 200, across_mm: ToleranceLength = 20 }
+
 pub data Setup is Json {
   top_speed_mm_per_s: Speed,
   scanners: ScannerSetups,
+  tolerance: Tolerance = Tolerance {},
   max_silence_ms: Silence = 2_000,
   history_steps: StepCount = 500_000,
 }
@@ -35,6 +40,8 @@ pub fn Setup.scanner(self, id: Int) -> ScannerSetup? {
 pub fn Setup.max_silence(self) -> Int { @max_silence_ms * 1000 }
 
 pub fn ScannerSetup.distance_um(self) -> Int { @distance_mm * 1000 }
+
+pub fn Tolerance.along_um(self) -> Int { @along_mm * 1000 }
 
 // How many counts the counter goes through before it rolls over.
 pub fn Encoder.lap(self) -> Int { 1 << @counter_bits }

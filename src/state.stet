@@ -2,6 +2,7 @@
 import server/saved_state
 import server/store
 import ./backlog { Backlog, Entry }
+import ./defects { Defects }
 import ./reels { ReelNumber, Reels }
 import ./refusal { Refusal }
 import ./scanners { Reading, Scanner, Verdict }
@@ -14,6 +15,7 @@ pub type State {
   backlog: Backlog = Backlog(),
   pub readonly track: Track = Track(),
   pub readonly reels: Reels = Reels(),
+  pub readonly defects: Defects = Defects(),
 }
 
 pub State is store.Tables
@@ -56,6 +58,7 @@ pub fn State.report(edit self, setup: Setup, id: Int, reading: Reading) -> Verdi
     scanner: scanner_setup.id,
     distance_um: scanner_setup.distance_um(),
     step: scanner.step,
+    flaws: reading.flaws,
   })
 
   @catch_up(setup)
@@ -66,13 +69,21 @@ pub fn State.turn_up(edit self, reel: ReelNumber, time: Time) fails Refusal {
   @reels.turn_up(@track, reel, time)
 }
 
-// Takes the track as far as the scanners' readings allow.
+// Takes the track as far as the scanners' readings allow, and places what it has reached.
 fn State.catch_up(edit self, setup: Setup) {
   if @track.end() is none { @track.begin(@backlog.first_time(setup) else return) }
   end = @extend_track(setup)
-  _ = @backlog.take_through(end)
+  for entry in @backlog.take_through(end) { @place(setup, entry) }
   @reels.place_cuts(@track)
   @track.forget_old_points(keep: setup.history_steps + 1)
+}
+
+fn State.place(edit self, setup: Setup, entry: Entry) {
+  time = entry.step.until
+  at_reel = @track.position_at(time) else panic("the track covers an entry that it has reached")
+
+  // The paper under the scanner is that much further along the sheet than the paper at the reel.
+  @defects.record(setup.tolerance, entry.scanner, time, at_reel + entry.distance_um, entry.flaws)
 }
 
 // Returns the time of the track's new end.

@@ -64,11 +64,11 @@ test "another scanner measures while the nearest can't, and no length is counted
 test "a flood of readings doesn't pile up behind a scanner that's waited for" {
   var bench = Bench {}
   bench.run(0, 0)
-  for time in 1..=4_096 {
+  for time in 1..=10_000 {
     _ = bench.state.report(two_scanners, near, Reading { ..bench.last_reading(near), time })
   }
 
-  expect bench.state.track.end()?.time == 4_096
+  expect bench.state.track.end()?.time == 10_000
 }
 
 fn Bench.last_reading(self, id: ScannerId) -> Reading {

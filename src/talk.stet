@@ -2,7 +2,9 @@
 import error
 import net
 import server/listener
+import server/marks
 import server/rules
+import server/store
 import ./protocol { Request }
 import ./queries
 import ./refusal { Refusal }
@@ -67,7 +69,9 @@ fn respond(request: Request, setup: Setup) -> List<u8> {
         protocol.turn_up_reply()
       })
     }
-    :reel(number) => protocol.reel_reply(queries.summary(database.state(), number))
+    :reel(number) => read(state => protocol.reel_reply(queries.summary(state, number)))
+    :defects(reel, after) =>
+      read(state => protocol.defects_reply(queries.defects_on(state, reel, after)))
   }
 }
 
@@ -75,10 +79,14 @@ fn check_not_in_future(time: Time) {
   if time > (Clock.now() + max_clock_lead).micros() { fail Refusal.in_the_future }
 }
 
+fn read(answer: pure fn(State) -> List<u8> fails Refusal allowing marks.Rows) -> List<u8> {
+  store.read_state(database.state(), state => answer(state))
+}
+
 type Outcome = replied(List<u8>) | refused(Refusal)
 
 // Returns the reply that `apply` makes, once its edits are on disk. If it fails, they're discarded.
-fn change(apply: pure fn(edit State) -> List<u8> fails Refusal uses nothing) -> List<u8> {
+fn change(apply: pure fn(edit State) -> List<u8> fails Refusal allowing marks.Rows) -> List<u8> {
   // database.change can't pass on a failure of our own type.
   outcome = database.change(rules.no_caller(), (state, tx) => {
     Outcome.replied(apply(edit state)) catch refusal {
