@@ -27,7 +27,15 @@ pub fn ask_reel(reel: u32?) -> List<u8> {
   if reel is some(number) { frame(0x03, number.be_bytes()) } else { frame(0x03, []) }
 }
 
-pub data Reel { number: u32, previous: u32, started: u64, until: u64, length_um: u64, finished: u8 }
+pub data Reel {
+  number: u32,
+  previous: u32,
+  started: u64,
+  until: u64,
+  length_um: u64,
+  finished: u8,
+  status: u8,
+}
 
 fn body_of(reply: [u8], code: u8) -> [u8] {
   if reply.size < 4 or reply != frame(code, reply[4..]) { panic("that isn't the reply expected") }
@@ -43,10 +51,11 @@ pub fn parse_reel(reply: [u8]) -> Reel {
     until: fields.be64(),
     length_um: fields.be64(),
     finished: fields.u8(),
+    status: fields.u8(),
   }
 }
 
-pub data Defect { position_um: Int, across_mm: u16, scanners: u64, kinds: u64 }
+pub data Defect { position_um: Int, across_mm: u16, scanners: u64, kinds: u64, status: u8 }
 
 pub data Page { defects: List<Defect>, has_more: Bool }
 
@@ -68,6 +77,7 @@ pub fn parse_defects(reply: [u8]) -> Page {
       across_mm: fields.be16(),
       scanners: fields.be64(),
       kinds: fields.be64(),
+      status: fields.u8(),
     })
   }
 

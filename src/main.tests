@@ -84,6 +84,7 @@ test "a client can ask for a reel, or for the one that's being wound" {
       until: 1_150_000,
       length_um: 1_500_000,
       finished: 1,
+      status: 0,
     }
 
     current = client.parse_reel(send("office", ask_reel(none)))
@@ -116,6 +117,7 @@ test "two scanners' reports of a flaw come back as one defect, after a power fai
       across_mm: 1_200,
       scanners: 0b110,
       kinds: 0x8000_0000_0000_0004,
+      status: 1,
     }
 
     expect client.parse_defects(send("office", ask_defects(41)))

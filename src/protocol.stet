@@ -109,6 +109,7 @@ pub fn reel_reply(summary: Summary) -> List<u8> {
   body.put_be64(u64(summary.until))
   body.put_be64(u64(summary.length_um))
   body.push(if summary.is_finished { 1 } else { 0 })
+  body.push(summary.status.code)
   frame(Kind.reel.reply, body)
 }
 
@@ -119,6 +120,7 @@ pub fn defects_reply(page: Page) -> List<u8> {
     body.put_be16(defect.across_mm)
     body.put_be64(defect.scanners)
     body.put_be64(defect.kinds)
+    body.push(defect.status.code)
   }
 
   frame(Kind.defects.reply, body)

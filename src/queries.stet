@@ -1,6 +1,7 @@
 // Answers questions about a reel.
 import ./defects { Place }
-import ./reels { ReelNumber }
+import ./doubts { Status }
+import ./reels { Reel, ReelNumber }
 import ./refusal { Refusal }
 import ./state { State }
 import ./track { Point }
@@ -13,18 +14,16 @@ pub data Summary {
   previous: ReelNumber,
   is_finished: Bool,
   started: Time,
-  until: Time,  // the next turn-up, or how far the track has got
-  length_um: Int,
+  until: Time,     // the next turn-up, or how far the track has got
+  length_um: Int,  // up to the break, if the sheet broke
+  status: Status,
 }
 
 // With no number, it's about the reel that's being wound.
 pub fn summary(state: State, number: ReelNumber?) -> Summary fails Refusal {
   reel = state.reels.reel(number else state.reels.current())
-  end = match reel.next {
-    some(next) => Point { time: next.time, position: next.position }
-    none => state.track.end() else fail Refusal.not_reached
-  }
-
+  end = end_of(state, reel)
+  evidence = state.doubts.evidence(reel, end.position)
   Summary {
     reel: reel.cut.reel,
     previous: reel.previous,
@@ -32,12 +31,20 @@ pub fn summary(state: State, number: ReelNumber?) -> Summary fails Refusal {
     started: reel.cut.time,
     until: end.time,
     // A reel that has been unwound past its start is empty.
-    length_um: max(end.position - reel.cut.position, 0),
+    length_um: max(evidence.end() - reel.cut.position, 0),
+    status: evidence.status(),
+  }
+}
+
+fn end_of(state: State, reel: Reel) -> Point fails Refusal {
+  match reel.next {
+    some(next) => Point { time: next.time, position: next.position }
+    none => state.track.end() else fail Refusal.not_reached
   }
 }
 
 // A defect's `position_um` is from the start of its reel, at the core.
-pub data Listed { position_um: Int, across_mm: u16, scanners: u64, kinds: u64 }
+pub data Listed { position_um: Int, across_mm: u16, scanners: u64, kinds: u64, status: Status }
 
 pub data Page { defects: List<Listed>, has_more: Bool }
 
@@ -54,11 +61,13 @@ pub fn defects_on(state: State, number: ReelNumber, after: Place?) -> Page fails
   has_more = found.size > page_size
   found.truncate(page_size)
 
+  evidence = state.doubts.evidence(reel, end_of(state, reel).position)
   listed = found.map(defect => Listed {
     position_um: defect.position - start,
     across_mm: defect.across_mm,
     scanners: defect.scanners,
     kinds: defect.kinds,
+    status: evidence.status_of(defect),
   })
 
   Page { defects: listed, has_more }

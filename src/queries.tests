@@ -15,6 +15,7 @@ test "a reel runs from its turn-up to the next, whenever those arrive" {
     started: 1_050_000,
     until: 30_000_000,
     length_um: 289_500_000,
+    status: :certain,
   }
 
   bench.turn_up(5, 21_075)

@@ -28,6 +28,11 @@ pub table Verdict | code: u8 | is_measured: Bool {
 // Unless the verdict is a measured one, `travel_um` is a guess.
 pub data Step { since: Time, until: Time, travel_um: Int, verdict: Verdict }
 
+// A scanner that comes back from a silence with an impossible count may only have been restarted.
+pub fn Step.is_sudden_break(self, setup: Setup) -> Bool {
+  @verdict is :broke and @until - @since <= setup.max_silence()
+}
+
 // The part of a micrometer that's left over from a step, and is carried into the next.
 type Carry = Int where 0 <= it < 1000
 

@@ -39,6 +39,12 @@ pub fn Setup.scanner(self, id: Int) -> ScannerSetup? {
 // The longest time between two readings, in microseconds, over which the sheet can be measured.
 pub fn Setup.max_silence(self) -> Int { @max_silence_ms * 1000 }
 
+// How far ahead of the reel a sighting can be, and still match a defect.
+pub fn Setup.span_um(self) -> Int {
+  furthest = @scanners.map(scanner => scanner.distance_um()).max() else panic("there's a scanner")
+  furthest + @tolerance.along_um()
+}
+
 pub fn ScannerSetup.distance_um(self) -> Int { @distance_mm * 1000 }
 
 pub fn Tolerance.along_um(self) -> Int { @along_mm * 1000 }

@@ -3,9 +3,10 @@ import server/saved_state
 import server/store
 import ./backlog { Backlog, Entry }
 import ./defects { Defects }
+import ./doubts { Doubts }
 import ./reels { ReelNumber, Reels }
 import ./refusal { Refusal }
-import ./scanners { Reading, Scanner, Verdict }
+import ./scanners { Reading, Scanner, Step, Verdict }
 import ./setup { Setup }
 import ./track { Track }
 import ./units { ScannerId, Time }
@@ -16,6 +17,7 @@ pub type State {
   pub readonly track: Track = Track(),
   pub readonly reels: Reels = Reels(),
   pub readonly defects: Defects = Defects(),
+  pub readonly doubts: Doubts = Doubts(),
 }
 
 pub State is store.Tables
@@ -72,28 +74,50 @@ pub fn State.turn_up(edit self, reel: ReelNumber, time: Time) fails Refusal {
 // Takes the track as far as the scanners' readings allow, and places what it has reached.
 fn State.catch_up(edit self, setup: Setup) {
   if @track.end() is none { @track.begin(@backlog.first_time(setup) else return) }
-  end = @extend_track(setup)
-  for entry in @backlog.take_through(end) { @place(setup, entry) }
+  for late in @backlog.take_through(@track_end()) { @place(setup, late) }
+
+  horizon = @backlog.horizon(setup) else panic("a scanner has reported")
+  loop {
+    candidates = @backlog.next_entries(@track_end())
+    step = backlog.choose(candidates)?.step else break
+    if step.until > horizon { break }
+    @follow(setup, step, candidates)
+  }
+
   @reels.place_cuts(@track)
   @track.forget_old_points(keep: setup.history_steps + 1)
 }
 
-fn State.place(edit self, setup: Setup, entry: Entry) {
-  time = entry.step.until
-  at_reel = @track.position_at(time) else panic("the track covers an entry that it has reached")
+fn State.track_end(self) -> Time { @track.end()?.time else panic("the track has begun") }
 
-  // The paper under the scanner is that much further along the sheet than the paper at the reel.
-  @defects.record(setup.tolerance, entry.scanner, time, at_reel + entry.distance_um, entry.flaws)
-}
+// Extends the track by the step that was chosen from the candidates.
+fn State.follow(edit self, setup: Setup, step: Step, candidates: [Entry]) {
+  since = @track_end()
+  reached = @backlog.take_through(step.until)
+  is_measured = step.verdict.is_measured
+  has_broken = reached.any(entry => entry.step.is_sudden_break(setup))
+    or (not is_measured and candidates.any(entry => entry.step.verdict is :broke))
 
-// Returns the time of the track's new end.
-fn State.extend_track(edit self, setup: Setup) -> Time {
-  horizon = @backlog.horizon(setup) else panic("a scanner has reported")
-  var end = @track.end()?.time else panic("the track has begun")
-  while backlog.choose(@backlog.next_entries(end)) is some(entry) and entry.step.until <= horizon {
-    @track.extend(entry.step)
-    end = entry.step.until
+  // After a break, the track skips the paper that was on its way to the reel. So that paper's
+  // defects are never matched with the new sheet's, and don't land on the next reel.
+  @track.extend(step, gap_um: if has_broken { setup.span_um() } else { 0 })
+  if has_broken or not is_measured {
+    @doubts.mark(@track, since, step.until, if has_broken { :broke } else { :unclear })
   }
 
-  end
+  for entry in reached { @place(setup, entry) }
+}
+
+fn State.place(edit self, setup: Setup, entry: Entry) {
+  Step { since, until, verdict, .. } = entry.step
+  if entry.step.is_sudden_break(setup) {
+    @doubts.mark(@track, since, until, :broke)
+  } else if verdict is :broke {
+    // If the sheet broke while this scanner was silent, the others would have seen it stop.
+    @doubts.mark_stops(@track, since, until)
+  }
+
+  // The paper under the scanner is that much further along the sheet than the paper at the reel.
+  at_reel = @track.position_at(until) else panic("the track covers an entry that it has reached")
+  @defects.record(setup.tolerance, entry.scanner, until, at_reel + entry.distance_um, entry.flaws)
 }

@@ -33,6 +33,17 @@ pub fn Track.position_at(self, time: Time) -> Position? {
   interpolate(before, try first_point(@points.all().after(time)), time)
 }
 
+// Visits the two ends of each step that overlaps a span of time.
+pub fn Track.each_step(self, since: Time, until: Time, visit: fn(Point, Point)) {
+  var from = first_point(@points.all().through(since).reversed()) else @start() else return
+  for row in @points.all().after(from.time) {
+    if from.time >= until { break }
+    to = Point { time: row.key(), position: row.value() }
+    visit(from, to)
+    from = to
+  }
+}
+
 // The sheet is taken to move steadily between two points.
 fn interpolate(from: Point, to: Point, time: Time) -> Position {
   require from.time <= time < to.time
@@ -45,10 +56,10 @@ fn interpolate(from: Point, to: Point, time: Time) -> Position {
 
 pub fn Track.begin(edit self, time: Time) { @points.insert(time, 0) }
 
-// Adds the part of a step that comes after the track's end.
-pub fn Track.extend(edit self, step: Step) {
+// Adds the part of a step that comes after the track's end, and then skips `gap_um` more.
+pub fn Track.extend(edit self, step: Step, gap_um: Int) {
   end = @end() else panic("the track has begun")
-  @points.insert(step.until, position_after(end, step))
+  @points.insert(step.until, position_after(end, step) + gap_um)
 }
 
 fn position_after(end: Point, step: Step) -> Position {

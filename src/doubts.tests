@@ -1,0 +1,142 @@
+import ./helpers { Bench, far, near, two_scanners }
+import ./queries
+import ./setup { Setup }
+
+// Each defect's millimeters into the reel, and its status.
+fn Bench.statuses(self, reel: u32) -> List<(Int, Status)> {
+  page = queries.defects_on(@state, reel, none)
+  page.defects.map(defect => (defect.position_um / 1000, defect.status))
+}
+
+// A reel's length in millimeters, and its status.
+fn Bench.length(self, reel: u32) -> (Int, Status) {
+  summary = queries.summary(@state, reel)
+  (summary.length_um / 1000, summary.status)
+}
+
+test "a defect is certain once it's on the reel" {
+  var bench = Bench { flaws: [(99_000, 1), (100_000, 1)] }
+  bench.turn_up(1, 0)
+  bench.run(0, 10_000)
+  expect bench.statuses(1) == [(99_000, :certain), (100_000, :not_wound)]
+  expect bench.length(1) == (100_000, :certain)
+}
+
+test "nothing is certain on a reel whose start wasn't measured" {
+  var bench = Bench { flaws: [(70_000, 1), (170_000, 1)] }
+  bench.run(1_000, 20_000)
+  expect bench.statuses(0) == [(60_000, :unknown_start), (160_000, :unknown_start)]
+
+  bench.turn_up(1, 500)
+  bench.turn_up(2, 10_000)
+  expect bench.statuses(1) == [(60_000, :unknown_start)]
+  expect bench.length(1) == (90_000, :unknown_start)
+  expect bench.statuses(2) == [(70_000, :certain)]
+}
+
+test "a break ends the reel's good paper, and the next reel is certain again" {
+  jumper = each(near, far)
+  var bench = Bench { flaws: [(90_000, 1), (140_000, 2)] }
+  bench.turn_up(1, 0)
+  bench.run(0, 10_000)
+
+  // One wheel spins 20 m in 100 ms, and both then stand still until the new sheet comes.
+  for ms in 10_100..=30_000 by 100 {
+    travel = 100_000 + 10 * max(ms - 20_000, 0)
+    for scanner in [near, far] {
+      is_at_flaw = ms == if scanner == near { 26_000 } else { 22_000 }
+      measured = travel + if scanner == jumper { 20_000 } else { 0 }
+      verdict = bench.read(scanner, ms, measured, if is_at_flaw { [3] } else { [] })
+      expect (verdict is :broke) == (scanner == jumper and ms == 10_100)
+    }
+  }
+
+  bench.turn_up(2, 21_000)
+  expect bench.statuses(1) == [(90_000, :certain), (140_000, :broke)]
+  expect bench.length(1) == (100_000, :broke)
+  expect bench.statuses(2) == [(60_000, :certain)]
+  expect bench.length(2) == (90_000, :certain)
+}
+
+test "a break counts even if the scanner that saw it reports it late" {
+  var bench = Bench { flaws: [(40_000, 1), (60_000, 1)] }
+  bench.turn_up(1, 0)
+  for ms in 0..=20_000 by 100 { bench.scan(near, ms, 10 * ms) }
+  expect bench.statuses(1) == [(40_000, :certain), (60_000, :certain)]
+
+  _ = bench.read(far, 5_000, 50_000)
+  expect bench.read(far, 5_100, 0) is :broke
+  expect bench.statuses(1) == [(40_000, :certain), (60_000, :broke)]
+}
+
+test "when every scanner is silent, what wasn't on the reel yet is uncertain" {
+  var bench = Bench { flaws: [(90_000, 1), (140_000, 1), (230_000, 1), (320_000, 1)] }
+  bench.turn_up(1, 0)
+  bench.run(0, 10_000)
+  bench.run(20_000, 40_000)
+  bench.turn_up(2, 30_000)
+  expect bench.statuses(1) == [(90_000, :certain), (140_000, :unclear), (230_000, :unclear)]
+  expect bench.length(1) == (300_000, :unclear)
+  expect bench.statuses(2) == [(20_000, :certain)]
+}
+
+test "a turn-up during a silence leaves both of its reels uncertain" {
+  var bench = Bench { flaws: [(300_000, 1)] }
+  bench.turn_up(1, 0)
+  bench.run(0, 10_000)
+  bench.turn_up(2, 15_000)
+  bench.run(20_000, 40_000)
+  expect bench.length(1) == (150_000, :unclear)
+  expect bench.statuses(2) == [(150_000, :unknown_start)]
+}
+
+test "a defect that was on its way during a silence is uncertain until it's seen again" {
+  var bench = Bench { flaws: [(138_000, 1), (149_000, 1)] }
+  bench.turn_up(1, 0)
+  bench.run(0, 10_000)
+  bench.run(13_000, 20_000)
+  bench.turn_up(2, 13_500)
+  expect bench.statuses(2) == [(3_000, :unclear), (14_000, :certain)]
+}
+
+test "a counter that's too small to tell forward from backward makes positions uncertain" {
+  var bench = Bench { setup: Setup { ..two_scanners, scanners: two_scanners.scanners[..1] } }
+  bench.turn_up(1, 0)
+  _ = bench.read(near, 0, 0, [1])
+  expect bench.read(near, 1_000, 25_000, [2]) is :rollover
+  expect bench.read(near, 2_500, 62_500) is :unclear
+  expect bench.statuses(1) == [(10_000, :certain), (35_000, :unclear)]
+}
+
+test "a scanner that restarts casts no doubt, unless the sheet stopped while it was away" {
+  has_stopped = each(false, true)
+  var bench = Bench {}
+  bench.turn_up(1, 0)
+  bench.run(0, 1_000)
+  for ms in 1_100..=9_000 by 100 {
+    _ = bench.read(near, ms, 10 * if has_stopped { min(ms, 5_000) } else { ms })
+  }
+
+  expect bench.read(far, 9_000, 5_000_000) is :broke
+  expect bench.length(1) == if has_stopped { (50_000, :unclear) } else { (90_000, :certain) }
+}
+
+test "an impossible count after every scanner was silent is a break" {
+  var bench = Bench {}
+  bench.turn_up(1, 0)
+  bench.run(0, 1_000)
+  expect bench.read(far, 60_000, 5_000_000) is :broke
+  expect bench.length(1) == (10_000, :broke)
+}
+
+test "counts that back up into a finished reel aren't believed" {
+  var bench = Bench { flaws: [(25_000, 1)] }
+  bench.run(0, 5_000)
+  bench.turn_up(1, 0)
+  bench.turn_up(2, 5_000)
+  for step in 1..=40 { bench.read_both(5_000 + 100 * step, 50_000 - 1_000 * step) }
+  bench.turn_up(3, 9_000)
+  expect bench.statuses(1) == [(25_000, :unclear)]
+  expect bench.length(2) == (0, :unclear)
+  expect bench.length(3) == (0, :unknown_start)
+}
