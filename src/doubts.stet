@@ -11,11 +11,12 @@ pub table Status | code: u8 {
   certain        | 0
   not_wound      | 1  // It hasn't got to the reel yet, so a turn-up could still put it on the next.
   unknown_start  | 2  // Where the reel starts isn't known.
-  unclear        | 3  // Some of the sheet's travel had to be guessed.
-  broke          | 4  // It's past a break, and may never have been wound.
+  slipped        | 3  // Two scanners' wheels disagree about the sheet's travel.
+  unclear        | 4  // Some of the sheet's travel had to be guessed.
+  broke          | 5  // It's past a break, and may never have been wound.
 }
 
-pub type Cause = Status where it is :unclear | :broke
+pub type Cause = Status where it is :slipped | :unclear | :broke
 
 fn worse(a: Status, b: Status) -> Status {
   if a.code >= b.code { a } else { b }

@@ -140,3 +140,38 @@ test "counts that back up into a finished reel aren't believed" {
   expect bench.length(2) == (0, :unclear)
   expect bench.length(3) == (0, :unknown_start)
 }
+
+test "a wheel that stops while the other turns makes positions uncertain, even at a crawl" {
+  (stalled, mm_per_s) = (each(near, far), each(100, 10_000))
+  var bench = Bench { flaws: [(60_000, 1), (140_000, 1)] }
+  bench.turn_up(1, 0)
+  bench.run(0, 10_000)
+  for ms in 100..=5_000 by 100 {
+    for scanner in [near, far] {
+      travel = if scanner == stalled { 0 } else { mm_per_s * ms / 1000 }
+      _ = bench.read(scanner, 10_000 + ms, 100_000 + travel)
+    }
+  }
+
+  expect bench.statuses(1) == [(60_000, :certain), (140_000, :slipped)]
+}
+
+test "wheels may differ by the tolerance over the length of the line, however long the reel" {
+  extra_mm_per_s = each(-30, 30, 50)  // at 10 m/s, where 40 would be 200 mm in 50 m
+  var bench = Bench {}
+  bench.turn_up(1, 0)
+  for second in 0..=600 {
+    mm = 10_000 * second
+    _ = bench.read(
+      near,
+      1000 * second,
+      mm + extra_mm_per_s * second,
+      if second == 594 { [7] } else { [] },
+    )
+    _ = bench.read(far, 1000 * second, mm, if second == 590 { [7] } else { [] })
+  }
+
+  expected: Status = if extra_mm_per_s.abs() < 40 { :certain } else { :slipped }
+  expect bench.length(1).1 == expected
+  expect bench.statuses(1).map(defect => defect.1) == [expected]
+}

@@ -4,16 +4,18 @@ import server/store
 import ./backlog { Backlog, Entry }
 import ./defects { Defects }
 import ./doubts { Doubts }
+import ./drift { Drifts }
 import ./reels { ReelNumber, Reels }
 import ./refusal { Refusal }
 import ./scanners { Reading, Scanner, Step, Verdict }
 import ./setup { Setup }
 import ./track { Track }
-import ./units { ScannerId, Time }
+import ./units { Position, ScannerId, Time }
 
 pub type State {
   scanners: store.Table<ScannerId, Scanner> = store.Table(),
   backlog: Backlog = Backlog(),
+  drifts: Drifts = Drifts(),
   pub readonly track: Track = Track(),
   pub readonly reels: Reels = Reels(),
   pub readonly defects: Defects = Defects(),
@@ -109,15 +111,27 @@ fn State.follow(edit self, setup: Setup, step: Step, candidates: [Entry]) {
 }
 
 fn State.place(edit self, setup: Setup, entry: Entry) {
-  Step { since, until, verdict, .. } = entry.step
-  if entry.step.is_sudden_break(setup) {
-    @doubts.mark(@track, since, until, :broke)
-  } else if verdict is :broke {
-    // If the sheet broke while this scanner was silent, the others would have seen it stop.
-    @doubts.mark_stops(@track, since, until)
-  }
+  time = entry.step.until
+  at_reel = @track.position_at(time) else panic("the track covers an entry that it has reached")
+  @check_against_track(setup, entry, at_reel)
 
   // The paper under the scanner is that much further along the sheet than the paper at the reel.
-  at_reel = @track.position_at(until) else panic("the track covers an entry that it has reached")
-  @defects.record(setup.tolerance, entry.scanner, until, at_reel + entry.distance_um, entry.flaws)
+  @defects.record(setup.tolerance, entry.scanner, time, at_reel + entry.distance_um, entry.flaws)
+}
+
+// Marks the track wherever a scanner's own step casts doubt on it.
+fn State.check_against_track(edit self, setup: Setup, entry: Entry, at_reel: Position) {
+  Step { since, until, travel_um, verdict } = entry.step
+  match verdict {
+    :first | :unclear => {}
+    :broke if entry.step.is_sudden_break(setup) => @doubts.mark(@track, since, until, :broke)
+    // If the sheet broke while this scanner was silent, the others would have seen it stop.
+    :broke => @doubts.mark_stops(@track, since, until)
+    :forward | :rollover | :backward => {
+      earlier = @track.position_at(since) else return  // It has been forgotten.
+      if not @drifts.agrees(setup, entry.scanner, travel_um, at_reel - earlier) {
+        @doubts.mark(@track, since, until, :slipped)
+      }
+    }
+  }
 }
