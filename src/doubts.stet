@@ -2,7 +2,8 @@
 import server/store
 import ./defects { Defect }
 import ./reels { Reel }
-import ./track { Point, Track }
+import ./setup { Setup }
+import ./track { Point }
 import ./units { Position, Time }
 
 // How far a position can be trusted, and the code that the client is sent. If several apply, the
@@ -22,8 +23,13 @@ fn worse(a: Status, b: Status) -> Status {
   if a.code >= b.code { a } else { b }
 }
 
-// The paper before `from` was on the reel throughout.
-pub data Doubt { since: Time, until: Time, from: Position, cause: Cause }
+pub data Doubt {
+  since: Time,
+  until: Time,
+  cause: Cause,
+  from: Position,      // the first paper that it casts doubt on
+  overstated_um: Int,  // the most by which the track may overstate the sheet's travel
+}
 
 // Each row is one step of the track, under the time that it ends. So rows never overlap.
 pub type Doubts { rows: store.Table<Time, Doubt, store.OnDisk> = store.Table() }
@@ -32,32 +38,41 @@ pub Doubts is store.Tables
 
 pub fn Doubts.new() -> Doubts { Doubts {} }
 
-// Marks each step of the track that overlaps a span of time.
-pub fn Doubts.mark(edit self, track: Track, since: Time, until: Time, cause: Cause) {
-  track.each_step(since, until, (from, to) => @mark_step(from, to, cause))
+// The sheet broke in this step. `gap_um` is the part of it that the track skipped.
+pub fn broken(from: Point, to: Point, gap_um: Int = 0) -> Doubt {
+  lowest = min(from.position, to.position - gap_um)
+  Doubt {
+    since: from.time,
+    until: to.time,
+    cause: :broke,
+    from: lowest,
+    overstated_um: to.position - lowest,
+  }
 }
 
-// Marks the start of each stop in a span of time.
-pub fn Doubts.mark_stops(edit self, track: Track, since: Time, until: Time) {
-  var was_moving = true
-  track.each_step(since, until, (from, to) => {
-    is_moving = to.position > from.position
-    if was_moving and not is_moving { @mark_step(from, to, :unclear) }
-    was_moving = is_moving
-  })
+// This step wasn't measured reliably, so for all that's known the sheet ran backward at top speed.
+pub fn unmeasured(setup: Setup, from: Point, to: Point, cause: Cause) -> Doubt {
+  reversal_um = Int(i128(to.time - from.time) * setup.top_speed_mm_per_s / 1000)
+  Doubt {
+    since: from.time,
+    until: to.time,
+    cause,
+    from: min(from.position, to.position),
+    overstated_um: max(to.position - from.position, 0) + reversal_um,
+  }
 }
 
-fn Doubts.mark_step(edit self, from: Point, to: Point, cause: Cause) {
-  if @rows.get(to.time) is some(known) and known.cause.code >= cause.code { return }
-  doubt = Doubt { since: from.time, until: to.time, from: min(from.position, to.position), cause }
-  @rows.put(to.time, doubt)
+// A step keeps only its worst doubt.
+pub fn Doubts.add(edit self, doubt: Doubt) {
+  if @rows.get(doubt.until) is some(known) and known.cause.code >= doubt.cause.code { return }
+  @rows.put(doubt.until, doubt)
 }
 
 // All that bears on how certain the positions on one reel are.
 pub data Evidence {
   is_start_known: Bool,
   earlier: Doubt?,      // the last doubt before the reel's turn-up
-  during: List<Doubt>,  // for each cause, one doubt that spans all those since the turn-up
+  during: List<Doubt>,  // the first of each cause on this reel, with the lowest `from` of any
   finished: Time?,
   is_end_known: Bool,
   wound_to: Position,
@@ -67,6 +82,7 @@ pub fn Doubts.evidence(self, reel: Reel, wound_to: Position) -> Evidence {
   started = reel.cut.time
   finished = reel.next?.time
   var is_start_known = reel.cut.is_known, during = Map<Status, Doubt>()
+  var surely_wound_to = wound_to
   for row in @rows.all().after(started) {
     doubt = row.value()
     if finished is some(time) and doubt.since >= time { break }
@@ -76,15 +92,19 @@ pub fn Doubts.evidence(self, reel: Reel, wound_to: Position) -> Evidence {
     }
 
     edit span = during.get_or_insert(doubt.cause, doubt)
-    span.until = doubt.until
     span.from = min(span.from, doubt.from)
+    surely_wound_to -= doubt.overstated_um
   }
+
+  // If the sheet backed up in a doubt or after it, paper that was on the reel before may have come
+  // off again.
+  spans = during.values().map(span => Doubt { ..span, from: min(span.from, surely_wound_to) })
 
   earlier = @rows.all().through(started).reversed().next()?.value()
   Evidence {
     is_start_known,
     earlier,
-    during: during.values(),
+    during: spans,
     finished,
     is_end_known: reel.next?.is_known else true,
     wound_to,

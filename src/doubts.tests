@@ -70,13 +70,18 @@ test "a break counts even if the scanner that saw it reports it late" {
 }
 
 test "when every scanner is silent, what wasn't on the reel yet is uncertain" {
-  var bench = Bench { flaws: [(90_000, 1), (140_000, 1), (230_000, 1), (320_000, 1)] }
+  var bench = Bench { flaws: [(90_000, 1), (140_000, 1), (230_000, 1), (520_000, 1)] }
   bench.turn_up(1, 0)
   bench.run(0, 10_000)
   bench.run(20_000, 40_000)
-  bench.turn_up(2, 30_000)
+
+  // In those 10 s the sheet could have backed up 300 m, and only 200 m has been wound since.
+  expect bench.statuses(1)[0] == (90_000, :unclear)
+
+  bench.run(40_100, 60_000)
+  bench.turn_up(2, 50_000)
   expect bench.statuses(1) == [(90_000, :certain), (140_000, :unclear), (230_000, :unclear)]
-  expect bench.length(1) == (300_000, :unclear)
+  expect bench.length(1) == (500_000, :unclear)
   expect bench.statuses(2) == [(20_000, :certain)]
 }
 
@@ -105,6 +110,10 @@ test "a counter that's too small to tell forward from backward makes positions u
   _ = bench.read(near, 0, 0, [1])
   expect bench.read(near, 1_000, 25_000, [2]) is :rollover
   expect bench.read(near, 2_500, 62_500) is :unclear
+  for second in 1..=2 {
+    _ = bench.read(near, 2_500 + 1_000 * second, 62_500 + 25_000 * second)
+  }
+
   expect bench.statuses(1) == [(10_000, :certain), (35_000, :unclear)]
 }
 
@@ -153,6 +162,14 @@ test "a wheel that stops while the other turns makes positions uncertain, even a
     }
   }
 
+  // Both then turn for long enough to make up for any reversal that the stall could have hidden.
+  for second in 1..=15 {
+    for scanner in [near, far] {
+      travel = 10_000 * second + if scanner == stalled { 0 } else { 5 * mm_per_s }
+      _ = bench.read(scanner, 15_000 + 1_000 * second, 100_000 + travel)
+    }
+  }
+
   expect bench.statuses(1) == [(60_000, :certain), (140_000, :slipped)]
 }
 
@@ -174,4 +191,18 @@ test "wheels may differ by the tolerance over the length of the line, however lo
   expected: Status = if extra_mm_per_s.abs() < 40 { :certain } else { :slipped }
   expect bench.length(1).1 == expected
   expect bench.statuses(1).map(defect => defect.1) == [expected]
+}
+
+test "paper that's unwound after a break isn't said to be on the reel" {
+  var bench = Bench { flaws: [(70_000, 1), (90_000, 1)] }
+  bench.turn_up(1, 0)
+  bench.run(0, 10_000)
+  for step in 1..=20 {
+    _ = bench.read(near, 10_000 + 100 * step, 100_000 - 1_000 * step)
+    _ = bench.read(far, 10_000 + 100 * step, 500_000 - 1_000 * step)
+  }
+
+  bench.turn_up(2, 12_000)
+  expect bench.statuses(1) == [(70_000, :certain), (90_000, :broke)]
+  expect bench.length(1) == (80_000, :broke)
 }

@@ -9,7 +9,7 @@ import ./reels { ReelNumber, Reels }
 import ./refusal { Refusal }
 import ./scanners { Reading, Scanner, Step, Verdict }
 import ./setup { Setup }
-import ./track { Track }
+import ./track { Point, Track }
 import ./units { Position, ScannerId, Time }
 
 pub type State {
@@ -76,11 +76,11 @@ pub fn State.turn_up(edit self, reel: ReelNumber, time: Time) fails Refusal {
 // Takes the track as far as the scanners' readings allow, and places what it has reached.
 fn State.catch_up(edit self, setup: Setup) {
   if @track.end() is none { @track.begin(@backlog.first_time(setup) else return) }
-  for late in @backlog.take_through(@track_end()) { @place(setup, late) }
+  for late in @backlog.take_through(@track_end().time) { @place(setup, late) }
 
   horizon = @backlog.horizon(setup) else panic("a scanner has reported")
   loop {
-    candidates = @backlog.next_entries(@track_end())
+    candidates = @backlog.next_entries(@track_end().time)
     step = backlog.choose(candidates)?.step else break
     if step.until > horizon { break }
     @follow(setup, step, candidates)
@@ -90,11 +90,11 @@ fn State.catch_up(edit self, setup: Setup) {
   @track.forget_old_points(keep: setup.history_steps + 1)
 }
 
-fn State.track_end(self) -> Time { @track.end()?.time else panic("the track has begun") }
+fn State.track_end(self) -> Point { @track.end() else panic("the track has begun") }
 
 // Extends the track by the step that was chosen from the candidates.
 fn State.follow(edit self, setup: Setup, step: Step, candidates: [Entry]) {
-  since = @track_end()
+  start = @track_end()
   reached = @backlog.take_through(step.until)
   is_measured = step.verdict.is_measured
   has_broken = reached.any(entry => entry.step.is_sudden_break(setup))
@@ -102,9 +102,12 @@ fn State.follow(edit self, setup: Setup, step: Step, candidates: [Entry]) {
 
   // After a break, the track skips the paper that was on its way to the reel. So that paper's
   // defects are never matched with the new sheet's, and don't land on the next reel.
-  @track.extend(step, gap_um: if has_broken { setup.span_um() } else { 0 })
-  if has_broken or not is_measured {
-    @doubts.mark(@track, since, step.until, if has_broken { :broke } else { :unclear })
+  gap_um = if has_broken { setup.span_um() } else { 0 }
+  @track.extend(step, gap_um)
+  if has_broken {
+    @doubts.add(doubts.broken(start, @track_end(), gap_um))
+  } else if not is_measured {
+    @doubts.add(doubts.unmeasured(setup, start, @track_end(), :unclear))
   }
 
   for entry in reached { @place(setup, entry) }
@@ -124,14 +127,25 @@ fn State.check_against_track(edit self, setup: Setup, entry: Entry, at_reel: Pos
   Step { since, until, travel_um, verdict } = entry.step
   match verdict {
     :first | :unclear => {}
-    :broke if entry.step.is_sudden_break(setup) => @doubts.mark(@track, since, until, :broke)
-    // If the sheet broke while this scanner was silent, the others would have seen it stop.
-    :broke => @doubts.mark_stops(@track, since, until)
+    :broke if entry.step.is_sudden_break(setup) =>
+      @track.each_step(since, until, (from, to) => @doubts.add(doubts.broken(from, to)))
+    :broke => @doubt_stops(setup, since, until)
     :forward | :rollover | :backward => {
       earlier = @track.position_at(since) else return  // It has been forgotten.
-      if not @drifts.agrees(setup, entry.scanner, travel_um, at_reel - earlier) {
-        @doubts.mark(@track, since, until, :slipped)
-      }
+      if @drifts.agrees(setup, entry.scanner, travel_um, at_reel - earlier) { return }
+      @track.each_step(since, until, (from, to) => {
+        @doubts.add(doubts.unmeasured(setup, from, to, :slipped))
+      })
     }
   }
+}
+
+// If the sheet broke while a scanner was silent, the others would have seen it stop.
+fn State.doubt_stops(edit self, setup: Setup, since: Time, until: Time) {
+  var was_moving = true
+  @track.each_step(since, until, (from, to) => {
+    is_moving = to.position > from.position
+    if was_moving and not is_moving { @doubts.add(doubts.unmeasured(setup, from, to, :unclear)) }
+    was_moving = is_moving
+  })
 }

@@ -1,0 +1,243 @@
+// A made-up paper line that knows where its flaws really are. It speeds up, slows down and backs
+// up at random, and the server is judged on the frames that its scanners would send.
+import random
+import ./queries
+import ./scanners { Flaw, Reading }
+import ./setup { Encoder, ScannerSetup, Setup }
+import ./state { State }
+
+const tick_us = 10_000
+const run_us = 150_000_000
+const speed_change = 20     // in mm/s each tick, or 2 m/s²
+const late_us = 20_000_000  // The server doesn't wait for a scanner that's this far behind.
+const tolerance_um = 200_000
+
+const line = Setup {
+  top_speed_mm_per_s: 20_000,
+  max_silence_ms: 800,  // At 2 m/s², taking the speed as steady for this long is 160 mm out.
+  scanners: [
+    scanner(0, 4_000, 700_001, 14),
+    scanner(1, 25_000, 123_457, 20),
+    scanner(2, 60_000, 1_000_000, 32),
+  ],
+}
+
+fn scanner(id: Int, distance_mm: Int, nm_per_count: Int, counter_bits: Int) -> ScannerSetup {
+  ScannerSetup { id, distance_mm, encoder: Encoder { nm_per_count, counter_bits } }
+}
+
+type Fault = sheet_breaks | one_goes_silent | all_go_silent | wheel_stalls
+
+type Message = reading(Int, Reading) | turn_up(u32, Int)
+
+data Watcher {
+  setup: ScannerSetup,
+  period_us: Int,
+  delay_us: Int,  // how long its frames take to arrive
+  zero_um: Int,   // the wheel has measured the sheet's travel plus this
+  due: Int = 0,
+  silent_until: Int = 0,
+  stalled_until: Int = 0,
+}
+
+data TrueFlaw { position_um: Int, across_mm: u16, is_seen: Bool = false }
+
+data Mill {
+  rng: random.Rng,
+  watchers: List<Watcher>,
+  now: Int = 0,
+  wound_um: Int = 0,
+  speed: Int = 10_000,
+  target_speed: Int = 10_000,
+  next_flaw_um: Int = 61_000_000,
+  flaws: List<TrueFlaw> = [],
+  cuts_um: List<Int> = [0],                            // where reel 1, reel 2 and so on start
+  sent: List<(Int, Message)> = [(0, :turn_up(1, 0))],  // with the times that they arrive
+}
+
+fn Mill.new(seed: Int) -> Mill {
+  var rng = random.new(seed)
+  watchers = line.scanners.map(setup => Watcher {
+    setup,
+    period_us: tick_us * rng.between(10, 25),
+    delay_us: if rng.chance(0.2) { late_us } else { rng.below(1_000_000) },
+    zero_um: rng.below(1 << 30),
+  })
+
+  Mill { rng, watchers }
+}
+
+fn Mill.tick(edit self) {
+  @steer()
+  travel_um = @speed * tick_us / 1000
+
+  // Flaws are made just before the first scanner, a meter or more apart.
+  if @wound_um + 61_000_000 >= @next_flaw_um {
+    @flaws.push(TrueFlaw { position_um: @next_flaw_um, across_mm: u16(@rng.below(3) * 1000) })
+    @next_flaw_um += @rng.between(1_000_000, 20_000_000)
+  }
+
+  for index in 0..@watchers.size { @watch(index, travel_um) }
+  @wound_um += travel_um
+  @now += tick_us
+}
+
+fn Mill.steer(edit self) {
+  on_reel_um = @wound_um - @cuts_um[@cuts_um.size - 1]
+  if @rng.chance(0.001) {
+    @target_speed = [-3_000, -1_000, 0, 5_000, 20_000][@rng.below(5)]
+  }
+
+  if on_reel_um < 10_000_000 { @target_speed = max(@target_speed, 5_000) }
+  @speed += (@target_speed - @speed).clamp(-speed_change, speed_change)
+
+  if @speed > 0 and on_reel_um > 20_000_000 and @rng.chance(0.0005) {
+    @cuts_um.push(@wound_um)
+    @sent.push((@now + @rng.below(500_000), :turn_up(u32(@cuts_um.size), @now)))
+  }
+}
+
+// Sends a reading at the moment that a flaw passes the scanner, or else if one is due.
+fn Mill.watch(edit self, index: Int, travel_um: Int) {
+  edit watcher = @watchers[index]
+  wheel_travel_um = if @now < watcher.stalled_until { 0 } else { travel_um }
+  wheel_um = @wound_um + watcher.zero_um
+  watcher.zero_um += wheel_travel_um - travel_um
+  if @now < watcher.silent_until { return }
+
+  from = @wound_um + 1000 * watcher.setup.distance_mm
+  (low, high) = (min(from, from + travel_um), max(from, from + travel_um))
+  var into_tick = 0, flaws = List<Flaw>()
+  if edit @flaws.first_where(flaw => low < flaw.position_um <= high) is some(flaw) {
+    into_tick = min((flaw.position_um - from) * tick_us / travel_um, tick_us - 1)
+    flaws.push(Flaw { across_mm: flaw.across_mm + u16(@rng.below(10)), kind: 0 })
+    flaw.is_seen = true
+  } else if @now < watcher.due {
+    return
+  }
+
+  Encoder { nm_per_count, counter_bits } = watcher.setup.encoder
+  counts = ((wheel_um + wheel_travel_um * into_tick / tick_us) * 1000).floor_div(nm_per_count)
+  reading = Reading {
+    time: @now + into_tick,
+    count: u32(counts.floor_mod(1 << counter_bits)),
+    flaws,
+  }
+
+  @sent.push((reading.time + watcher.delay_us, :reading(index, reading)))
+  watcher.due = @now + watcher.period_us
+}
+
+fn Mill.suffer(edit self, fault: Fault) {
+  victim = @rng.below(@watchers.size)
+  until = @now + @rng.between(500_000, 10_000_000)
+  match fault {
+    :sheet_breaks => {
+      // The paper that's on its way is lost, and a wheel that has counts to spare spins free.
+      @flaws.retain(flaw => flaw.position_um < @wound_um)
+      @watchers[1 + @rng.below(2)].zero_um += 60_000_000
+    }
+    :one_goes_silent => @watchers[victim].silent_until = until
+    :all_go_silent => for edit watcher in @watchers { watcher.silent_until = until + 2_000_000 }
+    :wheel_stalls => @watchers[victim].stalled_until = until
+  }
+}
+
+// Runs the line, with the fault a third of the way through, and gives the server all that was sent.
+fn run(seed: Int, fault: Fault?) -> (Mill, State) {
+  var mill = Mill(seed), state = State()
+  while mill.now < run_us {
+    if mill.now == run_us / 3 and fault is some(kind) { mill.suffer(kind) }
+    mill.tick()
+  }
+
+  for (_, message) in mill.sent.sorted_by(sent => sent.0) {
+    match message {
+      :reading(id, reading) => _ = state.report(line, id, reading)
+      :turn_up(reel, time) => state.turn_up(reel, time)
+    }
+  }
+
+  (mill, state)
+}
+
+// Every defect on every reel that the track has reached, at its place on the real sheet.
+fn all_defects(mill: Mill, state: State) -> List<queries.Listed> {
+  var found = List<queries.Listed>()
+  for reel in 1..=state.reels.current() {
+    for defect in queries.defects_on(state, reel, none).defects {
+      found.push(queries.Listed {
+        ..defect,
+        position_um: mill.cuts_um[reel - 1] + defect.position_um,
+      })
+    }
+  }
+
+  found
+}
+
+fn is_at(defect: queries.Listed, flaw: TrueFlaw) -> Bool {
+  (defect.position_um - flaw.position_um).abs() <= tolerance_um
+    and 0 <= Int(defect.across_mm) - flaw.across_mm < 10
+}
+
+fn expect_certain_answers_are_right(mill: Mill, state: State) {
+  certain = all_defects(mill, state).filter(defect => defect.status is :certain)
+  for defect in certain { expect mill.flaws.any(flaw => is_at(defect, flaw)) }
+  for flaw in mill.flaws { expect certain.count(defect => is_at(defect, flaw)) <= 1 }
+
+  for reel in 1..state.reels.current() {
+    summary = queries.summary(state, reel)
+    true_length_um = mill.cuts_um[reel] - mill.cuts_um[reel - 1]
+    if summary.status is :certain {
+      expect (summary.length_um - true_length_um).abs() <= tolerance_um
+    }
+  }
+}
+
+// The last few once found mistakes.
+const seeds: List<Int> = List.filled_by(25, index => index) + [104, 309, 514, 587]
+
+test "each flaw is listed once and with certainty, as long as some scanner reports on time" {
+  set_time_limit(120s)
+  fault: Fault? = each(none, some(Fault.one_goes_silent))
+  (mill, state) = run(seed: each(seeds), fault)
+  expect_certain_answers_are_right(mill, state)
+
+  defects = all_defects(mill, state)
+  is_covered =
+    mill.watchers.any(watcher => watcher.silent_until == 0 and watcher.delay_us < late_us)
+  if not is_covered and fault is not none { return }
+
+  expect defects.all(defect => defect.status is :certain | :not_wound)
+  for defect in defects { expect mill.flaws.any(flaw => is_at(defect, flaw)) }
+
+  // The last few meters may still be waiting for a scanner's next reading.
+  for flaw in mill.flaws.filter(
+    flaw => flaw.is_seen and flaw.position_um < mill.wound_um + 50_000_000
+  ) {
+    expect defects.count(defect => is_at(defect, flaw)) == 1
+  }
+}
+
+test "whatever goes wrong, what's called certain is right, and later reels are certain again" {
+  set_time_limit(120s)
+  fault = each(Fault.sheet_breaks, Fault.all_go_silent, Fault.wheel_stalls)
+  (mill, state) = run(seed: each(seeds), fault)
+  expect_certain_answers_are_right(mill, state)
+
+  for reel in 1..=state.reels.current() {
+    summary = queries.summary(state, reel)
+    if summary.started > run_us / 3 + 13_000_000 {
+      // A bad guess can put a turn-up behind the one before it, which leaves that reel empty.
+      is_misplaced = queries.summary(state, reel - 1).length_um == 0
+      expect summary.status is :certain or (is_misplaced and summary.status is :unknown_start)
+    }
+
+    if fault is :sheet_breaks
+        and summary.started < run_us / 3 - 500_000
+        and summary.until > run_us / 3 {
+      expect summary.status is :broke
+    }
+  }
+}
