@@ -11,9 +11,9 @@ pub type Place = (Position, u16)
 pub data Defect {
   position: Position,
   across_mm: u16,
-  scanners: u64,  // a bit for each scanner that saw it
-  kinds: u64,     // a bit for each kind that it was reported as
-  last_seen: Time,
+  scanners: u64,    // a bit for each scanner that saw it
+  kinds: u64,       // a bit for each kind that it was reported as
+  last_seen: Time,  // at this position, or very near it
 }
 
 pub fn Defect.place(self) -> Place { (@position, @across_mm) }
@@ -79,7 +79,12 @@ fn merge(edit defects: List<Defect>, sighting: Defect, tolerance: Tolerance) -> 
   edit defect = defects[index]
   defect.scanners |= sighting.scanners
   defect.kinds |= sighting.kinds
-  defect.last_seen = max(defect.last_seen, sighting.last_seen)
+
+  // A sighting only vouches for the position if it leaves half the tolerance for its own error.
+  if 2 * separation_um(defect, sighting).0 <= tolerance.along_um() {
+    defect.last_seen = max(defect.last_seen, sighting.last_seen)
+  }
+
   index
 }
 

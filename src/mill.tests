@@ -196,7 +196,7 @@ fn expect_certain_answers_are_right(mill: Mill, state: State) {
 }
 
 // The last few once found mistakes.
-const seeds: List<Int> = List.filled_by(25, index => index) + [104, 309, 514, 587]
+const seeds: List<Int> = List.filled_by(25, index => index) + [104, 309, 514, 587, 767]
 
 test "each flaw is listed once and with certainty, as long as some scanner reports on time" {
   set_time_limit(120s)
