@@ -52,6 +52,22 @@ pub fn Scanner.new(encoder: Encoder, reading: Reading) -> Scanner {
 pub fn Scanner.advance(edit self, setup: Setup, reading: Reading) {
   require reading.time > @last.time
 
+  // Suppose that the sheet kept to its top speed, and took the counter through zero `laps` times.
+  // Then it isn't called a break, and if it's called measured, the verdict and length are right.
+  claim every laps: Int {
+    spec moved_nm =
+      (reading.count + laps * @encoder.lap() - old @last.count) * @encoder.nm_per_count
+    spec furthest_nm = setup.top_speed_mm_per_s * (reading.time - old @last.time)
+    if -furthest_nm <= moved_nm <= furthest_nm {
+      @step.verdict is not :broke
+        and if @step.verdict.is_measured {
+          @step.travel_um * 1000 + @carry_nm == moved_nm + old @carry_nm
+            and (@step.verdict is :backward) == (moved_nm < 0)
+            and (@step.verdict is :rollover) == (laps > 0)
+        }
+    }
+  }
+
   elapsed = reading.time - @last.time
   change = Change {
     lap: @encoder.lap(),
@@ -61,7 +77,12 @@ pub fn Scanner.advance(edit self, setup: Setup, reading: Reading) {
   }
 
   verdict = judge(change, is_after_silence: elapsed > setup.max_silence())
-  counts = if verdict is :broke { 0 } else { change.likeliest(@expected_counts(elapsed)) }
+  counts: i128 = match change.meaning() {
+    :moved(only) => only
+    :ambiguous => change.likeliest(@expected_counts(elapsed))
+    :impossible => 0
+  }
+
   if verdict is not :unclear { @counts_per_s = Int(counts * 1_000_000 / elapsed) }
 
   is_wild_guess = verdict is :unclear and counts * @encoder.nm_per_count < -max_guessed_reversal_nm
