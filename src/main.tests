@@ -1,5 +1,6 @@
 // These tests run the real main on a simulated network, disk and clock.
-import server/scenarios { checkpoint, power_loss, set_disk_fault, start, write_bytes }
+import tasks
+import server/scenarios { checkpoint, power_loss, send_sigterm, set_disk_fault, start, write_bytes }
 import ./client { ask_defects, ask_reel, frame, reading, refusal, turn_up }
 
 with scenarios
@@ -180,5 +181,69 @@ test "the server doesn't start with a setup that can't be right" {
   bad_file = setup_file.replace(right, wrong)
   scenarios.run(main, autostart: false, files: [("line.json", bad_file)], () => {
     expect scenarios.run_command("--listen 127.0.0.1:8090 --setup line.json").exit_code == 2
+  })
+}
+
+// Each defect's millimeters into the reel, and its scanners.
+fn listing(reel: u32) -> List<(Int, u64)> {
+  page = client.parse_defects(send("office", ask_defects(reel)))
+  page.defects.map(defect => (defect.position_um / 1000, defect.scanners))
+}
+
+// The line runs at 20 m/s. Scanner 2 sees a flaw at once, and scanner 1 sees it two seconds later.
+fn reading_at(scanner: u8, second: Int) -> List<u8> {
+  flaws: List<(u16, u8)> = if second == 4 - 2 * Int(scanner) { [(700, 0)] } else { [] }
+  reading(scanner, second * 1_000_000, 20_000 * second * scanner, flaws)
+}
+
+test "scanners and the winder can all send at once, in any order" {
+  with_server(() => {
+    _ = simulate(only: [], () => tasks.map_index(3, id => {
+      if id == 0 { return send("winder", turn_up(1, 0) + turn_up(2, 2_000_000)) }
+      send("scanner-{id}", [0, 1, 2, 3].flat_map(second => reading_at(u8(id), second)))
+    }))
+
+    expect listing(1) == []
+    expect listing(2) == [(10_000, 0b110)]
+  })
+}
+
+test "of two winders that give one number to different turn-ups, just one succeeds" {
+  with_server(() => {
+    replies = simulate(only: [], () => tasks.map_index(2, i => send("winder-{i}", turn_up(7, i))))
+    expect replies.sorted() == [frame(0x82, []), refusal(8)]
+  })
+}
+
+// This runs many times, with a crash, a power loss or a failed disk at each write and sync in turn.
+test "whatever fails, an acknowledged flaw is kept, and one that's sent again is listed once" {
+  set_time_limit(120s)
+  with_server(() => {
+    _ = send("setup", turn_up(1, 0) + reading_at(1, 0))
+    reply = simulate(() => send("before", reading_at(2, 0)))
+    if reply != first { expect send("after", reading_at(2, 0)) == first }
+
+    power_loss()
+    start([])
+    expect listing(1) == [(50_000, 0b100)]
+    for second in 1..=3 {
+      _ = send("later", reading_at(1, second) + reading_at(2, second))
+    }
+
+    expect listing(1) == [(50_000, 0b110)]
+    expect client.parse_reel(send("office", ask_reel(1))).length_um == 60_000_000
+  })
+}
+
+test "a flaw that's waiting for another scanner survives a shutdown" {
+  with_server(() => {
+    _ = send("before", turn_up(1, 0) + reading_at(2, 0))
+    since = checkpoint()
+    send_sigterm()
+    expect since.exit_codes() == [0]
+
+    start([])
+    _ = send("after", reading_at(1, 0))
+    expect listing(1) == [(50_000, 0b100)]
   })
 }

@@ -1,4 +1,5 @@
 import ./helpers { Bench, far, near, two_scanners }
+import ./queries
 
 // The track's end, in milliseconds and millimeters.
 fn Bench.end(self) -> (Int, Int)? {
@@ -92,4 +93,53 @@ test "a scanner starts afresh when the operator changes its encoder" {
   expect bench.read(near, 1_100, 11_000) is :first
   _ = bench.read(far, 1_100, 11_000)
   expect bench.end() == (1_100, 11_000)
+}
+
+test "a scanner's time can't be set back" {
+  var bench = Bench {}
+  bench.run(0, 100)
+  var after = copy bench.state, tx = saved_state.fake_tx("", Moment.epoch())
+  _ = after.scanners.update(near, scanner => { scanner.last.time = 0 })
+  saved_state.run_rules(bench.state, after, edit tx)
+  expect tx.broken_rule is not none
+}
+
+type Request =
+  | read(is_near: Bool, wait_ms: u16, move_mm: i16, flaws: List<u16>)
+  | turn_up(ago_ms: u16)
+
+test "whatever the counts, every flaw is on one reel, and each reel can be asked about" (
+  requests: List<Request>,
+) {
+  var bench = Bench {}, ms = 100_000, mm = 0, reels: u32 = 0, seen = Set<u16>()
+  bench.read_both(ms, mm)
+  for request in requests {
+    match request {
+      :read(is_near, wait_ms, move_mm, flaws) => {
+        ms += 1 + wait_ms
+        mm += move_mm
+        _ = bench.read(if is_near { near } else { far }, ms, mm, flaws.first_items(256))
+        seen.extend(flaws.first_items(256))
+      }
+      :turn_up(ago_ms) => {
+        bench.turn_up(reels + 1, ms - ago_ms) catch :out_of_order { continue }
+        reels += 1
+      }
+    }
+  }
+
+  bench.read_both(ms + 1, mm)
+  var listed = List<u16>()
+  for reel in 0..=reels {
+    expect queries.summary(bench.state, reel).length_um >= 0
+    listed.extend(
+      queries.defects_on(bench.state, reel, none).defects.map(defect => defect.across_mm)
+    )
+  }
+
+  stored = bench.state.defects.between(none, none, none, 1_000_000)
+  expect listed == stored.map(defect => defect.across_mm)
+  for across_mm in seen {
+    expect listed.any(other => (Int(other) - across_mm).abs() <= 20)
+  }
 }
