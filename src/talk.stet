@@ -19,6 +19,7 @@ pub const options: listener.Options = listener.Options {
   idle_timeout: 10m,
   request_read_timeout: 30s,
   shutdown_timeout: 4s,
+  memory_per_connection: 256 << 10,  // for a page of defects, or the largest frame
 }
 
 pub fn handle_connection(edit connection: listener.Connection, setup: Setup) {
