@@ -12,3 +12,18 @@
 4. A position that isn't marked uncertain is on the right reel, and within the tolerance of where the flaw is.
 5. A flaw whose frame was acknowledged is never lost, even if the power fails, and it's listed on just one reel.
 6. A frame that's refused, or sent again, changes nothing.
+
+## Other rules
+- A count may imply 2% more time than passed at top speed, plus 5 ms and one count, before it's a break.
+- Lengths are as the wheel nearest the reel measures them. Another scanner takes over while that one is silent or its counts are unclear. So a flaw within the measuring error of a turn-up may be on the other reel.
+- A reading shows in answers once every scanner has reported on that moment. A scanner that's more than twice `max_silence_ms` behind isn't waited for, and nor is any once 10,000 readings and flaws are waiting.
+- A late frame can change an answer, even for a finished reel: a turn-up moves defects to the new reel, and a reading can add a defect or a doubt.
+- A defect keeps the position of the first sighting that's placed. Flaws of any kinds within the tolerance of it are that defect.
+- Reel 0 holds whatever was wound before the first turn-up, and nothing on it is certain. Reel numbers needn't increase, but can't be used twice. Turn-ups come in order of time, and can't be taken back.
+- One scanner's impossible jump is a break for the whole line. The reel's length stops there. Flaws that weren't wound yet, or are seen before the next reel's paper, stay listed on that reel as `broke`, at positions past its end.
+- A scanner that returns from a silence with an impossible count is taken to have restarted, if another measured meanwhile. But any stop in that time is unclear.
+- If no scanner can measure a stretch, its length is guessed from the speed before it, and the rest of the reel is unclear. A flaw that's seen on both sides of a guess may be listed twice, but at most once as certain.
+- Paper that was wound before a guess or a slip is certain only when enough has been wound since to make up for a reversal at top speed all through it. The sheet isn't taken to back up during a break.
+- Wheels may differ by the tolerance over the line's length, and by 1% at most. Once they differ by the tolerance beyond that, the rest of the reel is marked as slipped. Take a faulty scanner out of the setup to stop that.
+- A scanner starts afresh if its encoder's settings change. Saved positions stay as they are when the setup changes.
+- Defects and reels are kept for good.

@@ -1,3 +1,83 @@
 # Reel Defect Position Aligner
 
-A TCP server that turns defect reports from scanners along a paper line into positions on the finished reel.
+A TCP server that turns defect reports from scanners along a paper line into positions on the finished reel. It allows for counter rollover, sheet breaks and reversals, and marks a position uncertain when the counts and timing don't settle it.
+
+The server joins the scanners' counts into one *track* of the sheet's net travel over time. A flaw's place on the sheet is the track at the moment it was seen, plus that scanner's distance from the reel. A *turn-up*, when the sheet is cut over to a new reel, is placed on the same track. NOTES.md has the rules that follow from this.
+
+## Running it
+Build it with `stet build`, and then:
+
+    tmp/main --listen 127.0.0.1:7400 --setup examples/line.json --data data
+
+In another terminal, `python3 examples/demo.py 7400` plays two scanners through rollovers, a reversal, a turn-up and a break. It needs a new data folder, and prints:
+
+    reel 7: 100.0 m, certain
+      95.0 m in, 1200 mm across, seen by [1, 2], certain
+    reel 8: 60.0 m, broke
+      20.0 m in, 300 mm across, seen by [1, 2], certain
+      90.0 m in, 2500 mm across, seen by [2], broke
+
+There's no sign-in, so listen only on a network that you trust. The setup file is read at startup:
+
+| Setting | Meaning |
+|-|-|
+| `top_speed_mm_per_s` | The line's top speed in either direction, up to 100 m/s |
+| `scanners[].id` | 0 to 63 |
+| `scanners[].distance_mm` | The length of sheet between the scanner and the reel |
+| `scanners[].encoder.nm_per_count` | The length of finished paper for each count |
+| `scanners[].encoder.counter_bits` | Up to 32. A wider counter sends its low 32 bits |
+| `tolerance.along_mm`, `tolerance.across_mm` | Sightings this close are of one flaw. The defaults are 200 and 20 |
+| `max_silence_ms` | The longest gap between a scanner's readings that's trusted, 2,000 by default. The speed is taken as steady in a gap, so keep acceleration × gap² / 8 under `along_mm` |
+| `history_steps` | How many steps of the track are kept for frames that arrive late. The default of 500,000 is 14 hours at 10 a second |
+
+## The protocol
+A frame is the byte `A5`, a type (u8), the size of its body (u16), and the body. Numbers are big-endian. A time is in microseconds since 1970, on a clock that all the scanners and the winder share. Each request gets one reply, in order, and a write gets its reply once it's on disk.
+
+| Request | Body | Reply | Body |
+|-|-|-|-|
+| `01` READING | scanner u8, time u64, count u32, and up to 256 of: mm across u16, kind u8 (0 to 63) | `81` | verdict u8 |
+| `02` TURN_UP | new reel u32 (not 0), time u64 | `82` | empty |
+| `03` REEL | reel u32, or empty for the one being wound | `83` | reel u32, previous reel u32, start time u64, time measured up to u64, length in µm u64, finished u8, status u8 |
+| `04` DEFECTS | reel u32, and for a later page the last defect's position i64 and mm across u16 | `84` | more pages u8, and up to 1,000 of: position in µm from the core i64, mm across u16, scanners u64, kinds u64, status u8 |
+
+A scanner sends a READING at the moment that it sees flaws, and otherwise about every 100 ms, even while the line is stopped. Its times have to increase. If a connection drops, it sends again all that wasn't acknowledged, in order, and code 4 then means that the reading was saved already. A defect's `scanners` and `kinds` have a bit for each scanner that saw it, and each kind that it was reported as.
+
+| Verdict | The count |
+|-|-|
+| 0 first | has nothing to be compared with |
+| 1 forward, 2 rollover, 3 backward | has just one explanation within the top speed |
+| 4 broke | has none |
+| 5 unclear | has several, or comes after a silence |
+
+| Status | The position |
+|-|-|
+| 0 certain | was measured, and is on the reel |
+| 1 not wound | was measured, but hasn't got to the reel, and may land on the next |
+| 2 unknown start | is uncertain, because the reel's start wasn't measured |
+| 3 slipped | is uncertain, because two scanners' wheels disagree |
+| 4 unclear | is uncertain, because some travel had to be guessed |
+| 5 broke | is past a break, and may never have been wound |
+
+A refusal is type `FF`, with a code (u8). The connection is closed after 1 and 6.
+
+| Code | Meaning | Code | Meaning |
+|-|-|-|-|
+| 1 | The frame is malformed | 6 | The server is full or its store failed. A write may have been saved |
+| 2 | There's no such scanner | 7 | The time is before the track's start |
+| 3 | The count doesn't fit the counter | 8 | The reel's number is taken |
+| 4 | Something as late was saved already | 9 | There's no such reel |
+| 5 | The time is over 5 s in the future | 10 | The readings haven't reached that reel |
+
+## What's proved, and what's tested
+These are proved:
+- If the sheet keeps to its top speed, a count is never called a break. If it's called forward, rollover or backward, that's what happened, and its length is exact, with no rounding that builds up.
+- A jump that no movement within the top speed and its margin explains is judged a break. A change with just one explanation is judged unclear only after a silence. How wide the margin is, and what counts as a silence, are only tested.
+- While one scanner does the measuring, each step moves the track by exactly that length, apart from the stretch that's skipped at a break. So backing up takes off what passing again puts on. Handing over to another scanner, and saving the track, are only tested.
+- Among the defects near a sighting, one that's within the tolerance is reused and doesn't move, and otherwise a new one is added. Fetching those defects and saving them is only tested.
+- A reel never starts before the numbered reel that it follows. Looking that reel up is only tested.
+- A defect is called certain only if none of the doubts found for its reel touch it, and one past a break that was found is marked `broke`. Finding the doubts is only tested.
+- No bytes can crash the frame parser.
+
+That a scanner's time never goes back is checked on every write.
+
+The rest is only tested, including that the parts add up to the right position on the right reel. For that, a made-up mill that knows where its flaws are runs through rollovers, reversals, breaks, silences, stalled wheels and late frames. Other tests cut the power and fail the disk at each write, and run the built server with 64 scanners and full frames.
