@@ -1,6 +1,7 @@
 // A made-up paper line that knows where its flaws really are. It speeds up, slows down and backs
 // up at random, and the server is judged on the frames that its scanners would send.
 import random
+import ./lines { Line }
 import ./queries
 import ./scanners { Flaw, Reading }
 import ./setup { Encoder, ScannerSetup, Setup }
@@ -8,23 +9,8 @@ import ./state { State }
 
 const tick_us = 10_000
 const run_us = 150_000_000
-const speed_change = 20     // in mm/s each tick, or 2 m/s²
+const spin_um = 60_000_000
 const late_us = 20_000_000  // The server doesn't wait for a scanner that's this far behind.
-const tolerance_um = 200_000
-
-const line = Setup {
-  top_speed_mm_per_s: 20_000,
-  max_silence_ms: 800,  // At 2 m/s², taking the speed as steady for this long is 160 mm out.
-  scanners: [
-    scanner(0, 4_000, 700_001, 14),
-    scanner(1, 25_000, 123_457, 20),
-    scanner(2, 60_000, 1_000_000, 32),
-  ],
-}
-
-fn scanner(id: Int, distance_mm: Int, nm_per_count: Int, counter_bits: Int) -> ScannerSetup {
-  ScannerSetup { id, distance_mm, encoder: Encoder { nm_per_count, counter_bits } }
-}
 
 type Fault = sheet_breaks | one_goes_silent | all_go_silent | wheel_stalls
 
@@ -43,36 +29,52 @@ data Watcher {
 data TrueFlaw { position_um: Int, across_mm: u16, is_seen: Bool = false }
 
 data Mill {
+  line: Line,
+  setup: Setup,
   rng: random.Rng,
   watchers: List<Watcher>,
   now: Int = 0,
   wound_um: Int = 0,
-  speed: Int = 10_000,
-  target_speed: Int = 10_000,
-  next_flaw_um: Int = 61_000_000,
+  speed: Int,
+  target_speed: Int,
+  length_um: Int,  // from where flaws are made, just before the first scanner, to the reel
+  next_flaw_um: Int,
   flaws: List<TrueFlaw> = [],
   cuts_um: List<Int> = [0],                            // where reel 1, reel 2 and so on start
   sent: List<(Int, Message)> = [(0, :turn_up(1, 0))],  // with the times that they arrive
 }
 
-fn Mill.new(seed: Int) -> Mill {
+fn Mill.new(line: Line, seed: Int) -> Mill {
+  setup = line.setup()
   var rng = random.new(seed)
-  watchers = line.scanners.map(setup => Watcher {
-    setup,
+  watchers = setup.scanners.map(scanner => Watcher {
+    setup: scanner,
     period_us: tick_us * rng.between(10, 25),
     delay_us: if rng.chance(0.2) { late_us } else { rng.below(1_000_000) },
     zero_um: rng.below(1 << 30),
   })
 
-  Mill { rng, watchers }
+  speed = setup.top_speed_mm_per_s / 2
+  length_um = 1000 * (1_000 + (setup.scanners.map(scanner => scanner.distance_mm).max() else 0))
+  Mill {
+    line,
+    setup,
+    rng,
+    watchers,
+    speed,
+    target_speed: speed,
+    length_um,
+    next_flaw_um: length_um,
+  }
 }
+
+fn Mill.tolerance_um(self) -> Int { 1000 * @setup.tolerance.along_mm }
 
 fn Mill.tick(edit self) {
   @steer()
   travel_um = @speed * tick_us / 1000
 
-  // Flaws are made just before the first scanner, a meter or more apart.
-  if @wound_um + 61_000_000 >= @next_flaw_um {
+  if @wound_um + @length_um >= @next_flaw_um {
     @flaws.push(TrueFlaw { position_um: @next_flaw_um, across_mm: u16(@rng.below(3) * 1000) })
     @next_flaw_um += @rng.between(1_000_000, 20_000_000)
   }
@@ -84,11 +86,13 @@ fn Mill.tick(edit self) {
 
 fn Mill.steer(edit self) {
   on_reel_um = @wound_um - @cuts_um[@cuts_um.size - 1]
+  top_speed = @setup.top_speed_mm_per_s
   if @rng.chance(0.001) {
-    @target_speed = [-3_000, -1_000, 0, 5_000, 20_000][@rng.below(5)]
+    @target_speed = top_speed * [-15, -5, 0, 25, 100][@rng.below(5)] / 100
   }
 
-  if on_reel_um < 10_000_000 { @target_speed = max(@target_speed, 5_000) }
+  if on_reel_um < 10_000_000 { @target_speed = max(@target_speed, top_speed / 4) }
+  speed_change = @line.acceleration_mm_per_s2 * tick_us / 1_000_000
   @speed += (@target_speed - @speed).clamp(-speed_change, speed_change)
 
   if @speed > 0 and on_reel_um > 20_000_000 and @rng.chance(0.0005) {
@@ -124,7 +128,7 @@ fn Mill.watch(edit self, index: Int, travel_um: Int) {
     flaws,
   }
 
-  @sent.push((reading.time + watcher.delay_us, :reading(index, reading)))
+  @sent.push((reading.time + watcher.delay_us, :reading(watcher.setup.id, reading)))
   watcher.due = @now + watcher.period_us
 }
 
@@ -135,7 +139,13 @@ fn Mill.suffer(edit self, fault: Fault) {
     :sheet_breaks => {
       // The paper that's on its way is lost, and a wheel that has counts to spare spins free.
       @flaws.retain(flaw => flaw.position_um < @wound_um)
-      @watchers[1 + @rng.below(2)].zero_um += 60_000_000
+      wide = @setup.scanners.filter(
+        scanner => scanner.encoder.lap() * scanner.encoder.nm_per_count > 2_000 * spin_um
+      )
+      spinner = wide[@rng.below(wide.size)].id
+      for edit watcher in @watchers {
+        if watcher.setup.id == spinner { watcher.zero_um += spin_um }
+      }
     }
     :one_goes_silent => @watchers[victim].silent_until = until
     :all_go_silent => for edit watcher in @watchers { watcher.silent_until = until + 2_000_000 }
@@ -144,8 +154,8 @@ fn Mill.suffer(edit self, fault: Fault) {
 }
 
 // Runs the line, with the fault a third of the way through, and gives the server all that was sent.
-fn run(seed: Int, fault: Fault?) -> (Mill, State) {
-  var mill = Mill(seed), state = State()
+fn run(line: Line, seed: Int, fault: Fault?) -> (Mill, State) {
+  var mill = Mill(line, seed), state = State()
   while mill.now < run_us {
     if mill.now == run_us / 3 and fault is some(kind) { mill.suffer(kind) }
     mill.tick()
@@ -153,7 +163,7 @@ fn run(seed: Int, fault: Fault?) -> (Mill, State) {
 
   for (_, message) in mill.sent.sorted_by(sent => sent.0) {
     match message {
-      :reading(id, reading) => _ = state.report(line, id, reading)
+      :reading(id, reading) => _ = state.report(mill.setup, id, reading)
       :turn_up(reel, time) => state.turn_up(reel, time)
     }
   }
@@ -176,32 +186,34 @@ fn all_defects(mill: Mill, state: State) -> List<queries.Listed> {
   found
 }
 
-fn is_at(defect: queries.Listed, flaw: TrueFlaw) -> Bool {
-  (defect.position_um - flaw.position_um).abs() <= tolerance_um
+fn Mill.is_at(self, defect: queries.Listed, flaw: TrueFlaw) -> Bool {
+  (defect.position_um - flaw.position_um).abs() <= @tolerance_um()
     and 0 <= Int(defect.across_mm) - flaw.across_mm < 10
 }
 
 fn expect_certain_answers_are_right(mill: Mill, state: State) {
   certain = all_defects(mill, state).filter(defect => defect.status is :certain)
-  for defect in certain { expect mill.flaws.any(flaw => is_at(defect, flaw)) }
-  for flaw in mill.flaws { expect certain.count(defect => is_at(defect, flaw)) <= 1 }
+  for defect in certain { expect mill.flaws.any(flaw => mill.is_at(defect, flaw)) }
+  for flaw in mill.flaws {
+    expect certain.count(defect => mill.is_at(defect, flaw)) <= 1
+  }
 
   for reel in 1..state.reels.current() {
     summary = queries.summary(state, reel)
     true_length_um = mill.cuts_um[reel] - mill.cuts_um[reel - 1]
     if summary.status is :certain {
-      expect (summary.length_um - true_length_um).abs() <= tolerance_um
+      expect (summary.length_um - true_length_um).abs() <= mill.tolerance_um()
     }
   }
 }
 
-// The last few once found mistakes.
+// The last few once found mistakes on the fast line.
 const seeds: List<Int> = List.filled_by(25, index => index) + [104, 309, 514, 587, 767]
 
 test "each flaw is listed once and with certainty, as long as some scanner reports on time" {
   set_time_limit(120s)
   fault: Fault? = each(none, some(Fault.one_goes_silent))
-  (mill, state) = run(seed: each(seeds), fault)
+  (mill, state) = run(each(Line.all), seed: each(seeds), fault)
   expect_certain_answers_are_right(mill, state)
 
   defects = all_defects(mill, state)
@@ -210,20 +222,23 @@ test "each flaw is listed once and with certainty, as long as some scanner repor
   if not is_covered and fault is not none { return }
 
   expect defects.all(defect => defect.status is :certain | :not_wound)
-  for defect in defects { expect mill.flaws.any(flaw => is_at(defect, flaw)) }
+  for defect in defects { expect mill.flaws.any(flaw => mill.is_at(defect, flaw)) }
 
   // The last few meters may still be waiting for a scanner's next reading.
   for flaw in mill.flaws.filter(
-    flaw => flaw.is_seen and flaw.position_um < mill.wound_um + 50_000_000
+    flaw => flaw.is_seen and flaw.position_um < mill.wound_um + mill.length_um - 11_000_000
   ) {
-    expect defects.count(defect => is_at(defect, flaw)) == 1
+    expect defects.count(defect => mill.is_at(defect, flaw)) == 1
   }
 }
 
 test "whatever goes wrong, what's called certain is right, and later reels are certain again" {
   set_time_limit(120s)
   fault = each(Fault.sheet_breaks, Fault.all_go_silent, Fault.wheel_stalls)
-  (mill, state) = run(seed: each(seeds), fault)
+  line = each(Line.all)
+  if line is :lone and fault is :wheel_stalls { return }  // Its frames are a stopped line's.
+
+  (mill, state) = run(line, seed: each(seeds), fault)
   expect_certain_answers_are_right(mill, state)
 
   for reel in 1..=state.reels.current() {
