@@ -15,7 +15,7 @@
 
 ## Other rules
 - A count may imply 2% more time than passed at top speed, plus 5 ms and one count, before it's a break.
-- Lengths are as the wheel nearest the reel measures them. Another scanner takes over while that one is silent or its counts are unclear. So a flaw within the measuring error of a turn-up may be on the other reel.
+- Lengths are as the wheel nearest the reel measures them. Another scanner takes over while that one is silent or its counts are unclear.
 - A reading shows in answers once every scanner has reported on that moment. A scanner that's more than twice `max_silence_ms` behind isn't waited for, and nor is any once 10,000 readings and flaws are waiting.
 - A late frame can change an answer, even for a finished reel: a turn-up moves defects to the new reel, and a reading can add a defect or a doubt.
 - A defect keeps the position of the first sighting that's placed. Flaws of any kinds within the tolerance of it are that defect.

@@ -2,7 +2,7 @@
 import server/store
 import ./defects { Defect }
 import ./reels { Reel }
-import ./setup { Setup }
+import ./setup { Setup, Tolerance }
 import ./track { Point }
 import ./units { Position, Time }
 
@@ -13,7 +13,7 @@ pub table Status | code: u8 {
   not_wound      | 1  // It hasn't got to the reel yet, so a turn-up could still put it on the next.
   unknown_start  | 2  // Where the reel starts isn't known.
   slipped        | 3  // Two scanners' wheels disagree about the sheet's travel.
-  unclear        | 4  // Some of the sheet's travel had to be guessed.
+  unclear        | 4  // Some travel had to be guessed, or it's too near a cut to say which reel.
   broke          | 5  // It's past a break, and may never have been wound.
 }
 
@@ -75,6 +75,7 @@ pub data Evidence {
   during: List<Doubt>,  // the first of each cause on this reel, with the lowest `from` of any
   finished: Time?,
   is_end_known: Bool,
+  start: Position,
   wound_to: Position,
 }
 
@@ -107,29 +108,42 @@ pub fn Doubts.evidence(self, reel: Reel, wound_to: Position) -> Evidence {
     during: spans,
     finished,
     is_end_known: reel.next?.is_known else true,
+    start: reel.cut.position,
     wound_to,
   }
 }
 
 // A defect's position is the sheet's travel between the reel's turn-up and when it was seen. So
 // it's certain if all of that was measured, and it then got to the reel with no doubt on the way.
-pub fn Evidence.status_of(self, defect: Defect) -> Status {
+// The flaw may be anywhere within the tolerance, so that has to hold of all that paper.
+pub fn Evidence.status_of(self, defect: Defect, tolerance: Tolerance) -> Status {
+  spec margin = 1000 * tolerance.along_mm
   claim (result is :certain)
     == (@is_start_known
-      and defect.position < @wound_to
+      and @start + margin <= defect.position < @wound_to - margin
       and (@earlier is none or (@earlier is some(doubt) and doubt.until <= defect.last_seen))
       and (@finished is none or (@finished is some(time) and defect.last_seen <= time))
       and every doubt in @during {
-        defect.position < doubt.from and defect.last_seen <= doubt.since
+        defect.position + margin < doubt.from and defect.last_seen <= doubt.since
       })
 
   // Paper that wasn't on the reel when the sheet broke is never said to be there.
   claim every doubt in @during {
-    if doubt.cause is :broke and defect.position >= doubt.from { result is :broke }
+    if doubt.cause is :broke and defect.position + margin >= doubt.from { result is :broke }
   }
 
-  var status: Status = if defect.position < @wound_to { :certain } else { :not_wound }
-  if not @is_start_known { status = :unknown_start }
+  lowest = defect.position - tolerance.along_um()
+  highest = defect.position + tolerance.along_um()
+  var status: Status = if not @is_start_known {
+    :unknown_start
+  } else if lowest < @start or (highest >= @wound_to and @finished is not none) {
+    :unclear
+  } else if highest >= @wound_to {
+    :not_wound
+  } else {
+    :certain
+  }
+
   if @earlier is some(doubt) and defect.last_seen < doubt.until {
     status = worse(status, doubt.cause)
   }
@@ -138,7 +152,7 @@ pub fn Evidence.status_of(self, defect: Defect) -> Status {
   if @finished is some(time) and defect.last_seen > time { status = worse(status, :unclear) }
 
   worst = @during
-    .filter(doubt => defect.position >= doubt.from or defect.last_seen > doubt.since)
+    .filter(doubt => highest >= doubt.from or defect.last_seen > doubt.since)
     .max_by(doubt => doubt.cause.code)
   if worst is some(doubt) { worse(status, doubt.cause) } else { status }
 }

@@ -4,7 +4,7 @@ import ./setup { Setup }
 
 // Each defect's millimeters into the reel, and its status.
 fn Bench.statuses(self, reel: u32) -> List<(Int, Status)> {
-  page = queries.defects_on(@state, reel, none)
+  page = queries.defects_on(@state, @setup, reel, none)
   page.defects.map(defect => (defect.position_um / 1000, defect.status))
 }
 
@@ -20,6 +20,32 @@ test "a defect is certain once it's on the reel" {
   bench.run(0, 10_000)
   expect bench.statuses(1) == [(99_000, :certain), (100_000, :not_wound)]
   expect bench.length(1) == (100_000, :certain)
+}
+
+test "a defect within the tolerance of a cut may be on either reel, so it isn't certain" {
+  for (cut_ms, reel, expected) in [
+    (10_021, 1, (100_000, Status.certain)),
+    (10_020, 1, (100_000, Status.unclear)),
+    (9_981, 2, (190, Status.unclear)),
+    (9_980, 2, (200, Status.certain)),
+  ] {
+    var bench = Bench { flaws: [(100_000, 1)] }
+    bench.turn_up(1, 0)
+    bench.turn_up(2, cut_ms)
+    bench.run(0, 11_000)
+    expect bench.statuses(u32(reel)) == [expected]
+  }
+}
+
+test "a defect within the tolerance of a break may not have been wound" {
+  var bench = Bench { flaws: [(100_000, 1)] }
+  bench.turn_up(1, 0)
+  bench.run(0, 10_000)
+  bench.read_both(10_010, 100_100)
+  expect bench.statuses(1) == [(100_000, :not_wound)]
+
+  bench.read_both(10_100, 120_000)
+  expect bench.statuses(1) == [(100_000, :broke)]
 }
 
 test "nothing is certain on a reel whose start wasn't measured" {

@@ -3,6 +3,7 @@ import ./defects { Place }
 import ./doubts { Status }
 import ./reels { Reel, ReelNumber }
 import ./refusal { Refusal }
+import ./setup { Setup }
 import ./state { State }
 import ./track { Point }
 import ./units { Time }
@@ -49,7 +50,8 @@ pub data Listed { position_um: Int, across_mm: u16, scanners: u64, kinds: u64, s
 pub data Page { defects: List<Listed>, has_more: Bool }
 
 // `after` is the position and the distance across of the last defect on the page before.
-pub fn defects_on(state: State, number: ReelNumber, after: Place?) -> Page fails Refusal {
+pub fn defects_on(state: State, setup: Setup, number: ReelNumber, after: Place?) -> Page
+    fails Refusal {
   reel = state.reels.reel(number)
   start = reel.cut.position
   var found = state.defects.between(
@@ -67,7 +69,7 @@ pub fn defects_on(state: State, number: ReelNumber, after: Place?) -> Page fails
     across_mm: defect.across_mm,
     scanners: defect.scanners,
     kinds: defect.kinds,
-    status: evidence.status_of(defect),
+    status: evidence.status_of(defect, setup.tolerance),
   })
 
   Page { defects: listed, has_more }

@@ -57,7 +57,7 @@ test "a turn-up from before the oldest point that's remembered is refused" {
 
 // Each defect's millimeters into the reel, millimeters across, and scanners.
 fn Bench.listing(self, reel: ReelNumber) -> List<(Int, u16, u64)> {
-  page = defects_on(@state, reel, none)
+  page = defects_on(@state, @setup, reel, none)
   page.defects.map(defect => (defect.position_um / 1000, defect.across_mm, defect.scanners))
 }
 
@@ -122,13 +122,13 @@ test "a reel's defects come 1,000 to a page, and a page never strays onto anothe
   bench.turn_up(2, 3_100)
   bench.run(0, 4_000)
 
-  first = defects_on(bench.state, 1, none)
+  first = defects_on(bench.state, bench.setup, 1, none)
   expect first.defects.size == 1_000 and first.has_more
-  expect defects_on(bench.state, 1, (-5_000_000, 0)) == first
+  expect defects_on(bench.state, bench.setup, 1, (-5_000_000, 0)) == first
 
   last = first.defects[999]
-  second = defects_on(bench.state, 1, (last.position_um, last.across_mm))
+  second = defects_on(bench.state, bench.setup, 1, (last.position_um, last.across_mm))
   expect second.defects.size == 1_000 and not second.has_more
   expect (second.defects[0].position_um, second.defects[0].across_mm) == (5_000_000, 0)
-  expect defects_on(bench.state, 1, (50_000_000, 0)).defects == []
+  expect defects_on(bench.state, bench.setup, 1, (50_000_000, 0)).defects == []
 }

@@ -133,7 +133,8 @@ test "whatever the counts, every flaw is on one reel, and each reel can be asked
   for reel in 0..=reels {
     expect queries.summary(bench.state, reel).length_um >= 0
     listed.extend(
-      queries.defects_on(bench.state, reel, none).defects.map(defect => defect.across_mm)
+      queries.defects_on(bench.state, bench.setup, reel, none).defects
+        .map(defect => defect.across_mm)
     )
   }
 

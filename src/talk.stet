@@ -72,7 +72,7 @@ fn respond(request: Request, setup: Setup) -> List<u8> {
     }
     :reel(number) => read(state => protocol.reel_reply(queries.summary(state, number)))
     :defects(reel, after) =>
-      read(state => protocol.defects_reply(queries.defects_on(state, reel, after)))
+      read(state => protocol.defects_reply(queries.defects_on(state, setup, reel, after)))
   }
 }
 
