@@ -68,6 +68,8 @@ pub fn Doubts.add(edit self, doubt: Doubt) {
   @rows.put(doubt.until, doubt)
 }
 
+pub fn Doubts.has_any_after(self, time: Time) -> Bool { @rows.all().after(time).next() is not none }
+
 // All that bears on how certain the positions on one reel are.
 pub data Evidence {
   is_start_known: Bool,

@@ -3,12 +3,13 @@
 import random
 import ./lines { Line }
 import ./queries
-import ./scanners { Flaw, Reading }
+import ./scanners { Flaw, FlawKind, Reading }
 import ./setup { Encoder, ScannerSetup, Setup }
 import ./state { State }
 
 const tick_us = 10_000
 const run_us = 150_000_000
+const max_clock_lead_us = 1_000
 const spin_um = 60_000_000
 const late_us = 20_000_000  // The server doesn't wait for a scanner that's this far behind.
 
@@ -21,12 +22,15 @@ data Watcher {
   period_us: Int,
   delay_us: Int,  // how long its frames take to arrive
   zero_um: Int,   // the wheel has measured the sheet's travel plus this
+  wheel_error_ppm: Int = 0,
+  clock_lead_us: Int = 0,
   due: Int = 0,
   silent_until: Int = 0,
   stalled_until: Int = 0,
 }
 
-data TrueFlaw { position_um: Int, across_mm: u16, is_seen: Bool = false }
+// Flaws take the kinds in turn, so a defect's kinds show which flaws it came from.
+data TrueFlaw { position_um: Int, across_mm: u16, kind: FlawKind, is_seen: Bool = false }
 
 data Mill {
   line: Line,
@@ -68,6 +72,23 @@ fn Mill.new(line: Line, seed: Int) -> Mill {
   }
 }
 
+// Puts the wheels off their size and the clocks out of step, by as much as NOTES.md allows.
+fn Mill.wear(edit self) {
+  limit_ppm = min(1_000_000 * @tolerance_um() / @length_um, 10_000) / 2
+  for edit watcher in @watchers {
+    watcher.wheel_error_ppm = @rng.between(-limit_ppm, limit_ppm)
+    watcher.clock_lead_us = @rng.below(max_clock_lead_us)
+  }
+
+  @sent = [(0, :turn_up(1, max_clock_lead_us))]
+}
+
+// How far out a position this far into a reel may be. No counts can show a wheel's true size.
+fn Mill.slack_um(self, into_reel_um: Int) -> Int {
+  worst_ppm = @watchers.map(watcher => watcher.wheel_error_ppm.abs()).max() else 0
+  @tolerance_um() + into_reel_um * worst_ppm / 1_000_000
+}
+
 fn Mill.tolerance_um(self) -> Int { 1000 * @setup.tolerance.along_mm }
 
 fn Mill.tick(edit self) {
@@ -75,7 +96,12 @@ fn Mill.tick(edit self) {
   travel_um = @speed * tick_us / 1000
 
   if @wound_um + @length_um >= @next_flaw_um {
-    @flaws.push(TrueFlaw { position_um: @next_flaw_um, across_mm: u16(@rng.below(3) * 1000) })
+    @flaws.push(TrueFlaw {
+      position_um: @next_flaw_um,
+      across_mm: u16(@rng.below(3) * 1000),
+      kind: @flaws.size % 64,
+    })
+
     @next_flaw_um += @rng.between(1_000_000, 20_000_000)
   }
 
@@ -114,16 +140,17 @@ fn Mill.watch(edit self, index: Int, travel_um: Int) {
   var into_tick = 0, flaws = List<Flaw>()
   if edit @flaws.first_where(flaw => low < flaw.position_um <= high) is some(flaw) {
     into_tick = min((flaw.position_um - from) * tick_us / travel_um, tick_us - 1)
-    flaws.push(Flaw { across_mm: flaw.across_mm + u16(@rng.below(10)), kind: 0 })
+    flaws.push(Flaw { across_mm: flaw.across_mm + u16(@rng.below(10)), kind: flaw.kind })
     flaw.is_seen = true
   } else if @now < watcher.due {
     return
   }
 
   Encoder { nm_per_count, counter_bits } = watcher.setup.encoder
-  counts = ((wheel_um + wheel_travel_um * into_tick / tick_us) * 1000).floor_div(nm_per_count)
+  rolled_um = wheel_um + wheel_travel_um * into_tick / tick_us
+  counts = (rolled_um * (1_000_000 + watcher.wheel_error_ppm)).floor_div(1000 * nm_per_count)
   reading = Reading {
-    time: @now + into_tick,
+    time: @now + into_tick + watcher.clock_lead_us,
     count: u32(counts.floor_mod(1 << counter_bits)),
     flaws,
   }
@@ -154,8 +181,9 @@ fn Mill.suffer(edit self, fault: Fault) {
 }
 
 // Runs the line, with the fault a third of the way through, and gives the server all that was sent.
-fn run(line: Line, seed: Int, fault: Fault?) -> (Mill, State) {
+fn run(line: Line, seed: Int, fault: Fault?, is_worn: Bool) -> (Mill, State) {
   var mill = Mill(line, seed), state = State()
+  if is_worn { mill.wear() }
   while mill.now < run_us {
     if mill.now == run_us / 3 and fault is some(kind) { mill.suffer(kind) }
     mill.tick()
@@ -163,6 +191,11 @@ fn run(line: Line, seed: Int, fault: Fault?) -> (Mill, State) {
 
   for (_, message) in mill.sent.sorted_by(sent => sent.0) {
     match message {
+      // A late scanner's first reading is refused if its clock is behind the others.
+      :reading(id, reading)
+          if reading.time < min(state.track.start()?.time else 0, max_clock_lead_us) => {
+        expect state.report(mill.setup, id, reading) fails :too_old
+      }
       :reading(id, reading) => _ = state.report(mill.setup, id, reading)
       :turn_up(reel, time) => state.turn_up(reel, time)
     }
@@ -171,42 +204,31 @@ fn run(line: Line, seed: Int, fault: Fault?) -> (Mill, State) {
   (mill, state)
 }
 
-// A defect as it's listed, and the reel that it's listed on.
-data Found { listed: queries.Listed, reel: queries.Summary }
-
-fn all_defects(mill: Mill, state: State) -> List<Found> {
-  var found = List<Found>()
-  for number in 1..=state.reels.current() {
-    reel = queries.summary(state, number)
-    page = queries.defects_on(state, mill.setup, number, none)
-    expect not page.has_more
-    found.append(page.defects.map(listed => Found { listed, reel }))
+// Every defect on every reel that the track has reached, at its place on the real sheet.
+fn all_defects(mill: Mill, state: State) -> List<queries.Listed> {
+  var found = List<queries.Listed>()
+  for reel in 1..=state.reels.current() {
+    for defect in queries.defects_on(state, reel, none).defects {
+      found.push(queries.Listed {
+        ..defect,
+        position_um: mill.cuts_um[reel - 1] + defect.position_um,
+      })
+    }
   }
 
   found
 }
 
-// Whether a defect is where this flaw is. If it's certain, it has to be on the flaw's reel too.
-fn Mill.is_at(self, defect: Found, flaw: TrueFlaw) -> Bool {
-  Found { listed, reel } = defect
-  into_reel_um = flaw.position_um - @cuts_um[reel.reel - 1]
-  (listed.position_um - into_reel_um).abs() <= @tolerance_um()
-    and 0 <= Int(listed.across_mm) - flaw.across_mm < 10
-    and (listed.status is not :certain or @reel_of(flaw) == reel.reel)
-}
-
-fn Mill.reel_of(self, flaw: TrueFlaw) -> Int {
-  @cuts_um.count(cut_um => cut_um <= flaw.position_um)
-}
-
-fn Mill.is_near_a_cut(self, defect: Found) -> Bool {
-  Found { listed, reel } = defect
-  listed.position_um < @tolerance_um()
-    or (reel.is_finished and reel.length_um - listed.position_um <= @tolerance_um())
+fn Mill.is_at(self, defect: queries.Listed, flaw: TrueFlaw) -> Bool {
+  start_um =
+    @cuts_um.last_where(cut_um => cut_um <= min(defect.position_um, flaw.position_um)) else 0
+  (defect.position_um - flaw.position_um).abs() <= @slack_um(flaw.position_um - start_um)
+    and 0 <= Int(defect.across_mm) - flaw.across_mm < 10
+    and (defect.kinds & (u64(1) << flaw.kind)) != 0
 }
 
 fn expect_certain_answers_are_right(mill: Mill, state: State) {
-  certain = all_defects(mill, state).filter(defect => defect.listed.status is :certain)
+  certain = all_defects(mill, state).filter(defect => defect.status is :certain)
   for defect in certain { expect mill.flaws.any(flaw => mill.is_at(defect, flaw)) }
   for flaw in mill.flaws {
     expect certain.count(defect => mill.is_at(defect, flaw)) <= 1
@@ -216,7 +238,7 @@ fn expect_certain_answers_are_right(mill: Mill, state: State) {
     summary = queries.summary(state, reel)
     true_length_um = mill.cuts_um[reel] - mill.cuts_um[reel - 1]
     if summary.status is :certain {
-      expect (summary.length_um - true_length_um).abs() <= mill.tolerance_um()
+      expect (summary.length_um - true_length_um).abs() <= mill.slack_um(true_length_um)
     }
   }
 }
@@ -227,7 +249,7 @@ const seeds: List<Int> = List.filled_by(25, index => index) + [104, 309, 514, 58
 test "each flaw is listed once and with certainty, as long as some scanner reports on time" {
   set_time_limit(120s)
   fault: Fault? = each(none, some(Fault.one_goes_silent))
-  (mill, state) = run(each(Line.all), seed: each(seeds), fault)
+  (mill, state) = run(each(Line.all), seed: each(seeds), fault, is_worn: each(false, true))
   expect_certain_answers_are_right(mill, state)
 
   defects = all_defects(mill, state)
@@ -235,16 +257,8 @@ test "each flaw is listed once and with certainty, as long as some scanner repor
     mill.watchers.any(watcher => watcher.silent_until == 0 and watcher.delay_us < late_us)
   if not is_covered and fault is not none { return }
 
-  for defect in defects {
-    status = defect.listed.status
-    expect if mill.is_near_a_cut(defect) {
-      status is :unclear
-    } else {
-      status is :certain | :not_wound
-    }
-
-    expect mill.flaws.any(flaw => mill.is_at(defect, flaw))
-  }
+  expect defects.all(defect => defect.status is :certain | :not_wound)
+  for defect in defects { expect mill.flaws.any(flaw => mill.is_at(defect, flaw)) }
 
   // The last few meters may still be waiting for a scanner's next reading.
   for flaw in mill.flaws.filter(
@@ -260,7 +274,7 @@ test "whatever goes wrong, what's called certain is right, and later reels are c
   line = each(Line.all)
   if line is :lone and fault is :wheel_stalls { return }  // Its frames are a stopped line's.
 
-  (mill, state) = run(line, seed: each(seeds), fault)
+  (mill, state) = run(line, seed: each(seeds), fault, is_worn: each(false, true))
   expect_certain_answers_are_right(mill, state)
 
   for reel in 1..=state.reels.current() {

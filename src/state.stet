@@ -100,14 +100,18 @@ fn State.follow(edit self, setup: Setup, step: Step, candidates: [Entry]) {
   has_broken = reached.any(entry => entry.step.is_sudden_break(setup))
     or (not is_measured and candidates.any(entry => entry.step.verdict is :broke))
 
-  // After a break, the track skips the paper that was on its way to the reel. So that paper's
-  // defects are never matched with the new sheet's, and don't land on the next reel.
-  gap_um = if has_broken { setup.span_um() } else { 0 }
-  @track.extend(step, gap_um)
   if has_broken {
+    // The track skips the paper that was on its way to the reel. So that paper's defects are never
+    // matched with the new sheet's, and don't land on the next reel.
+    gap_um = setup.span_um()
+    @track.extend(step, gap_um)
     @doubts.add(doubts.broken(start, @track_end(), gap_um))
   } else if not is_measured {
+    @track.extend(step, 0)
     @doubts.add(doubts.unmeasured(setup, start, @track_end(), :unclear))
+  } else {
+    is_clean_handover = step.since < start.time and not @doubts.has_any_after(step.since)
+    @track.extend(step, if is_clean_handover { @track.handover_correction(step) } else { 0 })
   }
 
   for entry in reached { @place(setup, entry) }

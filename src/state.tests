@@ -62,6 +62,20 @@ test "another scanner measures while the nearest can't, and no length is counted
   expect bench.end() == (30_000, 300_000)
 }
 
+test "handing over again and again while the line speeds up loses no length" {
+  var bench = Bench { setup: Setup { ..two_scanners, max_silence_ms: 500 } }
+  bench.read_both(0, 0)
+
+  // The line gains 2 m/s each second, and the nearest scanner misses every third reading.
+  for ms in 200..=12_600 by 200 {
+    if ms % 1_200 != 800 {
+      _ = bench.read(if ms % 400 == 0 { near } else { far }, ms, ms * ms / 1000)
+    }
+  }
+
+  expect bench.end() == (12_400, 153_760)
+}
+
 test "a flood of readings doesn't pile up behind a scanner that's waited for" {
   var bench = Bench {}
   bench.run(0, 0)

@@ -56,10 +56,10 @@ fn interpolate(from: Point, to: Point, time: Time) -> Position {
 
 pub fn Track.begin(edit self, time: Time) { @points.insert(time, 0) }
 
-// Adds the part of a step that comes after the track's end, and then skips `gap_um` more.
-pub fn Track.extend(edit self, step: Step, gap_um: Int) {
+// Adds the part of a step that comes after the track's end, and `extra_um` more.
+pub fn Track.extend(edit self, step: Step, extra_um: Int) {
   end = @end() else panic("the track has begun")
-  @points.insert(step.until, position_after(end, step) + gap_um)
+  @points.insert(step.until, position_after(end, step) + extra_um)
 }
 
 fn position_after(end: Point, step: Step) -> Position {
@@ -75,6 +75,27 @@ fn position_after(end: Point, step: Step) -> Position {
     end.time,
   )
   end.position + step.travel_um - already_counted
+}
+
+// When another scanner takes over, its step can be added from the track's end, or from where the
+// track was when the step began. Each way takes one step's speed as steady. If the speed is
+// changing they err in opposite directions, so a weighted mean keeps many handovers from adding up
+// to an error. Returns how far that mean is past the first way's answer.
+pub fn Track.handover_correction(self, step: Step) -> Int {
+  end = @end() else panic("the track has begun")
+  before = first_point(@points.all().through(step.since).reversed()) else return 0
+  after = first_point(@points.all().after(step.since)) else return 0
+
+  from_end = position_after(end, step)
+  from_start = interpolate(before, after, step.since) + step.travel_um
+  end_error = interpolation_error(step.since, end.time, step.until)
+  start_error = interpolation_error(before.time, step.since, after.time)
+  Int((from_start - from_end) * end_error / (end_error + start_error))
+}
+
+// Interpolating at `time` is out by this much, times half the acceleration.
+fn interpolation_error(since: Time, time: Time, until: Time) -> i128 {
+  i128(time - since) * (until - time)
 }
 
 // Forgets the oldest points beyond `keep`. It takes a few at a time, in case `keep` has been
