@@ -4,6 +4,7 @@
 - **What starts a reel?** SPEC.md doesn't say, and counts alone can't show it. So the winder or the operator sends a TURN_UP frame, with the mill's number for the reel and the time that the sheet was cut over to it. A break doesn't start a reel by itself, since the counts don't show how much paper is thrown away while the sheet is threaded again.
 - **Do the scanners share a clock?** Each encoder has its own zero, so only time can relate one scanner's count to another's. Frames carry the scanner's time, and the clocks are taken to agree to about a millisecond.
 - **What does a break look like to an encoder?** It's taken to be a jump that the sheet couldn't have made at top speed in either direction, as when the wheel spins free or the counter is cleared. A wheel that just stops looks like a stopped line, unless another scanner's keeps turning.
+- **Whose meters is rule 4 in?** No counts can show a wheel's true size, so a wheel that's 0.1% off puts a flaw 1 m out after 1 km. The tolerance is taken to be on top of that error.
 
 ## Rules that must always hold
 1. A flaw that two scanners see is listed once, at one position.

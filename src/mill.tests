@@ -204,31 +204,43 @@ fn run(line: Line, seed: Int, fault: Fault?, is_worn: Bool) -> (Mill, State) {
   (mill, state)
 }
 
-// Every defect on every reel that the track has reached, at its place on the real sheet.
-fn all_defects(mill: Mill, state: State) -> List<queries.Listed> {
-  var found = List<queries.Listed>()
-  for reel in 1..=state.reels.current() {
-    for defect in queries.defects_on(state, reel, none).defects {
-      found.push(queries.Listed {
-        ..defect,
-        position_um: mill.cuts_um[reel - 1] + defect.position_um,
-      })
-    }
+// A defect as it's listed, and the reel that it's listed on.
+data Found { listed: queries.Listed, reel: queries.Summary }
+
+fn all_defects(mill: Mill, state: State) -> List<Found> {
+  var found = List<Found>()
+  for number in 1..=state.reels.current() {
+    reel = queries.summary(state, number)
+    page = queries.defects_on(state, mill.setup, number, none)
+    expect not page.has_more
+    found.append(page.defects.map(listed => Found { listed, reel }))
   }
 
   found
 }
 
-fn Mill.is_at(self, defect: queries.Listed, flaw: TrueFlaw) -> Bool {
-  start_um =
-    @cuts_um.last_where(cut_um => cut_um <= min(defect.position_um, flaw.position_um)) else 0
-  (defect.position_um - flaw.position_um).abs() <= @slack_um(flaw.position_um - start_um)
-    and 0 <= Int(defect.across_mm) - flaw.across_mm < 10
-    and (defect.kinds & (u64(1) << flaw.kind)) != 0
+// Whether a defect is where this flaw is. If it's certain, it has to be on the flaw's reel too.
+fn Mill.is_at(self, defect: Found, flaw: TrueFlaw) -> Bool {
+  Found { listed, reel } = defect
+  into_reel_um = flaw.position_um - @cuts_um[reel.reel - 1]
+  (listed.kinds & (u64(1) << flaw.kind)) != 0
+    and (listed.position_um - into_reel_um).abs() <= @slack_um(into_reel_um)
+    and 0 <= Int(listed.across_mm) - flaw.across_mm < 10
+    and (listed.status is not :certain or @reel_of(flaw) == reel.reel)
+}
+
+fn Mill.reel_of(self, flaw: TrueFlaw) -> Int {
+  @cuts_um.count(cut_um => cut_um <= flaw.position_um)
+}
+
+fn Mill.is_near_a_cut(self, defect: Found) -> Bool {
+  Found { listed, reel } = defect
+  listed.position_um < @tolerance_um()
+    or (reel.is_finished and reel.length_um - listed.position_um <= @tolerance_um())
 }
 
 fn expect_certain_answers_are_right(mill: Mill, state: State) {
-  certain = all_defects(mill, state).filter(defect => defect.status is :certain)
+  certain = all_defects(mill, state).filter(defect => defect.listed.status is :certain)
   for defect in certain { expect mill.flaws.any(flaw => mill.is_at(defect, flaw)) }
   for flaw in mill.flaws {
     expect certain.count(defect => mill.is_at(defect, flaw)) <= 1
@@ -243,8 +255,9 @@ fn expect_certain_answers_are_right(mill: Mill, state: State) {
   }
 }
 
-// The last few once found mistakes on the fast line.
-const seeds: List<Int> = List.filled_by(25, index => index) + [104, 309, 514, 587, 767]
+// The last few once found mistakes.
+const seeds: List<Int> =
+  List.filled_by(25, index => index) + [104, 127, 179, 309, 510, 514, 587, 767]
 
 test "each flaw is listed once and with certainty, as long as some scanner reports on time" {
   set_time_limit(120s)
@@ -257,8 +270,16 @@ test "each flaw is listed once and with certainty, as long as some scanner repor
     mill.watchers.any(watcher => watcher.silent_until == 0 and watcher.delay_us < late_us)
   if not is_covered and fault is not none { return }
 
-  expect defects.all(defect => defect.status is :certain | :not_wound)
-  for defect in defects { expect mill.flaws.any(flaw => mill.is_at(defect, flaw)) }
+  for defect in defects {
+    status = defect.listed.status
+    expect if mill.is_near_a_cut(defect) {
+      status is :unclear
+    } else {
+      status is :certain | :not_wound
+    }
+
+    expect mill.flaws.any(flaw => mill.is_at(defect, flaw))
+  }
 
   // The last few meters may still be waiting for a scanner's next reading.
   for flaw in mill.flaws.filter(
