@@ -15,6 +15,9 @@ const late_us = 20_000_000  // The server doesn't wait for a scanner that's this
 
 type Fault = sheet_breaks | one_goes_silent | all_go_silent | wheel_stalls
 
+// A crowded mill is worn too, and its flaws come in rows and clusters.
+type Condition = ideal | worn | crowded
+
 type Message = reading(Int, Reading) | turn_up(u32, Int)
 
 data Watcher {
@@ -34,6 +37,7 @@ data TrueFlaw { position_um: Int, across_mm: u16, kind: FlawKind, is_seen: Bool 
 
 data Mill {
   line: Line,
+  condition: Condition,
   setup: Setup,
   rng: random.Rng,
   watchers: List<Watcher>,
@@ -48,7 +52,7 @@ data Mill {
   sent: List<(Int, Message)> = [(0, :turn_up(1, 0))],  // with the times that they arrive
 }
 
-fn Mill.new(line: Line, seed: Int) -> Mill {
+fn Mill.new(line: Line, condition: Condition, seed: Int) -> Mill {
   setup = line.setup()
   var rng = random.new(seed)
   watchers = setup.scanners.map(scanner => Watcher {
@@ -62,6 +66,7 @@ fn Mill.new(line: Line, seed: Int) -> Mill {
   length_um = 1000 * (1_000 + (setup.scanners.map(scanner => scanner.distance_mm).max() else 0))
   Mill {
     line,
+    condition,
     setup,
     rng,
     watchers,
@@ -95,19 +100,38 @@ fn Mill.tick(edit self) {
   @steer()
   travel_um = @speed * tick_us / 1000
 
-  if @wound_um + @length_um >= @next_flaw_um {
-    @flaws.push(TrueFlaw {
-      position_um: @next_flaw_um,
-      across_mm: u16(@rng.below(3) * 1000),
-      kind: @flaws.size % 64,
-    })
-
-    @next_flaw_um += @rng.between(1_000_000, 20_000_000)
-  }
-
+  while @wound_um + @length_um >= @next_flaw_um { @make_flaws() }
   for index in 0..@watchers.size { @watch(index, travel_um) }
   @wound_um += travel_um
   @now += tick_us
+}
+
+fn Mill.make_flaws(edit self) {
+  if @condition is not :crowded {
+    @add_flaw(across_mm: @rng.below(3) * 1000)
+    @next_flaw_um += @rng.between(1_000_000, 20_000_000)
+    return
+  }
+
+  // A scanner may add up to 9 mm, so these lanes are as close as they can be and never match.
+  for lane in 0..4 {
+    if @rng.chance(0.5) {
+      @add_flaw(across_mm: lane * (@setup.tolerance.across_mm + 10))
+    }
+  }
+
+  @next_flaw_um += @rng.between(
+    1_000,
+    if @rng.chance(0.6) { 3 * @tolerance_um() } else { 60_000_000 },
+  )
+}
+
+fn Mill.add_flaw(edit self, across_mm: Int) {
+  @flaws.push(TrueFlaw {
+    position_um: @next_flaw_um,
+    across_mm: u16(across_mm),
+    kind: @flaws.size % 64,
+  })
 }
 
 fn Mill.steer(edit self) {
@@ -137,26 +161,33 @@ fn Mill.watch(edit self, index: Int, travel_um: Int) {
 
   from = @wound_um + 1000 * watcher.setup.distance_mm
   (low, high) = (min(from, from + travel_um), max(from, from + travel_um))
-  var into_tick = 0, flaws = List<Flaw>()
-  if edit @flaws.first_where(flaw => low < flaw.position_um <= high) is some(flaw) {
+  var sightings = Map<Int, List<Flaw>>()  // by microseconds into the tick
+  for edit flaw in @flaws {
+    if not low < flaw.position_um <= high { continue }
     into_tick = min((flaw.position_um - from) * tick_us / travel_um, tick_us - 1)
-    flaws.push(Flaw { across_mm: flaw.across_mm + u16(@rng.below(10)), kind: flaw.kind })
+    across_mm = flaw.across_mm + u16(@rng.below(10))
+    sightings.get_or_insert(into_tick, []).push(Flaw { across_mm, kind: flaw.kind })
     flaw.is_seen = true
-  } else if @now < watcher.due {
-    return
   }
 
-  Encoder { nm_per_count, counter_bits } = watcher.setup.encoder
-  rolled_um = wheel_um + wheel_travel_um * into_tick / tick_us
-  counts = (rolled_um * (1_000_000 + watcher.wheel_error_ppm)).floor_div(1000 * nm_per_count)
-  reading = Reading {
-    time: @now + into_tick + watcher.clock_lead_us,
-    count: u32(counts.floor_mod(1 << counter_bits)),
-    flaws,
-  }
+  if sightings.is_empty() and @now >= watcher.due { sightings[0] = [] }
 
-  @sent.push((reading.time + watcher.delay_us, :reading(watcher.setup.id, reading)))
-  watcher.due = @now + watcher.period_us
+  for into_tick, flaws in sightings {
+    reading = Reading {
+      time: @now + into_tick + watcher.clock_lead_us,
+      count: watcher.count_at(wheel_um + wheel_travel_um * into_tick / tick_us),
+      flaws,
+    }
+
+    @sent.push((reading.time + watcher.delay_us, :reading(watcher.setup.id, reading)))
+    watcher.due = @now + watcher.period_us
+  }
+}
+
+fn Watcher.count_at(self, wheel_um: Int) -> u32 {
+  Encoder { nm_per_count, counter_bits } = @setup.encoder
+  counts = (wheel_um * (1_000_000 + @wheel_error_ppm)).floor_div(1000 * nm_per_count)
+  u32(counts.floor_mod(1 << counter_bits))
 }
 
 fn Mill.suffer(edit self, fault: Fault) {
@@ -181,9 +212,9 @@ fn Mill.suffer(edit self, fault: Fault) {
 }
 
 // Runs the line, with the fault a third of the way through, and gives the server all that was sent.
-fn run(line: Line, seed: Int, fault: Fault?, is_worn: Bool) -> (Mill, State) {
-  var mill = Mill(line, seed), state = State()
-  if is_worn { mill.wear() }
+fn run(line: Line, seed: Int, fault: Fault?, condition: Condition) -> (Mill, State) {
+  var mill = Mill(line, condition, seed), state = State()
+  if condition is not :ideal { mill.wear() }
   while mill.now < run_us {
     if mill.now == run_us / 3 and fault is some(kind) { mill.suffer(kind) }
     mill.tick()
@@ -219,13 +250,24 @@ fn all_defects(mill: Mill, state: State) -> List<Found> {
   found
 }
 
+fn Found.includes(self, flaw: TrueFlaw) -> Bool {
+  (@listed.kinds & (u64(1) << flaw.kind)) != 0 and 0 <= Int(@listed.across_mm) - flaw.across_mm < 10
+}
+
+// This flaw, and any that are close enough for a scanner to take them for it.
+fn Mill.cluster_of(self, flaw: TrueFlaw) -> List<TrueFlaw> {
+  @flaws.filter(other => {
+    other.across_mm == flaw.across_mm
+      and (other.position_um - flaw.position_um).abs() <= 2 * @tolerance_um()
+  })
+}
+
 // Whether a defect is where this flaw is. If it's certain, it has to be on the flaw's reel too.
 fn Mill.is_at(self, defect: Found, flaw: TrueFlaw) -> Bool {
   Found { listed, reel } = defect
   into_reel_um = flaw.position_um - @cuts_um[reel.reel - 1]
-  (listed.kinds & (u64(1) << flaw.kind)) != 0
+  defect.includes(flaw)
     and (listed.position_um - into_reel_um).abs() <= @slack_um(into_reel_um)
-    and 0 <= Int(listed.across_mm) - flaw.across_mm < 10
     and (listed.status is not :certain or @reel_of(flaw) == reel.reel)
 }
 
@@ -243,7 +285,7 @@ fn expect_certain_answers_are_right(mill: Mill, state: State) {
   certain = all_defects(mill, state).filter(defect => defect.listed.status is :certain)
   for defect in certain { expect mill.flaws.any(flaw => mill.is_at(defect, flaw)) }
   for flaw in mill.flaws {
-    expect certain.count(defect => mill.is_at(defect, flaw)) <= 1
+    expect certain.count(defect => mill.is_at(defect, flaw)) <= mill.cluster_of(flaw).size
   }
 
   for reel in 1..state.reels.current() {
@@ -262,7 +304,7 @@ const seeds: List<Int> =
 test "each flaw is listed once and with certainty, as long as some scanner reports on time" {
   set_time_limit(120s)
   fault: Fault? = each(none, some(Fault.one_goes_silent))
-  (mill, state) = run(each(Line.all), seed: each(seeds), fault, is_worn: each(false, true))
+  (mill, state) = run(each(Line.all), seed: each(seeds), fault, each(Condition.all))
   expect_certain_answers_are_right(mill, state)
 
   defects = all_defects(mill, state)
@@ -270,6 +312,7 @@ test "each flaw is listed once and with certainty, as long as some scanner repor
     mill.watchers.any(watcher => watcher.silent_until == 0 and watcher.delay_us < late_us)
   if not is_covered and fault is not none { return }
 
+  expect defects.size <= mill.flaws.count(flaw => flaw.is_seen)
   for defect in defects {
     status = defect.listed.status
     expect if mill.is_near_a_cut(defect) {
@@ -285,7 +328,11 @@ test "each flaw is listed once and with certainty, as long as some scanner repor
   for flaw in mill.flaws.filter(
     flaw => flaw.is_seen and flaw.position_um < mill.wound_um + mill.length_um - 11_000_000
   ) {
-    expect defects.count(defect => mill.is_at(defect, flaw)) == 1
+    cluster = mill.cluster_of(flaw)
+    listings = defects.count(
+      defect => defect.includes(flaw) and cluster.any(other => mill.is_at(defect, other))
+    )
+    expect 1 <= listings <= cluster.size
   }
 }
 
@@ -295,7 +342,7 @@ test "whatever goes wrong, what's called certain is right, and later reels are c
   line = each(Line.all)
   if line is :lone and fault is :wheel_stalls { return }  // Its frames are a stopped line's.
 
-  (mill, state) = run(line, seed: each(seeds), fault, is_worn: each(false, true))
+  (mill, state) = run(line, seed: each(seeds), fault, each(Condition.all))
   expect_certain_answers_are_right(mill, state)
 
   for reel in 1..=state.reels.current() {
