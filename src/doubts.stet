@@ -79,13 +79,14 @@ pub data Evidence {
   is_end_known: Bool,
   start: Position,
   wound_to: Position,
+  unbroken_to: Position,  // where the reel's good paper ends
 }
 
 pub fn Doubts.evidence(self, reel: Reel, wound_to: Position) -> Evidence {
   started = reel.cut.time
   finished = reel.next?.time
   var is_start_known = reel.cut.is_known, during = Map<Status, Doubt>()
-  var surely_wound_to = wound_to
+  var overstated_um = 0, skipped_um = 0, broken_at: Position? = none
   for row in @rows.all().after(started) {
     doubt = row.value()
     if finished is some(time) and doubt.since >= time { break }
@@ -94,13 +95,22 @@ pub fn Doubts.evidence(self, reel: Reel, wound_to: Position) -> Evidence {
       continue
     }
 
+    // Paper that's off the reel at a break is lost for good, and a guess may hide a break. By then,
+    // earlier doubts may have put the track ahead of the sheet.
+    from = if doubt.cause is :slipped { doubt.from } else { doubt.from - overstated_um }
     edit span = during.get_or_insert(doubt.cause, doubt)
-    span.from = min(span.from, doubt.from)
-    surely_wound_to -= doubt.overstated_um
+    span.from = min(span.from, from)
+    overstated_um += doubt.overstated_um
+
+    if doubt.cause is :broke {
+      broken_at = min(broken_at else doubt.from, doubt.from - skipped_um)
+      skipped_um += doubt.overstated_um
+    }
   }
 
   // If the sheet backed up in a doubt or after it, paper that was on the reel before may have come
   // off again.
+  surely_wound_to = wound_to - overstated_um
   spans = during.values().map(span => Doubt { ..span, from: min(span.from, surely_wound_to) })
 
   earlier = @rows.all().through(started).reversed().next()?.value()
@@ -112,6 +122,7 @@ pub fn Doubts.evidence(self, reel: Reel, wound_to: Position) -> Evidence {
     is_end_known: reel.next?.is_known else true,
     start: reel.cut.position,
     wound_to,
+    unbroken_to: min(broken_at else wound_to, wound_to - skipped_um),
   }
 }
 
@@ -163,9 +174,4 @@ pub fn Evidence.status_of(self, defect: Defect, tolerance: Tolerance) -> Status 
 pub fn Evidence.status(self) -> Status {
   if @during.max_by(doubt => doubt.cause.code) is some(doubt) { return doubt.cause }
   if not @is_start_known { :unknown_start } else if @is_end_known { :certain } else { :unclear }
-}
-
-// Where the reel's unbroken paper ends.
-pub fn Evidence.end(self) -> Position {
-  @during.first_where(doubt => doubt.cause is :broke)?.from else @wound_to
 }

@@ -232,3 +232,29 @@ test "paper that's unwound after a break isn't said to be on the reel" {
   expect bench.statuses(1) == [(70_000, :certain), (90_000, :broke)]
   expect bench.length(1) == (80_000, :broke)
 }
+
+test "paper that's unwound between two breaks stays off the reel, however much is wound later" {
+  var bench = Bench { flaws: [(70_000, 1), (90_000, 1)] }
+  bench.turn_up(1, 0)
+  bench.run(0, 10_000)
+  for step in 1..=20 {
+    _ = bench.read(near, 10_000 + 100 * step, 100_000 - 1_000 * step)
+    _ = bench.read(far, 10_000 + 100 * step, 500_000 - 1_000 * step)
+  }
+
+  for step in 0..200 {
+    _ = bench.read(near, 12_100 + 100 * step, 80_000 + 1_000 * step)
+    _ = bench.read(far, 12_100 + 100 * step, 900_000 + 1_000 * step)
+  }
+
+  expect bench.statuses(1) == [(70_000, :certain), (90_000, :broke)]
+  expect bench.length(1) == (80_000, :broke)
+}
+
+test "a silence after a break takes nothing off the reel's length" {
+  var bench = Bench {}
+  bench.turn_up(1, 0)
+  bench.run(0, 10_000)
+  for ms in [10_100, 10_200, 70_000] { bench.read_both(ms, 120_000) }
+  expect bench.length(1) == (100_000, :broke)
+}

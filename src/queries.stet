@@ -32,7 +32,7 @@ pub fn summary(state: State, number: ReelNumber?) -> Summary fails Refusal {
     started: reel.cut.time,
     until: end.time,
     // A reel that has been unwound past its start is empty.
-    length_um: max(evidence.end() - reel.cut.position, 0),
+    length_um: max(evidence.unbroken_to - reel.cut.position, 0),
     status: evidence.status(),
   }
 }
