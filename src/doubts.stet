@@ -51,8 +51,15 @@ pub fn broken(from: Point, to: Point, gap_um: Int = 0) -> Doubt {
 }
 
 // This step wasn't measured reliably, so for all that's known the sheet ran backward at top speed.
-pub fn unmeasured(setup: Setup, from: Point, to: Point, cause: Cause) -> Doubt {
-  reversal_um = Int(i128(to.time - from.time) * setup.top_speed_mm_per_s / 1000)
+// If the step begins a stop, that could have gone on for `stopped_for` more.
+pub fn unmeasured(
+  setup: Setup,
+  from: Point,
+  to: Point,
+  cause: Cause,
+  stopped_for: Int = 0,
+) -> Doubt {
+  reversal_um = Int(i128(to.time - from.time + stopped_for) * setup.top_speed_mm_per_s / 1000)
   Doubt {
     since: from.time,
     until: to.time,
@@ -62,9 +69,11 @@ pub fn unmeasured(setup: Setup, from: Point, to: Point, cause: Cause) -> Doubt {
   }
 }
 
+fn Doubt.severity(self) -> (u8, Int) { (@cause.code, @overstated_um) }
+
 // A step keeps only its worst doubt.
 pub fn Doubts.add(edit self, doubt: Doubt) {
-  if @rows.get(doubt.until) is some(known) and known.cause.code >= doubt.cause.code { return }
+  if @rows.get(doubt.until) is some(known) and known.severity() >= doubt.severity() { return }
   @rows.put(doubt.until, doubt)
 }
 
@@ -171,7 +180,11 @@ pub fn Evidence.status_of(self, defect: Defect, tolerance: Tolerance) -> Status 
 }
 
 // How certain the reel's length is.
-pub fn Evidence.status(self) -> Status {
+pub fn Evidence.status(self, tolerance: Tolerance) -> Status {
   if @during.max_by(doubt => doubt.cause.code) is some(doubt) { return doubt.cause }
-  if not @is_start_known { :unknown_start } else if @is_end_known { :certain } else { :unclear }
+  if not @is_start_known { return :unknown_start }
+
+  // A reel that began and ended in one stop suggests a stalled wheel.
+  is_empty = @finished is not none and @wound_to - @start <= 2 * tolerance.along_um()
+  if @is_end_known and not is_empty { :certain } else { :unclear }
 }

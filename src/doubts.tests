@@ -10,7 +10,7 @@ fn Bench.statuses(self, reel: u32) -> List<(Int, Status)> {
 
 // A reel's length in millimeters, and its status.
 fn Bench.length(self, reel: u32) -> (Int, Status) {
-  summary = queries.summary(@state, reel)
+  summary = queries.summary(@state, @setup, reel)
   (summary.length_um / 1000, summary.status)
 }
 
@@ -154,6 +154,43 @@ test "a scanner that restarts casts no doubt, unless the sheet stopped while it 
 
   expect bench.read(far, 9_000, 5_000_000) is :broke
   expect bench.length(1) == if has_stopped { (50_000, :unclear) } else { (90_000, :certain) }
+}
+
+// The line runs at 10 m/s. One scanner is silent from 1 s to 9 s, and from 3 s to 6 s the other's
+// wheel only trembles. Either it has stalled, or the line has stopped too.
+fn Bench.pause_in_silence(edit self, silent: Int, has_stalled: Bool) {
+  for ms in 0..=12_000 by 100 {
+    paused_mm = if 3_000 < ms < 6_000 {
+      30_000 + ms / 100 % 2
+    } else {
+      10 * (min(ms, 3_000) + max(ms - 6_000, 0))
+    }
+
+    _ = @read(near + far - silent, ms, paused_mm, if ms == 500 { [1] } else { [] })
+    if not 1_000 < ms < 9_000 {
+      _ = @read(silent, ms, if has_stalled { 10 * ms } else { paused_mm })
+    }
+  }
+}
+
+test "a scanner that comes back shows whether a stop was a stalled wheel" {
+  (silent, has_stalled) = (each(near, far), each(false, true))
+  var bench = Bench {}
+  bench.turn_up(1, 0)
+  bench.pause_in_silence(silent, has_stalled)
+
+  // The sheet could have backed up 90 m in the stall, so even the flaw before it is in doubt.
+  expected: Status = if has_stalled { :unclear } else { :certain }
+  expect bench.length(1) == (90_000, expected)
+  expect bench.statuses(1).map(defect => defect.1) == [expected]
+}
+
+test "a stalled wheel casts doubt on each reel that was being wound" {
+  var bench = Bench {}
+  for index, ms in [0, 2_000, 4_000, 5_100, 7_000] { bench.turn_up(u32(index + 1), ms) }
+  bench.pause_in_silence(silent: each(near, far), has_stalled: true)
+  expect [1, 2, 3, 4, 5].map(reel => bench.length(u32(reel)).1)
+    == [:certain, :unclear, :unclear, :unclear, :certain]
 }
 
 test "an impossible count after every scanner was silent is a break" {

@@ -241,7 +241,7 @@ data Found { listed: queries.Listed, reel: queries.Summary }
 fn all_defects(mill: Mill, state: State) -> List<Found> {
   var found = List<Found>()
   for number in 1..=state.reels.current() {
-    reel = queries.summary(state, number)
+    reel = queries.summary(state, mill.setup, number)
     page = queries.defects_on(state, mill.setup, number, none)
     expect not page.has_more
     found.append(page.defects.map(listed => Found { listed, reel }))
@@ -289,7 +289,7 @@ fn expect_certain_answers_are_right(mill: Mill, state: State) {
   }
 
   for reel in 1..state.reels.current() {
-    summary = queries.summary(state, reel)
+    summary = queries.summary(state, mill.setup, reel)
     true_length_um = mill.cuts_um[reel] - mill.cuts_um[reel - 1]
     if summary.status is :certain {
       expect (summary.length_um - true_length_um).abs() <= mill.slack_um(true_length_um)
@@ -346,10 +346,10 @@ test "whatever goes wrong, what's called certain is right, and later reels are c
   expect_certain_answers_are_right(mill, state)
 
   for reel in 1..=state.reels.current() {
-    summary = queries.summary(state, reel)
+    summary = queries.summary(state, mill.setup, reel)
     if summary.started > run_us / 3 + 13_000_000 {
       // A bad guess can put a turn-up behind the one before it, which leaves that reel empty.
-      is_misplaced = queries.summary(state, reel - 1).length_um == 0
+      is_misplaced = queries.summary(state, mill.setup, reel - 1).length_um == 0
       expect summary.status is :certain or (is_misplaced and summary.status is :unknown_start)
     }
 

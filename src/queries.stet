@@ -21,7 +21,7 @@ pub data Summary {
 }
 
 // With no number, it's about the reel that's being wound.
-pub fn summary(state: State, number: ReelNumber?) -> Summary fails Refusal {
+pub fn summary(state: State, setup: Setup, number: ReelNumber?) -> Summary fails Refusal {
   reel = state.reels.reel(number else state.reels.current())
   end = end_of(state, reel)
   evidence = state.doubts.evidence(reel, end.position)
@@ -33,7 +33,7 @@ pub fn summary(state: State, number: ReelNumber?) -> Summary fails Refusal {
     until: end.time,
     // A reel that has been unwound past its start is empty.
     length_um: max(evidence.unbroken_to - reel.cut.position, 0),
-    status: evidence.status(),
+    status: evidence.status(setup.tolerance),
   }
 }
 

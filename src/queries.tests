@@ -1,14 +1,14 @@
 import ./helpers { Bench, far, near, two_scanners }
 import ./setup { Setup }
 
-fn Bench.length_mm(self, reel: ReelNumber) -> Int { summary(@state, reel).length_um / 1000 }
+fn Bench.length_mm(self, reel: ReelNumber) -> Int { summary(@state, @setup, reel).length_um / 1000 }
 
 test "a reel runs from its turn-up to the next, whenever those arrive" {
   var bench = Bench {}
   bench.turn_up(71, 1_050)
-  expect summary(bench.state, 71) fails :not_reached
+  expect summary(bench.state, bench.setup, 71) fails :not_reached
   bench.run(0, 30_000)
-  expect summary(bench.state, none) == Summary {
+  expect summary(bench.state, bench.setup, none) == Summary {
     reel: 71,
     previous: 0,
     is_finished: false,
@@ -19,10 +19,10 @@ test "a reel runs from its turn-up to the next, whenever those arrive" {
   }
 
   bench.turn_up(5, 21_075)
-  expect summary(bench.state, 71).is_finished
-  expect summary(bench.state, none).previous == 71
+  expect summary(bench.state, bench.setup, 71).is_finished
+  expect summary(bench.state, bench.setup, none).previous == 71
   expect [0, 71, 5].map(reel => bench.length_mm(u32(reel))) == [10_500, 200_250, 89_250]
-  expect summary(bench.state, 6) fails :unknown_reel
+  expect summary(bench.state, bench.setup, 6) fails :unknown_reel
 }
 
 test "paper that's unwound comes off the reel's length, and goes back on once" {

@@ -33,6 +33,13 @@ pub fn Step.is_sudden_break(self, setup: Setup) -> Bool {
   @verdict is :broke and @until - @since <= setup.max_silence()
 }
 
+// A guess may be out by any number of laps. Returns the travel that's nearest to `expected_um`.
+pub fn Step.travel_nearest(self, encoder: Encoder, expected_um: Int) -> Int {
+  lap_nm = i128(encoder.lap()) * encoder.nm_per_count
+  excess_nm = (i128(@travel_um) - expected_um) * 1000
+  expected_um + Int(((excess_nm + lap_nm / 2).floor_mod(lap_nm) - lap_nm / 2) / 1000)
+}
+
 // The part of a micrometer that's left over from a step, and is carried into the next.
 type Carry = Int where 0 <= it < 1000
 

@@ -130,7 +130,15 @@ fn State.place(edit self, setup: Setup, entry: Entry) {
 fn State.check_against_track(edit self, setup: Setup, entry: Entry, at_reel: Position) {
   Step { since, until, travel_um, verdict } = entry.step
   match verdict {
-    :first | :unclear => {}
+    :first => {}
+    :unclear => {
+      track_um = at_reel - (@track.position_at(since) else return @doubt_stops(setup, since, until))
+      encoder = @scanners.get(entry.scanner)?.encoder else panic("the scanner has reported")
+      wheel_um = entry.step.travel_nearest(encoder, track_um)
+      if not @drifts.agrees(setup, entry.scanner, wheel_um, track_um) {
+        @doubt_stops(setup, since, until)
+      }
+    }
     :broke if entry.step.is_sudden_break(setup) =>
       @track.each_step(since, until, (from, to) => @doubts.add(doubts.broken(from, to)))
     :broke => @doubt_stops(setup, since, until)
@@ -144,12 +152,17 @@ fn State.check_against_track(edit self, setup: Setup, entry: Entry, at_reel: Pos
   }
 }
 
-// If the sheet broke while a scanner was silent, the others would have seen it stop.
+// A scanner has come back with a count that doesn't fit the track. It may only have restarted, but
+// a break or a stalled wheel would also explain that, and either would have looked like a stop.
 fn State.doubt_stops(edit self, setup: Setup, since: Time, until: Time) {
-  var was_moving = true
-  @track.each_step(since, until, (from, to) => {
-    is_moving = to.position > from.position
-    if was_moving and not is_moving { @doubts.add(doubts.unmeasured(setup, from, to, :unclear)) }
-    was_moving = is_moving
-  })
+  // A stop can last for hours, so only the steps on either side of its two ends are marked.
+  for stop in @track.stops(since, until, slack_um: setup.tolerance.along_um()) {
+    for edge in [stop.from.time, stop.until] {
+      @track.each_step(max(edge - 1, 0), min(edge + 1, units.max_time), (from, to) => {
+        @doubts.add(
+          doubts.unmeasured(setup, from, to, :unclear, stopped_for: max(stop.until - to.time, 0))
+        )
+      })
+    }
+  }
 }

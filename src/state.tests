@@ -145,7 +145,7 @@ test "whatever the counts, every flaw is on one reel, and each reel can be asked
   bench.read_both(ms + 1, mm)
   var listed = List<u16>()
   for reel in 0..=reels {
-    expect queries.summary(bench.state, reel).length_um >= 0
+    expect queries.summary(bench.state, bench.setup, reel).length_um >= 0
     listed.extend(
       queries.defects_on(bench.state, bench.setup, reel, none).defects
         .map(defect => defect.across_mm)

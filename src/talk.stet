@@ -70,7 +70,7 @@ fn respond(request: Request, setup: Setup) -> List<u8> {
         protocol.turn_up_reply()
       })
     }
-    :reel(number) => read(state => protocol.reel_reply(queries.summary(state, number)))
+    :reel(number) => read(state => protocol.reel_reply(queries.summary(state, setup, number)))
     :defects(reel, after) =>
       read(state => protocol.defects_reply(queries.defects_on(state, setup, reel, after)))
   }

@@ -44,6 +44,26 @@ pub fn Track.each_step(self, since: Time, until: Time, visit: fn(Point, Point)) 
   }
 }
 
+// A time in which the sheet backed up, or stood still.
+pub data Stop { from: Point, until: Time }
+
+// A wheel may tremble while the line is stopped, so a stop lasts while it stays within `slack_um`.
+pub fn Track.stops(self, since: Time, until: Time, slack_um: Int) -> List<Stop> {
+  var stops = List<Stop>()
+  @each_step(since, until, (from, to) => {
+    is_moving = to.position > from.position
+    if edit stops.last() is some(stop) and stop.until == from.time {
+      if not is_moving or (to.position - stop.from.position).abs() <= slack_um {
+        stop.until = to.time
+      }
+    } else if not is_moving {
+      stops.push(Stop { from, until: to.time })
+    }
+  })
+
+  stops
+}
+
 // The sheet is taken to move steadily between two points.
 fn interpolate(from: Point, to: Point, time: Time) -> Position {
   require from.time <= time < to.time
