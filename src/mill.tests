@@ -9,6 +9,7 @@ import ./state { State }
 
 const tick_us = 10_000
 const run_us = 150_000_000
+const last_fault_us = 90_000_000
 const max_clock_lead_us = 1_000
 const spin_um = 60_000_000
 const late_us = 20_000_000  // The server doesn't wait for a scanner that's this far behind.
@@ -64,7 +65,7 @@ fn Mill.new(line: Line, condition: Condition, seed: Int) -> Mill {
 
   speed = setup.top_speed_mm_per_s / 2
   length_um = 1000 * (1_000 + (setup.scanners.map(scanner => scanner.distance_mm).max() else 0))
-  Mill {
+  var mill = Mill {
     line,
     condition,
     setup,
@@ -75,6 +76,9 @@ fn Mill.new(line: Line, condition: Condition, seed: Int) -> Mill {
     length_um,
     next_flaw_um: length_um,
   }
+
+  if condition is not :ideal { mill.wear() }
+  mill
 }
 
 // Puts the wheels off their size and the clocks out of step, by as much as NOTES.md allows.
@@ -194,45 +198,81 @@ fn Mill.suffer(edit self, fault: Fault) {
   victim = @rng.below(@watchers.size)
   until = @now + @rng.between(500_000, 10_000_000)
   match fault {
-    :sheet_breaks => {
-      // The paper that's on its way is lost, and a wheel that has counts to spare spins free.
-      @flaws.retain(flaw => flaw.position_um < @wound_um)
-      wide = @setup.scanners.filter(
-        scanner => scanner.encoder.lap() * scanner.encoder.nm_per_count > 2_000 * spin_um
-      )
-      spinner = wide[@rng.below(wide.size)].id
-      for edit watcher in @watchers {
-        if watcher.setup.id == spinner { watcher.zero_um += spin_um }
-      }
-    }
+    :sheet_breaks => @break_sheet()
     :one_goes_silent => @watchers[victim].silent_until = until
     :all_go_silent => for edit watcher in @watchers { watcher.silent_until = until + 2_000_000 }
-    :wheel_stalls => @watchers[victim].stalled_until = until
+    :wheel_stalls => {
+      // If every wheel stalled, the frames would be just those of a line that had stopped.
+      if @watchers.count(watcher => watcher.stalled_until <= @now) > 1 {
+        @watchers[victim].stalled_until = until
+      }
+    }
   }
 }
 
-// Runs the line, with the fault a third of the way through, and gives the server all that was sent.
+// The paper that's on its way is lost, and a wheel that has counts to spare spins free.
+fn Mill.break_sheet(edit self) {
+  wide = @watchers.filter(watcher => watcher.lap_um() > 2 * spin_um)
+  spinner = wide[@rng.below(wide.size)]
+
+  // If it spun in a silence of its own, its frames would be just those of a restart.
+  if spinner.was_silent(@now) and not @watchers.all(watcher => watcher.was_silent(@now)) { return }
+
+  @flaws.retain(flaw => flaw.position_um < @wound_um)
+  for edit watcher in @watchers {
+    if watcher.setup.id == spinner.setup.id { watcher.zero_um += spin_um }
+  }
+}
+
+fn Watcher.lap_um(self) -> Int {
+  (@setup.encoder.nm_per_count << @setup.encoder.counter_bits) / 1000
+}
+
+fn Watcher.was_silent(self, now: Int) -> Bool { now - tick_us < @silent_until }
+
+fn Mill.run_until(edit self, time: Int) {
+  while @now < time { @tick() }
+}
+
+// Runs the line, with the fault a third of the way through.
 fn run(line: Line, seed: Int, fault: Fault?, condition: Condition) -> (Mill, State) {
-  var mill = Mill(line, condition, seed), state = State()
-  if condition is not :ideal { mill.wear() }
-  while mill.now < run_us {
-    if mill.now == run_us / 3 and fault is some(kind) { mill.suffer(kind) }
-    mill.tick()
+  var mill = Mill(line, condition, seed)
+  mill.run_until(run_us / 3)
+  if fault is some(kind) { mill.suffer(kind) }
+  mill.run_until(run_us)
+  (mill, mill.deliver())
+}
+
+// Runs the line through bursts of faults, which often overlap.
+fn run_bad_day(line: Line, seed: Int, condition: Condition) -> (Mill, State) {
+  var mill = Mill(line, condition, seed)
+  mill.run_until(10_000_000)
+  while mill.now < last_fault_us {
+    mill.suffer(Fault.all[mill.rng.below(Fault.all.size)])
+    longest_wait_us = if mill.rng.chance(0.7) { 5_000_000 } else { 60_000_000 }
+    mill.run_until(mill.now + mill.rng.between(300_000, longest_wait_us))
   }
 
-  for (_, message) in mill.sent.sorted_by(sent => sent.0) {
+  mill.run_until(run_us)
+  (mill, mill.deliver())
+}
+
+// Gives a new server all that was sent.
+fn Mill.deliver(self) -> State {
+  var state = State()
+  for (_, message) in @sent.sorted_by(sent => sent.0) {
     match message {
       // A late scanner's first reading is refused if its clock is behind the others.
       :reading(id, reading)
           if reading.time < min(state.track.start()?.time else 0, max_clock_lead_us) => {
-        expect state.report(mill.setup, id, reading) fails :too_old
+        expect state.report(@setup, id, reading) fails :too_old
       }
-      :reading(id, reading) => _ = state.report(mill.setup, id, reading)
+      :reading(id, reading) => _ = state.report(@setup, id, reading)
       :turn_up(reel, time) => state.turn_up(reel, time)
     }
   }
 
-  (mill, state)
+  state
 }
 
 // A defect as it's listed, and the reel that it's listed on.
@@ -339,10 +379,7 @@ test "each flaw is listed once and with certainty, as long as some scanner repor
 test "whatever goes wrong, what's called certain is right, and later reels are certain again" {
   set_time_limit(120s)
   fault = each(Fault.sheet_breaks, Fault.all_go_silent, Fault.wheel_stalls)
-  line = each(Line.all)
-  if line is :lone and fault is :wheel_stalls { return }  // Its frames are a stopped line's.
-
-  (mill, state) = run(line, seed: each(seeds), fault, each(Condition.all))
+  (mill, state) = run(each(Line.all), seed: each(seeds), fault, each(Condition.all))
   expect_certain_answers_are_right(mill, state)
 
   for reel in 1..=state.reels.current() {
@@ -359,4 +396,26 @@ test "whatever goes wrong, what's called certain is right, and later reels are c
       expect summary.status is :broke
     }
   }
+}
+
+test "what's called certain is right, however faults pile up" {
+  set_time_limit(120s)
+  (mill, state) = run_bad_day(each(Line.all), seed: each(seeds), each(Condition.all))
+  expect_certain_answers_are_right(mill, state)
+}
+
+test "the bad days that once found mistakes" {
+  set_time_limit(120s)
+  (line, seed) = each(
+    (Line.fast, 72),
+    (Line.fast, 442),
+    (Line.lone, 137),
+    (Line.fine, 290),
+    (Line.defaults, 125),
+    (Line.defaults, 371),
+    (Line.defaults, 538),
+    (Line.defaults, 678),
+  )
+  (mill, state) = run_bad_day(line, seed, :ideal)
+  expect_certain_answers_are_right(mill, state)
 }
