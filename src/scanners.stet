@@ -56,6 +56,22 @@ pub fn Scanner.new(encoder: Encoder, reading: Reading) -> Scanner {
   Scanner { encoder, last: reading, step }
 }
 
+// The margins that NOTES.md gives: 2% more time than passed, 5 ms and one count. Both sides are in
+// nanometers, since a millimeter a second is a nanometer a microsecond.
+spec fn is_in_reach(setup: Setup, encoder: Encoder, elapsed: Int, counts: Int) -> Bool {
+  (max(counts, -counts) - 1) * encoder.nm_per_count
+    <= (elapsed * 102 / 100 + 5_000) * setup.top_speed_mm_per_s
+}
+
+// The sheet's movement up to a reading, if it took the counter through zero `laps` times.
+spec fn Scanner.counts_to(self, reading: Reading, laps: Int) -> Int {
+  reading.count + laps * @encoder.lap() - @last.count
+}
+
+spec fn Scanner.could_reach(self, setup: Setup, reading: Reading, laps: Int) -> Bool {
+  is_in_reach(setup, @encoder, reading.time - @last.time, @counts_to(reading, laps))
+}
+
 pub fn Scanner.advance(edit self, setup: Setup, reading: Reading) {
   require reading.time > @last.time
 
@@ -75,6 +91,17 @@ pub fn Scanner.advance(edit self, setup: Setup, reading: Reading) {
     }
   }
 
+  // It's a break just when nothing within the margins explains it. It's measured just when one
+  // movement does, with no silence. More than one lap is never the shortest way, or the next.
+  spec explanations = [-1, 0, 1].count(laps => (old self).could_reach(setup, reading, laps))
+  claim (@step.verdict is :broke) == (explanations == 0)
+  claim @step.verdict.is_measured
+    == (explanations == 1 and reading.time - old @last.time <= 1000 * setup.max_silence_ms)
+
+  // Steps join up, so no time is measured twice or left out.
+  claim @step.since == old @last.time and @step.until == reading.time and @last == reading
+  claim @step.verdict is not :first
+
   elapsed = reading.time - @last.time
   change = Change {
     lap: @encoder.lap(),
@@ -82,6 +109,13 @@ pub fn Scanner.advance(edit self, setup: Setup, reading: Reading) {
     after: reading.count,
     reach: reach(setup, @encoder, elapsed),
   }
+
+  prove every laps in [-1, 0, 1] {
+    @could_reach(setup, reading, laps)
+      == (-change.reach <= @counts_to(reading, laps) <= change.reach)
+  }
+
+  prove (change.meaning() is :moved(_)) == (explanations == 1)
 
   verdict = judge(change, is_after_silence: elapsed > setup.max_silence())
   counts: i128 = match change.meaning() {
@@ -104,8 +138,9 @@ fn Scanner.expected_counts(self, elapsed: Int) -> i128 { i128(@counts_per_s) * e
 // The margins are for a wheel that's a little off its size, a time that's stamped a little late,
 // and a count that was about to tick.
 fn reach(setup: Setup, encoder: Encoder, elapsed: Time) -> Reach {
-  // A millimeter a second is a nanometer a microsecond.
   claim result * encoder.nm_per_count >= setup.top_speed_mm_per_s * elapsed
+  claim is_in_reach(setup, encoder, elapsed, result)
+    and not is_in_reach(setup, encoder, elapsed, result + 1)
 
   allowed_time = i128(elapsed) + elapsed / 50 + 5_000
   allowed_time * setup.top_speed_mm_per_s / encoder.nm_per_count + 1

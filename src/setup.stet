@@ -41,6 +41,9 @@ pub fn Setup.max_silence(self) -> Int { @max_silence_ms * 1000 }
 
 // How far ahead of the reel a sighting can be, and still match a defect.
 pub fn Setup.span_um(self) -> Int {
+  claim every scanner in @scanners { result >= 1000 * (scanner.distance_mm + @tolerance.along_mm) }
+  claim any scanner in @scanners { result == 1000 * (scanner.distance_mm + @tolerance.along_mm) }
+
   furthest = @scanners.map(scanner => scanner.distance_um()).max() else panic("there's a scanner")
   furthest + @tolerance.along_um()
 }
