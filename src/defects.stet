@@ -24,6 +24,64 @@ pub Defects is store.Tables
 
 pub fn Defects.new() -> Defects { Defects {} }
 
+pub spec fn Defects.at(self, place: Place) -> Defect? { @rows.row(place) }
+
+pub spec fn Defects.has(self, place: Place) -> Bool { @at(place) is not none }
+
+pub spec fn Defects.is_valid(self) -> Bool {
+  every place: Place {
+    if @at(place) is some(defect) { defect.place() == place }
+  }
+}
+
+spec fn is_close(a: Position, b: Position, tolerance: Tolerance) -> Bool {
+  -500 * tolerance.along_mm <= a - b <= 500 * tolerance.along_mm
+}
+
+pub spec fn are_near(a: Place, b: Place, tolerance: Tolerance) -> Bool {
+  -1000 * tolerance.along_mm <= a.0 - b.0 <= 1000 * tolerance.along_mm
+    and -tolerance.across_mm <= a.1 - b.1 <= tolerance.across_mm
+}
+
+// Whether there's a defect within the tolerance of this spot.
+pub spec fn Defects.covers(self, spot: Place, tolerance: Tolerance) -> Bool {
+  any place: Place { @has(place) and are_near(place, spot, tolerance) }
+}
+
+// Whether each earlier defect is still in its place, and each new one has no other near it.
+pub spec fn Defects.extends(self, earlier: Defects, tolerance: Tolerance) -> Bool {
+  (every place: Place {
+    if earlier.has(place) { @has(place) }
+  })
+    and every place: Place, other: Place {
+      if @has(place) and @has(other) and place != other and are_near(place, other, tolerance) {
+        earlier.has(place) and earlier.has(other)
+      }
+    }
+}
+
+// Whether each defect that's been added since `earlier` is just where one of these flaws was seen.
+spec fn Defects.adds_only(self, earlier: Defects, position: Position, flaws: [Flaw]) -> Bool {
+  every place: Place {
+    if @has(place) and not earlier.has(place) {
+      any flaw in flaws { place == (position, flaw.across_mm) }
+    }
+  }
+}
+
+// Whether a defect's `last_seen` is as it was, or else is from this sighting, which was close to
+// it.
+spec fn is_dated_fairly(
+  defect: Defect,
+  earlier: Defects,
+  time: Time,
+  position: Position,
+  tolerance: Tolerance,
+) -> Bool {
+  earlier.at(defect.place())?.last_seen == defect.last_seen
+    or (defect.last_seen == time and is_close(defect.position, position, tolerance))
+}
+
 // Records the flaws that a scanner saw in the paper at `position`.
 pub fn Defects.record(
   edit self,
@@ -33,11 +91,54 @@ pub fn Defects.record(
   position: Position,
   flaws: [Flaw],
 ) {
+  spec was_valid = (old self).is_valid()
+  claim if was_valid { @is_valid() }
+  claim if was_valid { @extends(old self, tolerance) }
+  claim if was_valid { @adds_only(old self, position, flaws) }
+  claim if was_valid {
+    every flaw in flaws { @covers((position, flaw.across_mm), tolerance) }
+  }
+
+  claim every place: Place {
+    if was_valid and @at(place) is some(defect) {
+      is_dated_fairly(defect, old self, time, position, tolerance)
+    }
+  }
+
   if flaws.is_empty() { return }
 
   along = tolerance.along_um()
   var nearby = @rows.all().from(position - along).through(position + along).values()
-  for flaw in flaws {
+  for done, flaw in flaws {
+    invariant if was_valid { @is_valid() }
+    invariant if was_valid {
+      every defect in nearby { @has(defect.place()) }
+    }
+
+    invariant every place: Place {
+      if was_valid and @has(place) and position - along <= place.0 <= position + along {
+        any defect in nearby { defect.place() == place }
+      }
+    }
+
+    invariant every earlier in flaws[..done] {
+      any defect in nearby {
+        are_near(defect.place(), (position, earlier.across_mm), tolerance)
+      }
+    }
+
+    invariant if was_valid { @extends(old self, tolerance) }
+    invariant if was_valid { @adds_only(old self, position, flaws) }
+    invariant every defect in nearby {
+      if was_valid { is_dated_fairly(defect, old self, time, position, tolerance) }
+    }
+
+    invariant every place: Place {
+      if was_valid and @at(place) is some(defect) {
+        is_dated_fairly(defect, old self, time, position, tolerance)
+      }
+    }
+
     sighting = Defect {
       position,
       across_mm: flaw.across_mm,
@@ -52,8 +153,20 @@ pub fn Defects.record(
 }
 
 spec fn are_within(a: Defect, b: Defect, tolerance: Tolerance) -> Bool {
-  -1000 * tolerance.along_mm <= a.position - b.position <= 1000 * tolerance.along_mm
-    and -tolerance.across_mm <= a.across_mm - b.across_mm <= tolerance.across_mm
+  are_near(a.place(), b.place(), tolerance)
+}
+
+// A later `last_seen` can make a defect certain, so only a sighting within half the tolerance
+// counts.
+spec fn is_merged(known: Defect, sighting: Defect, tolerance: Tolerance, merged: Defect) -> Bool {
+  merged.scanners == (known.scanners | sighting.scanners)
+    and merged.kinds == (known.kinds | sighting.kinds)
+    and merged.last_seen
+      == if is_close(known.position, sighting.position, tolerance) {
+        max(known.last_seen, sighting.last_seen)
+      } else {
+        known.last_seen
+      }
 }
 
 // Adds a sighting to the nearest defect that it matches, or else as a new one. Returns its index.
@@ -70,6 +183,17 @@ fn merge(edit defects: List<Defect>, sighting: Defect, tolerance: Tolerance) -> 
     defects[index].position == (old defects)[index].position
       and defects[index].across_mm == (old defects)[index].across_mm
   }
+
+  claim every index in 0..(old defects).size {
+    index == result or defects[index] == (old defects)[index]
+  }
+
+  claim match (old defects).get(result) {
+    some(known) => is_merged(known, sighting, tolerance, defects[result])
+    none => defects[result] == sighting
+  }
+
+  claim (result < (old defects).size) == is_known
 
   index = nearest_match(defects, sighting, tolerance) else {
     defects.push(sighting)
@@ -112,17 +236,72 @@ fn separation_um(a: Defect, b: Defect) -> (i128, i128) {
   ((i128(a.position) - b.position).abs(), (i128(a.across_mm) - b.across_mm).abs() * 1000)
 }
 
+pub spec fn is_between(place: Place, from: Position?, until: Position?, after: Place?) -> Bool {
+  (if from is some(position) { place.0 >= position })
+    and (if until is some(position) { place.0 < position })
+    and (if after is some(last) { place > last })
+}
+
 // Returns the first `limit` defects in `from..until` that come after a place. None means no bound.
 pub fn Defects.between(
   self,
   from: Position?,
   until: Position?,
   after: Place?,
-  limit: Int,
+  limit: Size,
 ) -> List<Defect> {
+  claim result.size <= limit
+  claim if @is_valid() {
+    every defect in result {
+      @at(defect.place()) == defect and is_between(defect.place(), from, until, after)
+    }
+  }
+
+  claim if @is_valid() {
+    every index in 1..result.size { result[index - 1].place() < result[index].place() }
+  }
+
+  // A defect is only left out if it comes after a full list.
+  claim every place: Place {
+    if @is_valid() and @has(place) and is_between(place, from, until, after) {
+      (any defect in result { defect.place() == place })
+        or (result.size == limit and every defect in result { defect.place() < place })
+    }
+  }
+
   var rows = @rows.all()
   if from is some(position) { rows = rows.from(position) }
   if until is some(position) { rows = rows.before(position) }
   if after is some(place) { rows = rows.after(place) }
-  rows.limit(limit).values()
+
+  var found = List<Defect>()
+  for row in take rows {
+    invariant found.size <= limit
+    invariant if @is_valid() {
+      every defect in found {
+        @at(defect.place()) == defect and is_between(defect.place(), from, until, after)
+      }
+    }
+
+    invariant if @is_valid() {
+      every index in 1..found.size { found[index - 1].place() < found[index].place() }
+    }
+
+    invariant every place: Place {
+      if @is_valid() and _rest.rows_left().has(place) {
+        every defect in found { defect.place() < place }
+      }
+    }
+
+    invariant every place: Place {
+      if @is_valid() and @has(place) and is_between(place, from, until, after) {
+        _rest.rows_left().has(place) or any defect in found { defect.place() == place }
+      }
+    }
+
+    if found.size == limit { break }
+    found.push(row.value())
+  }
+
+  found
 }
