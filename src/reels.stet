@@ -26,8 +26,83 @@ pub Reels is store.Tables
 
 pub fn Reels.new() -> Reels { Reels {} }
 
+// The three tables agree, and cuts are in the same order on the sheet as they are in time.
+pub spec fn Reels.is_valid(self) -> Bool {
+  @turn_ups.row(0) is none
+    and (every reel: ReelNumber {
+      if @turn_ups.row(reel) is some(time) {
+        @ahead.row(time) == reel or @cuts.row(time)?.reel == reel
+      }
+    })
+    and (every time: Time {
+      if @ahead.row(time) is some(reel) { @turn_ups.row(reel) == time }
+    })
+    and (every time: Time {
+      if @cuts.row(time) is some(cut) { cut.time == time and @turn_ups.row(cut.reel) == time }
+    })
+    and (every time: Time, other: Time {
+      if @cuts.row(time) is not none and @ahead.row(other) is not none { time < other }
+    })
+    and every time: Time, later: Time {
+      if time < later and @cuts.row(time) is some(cut) and @cuts.row(later) is some(next) {
+        cut.position <= next.position
+      }
+    }
+}
+
+// Whether the paper at `position` is on this reel: it's past the reel's cut, and no later one.
+pub spec fn Reels.holds(self, number: ReelNumber, position: Position) -> Bool {
+  if number == 0 { return @is_before_cuts(position, after: -1) }
+
+  @turn_ups.row(number) is some(time)
+    and @cuts.row(time) is some(cut)
+    and cut.position <= position
+    and @is_before_cuts(position, after: time)
+}
+
+spec fn Reels.is_before_cuts(self, position: Position, after: Int) -> Bool {
+  every time: Time {
+    if time > after and @cuts.row(time) is some(cut) { position < cut.position }
+  }
+}
+
+pub proof fn paper_is_on_just_one_reel(reels: Reels, position: Position) {
+  require reels.is_valid()
+  claim any number: ReelNumber { reels.holds(number, position) }
+  claim every a: ReelNumber, b: ReelNumber {
+    if reels.holds(a, position) and reels.holds(b, position) { a == b }
+  }
+
+  search_back(reels, position, units.max_time)
+}
+
+// Goes back in time to the last cut that isn't past the position.
+proof fn search_back(reels: Reels, position: Position, time: Int) {
+  require reels.is_valid(),
+    -1 <= time <= units.max_time,
+    reels.is_before_cuts(position, after: time)
+  claim any number: ReelNumber { reels.holds(number, position) }
+  decreases time + 1
+
+  if time < 0 {
+    prove reels.holds(0, position)
+  } else if reels.cuts.row(time) is some(cut) and cut.position <= position {
+    prove reels.holds(cut.reel, position)
+  } else {
+    search_back(reels, position, time - 1)
+  }
+}
+
+pub spec fn Reels.has_turn_up(self, reel: ReelNumber, time: Time) -> Bool {
+  @turn_ups.row(reel) == time
+}
+
 // A turn-up may be sent again, which changes nothing.
 pub fn Reels.turn_up(edit self, track: Track, reel: ReelNumber, time: Time) fails Refusal {
+  claim if (old self).is_valid() { @is_valid() }
+  claim if fails or (old self).has_turn_up(reel, time) { identical(self, old self) }
+  claim succeeds == @has_turn_up(reel, time)
+
   if @turn_ups.get(reel) == time { return }
   if reel == 0 or @turn_ups.has(reel) { fail Refusal.reel_taken }
   if @ahead.all().from(time).next() is not none or @cuts.all().from(time).next() is not none {
@@ -43,11 +118,38 @@ pub fn Reels.turn_up(edit self, track: Track, reel: ReelNumber, time: Time) fail
 
 // Finds where the sheet was cut, for each turn-up that the track has reached.
 pub fn Reels.place_cuts(edit self, track: Track) {
-  end = track.end() else return
-  for (time, reel) in @ahead.all().through(end.time).to_list() {
-    @ahead.remove(time)
-    @cuts.insert(time, cut_after(@latest_cut(), reel, time, track.position_at(time)))
+  claim if (old self).is_valid() { @is_valid() }
+  claim identical(@turn_ups, old @turn_ups)
+
+  // A cut never moves, and one that's called known is where the track was at its time.
+  claim every time: Time {
+    match (old @cuts).row(time) {
+      some(placed) => @cuts.row(time) == placed
+      none => if @cuts.row(time) is some(cut) and cut.is_known {
+        track.position_at(time) == cut.position
+      }
+    }
   }
+
+  end = track.end() else return
+  while @first_ahead() is some((time, reel)) and time <= end.time {
+    invariant if (old self).is_valid() { @is_valid() }
+
+    cut = cut_after(@latest_cut(), reel, time, track.position_at(time))
+    @ahead.remove(time)
+    @cuts.insert(time, cut)
+  }
+}
+
+fn Reels.first_ahead(self) -> (Time, ReelNumber)? {
+  claim if result is some((time, reel)) {
+    @ahead.row(time) == reel and every other: Time {
+      if other < time { @ahead.row(other) is none }
+    }
+  }
+
+  row = try @ahead.all().next()
+  (row.key(), row.value())
 }
 
 // `position` is none for a turn-up that came before the first reading.
@@ -66,12 +168,33 @@ fn cut_after(previous: Cut, reel: ReelNumber, time: Time, position: Position?) -
   Cut { reel, time, position: at, is_known: true }
 }
 
-fn Reels.latest_cut(self) -> Cut { @cuts.all().reversed().next()?.value() else reel_zero }
+fn Reels.latest_cut(self) -> Cut {
+  claim every time: Time {
+    if @is_valid() and @cuts.row(time) is some(cut) {
+      result.reel != 0 and cut.position <= result.position
+    }
+  }
+
+  @cuts.all().reversed().next()?.value() else reel_zero
+}
 
 // The reel that's being wound at the track's end.
 pub fn Reels.current(self) -> ReelNumber { @latest_cut().reel }
 
 pub fn Reels.reel(self, number: ReelNumber) -> Reel fails Refusal {
+  claim every position: Position {
+    if @is_valid() {
+      @holds(number, position)
+        == (succeeds
+          and (number == 0 or result.cut.position <= position)
+          and if result.next is some(next) { position < next.position })
+    }
+  }
+
+  claim if @is_valid() and succeeds and number != 0 {
+    result.cut.reel == number and @has_turn_up(number, result.cut.time)
+  }
+
   if number == 0 {
     return Reel { previous: 0, cut: reel_zero, next: @cuts.all().next()?.value() }
   }
