@@ -38,6 +38,30 @@ pub Doubts is store.Tables
 
 pub fn Doubts.new() -> Doubts { Doubts {} }
 
+pub spec fn Doubts.at(self, until: Time) -> Doubt? { @rows.row(until) }
+
+pub spec fn Doubts.is_valid(self) -> Bool {
+  (every until: Time {
+    if @at(until) is some(doubt) {
+      doubt.since < doubt.until and doubt.until == until and doubt.overstated_um >= 0
+    }
+  })
+    and every until: Time, later: Time {
+      if until < later and @at(until) is not none and @at(later) is some(next) {
+        until <= next.since
+      }
+    }
+}
+
+// Whether each step that was in doubt still is, for a cause that's at least as bad.
+pub spec fn Doubts.extends(self, earlier: Doubts) -> Bool {
+  every until: Time {
+    if earlier.at(until) is some(was) {
+      @at(until) is some(now) and now.since == was.since and now.cause.code >= was.cause.code
+    }
+  }
+}
+
 // The sheet broke in this step. `gap_um` is the part of it that the track skipped.
 pub fn broken(from: Point, to: Point, gap_um: Int = 0) -> Doubt {
   lowest = min(from.position, to.position - gap_um)
@@ -73,7 +97,22 @@ fn Doubt.severity(self) -> (u8, Int) { (@cause.code, @overstated_um) }
 
 // A step keeps only its worst doubt.
 pub fn Doubts.add(edit self, doubt: Doubt) {
-  if @rows.get(doubt.until) is some(known) and known.severity() >= doubt.severity() { return }
+  require doubt.since < doubt.until, doubt.overstated_um >= 0
+  claim if (old self).is_valid() { @is_valid() and @extends(old self) }
+  claim if (old self).is_valid() {
+    @at(doubt.until) is some(kept)
+      and kept.since == doubt.since
+      and kept.cause.code >= doubt.cause.code
+  }
+
+  if @rows.all().after(doubt.since).next()?.value() is some(known) and known.since < doubt.until {
+    if (known.since, known.until) != (doubt.since, doubt.until) {
+      panic("the track's steps don't overlap")
+    }
+
+    if known.severity() >= doubt.severity() { return }
+  }
+
   @rows.put(doubt.until, doubt)
 }
 
@@ -83,7 +122,7 @@ pub fn Doubts.has_any_after(self, time: Time) -> Bool { @rows.all().after(time).
 pub data Evidence {
   is_start_known: Bool,
   earlier: Doubt?,      // the last doubt before the reel's turn-up
-  during: List<Doubt>,  // the first of each cause on this reel, with the lowest `from` of any
+  during: List<Doubt>,  // one for each cause on this reel, with the lowest `since` and `from`
   finished: Time?,
   is_end_known: Bool,
   start: Position,
@@ -91,48 +130,162 @@ pub data Evidence {
   unbroken_to: Position,  // where the reel's good paper ends
 }
 
-pub fn Doubts.evidence(self, reel: Reel, wound_to: Position) -> Evidence {
-  started = reel.cut.time
-  finished = reel.next?.time
-  var is_start_known = reel.cut.is_known, during = Map<Status, Doubt>()
-  var overstated_um = 0, skipped_um = 0, broken_at: Position? = none
-  for row in @rows.all().after(started) {
-    doubt = row.value()
-    if finished is some(time) and doubt.since >= time { break }
-    if doubt.since < started {
-      is_start_known = false
-      continue
-    }
+// Whether any of the doubt's step was while this reel was being wound.
+pub spec fn Doubt.is_on(self, reel: Reel) -> Bool {
+  @until > reel.cut.time and if reel.next is some(next) { @since < next.time }
+}
 
-    // Paper that's off the reel at a break is lost for good, and a guess may hide a break. By then,
-    // earlier doubts may have put the track ahead of the sheet.
-    from = if doubt.cause is :slipped { doubt.from } else { doubt.from - overstated_um }
-    edit span = during.get_or_insert(doubt.cause, doubt)
-    span.from = min(span.from, from)
-    overstated_um += doubt.overstated_um
+pub spec fn Doubts.has_none_on(self, reel: Reel) -> Bool {
+  every until: Time {
+    if @at(until) is some(doubt) { not doubt.is_on(reel) }
+  }
+}
 
-    if doubt.cause is :broke {
-      broken_at = min(broken_at else doubt.from, doubt.from - skipped_um)
-      skipped_um += doubt.overstated_um
+// Whether a span casts doubt on all that this doubt does.
+spec fn Doubt.stands_for(self, doubt: Doubt) -> Bool {
+  @cause == doubt.cause and @since <= doubt.since and @from <= doubt.from
+}
+
+// Sums up a reel's doubts, which are added in order of time.
+type Tally {
+  spans: Map<Status, Doubt> = Map(),
+  overstated_um: Int = 0,
+  skipped_um: Int = 0,  // the part of that which is from breaks
+  broken_at: Position? = none,
+} where overstated_um >= 0
+
+spec fn Tally.covers(self, doubt: Doubt) -> Bool {
+  @spans.get(doubt.cause) is some(span)
+    and span.stands_for(doubt)
+    and @overstated_um >= doubt.overstated_um
+}
+
+fn Tally.add(edit self, doubt: Doubt) {
+  require doubt.overstated_um >= 0
+  claim @covers(doubt)
+  claim every other: Doubt {
+    if (old self).covers(other) { @covers(other) }
+  }
+
+  claim @overstated_um == old @overstated_um + doubt.overstated_um
+
+  // Paper that's off the reel at a break is lost for good, and a guess may hide a break. By then,
+  // earlier doubts may have put the track ahead of the sheet.
+  from = if doubt.cause is :slipped { doubt.from } else { doubt.from - @overstated_um }
+  span = @spans.get(doubt.cause) else doubt
+  @spans[doubt.cause] = Doubt {
+    ..doubt,
+    since: min(span.since, doubt.since),
+    from: min(span.from, from),
+  }
+
+  @overstated_um += doubt.overstated_um
+
+  if doubt.cause is :broke {
+    @broken_at = min(@broken_at else doubt.from, doubt.from - @skipped_um)
+    @skipped_um += doubt.overstated_um
+  }
+}
+
+// If the sheet backed up in a doubt or after it, paper that was on the reel before may have come
+// off again.
+fn Tally.spans_at(self, wound_to: Position) -> List<Doubt> {
+  claim result.size == @spans.size
+  claim every doubt: Doubt {
+    if @covers(doubt) {
+      any span in result {
+        span.stands_for(doubt) and span.from <= wound_to - doubt.overstated_um
+      }
     }
   }
 
-  // If the sheet backed up in a doubt or after it, paper that was on the reel before may have come
-  // off again.
-  surely_wound_to = wound_to - overstated_um
-  spans = during.values().map(span => Doubt { ..span, from: min(span.from, surely_wound_to) })
+  surely_wound_to = wound_to - @overstated_um
+  @spans.values().map(span => Doubt { ..span, from: min(span.from, surely_wound_to) })
+}
 
-  earlier = @rows.all().through(started).reversed().next()?.value()
+pub fn Doubts.evidence(self, reel: Reel, wound_to: Position) -> Evidence {
+  claim result.start == reel.cut.position and result.wound_to == wound_to
+  claim result.finished == reel.next?.time
+    and result.is_end_known == (reel.next?.is_known else true)
+  claim reel.cut.is_known or not result.is_start_known
+
+  // No doubt is overlooked, whether it's before the turn-up, across it or after it.
+  claim every until: Time {
+    if @is_valid() and @at(until) is not none and until <= reel.cut.time {
+      result.earlier is some(last) and last.until >= until
+    }
+  }
+
+  claim every until: Time {
+    if @is_valid() and @at(until) is some(doubt) and doubt.is_on(reel) {
+      if doubt.since < reel.cut.time {
+        not result.is_start_known
+      } else {
+        any span in result.during {
+          span.stands_for(doubt) and span.from <= wound_to - doubt.overstated_um
+        }
+      }
+    }
+  }
+
+  // And none is made up.
+  claim if @is_valid() and result.earlier is some(last) {
+    @at(last.until) == last and last.until <= reel.cut.time
+  }
+
+  claim if @is_valid() and @has_none_on(reel) {
+    result.during.is_empty()
+      and result.is_start_known == reel.cut.is_known
+      and result.unbroken_to == wound_to
+  }
+
+  started = reel.cut.time
+  finished = reel.next?.time
+  var is_start_known = reel.cut.is_known, tally = Tally {}
+  for row in @rows.all().after(started) {
+    invariant reel.cut.is_known or not is_start_known
+    invariant every until: Time {
+      if @is_valid()
+          and @at(until) is some(seen)
+          and until > started
+          and not _rest.rows_left().has(until) {
+        if seen.since < started { not is_start_known } else { tally.covers(seen) }
+      }
+    }
+
+    invariant if @is_valid() and @has_none_on(reel) {
+      is_start_known == reel.cut.is_known
+        and tally.spans.is_empty()
+        and tally.broken_at is none
+        and tally.skipped_um == 0
+    }
+
+    doubt = row.value()
+    if finished is some(time) and doubt.since >= time { break }
+    if doubt.since < started { is_start_known = false } else { tally.add(doubt) }
+  }
+
   Evidence {
     is_start_known,
-    earlier,
-    during: spans,
+    earlier: @last_through(started),
+    during: tally.spans_at(wound_to),
     finished,
     is_end_known: reel.next?.is_known else true,
     start: reel.cut.position,
     wound_to,
-    unbroken_to: min(broken_at else wound_to, wound_to - skipped_um),
+    unbroken_to: min(tally.broken_at else wound_to, wound_to - tally.skipped_um),
   }
+}
+
+fn Doubts.last_through(self, time: Time) -> Doubt? {
+  claim if @is_valid() and result is some(last) { @at(last.until) == last and last.until <= time }
+  claim every until: Time {
+    if @is_valid() and @at(until) is not none and until <= time {
+      result is some(last) and last.until >= until
+    }
+  }
+
+  @rows.all().through(time).reversed().next()?.value()
 }
 
 // A defect's position is the sheet's travel between the reel's turn-up and when it was seen. So
@@ -181,6 +334,13 @@ pub fn Evidence.status_of(self, defect: Defect, tolerance: Tolerance) -> Status 
 
 // How certain the reel's length is.
 pub fn Evidence.status(self, tolerance: Tolerance) -> Status {
+  claim (result is :certain)
+    == (@during.is_empty()
+      and @is_start_known
+      and @is_end_known
+      and (@finished is none or @wound_to - @start > 2000 * tolerance.along_mm))
+  claim (result is :broke) == @during.any(doubt => doubt.cause is :broke)
+
   if @during.max_by(doubt => doubt.cause.code) is some(doubt) { return doubt.cause }
   if not @is_start_known { return :unknown_start }
 
