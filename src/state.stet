@@ -30,7 +30,12 @@ pub State is saved_state.Stored {
       now is some(scanner) and scanner.last.time >= (was?.last.time else 0)
     })
 
-    tx.guard_rule("a scanner's time never goes back", is_in_order)
+    kept_order = tx.keeps_rule("a scanner's time never goes back", is_in_order)
+    proved require kept_order
+
+    if not tx.skips_proof {
+      proved require if before.is_valid() { after.is_valid() }
+    }
   }
 }
 
@@ -38,8 +43,42 @@ pub const database = saved_state.Database<State>.new()
 
 pub fn State.new() -> State { State {} }
 
+// What the claims about reels, defects and doubts take for granted. Every change keeps it true.
+pub spec fn State.is_valid(self) -> Bool {
+  @reels.is_valid() and @defects.is_valid() and @doubts.is_valid()
+}
+
+pub proof fn new_state_is_valid() { claim State {}.is_valid() }
+
+// No defect or doubt has been lost since `earlier`, and no defect has been added near another.
+spec fn State.extends(self, earlier: State, setup: Setup) -> Bool {
+  @is_valid()
+    and @defects.extends(earlier.defects, setup.tolerance)
+    and @doubts.extends(earlier.doubts)
+}
+
+spec fn State.has_heard(self, id: Int, time: Time) -> Bool {
+  0 <= id <= 63 and @scanners.row(id) is some(scanner) and scanner.last.time >= time
+}
+
 // Takes in a scanner's reading. Its latest one may be sent again, which changes nothing.
 pub fn State.report(edit self, setup: Setup, id: Int, reading: Reading) -> Verdict fails Refusal {
+  claim if fails or (old self).has_heard(id, reading.time) { identical(self, old self) }
+  claim if succeeds { @has_heard(id, reading.time) }
+  claim every other: ScannerId {
+    if (old @scanners).row(other) is some(known) { @has_heard(other, known.last.time) }
+  }
+
+  claim if (old self).is_valid() { @extends(old self, setup) }
+
+  // A reading is only refused for the reasons that README.md gives.
+  claim if setup.scanner(id) is some(listed)
+      and reading.count < listed.encoder.lap()
+      and not (old self).has_heard(id, reading.time)
+      and reading.time >= ((old @track).start()?.time else 0) {
+    succeeds
+  }
+
   scanner_setup = setup.scanner(id) else fail Refusal.unknown_scanner
   if reading.count >= scanner_setup.encoder.lap() { fail Refusal.count_too_large }
 
@@ -70,11 +109,18 @@ pub fn State.report(edit self, setup: Setup, id: Int, reading: Reading) -> Verdi
 }
 
 pub fn State.turn_up(edit self, reel: ReelNumber, time: Time) fails Refusal {
+  claim if (old self).is_valid() { @is_valid() }
+  claim if fails or (old @reels).has_turn_up(reel, time) { identical(self, old self) }
+  claim succeeds == @reels.has_turn_up(reel, time)
+
   @reels.turn_up(@track, reel, time)
 }
 
 // Takes the track as far as the scanners' readings allow, and places what it has reached.
 fn State.catch_up(edit self, setup: Setup) {
+  claim identical(@scanners, old @scanners)
+  claim if (old self).is_valid() { @extends(old self, setup) }
+
   if @track.end() is none { @track.begin(@backlog.first_time(setup) else return) }
   for late in @backlog.take_through(@track_end().time) { @place(setup, late) }
 
@@ -94,6 +140,9 @@ fn State.track_end(self) -> Point { @track.end() else panic("the track has begun
 
 // Extends the track by the step that was chosen from the candidates.
 fn State.follow(edit self, setup: Setup, step: Step, candidates: [Entry]) {
+  claim identical(@scanners, old @scanners)
+  claim if (old self).is_valid() { @extends(old self, setup) }
+
   start = @track_end()
   reached = @backlog.take_through(step.until)
   is_measured = step.verdict.is_measured
@@ -118,6 +167,9 @@ fn State.follow(edit self, setup: Setup, step: Step, candidates: [Entry]) {
 }
 
 fn State.place(edit self, setup: Setup, entry: Entry) {
+  claim identical(@scanners, old @scanners)
+  claim if (old self).is_valid() { @extends(old self, setup) }
+
   time = entry.step.until
   at_reel = @track.position_at(time) else panic("the track covers an entry that it has reached")
   @check_against_track(setup, entry, at_reel)
@@ -128,6 +180,9 @@ fn State.place(edit self, setup: Setup, entry: Entry) {
 
 // Marks the track wherever a scanner's own step casts doubt on it.
 fn State.check_against_track(edit self, setup: Setup, entry: Entry, at_reel: Position) {
+  claim identical(@scanners, old @scanners)
+  claim if (old self).is_valid() { @extends(old self, setup) }
+
   Step { since, until, travel_um, verdict } = entry.step
   match verdict {
     :first => {}
@@ -155,6 +210,9 @@ fn State.check_against_track(edit self, setup: Setup, entry: Entry, at_reel: Pos
 // A scanner has come back with a count that doesn't fit the track. It may only have restarted, but
 // a break or a stalled wheel would also explain that, and either would have looked like a stop.
 fn State.doubt_stops(edit self, setup: Setup, since: Time, until: Time) {
+  claim identical(@scanners, old @scanners)
+  claim if (old self).is_valid() { @extends(old self, setup) }
+
   // A stop can last for hours, so only the steps on either side of its two ends are marked.
   for stop in @track.stops(since, until, slack_um: setup.tolerance.along_um()) {
     for edge in [stop.from.time, stop.until] {
