@@ -1,5 +1,5 @@
 // Answers questions about a reel.
-import ./defects { Place }
+import ./defects { Defect, Place }
 import ./doubts { Status }
 import ./reels { Reel, ReelNumber }
 import ./refusal { Refusal }
@@ -22,6 +22,18 @@ pub data Summary {
 
 // With no number, it's about the reel that's being wound.
 pub fn summary(state: State, setup: Setup, number: ReelNumber?) -> Summary fails Refusal {
+  // A length that's certain runs between two measured cuts, with no doubt between them.
+  claim if state.is_valid()
+      and succeeds
+      and result.status is :certain
+      and state.reels.reel(number else state.reels.current()) returns asked {
+    asked.cut.is_known
+      and state.doubts.has_none_on(asked)
+      and if asked.next is some(next) {
+        next.is_known and result.length_um == next.position - asked.cut.position
+      }
+  }
+
   reel = state.reels.reel(number else state.reels.current())
   end = end_of(state, reel)
   evidence = state.doubts.evidence(reel, end.position)
@@ -47,11 +59,78 @@ fn end_of(state: State, reel: Reel) -> Point fails Refusal {
 // A defect's `position_um` is from the start of its reel, at the core.
 pub data Listed { position_um: Int, across_mm: u16, scanners: u64, kinds: u64, status: Status }
 
+spec fn Listed.place(self) -> Place { (@position_um, @across_mm) }
+
 pub data Page { defects: List<Listed>, has_more: Bool }
+
+spec fn Listed.is_at(self, reel: Reel, place: Place) -> Bool {
+  reel.cut.position + @position_um == place.0 and @across_mm == place.1
+}
+
+spec fn Listed.is_before(self, reel: Reel, place: Place) -> Bool {
+  (reel.cut.position + @position_um, @across_mm) < place
+}
+
+// What rule 4 needs of a defect that's called certain, in terms of the saved cuts and doubts.
+spec fn is_beyond_doubt(state: State, setup: Setup, reel: Reel, defect: Defect) -> Bool {
+  margin = 1000 * setup.tolerance.along_mm
+  reel.cut.is_known
+    and reel.cut.position <= defect.position - margin
+    and (if reel.next is some(next) { defect.position + margin < next.position })
+    and every until: Time {
+      if state.doubts.at(until) is some(doubt) {
+        is_between_cut_and_sighting = doubt.since < max(reel.cut.time, defect.last_seen)
+          and doubt.until > min(reel.cut.time, defect.last_seen)
+        not is_between_cut_and_sighting
+          and if doubt.is_on(reel) { defect.position + margin < doubt.from }
+      }
+    }
+}
+
+spec fn Listed.shows(self, state: State, setup: Setup, reel: Reel, defect: Defect) -> Bool {
+  @is_at(reel, defect.place())
+    and @scanners == defect.scanners
+    and @kinds == defect.kinds
+    and if @status is :certain { is_beyond_doubt(state, setup, reel, defect) }
+}
 
 // `after` is the position and the distance across of the last defect on the page before.
 pub fn defects_on(state: State, setup: Setup, number: ReelNumber, after: Place?) -> Page
     fails Refusal {
+  // All that's listed is a saved defect that's on this reel.
+  claim if state.is_valid() and succeeds and state.reels.reel(number) returns asked {
+    every item in result.defects {
+      any defect: Defect {
+        state.defects.at(defect.place()) == defect
+          and state.reels.holds(number, defect.position)
+          and item.shows(state, setup, asked, defect)
+      }
+    }
+  }
+
+  // It's in order, so nothing is listed twice.
+  claim if state.is_valid() and succeeds {
+    every index, item in result.defects {
+      (if after is some(last) { last < item.place() })
+        and if index > 0 { result.defects[index - 1].place() < item.place() }
+    }
+  }
+
+  // Each of the reel's defects is on an earlier page, on this one, or on one that's still to come.
+  claim every place: Place {
+    if state.is_valid()
+        and succeeds
+        and state.reels.reel(number) returns asked
+        and state.defects.has(place)
+        and state.reels.holds(number, place.0) {
+      (after is some(last) and place <= (asked.cut.position + last.0, last.1))
+        or (any item in result.defects { item.is_at(asked, place) })
+        or (result.has_more and every item in result.defects { item.is_before(asked, place) })
+    }
+  }
+
+  claim if succeeds and result.has_more { result.defects.size == 1_000 }
+
   reel = state.reels.reel(number)
   start = reel.cut.position
   var found = state.defects.between(
@@ -63,14 +142,21 @@ pub fn defects_on(state: State, setup: Setup, number: ReelNumber, after: Place?)
   has_more = found.size > page_size
   found.truncate(page_size)
 
+  Page { defects: list(state, setup, reel, found), has_more }
+}
+
+fn list(state: State, setup: Setup, reel: Reel, found: [Defect]) -> List<Listed> fails Refusal {
+  claim if succeeds { result.size == found.size }
+  claim if state.is_valid() and succeeds {
+    every index, item in result { item.shows(state, setup, reel, found[index]) }
+  }
+
   evidence = state.doubts.evidence(reel, end_of(state, reel).position)
-  listed = found.map(defect => Listed {
-    position_um: defect.position - start,
+  found.map(defect => Listed {
+    position_um: defect.position - reel.cut.position,
     across_mm: defect.across_mm,
     scanners: defect.scanners,
     kinds: defect.kinds,
     status: evidence.status_of(defect, setup.tolerance),
   })
-
-  Page { defects: listed, has_more }
 }

@@ -14,6 +14,7 @@ const reel_zero = Cut { reel: 0, time: 0, position: 0, is_known: false }
 
 // `next` is none while the reel is being wound.
 pub data Reel { previous: ReelNumber, cut: Cut, next: Cut? }
+  where cut.time <= (next?.time else cut.time)
 
 pub type Reels {
   turn_ups: store.Table<ReelNumber, Time> = store.Table(),
@@ -181,7 +182,25 @@ fn Reels.latest_cut(self) -> Cut {
 // The reel that's being wound at the track's end.
 pub fn Reels.current(self) -> ReelNumber { @latest_cut().reel }
 
+// Whether these are the cuts at the two ends of a numbered reel.
+pub spec fn Reels.describes(self, number: ReelNumber, reel: Reel) -> Bool {
+  (if number == 0 {
+    reel.cut == reel_zero
+  } else {
+    reel.cut.reel == number and @cuts.row(reel.cut.time) == reel.cut
+  })
+    and (if reel.next is some(next) {
+      @cuts.row(next.time) == next and (number == 0 or next.time > reel.cut.time)
+    })
+    and every time: Time {
+      if (number == 0 or time > reel.cut.time) and @cuts.row(time) is not none {
+        reel.next is some(next) and next.time <= time
+      }
+    }
+}
+
 pub fn Reels.reel(self, number: ReelNumber) -> Reel fails Refusal {
+  claim if @is_valid() and succeeds { @describes(number, result) }
   claim every position: Position {
     if @is_valid() {
       @holds(number, position)
