@@ -23,7 +23,16 @@ pub Backlog is store.Tables
 
 pub fn Backlog.new() -> Backlog { Backlog {} }
 
+pub spec fn Backlog.has(self, entry: Entry) -> Bool {
+  @entries.row((entry.scanner, entry.step.until)) == entry
+}
+
 pub fn Backlog.add(edit self, take entry: Entry) {
+  claim @has(old entry)
+  claim every other: Entry {
+    if (old self).has(other) { @has(other) }
+  }
+
   @load += entry.load()
   @latest.put(entry.scanner, entry.step.until)
   @entries.insert((entry.scanner, entry.step.until), entry)
@@ -56,8 +65,26 @@ pub fn Backlog.next_entries(self, time: Time) -> List<Entry> {
 
 // Removes the entries up to `time`, and returns them in the order that they were read.
 pub fn Backlog.take_through(edit self, time: Time) -> List<Entry> {
-  taken = @latest.all().keys().flat_map(id => @entries.all().under(id).through((id, time)).values())
-  for entry in taken { @entries.remove((entry.scanner, entry.step.until)) }
+  claim every entry: Entry {
+    if (old self).has(entry) { @has(entry) or result.has(entry) }
+  }
+
+  var taken = List<Entry>()
+  for id in @latest.all().keys() {
+    invariant every waiting: Entry {
+      if (old self).has(waiting) { @has(waiting) or taken.has(waiting) }
+    }
+
+    for (key, entry) in @entries.all().under(id).through((id, time)).to_list() {
+      invariant every waiting: Entry {
+        if (old self).has(waiting) { @has(waiting) or taken.has(waiting) }
+      }
+
+      @entries.remove(key)
+      taken.push(entry)
+    }
+  }
+
   @load -= taken.sum(entry => entry.load())
   taken.sorted_by(entry => entry.step.until)
 }

@@ -57,6 +57,33 @@ spec fn State.extends(self, earlier: State, setup: Setup) -> Bool {
     and @doubts.extends(earlier.doubts)
 }
 
+// Whether each of the entry's flaws has a defect, at its scanner's distance ahead of `at_reel`.
+spec fn State.has_recorded(self, setup: Setup, entry: Entry, at_reel: Position) -> Bool {
+  every flaw in entry.flaws {
+    @defects.covers((at_reel + entry.distance_um, flaw.across_mm), setup.tolerance)
+  }
+}
+
+spec fn State.has_placed(self, setup: Setup, entry: Entry) -> Bool {
+  any at_reel: Position {
+    @track.passes(entry.step.until, at_reel) and @has_recorded(setup, entry, at_reel)
+  }
+}
+
+// The track has only grown, and each entry that has left the backlog has been placed on it.
+spec fn State.carries_on_from(self, earlier: State, setup: Setup) -> Bool {
+  @track.extends(earlier.track) and every entry: Entry {
+    if earlier.backlog.has(entry) or earlier.has_placed(setup, entry) {
+      @backlog.has(entry) or @has_placed(setup, entry)
+    }
+  }
+}
+
+// Unlike `has_placed`, this stays true once the track has forgotten the entry's time.
+spec fn State.has_kept(self, setup: Setup, entry: Entry) -> Bool {
+  @backlog.has(entry) or any at_reel: Position { @has_recorded(setup, entry, at_reel) }
+}
+
 spec fn State.has_heard(self, id: Int, time: Time) -> Bool {
   0 <= id <= 63 and @scanners.row(id) is some(scanner) and scanner.last.time >= time
 }
@@ -70,6 +97,20 @@ pub fn State.report(edit self, setup: Setup, id: Int, reading: Reading) -> Verdi
   }
 
   claim if (old self).is_valid() { @extends(old self, setup) }
+
+  // The flaws of a new reading are kept, and so are those of all the earlier ones.
+  claim if (old self).is_valid() and succeeds and not (old self).has_heard(id, reading.time) {
+    any added: Entry {
+      added.flaws == reading.flaws
+        and added.step.until == reading.time
+        and (setup.scanner(id) is some(listed) and added.distance_um == 1000 * listed.distance_mm)
+        and @has_kept(setup, added)
+    }
+  }
+
+  claim every earlier: Entry {
+    if (old self).is_valid() and (old self).has_kept(setup, earlier) { @has_kept(setup, earlier) }
+  }
 
   // A reading is only refused for the reasons that README.md gives.
   claim if setup.scanner(id) is some(listed)
@@ -97,14 +138,17 @@ pub fn State.report(edit self, setup: Setup, id: Int, reading: Reading) -> Verdi
   if @track.start() is some(start) and reading.time < start.time { fail Refusal.too_old }
 
   @scanners.put(scanner_setup.id, scanner)
-  @backlog.add(Entry {
+  entry = Entry {
     scanner: scanner_setup.id,
     distance_um: scanner_setup.distance_um(),
     step: scanner.step,
     flaws: reading.flaws,
-  })
+  }
 
+  @backlog.add(entry)
   @catch_up(setup)
+  @reels.place_cuts(@track)
+  @track.forget_old_points(keep: setup.history_steps + 1)
   scanner.step.verdict
 }
 
@@ -120,9 +164,11 @@ pub fn State.turn_up(edit self, reel: ReelNumber, time: Time) fails Refusal {
 fn State.catch_up(edit self, setup: Setup) {
   claim identical(@scanners, old @scanners)
   claim if (old self).is_valid() { @extends(old self, setup) }
+  claim if (old self).is_valid() { @carries_on_from(old self, setup) }
 
   if @track.end() is none { @track.begin(@backlog.first_time(setup) else return) }
-  for late in @backlog.take_through(@track_end().time) { @place(setup, late) }
+  late = @backlog.take_through(@track_end().time)
+  @place_all(setup, late)
 
   horizon = @backlog.horizon(setup) else panic("a scanner has reported")
   loop {
@@ -131,9 +177,6 @@ fn State.catch_up(edit self, setup: Setup) {
     if step.until > horizon { break }
     @follow(setup, step, candidates)
   }
-
-  @reels.place_cuts(@track)
-  @track.forget_old_points(keep: setup.history_steps + 1)
 }
 
 fn State.track_end(self) -> Point { @track.end() else panic("the track has begun") }
@@ -142,6 +185,18 @@ fn State.track_end(self) -> Point { @track.end() else panic("the track has begun
 fn State.follow(edit self, setup: Setup, step: Step, candidates: [Entry]) {
   claim identical(@scanners, old @scanners)
   claim if (old self).is_valid() { @extends(old self, setup) }
+  claim if (old self).is_valid() { @carries_on_from(old self, setup) }
+
+  // A guess is always marked. Otherwise, while one scanner leads, the track moves just as it does.
+  claim if (old self).is_valid() and not step.verdict.is_measured {
+    @doubts.at(step.until) is not none
+  }
+
+  claim every last: Point {
+    if (old self).is_valid() and (old @track).ends_at(last) and last.time == step.since {
+      @doubts.at(step.until) is not none or @track.ends_after(last, step, 0)
+    }
+  }
 
   start = @track_end()
   reached = @backlog.take_through(step.until)
@@ -163,11 +218,29 @@ fn State.follow(edit self, setup: Setup, step: Step, candidates: [Entry]) {
     @track.extend(step, if is_clean_handover { @track.handover_correction(step) } else { 0 })
   }
 
-  for entry in reached { @place(setup, entry) }
+  @place_all(setup, reached)
+}
+
+fn State.place_all(edit self, setup: Setup, entries: [Entry]) {
+  claim identical(self, State { ..old self, defects: @defects, doubts: @doubts, drifts: @drifts })
+  claim if (old self).is_valid() { @extends(old self, setup) }
+  claim if (old self).is_valid() {
+    every entry in entries { @has_placed(setup, entry) }
+  }
+
+  for done, entry in entries {
+    invariant if (old self).is_valid() { @extends(old self, setup) }
+    invariant if (old self).is_valid() {
+      every earlier in entries[..done] { @has_placed(setup, earlier) }
+    }
+
+    @place(setup, entry)
+  }
 }
 
 fn State.place(edit self, setup: Setup, entry: Entry) {
-  claim identical(@scanners, old @scanners)
+  claim identical(self, State { ..old self, defects: @defects, doubts: @doubts, drifts: @drifts })
+  claim if (old self).is_valid() { @has_placed(setup, entry) }
   claim if (old self).is_valid() { @extends(old self, setup) }
 
   time = entry.step.until
@@ -180,7 +253,7 @@ fn State.place(edit self, setup: Setup, entry: Entry) {
 
 // Marks the track wherever a scanner's own step casts doubt on it.
 fn State.check_against_track(edit self, setup: Setup, entry: Entry, at_reel: Position) {
-  claim identical(@scanners, old @scanners)
+  claim identical(self, State { ..old self, doubts: @doubts, drifts: @drifts })
   claim if (old self).is_valid() { @extends(old self, setup) }
 
   Step { since, until, travel_um, verdict } = entry.step
@@ -210,7 +283,7 @@ fn State.check_against_track(edit self, setup: Setup, entry: Entry, at_reel: Pos
 // A scanner has come back with a count that doesn't fit the track. It may only have restarted, but
 // a break or a stalled wheel would also explain that, and either would have looked like a stop.
 fn State.doubt_stops(edit self, setup: Setup, since: Time, until: Time) {
-  claim identical(@scanners, old @scanners)
+  claim identical(self, State { ..old self, doubts: @doubts })
   claim if (old self).is_valid() { @extends(old self, setup) }
 
   // A stop can last for hours, so only the steps on either side of its two ends are marked.

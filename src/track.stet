@@ -24,13 +24,58 @@ fn first_point(take points: store.Iter<Time, Position>) -> Point? {
 // The oldest point that's still remembered.
 pub fn Track.start(self) -> Point? { first_point(@points.all()) }
 
-pub fn Track.end(self) -> Point? { first_point(@points.all().reversed()) }
+pub fn Track.end(self) -> Point? {
+  claim if result is some(last) {
+    @ends_at(last)
+  } else {
+    every time: Time { @points.row(time) is none }
+  }
+
+  first_point(@points.all().reversed())
+}
+
+pub spec fn Track.ends_at(self, point: Point) -> Bool {
+  @points.row(point.time) == point.position and every time: Time {
+    if time > point.time { @points.row(time) is none }
+  }
+}
+
+spec fn Track.has_step(self, from: Point, to: Point) -> Bool {
+  @points.row(from.time) == from.position
+    and @points.row(to.time) == to.position
+    and every time: Time {
+      if from.time < time < to.time { @points.row(time) is none }
+    }
+}
+
+// Whether the track says that this paper was at the reel at this time.
+pub spec fn Track.passes(self, time: Time, position: Position) -> Bool {
+  @points.row(time) == position or any from: Point, to: Point {
+    @has_step(from, to) and is_on_the_way(from, to, time, position)
+  }
+}
+
+spec fn is_on_the_way(from: Point, to: Point, time: Time, position: Position) -> Bool {
+  from.time < time < to.time
+    and position
+      == from.position + (to.position - from.position) * (time - from.time) / (to.time - from.time)
+}
+
+// So all the scanners and the winder agree about where the sheet was, whenever their frames arrive.
+pub proof fn a_moment_has_one_position(track: Track, time: Time, a: Position, b: Position) {
+  require track.passes(time, a), track.passes(time, b)
+  claim a == b
+}
 
 // Returns none for a time outside the track.
 pub fn Track.position_at(self, time: Time) -> Position? {
+  claim if result is some(position) { @passes(time, position) }
+
   before = try first_point(@points.all().through(time).reversed())
   if before.time == time { return before.position }
-  interpolate(before, try first_point(@points.all().after(time)), time)
+  after = try first_point(@points.all().after(time))
+  prove @has_step(before, after)
+  interpolate(before, after, time)
 }
 
 // Visits the two ends of each step that overlaps a span of time.
@@ -68,16 +113,43 @@ pub fn Track.stops(self, since: Time, until: Time, slack_um: Int) -> List<Stop> 
 fn interpolate(from: Point, to: Point, time: Time) -> Position {
   require from.time <= time < to.time
   claim min(from.position, to.position) <= result <= max(from.position, to.position)
-  claim if time == from.time { result == from.position }
+  claim if time == from.time {
+    result == from.position
+  } else {
+    is_on_the_way(from, to, time, result)
+  }
 
   travel = i128(to.position) - from.position
   Int(from.position + travel * (time - from.time) / (to.time - from.time))
 }
 
-pub fn Track.begin(edit self, time: Time) { @points.insert(time, 0) }
+pub fn Track.begin(edit self, time: Time) {
+  require @end() is none
+  claim @ends_at(Point { time, position: 0 })
+
+  @points.insert(time, 0)
+}
+
+// Whether it still says all that `earlier` did.
+pub spec fn Track.extends(self, earlier: Track) -> Bool {
+  every time: Time, position: Position {
+    if earlier.passes(time, position) { @passes(time, position) }
+  }
+}
+
+pub spec fn Track.ends_after(self, from: Point, step: Step, extra_um: Int) -> Bool {
+  @points.row(step.until) is some(position)
+    and position == from.position + step.travel_um + extra_um
+    and @ends_at(Point { time: step.until, position })
+}
 
 // Adds the part of a step that comes after the track's end, and `extra_um` more.
 pub fn Track.extend(edit self, step: Step, extra_um: Int) {
+  claim @extends(old self)
+  claim every last: Point {
+    if (old self).ends_at(last) and last.time == step.since { @ends_after(last, step, extra_um) }
+  }
+
   end = @end() else panic("the track has begun")
   @points.insert(step.until, position_after(end, step) + extra_um)
 }
