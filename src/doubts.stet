@@ -62,8 +62,15 @@ pub spec fn Doubts.extends(self, earlier: Doubts) -> Bool {
   }
 }
 
+spec fn Doubt.is_about(self, from: Point, to: Point) -> Bool {
+  @since == from.time and @until == to.time and @from <= from.position
+}
+
 // The sheet broke in this step. `gap_um` is the part of it that the track skipped.
 pub fn broken(from: Point, to: Point, gap_um: Int = 0) -> Doubt {
+  claim result.is_about(from, to) and result.cause is :broke
+  claim result.from <= to.position - gap_um and to.position - result.overstated_um == result.from
+
   lowest = min(from.position, to.position - gap_um)
   Doubt {
     since: from.time,
@@ -83,6 +90,10 @@ pub fn unmeasured(
   cause: Cause,
   stopped_for: Int = 0,
 ) -> Doubt {
+  claim result.is_about(from, to) and result.cause == cause and result.from <= to.position
+  claim to.position - result.overstated_um
+    <= from.position - (to.time - from.time + stopped_for) * setup.top_speed_mm_per_s / 1000
+
   reversal_um = Int(i128(to.time - from.time + stopped_for) * setup.top_speed_mm_per_s / 1000)
   Doubt {
     since: from.time,
@@ -168,6 +179,9 @@ fn Tally.add(edit self, doubt: Doubt) {
   }
 
   claim @overstated_um == old @overstated_um + doubt.overstated_um
+  claim doubt.cause is :slipped
+    or (@spans.get(doubt.cause) is some(widened)
+      and widened.from <= doubt.from - old @overstated_um)
 
   // Paper that's off the reel at a break is lost for good, and a guess may hide a break. By then,
   // earlier doubts may have put the track ahead of the sheet.

@@ -193,6 +193,24 @@ test "a stalled wheel casts doubt on each reel that was being wound" {
     == [:certain, :unclear, :unclear, :unclear, :certain]
 }
 
+test "a stall may begin or end in the step beside it" {
+  var bench = Bench {}
+  for index, ms in [0, 2_900, 2_950, 5_950, 6_050, 6_100] { bench.turn_up(u32(index + 1), ms) }
+  bench.pause_in_silence(silent: far, has_stalled: true)
+  expect [1, 2, 3, 4, 5, 6].map(reel => bench.length(u32(reel)).1)
+    == [:certain, :unclear, :unclear, :unclear, :unknown_start, :certain]
+}
+
+test "a stop is unclear if the track has forgotten where a scanner went silent" {
+  var bench = Bench { setup: Setup { ..two_scanners, history_steps: 70 } }
+  bench.turn_up(1, 0)
+  bench.pause_in_silence(silent: far, has_stalled: false)
+  expect bench.length(1) == (90_000, :unclear)
+
+  // However long the wheel trembles, only the two steps at each end are saved.
+  expect bench.state.doubts.rows.size() == 4
+}
+
 test "an impossible count after every scanner was silent is a break" {
   var bench = Bench {}
   bench.turn_up(1, 0)

@@ -1,6 +1,8 @@
 // These tests run the real main on a simulated network, disk and clock.
 import tasks
 import server/scenarios { checkpoint, power_loss, send_sigterm, set_disk_fault, start, write_bytes }
+import ./doubts { Status }
+import ./refusal as refusals
 import ./client { ask_defects, ask_reel, frame, reading, refusal, turn_up }
 
 with scenarios
@@ -57,6 +59,12 @@ test "a scanner is told what its count was taken to mean" {
       expect send("a", reading(1, ms * 1000, count)) == frame(0x81, [u8(verdict)])
     }
   })
+}
+
+test "statuses and refusals have the codes that README.md gives" {
+  statuses: List<Status> = [:certain, :not_wound, :unknown_start, :slipped, :unclear, :broke]
+  expect statuses.map(status => status.code) == [0, 1, 2, 3, 4, 5]
+  expect refusals.Refusal.all.map(reason => reason.code) == [1, 2, 3, 4, 5, 6, 7, 8, 9, 10]
 }
 
 test "a reading that can't be right is refused, and the connection stays open" {
@@ -205,6 +213,36 @@ test "scanners and the winder can all send at once, in any order" {
 
     expect listing(1) == []
     expect listing(2) == [(10_000, 0b110)]
+  })
+}
+
+test "frames that are refused or sent again leave no trace in the answers" {
+  with_server(() => {
+    future = (Clock.now() + 24h).micros()
+    _ = send("line", turn_up(1, 0))
+    for second in 0..=3 {
+      readings = reading_at(1, second) + reading_at(2, second)
+      replies = send("line", readings)
+      expect send("again", readings + turn_up(1, 0)) == replies + frame(0x82, [])
+
+      time = second * 1_000_000
+      for (request, code) in [
+        (reading(3, time + 1, 0, [(9, 0)]), 2),
+        (reading(1, time + 1, 65_536, [(9, 0)]), 3),
+        (reading(1, time, 0, [(9, 0)]), 4),
+        (reading(1, future, 0, [(9, 0)]), 5),
+        (turn_up(2, 0), 4),
+        (turn_up(2, future), 5),
+        (turn_up(1, time + 1), 8),
+      ] {
+        expect send("again", request) == refusal(u8(code))
+      }
+    }
+
+    expect listing(1) == [(50_000, 0b110)]
+    reel = client.parse_reel(send("office", ask_reel(none)))
+    expect (reel.number, reel.length_um, reel.status) == (1, 60_000_000, 0)
+    expect send("office", ask_reel(2)) == refusal(9)
   })
 }
 

@@ -102,6 +102,16 @@ test "sightings are of one flaw up to 200 mm along the sheet and 20 mm across" {
   }
 }
 
+test "a sighting that matches two defects joins the nearer" {
+  (across_mm, first, second) = each((510, both, u64(1 << far)), (520, u64(1 << far), both))
+  var bench = Bench { flaws: [(60_000, 500), (60_000, 530)] }
+  bench.turn_up(1, 0)
+  bench.run(0, 4_900)
+  _ = bench.read(near, 5_000, 50_000, [u16(across_mm)])
+  bench.run(5_100, 5_100)
+  expect bench.listing(1) == [(60_000, 500, first), (60_000, 530, second)]
+}
+
 test "a scanner that catches up minutes late still has its flaws placed" {
   var bench = Bench { flaws: [(1_000_000, 1)] }
   bench.turn_up(1, 0)

@@ -218,7 +218,20 @@ fn State.follow(edit self, setup: Setup, step: Step, candidates: [Entry]) {
     @track.extend(step, if is_clean_handover { @track.handover_correction(step) } else { 0 })
   }
 
+  spec extended = self
+  prove extended.track.extends(old @track)
   @place_all(setup, reached)
+
+  // These steps keep the search short.
+  prove every entry: Entry {
+    if (old self).is_valid() and (old self).has_placed(setup, entry) { @has_placed(setup, entry) }
+  }
+
+  prove every entry: Entry {
+    if (old self).is_valid() and (old @backlog).has(entry) {
+      @backlog.has(entry) or @has_placed(setup, entry)
+    }
+  }
 }
 
 fn State.place_all(edit self, setup: Setup, entries: [Entry]) {

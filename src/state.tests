@@ -86,6 +86,26 @@ test "a flood of readings doesn't pile up behind a scanner that's waited for" {
   expect bench.state.track.end()?.time == 10_000
 }
 
+test "flaws that have been placed no longer count as waiting" {
+  var bench = Bench {}
+  for ms in 0..=5_000 by 100 {
+    _ = bench.read(near, ms, 10 * ms, List.filled(256, u16(0)))
+    _ = bench.read(far, ms, 10 * ms)
+  }
+
+  _ = bench.read(far, 5_100, 51_000)
+  expect bench.end() == (5_000, 50_000)
+}
+
+test "a handover just after a break keeps all of the stretch that was skipped" {
+  var bench = Bench {}
+  bench.run(0, 1_000)
+  expect bench.read(far, 1_100, 50_000) is :broke
+  _ = bench.read(near, 1_150, 11_500)
+  for ms in 1_200..=6_000 by 100 { _ = bench.read(far, ms, 39_000 + 10 * ms) }
+  expect bench.end() == (6_000, 60_000 + 50_200)
+}
+
 fn Bench.last_reading(self, id: ScannerId) -> Reading {
   @state.scanners.get(id)?.last else panic("it has reported")
 }

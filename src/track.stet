@@ -92,17 +92,21 @@ pub fn Track.each_step(self, since: Time, until: Time, visit: fn(Point, Point)) 
 // A time in which the sheet backed up, or stood still.
 pub data Stop { from: Point, until: Time }
 
-// A wheel may tremble while the line is stopped, so a stop lasts while it stays within `slack_um`.
+// A wheel may tremble while the line is stopped, so a stop takes in movement within `slack_um`.
 pub fn Track.stops(self, since: Time, until: Time, slack_um: Int) -> List<Stop> {
   var stops = List<Stop>()
+  var resting: Point? = none  // The track has stayed within the slack since this point.
   @each_step(since, until, (from, to) => {
+    rest = resting else from
+    resting = if (to.position - rest.position).abs() <= slack_um { rest } else { none }
+
     is_moving = to.position > from.position
     if edit stops.last() is some(stop) and stop.until == from.time {
       if not is_moving or (to.position - stop.from.position).abs() <= slack_um {
         stop.until = to.time
       }
     } else if not is_moving {
-      stops.push(Stop { from, until: to.time })
+      stops.push(Stop { from: rest, until: to.time })
     }
   })
 
