@@ -76,10 +76,6 @@ pub fn Backlog.take_through(edit self, time: Time) -> List<Entry> {
     }
 
     for (key, entry) in @entries.all().under(id).through((id, time)).to_list() {
-      invariant every waiting: Entry {
-        if (old self).has(waiting) { @has(waiting) or taken.has(waiting) }
-      }
-
       @entries.remove(key)
       taken.push(entry)
     }

@@ -85,6 +85,7 @@ proof fn search_back(reels: Reels, position: Position, time: Int) {
   claim any number: ReelNumber { reels.holds(number, position) }
   decreases time + 1
 
+  // The search ends by naming the reel.
   if time < 0 {
     prove reels.holds(0, position)
   } else if reels.cuts.row(time) is some(cut) and cut.position <= position {
@@ -134,8 +135,6 @@ pub fn Reels.place_cuts(edit self, track: Track) {
 
   end = track.end() else return
   while @first_ahead() is some((time, reel)) and time <= end.time {
-    invariant if (old self).is_valid() { @is_valid() }
-
     cut = cut_after(@latest_cut(), reel, time, track.position_at(time))
     @ahead.remove(time)
     @cuts.insert(time, cut)

@@ -172,6 +172,10 @@ fn State.catch_up(edit self, setup: Setup) {
 
   horizon = @backlog.horizon(setup) else panic("a scanner has reported")
   loop {
+    // The prover can do without these, but only by a long search.
+    invariant if (old self).is_valid() { @extends(old self, setup) }
+    invariant if (old self).is_valid() { @carries_on_from(old self, setup) }
+
     candidates = @backlog.next_entries(@track_end().time)
     step = backlog.choose(candidates)?.step else break
     if step.until > horizon { break }
@@ -218,20 +222,7 @@ fn State.follow(edit self, setup: Setup, step: Step, candidates: [Entry]) {
     @track.extend(step, if is_clean_handover { @track.handover_correction(step) } else { 0 })
   }
 
-  spec extended = self
-  prove extended.track.extends(old @track)
   @place_all(setup, reached)
-
-  // These steps keep the search short.
-  prove every entry: Entry {
-    if (old self).is_valid() and (old self).has_placed(setup, entry) { @has_placed(setup, entry) }
-  }
-
-  prove every entry: Entry {
-    if (old self).is_valid() and (old @backlog).has(entry) {
-      @backlog.has(entry) or @has_placed(setup, entry)
-    }
-  }
 }
 
 fn State.place_all(edit self, setup: Setup, entries: [Entry]) {
