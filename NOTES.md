@@ -27,5 +27,6 @@
 - If no scanner can measure a stretch, its length is guessed from the speed before it, and the rest of the reel is unclear. A flaw that's seen on both sides of a guess may be listed twice, but at most once as certain.
 - Paper that was wound before a guess or a slip is certain only when enough has been wound since to make up for a reversal at top speed all through it. That has to come before the reel's next break or guess. The sheet isn't taken to back up during a break.
 - Wheels may differ by the tolerance over the line's length, and by 1% at most. Once they differ by the tolerance beyond that, the rest of the reel is marked as slipped. Take a faulty scanner out of the setup to stop that.
+- A smaller slip can still list a flaw twice. So two defects with no scanner in common are both marked as slipped, if they're within three times the tolerance along the sheet and within it across.
 - A scanner starts afresh if its encoder's settings change. Saved positions stay as they are when the setup changes.
 - Defects and reels are kept for good.

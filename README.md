@@ -54,7 +54,7 @@ A scanner sends a READING at the moment that it sees flaws, and otherwise about 
 | 0 certain | was measured, and is on the reel |
 | 1 not wound | was measured, but isn't on the reel by more than the tolerance yet, and may land on the next |
 | 2 unknown start | is uncertain, because the reel's start wasn't measured |
-| 3 slipped | is uncertain, because two scanners' wheels disagree |
+| 3 slipped | is uncertain, because two scanners' wheels disagree, or other scanners put what may be the same flaw close by |
 | 4 unclear | is uncertain, because some travel had to be guessed, or it's within the tolerance of a turn-up and may be on the other reel |
 | 5 broke | is past a break or within the tolerance of one, and may never have been wound |
 

@@ -258,7 +258,9 @@ pub fn Defects.between(
   }
 
   claim if @is_valid() {
-    every index in 1..result.size { result[index - 1].place() < result[index].place() }
+    every later in 0..result.size, index in 0..later {
+      result[index].place() < result[later].place()
+    }
   }
 
   // A defect is only left out if it comes after a full list.
@@ -284,7 +286,9 @@ pub fn Defects.between(
     }
 
     invariant if @is_valid() {
-      every index in 1..found.size { found[index - 1].place() < found[index].place() }
+      every later in 0..found.size, index in 0..later {
+        found[index].place() < found[later].place()
+      }
     }
 
     invariant every place: Place {
@@ -304,4 +308,73 @@ pub fn Defects.between(
   }
 
   found
+}
+
+// Wheels can get this many tolerances apart between two scanners before a slip is noticed: one for
+// their sizes, and two as a drift swings from one of its limits to the other.
+const unnoticed_slip = 3
+
+const no_limit = 1 << 56
+
+// Whether another defect may be the same flaw, as other scanners saw it.
+pub spec fn Defects.has_twin(self, defect: Defect, tolerance: Tolerance) -> Bool {
+  any place: Place {
+    @at(place) is some(other) and are_twins(defect, other, tolerance)
+  }
+}
+
+spec fn are_twins(a: Defect, b: Defect, tolerance: Tolerance) -> Bool {
+  (a.scanners & b.scanners) == 0
+    and -3000 * tolerance.along_mm <= a.position - b.position <= 3000 * tolerance.along_mm
+    and -tolerance.across_mm <= a.across_mm - b.across_mm <= tolerance.across_mm
+}
+
+// Returns whether each of these defects has a twin.
+pub fn Defects.find_twins(self, page: [Defect], tolerance: Tolerance) -> List<Bool> {
+  claim result.size == page.size
+  claim if @is_valid() {
+    every index, defect in page { result[index] == @has_twin(defect, tolerance) }
+  }
+
+  reach = unnoticed_slip * tolerance.along_um()
+  first = page.min_by(defect => defect.position) else return []
+  last = page.max_by(defect => defect.position) else return []
+  around = @between(first.position - reach, last.position + reach + 1, after: none, limit: no_limit)
+  prove if @is_valid() { is_in_order(around) }
+  prove if @is_valid() {
+    every other in around { @at(other.place()) == other }
+  }
+
+  prove every defect in page {
+    if @is_valid() {
+      @has_twin(defect, tolerance) == any other in around { are_twins(defect, other, tolerance) }
+    }
+  }
+
+  page.map(defect => has_twin_among(around, defect, tolerance))
+}
+
+spec fn is_in_order(defects: [Defect]) -> Bool {
+  every a in 0..defects.size, b in a..defects.size { defects[a].position <= defects[b].position }
+}
+
+fn has_twin_among(sorted: [Defect], defect: Defect, tolerance: Tolerance) -> Bool {
+  claim if is_in_order(sorted) {
+    result == any other in sorted { are_twins(defect, other, tolerance) }
+  }
+
+  reach = unnoticed_slip * tolerance.along_um()
+  (lowest, highest) = (defect.position - reach, defect.position + reach)
+  from = sorted.partition_point(other => other.position < lowest)
+  until = sorted.partition_point(other => other.position <= highest)
+  prove every index, other in sorted {
+    if is_in_order(sorted) and are_twins(defect, other, tolerance) {
+      from <= index < until and sorted[from..until][index - from] == other
+    }
+  }
+
+  sorted[from..until].any(other => {
+    (other.scanners & defect.scanners) == 0
+      and (Int(other.across_mm) - defect.across_mm).abs() <= tolerance.across_mm
+  })
 }

@@ -19,7 +19,7 @@ pub table Status | code: u8 {
 
 pub type Cause = Status where it is :slipped | :unclear | :broke
 
-fn worse(a: Status, b: Status) -> Status {
+pub fn worse(a: Status, b: Status) -> Status {
   if a.code >= b.code { a } else { b }
 }
 

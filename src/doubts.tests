@@ -274,6 +274,27 @@ test "wheels may differ by the tolerance over the length of the line, however lo
   expect bench.statuses(1).map(defect => defect.1) == [expected]
 }
 
+test "a flaw that an unnoticed slip splits in two isn't certain, but two real flaws are" {
+  has_slipped = each(false, true)
+  var bench = Bench {}
+  bench.turn_up(1, 0)
+
+  // Either the nearest wheel loses 320 mm as the flaw comes to it, or another flaw is 400 mm
+  // behind.
+  flaws_ms: List<Int> = if has_slipped { [0] } else { [0, 40] }
+  for ms in 0..=10_000 by 40 {
+    lost_mm = if has_slipped { min(ms, 4_000) * 8 / 100 } else { 0 }
+    _ = bench.read(near, ms, 10 * ms - lost_mm, if flaws_ms.has(ms - 4_000) { [5] } else { [] })
+    _ = bench.read(far, ms, 10 * ms, if flaws_ms.has(ms) { [5] } else { [] })
+  }
+
+  if has_slipped {
+    expect bench.statuses(1) == [(49_680, :slipped), (50_000, :slipped)]
+  } else {
+    expect bench.statuses(1) == [(50_000, :certain), (50_400, :certain)]
+  }
+}
+
 test "paper that's unwound after a break isn't said to be on the reel" {
   var bench = Bench { flaws: [(70_000, 1), (90_000, 1)] }
   bench.turn_up(1, 0)

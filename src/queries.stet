@@ -75,6 +75,7 @@ spec fn Listed.is_before(self, reel: Reel, place: Place) -> Bool {
 spec fn is_beyond_doubt(state: State, setup: Setup, reel: Reel, defect: Defect) -> Bool {
   margin = 1000 * setup.tolerance.along_mm
   reel.cut.is_known
+    and not state.defects.has_twin(defect, setup.tolerance)
     and reel.cut.position <= defect.position - margin
     and (if reel.next is some(next) { defect.position + margin < next.position })
     and every until: Time {
@@ -152,11 +153,16 @@ fn list(state: State, setup: Setup, reel: Reel, found: [Defect]) -> List<Listed>
   }
 
   evidence = state.doubts.evidence(reel, end_of(state, reel).position)
-  found.map(defect => Listed {
-    position_um: defect.position - reel.cut.position,
-    across_mm: defect.across_mm,
-    scanners: defect.scanners,
-    kinds: defect.kinds,
-    status: evidence.status_of(defect, setup.tolerance),
+  has_twin = state.defects.find_twins(found, setup.tolerance)
+  List.filled_by(found.size, index => {
+    defect = found[index]
+    status = evidence.status_of(defect, setup.tolerance)
+    Listed {
+      position_um: defect.position - reel.cut.position,
+      across_mm: defect.across_mm,
+      scanners: defect.scanners,
+      kinds: defect.kinds,
+      status: if has_twin[index] { doubts.worse(status, :slipped) } else { status },
+    }
   })
 }
