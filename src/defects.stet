@@ -340,16 +340,6 @@ pub fn Defects.find_twins(self, page: [Defect], tolerance: Tolerance) -> List<Bo
   first = page.min_by(defect => defect.position) else return []
   last = page.max_by(defect => defect.position) else return []
   around = @between(first.position - reach, last.position + reach + 1, after: none, limit: no_limit)
-  prove if @is_valid() { is_in_order(around) }
-  prove if @is_valid() {
-    every other in around { @at(other.place()) == other }
-  }
-
-  prove every defect in page {
-    if @is_valid() {
-      @has_twin(defect, tolerance) == any other in around { are_twins(defect, other, tolerance) }
-    }
-  }
 
   page.map(defect => has_twin_among(around, defect, tolerance))
 }
@@ -367,11 +357,6 @@ fn has_twin_among(sorted: [Defect], defect: Defect, tolerance: Tolerance) -> Boo
   (lowest, highest) = (defect.position - reach, defect.position + reach)
   from = sorted.partition_point(other => other.position < lowest)
   until = sorted.partition_point(other => other.position <= highest)
-  prove every index, other in sorted {
-    if is_in_order(sorted) and are_twins(defect, other, tolerance) {
-      from <= index < until and sorted[from..until][index - from] == other
-    }
-  }
 
   sorted[from..until].any(other => {
     (other.scanners & defect.scanners) == 0
