@@ -131,6 +131,7 @@ pub fn defects_on(state: State, setup: Setup, number: ReelNumber, after: Place?)
   }
 
   claim if succeeds and result.has_more { result.defects.size == 1_000 }
+  claim if state.reels.reel(number) returns _ and state.track.end() is not none { succeeds }
 
   reel = state.reels.reel(number)
   start = reel.cut.position

@@ -92,7 +92,7 @@ pub fn Scanner.advance(edit self, setup: Setup, reading: Reading) {
   }
 
   // It's a break just when nothing within the margins explains it. It's measured just when one
-  // movement does, with no silence. More than one lap is never the shortest way, or the next.
+  // movement does, with no silence. The two shortest movements are always among these three.
   spec explanations = [-1, 0, 1].count(laps => (old self).could_reach(setup, reading, laps))
   claim (@step.verdict is :broke) == (explanations == 0)
   claim @step.verdict.is_measured

@@ -155,6 +155,7 @@ pub fn State.report(edit self, setup: Setup, id: Int, reading: Reading) -> Verdi
 pub fn State.turn_up(edit self, reel: ReelNumber, time: Time) fails Refusal {
   claim if (old self).is_valid() { @is_valid() }
   claim if fails or (old @reels).has_turn_up(reel, time) { identical(self, old self) }
+  claim identical(self, State { ..old self, reels: @reels })
   claim succeeds == @reels.has_turn_up(reel, time)
 
   @reels.turn_up(@track, reel, time)
