@@ -5,6 +5,8 @@
 - **Do the scanners share a clock?** Each encoder has its own zero, so only time can relate one scanner's count to another's. Frames carry the scanner's time, and the clocks are taken to agree to about a millisecond.
 - **What does a break look like to an encoder?** It's taken to be a jump that the sheet couldn't have made at top speed in either direction, as when the wheel spins free or the counter is cleared. A wheel that just stops looks like a stopped line, unless another scanner's keeps turning.
 - **Whose meters is rule 4 in?** No counts can show a wheel's true size, so a wheel that's 0.1% off puts a flaw 1 m out after 1 km. The tolerance is taken to be on top of that error.
+- **Should a smaller slip be noticed?** A wheel can lose the tolerance, on top of what's allowed for its size, before the reel is marked. Certain positions are then out by that much, which stretches rule 4, and if it happens in a reversal a flaw can be listed twice. A wheel that slips without stopping, while it's the only one reporting, isn't noticed at all. A tighter limit would mark good reels too, so it's left as it is.
+- **Can the sheet back up and then break, all in one silence?** It's taken not to. If it does, flaws on the paper that was unwound and lost can be called certain. Allowing for that would make the paper before every silence uncertain for good: 300 m for 10 s at 30 m/s.
 
 ## Rules that must always hold
 1. A flaw that two scanners see is listed once, at one position.

@@ -69,15 +69,37 @@ A refusal is type `FF`, with a code (u8). The connection is closed after 1 and 6
 | 5 | The time is over 5 s in the future | 10 | The readings haven't reached that reel |
 
 ## What's proved, and what's tested
-These are proved:
-- If the sheet keeps to its top speed, a count is never called a break. If it's called forward, rollover or backward, that's what happened, and its length is exact, with no rounding that builds up.
-- A jump that no movement within the top speed and its margin explains is judged a break. A change with just one explanation is judged unclear only after a silence. How wide the margin is, and what counts as a silence, are only tested.
-- While one scanner does the measuring, each step moves the track by exactly that length, apart from the stretch that's skipped at a break. So backing up takes off what passing again puts on. Handing over to another scanner, and saving the track, are only tested.
-- Among the defects near a sighting, one that's within the tolerance is reused and doesn't move, and otherwise a new one is added. Fetching those defects and saving them is only tested.
-- A reel never starts before the numbered reel that it follows. Looking that reel up is only tested.
-- A defect is called certain only if none of the doubts found for its reel touch it, and one past a break that was found is marked `broke`. Finding the doubts is only tested.
+The numbers are those of the rules in NOTES.md. The proofs are about calls that return, and take the store's word for what its tables do. They rely on the saved reels, defects and doubts being well formed, which is proved of a new server and of every change to it.
+
+**One position for a flaw (1 and 2)**
+- The track gives a moment just one position, and growing never changes that. A flaw that leaves the backlog has a defect within the tolerance of that position plus its scanner's distance.
+- Recording a sighting adds a defect only where it was seen. No defect is added within the tolerance of another, or moved, or removed.
+- A measured step's length is exact, with no rounding that builds up. While one scanner does the measuring, a step that isn't in doubt moves the track by just its length. So backing up takes off what passing again puts on.
+- That the track stays close enough to the real sheet for two sightings to match is only tested. So are getting each step from its scanner to the track, handing over to another scanner, and forgetting old steps.
+
+**Rollovers, reversals and breaks (3)**
+- If the sheet keeps to its top speed, a count is never called a break. If it's called forward, rollover or backward, that's what happened.
+- A count is a break just when no movement within the margins in NOTES.md explains it. It's measured just when one does, and the gap was at most `max_silence_ms`. Otherwise it's unclear.
+- A guess that goes on the track is always saved as a doubt. A doubt is never removed, or given a milder cause.
+- A wheel is said to disagree with the track just when its differences, beyond what's allowed for its size, add up to more than the tolerance.
+- That a scanner is sent this verdict is only tested.
+- Which steps are put in doubt when another scanner jumps, disagrees or comes back from a silence is only tested. That doubts don't overlap is checked as each is added.
+
+**What's called certain (4)**
+- A certain defect is on a reel whose start was measured, and at least the tolerance from either cut. No saved doubt falls between that start and its last sighting, or reaches back to its paper on that reel. No defect nearby was seen only by other scanners.
+- Only a sighting within half the tolerance counts as a defect's last.
+- A finished reel's length is only certain if it runs between two measured cuts, with no saved doubt between them.
+- That such a defect really is within the tolerance of its flaw is only tested, as is that a good run's answers come out certain, and the length of a reel that's broken or unfinished. NOTES.md begins with the cases that can go unnoticed.
+
+**Nothing lost, and one reel for each flaw (5)**
+- Each flaw of a reading that was accepted is waiting in the backlog or has a defect, and later readings keep it so.
+- Each position is on just one reel, and placing a cut moves no other. A reel's pages list just the saved defects that are on it, once each and in order.
+- That the backlog empties, and that a write survives a crash, are only tested.
+
+**Frames that change nothing (6)**
+- A reading or a turn-up that's sent again, or refused with code 2, 3, 4, 7 or 8, leaves the saved state as it was. A new reading gets none of those codes if its scanner is in the setup, its count fits and it isn't before the track's start.
+- No change sets a scanner's time back.
 - No bytes can crash the frame parser.
+- The frames' layout, and refusals with codes 1, 5 and 6, are only tested.
 
-That a scanner's time never goes back is checked on every write.
-
-The rest is only tested, including that the parts add up to the right position on the right reel. For that, a made-up mill that knows where its flaws are runs through rollovers, reversals, breaks, silences, stalled wheels and late frames. Other tests cut the power and fail the disk at each write, and run the built server with 64 scanners and full frames.
+A made-up mill that knows where its flaws are tests that the parts add up. It runs four setups, including the defaults, with wheels that are off their size, clocks that differ, and flaws in rows and clusters. They go through rollovers, reversals and late frames, and through breaks, silences and stalled wheels, both singly and in bursts. Other tests cut the power and fail the disk at each write, and run the built server with 64 scanners and full frames.
