@@ -334,3 +334,35 @@ test "a silence after a break takes nothing off the reel's length" {
   for ms in [10_100, 10_200, 70_000] { bench.read_both(ms, 120_000) }
   expect bench.length(1) == (100_000, :broke)
 }
+
+// The sheet runs to 100 m, backs up to 40 m, stops from 16 s to 20 s, and then runs on.
+fn backs_up_mm(ms: Int) -> Int {
+  10 * (min(ms, 10_000) - (ms - 10_000).clamp(0, 6_000) + max(ms - 20_000, 0))
+}
+
+test "a break that's reported late doesn't make paper certain that a guess had put in doubt" {
+  var bench = Bench { flaws: [(90_000, 1)] }
+  bench.turn_up(1, 0)
+  bench.run(0, 10_000)
+  for ms in 20_000..=25_000 by 100 { _ = bench.read(near, ms, backs_up_mm(ms)) }
+  expect bench.statuses(1) == [(90_000, :unclear)]
+
+  for ms in 10_100..=25_000 by 100 {
+    _ = bench.read(far, ms, backs_up_mm(ms) + if ms >= 17_000 { 500_000 } else { 0 })
+  }
+
+  expect bench.statuses(1) == [(90_000, :broke)]
+  expect bench.length(1) == (100_000, :broke)
+}
+
+test "a break in a silence loses all that the sheet could have backed up first" {
+  var bench = Bench { flaws: [(90_000, 1), (110_000, 1)] }
+  bench.turn_up(1, 0)
+  bench.run(0, 40_000)
+
+  // In these 10 s it could have backed up 300 m.
+  expect bench.read(far, 50_000, 5_000_000) is :broke
+  for ms in 50_100..=99_000 by 100 { _ = bench.read(far, ms, 4_500_000 + 10 * ms) }
+  expect bench.statuses(1) == [(90_000, :certain), (110_000, :broke)]
+  expect bench.length(1) == (400_000, :broke)
+}
