@@ -53,13 +53,18 @@ pub spec fn Doubts.is_valid(self) -> Bool {
     }
 }
 
-// Whether each step that was in doubt still is, for a cause that's at least as bad.
+// Whether each step that was in doubt still is, for as bad a cause and over as much paper.
 pub spec fn Doubts.extends(self, earlier: Doubts) -> Bool {
   every until: Time {
-    if earlier.at(until) is some(was) {
-      @at(until) is some(now) and now.since == was.since and now.cause.code >= was.cause.code
-    }
+    if earlier.at(until) is some(was) { @at(until) is some(now) and now.includes(was) }
   }
+}
+
+spec fn Doubt.includes(self, other: Doubt) -> Bool {
+  @since == other.since
+    and @cause.code >= other.cause.code
+    and @from <= other.from
+    and @overstated_um >= other.overstated_um
 }
 
 spec fn Doubt.is_about(self, from: Point, to: Point) -> Bool {
@@ -113,6 +118,7 @@ pub fn Doubts.add(edit self, doubt: Doubt) {
   claim if (old self).is_valid() {
     @at(doubt.until) is some(kept)
       and kept.since == doubt.since
+      and ((old self).at(doubt.until)?.cause == Status.broke or kept.includes(doubt))
       and kept.cause.code >= doubt.cause.code
   }
 

@@ -203,6 +203,17 @@ fn State.follow(edit self, setup: Setup, step: Step, candidates: [Entry]) {
     }
   }
 
+  // A guess allows for a reversal at top speed all through it, even if the sheet broke as well.
+  claim every last: Point {
+    if (old self).is_valid()
+        and (old @track).ends_at(last)
+        and (old @doubts).at(step.until) is none
+        and not (step.verdict.is_measured or step.is_sudden_break(setup)) {
+      @doubts.at(step.until) is some(doubt)
+        and doubt.overstated_um >= (step.until - last.time) * setup.top_speed_mm_per_s / 1000
+    }
+  }
+
   start = @track_end()
   reached = @backlog.take_through(step.until)
   is_measured = step.verdict.is_measured
