@@ -6,7 +6,7 @@
 - **What does a break look like to an encoder?** It's taken to be a jump that the sheet couldn't have made at top speed in either direction, as when the wheel spins free or the counter is cleared. A wheel that just stops looks like a stopped line, unless another scanner's keeps turning.
 - **Whose meters is rule 4 in?** No counts can show a wheel's true size, so a wheel that's 0.1% off puts a flaw 1 m out after 1 km. The tolerance is taken to be on top of that error.
 - **Should a smaller slip be noticed?** A wheel can lose the tolerance, on top of what's allowed for its size, before the reel is marked. Certain positions are then out by that much, which stretches rule 4, and if it happens in a reversal a flaw can be listed twice. A wheel that slips without stopping, while it's the only one reporting, isn't noticed at all. A tighter limit would mark good reels too, so it's left as it is.
-- **Can the sheet back up and then break, all in one silence?** It's taken not to. If it does, flaws on the paper that was unwound and lost can be called certain. Allowing for that would make the paper before every silence uncertain for good: 300 m for 10 s at 30 m/s.
+- **Can the sheet back up and then break, all in one silence?** It's taken not to, unless a count shows the break. Otherwise, flaws on the paper that was unwound and lost can be called certain. Allowing for that would make the paper before every silence uncertain for good: 300 m for 10 s at 30 m/s.
 
 ## Rules that must always hold
 1. A flaw that two scanners see is listed once, at one position.
@@ -27,7 +27,7 @@
 - A scanner that returns from a silence with a count that's impossible, or doesn't fit the track, is taken to have restarted, if another measured meanwhile. But any stop in that time is unclear.
 - A finished reel that's no longer than twice the tolerance is unclear.
 - If no scanner can measure a stretch, its length is guessed from the speed before it, and the rest of the reel is unclear. A flaw that's seen on both sides of a guess may be listed twice, but at most once as certain.
-- Paper that was wound before a guess or a slip is certain only when enough has been wound since to make up for a reversal at top speed all through it. That has to come before the reel's next break or guess. The sheet isn't taken to back up during a break.
+- Paper that was wound before a guess or a slip is certain only when enough has been wound since to make up for a reversal at top speed all through it. That has to come before the reel's next break or guess. If the sheet is found to have broken in a guess, all that could have been unwound in it is `broke` for good. The sheet isn't taken to back up during a sudden jump.
 - Wheels may differ by the tolerance over the line's length, and by 1% at most. Once they differ by the tolerance beyond that, the rest of the reel is marked as slipped. Take a faulty scanner out of the setup to stop that.
 - A smaller slip can still list a flaw twice. So two defects with no scanner in common are both marked as slipped, if they're within three times the tolerance along the sheet and within it across.
 - A scanner starts afresh if its encoder's settings change. Saved positions stay as they are when the setup changes.

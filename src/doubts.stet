@@ -29,6 +29,9 @@ pub data Doubt {
   cause: Cause,
   from: Position,      // the first paper that it casts doubt on
   overstated_um: Int,  // the most by which the track may overstate the sheet's travel
+
+  // For a break, the part of that which only allows for the sheet having backed up first.
+  reversal_um: Int = 0,
 }
 
 // Each row is one step of the track, under the time that it ends. So rows never overlap.
@@ -109,9 +112,26 @@ pub fn unmeasured(
   }
 }
 
-fn Doubt.severity(self) -> (u8, Int) { (@cause.code, @overstated_um) }
+// Adds another doubt about the same step.
+fn Doubt.widened_by(self, other: Doubt) -> Doubt {
+  claim result.until == @until and result.includes(self) and result.cause.code >= other.cause.code
+  claim @since != other.since or @cause is :broke or result.includes(other)
 
-// A step keeps only its worst doubt.
+  // The wheels are bound to disagree with the track in a break.
+  if @cause is :broke { return self }
+
+  // Paper that may have been off the reel when the sheet broke is lost for good.
+  overstated_um = max(@overstated_um, other.overstated_um)
+  reversal_um = if other.cause is :broke { overstated_um - other.overstated_um } else { 0 }
+  Doubt {
+    ..self,
+    cause: if other.cause.code > @cause.code { other.cause } else { @cause },
+    from: min(@from, other.from - reversal_um),
+    overstated_um,
+    reversal_um,
+  }
+}
+
 pub fn Doubts.add(edit self, doubt: Doubt) {
   require doubt.since < doubt.until, doubt.overstated_um >= 0
   claim if (old self).is_valid() { @is_valid() and @extends(old self) }
@@ -127,7 +147,9 @@ pub fn Doubts.add(edit self, doubt: Doubt) {
       panic("the track's steps don't overlap")
     }
 
-    if known.severity() >= doubt.severity() { return }
+    widened = known.widened_by(doubt)
+    if widened != known { @rows.put(doubt.until, widened) }
+    return
   }
 
   @rows.put(doubt.until, doubt)
@@ -167,7 +189,7 @@ spec fn Doubt.stands_for(self, doubt: Doubt) -> Bool {
 type Tally {
   spans: Map<Status, Doubt> = Map(),
   overstated_um: Int = 0,
-  skipped_um: Int = 0,  // the part of that which is from breaks
+  skipped_um: Int = 0,  // the part of that which the track skipped in breaks
   broken_at: Position? = none,
 } where overstated_um >= 0
 
@@ -202,8 +224,9 @@ fn Tally.add(edit self, doubt: Doubt) {
   @overstated_um += doubt.overstated_um
 
   if doubt.cause is :broke {
-    @broken_at = min(@broken_at else doubt.from, doubt.from - @skipped_um)
-    @skipped_um += doubt.overstated_um
+    broke_at = doubt.from + doubt.reversal_um
+    @broken_at = min(@broken_at else broke_at, broke_at - @skipped_um)
+    @skipped_um += doubt.overstated_um - doubt.reversal_um
   }
 }
 

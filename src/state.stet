@@ -217,21 +217,26 @@ fn State.follow(edit self, setup: Setup, step: Step, candidates: [Entry]) {
   start = @track_end()
   reached = @backlog.take_through(step.until)
   is_measured = step.verdict.is_measured
-  has_broken = reached.any(entry => entry.step.is_sudden_break(setup))
+  is_jump = step.is_sudden_break(setup)
+  has_broken = is_jump
+    or reached.any(entry => entry.step.is_sudden_break(setup))
     or (not is_measured and candidates.any(entry => entry.step.verdict is :broke))
 
-  if has_broken {
-    // The track skips the paper that was on its way to the reel. So that paper's defects are never
-    // matched with the new sheet's, and don't land on the next reel.
-    gap_um = setup.span_um()
-    @track.extend(step, gap_um)
-    @doubts.add(doubts.broken(start, @track_end(), gap_um))
-  } else if not is_measured {
-    @track.extend(step, 0)
-    @doubts.add(doubts.unmeasured(setup, start, @track_end(), :unclear))
-  } else {
+  if is_measured and not has_broken {
     is_clean_handover = step.since < start.time and not @doubts.has_any_after(step.since)
     @track.extend(step, if is_clean_handover { @track.handover_correction(step) } else { 0 })
+  } else {
+    // The track skips the paper that was on its way to the reel at a break. So that paper's defects
+    // are never matched with the new sheet's, and don't land on the next reel.
+    gap_um = if has_broken { setup.span_um() } else { 0 }
+    @track.extend(step, gap_um)
+
+    is_guess = not is_measured and not is_jump
+    if is_guess {
+      @doubts.add(doubts.unmeasured(setup, start, @track_end(), :unclear))
+    }
+
+    if has_broken { @doubts.add(doubts.broken(start, @track_end(), gap_um)) }
   }
 
   @place_all(setup, reached)
