@@ -366,3 +366,18 @@ test "a break in a silence loses all that the sheet could have backed up first" 
   expect bench.statuses(1) == [(90_000, :certain), (110_000, :broke)]
   expect bench.length(1) == (400_000, :broke)
 }
+
+test "a count with several explanations still shows a slip that fits none of them" {
+  var bench = Bench {}
+  bench.turn_up(1, 0)
+
+  // At 25 m/s, the near counter is unclear after 1.5 s. The far wheel leads, and loses 30 m.
+  for ms in 0..=60_000 by 100 {
+    if ms % 1_500 == 0 { _ = bench.read(near, ms, 25 * ms) }
+    lost_mm = 5 * (ms - 6_000).clamp(0, 6_000)
+    _ = bench.read(far, ms, 25 * ms - lost_mm, if ms == 22_000 { [1] } else { [] })
+  }
+
+  expect bench.statuses(1) == [(570_000, :slipped)]
+  expect bench.length(1) == (1_470_000, :slipped)
+}
