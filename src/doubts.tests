@@ -381,3 +381,30 @@ test "a count with several explanations still shows a slip that fits none of the
   expect bench.statuses(1) == [(570_000, :slipped)]
   expect bench.length(1) == (1_470_000, :slipped)
 }
+
+type Period = Int where 1 <= it <= 20     // in tenths of a second, so never a silence
+type LineSpeed = Int where 2 <= it <= 29  // in meters a second
+
+// In millimeters. It's more than wheels may differ by, and too little to look like a stop.
+type Slip = Int where 1_200 <= it.abs() <= 5_000
+
+test "a slip is noticed, however fast the line runs and however seldom the other scanner reports" (
+  period: Period,
+  speed: LineSpeed,
+  slip_mm: Slip?,
+) {
+  slipping = each(near, far)
+  var bench = Bench {}
+  bench.turn_up(1, 0)
+  for tenth in 0..=80 {
+    (ms, mm) = (100 * tenth, 100 * tenth * speed)
+    slipped_mm = (slip_mm else 0) * (tenth - 10).clamp(0, 50) / 50
+    if tenth % period == 0 {
+      _ = bench.read(near, ms, mm + if slipping == near { slipped_mm } else { 0 })
+    }
+
+    _ = bench.read(far, ms, mm + if slipping == far { slipped_mm } else { 0 })
+  }
+
+  expect bench.length(1).1 == if slip_mm is none { :certain } else { :slipped }
+}
