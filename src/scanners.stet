@@ -28,9 +28,11 @@ pub table Verdict | code: u8 | is_measured: Bool {
 // Unless the verdict is a measured one, `travel_um` is a guess.
 pub data Step { since: Time, until: Time, travel_um: Int, verdict: Verdict }
 
-// A scanner that comes back from a silence with an impossible count may only have been restarted.
+// A scanner that comes back from a silence with a strange count may only have been restarted.
+pub fn Step.is_silence(self, setup: Setup) -> Bool { @until - @since > setup.max_silence() }
+
 pub fn Step.is_sudden_break(self, setup: Setup) -> Bool {
-  @verdict is :broke and @until - @since <= setup.max_silence()
+  @verdict is :broke and not @is_silence(setup)
 }
 
 // A guess may be out by any number of laps. Returns the travel that's nearest to `expected_um`.

@@ -280,20 +280,26 @@ fn State.check_against_track(edit self, setup: Setup, entry: Entry, at_reel: Pos
   Step { since, until, travel_um, verdict } = entry.step
   match verdict {
     :first => {}
-    :unclear => {
-      track_um = at_reel - (@track.position_at(since) else return @doubt_stops(setup, since, until))
-      encoder = @scanners.get(entry.scanner)?.encoder else panic("the scanner has reported")
-      wheel_um = entry.step.travel_nearest(encoder, track_um)
-      if not @drifts.agrees(setup, entry.scanner, wheel_um, track_um) {
-        @doubt_stops(setup, since, until)
-      }
-    }
     :broke if entry.step.is_sudden_break(setup) =>
       @track.each_step(since, until, (from, to) => @doubts.add(doubts.broken(from, to)))
     :broke => @doubt_stops(setup, since, until)
-    :forward | :rollover | :backward => {
-      earlier = @track.position_at(since) else return  // It has been forgotten.
-      if @drifts.agrees(setup, entry.scanner, travel_um, at_reel - earlier) { return }
+    :forward | :rollover | :backward | :unclear => {
+      earlier = @track.position_at(since) else {  // It has been forgotten.
+        if verdict is :unclear { @doubt_stops(setup, since, until) }
+        return
+      }
+
+      track_um = at_reel - earlier
+      encoder = @scanners.get(entry.scanner)?.encoder else panic("the scanner has reported")
+      wheel_um = if verdict.is_measured {
+        travel_um
+      } else {
+        entry.step.travel_nearest(encoder, track_um)
+      }
+
+      if @drifts.agrees(setup, entry.scanner, wheel_um, track_um) { return }
+      if entry.step.is_silence(setup) { return @doubt_stops(setup, since, until) }
+
       @track.each_step(since, until, (from, to) => {
         @doubts.add(doubts.unmeasured(setup, from, to, :slipped))
       })
