@@ -408,3 +408,17 @@ test "a slip is noticed, however fast the line runs and however seldom the other
 
   expect bench.length(1).1 == if slip_mm is none { :certain } else { :slipped }
 }
+
+test "a cleared counter isn't taken for a reversal of more paper than the reel holds" {
+  var bench = Bench { setup: Setup { ..two_scanners, scanners: two_scanners.scanners[..1] } }
+  bench.turn_up(1, 8_000)
+
+  // With 10 m on the reel, the count falls by 25 m in a second. The flaw is really 100 m in.
+  for second in 0..=30 {
+    mm = 10_000 * second - if second < 10 { 0 } else { 35_000 }
+    _ = bench.read(near, 1_000 * second, mm, if second == 17 { [1] } else { [] })
+  }
+
+  expect bench.statuses(1) == [(65_000, :unclear)]
+  expect bench.length(1) == (185_000, :unclear)
+}
