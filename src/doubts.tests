@@ -422,3 +422,27 @@ test "a cleared counter isn't taken for a reversal of more paper than the reel h
   expect bench.statuses(1) == [(65_000, :unclear)]
   expect bench.length(1) == (185_000, :unclear)
 }
+
+type Move = Int where -30 <= it <= 30  // in tenths of a meter, over 100 ms
+type Moves = List<Move> where it.size <= 30
+
+test "a reel is certain just when its counts never back up past its start, to the tolerance" (
+  before: Moves,
+  during: Moves,
+) {
+  is_turn_up_late = each(false, true)
+  var bench = Bench {}, mm = 0, start_mm = 0, lowest_mm = 0
+  if not is_turn_up_late { bench.turn_up(1, 100 * before.size) }
+
+  bench.read_both(0, 0)
+  for index, move in before + during + List.filled(40, Move(30)) {
+    mm += 100 * move
+    bench.read_both(100 * (index + 1), mm)
+    if index < before.size { (start_mm, lowest_mm) = (mm, mm) }
+    lowest_mm = min(lowest_mm, mm)
+  }
+
+  if is_turn_up_late { bench.turn_up(1, 100 * before.size) }
+  expected: Status = if lowest_mm >= start_mm - 200 { :certain } else { :unclear }
+  expect bench.length(1) == (mm - start_mm, expected)
+}
