@@ -51,4 +51,4 @@ pub fn Bench.run(edit self, from_ms: Int, to_ms: Int) {
   for ms in from_ms..=to_ms by 100 { @read_both(ms, 10 * ms) }
 }
 
-pub fn Bench.turn_up(edit self, reel: u32, ms: Int) { @state.turn_up(reel, ms * 1000) }
+pub fn Bench.turn_up(edit self, reel: u32, ms: Int) { @state.turn_up(@setup, reel, ms * 1000) }

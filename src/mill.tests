@@ -268,7 +268,7 @@ fn Mill.deliver(self) -> State {
         expect state.report(@setup, id, reading) fails :too_old
       }
       :reading(id, reading) => _ = state.report(@setup, id, reading)
-      :turn_up(reel, time) => state.turn_up(reel, time)
+      :turn_up(reel, time) => state.turn_up(@setup, reel, time)
     }
   }
 

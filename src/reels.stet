@@ -99,13 +99,14 @@ pub spec fn Reels.has_turn_up(self, reel: ReelNumber, time: Time) -> Bool {
   @turn_ups.row(reel) == time
 }
 
-// A turn-up may be sent again, which changes nothing.
-pub fn Reels.turn_up(edit self, track: Track, reel: ReelNumber, time: Time) fails Refusal {
+// A turn-up may be sent again, which changes nothing. Returns whether it was new.
+pub fn Reels.turn_up(edit self, track: Track, reel: ReelNumber, time: Time) -> Bool fails Refusal {
   claim if (old self).is_valid() { @is_valid() }
   claim if fails or (old self).has_turn_up(reel, time) { identical(self, old self) }
   claim succeeds == @has_turn_up(reel, time)
+  claim if succeeds { result == not (old self).has_turn_up(reel, time) }
 
-  if @turn_ups.get(reel) == time { return }
+  if @turn_ups.get(reel) == time { return false }
   if reel == 0 or @turn_ups.has(reel) { fail Refusal.reel_taken }
   if @ahead.all().from(time).next() is not none or @cuts.all().from(time).next() is not none {
     fail Refusal.out_of_order
@@ -116,6 +117,7 @@ pub fn Reels.turn_up(edit self, track: Track, reel: ReelNumber, time: Time) fail
   @turn_ups.insert(reel, time)
   @ahead.insert(time, reel)
   @place_cuts(track)
+  true
 }
 
 // Finds where the sheet was cut, for each turn-up that the track has reached.
@@ -181,6 +183,11 @@ fn Reels.latest_cut(self) -> Cut {
 // The reel that's being wound at the track's end.
 pub fn Reels.current(self) -> ReelNumber { @latest_cut().reel }
 
+// The start of the reel that was being wound just before this time.
+pub fn Reels.cut_before(self, time: Time) -> Cut {
+  @cuts.all().before(time).reversed().next()?.value() else reel_zero
+}
+
 // Whether these are the cuts at the two ends of a numbered reel.
 pub spec fn Reels.describes(self, number: ReelNumber, reel: Reel) -> Bool {
   (if number == 0 {
@@ -219,7 +226,7 @@ pub fn Reels.reel(self, number: ReelNumber) -> Reel fails Refusal {
 
   time = @turn_ups.get(number) else fail Refusal.unknown_reel
   Reel {
-    previous: @cuts.all().before(time).reversed().next()?.value().reel else 0,
+    previous: @cut_before(time).reel,
     cut: @cuts.get(time) else fail Refusal.not_reached,
     next: @cuts.all().after(time).next()?.value(),
   }

@@ -145,20 +145,23 @@ pub fn State.report(edit self, setup: Setup, id: Int, reading: Reading) -> Verdi
     flaws: reading.flaws,
   }
 
+  known_until = @track.end()?.time else 0
   @backlog.add(entry)
   @catch_up(setup)
   @reels.place_cuts(@track)
+  @doubt_overruns(setup, since: known_until)
   @track.forget_old_points(keep: setup.history_steps + 1)
   scanner.step.verdict
 }
 
-pub fn State.turn_up(edit self, reel: ReelNumber, time: Time) fails Refusal {
-  claim if (old self).is_valid() { @is_valid() }
+pub fn State.turn_up(edit self, setup: Setup, reel: ReelNumber, time: Time) fails Refusal {
+  claim if (old self).is_valid() { @extends(old self, setup) }
   claim if fails or (old @reels).has_turn_up(reel, time) { identical(self, old self) }
-  claim identical(self, State { ..old self, reels: @reels })
+  claim identical(self, State { ..old self, reels: @reels, doubts: @doubts })
   claim succeeds == @reels.has_turn_up(reel, time)
 
-  @reels.turn_up(@track, reel, time)
+  is_new = @reels.turn_up(@track, reel, time)
+  if is_new { @doubt_overruns(setup, since: time) }
 }
 
 // Takes the track as far as the scanners' readings allow, and places what it has reached.
@@ -323,4 +326,19 @@ fn State.doubt_stops(edit self, setup: Setup, since: Time, until: Time) {
       })
     }
   }
+}
+
+// A reel can't give back more paper than it holds. So where the track backs up past a cut, either
+// the counts are wrong or the sheet has come off the core.
+fn State.doubt_overruns(edit self, setup: Setup, since: Time) {
+  claim identical(self, State { ..old self, doubts: @doubts })
+  claim if (old self).is_valid() { @extends(old self, setup) }
+
+  @track.each_step(since, units.max_time, (from, to) => {
+    if to.position >= from.position { return }
+    cut = @reels.cut_before(to.time)
+    if cut.is_known and to.position < cut.position - setup.tolerance.along_um() <= from.position {
+      @doubts.add(doubts.unmeasured(setup, from, to, :unclear))
+    }
+  })
 }

@@ -66,7 +66,7 @@ fn respond(request: Request, setup: Setup) -> List<u8> {
     :turn_up(reel, time) => {
       check_not_in_future(time)
       change(state => {
-        state.turn_up(reel, time)
+        state.turn_up(setup, reel, time)
         protocol.turn_up_reply()
       })
     }
