@@ -183,6 +183,7 @@ test "the server doesn't start with a setup that can't be right" {
     (`"id": 2`, `"id": 1`),
     (`"counter_bits": 32`, `"counter_bits": 33`),
     (`"nm_per_count": 500000`, `"nm_per_count": 0`),
+    (`"nm_per_count": 500000`, `"nm_per_count": 1000000000`),  // a count is over the tolerance
     (`"distance_mm": 10000`, `"distance_mm": -1`),
     (`"scanners"`, `"misspelled": 1, "scanners"`),
   )
