@@ -24,7 +24,7 @@ There's no sign-in, so listen only on a network that you trust. The setup file i
 | `top_speed_mm_per_s` | The line's top speed in either direction, up to 100 m/s |
 | `scanners[].id` | 0 to 63 |
 | `scanners[].distance_mm` | The length of sheet between the scanner and the reel |
-| `scanners[].encoder.nm_per_count` | The length of finished paper for each count |
+| `scanners[].encoder.nm_per_count` | The length of finished paper for each count, up to `tolerance.along_mm` |
 | `scanners[].encoder.counter_bits` | Up to 32. A wider counter sends its low 32 bits |
 | `tolerance.along_mm`, `tolerance.across_mm` | Sightings this close are of one flaw. The defaults are 200 and 20 |
 | `max_silence_ms` | The longest gap between a scanner's readings that's trusted, 2,000 by default. The speed is taken as steady in a gap, so keep acceleration × gap² / 8 under `along_mm` |

@@ -53,6 +53,7 @@ test "any readings make a step, however far apart" (
 ) {
   line = Setup {
     top_speed_mm_per_s: top_speed,
+    tolerance: setup.Tolerance { along_mm: 1_000 },  // which allows every encoder
     scanners: [setup.ScannerSetup { id: 0, distance_mm: 0, encoder }],
   }
 

@@ -26,6 +26,11 @@ pub data Setup is Json {
   tolerance: Tolerance = Tolerance {},
   max_silence_ms: Silence = 2_000,
   history_steps: StepCount = 500_000,
+} where can_measure(scanners, tolerance), "no encoder's count may be longer than tolerance.along_mm"
+
+// A position can be out by up to a count.
+fn can_measure(scanners: [ScannerSetup], tolerance: Tolerance) -> Bool {
+  scanners.all(scanner => scanner.encoder.nm_per_count <= 1_000_000 * tolerance.along_mm)
 }
 
 fn has_distinct_ids(scanners: [ScannerSetup]) -> Bool {
