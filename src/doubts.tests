@@ -446,3 +446,13 @@ test "a reel is certain just when its counts never back up past its start, to th
   expected: Status = if lowest_mm >= start_mm - 200 { :certain } else { :unclear }
   expect bench.length(1) == (mm - start_mm, expected)
 }
+
+test "a break at a turn-up leaves the finished reel its length" {
+  var bench = Bench { flaws: [(90_000, 1)] }
+  bench.turn_up(1, 0)
+  bench.run(0, 10_000)
+  bench.turn_up(2, 10_010)
+  bench.read_both(10_100, 120_000)
+  expect bench.length(1) == (100_000, :broke)
+  expect bench.statuses(1) == [(90_000, :certain)]
+}
