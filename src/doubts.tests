@@ -456,3 +456,23 @@ test "a break at a turn-up leaves the finished reel its length" {
   expect bench.length(1) == (100_000, :broke)
   expect bench.statuses(1) == [(90_000, :certain)]
 }
+
+type Milliseconds = Int where 1 <= it <= 1_500
+
+test "a broken reel ends at the break, however soon the turn-up comes and whoever reports first" (
+  jump_ms: Milliseconds,
+  turn_up_ms: Milliseconds,
+) {
+  var bench = Bench { flaws: [(99_000, 1)] }
+  bench.turn_up(1, 0)
+  bench.run(0, 10_000)
+  bench.turn_up(2, 10_000 + turn_up_ms)
+  for scanner in each([near, far], [far, near]) {
+    for ms in 10_000 + jump_ms..=20_000 by 100 {
+      _ = bench.read(scanner, ms, 10 * ms + if scanner == far { 500_000 } else { 0 })
+    }
+  }
+
+  expect bench.length(1) == (100_000, :broke)
+  expect bench.statuses(1) == [(99_000, :certain)]
+}
