@@ -180,6 +180,22 @@ pub spec fn Doubts.has_none_on(self, reel: Reel) -> Bool {
   }
 }
 
+// Whether this is a break, and the next reel was started partway through it.
+fn Doubt.is_break_at_end_of(self, reel: Reel) -> Bool {
+  @cause is :broke and reel.next is some(next) and next.time < @until
+}
+
+// The rest of a break that goes on past the reel's end overstates the next reel, and not this one.
+fn Doubt.part_on(self, reel: Reel, wound_to: Position) -> Doubt {
+  claim result == Doubt { ..self, overstated_um: result.overstated_um }
+  claim result == self
+    or (@is_break_at_end_of(reel)
+      and result.overstated_um >= max(min(@overstated_um, wound_to - @from), 0))
+
+  if not @is_break_at_end_of(reel) { return self }
+  Doubt { ..self, overstated_um: max(min(@overstated_um, wound_to - @from), 0) }
+}
+
 // Whether a span casts doubt on all that this doubt does.
 spec fn Doubt.stands_for(self, doubt: Doubt) -> Bool {
   @cause == doubt.cause and @since <= doubt.since and @from <= doubt.from
@@ -264,8 +280,9 @@ pub fn Doubts.evidence(self, reel: Reel, wound_to: Position) -> Evidence {
       if doubt.since < reel.cut.time {
         not result.is_start_known
       } else {
+        share = doubt.part_on(reel, wound_to)
         any span in result.during {
-          span.stands_for(doubt) and span.from <= wound_to - doubt.overstated_um
+          span.stands_for(share) and span.from <= wound_to - share.overstated_um
         }
       }
     }
@@ -292,7 +309,11 @@ pub fn Doubts.evidence(self, reel: Reel, wound_to: Position) -> Evidence {
           and @at(until) is some(seen)
           and until > started
           and not _rest.rows_left().has(until) {
-        if seen.since < started { not is_start_known } else { tally.covers(seen) }
+        if seen.since < started {
+          not is_start_known
+        } else {
+          tally.covers(seen.part_on(reel, wound_to))
+        }
       }
     }
 
@@ -305,7 +326,11 @@ pub fn Doubts.evidence(self, reel: Reel, wound_to: Position) -> Evidence {
 
     doubt = row.value()
     if finished is some(time) and doubt.since >= time { break }
-    if doubt.since < started { is_start_known = false } else { tally.add(doubt) }
+    if doubt.since < started {
+      is_start_known = false
+    } else {
+      tally.add(doubt.part_on(reel, wound_to))
+    }
   }
 
   Evidence {
