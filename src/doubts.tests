@@ -476,3 +476,12 @@ test "a broken reel ends at the break, however soon the turn-up comes and whoeve
   expect bench.length(1) == (100_000, :broke)
   expect bench.statuses(1) == [(99_000, :certain)]
 }
+
+test "an impossible count after every scanner was silent is a break, even if it comes second" {
+  var bench = Bench {}
+  bench.turn_up(1, 0)
+  bench.run(0, 1_000)
+  expect bench.read(near, 60_000, 10_000) is :unclear
+  expect bench.read(far, 60_000, 5_000_000) is :broke
+  expect bench.length(1) == (10_000, :broke)
+}
