@@ -485,3 +485,23 @@ test "an impossible count after every scanner was silent is a break, even if it 
   expect bench.read(far, 60_000, 5_000_000) is :broke
   expect bench.length(1) == (10_000, :broke)
 }
+
+type SilentFor = Int where 2_001 <= it <= 100_000  // in milliseconds
+
+test "a break in a silence of every scanner ends the reel, whichever comes back first" (
+  near_ms: SilentFor,
+  far_ms: SilentFor,
+  turn_up_ms: SilentFor?,
+) {
+  var bench = Bench {}
+  bench.turn_up(1, 0)
+  bench.run(0, 10_000)
+  if turn_up_ms is some(ms) { bench.turn_up(2, 10_000 + ms) }
+  for scanner in each([near, far], [far, near]) {
+    for ms in 10_000 + (if scanner == near { near_ms } else { far_ms })..=120_000 by 1_000 {
+      _ = bench.read(scanner, ms, 10 * ms + if scanner == far { 9_000_000 } else { 0 })
+    }
+  }
+
+  expect bench.length(1) == (100_000, :broke)
+}
