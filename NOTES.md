@@ -24,7 +24,7 @@
 - A defect keeps the position of the first sighting that's placed. Flaws of any kinds within the tolerance of it are that defect.
 - Reel 0 holds whatever was wound before the first turn-up, and nothing on it is certain. Reel numbers needn't increase, but can't be used twice. Turn-ups come in order of time, and can't be taken back.
 - One scanner's impossible jump is a break for the whole line. The reel's length stops there. Flaws that weren't wound yet, or are seen before the next reel's paper, stay listed on that reel as `broke`, at positions past its end.
-- A scanner that returns from a silence with a count that's impossible, or doesn't fit the track, is taken to have restarted, if another measured meanwhile. But any stop in that time is unclear.
+- A scanner that returns from a silence with a count that's impossible, or doesn't fit the track, is taken to have restarted, if another measured meanwhile. But any stop in that time is unclear, and an impossible count is a break if all were silent together for over `max_silence_ms`.
 - A finished reel that's no longer than twice the tolerance is unclear. So is all of a reel whose counts back up past its start by more than the tolerance.
 - If no scanner can measure a stretch, its length is guessed from the speed before it, and the rest of the reel is unclear. A flaw that's seen on both sides of a guess may be listed twice, but at most once as certain.
 - Paper that was wound before a guess or a slip is certain only when enough has been wound since to make up for a reversal at top speed all through it. That has to come before the reel's next break or guess. If the sheet is found to have broken in a guess, all that could have been unwound in it is `broke` for good. The sheet isn't taken to back up during a sudden jump.

@@ -285,7 +285,14 @@ fn State.check_against_track(edit self, setup: Setup, entry: Entry, at_reel: Pos
     :first => {}
     :broke if entry.step.is_sudden_break(setup) =>
       @track.each_step(since, until, (from, to) => @doubts.add(doubts.broken(from, to)))
-    :broke => @doubt_stops(setup, since, until)
+    :broke => {
+      // A step this long was a silence of every scanner, so nothing shows that the sheet ran on.
+      @track.each_step(since, until, (from, to) => {
+        if to.time - from.time > setup.max_silence() { @doubts.add(doubts.broken(from, to)) }
+      })
+
+      @doubt_stops(setup, since, until)
+    }
     :forward | :rollover | :backward | :unclear => {
       earlier = @track.position_at(since) else {  // It has been forgotten.
         if verdict is :unclear { @doubt_stops(setup, since, until) }
