@@ -187,13 +187,15 @@ fn Doubt.is_break_at_end_of(self, reel: Reel) -> Bool {
 
 // The rest of a break that goes on past the reel's end overstates the next reel, and not this one.
 fn Doubt.part_on(self, reel: Reel, wound_to: Position) -> Doubt {
+  claim never panics
   claim result == Doubt { ..self, overstated_um: result.overstated_um }
   claim result == self
     or (@is_break_at_end_of(reel)
       and result.overstated_um >= max(min(@overstated_um, wound_to - @from), 0))
 
   if not @is_break_at_end_of(reel) { return self }
-  Doubt { ..self, overstated_um: max(min(@overstated_um, wound_to - @from), 0) }
+  on_reel_um = min(i128(wound_to) - @from, @overstated_um)
+  Doubt { ..self, overstated_um: Int(max(on_reel_um, 0)) }
 }
 
 // Whether a span casts doubt on all that this doubt does.

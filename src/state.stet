@@ -325,8 +325,14 @@ fn State.doubt_stops(edit self, setup: Setup, since: Time, until: Time) {
 
   // A stop can last for hours, so only the steps on either side of its two ends are marked.
   for stop in @track.stops(since, until, slack_um: setup.tolerance.along_um()) {
+    invariant if (old self).is_valid() { @extends(old self, setup) }
+
     for edge in [stop.from.time, stop.until] {
+      invariant if (old self).is_valid() { @extends(old self, setup) }
+
       @track.each_step(max(edge - 1, 0), min(edge + 1, units.max_time), (from, to) => {
+        invariant if (old self).is_valid() { @extends(old self, setup) }
+
         @doubts.add(
           doubts.unmeasured(setup, from, to, :unclear, stopped_for: max(stop.until - to.time, 0))
         )
