@@ -291,6 +291,8 @@ fn State.check_against_track(edit self, setup: Setup, entry: Entry, at_reel: Pos
         if to.time - from.time > setup.max_silence() { @doubts.add(doubts.broken(from, to)) }
       })
 
+      // The prover can do without this, but only by a long search.
+      prove if (old self).is_valid() { @extends(old self, setup) }
       @doubt_stops(setup, since, until)
     }
     :forward | :rollover | :backward | :unclear => {
@@ -328,11 +330,7 @@ fn State.doubt_stops(edit self, setup: Setup, since: Time, until: Time) {
     invariant if (old self).is_valid() { @extends(old self, setup) }
 
     for edge in [stop.from.time, stop.until] {
-      invariant if (old self).is_valid() { @extends(old self, setup) }
-
       @track.each_step(max(edge - 1, 0), min(edge + 1, units.max_time), (from, to) => {
-        invariant if (old self).is_valid() { @extends(old self, setup) }
-
         @doubts.add(
           doubts.unmeasured(setup, from, to, :unclear, stopped_for: max(stop.until - to.time, 0))
         )
