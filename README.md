@@ -55,7 +55,7 @@ A scanner sends a READING at the moment that it sees flaws, and otherwise about 
 | 1 not wound | was measured, but isn't on the reel by more than the tolerance yet, and may land on the next |
 | 2 unknown start | is uncertain, because the reel's start wasn't measured |
 | 3 slipped | is uncertain, because two scanners' wheels disagree, or other scanners put what may be the same flaw close by |
-| 4 unclear | is uncertain, because some travel had to be guessed, or it's within the tolerance of a turn-up and may be on the other reel |
+| 4 unclear | is uncertain, because some travel had to be guessed or can't have happened, or it's within the tolerance of a turn-up and may be on the other reel |
 | 5 broke | is past a break or within the tolerance of one, and may never have been wound |
 
 A refusal is type `FF`, with a code (u8). The connection is closed after 1 and 6.
@@ -80,10 +80,10 @@ The numbers are those of the rules in NOTES.md. The proofs are about calls that 
 **Rollovers, reversals and breaks (3)**
 - If the sheet keeps to its top speed, a count is never called a break. If it's called forward, rollover or backward, that's what happened.
 - A count is a break just when no movement within the margins in NOTES.md explains it. It's measured just when one does, and the gap was at most `max_silence_ms`. Otherwise it's unclear.
-- A guess that goes on the track is always saved as a doubt. A doubt is never removed, or given a milder cause.
+- A guess that goes on the track is always saved as a doubt, which allows for a reversal at top speed unless the count was a sudden jump. A doubt is never removed, given a milder cause, or made to cover less paper.
 - A wheel is said to disagree with the track just when its differences, beyond what's allowed for its size, add up to more than the tolerance.
 - That a scanner is sent this verdict is only tested.
-- Which steps are put in doubt when another scanner jumps, disagrees or comes back from a silence is only tested. That doubts don't overlap is checked as each is added.
+- Which steps are put in doubt when another scanner jumps, disagrees or comes back from a silence, or when a reel backs up past its start, is only tested. That doubts don't overlap is checked as each is added.
 
 **What's called certain (4)**
 - A certain defect is on a reel whose start was measured, and at least the tolerance from either cut. No saved doubt falls between that start and its last sighting, or reaches back to its paper on that reel. No defect nearby was seen only by other scanners.
@@ -92,9 +92,9 @@ The numbers are those of the rules in NOTES.md. The proofs are about calls that 
 - That such a defect really is within the tolerance of its flaw is only tested, as is that a good run's answers come out certain, and the length of a reel that's broken or unfinished. NOTES.md begins with the cases that can go unnoticed.
 
 **Nothing lost, and one reel for each flaw (5)**
-- Each flaw of a reading that was accepted is waiting in the backlog or has a defect, and later readings keep it so.
+- A flaw only leaves the backlog once it has a defect at its place, and no defect is ever removed.
 - Each position is on just one reel, and placing a cut moves no other. A reel's pages list just the saved defects that are on it, once each and in order.
-- That the backlog empties, and that a write survives a crash, are only tested.
+- That each accepted flaw gets into the backlog, that the backlog empties, and that a write survives a crash, are only tested.
 
 **Frames that change nothing (6)**
 - A reading or a turn-up that's sent again, or refused with code 2, 3, 4, 7 or 8, leaves the saved state as it was. A new reading gets none of those codes if its scanner is in the setup, its count fits and it isn't before the track's start.
