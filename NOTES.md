@@ -5,7 +5,7 @@
 - **Do the scanners share a clock?** Each encoder has its own zero, so only time can relate one scanner's count to another's. Frames carry the scanner's time, and the clocks are taken to agree to about a millisecond. That isn't checked: with one clock 100 ms out at 10 m/s, a flaw is listed twice, 1 m apart, and both are certain.
 - **What does a break look like to an encoder?** It's taken to be a jump that the sheet couldn't have made at top speed in either direction, as when the wheel spins free or the counter is cleared. A wheel that just stops looks like a stopped line, unless another scanner's keeps turning. And if a lone counter is cleared when it's near zero, that looks like a short reversal or a rollover.
 - **Whose meters is rule 4 in?** No counts can show a wheel's true size, so a wheel that's 0.1% off puts a flaw 1 m out after 1 km. The tolerance is taken to be on top of that error.
-- **Should a smaller slip be noticed?** A wheel can lose the tolerance, on top of what's allowed for its size, before the reel is marked. Certain positions are then out by that much, which stretches rule 4, and if it happens in a reversal a flaw can be listed twice, both certain. A tighter limit would mark good reels too, so it's left as it is.
+- **Should a smaller slip be noticed?** A wheel can lose the tolerance, on top of what's allowed for its size, before the reel is marked. Certain positions are then out by that much, which stretches rule 4: a stall of 156 mm, on a wheel that's 0.13% large, puts a flaw 228 mm out. If it happens in a reversal a flaw can be listed twice, both certain. A tighter limit would mark good reels too, so it's left as it is.
 - **Should a scanner that returns with a count that doesn't fit put its whole silence in doubt?** It's taken to have restarted, so a wheel that slipped meanwhile without stopping isn't noticed: 15 m lost in a silence of 3 s is still certain. After a long silence even a stall can pass for a difference in size, as 20 m does in 10 minutes at 10 m/s. Doubting it would mark every reel that was wound while a scanner was off for repair.
 - **Can the sheet back up and then break, all in one silence?** It's taken not to, unless a count shows the break. Otherwise, flaws on the paper that was unwound and lost can be called certain. Allowing for that would make the paper before every silence uncertain for good: 300 m for 10 s at 30 m/s.
 - **Is paper that's unwound after a break wound on again?** It's taken to be, so its flaws are certain again once the counts have made up the length. If it's cut off and thrown away, they're certain but gone.
