@@ -1,0 +1,116 @@
+// A shift on a line with two scanners, told as what each wheel does. Its frames can then be given
+// to a server in several orders. Times are in milliseconds, and lengths in millimeters.
+import ./doubts { Status }
+import ./queries
+import ./scanners { Flaw, Reading }
+import ./setup { Encoder, ScannerSetup, Setup }
+import ./state { State }
+
+const encoder = Encoder { nm_per_count: 1_000_000, counter_bits: 32 }
+
+const line = Setup {
+  top_speed_mm_per_s: 30_000,
+  scanners: [
+    ScannerSetup { id: 1, distance_mm: 10_000, encoder },
+    ScannerSetup { id: 2, distance_mm: 50_000, encoder },
+  ],
+}
+
+pub type Frame = reading(Int, Reading) | turn_up(u32, Int)
+
+pub data Wheel { count: Int = 1_000_000, silent_until: Int = 0 }
+
+pub data Shift {
+  setup: Setup = line,
+  flaws_ms: List<Int>,  // when scanner 1 sees a flaw
+  now: Int = 0,
+  reel: u32 = 0,
+  wheels: List<Wheel> = [Wheel {}, Wheel {}],
+  frames: List<Frame> = [],
+}
+
+// Reel 1 is turned up at once.
+pub fn Shift.new(take flaws_ms: List<Int>) -> Shift {
+  var shift = Shift { flaws_ms }
+  shift.turn_up()
+  shift.report()
+  shift
+}
+
+pub fn Shift.turn_up(edit self) {
+  @reel += 1
+  @frames.push(:turn_up(@reel, 1000 * @now))
+}
+
+fn Shift.report(edit self) {
+  for index, wheel in @wheels {
+    if @now < wheel.silent_until { continue }
+    var reading = Reading { time: 1000 * @now, count: u32.wrap(wheel.count) }
+    if index == 0 and @flaws_ms.has(@now) { reading.flaws = [Flaw { across_mm: 500, kind: 0 }] }
+    @frames.push(:reading(index + 1, reading))
+  }
+}
+
+// Runs wheels 1 and 2 at these speeds, in meters a second, with a reading every 100 ms.
+pub fn Shift.run(edit self, ms: Int, speed_1: Int, speed_2: Int) {
+  for _ in 0..ms / 100 {
+    @now += 100
+    @wheels[0].count += 100 * speed_1
+    @wheels[1].count += 100 * speed_2
+    @report()
+  }
+}
+
+// The scanner's next reading comes this long after the one that it has just sent.
+pub fn Shift.silence(edit self, scanner: Int, ms: Int) {
+  @wheels[scanner - 1].silent_until = @now + ms
+}
+
+// Starts the next reel, and runs it for long enough that no scanner is waited for.
+pub fn Shift.finish(edit self) {
+  @turn_up()
+  @run(6_000, 20, 20)
+}
+
+// Whoever is late sends nothing after the first moment, until all the other frames have arrived.
+pub type Order = first_leads | second_leads | first_is_late | second_is_late | winder_is_late
+
+pub const prompt_orders: List<Order> = [:first_leads, :second_leads, :winder_is_late]
+
+pub fn Shift.frames_in(self, order: Order) -> List<Frame> {
+  @frames.sorted_by(frame => {
+    (sender, time) = match frame {
+      :reading(id, reading) => (id, Int(reading.time))
+      :turn_up(_, time) => (0, time)
+    }
+
+    is_late = (order, sender) is (:winder_is_late, 0) | (:first_is_late, 1) | (:second_is_late, 2)
+    (is_late and time > 0, time, if order is :second_leads { -sender } else { sender })
+  })
+}
+
+// A reel's length and status, and each defect's position and status.
+pub data Answer { length: (Int, Status), flaws: List<(Int, Status)> }
+
+// What a new server says of reel 1, reel 2 and so on, once it has all the frames.
+pub fn Shift.answers(self, order: Order) -> List<Answer> {
+  var state = State()
+  for frame in @frames_in(order) {
+    match frame {
+      :reading(id, reading) => {
+        count = u32(Int(reading.count) % @setup.scanners[id - 1].encoder.lap())
+        _ = state.report(@setup, id, Reading { ..reading, count })
+      }
+      :turn_up(reel, time) => state.turn_up(@setup, reel, time)
+    }
+  }
+
+  List.filled_by(Int(@reel), index => {
+    summary = queries.summary(state, @setup, u32(index + 1))
+    page = queries.defects_on(state, @setup, summary.reel, none)
+    Answer {
+      length: (summary.length_um / 1000, summary.status),
+      flaws: page.defects.map(defect => (defect.position_um / 1000, defect.status)),
+    }
+  })
+}
