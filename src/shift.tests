@@ -37,6 +37,11 @@ pub fn Shift.new(take flaws_ms: List<Int>) -> Shift {
   shift
 }
 
+pub fn Shift.use_16_bits(edit self) {
+  small = Encoder { ..encoder, counter_bits: 16 }
+  @setup.scanners = @setup.scanners.map(scanner => ScannerSetup { ..scanner, encoder: small })
+}
+
 pub fn Shift.turn_up(edit self) {
   @reel += 1
   @frames.push(:turn_up(@reel, 1000 * @now))

@@ -1,6 +1,6 @@
 // What a scanner's count shows when it comes back from a silence.
 import ./doubts { Status }
-import ./shift { Answer, Shift, prompt_orders }
+import ./shift { Answer, Order, Shift, prompt_orders }
 
 // Scanner 2 goes silent at 10 s, and wheel 1 counts this speed for the next 3 s.
 pub fn slip_in_silence(silent_ms: Int, speed: Int, turn_up_ms: Int) -> Shift {
@@ -41,4 +41,52 @@ test "a count that doesn't fit is a slip after a silence of 60 s, and a restart 
   (silent_ms, status) = each((60_000, Status.slipped), (60_100, Status.certain))
   expect slip_in_silence(silent_ms, 15, 300_000).answers(each(prompt_orders))[0]
     == Answer { length: (5_985_000, status), flaws: [(100_000, :certain), (985_000, status)] }
+}
+
+type BriefSilence = Int where 21 <= it <= 600  // in tenths of a second
+type Speed = Int where -16 <= it <= 16         // in meters a second
+type History = Int where 1 <= it <= 700        // in steps
+
+// In meters a second. Over 2 s, it's more than wheels may differ by in the longest silence.
+type Slip = Int where 3 <= it.abs() <= 14
+
+test "a reel is slipped just when a wheel slipped, whoever is silent for up to 60 s" (
+  silence: BriefSilence,
+  speed: Speed,
+  slip: Slip?,
+  is_first_silent: Bool,
+  is_first_slipping: Bool,
+  has_small_counters: Bool,
+  history: History?,
+) {
+  var line = Shift([])
+  if history is some(steps) { line.setup.history_steps = steps }
+  if has_small_counters { line.use_16_bits() }
+
+  line.run(50_000, 20, 20)
+  line.silence(if is_first_silent { 1 } else { 2 }, 100 * silence)
+  wrong = speed + (slip else 0)
+  if is_first_slipping { line.run(2_000, wrong, speed) } else { line.run(2_000, speed, wrong) }
+  line.run(100 * silence - 2_000, speed, speed)
+  line.finish()
+
+  // A stop is unclear in a silence that outlasts the history.
+  status = line.answers(each(Order.first_leads, Order.second_leads))[0].length.1
+  expect (status is :slipped) == (slip is not none)
+  if slip is none and (speed != 0 or history is none) { expect status is :certain }
+}
+
+test "a wheel that stalls through a long reversal is shown up by the scanner that comes back" {
+  var line = Shift([])
+  line.run(50_000, 20, 20)
+  line.silence(2, 15_000)
+  line.run(15_000, 0, -10)
+  line.finish()
+  expect line.answers(each(prompt_orders))[0].length == (1_000_000, :slipped)
+}
+
+test "a slip in a brief silence is marked, however little history is kept" {
+  var line = slip_in_silence(60_000, 15, 300_000)
+  line.setup.history_steps = 1
+  expect line.answers(:first_leads)[0].flaws == [(100_000, :certain), (985_000, :slipped)]
 }
