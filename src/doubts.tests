@@ -157,30 +157,32 @@ test "a scanner that restarts casts no doubt, unless the sheet stopped while it 
 }
 
 // The line runs at 10 m/s. One scanner is silent from 1 s to 9 s, and from 3 s to 6 s the other's
-// wheel only trembles. Either it has stalled, or the line has stopped too.
-fn Bench.pause_in_silence(edit self, silent: Int, has_stalled: Bool) {
+// wheel only trembles. Either it has stalled, or the line has stopped too. To make the silence a
+// long one, its last 2.8 s are drawn out to 56 s.
+fn Bench.pause_in_silence(edit self, silent: Int, has_stalled: Bool, is_long: Bool) {
   for ms in 0..=12_000 by 100 {
+    at_ms = ms + if is_long { 19 * (ms - 6_200).clamp(0, 2_800) } else { 0 }
     paused_mm = if 3_000 < ms < 6_000 {
       30_000 + ms / 100 % 2
     } else {
       10 * (min(ms, 3_000) + max(ms - 6_000, 0))
     }
 
-    _ = @read(near + far - silent, ms, paused_mm, if ms == 500 { [1] } else { [] })
+    _ = @read(near + far - silent, at_ms, paused_mm, if ms == 500 { [1] } else { [] })
     if not 1_000 < ms < 9_000 {
-      _ = @read(silent, ms, if has_stalled { 10 * ms } else { paused_mm })
+      _ = @read(silent, at_ms, if has_stalled { 10 * ms } else { paused_mm })
     }
   }
 }
 
 test "a scanner that comes back shows whether a stop was a stalled wheel" {
-  (silent, has_stalled) = (each(near, far), each(false, true))
+  (silent, has_stalled, is_long) = (each(near, far), each(false, true), each(false, true))
   var bench = Bench {}
   bench.turn_up(1, 0)
-  bench.pause_in_silence(silent, has_stalled)
+  bench.pause_in_silence(silent, has_stalled, is_long)
 
   // The sheet could have backed up 90 m in the stall, so even the flaw before it is in doubt.
-  expected: Status = if has_stalled { :unclear } else { :certain }
+  expected: Status = if not has_stalled { :certain } else if is_long { :unclear } else { :slipped }
   expect bench.length(1) == (90_000, expected)
   expect bench.statuses(1).map(defect => defect.1) == [expected]
 }
@@ -188,7 +190,7 @@ test "a scanner that comes back shows whether a stop was a stalled wheel" {
 test "a stalled wheel casts doubt on each reel that was being wound" {
   var bench = Bench {}
   for index, ms in [0, 2_000, 4_000, 5_100, 7_000] { bench.turn_up(u32(index + 1), ms) }
-  bench.pause_in_silence(silent: each(near, far), has_stalled: true)
+  bench.pause_in_silence(silent: each(near, far), has_stalled: true, is_long: true)
   expect [1, 2, 3, 4, 5].map(reel => bench.length(u32(reel)).1)
     == [:certain, :unclear, :unclear, :unclear, :certain]
 }
@@ -196,7 +198,7 @@ test "a stalled wheel casts doubt on each reel that was being wound" {
 test "a stall may begin or end in the step beside it" {
   var bench = Bench {}
   for index, ms in [0, 2_900, 2_950, 5_950, 6_050, 6_100] { bench.turn_up(u32(index + 1), ms) }
-  bench.pause_in_silence(silent: far, has_stalled: true)
+  bench.pause_in_silence(silent: far, has_stalled: true, is_long: true)
   expect [1, 2, 3, 4, 5, 6].map(reel => bench.length(u32(reel)).1)
     == [:certain, :unclear, :unclear, :unclear, :unknown_start, :certain]
 }
@@ -204,7 +206,7 @@ test "a stall may begin or end in the step beside it" {
 test "a stop is unclear if the track has forgotten where a scanner went silent" {
   var bench = Bench { setup: Setup { ..two_scanners, history_steps: 70 } }
   bench.turn_up(1, 0)
-  bench.pause_in_silence(silent: far, has_stalled: false)
+  bench.pause_in_silence(silent: far, has_stalled: false, is_long: each(false, true))
   expect bench.length(1) == (90_000, :unclear)
 
   // However long the wheel trembles, only the two steps at each end are saved.

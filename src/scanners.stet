@@ -4,7 +4,10 @@ import ./setup { CountLength, Encoder, Setup }
 import ./units { Time }
 
 // A wrong guess that went further back would mix new paper up with reels that are finished.
-const max_guessed_reversal_nm = 100_000_000_000
+const max_guessed_reversal_um = 100_000_000
+
+// After a silence of up to this many microseconds, a count that's possible has to fit the track.
+pub const max_brief_silence = 60_000_000
 
 pub const max_flaws = 256
 
@@ -28,11 +31,23 @@ pub table Verdict | code: u8 | is_measured: Bool {
 // Unless the verdict is a measured one, `travel_um` is a guess.
 pub data Step { since: Time, until: Time, travel_um: Int, verdict: Verdict }
 
-// A scanner that comes back from a silence with a strange count may only have been restarted.
-pub fn Step.is_silence(self, setup: Setup) -> Bool { @until - @since > setup.max_silence() }
+// A scanner that comes back from a silence with an impossible count may only have been restarted.
+fn Step.is_silence(self, setup: Setup) -> Bool { @until - @since > setup.max_silence() }
+
+// After a long one, so may a scanner with any count that doesn't fit the track.
+pub fn Step.is_long_silence(self, setup: Setup) -> Bool {
+  claim result == (@until - @since > max(60_000_000, 1000 * setup.max_silence_ms))
+
+  @is_silence(setup) and @until - @since > max_brief_silence
+}
 
 pub fn Step.is_sudden_break(self, setup: Setup) -> Bool {
   @verdict is :broke and not @is_silence(setup)
+}
+
+pub fn Step.without_wild_guess(self) -> Step {
+  is_wild = @verdict is :unclear and @travel_um < -max_guessed_reversal_um
+  if is_wild { Step { ..self, travel_um: 0 } } else { self }
 }
 
 // A guess may be out by any number of laps. Returns the travel that's nearest to `expected_um`.
@@ -128,9 +143,7 @@ pub fn Scanner.advance(edit self, setup: Setup, reading: Reading) {
 
   if verdict is not :unclear { @counts_per_s = Int(counts * 1_000_000 / elapsed) }
 
-  is_wild_guess = verdict is :unclear and counts * @encoder.nm_per_count < -max_guessed_reversal_nm
-  travel_um =
-    to_micrometers(if is_wild_guess { 0 } else { counts }, @encoder.nm_per_count, edit @carry_nm)
+  travel_um = to_micrometers(counts, @encoder.nm_per_count, edit @carry_nm)
   @step = Step { since: @last.time, until: reading.time, travel_um, verdict }
   @last = reading
 }

@@ -9,7 +9,7 @@ fn last_step(readings: [(Int, u32)], encoder: Encoder = millimeter_wheel) -> (Ve
 
   var scanner = Scanner(encoder, Reading { time: readings[0].0 * 1000, count: readings[0].1 })
   for (ms, count) in readings[1..] { scanner.advance(line, Reading { time: ms * 1000, count }) }
-  (scanner.step.verdict, scanner.step.travel_um)
+  (scanner.step.verdict, scanner.step.without_wild_guess().travel_um)
 }
 
 test "a count that falls is a rollover, a reversal or a break, by how far the sheet could go" {

@@ -70,10 +70,10 @@ test "a reel is slipped just when a wheel slipped, whoever is silent for up to 6
   line.run(100 * silence - 2_000, speed, speed)
   line.finish()
 
-  // A stop is unclear in a silence that outlasts the history.
+  // A stop or a reversal is unclear in a silence that outlasts the history.
   status = line.answers(each(Order.first_leads, Order.second_leads))[0].length.1
   expect (status is :slipped) == (slip is not none)
-  if slip is none and (speed != 0 or history is none) { expect status is :certain }
+  if slip is none and (speed > 0 or history is none) { expect status is :certain }
 }
 
 test "a wheel that stalls through a long reversal is shown up by the scanner that comes back" {

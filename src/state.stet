@@ -183,7 +183,7 @@ fn State.catch_up(edit self, setup: Setup) {
     candidates = @backlog.next_entries(@track_end().time)
     step = backlog.choose(candidates)?.step else break
     if step.until > horizon { break }
-    @follow(setup, step, candidates)
+    @follow(setup, step.without_wild_guess(), candidates)
   }
 }
 
@@ -280,7 +280,7 @@ fn State.check_against_track(edit self, setup: Setup, entry: Entry, at_reel: Pos
   claim identical(self, State { ..old self, doubts: @doubts, drifts: @drifts })
   claim if (old self).is_valid() { @extends(old self, setup) }
 
-  Step { since, until, travel_um, verdict } = entry.step
+  Step { since, until, verdict, .. } = entry.step
   match verdict {
     :first => {}
     :broke if entry.step.is_sudden_break(setup) =>
@@ -295,27 +295,40 @@ fn State.check_against_track(edit self, setup: Setup, entry: Entry, at_reel: Pos
       prove if (old self).is_valid() { @extends(old self, setup) }
       @doubt_stops(setup, since, until)
     }
-    :forward | :rollover | :backward | :unclear => {
-      earlier = @track.position_at(since) else {  // It has been forgotten.
-        if verdict is :unclear { @doubt_stops(setup, since, until) }
-        return
-      }
+    :forward | :rollover | :backward | :unclear => @check_wheel(setup, entry, at_reel)
+  }
+}
 
-      track_um = at_reel - earlier
-      encoder = @scanners.get(entry.scanner)?.encoder else panic("the scanner has reported")
-      wheel_um = if verdict.is_measured {
-        travel_um
-      } else {
-        entry.step.travel_nearest(encoder, track_um)
-      }
+// Compares a count that's possible with the track's travel in the same time.
+fn State.check_wheel(edit self, setup: Setup, entry: Entry, at_reel: Position) {
+  claim identical(self, State { ..old self, doubts: @doubts, drifts: @drifts })
+  claim if (old self).is_valid() { @extends(old self, setup) }
 
-      if @drifts.agrees(setup, entry.scanner, wheel_um, track_um) { return }
-      if entry.step.is_silence(setup) { return @doubt_stops(setup, since, until) }
+  Step { since, until, verdict, .. } = entry.step
+  earlier = @track.position_at(since) else {  // It has been forgotten.
+    if verdict is :unclear { @doubt_stops(setup, since, until) }
+    return
+  }
 
-      @track.each_step(since, until, (from, to) => {
-        @doubts.add(doubts.unmeasured(setup, from, to, :slipped))
-      })
-    }
+  may_have_restarted = entry.step.is_long_silence(setup)
+  step = if may_have_restarted { entry.step.without_wild_guess() } else { entry.step }
+  track_um = at_reel - earlier
+  encoder = @scanners.get(entry.scanner)?.encoder else panic("the scanner has reported")
+  wheel_um = if verdict.is_measured {
+    step.travel_um
+  } else {
+    step.travel_nearest(encoder, track_um)
+  }
+
+  if @drifts.agrees(setup, entry.scanner, wheel_um, track_um) {
+    // A silence that outlasts the history can show a slip, but doesn't vouch for a stop.
+    if verdict is :unclear and @track.has_forgotten(since) { @doubt_stops(setup, since, until) }
+  } else if may_have_restarted {
+    @doubt_stops(setup, since, until)
+  } else {
+    @track.each_step(since, until, (from, to) => {
+      @doubts.add(doubts.unmeasured(setup, from, to, :slipped))
+    })
   }
 }
 

@@ -19,6 +19,14 @@ test "the track is the sheet's net travel, through rollovers and reversals" {
   expect bench.end() == (21_700, 200_000)
 }
 
+test "a guess takes the track back by 100 m at most" {
+  (back_mm, end_mm) = each((100_000, 100_000), (100_001, 200_000))
+  var bench = Bench {}
+  bench.run(0, 20_000)
+  expect bench.read(far, 40_000, 200_000 - back_mm) is :unclear
+  expect bench.end() == (40_000, end_mm)
+}
+
 test "the track waits for a scanner that's behind, but only for 4 s" {
   var bench = Bench {}
   bench.run(0, 1_000)

@@ -2,7 +2,7 @@
 // flaw and turn-up is placed on it by its time. So wheels that differ a little in size still put a
 // flaw in the same place, however long the reel is.
 import server/store
-import ./scanners { Step }
+import ./scanners { Step, max_brief_silence }
 import ./units { Position, Time }
 
 pub data Point { time: Time, position: Position }
@@ -10,6 +10,11 @@ pub data Point { time: Time, position: Position }
 pub type Track {
   points: store.Table<Time, Position> = store.Table(),
   is_trimmed: Bool = false,  // whether any point has been forgotten
+
+  // Late frames are taken from this time on. Some spare points are kept before it, so that a count
+  // can be checked after a brief silence, however short the history is.
+  start_time: Time = 0,
+  spare_points: Int = 0,
 }
 
 pub Track is store.Tables
@@ -21,8 +26,8 @@ fn first_point(take points: store.Iter<Time, Position>) -> Point? {
   Point { time: row.key(), position: row.value() }
 }
 
-// The oldest point that's still remembered.
-pub fn Track.start(self) -> Point? { first_point(@points.all()) }
+// The oldest point of the history.
+pub fn Track.start(self) -> Point? { first_point(@points.all().from(@start_time)) }
 
 pub fn Track.end(self) -> Point? {
   claim if result is some(last) {
@@ -197,10 +202,15 @@ fn interpolation_error(since: Time, time: Time, until: Time) -> i128 {
 // Forgets the oldest points beyond `keep`. It takes a few at a time, in case `keep` has been
 // lowered.
 pub fn Track.forget_old_points(edit self, keep: Int) {
-  excess = @points.size() - keep
+  excess = min(@points.size() - @spare_points - keep, 10_000)
   if excess <= 0 { return }
-  _ = @points.remove_range(:all, limit: min(excess, 10_000))
+  @start_time = @points.all().from(@start_time).limit(excess + 1).keys()[excess]
+  @spare_points += excess
   @is_trimmed = true
+
+  earliest = Time.of(@start_time - max_brief_silence) else return
+  needed = first_point(@points.all().through(earliest).reversed()) else return
+  @spare_points -= @points.remove_range(:before(needed.time), limit: 10_000).size
 }
 
 pub fn Track.has_forgotten(self, time: Time) -> Bool {
