@@ -32,6 +32,9 @@ pub data Doubt {
 
   // For a break, the part of that which only allows for the sheet having backed up first.
   reversal_um: Int = 0,
+
+  // For a break, how far the track skipped. No wheel counts that.
+  gap_um: Int = 0,
 }
 
 // Each row is one step of the track, under the time that it ends. So rows never overlap.
@@ -86,6 +89,7 @@ pub fn broken(from: Point, to: Point, gap_um: Int = 0) -> Doubt {
     cause: :broke,
     from: lowest,
     overstated_um: to.position - lowest,
+    gap_um,
   }
 }
 
@@ -129,6 +133,7 @@ fn Doubt.widened_by(self, other: Doubt) -> Doubt {
     from: min(@from, other.from - reversal_um),
     overstated_um,
     reversal_um,
+    gap_um: other.gap_um,
   }
 }
 
@@ -156,6 +161,19 @@ pub fn Doubts.add(edit self, doubt: Doubt) {
 }
 
 pub fn Doubts.has_any_after(self, time: Time) -> Bool { @rows.all().after(time).next() is not none }
+
+// How far the track skipped for breaks in this time.
+pub fn Doubts.gaps_um(self, since: Time, until: Time) -> Int {
+  var total_um = 0
+  for row in @rows.all().after(since) {
+    doubt = row.value()
+    if doubt.since >= until { break }
+    overlap = min(until, doubt.until) - max(since, doubt.since)
+    total_um += Int(i128(doubt.gap_um) * overlap / (doubt.until - doubt.since))
+  }
+
+  total_um
+}
 
 // All that bears on how certain the positions on one reel are.
 pub data Evidence {

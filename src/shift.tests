@@ -66,6 +66,12 @@ pub fn Shift.run(edit self, ms: Int, speed_1: Int, speed_2: Int) {
   }
 }
 
+// For 100 ms, one count stands and the other jumps.
+pub fn Shift.break_sheet(edit self, jumper: Int = 2) {
+  @wheels[jumper - 1].count += 500_000
+  @run(100, 0, 0)
+}
+
 // The scanner's next reading comes this long after the one that it has just sent.
 pub fn Shift.silence(edit self, scanner: Int, ms: Int) {
   @wheels[scanner - 1].silent_until = @now + ms

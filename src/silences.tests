@@ -90,3 +90,15 @@ test "a slip in a brief silence is marked, however little history is kept" {
   line.setup.history_steps = 1
   expect line.answers(:first_leads)[0].flaws == [(100_000, :certain), (985_000, :slipped)]
 }
+
+test "a break in a brief silence isn't taken for a slip all through it" {
+  var line = Shift([39_500])
+  line.run(40_000, 20, 20)
+  line.silence(1, 20_000)
+  line.run(10_000, 20, 20)
+  line.break_sheet()
+  line.run(10_000, 0, 0)
+  line.finish()
+  expect line.answers(each(prompt_orders))[0]
+    == Answer { length: (1_000_000, :broke), flaws: [(800_000, :certain)] }
+}

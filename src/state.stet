@@ -310,9 +310,14 @@ fn State.check_wheel(edit self, setup: Setup, entry: Entry, at_reel: Position) {
     return
   }
 
+  // After a long silence, a count isn't believed across a break or a long reversal.
   may_have_restarted = entry.step.is_long_silence(setup)
-  step = if may_have_restarted { entry.step.without_wild_guess() } else { entry.step }
-  track_um = at_reel - earlier
+  (step, track_um) = if may_have_restarted {
+    (entry.step.without_wild_guess(), at_reel - earlier)
+  } else {
+    (entry.step, at_reel - earlier - @doubts.gaps_um(since, until))
+  }
+
   encoder = @scanners.get(entry.scanner)?.encoder else panic("the scanner has reported")
   wheel_um = if verdict.is_measured {
     step.travel_um
