@@ -34,3 +34,70 @@ test "paper that's unwound after a break stays off the reel when the wheels run 
   line = after_break([(30_000, -1, -1), (10_000, 20, 20)])
   expect line.answers(each(Order.all))[0] == broken_reel(1_970, certain: 3)
 }
+
+type Tenths = Int where 1 <= it <= 30   // of a second
+type Speed = Int where -10 <= it <= 10  // in meters a second
+type Stages = List<(Tenths, Speed)> where it.size <= 6
+
+// It has wound 300 m, with a flaw every 2 m from 12 m on.
+fn flawed_reel() -> Shift {
+  var line = Shift(List.filled_by(145, index => 100 * (index + 1)))
+  line.run(15_000, 20, 20)
+  line
+}
+
+// What's right for that reel, if this much of it is left.
+fn flawed_reel_ending_at(length_mm: Int) -> Answer {
+  Answer {
+    length: (length_mm, :broke),
+    flaws: List.filled_by(145, index => {
+      mm = 12_000 + 2_000 * index
+      (mm, if mm + 200 < length_mm { Status.certain } else { Status.broke })
+    }),
+  }
+}
+
+test "a broken reel ends at the furthest that it was unwound, and nothing past that is certain" (
+  stages: Stages,
+  is_first_jumping: Bool,
+  order: Order,
+) {
+  var line = flawed_reel(), mm = 300_000, lowest_mm = 300_000
+  if order is :first_leads { line.setup.history_steps = 5 }
+  line.break_sheet(if is_first_jumping { 1 } else { 2 })
+  for (tenths, speed) in stages {
+    line.run(100 * tenths, speed, speed)
+    mm += 100 * tenths * speed
+    lowest_mm = min(lowest_mm, mm)
+  }
+
+  line.run(10_000, 20, 20)
+  line.finish()
+  expect line.answers(order)[0] == flawed_reel_ending_at(lowest_mm)
+}
+
+test "no flaw is certain that may have been unwound after a break, however much is wound later" (
+  tenths: Tenths,
+  speed_1: Speed,
+  speed_2: Speed,
+  is_unseen: Bool,
+  order: Order,
+) {
+  var line = flawed_reel()
+  line.break_sheet()
+  if is_unseen {
+    for scanner in [1, 2] { line.silence(scanner, 6_000) }
+  }
+
+  line.run(100 * tenths, speed_1, speed_2)
+  line.run(30_000, 20, 20)
+  line.finish()
+
+  left_mm = 300_000 + 100 * tenths * min(speed_1, speed_2)
+  flaws = line.answers(order)[0].flaws
+  expect flaws.size == 145
+  for (mm, status) in flaws {
+    if mm >= left_mm { expect status is :broke }
+    if mm < 119_000 { expect status is :certain }  // That's over 6 s away at top speed.
+  }
+}
