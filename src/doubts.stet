@@ -30,7 +30,8 @@ pub data Doubt {
   from: Position,      // the first paper that it casts doubt on
   overstated_um: Int,  // the most by which the track may overstate the sheet's travel
 
-  // For a break, the part of that which only allows for the sheet having backed up first.
+  // The part of that which only allows for the sheet having backed up, or for a break, done so
+  // first.
   reversal_um: Int = 0,
 
   // For a break, how far the track skipped. No wheel counts that.
@@ -113,6 +114,7 @@ pub fn unmeasured(
     cause,
     from: min(from.position, to.position),
     overstated_um: max(to.position - from.position, 0) + reversal_um,
+    reversal_um,
   }
 }
 
@@ -126,13 +128,13 @@ fn Doubt.widened_by(self, other: Doubt) -> Doubt {
 
   // Paper that may have been off the reel when the sheet broke is lost for good.
   overstated_um = max(@overstated_um, other.overstated_um)
-  reversal_um = if other.cause is :broke { overstated_um - other.overstated_um } else { 0 }
+  lost_um = if other.cause is :broke { overstated_um - other.overstated_um } else { 0 }
   Doubt {
     ..self,
     cause: if other.cause.code > @cause.code { other.cause } else { @cause },
-    from: min(@from, other.from - reversal_um),
+    from: min(@from, other.from - lost_um),
     overstated_um,
-    reversal_um,
+    reversal_um: if other.cause is :broke { lost_um } else { max(@reversal_um, other.reversal_um) },
     gap_um: other.gap_um,
   }
 }
@@ -225,8 +227,8 @@ spec fn Doubt.stands_for(self, doubt: Doubt) -> Bool {
 type Tally {
   spans: Map<Status, Doubt> = Map(),
   overstated_um: Int = 0,
-  skipped_um: Int = 0,  // the part of that which the track skipped in breaks
-  broken_at: Position? = none,
+  skipped_um: Int = 0,          // the part of that which the track skipped in breaks
+  broken_at: Position? = none,  // or the furthest that the reel has been unwound since
 } where overstated_um >= 0
 
 spec fn Tally.covers(self, doubt: Doubt) -> Bool {
@@ -235,13 +237,17 @@ spec fn Tally.covers(self, doubt: Doubt) -> Bool {
     and @overstated_um >= doubt.overstated_um
 }
 
+// No doubt has been dropped since `earlier`, and a broken reel has got no longer.
+spec fn Tally.extends(self, earlier: Tally) -> Bool {
+  (every doubt: Doubt {
+    if earlier.covers(doubt) { @covers(doubt) }
+  }) and if earlier.broken_at is some(was) { @broken_at is some(now) and now <= was }
+}
+
 fn Tally.add(edit self, doubt: Doubt) {
   require doubt.overstated_um >= 0
   claim @covers(doubt)
-  claim every other: Doubt {
-    if (old self).covers(other) { @covers(other) }
-  }
-
+  claim @extends(old self)
   claim @overstated_um == old @overstated_um + doubt.overstated_um
   claim doubt.cause is :slipped
     or (@spans.get(doubt.cause) is some(widened)
@@ -257,13 +263,40 @@ fn Tally.add(edit self, doubt: Doubt) {
     from: min(span.from, from),
   }
 
-  @overstated_um += doubt.overstated_um
-
   if doubt.cause is :broke {
     broke_at = doubt.from + doubt.reversal_um
     @broken_at = min(@broken_at else broke_at, broke_at - @skipped_um)
     @skipped_um += doubt.overstated_um - doubt.reversal_um
+  } else {
+    @may_have_unwound_to(doubt.from - doubt.reversal_um)
   }
+
+  @overstated_um += doubt.overstated_um
+}
+
+// Once the sheet has broken, no winding makes up for paper that may have come off the reel.
+fn Tally.may_have_unwound_to(edit self, position: Position) {
+  claim identical(self, Tally { ..old self, spans: @spans })
+  claim @extends(old self)
+  claim if (old @spans).is_empty() { @spans.is_empty() }
+  claim if @spans.get(:broke) is some(lost) { lost.from <= position - @overstated_um }
+
+  span = @spans.get(:broke) else return
+  @spans[:broke] = Doubt { ..span, from: min(span.from, position - @overstated_um) }
+}
+
+// Takes in the lows up to `time`, and returns the rest.
+fn Tally.unwind_through(edit self, lows: [Point], time: Time) -> [Point] {
+  claim @extends(old self)
+  claim if (old @broken_at) is none { identical(self, old self) }
+
+  reached = lows.partition_point(low => low.time <= time)
+  if @broken_at is some(end) and lows[..reached].min_by(low => low.position) is some(lowest) {
+    @broken_at = min(end, lowest.position - @skipped_um)
+    @may_have_unwound_to(lowest.position)
+  }
+
+  lows[reached..]
 }
 
 // If the sheet backed up in a doubt or after it, paper that was on the reel before may have come
@@ -282,7 +315,8 @@ fn Tally.spans_at(self, wound_to: Position) -> List<Doubt> {
   @spans.values().map(span => Doubt { ..span, from: min(span.from, surely_wound_to) })
 }
 
-pub fn Doubts.evidence(self, reel: Reel, wound_to: Position) -> Evidence {
+// `lows` are the points that the reel was unwound to, in order of time.
+pub fn Doubts.evidence(self, reel: Reel, wound_to: Position, lows: [Point]) -> Evidence {
   claim result.start == reel.cut.position and result.wound_to == wound_to
   claim result.finished == reel.next?.time
     and result.is_end_known == (reel.next?.is_known else true)
@@ -321,7 +355,7 @@ pub fn Doubts.evidence(self, reel: Reel, wound_to: Position) -> Evidence {
 
   started = reel.cut.time
   finished = reel.next?.time
-  var is_start_known = reel.cut.is_known, tally = Tally {}
+  var is_start_known = reel.cut.is_known, tally = Tally {}, later_lows = lows
   for row in @rows.all().after(started) {
     invariant reel.cut.is_known or not is_start_known
     invariant every until: Time {
@@ -349,9 +383,12 @@ pub fn Doubts.evidence(self, reel: Reel, wound_to: Position) -> Evidence {
     if doubt.since < started {
       is_start_known = false
     } else {
+      later_lows = tally.unwind_through(later_lows, doubt.since)
       tally.add(doubt.part_on(reel, wound_to))
     }
   }
+
+  _ = tally.unwind_through(later_lows, units.max_time)
 
   Evidence {
     is_start_known,

@@ -36,7 +36,7 @@ pub fn summary(state: State, setup: Setup, number: ReelNumber?) -> Summary fails
 
   reel = state.reels.reel(number else state.reels.current())
   end = end_of(state, reel)
-  evidence = state.doubts.evidence(reel, end.position)
+  evidence = state.doubts.evidence(reel, end.position, state.reversals.lows(reel))
   Summary {
     reel: reel.cut.reel,
     previous: reel.previous,
@@ -153,7 +153,7 @@ fn list(state: State, setup: Setup, reel: Reel, found: [Defect]) -> List<Listed>
     every index, item in result { item.shows(state, setup, reel, found[index]) }
   }
 
-  evidence = state.doubts.evidence(reel, end_of(state, reel).position)
+  evidence = state.doubts.evidence(reel, end_of(state, reel).position, state.reversals.lows(reel))
   has_twin = state.defects.find_twins(found, setup.tolerance)
   List.filled_by(found.size, index => {
     defect = found[index]

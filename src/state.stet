@@ -7,6 +7,7 @@ import ./doubts { Doubts }
 import ./drift { Drifts }
 import ./reels { ReelNumber, Reels }
 import ./refusal { Refusal }
+import ./reversals { Reversals }
 import ./scanners { Reading, Scanner, Step, Verdict }
 import ./setup { Setup }
 import ./track { Point, Track }
@@ -20,6 +21,7 @@ pub type State {
   pub readonly reels: Reels = Reels(),
   pub readonly defects: Defects = Defects(),
   pub readonly doubts: Doubts = Doubts(),
+  pub readonly reversals: Reversals = Reversals(),
 }
 
 pub State is store.Tables
@@ -150,6 +152,7 @@ pub fn State.report(edit self, setup: Setup, id: Int, reading: Reading) -> Verdi
   @catch_up(setup)
   @reels.place_cuts(@track)
   @doubt_overruns(setup, since: known_until)
+  @reversals.follow(@track, slack_um: setup.tolerance.along_um())
   @track.forget_old_points(keep: setup.history_steps + 1)
   scanner.step.verdict
 }
