@@ -101,3 +101,21 @@ test "no flaw is certain that may have been unwound after a break, however much 
     if mm < 119_000 { expect status is :certain }  // That's over 6 s away at top speed.
   }
 }
+
+test "the flaws on paper that's thrown away stay on their reel, though the next starts behind them" {
+  expect after_break([(100_000, -1, -1)]).answers(each(Order.all))
+    == [broken_reel(1_900, certain: 2), Answer { length: (120_000, :certain), flaws: [] }]
+}
+
+test "a flaw that's seen as it's pulled off a broken reel isn't put on the next" {
+  var line = Shift([55_100])
+  line.run(10_000, 20, 20)
+  line.break_sheet()
+  for (ms, speed) in [(40_000, -1), (1_000, 0), (100, 1), (5_000, -1)] {
+    line.run(ms, speed, speed)
+  }
+
+  line.finish()
+  statuses = line.answers(each(Order.all)).map(reel => reel.flaws.map(flaw => flaw.1))
+  expect statuses == [[:broke], []]
+}
