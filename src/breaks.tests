@@ -119,3 +119,43 @@ test "a flaw that's seen as it's pulled off a broken reel isn't put on the next"
   statuses = line.answers(each(Order.all)).map(reel => reel.flaws.map(flaw => flaw.1))
   expect statuses == [[:broke], []]
 }
+
+test "each reel lists its own flaws, wherever the turn-ups after a break fall" (
+  stages: Stages,
+  second_reel: Tenths,
+  order: Order,
+) {
+  var line = flawed_reel(), mm = 300_000, lowest_mm = 300_000
+  line.break_sheet()
+  for (tenths, speed) in [(Tenths(30), Speed(-10)), (Tenths(30), Speed(-10))] + stages {
+    line.run(100 * tenths, speed, speed)
+    mm += 100 * tenths * speed
+    lowest_mm = min(lowest_mm, mm)
+  }
+
+  // The new sheet's flaws are often just where old ones were on the track.
+  line.turn_up()
+  line.run(100 * second_reel, 10, 10)
+  line.flaws_ms.extend([line.now + 100, line.now + 200])
+  line.finish()
+
+  [broken, second, third] = line.answers(order) else panic("there are three reels")
+  expect broken == flawed_reel_ending_at(lowest_mm)
+  expect second == Answer { length: (1_000 * second_reel, :certain), flaws: [] }
+  expect third.flaws.size == 2
+  for index, flaw in third.flaws { expect (flaw.0 - 12_000 - 2_000 * index).abs() <= 200 }
+}
+
+test "paper that backs off a reel with no break goes on the next, with its flaws" (
+  tenths: Tenths,
+  order: Order,
+) {
+  var line = flawed_reel()
+  line.run(100 * tenths, -10, -10)
+  line.finish()
+
+  end_mm = 300_000 - 1_000 * tenths
+  all_mm = flawed_reel_ending_at(end_mm).flaws.map(flaw => flaw.0)
+  expect line.answers(order).map(reel => reel.flaws.map(flaw => flaw.0))
+    == [all_mm.filter(mm => mm < end_mm), all_mm.filter(mm => mm >= end_mm).map(mm => mm - end_mm)]
+}
