@@ -2,6 +2,7 @@
 // and however many times it passed them.
 import server/store
 import ./scanners { Flaw }
+import ./scrap { Extent }
 import ./setup { Tolerance }
 import ./units { Position, ScannerId, Time }
 
@@ -14,6 +15,11 @@ pub data Defect {
   scanners: u64,    // a bit for each scanner that saw it
   kinds: u64,       // a bit for each kind that it was reported as
   last_seen: Time,  // at this position, or very near it
+
+  // Its earliest and latest sightings, however near. With the defaults, which are for a defect that
+  // was saved without them, it's never taken to have been thrown away.
+  first_match: Time = units.max_time,
+  last_match: Time = units.max_time,
 }
 
 pub fn Defect.place(self) -> Place { (@position, @across_mm) }
@@ -145,6 +151,8 @@ pub fn Defects.record(
       scanners: u64(1) << scanner,
       kinds: u64(1) << flaw.kind,
       last_seen: time,
+      first_match: time,
+      last_match: time,
     }
 
     defect = nearby[merge(edit nearby, sighting, tolerance)]
@@ -203,6 +211,8 @@ fn merge(edit defects: List<Defect>, sighting: Defect, tolerance: Tolerance) -> 
   edit defect = defects[index]
   defect.scanners |= sighting.scanners
   defect.kinds |= sighting.kinds
+  defect.first_match = min(defect.first_match, sighting.first_match)
+  defect.last_match = max(defect.last_match, sighting.last_match)
 
   // A sighting only vouches for the position if it leaves half the tolerance for its own error.
   if 2 * separation_um(defect, sighting).0 <= tolerance.along_um() {
@@ -236,24 +246,16 @@ fn separation_um(a: Defect, b: Defect) -> (i128, i128) {
   ((i128(a.position) - b.position).abs(), (i128(a.across_mm) - b.across_mm).abs() * 1000)
 }
 
-pub spec fn is_between(place: Place, from: Position?, until: Position?, after: Place?) -> Bool {
-  (if from is some(position) { place.0 >= position })
-    and (if until is some(position) { place.0 < position })
-    and (if after is some(last) { place > last })
+pub spec fn Defects.is_within(self, place: Place, extent: Extent, after: Place?) -> Bool {
+  @at(place) is some(defect) and extent.has(defect) and if after is some(last) { place > last }
 }
 
-// Returns the first `limit` defects in `from..until` that come after a place. None means no bound.
-pub fn Defects.between(
-  self,
-  from: Position?,
-  until: Position?,
-  after: Place?,
-  limit: Size,
-) -> List<Defect> {
+// Returns the extent's first `limit` defects that come after a place.
+pub fn Defects.within(self, extent: Extent, after: Place?, limit: Size) -> List<Defect> {
   claim result.size <= limit
   claim if @is_valid() {
     every defect in result {
-      @at(defect.place()) == defect and is_between(defect.place(), from, until, after)
+      @at(defect.place()) == defect and @is_within(defect.place(), extent, after)
     }
   }
 
@@ -265,15 +267,15 @@ pub fn Defects.between(
 
   // A defect is only left out if it comes after a full list.
   claim every place: Place {
-    if @is_valid() and @has(place) and is_between(place, from, until, after) {
+    if @is_valid() and @is_within(place, extent, after) {
       (any defect in result { defect.place() == place })
         or (result.size == limit and every defect in result { defect.place() < place })
     }
   }
 
   var rows = @rows.all()
-  if from is some(position) { rows = rows.from(position) }
-  if until is some(position) { rows = rows.before(position) }
+  if extent.from is some(position) { rows = rows.from(position) }
+  if extent.end() is some(position) { rows = rows.before(position) }
   if after is some(place) { rows = rows.after(place) }
 
   var found = List<Defect>()
@@ -281,7 +283,7 @@ pub fn Defects.between(
     invariant found.size <= limit
     invariant if @is_valid() {
       every defect in found {
-        @at(defect.place()) == defect and is_between(defect.place(), from, until, after)
+        @at(defect.place()) == defect and @is_within(defect.place(), extent, after)
       }
     }
 
@@ -298,13 +300,13 @@ pub fn Defects.between(
     }
 
     invariant every place: Place {
-      if @is_valid() and @has(place) and is_between(place, from, until, after) {
+      if @is_valid() and @is_within(place, extent, after) {
         _rest.rows_left().has(place) or any defect in found { defect.place() == place }
       }
     }
 
     if found.size == limit { break }
-    found.push(row.value())
+    if extent.has(row.value()) { found.push(row.value()) }
   }
 
   found
@@ -339,7 +341,8 @@ pub fn Defects.find_twins(self, page: [Defect], tolerance: Tolerance) -> List<Bo
   reach = unnoticed_slip * tolerance.along_um()
   first = page.min_by(defect => defect.position) else return []
   last = page.max_by(defect => defect.position) else return []
-  around = @between(first.position - reach, last.position + reach + 1, after: none, limit: no_limit)
+  extent = Extent { from: first.position - reach, to: last.position + reach + 1 }
+  around = @within(extent, after: none, limit: no_limit)
 
   page.map(defect => has_twin_among(around, defect, tolerance))
 }

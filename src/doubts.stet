@@ -200,6 +200,25 @@ pub spec fn Doubts.has_none_on(self, reel: Reel) -> Bool {
   }
 }
 
+pub spec fn Doubts.has_break_on(self, reel: Reel) -> Bool {
+  any until: Time {
+    @at(until) is some(doubt) and doubt.cause is :broke and doubt.is_on(reel)
+  }
+}
+
+// When the sheet first broke after this reel's turn-up, if that was before the next.
+pub fn Doubts.first_break(self, reel: Reel) -> Time? {
+  claim if @is_valid() and result is not none { @has_break_on(reel) }
+
+  for row in @rows.all().after(reel.cut.time) {
+    doubt = row.value()
+    if reel.next is some(next) and doubt.since >= next.time { break }
+    if doubt.cause is :broke and doubt.since >= reel.cut.time { return doubt.since }
+  }
+
+  none
+}
+
 // Whether this is a break, and the next reel was started partway through it.
 fn Doubt.is_break_at_end_of(self, reel: Reel) -> Bool {
   @cause is :broke and reel.next is some(next) and next.time < @until

@@ -3,6 +3,7 @@ import ./defects { Defect, Place }
 import ./doubts { Status }
 import ./reels { Reel, ReelNumber }
 import ./refusal { Refusal }
+import ./scrap
 import ./setup { Setup }
 import ./state { State }
 import ./track { Point }
@@ -98,12 +99,18 @@ spec fn Listed.shows(self, state: State, setup: Setup, reel: Reel, defect: Defec
 // `after` is the position and the distance across of the last defect on the page before.
 pub fn defects_on(state: State, setup: Setup, number: ReelNumber, after: Place?) -> Page
     fails Refusal {
-  // All that's listed is a saved defect that's on this reel.
+  // All that's listed is a saved defect that's on this reel, or was thrown away from it.
   claim if state.is_valid() and succeeds and state.reels.reel(number) returns asked {
     every item in result.defects {
       any defect: Defect {
         state.defects.at(defect.place()) == defect
-          and state.reels.holds(number, defect.position)
+          and (state.reels.holds(number, defect.position)
+            or scrap.may_be_from(
+              state,
+              number,
+              defect.position,
+              min(defect.first_match, defect.last_match),
+            ))
           and item.shows(state, setup, asked, defect)
       }
     }
@@ -117,13 +124,17 @@ pub fn defects_on(state: State, setup: Setup, number: ReelNumber, after: Place?)
     }
   }
 
-  // Each of the reel's defects is on an earlier page, on this one, or on one that's still to come.
+  // Each of the reel's defects is on an earlier page, on this one, or on one that's still to come,
+  // unless it was thrown away from an earlier reel.
   claim every place: Place {
     if state.is_valid()
         and succeeds
         and state.reels.reel(number) returns asked
-        and state.defects.has(place)
-        and state.reels.holds(number, place.0) {
+        and state.defects.at(place) is some(defect)
+        and state.reels.holds(number, place.0)
+        and (every other: ReelNumber {
+          not scrap.may_be_from(state, other, place.0, defect.last_match)
+        }) {
       (after is some(last) and place <= (asked.cut.position + last.0, last.1))
         or (any item in result.defects { item.is_at(asked, place) })
         or (result.has_more and every item in result.defects { item.is_before(asked, place) })
@@ -135,9 +146,8 @@ pub fn defects_on(state: State, setup: Setup, number: ReelNumber, after: Place?)
 
   reel = state.reels.reel(number)
   start = reel.cut.position
-  var found = state.defects.between(
-    from: if number == 0 { none } else { start },
-    until: reel.next?.position,
+  var found = state.defects.within(
+    scrap.extent_of(state, reel),
     after: after.map(((position_um, across_mm)) => (start + position_um, across_mm)),
     limit: page_size + 1,
   )

@@ -3,10 +3,15 @@
 import server/store
 import ./reels { Reel }
 import ./track { Point, Track }
-import ./units { Time }
+import ./units { Position, Time }
 
 // Steps in a row that all went backward.
-pub data Reversal { from: Point, to: Point }
+pub data Reversal {
+  since: Time,
+  to: Point,
+  top: Position,          // where the sheet began to back up, before any pauses
+  highest_top: Position,  // of this reversal and all the earlier ones
+}
 
 pub type Reversals {
   rows: store.Table<Time, Reversal, store.OnDisk> = store.Table(),  // under the time that each ends
@@ -26,27 +31,52 @@ pub fn Reversals.follow(edit self, track: Track, slack_um: Int) {
 }
 
 fn Reversals.add(edit self, from: Point, to: Point, slack_um: Int) {
-  var reversal = Reversal { from, to }
-  if @rows.all().reversed().next()?.value() is some(last)
-      and from.position <= last.to.position + slack_um {
+  previous = @rows.all().reversed().next()?.value()
+  var since = from.time, top = from.position
+  if previous is some(last) and from.position <= last.to.position + slack_um {
     // A wheel may tremble for hours while the line is stopped.
     if to.position >= last.to.position { return }
 
+    top = max(top, last.top)
     if last.to == from {
       @rows.remove(from.time)
-      reversal.from = last.from
+      since = last.since
     }
   }
 
-  @rows.insert(to.time, reversal)
+  highest_top = max(top, previous?.highest_top else top)
+  @rows.insert(to.time, Reversal { since, to, top, highest_top })
+}
+
+// Whether any that began before `until` started from past this position.
+pub fn Reversals.reach_past(self, position: Position, until: Time) -> Bool {
+  around = [
+    @rows.all().before(until).reversed().next()?.value(),
+    @rows.all().from(until).next()?.value(),
+  ]
+  around.any(
+    row => row is some(reversal) and reversal.since < until and reversal.highest_top > position
+  )
+}
+
+// Whether paper was unwound from this position while this reel was being wound.
+pub spec fn Reversals.has_top_on(self, reel: Reel, top: Position) -> Bool {
+  any until: Time {
+    @rows.row(until) is some(reversal)
+      and reversal.top == top
+      and until > reel.cut.time
+      and if reel.next is some(next) { reversal.since < next.time }
+  }
 }
 
 // Those that went on at any time while this reel was being wound, in order.
 pub fn Reversals.on(self, reel: Reel) -> List<Reversal> {
+  claim every reversal in result { @has_top_on(reel, reversal.top) }
+
   var found = List<Reversal>()
   for row in @rows.all().after(reel.cut.time) {
     reversal = row.value()
-    if reel.next is some(next) and reversal.from.time >= next.time { break }
+    if reel.next is some(next) and reversal.since >= next.time { break }
     found.push(reversal)
   }
 

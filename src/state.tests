@@ -1,5 +1,6 @@
 import ./helpers { Bench, far, near, two_scanners }
 import ./queries
+import ./scrap { Extent }
 
 // The track's end, in milliseconds and millimeters.
 fn Bench.end(self) -> (Int, Int)? {
@@ -180,7 +181,7 @@ test "whatever the counts, every flaw is on one reel, and each reel can be asked
     )
   }
 
-  stored = bench.state.defects.between(none, none, none, 1_000_000)
+  stored = bench.state.defects.within(Extent { from: none, to: none }, none, 1_000_000)
   expect listed == stored.map(defect => defect.across_mm)
   for across_mm in seen {
     expect listed.any(other => (Int(other) - across_mm).abs() <= 20)
