@@ -159,3 +159,23 @@ test "paper that backs off a reel with no break goes on the next, with its flaws
   expect line.answers(order).map(reel => reel.flaws.map(flaw => flaw.0))
     == [all_mm.filter(mm => mm < end_mm), all_mm.filter(mm => mm >= end_mm).map(mm => mm - end_mm)]
 }
+
+test "threading after a break leaves the good paper certain" {
+  (speed_1, speed_2) = each((0, 20), (20, 0))
+  line = after_break([(60_000, speed_1, speed_2)])
+  expect line.answers(each(Order.all))[0] == broken_reel(2_000, certain: 4)
+}
+
+test "threading neither adds to what's unwound nor makes up for it" {
+  (speed_1, speed_2) = each((0, 20), (20, 0))
+  unwinding = (30_000, -1, -1)
+  threading = (60_000, speed_1, speed_2)
+  line = after_break(each([unwinding, threading], [threading, unwinding]))
+  expect line.answers(each(Order.all))[0] == broken_reel(1_970, certain: 3)
+}
+
+test "a wheel that counts backward after a break, while the other doesn't, still casts doubt" {
+  (speed_1, speed_2, length_m) = each((0, -1, 2_000), (-1, 0, 1_990))
+  line = after_break([(10_000, speed_1, speed_2)])
+  expect line.answers(each(Order.all))[0] == broken_reel(length_m, certain: 2)
+}
