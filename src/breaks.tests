@@ -1,6 +1,6 @@
 // What's left on a reel, whatever the crew does between a break and the next turn-up.
 import ./doubts { Status }
-import ./shift { Answer, Order, Shift }
+import ./shift { Answer, Order, Shift, prompt_orders }
 
 const flaws_mm: List<Int> = [100_000, 1_000_000, 1_950_000, 1_980_000]
 
@@ -177,5 +177,58 @@ test "threading neither adds to what's unwound nor makes up for it" {
 test "a wheel that counts backward after a break, while the other doesn't, still casts doubt" {
   (speed_1, speed_2, length_m) = each((0, -1, 2_000), (-1, 0, 1_990))
   line = after_break([(10_000, speed_1, speed_2)])
-  expect line.answers(each(Order.all))[0] == broken_reel(length_m, certain: 2)
+  expect line.answers(each(prompt_orders))[0] == broken_reel(length_m, certain: 2)
+}
+
+type Forward = Int where 0 <= it <= 30  // in meters a second
+type Threading = List<(Tenths, Forward, Forward)> where it.size <= 6
+type Period = Int where 1 <= it <= 20  // in tenths of a second, so never a silence
+
+test "wheels that only stand or run forward after a break change nothing on the reel" (
+  threading: Threading,
+  unwound_m: Tenths?,
+  periods: [Period; 2],
+  is_first_jumping: Bool,
+  order: Order,
+) {
+  var line = flawed_reel()
+  line.break_sheet(if is_first_jumping { 1 } else { 2 })
+  line.run(100 * (unwound_m else 0), -10, -10)
+  for index, period in periods { line.wheels[index].period_ms = 100 * period }
+  for (tenths, speed_1, speed_2) in threading { line.run(100 * tenths, speed_1, speed_2) }
+  line.finish()
+  expect line.answers(order)[0] == flawed_reel_ending_at(300_000 - 1_000 * (unwound_m else 0))
+}
+
+test "only what both wheels counted after a break is unwound before the good paper is" (
+  tenths: Tenths,
+  speed_1: Forward,
+  speed_2: Forward,
+  order: Order,
+) {
+  var line = flawed_reel()
+  line.break_sheet()
+  line.run(100 * tenths, speed_1, speed_2)
+  line.run(5_000, -10, -10)
+  line.finish()
+
+  // The wheels can differ unnoticed by the tolerance, and by 0.4% for their sizes.
+  left_mm = min(250_000 + 100 * tenths * min(speed_1, speed_2), 300_000)
+  unnoticed_mm = 200 + 100 * tenths * max(speed_1, speed_2) * 4 / 1000
+  broken = line.answers(order)[0]
+  expect left_mm <= broken.length.0 <= left_mm + unnoticed_mm
+  expect broken == flawed_reel_ending_at(broken.length.0)
+}
+
+test "wheels that still disagree after the turn-up cast their full doubt on the new reel" {
+  var line = flawed_reel()
+  line.break_sheet()
+  line.run(1_000, 20, 20)
+  line.turn_up()
+  line.flaws_ms.push(line.now + 100)
+  line.run(2_000, 20, 20)
+  line.run(1_000, 0, 20)
+  line.finish()
+  expect line.answers(each(Order.first_leads, Order.second_is_late, Order.winder_is_late))[1]
+    == Answer { length: (40_000, :slipped), flaws: [(12_000, :slipped)] }
 }

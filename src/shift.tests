@@ -18,7 +18,7 @@ const line = Setup {
 
 pub type Frame = reading(Int, Reading) | turn_up(u32, Int)
 
-pub data Wheel { count: Int = 1_000_000, silent_until: Int = 0 }
+pub data Wheel { count: Int = 1_000_000, period_ms: Int = 100, silent_until: Int = 0 }
 
 pub data Shift {
   setup: Setup = line,
@@ -48,15 +48,18 @@ pub fn Shift.turn_up(edit self) {
 }
 
 fn Shift.report(edit self) {
-  for index, wheel in @wheels {
+  for index in 0..@wheels.size {
+    edit wheel = @wheels[index]
     if @now < wheel.silent_until { continue }
+    wheel.silent_until = @now + wheel.period_ms
+
     var reading = Reading { time: 1000 * @now, count: u32.wrap(wheel.count) }
     if index == 0 and @flaws_ms.has(@now) { reading.flaws = [Flaw { across_mm: 500, kind: 0 }] }
     @frames.push(:reading(index + 1, reading))
   }
 }
 
-// Runs wheels 1 and 2 at these speeds, in meters a second, with a reading every 100 ms.
+// Runs wheels 1 and 2 at these speeds, in meters a second.
 pub fn Shift.run(edit self, ms: Int, speed_1: Int, speed_2: Int) {
   for _ in 0..ms / 100 {
     @now += 100
