@@ -36,6 +36,9 @@ pub data Doubt {
 
   // For a break, how far the track skipped. No wheel counts that.
   gap_um: Int = 0,
+
+  // For a slip in which no wheel counted backward, how far wheels fell behind the track.
+  lag_um: Int? = none,
 }
 
 // Each row is one step of the track, under the time that it ends. So rows never overlap.
@@ -136,6 +139,7 @@ fn Doubt.widened_by(self, other: Doubt) -> Doubt {
     overstated_um,
     reversal_um: if other.cause is :broke { lost_um } else { max(@reversal_um, other.reversal_um) },
     gap_um: other.gap_um,
+    lag_um: if @lag_um is some(lag) and other.lag_um is some(more) { lag + more } else { none },
   }
 }
 
@@ -200,15 +204,20 @@ pub spec fn Doubts.has_none_on(self, reel: Reel) -> Bool {
   }
 }
 
-pub spec fn Doubts.has_break_on(self, reel: Reel) -> Bool {
+pub spec fn Doubts.has_break_on(self, reel: Reel, through: Time) -> Bool {
   any until: Time {
-    @at(until) is some(doubt) and doubt.cause is :broke and doubt.is_on(reel)
+    until <= through and @at(until) is some(doubt) and doubt.cause is :broke and doubt.is_on(reel)
   }
+}
+
+// Whether it's only that wheels disagree as they stand or run forward, after this reel's break.
+spec fn Doubts.is_threading(self, doubt: Doubt, reel: Reel) -> Bool {
+  doubt.lag_um is not none and @has_break_on(reel, through: doubt.since)
 }
 
 // When the sheet first broke after this reel's turn-up, if that was before the next.
 pub fn Doubts.first_break(self, reel: Reel) -> Time? {
-  claim if @is_valid() and result is not none { @has_break_on(reel) }
+  claim if @is_valid() and result is not none { @has_break_on(reel, units.max_time) }
 
   for row in @rows.all().after(reel.cut.time) {
     doubt = row.value()
@@ -304,6 +313,21 @@ fn Tally.may_have_unwound_to(edit self, position: Position) {
   @spans[:broke] = Doubt { ..span, from: min(span.from, position - @overstated_um) }
 }
 
+// The sheet is being threaded, so the reel isn't unwinding. But travel that a wheel didn't count
+// isn't taken to have been wound either, or it would hide that much of any later unwinding.
+fn Tally.add_threading(edit self, doubt: Doubt, lag_um: Int) {
+  claim @extends(old self) and @covers(Doubt { ..doubt, overstated_um: 0 })
+
+  @add(Doubt { ..doubt, overstated_um: 0, reversal_um: 0 })
+  (some(end), some(sure_to)) =
+    (@broken_at, @spans.get(:broke)?.from) else panic("the sheet has broken")
+
+  // A lag never takes off more than has been wound since the reel was at its shortest.
+  reached = doubt.from + doubt.overstated_um - doubt.reversal_um
+  @skipped_um += max(min(lag_um, reached - @skipped_um - end), 0)
+  @overstated_um += max(min(lag_um, reached - @overstated_um - sure_to), 0)
+}
+
 // Takes in the lows up to `time`, and returns the rest.
 fn Tally.unwind_through(edit self, lows: [Point], time: Time) -> [Point] {
   claim @extends(old self)
@@ -355,7 +379,8 @@ pub fn Doubts.evidence(self, reel: Reel, wound_to: Position, lows: [Point]) -> E
       } else {
         share = doubt.part_on(reel, wound_to)
         any span in result.during {
-          span.stands_for(share) and span.from <= wound_to - share.overstated_um
+          span.stands_for(share)
+            and (@is_threading(doubt, reel) or span.from <= wound_to - share.overstated_um)
         }
       }
     }
@@ -386,7 +411,17 @@ pub fn Doubts.evidence(self, reel: Reel, wound_to: Position, lows: [Point]) -> E
           not is_start_known
         } else {
           tally.covers(seen.part_on(reel, wound_to))
+            or (@is_threading(seen, reel) and tally.covers(Doubt { ..seen, overstated_um: 0 }))
         }
+      }
+    }
+
+    invariant if @is_valid() and tally.broken_at is not none {
+      any until: Time {
+        @at(until) is some(seen)
+          and seen.cause is :broke
+          and seen.is_on(reel)
+          and not _rest.rows_left().has(until)
       }
     }
 
@@ -403,7 +438,12 @@ pub fn Doubts.evidence(self, reel: Reel, wound_to: Position, lows: [Point]) -> E
       is_start_known = false
     } else {
       later_lows = tally.unwind_through(later_lows, doubt.since)
-      tally.add(doubt.part_on(reel, wound_to))
+      if tally.broken_at is not none and doubt.lag_um is some(lag_um) {
+        is_cut_short = finished is some(time) and time < doubt.until
+        tally.add_threading(doubt, if is_cut_short { 0 } else { lag_um })
+      } else {
+        tally.add(doubt.part_on(reel, wound_to))
+      }
     }
   }
 

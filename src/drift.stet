@@ -14,6 +14,8 @@ pub fn Drifts.new() -> Drifts { Drifts {} }
 
 spec fn Drifts.lead(self, scanner: ScannerId) -> Int { @by_scanner.row(scanner) else 0 }
 
+pub fn Drifts.lead_um(self, scanner: ScannerId) -> Int { @by_scanner.get(scanner) else 0 }
+
 // Compares what a wheel measured in one step with the track's travel in the same time. Returns
 // false once the differences add up to more than the tolerance, and then starts again.
 pub fn Drifts.agrees(
@@ -31,7 +33,7 @@ pub fn Drifts.agrees(
   claim @lead(scanner) == if not result { 0 } else if lead < 0 { -excess } else { excess }
   claim every other: ScannerId { other == scanner or @lead(other) == (old self).lead(other) }
 
-  total = (@by_scanner.get(scanner) else 0) + wheel_um - track_um
+  total = @lead_um(scanner) + wheel_um - track_um
   drift = total.sign() * max(total.abs() - allowance(setup, track_um.abs()), 0)
   is_within = drift.abs() <= setup.tolerance.along_um()
   @by_scanner.put(scanner, if is_within { drift } else { 0 })

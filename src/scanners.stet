@@ -45,6 +45,13 @@ pub fn Step.is_sudden_break(self, setup: Setup) -> Bool {
   @verdict is :broke and not @is_silence(setup)
 }
 
+// Whether a backward movement within the top speed would explain a count that's possible.
+pub fn Step.may_be_backward(self, setup: Setup, encoder: Encoder) -> Bool {
+  if @verdict.is_measured { return @verdict is :backward }
+  beyond_reach = encoder.lap() - reach(setup, encoder, @until - @since)
+  @travel_um < 0 or (i128(@travel_um) + 1) * 1000 > beyond_reach * encoder.nm_per_count
+}
+
 pub fn Step.without_wild_guess(self) -> Step {
   is_wild = @verdict is :unclear and @travel_um < -max_guessed_reversal_um
   if is_wild { Step { ..self, travel_um: 0 } } else { self }

@@ -46,7 +46,7 @@ spec fn Scrap.follows_a_break(self, state: State) -> Bool {
   any reel: Reel {
     state.reels.describes(@reel, reel)
       and (reel.next is some(next) and @from == next.position and @until <= next.time)
-      and state.doubts.has_break_on(reel)
+      and state.doubts.has_break_on(reel, units.max_time)
       and state.reversals.has_top_on(reel, @to)
   }
 }

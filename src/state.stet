@@ -328,16 +328,34 @@ fn State.check_wheel(edit self, setup: Setup, entry: Entry, at_reel: Position) {
     step.travel_nearest(encoder, track_um)
   }
 
+  lag_um = max(track_um - wheel_um - @drifts.lead_um(entry.scanner), 0)
   if @drifts.agrees(setup, entry.scanner, wheel_um, track_um) {
     // A silence that outlasts the history can show a slip, but doesn't vouch for a stop.
     if verdict is :unclear and @track.has_forgotten(since) { @doubt_stops(setup, since, until) }
   } else if may_have_restarted {
     @doubt_stops(setup, since, until)
   } else {
-    @track.each_step(since, until, (from, to) => {
-      @doubts.add(doubts.unmeasured(setup, from, to, :slipped))
-    })
+    is_backward = step.may_be_backward(setup, encoder) or @track.backs_up(since, until)
+    @doubt_slip(setup, since, until, if is_backward { none } else { lag_um })
   }
+}
+
+// A wheel has disagreed with the track all through this time. Its lag is shared among the steps.
+fn State.doubt_slip(edit self, setup: Setup, since: Time, until: Time, lag_um: Int?) {
+  claim identical(self, State { ..old self, doubts: @doubts })
+  claim if (old self).is_valid() { @extends(old self, setup) }
+
+  var left_um = lag_um
+  @track.each_step(since, until, (from, to) => {
+    var doubt = doubts.unmeasured(setup, from, to, :slipped)
+    if left_um is some(left) {
+      share = if to.time < until { min(left, to.position - from.position) } else { left }
+      doubt.lag_um = share
+      left_um = left - share
+    }
+
+    @doubts.add(doubt)
+  })
 }
 
 // A scanner has come back with a count that doesn't fit the track. It may only have restarted, but

@@ -94,6 +94,15 @@ pub fn Track.each_step(self, since: Time, until: Time, visit: fn(Point, Point)) 
   }
 }
 
+pub fn Track.backs_up(self, since: Time, until: Time) -> Bool {
+  var has_backed_up = false
+  @each_step(since, until, (from, to) => {
+    if to.position < from.position { has_backed_up = true }
+  })
+
+  has_backed_up
+}
+
 // A time in which the sheet backed up, or stood still.
 pub data Stop { from: Point, until: Time }
 
