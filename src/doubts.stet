@@ -400,6 +400,7 @@ pub fn Doubts.evidence(self, reel: Reel, wound_to: Position, lows: [Point]) -> E
   started = reel.cut.time
   finished = reel.next?.time
   var is_start_known = reel.cut.is_known, tally = Tally {}, later_lows = lows
+  spec var broke_until: Time = 0
   for row in @rows.all().after(started) {
     invariant reel.cut.is_known or not is_start_known
     invariant every until: Time {
@@ -417,12 +418,10 @@ pub fn Doubts.evidence(self, reel: Reel, wound_to: Position, lows: [Point]) -> E
     }
 
     invariant if @is_valid() and tally.broken_at is not none {
-      any until: Time {
-        @at(until) is some(seen)
-          and seen.cause is :broke
-          and seen.is_on(reel)
-          and not _rest.rows_left().has(until)
-      }
+      (@at(broke_until) is some(seen) and seen.cause is :broke and seen.is_on(reel))
+        and every until: Time {
+          if _rest.rows_left().has(until) { broke_until < until }
+        }
     }
 
     invariant if @is_valid() and @has_none_on(reel) {
@@ -439,10 +438,13 @@ pub fn Doubts.evidence(self, reel: Reel, wound_to: Position, lows: [Point]) -> E
     } else {
       later_lows = tally.unwind_through(later_lows, doubt.since)
       if tally.broken_at is not none and doubt.lag_um is some(lag_um) {
+        prove if @is_valid() { broke_until <= doubt.since }
+        prove if @is_valid() { @is_threading(doubt, reel) }
         is_cut_short = finished is some(time) and time < doubt.until
         tally.add_threading(doubt, if is_cut_short { 0 } else { lag_um })
       } else {
         tally.add(doubt.part_on(reel, wound_to))
+        spec broke_until = if doubt.cause is :broke { doubt.until } else { broke_until }
       }
     }
   }

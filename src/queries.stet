@@ -132,9 +132,7 @@ pub fn defects_on(state: State, setup: Setup, number: ReelNumber, after: Place?)
         and state.reels.reel(number) returns asked
         and state.defects.at(place) is some(defect)
         and state.reels.holds(number, place.0)
-        and (every other: ReelNumber {
-          not scrap.may_be_from(state, other, place.0, defect.last_match)
-        }) {
+        and not scrap.may_be_scrap(state, place.0, defect.last_match) {
       (after is some(last) and place <= (asked.cut.position + last.0, last.1))
         or (any item in result.defects { item.is_at(asked, place) })
         or (result.has_more and every item in result.defects { item.is_before(asked, place) })
@@ -146,8 +144,18 @@ pub fn defects_on(state: State, setup: Setup, number: ReelNumber, after: Place?)
 
   reel = state.reels.reel(number)
   start = reel.cut.position
+  extent = scrap.extent_of(state, reel)
+  prove every place: Place {
+    if state.is_valid()
+        and state.defects.at(place) is some(defect)
+        and state.reels.holds(number, place.0)
+        and not scrap.may_be_scrap(state, place.0, defect.last_match) {
+      extent.has(defect)
+    }
+  }
+
   var found = state.defects.within(
-    scrap.extent_of(state, reel),
+    extent,
     after: after.map(((position_um, across_mm)) => (start + position_um, across_mm)),
     limit: page_size + 1,
   )

@@ -58,11 +58,29 @@ pub spec fn may_be_from(state: State, number: ReelNumber, position: Position, se
   }
 }
 
+// The same, for any reel.
+pub spec fn may_be_scrap(state: State, position: Position, seen: Time) -> Bool {
+  any scrap: Scrap {
+    scrap.follows_a_break(state) and scrap.covers(position, seen)
+  }
+}
+
 pub fn extent_of(state: State, reel: Reel) -> Extent {
   claim result.reel == reel.cut.reel and result.to == reel.next?.position
   claim if reel.cut.reel == 0 { result.from is none } else { result.from == reel.cut.position }
   claim if state.is_valid() and state.reels.describes(reel.cut.reel, reel) {
     every scrap in result.scraps { scrap.follows_a_break(state) }
+  }
+
+  // A defect on the reel is only left out if even its latest sighting may be of scrap.
+  claim every defect: Defect {
+    if state.is_valid()
+        and state.reels.describes(reel.cut.reel, reel)
+        and (reel.cut.reel == 0 or reel.cut.position <= defect.position)
+        and (if reel.next is some(next) { defect.position < next.position })
+        and not result.has(defect) {
+      may_be_scrap(state, defect.position, defect.last_match)
+    }
   }
 
   var scraps = scraps_of(state, reel), earliest = reel
