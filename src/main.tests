@@ -1,8 +1,12 @@
 // These tests run the real main on a simulated network, disk and clock.
+import json
 import tasks
 import server/scenarios { checkpoint, power_loss, send_sigterm, set_disk_fault, start, write_bytes }
+import ./breaks
 import ./doubts { Status }
 import ./refusal as refusals
+import ./shift { Answer }
+import ./silences
 import ./client { ask_defects, ask_reel, frame, reading, refusal, turn_up }
 
 with scenarios
@@ -17,11 +21,13 @@ const setup_file = `
   }
   `
 
-fn with_server(scenario: fn()) {
+fn with_server(scenario: fn()) { with_server_for(setup_file, scenario) }
+
+fn with_server_for(setup: Str, scenario: fn()) {
   scenarios.run(
     main,
     settings: ["--listen", "127.0.0.1:8090", "--setup", "line.json"],
-    files: [("line.json", setup_file)],
+    files: [("line.json", setup)],
     scenario,
   )
 }
@@ -284,5 +290,44 @@ test "a flaw that's waiting for another scanner survives a shutdown" {
     start([])
     _ = send("after", reading_at(1, 0))
     expect listing(1) == [(50_000, 0b100)]
+  })
+}
+
+fn answer(connection: Str, number: u32) -> Answer {
+  reel = client.parse_reel(send(connection, ask_reel(number)))
+  page = client.parse_defects(send(connection, ask_defects(number)))
+  Answer {
+    length: (Int(reel.length_um) / 1000, Status.all[reel.status]),
+    flaws: page.defects.map(defect => (defect.position_um / 1000, Status.all[defect.status])),
+  }
+}
+
+test "power failures change no answer about a slip in a silence, or about a broken reel" {
+  set_time_limit(120s)
+  line = match each(0..3) {
+    0 => silences.slip_in_silence(3_000, 15, 100_000)
+    1 => breaks.after_break([(30_000, -1, -1), (10_000, 20, 20)])
+    else => breaks.after_break([(10_000, -10, -10), (60_000, 0, 20)])
+  }
+
+  frames = line.frames_in(:second_leads).map(sent => match sent {
+    :reading(id, seen) => reading(
+      u8(id),
+      seen.time,
+      seen.count,
+      seen.flaws.map(flaw => (flaw.across_mm, u8(flaw.kind))),
+    )
+    :turn_up(reel, time) => turn_up(reel, time)
+  })
+
+  with_server_for(json.encode(line.setup), () => {
+    // The power fails every 11.5 s, which is in the silence and in what follows the break.
+    for index, batch in frames.chunks(230) {
+      _ = send("line-{index}", batch.flat_map(bytes => bytes))
+      power_loss()
+      start([])
+    }
+
+    expect [answer("office", 1), answer("office", 2)] == line.answers(:first_leads)
   })
 }
