@@ -42,6 +42,7 @@ data Mill {
   setup: Setup,
   rng: random.Rng,
   watchers: List<Watcher>,
+  slip_limit_um: Int = 0,  // how much further out a slip that isn't marked may put a position
   now: Int = 0,
   wound_um: Int = 0,
   speed: Int,
@@ -95,7 +96,7 @@ fn Mill.wear(edit self) {
 // How far out a position this far into a reel may be. No counts can show a wheel's true size.
 fn Mill.slack_um(self, into_reel_um: Int) -> Int {
   worst_ppm = @watchers.map(watcher => watcher.wheel_error_ppm.abs()).max() else 0
-  @tolerance_um() + into_reel_um * worst_ppm / 1_000_000
+  @tolerance_um() + @slip_limit_um + into_reel_um * worst_ppm / 1_000_000
 }
 
 fn Mill.tolerance_um(self) -> Int { 1000 * @setup.tolerance.along_mm }
@@ -324,8 +325,12 @@ fn Mill.is_near_a_cut(self, defect: Found) -> Bool {
 fn expect_certain_answers_are_right(mill: Mill, state: State) {
   certain = all_defects(mill, state).filter(defect => defect.listed.status is :certain)
   for defect in certain { expect mill.flaws.any(flaw => mill.is_at(defect, flaw)) }
+
+  // README.md says that a small slip in a reversal can list a flaw twice.
+  listings = if mill.slip_limit_um > 0 { 2 } else { 1 }
   for flaw in mill.flaws {
-    expect certain.count(defect => mill.is_at(defect, flaw)) <= mill.cluster_of(flaw).size
+    expect certain.count(defect => mill.is_at(defect, flaw))
+      <= listings * mill.cluster_of(flaw).size
   }
 
   for reel in 1..state.reels.current() {
@@ -396,6 +401,17 @@ test "whatever goes wrong, what's called certain is right, and later reels are c
       expect summary.status is :broke
     }
   }
+}
+
+// The leading wheel stalls for 156 mm, which with its size puts a flaw 228 mm out.
+test "a slip that's too small to be marked puts a flaw out by at most one more tolerance" {
+  (mill, state) = run(:fast, seed: 2032, Fault.wheel_stalls, :worn)
+  expect_certain_answers_are_right(Mill { ..mill, slip_limit_um: mill.tolerance_um() }, state)
+
+  // It's still a run that needs that limit.
+  expect all_defects(mill, state).any(defect => {
+    defect.listed.status is :certain and not mill.flaws.any(flaw => mill.is_at(defect, flaw))
+  })
 }
 
 test "what's called certain is right, however faults pile up" {
