@@ -30,6 +30,23 @@ There's no sign-in, so listen only on a network that you trust. The setup file i
 | `max_silence_ms` | The longest gap between a scanner's readings that's trusted, 2,000 by default. The speed is taken as steady in a gap, so keep acceleration × gap² / 8 under `along_mm` |
 | `history_steps` | How many steps of the track are kept for frames that arrive late. The default of 500,000 is 14 hours at 10 a second |
 
+## Limits
+A `certain` answer can still be wrong, or a flaw be listed twice, in these ways. The figures are for the default tolerance, with the furthest scanner at 50 m.
+
+| Cause | By how much | What to check |
+|-|-|-|
+| A wheel is off its size | 0.1% puts a flaw 1 m out after 1 km, on top of the tolerance | Set `nm_per_count` from a measured length, and again as wheels wear |
+| A slip is too small to be marked | Each slip adds up to one more tolerance (200 mm), or two just after a slip the other way, plus the 0.4% that wheels may differ by over the paper that ran meanwhile. In a reversal, a flaw can be listed twice, that far apart | Keep wheels clean and pressed to the sheet. Cut wider than the tolerance |
+| A wheel slips with no other to check it: it's alone, all slip alike, or the others restart or are silent for over 60 s | All of the slip. A stall shows once another scanner is back, unless it's under 0.4% of the travel | Run two scanners or more. Wait until a silent one is back before using a list |
+| A clock is out | The speed × the error: 100 ms at 10 m/s lists a flaw twice, 1 m apart | Keep the scanners and the winder within 1 ms |
+| A TURN_UP is missing or mistimed | The whole reel, by the speed × the error | Compare the reel's start time with the winder's |
+| No count jumps at a break, or a lone counter is cleared near zero | Lost paper is listed as wound, or later flaws are out by the count that was lost | See that each reel with a break says `broke` |
+| The sheet backs up and breaks in one silence, and no count shows it | Flaws within top speed × the silence may be gone | Search by eye if the sheet broke while the scanners were off |
+| After a break, paper comes off the reel uncounted, or all wheels first count paper that isn't wound | The reel is too long by that much, and those flaws are gone | Unwind through the wheels, before threading |
+| The speed changes between readings | Acceleration × gap² / 8 | Report every 100 ms, and keep `max_silence_ms` short |
+
+A flaw that's seen on both sides of a guess, a marked slip or a break may also be listed twice, as far apart as the track was out or skipped.
+
 ## The protocol
 A frame is the byte `A5`, a type (u8), the size of its body (u16), and the body. Numbers are big-endian. A time is in microseconds since 1970, on a clock that all the scanners and the winder share. Each request gets one reply, in order, and a write gets its reply once it's on disk.
 
@@ -89,12 +106,15 @@ The numbers are those of the rules in NOTES.md. The proofs are about calls that 
 - A certain defect is on a reel whose start was measured, and at least the tolerance from either cut. No saved doubt falls between that start and its last sighting, or reaches back to its paper on that reel. No defect nearby was seen only by other scanners.
 - Only a sighting within half the tolerance counts as a defect's last.
 - A finished reel's length is only certain if it runs between two measured cuts, with no saved doubt between them.
-- That such a defect really is within the tolerance of its flaw is only tested, as is that a good run's answers come out certain, and the length of a reel that's broken or unfinished. NOTES.md begins with the cases that can go unnoticed.
+- That such a defect really is within the tolerance of its flaw is only tested, as is that a good run's answers come out certain, and the length of a reel that's broken or unfinished. Limits, above, has the cases that can go unnoticed.
 
 **Nothing lost, and one reel for each flaw (5)**
 - A flaw only leaves the backlog once it has a defect at its place, and no defect is ever removed.
-- Each position is on just one reel, and placing a cut moves no other. A reel's pages list just the saved defects that are on it, once each and in order.
+- Each position is on just one reel, and placing a cut moves no other. A reel's pages list just the saved defects that are on it, once each and in order, apart from those that may have been unwound from a reel with a break. That those are listed on the broken reel instead is only tested.
 - That each accepted flaw gets into the backlog, that the backlog empties, and that a write survives a crash, are only tested.
+
+**Brief silences, unwinding and threading (7 to 9)**
+- These are only tested, with drawn cases, late frames and power failures.
 
 **Frames that change nothing (6)**
 - A reading or a turn-up that's sent again, or refused with code 2, 3, 4, 7 or 8, leaves the saved state as it was. A new reading gets none of those codes if its scanner is in the setup, its count fits and it isn't before the track's start.
@@ -102,4 +122,4 @@ The numbers are those of the rules in NOTES.md. The proofs are about calls that 
 - No bytes can crash the frame parser.
 - The frames' layout, and refusals with codes 1, 5 and 6, are only tested.
 
-A made-up mill that knows where its flaws are tests that the parts add up. It runs four setups, including the defaults, with wheels that are off their size, clocks that differ, and flaws in rows and clusters. They go through rollovers, reversals and late frames, and through breaks, silences and stalled wheels, both singly and in bursts. Other tests cut the power and fail the disk at each write, and run the built server with 64 scanners and full frames.
+A made-up mill that knows where its flaws are tests that the parts add up. It runs four setups, including the defaults, with wheels that are off their size, clocks that differ, and flaws in rows and clusters. They go through rollovers, reversals and late frames, and through breaks, silences and stalled wheels, both singly and in bursts. One run with a small slip is held to the limit above. Other tests cut the power and fail the disk at each write, and run the built server with 64 scanners and full frames.
