@@ -39,9 +39,9 @@ type Tenths = Int where 1 <= it <= 30   // of a second
 type Speed = Int where -10 <= it <= 10  // in meters a second
 type Stages = List<(Tenths, Speed)> where it.size <= 6
 
-// It has wound 300 m, with a flaw every 2 m from 12 m on.
+// It has wound 300 m, with a flaw every 2 m from 12 m to 298 m.
 fn flawed_reel() -> Shift {
-  var line = Shift(List.filled_by(145, index => 100 * (index + 1)))
+  var line = Shift(List.filled_by(144, index => 100 * (index + 1)))
   line.run(15_000, 20, 20)
   line
 }
@@ -50,7 +50,7 @@ fn flawed_reel() -> Shift {
 fn flawed_reel_ending_at(length_mm: Int) -> Answer {
   Answer {
     length: (length_mm, :broke),
-    flaws: List.filled_by(145, index => {
+    flaws: List.filled_by(144, index => {
       mm = 12_000 + 2_000 * index
       (mm, if mm + 200 < length_mm { Status.certain } else { Status.broke })
     }),
@@ -95,7 +95,7 @@ test "no flaw is certain that may have been unwound after a break, however much 
 
   left_mm = 300_000 + 100 * tenths * min(speed_1, speed_2)
   flaws = line.answers(order)[0].flaws
-  expect flaws.size == 145
+  expect flaws.size == 144
   for (mm, status) in flaws {
     if mm >= left_mm { expect status is :broke }
     if mm < 119_000 { expect status is :certain }  // That's over 6 s away at top speed.
@@ -139,8 +139,13 @@ test "each reel lists its own flaws, wherever the turn-ups after a break fall" (
   line.flaws_ms.extend([line.now + 100, line.now + 200])
   line.finish()
 
+  // Such a pair is one defect, on the new reel. The track only skips for a break that's on time.
+  first_mm = mm + 1_000 * second_reel + 12_000 + if order is :second_is_late { 0 } else { 50_200 }
+  var left = flawed_reel_ending_at(lowest_mm)
+  left.flaws.retain(flaw => [first_mm, first_mm + 2_000].all(at => (flaw.0 - at).abs() > 200))
+
   [broken, second, third] = line.answers(order) else panic("there are three reels")
-  expect broken == flawed_reel_ending_at(lowest_mm)
+  expect broken == left
   expect second == Answer { length: (1_000 * second_reel, :certain), flaws: [] }
   expect third.flaws.size == 2
   for index, flaw in third.flaws { expect (flaw.0 - 12_000 - 2_000 * index).abs() <= 200 }

@@ -16,9 +16,8 @@ pub data Defect {
   kinds: u64,       // a bit for each kind that it was reported as
   last_seen: Time,  // at this position, or very near it
 
-  // Its earliest and latest sightings, however near. With the defaults, which are for a defect that
-  // was saved without them, it's never taken to have been thrown away.
-  first_match: Time = units.max_time,
+  // Its latest sighting, however near. The default is for a defect that was saved without one,
+  // which is never taken to have been thrown away.
   last_match: Time = units.max_time,
 }
 
@@ -151,7 +150,6 @@ pub fn Defects.record(
       scanners: u64(1) << scanner,
       kinds: u64(1) << flaw.kind,
       last_seen: time,
-      first_match: time,
       last_match: time,
     }
 
@@ -211,7 +209,6 @@ fn merge(edit defects: List<Defect>, sighting: Defect, tolerance: Tolerance) -> 
   edit defect = defects[index]
   defect.scanners |= sighting.scanners
   defect.kinds |= sighting.kinds
-  defect.first_match = min(defect.first_match, sighting.first_match)
   defect.last_match = max(defect.last_match, sighting.last_match)
 
   // A sighting only vouches for the position if it leaves half the tolerance for its own error.

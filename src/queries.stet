@@ -105,12 +105,7 @@ pub fn defects_on(state: State, setup: Setup, number: ReelNumber, after: Place?)
       any defect: Defect {
         state.defects.at(defect.place()) == defect
           and (state.reels.holds(number, defect.position)
-            or scrap.may_be_from(
-              state,
-              number,
-              defect.position,
-              min(defect.first_match, defect.last_match),
-            ))
+            or scrap.may_be_from(state, number, defect.position, defect.last_match))
           and item.shows(state, setup, asked, defect)
       }
     }

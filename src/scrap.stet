@@ -16,10 +16,9 @@ pub fn Scrap.covers(self, position: Position, seen: Time) -> Bool {
 // reels'. They're in order of time.
 pub data Extent { from: Position?, to: Position?, reel: ReelNumber = 0, scraps: List<Scrap> = [] }
 
-// A new flaw may have matched one that was thrown away, and then each of their reels has it.
+// A new flaw may have matched one that was thrown away, and then it's on the new reel.
 pub fn Extent.has(self, defect: Defect) -> Bool {
-  @has_sighting(defect.position, defect.first_match)
-    or @has_sighting(defect.position, defect.last_match)
+  @has_sighting(defect.position, defect.last_match)
 }
 
 fn Extent.has_sighting(self, position: Position, seen: Time) -> Bool {
