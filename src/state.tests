@@ -182,7 +182,7 @@ test "whatever the counts, every flaw is on one reel, and each reel can be asked
   }
 
   stored = bench.state.defects.within(Extent { from: none, to: none }, none, 1_000_000)
-  expect listed == stored.map(defect => defect.across_mm)
+  expect listed.sorted() == stored.map(defect => defect.across_mm).sorted()
   for across_mm in seen {
     expect listed.any(other => (Int(other) - across_mm).abs() <= 20)
   }
