@@ -1,7 +1,7 @@
 # Notes
 
 ## Open questions
-- **Is travel that every wheel counts after a break wound on the reel?** It's taken to be, so 200 m forward and then 30 m back leaves the good paper whole. If the 200 m went elsewhere, 30 m of certain flaws are gone.
+- **Does a doubt after both flaws count in FOUND, if it could put one on another reel?** Only where finding the other doesn't settle it, by rule 11. The last lines below have the cases.
 
 ## Rules that must always hold
 1. A flaw that two scanners see is listed once, at one position.
@@ -13,6 +13,9 @@
 7. A slip that would be marked with every scanner reporting is never called certain because one was silent for up to 60 s, if its count on return is possible and doesn't fit the track.
 8. Paper unwound after a break never counts toward that reel's length again, and no flaw on it is certain.
 9. Threading after a break, with every scanner reporting and no wheel jumping or counting backward, changes neither the reel's length nor the status of a flaw that was certain.
+10. UNWIND lists every flaw that DEFECTS does, once. FOUND lists every one after the found flaw, once.
+11. A flaw that UNWIND or FOUND calls certain is on that reel. Within README.md's limits, the crew's counter reaches it within the tolerance of its distance, or twice that after FOUND.
+12. A doubt that was over before a flaw was first seen never makes it uncertain in UNWIND, on a reel that hasn't broken and surely holds it.
 
 ## Other rules
 - Only a TURN_UP starts a reel. The scanners and the winder share a clock, which isn't checked.
@@ -26,7 +29,7 @@
 - Reel 0 holds whatever was wound before the first turn-up, and nothing on it is certain. Reel numbers needn't increase, but can't be used twice. Turn-ups come in order of time, and can't be taken back.
 - One scanner's impossible jump is a break for the whole line. The reel's length stops there. Flaws that weren't wound yet, or are seen before the next reel's paper, stay listed on that reel as `broke`, at positions past its end. Some can land on the next reel instead, never as certain, if the break is reported late, follows a reversal, or shares its step with the turn-up.
 - A scanner that returns from a silence of up to 60 s with a possible count that doesn't fit the track has slipped, all through that silence. One whose count is impossible, or doesn't fit after a longer silence, is taken to have restarted, if another measured meanwhile. But any stop in that time is unclear, even after a break, and an impossible count is a break if all were silent together for over `max_silence_ms`.
-- A broken reel ends at the furthest that it's unwound before the next turn-up. Travel that one wheel didn't count isn't taken as wound. Flaws on the unwound paper stay listed on that reel, at the same positions, as `broke`. But one that a flaw in the new sheet happens to match is listed on the new reel alone, by rule 5.
+- A broken reel ends at the furthest that it's unwound before the next turn-up. Travel that every wheel counts is taken as wound, and travel that one didn't count isn't. Flaws on the unwound paper stay listed on that reel, at the same positions, as `broke`. But one that a flaw in the new sheet happens to match is listed on the new reel alone, by rule 5.
 - Between a break and the next turn-up, wheels that only stand or run forward cast no doubt on earlier paper. By rules 3 and 4, a disagreement still does if its count could also mean a reversal, or runs from before the break.
 - A finished reel that's no longer than twice the tolerance is unclear. So is all of a reel whose counts back up past its start by more than the tolerance.
 - If no scanner can measure a stretch, its length is guessed from the speed before it, and the rest of the reel is unclear. A flaw that's seen on both sides of a guess may be listed twice, but at most once as certain.
@@ -35,3 +38,7 @@
 - A smaller slip can still list a flaw twice. So two defects with no scanner in common are both marked as slipped, if they're within three times the tolerance along the sheet and within it across.
 - A scanner starts afresh if its encoder's settings change. Saved positions stay as they are when the setup changes.
 - Defects and reels are kept for good.
+- The statuses above are those of REEL and DEFECTS. UNWIND and FOUND go by the same doubts, as README.md says. On reel 0 they give `unknown start` at best. A flaw that was last seen after the reel ended is unclear in both.
+- FOUND takes the crew's word that the found flaw is on the reel, so a later doubt doesn't put those under it on the next. But if it could put one within twice the tolerance of the found flaw there, that one is unclear, unless the two were seen side by side.
+- A flaw that was last seen before its reel's turn-up may be on the reel before. So FOUND also counts the doubts between that sighting and the turn-up.
+- If the found flaw was last seen between two guesses or breaks, and the track gained no more than twice the tolerance between them, a wheel may have stalled. All that FOUND lists is then unclear.
