@@ -243,61 +243,80 @@ fn separation_um(a: Defect, b: Defect) -> (i128, i128) {
   ((i128(a.position) - b.position).abs(), (i128(a.across_mm) - b.across_mm).abs() * 1000)
 }
 
-pub spec fn Defects.is_within(self, place: Place, extent: Extent, after: Place?) -> Bool {
-  @at(place) is some(defect) and extent.has(defect) and if after is some(last) { place > last }
+// Which end of a reel a list starts from.
+pub type Order = from_core | from_outside
+
+pub spec fn Order.precedes(self, a: Place, b: Place) -> Bool {
+  if self is :from_core { a < b } else { a > b }
+}
+
+spec fn Defects.is_within(self, place: Place, extent: Extent, after: Place?, order: Order) -> Bool {
+  @at(place) is some(defect)
+    and extent.has(defect)
+    and if after is some(last) { order.precedes(last, place) }
 }
 
 // Returns the extent's first `limit` defects that come after a place.
-pub fn Defects.within(self, extent: Extent, after: Place?, limit: Size) -> List<Defect> {
+pub fn Defects.within(
+  self,
+  extent: Extent,
+  after: Place?,
+  limit: Size,
+  order: Order = :from_core,
+) -> List<Defect> {
   claim result.size <= limit
   claim if @is_valid() {
     every defect in result {
-      @at(defect.place()) == defect and @is_within(defect.place(), extent, after)
+      @at(defect.place()) == defect and @is_within(defect.place(), extent, after, order)
     }
   }
 
   claim if @is_valid() {
     every later in 0..result.size, index in 0..later {
-      result[index].place() < result[later].place()
+      order.precedes(result[index].place(), result[later].place())
     }
   }
 
   // A defect is only left out if it comes after a full list.
   claim every place: Place {
-    if @is_valid() and @is_within(place, extent, after) {
+    if @is_valid() and @is_within(place, extent, after, order) {
       (any defect in result { defect.place() == place })
-        or (result.size == limit and every defect in result { defect.place() < place })
+        or (result.size == limit
+          and every defect in result { order.precedes(defect.place(), place) })
     }
   }
 
   var rows = @rows.all()
   if extent.from is some(position) { rows = rows.from(position) }
   if extent.end() is some(position) { rows = rows.before(position) }
-  if after is some(place) { rows = rows.after(place) }
+  rows = match order {
+    :from_core => rows.after(after)
+    :from_outside => rows.before(after).reversed()
+  }
 
   var found = List<Defect>()
   for row in take rows {
     invariant found.size <= limit
     invariant if @is_valid() {
       every defect in found {
-        @at(defect.place()) == defect and @is_within(defect.place(), extent, after)
+        @at(defect.place()) == defect and @is_within(defect.place(), extent, after, order)
       }
     }
 
     invariant if @is_valid() {
       every later in 0..found.size, index in 0..later {
-        found[index].place() < found[later].place()
+        order.precedes(found[index].place(), found[later].place())
       }
     }
 
     invariant every place: Place {
       if @is_valid() and _rest.rows_left().has(place) {
-        every defect in found { defect.place() < place }
+        every defect in found { order.precedes(defect.place(), place) }
       }
     }
 
     invariant every place: Place {
-      if @is_valid() and @is_within(place, extent, after) {
+      if @is_valid() and @is_within(place, extent, after, order) {
         _rest.rows_left().has(place) or any defect in found { defect.place() == place }
       }
     }

@@ -181,6 +181,32 @@ pub fn Doubts.gaps_um(self, since: Time, until: Time) -> Int {
   total_um
 }
 
+// Whether any of the doubt's step is between these moments, whichever comes first.
+fn Doubt.is_between(self, a: Time, b: Time) -> Bool { @since < max(a, b) and @until > min(a, b) }
+
+// Returns the worst doubt over the travel between `origin` and each of these times.
+pub fn Doubts.worst_between(self, origin: Time, times: [Time]) -> List<Status> {
+  earliest = min(times.min() else origin, origin)
+  latest = max(times.max() else origin, origin)
+
+  // Of each cause, only the nearest doubt on either side of the origin matters.
+  var before = Map<Status, Doubt>(), after = Map<Status, Doubt>()
+  for row in @rows.all().after(earliest) {
+    doubt = row.value()
+    if doubt.since >= latest { break }
+    if doubt.since < origin { before[doubt.cause] = doubt }
+    if doubt.until > origin and not after.has(doubt.cause) { after[doubt.cause] = doubt }
+  }
+
+  nearest = before.values() + after.values()
+  times.map(time => worst_among(nearest, origin, time))
+}
+
+fn worst_among(nearest: [Doubt], a: Time, b: Time) -> Status {
+  worst = nearest.filter(doubt => doubt.is_between(a, b)).max_by(doubt => doubt.cause.code)
+  if worst is some(doubt) { doubt.cause } else { :certain }
+}
+
 // All that bears on how certain the positions on one reel are.
 pub data Evidence {
   is_start_known: Bool,

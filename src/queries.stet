@@ -1,6 +1,6 @@
 // Answers questions about a reel.
 import ./defects { Defect, Place }
-import ./doubts { Status }
+import ./doubts { Evidence, Status }
 import ./reels { Reel, ReelNumber }
 import ./refusal { Refusal }
 import ./scrap
@@ -9,7 +9,7 @@ import ./state { State }
 import ./track { Point }
 import ./units { Time }
 
-const page_size = 1_000
+pub const page_size = 1_000
 
 pub data Summary {
   reel: ReelNumber,
@@ -37,7 +37,7 @@ pub fn summary(state: State, setup: Setup, number: ReelNumber?) -> Summary fails
 
   reel = state.reels.reel(number else state.reels.current())
   end = end_of(state, reel)
-  evidence = state.doubts.evidence(reel, end.position, state.reversals.lows(reel))
+  evidence = evidence_on(state, reel)
   Summary {
     reel: reel.cut.reel,
     previous: reel.previous,
@@ -57,8 +57,22 @@ fn end_of(state: State, reel: Reel) -> Point fails Refusal {
   }
 }
 
+pub fn evidence_on(state: State, reel: Reel) -> Evidence fails Refusal {
+  state.doubts.evidence(reel, end_of(state, reel).position, state.reversals.lows(reel))
+}
+
 // A defect's `position_um` is from the start of its reel, at the core.
 pub data Listed { position_um: Int, across_mm: u16, scanners: u64, kinds: u64, status: Status }
+
+pub fn Listed.new(reel: Reel, defect: Defect, status: Status) -> Listed {
+  Listed {
+    position_um: defect.position - reel.cut.position,
+    across_mm: defect.across_mm,
+    scanners: defect.scanners,
+    kinds: defect.kinds,
+    status,
+  }
+}
 
 spec fn Listed.place(self) -> Place { (@position_um, @across_mm) }
 
@@ -166,17 +180,11 @@ fn list(state: State, setup: Setup, reel: Reel, found: [Defect]) -> List<Listed>
     every index, item in result { item.shows(state, setup, reel, found[index]) }
   }
 
-  evidence = state.doubts.evidence(reel, end_of(state, reel).position, state.reversals.lows(reel))
+  evidence = evidence_on(state, reel)
   has_twin = state.defects.find_twins(found, setup.tolerance)
   List.filled_by(found.size, index => {
     defect = found[index]
     status = evidence.status_of(defect, setup.tolerance)
-    Listed {
-      position_um: defect.position - reel.cut.position,
-      across_mm: defect.across_mm,
-      scanners: defect.scanners,
-      kinds: defect.kinds,
-      status: if has_twin[index] { doubts.worse(status, :slipped) } else { status },
-    }
+    Listed(reel, defect, if has_twin[index] { doubts.worse(status, :slipped) } else { status })
   })
 }

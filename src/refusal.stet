@@ -10,4 +10,5 @@ pub table Refusal | code: u8 {
   reel_taken      | 8  // An earlier reel has that number.
   unknown_reel    | 9  // No turn-up has named that reel.
   not_reached     | 10  // The scanners' readings haven't reached the reel's start yet.
+  still_winding   | 11  // The reel has no outside yet.
 }

@@ -22,7 +22,8 @@ pub data Wheel { count: Int = 1_000_000, period_ms: Int = 100, silent_until: Int
 
 pub data Shift {
   setup: Setup = line,
-  flaws_ms: List<Int>,  // when scanner 1 sees a flaw
+  flaws_ms: List<Int>,           // when scanner 1 sees a flaw
+  across_mm: List<u16> = [500],  // where it sees one, each time
   now: Int = 0,
   reel: u32 = 0,
   wheels: List<Wheel> = [Wheel {}, Wheel {}],
@@ -54,7 +55,10 @@ fn Shift.report(edit self) {
     wheel.silent_until = @now + wheel.period_ms
 
     var reading = Reading { time: 1000 * @now, count: u32.wrap(wheel.count) }
-    if index == 0 and @flaws_ms.has(@now) { reading.flaws = [Flaw { across_mm: 500, kind: 0 }] }
+    if index == 0 and @flaws_ms.has(@now) {
+      reading.flaws = @across_mm.map(across_mm => Flaw { across_mm, kind: 0 })
+    }
+
     @frames.push(:reading(index + 1, reading))
   }
 }
@@ -106,8 +110,8 @@ pub fn Shift.frames_in(self, order: Order) -> List<Frame> {
 // A reel's length and status, and each defect's position and status.
 pub data Answer { length: (Int, Status), flaws: List<(Int, Status)> }
 
-// What a new server says of reel 1, reel 2 and so on, once it has all the frames.
-pub fn Shift.answers(self, order: Order) -> List<Answer> {
+// A new server's state, once it has all the frames.
+pub fn Shift.deliver(self, order: Order) -> State {
   var state = State()
   for frame in @frames_in(order) {
     match frame {
@@ -119,6 +123,12 @@ pub fn Shift.answers(self, order: Order) -> List<Answer> {
     }
   }
 
+  state
+}
+
+// What that server says of reel 1, reel 2 and so on.
+pub fn Shift.answers(self, order: Order) -> List<Answer> {
+  state = @deliver(order)
   List.filled_by(Int(@reel), index => {
     summary = queries.summary(state, @setup, u32(index + 1))
     page = queries.defects_on(state, @setup, summary.reel, none)

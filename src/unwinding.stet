@@ -1,0 +1,88 @@
+// Lists a finished reel's defects as the crew meets them, from the outside in.
+import ./defects { Defect, Place }
+import ./doubts { Status, worse }
+import ./queries { Listed, page_size }
+import ./reels { Cut, Reel, ReelNumber }
+import ./refusal { Refusal }
+import ./scrap
+import ./setup { Setup, Tolerance }
+import ./state { State }
+import ./units { Time }
+
+// What the crew's counter will show at a defect. The defect's status is about that distance.
+pub data Counted { distance_um: Int, defect: Listed }
+
+pub data Page { defects: List<Counted>, has_more: Bool }
+
+// What distances are measured from.
+data Origin {
+  time: Time,      // when the track measured it
+  core_um: Int,    // what the crew's counter would show at the core
+  status: Status,  // which no distance from it is better than
+}
+
+// `after` is the position and the distance across of the last defect on the page before.
+pub fn from_outside(state: State, setup: Setup, number: ReelNumber, after: Place?) -> Page
+    fails Refusal {
+  summary = queries.summary(state, setup, number)
+  reel = state.reels.reel(number)
+  end = reel.next else fail Refusal.still_winding
+
+  // Nobody measured a torn end.
+  status: Status = if summary.status is :broke { :broke } else { :certain }
+  page(
+    state,
+    setup,
+    reel,
+    end,
+    Origin { time: end.time, core_um: summary.length_um, status },
+    after,
+  )
+}
+
+fn page(state: State, setup: Setup, reel: Reel, end: Cut, origin: Origin, after: Place?) -> Page
+    fails Refusal {
+  var defects = state.defects.within(
+    scrap.extent_of(state, reel),
+    after: after.map(((position_um, across_mm)) => (reel.cut.position + position_um, across_mm)),
+    limit: page_size + 1,
+    order: :from_outside,
+  )
+  has_more = defects.size > page_size
+  defects.truncate(page_size)
+
+  Page { defects: count(state, setup, reel, end, origin, defects), has_more }
+}
+
+fn count(
+  state: State,
+  setup: Setup,
+  reel: Reel,
+  end: Cut,
+  origin: Origin,
+  defects: [Defect],
+) -> List<Counted> fails Refusal {
+  evidence = queries.evidence_on(state, reel)
+  has_twin = state.defects.find_twins(defects, setup.tolerance)
+  to_origin = state.doubts.worst_between(origin.time, defects.map(defect => defect.last_seen))
+  List.filled_by(defects.size, index => {
+    defect = defects[index]
+    var status = worse(origin.status, to_origin[index])
+    status = worse(status, status_at_cuts(reel.cut, end, defect, setup.tolerance))
+    if has_twin[index] { status = worse(status, :slipped) }
+    if evidence.status_of(defect, setup.tolerance) is :broke { status = :broke }
+
+    listed = Listed(reel, defect, status)
+    Counted { distance_um: origin.core_um - listed.position_um, defect: listed }
+  })
+}
+
+// A defect isn't certain if it may be on another reel, even with all its travel measured.
+fn status_at_cuts(start: Cut, end: Cut, defect: Defect, tolerance: Tolerance) -> Status {
+  is_near_start = start.reel != 0 and defect.position - tolerance.along_um() < start.position
+  is_near_end = defect.position + tolerance.along_um() >= end.position
+
+  // Paper that has been cut off can't pass a scanner again.
+  if is_near_start or is_near_end or defect.last_seen > end.time { return :unclear }
+  if start.reel == 0 { :unknown_start } else { :certain }
+}

@@ -1,0 +1,240 @@
+// Lengths are in millimeters, and times in milliseconds.
+import ./helpers { Bench, far, near }
+import ./shift { Order, Shift, prompt_orders }
+
+// Each defect's distance and status.
+pub type Distances = List<(Int, Status)>
+
+fn distances(listing: Page) -> Distances {
+  listing.defects.map(item => (item.distance_um / 1000, item.defect.status))
+}
+
+fn positions(listing: Page) -> List<Int> {
+  listing.defects.map(item => item.defect.position_um / 1000)
+}
+
+fn all_of(status: Status, meters: [Int]) -> Distances { meters.map(m => (1000 * m, status)) }
+
+fn Shift.unwind(self, order: Order, reel: ReelNumber = 1) -> Page {
+  from_outside(@deliver(order), @setup, reel, none)
+}
+
+fn Bench.unwind(self, reel: ReelNumber) -> Distances {
+  distances(from_outside(@state, @setup, reel, none))
+}
+
+const flaws_ms: List<Int> = [4_500, 7_000, 49_500, 97_000]
+
+fn good_shift() -> Shift {
+  var line = Shift(flaws_ms)
+  line.run(100_000, 20, 20)
+  line.finish()
+  line
+}
+
+// Wheel 1 loses 15 m from 10 s to 13 s, and both scanners may be silent from 60 s to 63 s.
+pub fn slipped_shift(has_silence: Bool) -> Shift {
+  var line = Shift(flaws_ms)
+  line.run(10_000, 20, 20)
+  line.run(3_000, 15, 20)
+  line.run(47_000, 20, 20)
+  if has_silence {
+    for scanner in [1, 2] { line.silence(scanner, 3_000) }
+  }
+
+  line.run(40_000, 20, 20)
+  line.finish()
+  line
+}
+
+// The sheet breaks at 2,000 m, and 30 m is pulled off the reel.
+pub fn broken_shift() -> Shift {
+  var line = Shift(flaws_ms + [98_500])
+  line.run(100_000, 20, 20)
+  line.break_sheet()
+  line.run(30_000, -1, -1)
+  line.finish()
+  line
+}
+
+// The turn-up comes 100 mm after the last flaw.
+fn close_shift() -> Shift {
+  var line = Shift(flaws_ms + [99_000])
+  line.run(99_500, 20, 20)
+  line.frames.push(:turn_up(2, 99_505_000))
+  line.run(6_100, 20, 20)
+  line
+}
+
+// It has 1,500 flaws, in pairs across the sheet.
+fn crowded_shift() -> Shift {
+  var line = Shift(List.filled_by(750, index => 1_000 + 100 * index))
+  line.across_mm = [500, 900]
+  line.run(100_000, 20, 20)
+  line.finish()
+  line
+}
+
+test "a reel's flaws are listed from the outside" {
+  listing = good_shift().unwind(each(Order.all))
+  expect distances(listing) == all_of(:certain, [50, 1_000, 1_850, 1_900])
+  expect positions(listing) == [1_950_000, 1_000_000, 150_000, 100_000]
+}
+
+test "only a finished reel can be unwound" {
+  expect good_shift().unwind(:first_leads, reel: 2) fails :still_winding
+  expect good_shift().unwind(:first_leads, reel: 99) fails :unknown_reel
+
+  var bench = Bench {}
+  expect bench.unwind(0) fails :not_reached
+  bench.run(0, 1_000)
+  bench.turn_up(1, 2_000)
+  expect bench.unwind(0) fails :still_winding
+  expect bench.unwind(1) fails :not_reached
+}
+
+test "a slip only casts doubt on the flaws that were seen before it" {
+  line = slipped_shift(has_silence: false)
+  order = each(Order.first_leads, Order.second_leads, Order.second_is_late, Order.winder_is_late)
+  expect distances(line.unwind(order))
+    == all_of(:certain, [50, 1_000]) + all_of(:slipped, [1_835, 1_885])
+  expect line.answers(order)[0].flaws
+    == all_of(:certain, [100, 150]) + all_of(:slipped, [985, 1_935])
+}
+
+test "a flaw gets the worst doubt between it and the outside" {
+  expect distances(slipped_shift(has_silence: true).unwind(each(prompt_orders)))
+    == all_of(:certain, [50]) + all_of(:unclear, [1_000, 1_835, 1_885])
+}
+
+test "nothing is measured from a torn end" {
+  expect distances(broken_shift().unwind(each(Order.all)))
+    == all_of(:broke, [-10, 20, 970, 1_820, 1_870])
+}
+
+test "a start that wasn't measured doesn't matter from the outside" {
+  var line = good_shift()
+  line.frames.retain(frame => not (frame is :reading(_, reading) and reading.time < 1_000_000))
+  order = each(prompt_orders)
+  expect line.answers(order)[0].length.1 is :unknown_start
+  expect line.answers(order)[0].flaws == all_of(:unknown_start, [80, 130, 980, 1_930])
+  expect distances(line.unwind(order)) == all_of(:certain, [50, 1_000, 1_850, 1_900])
+  expect positions(line.unwind(order)) == [1_930_000, 980_000, 130_000, 80_000]
+}
+
+test "a reversal changes no distance" {
+  var line = Shift([4_500, 7_000, 49_500, 50_500, 51_500, 99_000])
+  line.run(50_000, 20, 20)
+  line.run(1_000, -20, -20)
+  line.run(51_000, 20, 20)
+  line.finish()
+  expect line.unwind(each(Order.all)) == good_shift().unwind(:first_leads)
+}
+
+test "a flaw at the very outside may be on the next reel" {
+  expect distances(close_shift().unwind(each(Order.all)))
+    == [(100, Status.unclear)]
+      + [40_100, 990_100, 1_840_100, 1_890_100].map(mm => (mm, Status.certain))
+}
+
+test "a flaw is unclear just when it's within the tolerance of a turn-up" {
+  (start_ms, end_ms, expected) = each(
+    (9_980, 10_021, (210, Status.certain)),
+    (9_981, 10_021, (210, Status.unclear)),
+    (9_980, 10_020, (200, Status.unclear)),
+  )
+  var bench = Bench { flaws: [(100_000, 1)] }
+  bench.turn_up(1, start_ms)
+  bench.turn_up(2, end_ms)
+  bench.run(0, 11_000)
+  expect bench.unwind(1) == [expected]
+}
+
+test "nothing on reel 0 is certain from the outside" {
+  var bench = Bench { flaws: [(70_000, 1), (100_000, 1)] }
+  bench.turn_up(1, 10_010)
+  bench.run(0, 11_000)
+  expect bench.unwind(0) == [(100, :unclear), (30_100, :unknown_start)]
+}
+
+test "a doubt counts from a flaw's last sighting, even if that's before its reel's turn-up" {
+  var bench = Bench { flaws: [(138_000, 1), (149_000, 1)] }
+  bench.turn_up(1, each(11_000, 13_500))
+  bench.turn_up(2, 20_000)
+  bench.run(0, 10_000)
+  bench.run(13_000, 20_000)
+  expect bench.unwind(1) == [(51_000, :certain), (62_000, :unclear)]
+}
+
+test "a doubt counts just if some of it is before the reel's end" {
+  (end_ms, expected) = each((10_000, (10_000, Status.certain)), (10_001, (10_010, Status.unclear)))
+  var bench = Bench { flaws: [(90_000, 1)] }
+  bench.turn_up(1, 0)
+  bench.turn_up(2, end_ms)
+  bench.run(0, 10_000)
+  bench.run(13_000, 14_000)
+  expect bench.unwind(1) == [expected]
+}
+
+test "a flaw that's seen after its reel has ended is unclear from the outside" {
+  var bench = Bench { flaws: [(25_000, 1)] }
+  bench.turn_up(1, 0)
+  bench.turn_up(2, 5_000)
+  bench.run(0, 5_000)
+  for step in 1..=40 { bench.read_both(5_000 + 100 * step, 50_000 - 1_000 * step) }
+  expect bench.unwind(1) == [(25_000, :unclear)]
+}
+
+// The nearest wheel loses 320 mm unnoticed, so the flaw at 50 m is listed twice.
+fn bench_with_twins() -> Bench {
+  var bench = Bench {}
+  bench.turn_up(1, 0)
+  bench.turn_up(2, 10_000)
+  for ms in 0..=10_000 by 40 {
+    mm = 10 * ms - min(ms, 4_000) * 8 / 100
+    _ = bench.read(near, ms, mm, if [1_000, 4_000, 6_000].has(ms) { [5] } else { [] })
+    _ = bench.read(far, ms, 10 * ms, if ms == 0 { [5] } else { [] })
+  }
+
+  bench
+}
+
+test "a defect that another scanner puts close by is slipped from the outside too" {
+  expect bench_with_twins().unwind(1).map(flaw => flaw.1)
+    == [:certain, :slipped, :slipped, :certain]
+}
+
+test "an old reel can be unwound, and a late frame can still add a doubt" {
+  var bench = Bench { flaws: [(40_000, 1), (90_000, 1)] }
+  bench.turn_up(1, 0)
+  bench.turn_up(2, 10_000)
+  for ms in 0..=20_000 by 100 { bench.scan(near, ms, 10 * ms) }
+  expect bench.unwind(1) == all_of(:certain, [10, 60])
+
+  _ = bench.read(far, 5_000, 50_000)
+  _ = bench.read(far, 5_100, 50_000)
+  bench.setup.history_steps = 1
+  for ms in 20_100..=90_000 by 100 { bench.scan(near, ms, 10 * ms) }
+  expect bench.unwind(1) == [(10_000, :certain), (60_000, :slipped)]
+}
+
+// Each defect's meters on the counter, and millimeters across.
+fn ends(listing: Page) -> List<(Int, u16)> {
+  (listing.defects.first_items(1) + listing.defects.last_items(1)).map(
+    item => (item.distance_um / 1_000_000, item.defect.across_mm)
+  )
+}
+
+test "flaws come 1,000 to a page from the outside" {
+  line = crowded_shift()
+  state = line.deliver(each(prompt_orders))
+  first = from_outside(state, line.setup, 1, none)
+  expect first.defects.size == 1_000 and first.has_more
+  expect ends(first) == [(472, 900), (1_470, 500)]
+  expect from_outside(state, line.setup, 1, (9_000_000_000, 0)) == first
+
+  second = from_outside(state, line.setup, 1, (first.defects[999].defect.position_um, 500))
+  expect second.defects.size == 500 and not second.has_more
+  expect ends(second) == [(1_472, 900), (1_970, 500)]
+  expect (first.defects + second.defects).all(item => item.defect.status is :certain)
+}
