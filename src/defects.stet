@@ -31,6 +31,8 @@ pub fn Defects.new() -> Defects { Defects {} }
 
 pub spec fn Defects.at(self, place: Place) -> Defect? { @rows.row(place) }
 
+pub fn Defects.get(self, place: Place) -> Defect? { @rows.get(place) }
+
 pub spec fn Defects.has(self, place: Place) -> Bool { @at(place) is not none }
 
 pub spec fn Defects.is_valid(self) -> Bool {

@@ -70,7 +70,7 @@ test "a scanner is told what its count was taken to mean" {
 test "statuses and refusals have the codes that README.md gives" {
   statuses: List<Status> = [:certain, :not_wound, :unknown_start, :slipped, :unclear, :broke]
   expect statuses.map(status => status.code) == [0, 1, 2, 3, 4, 5]
-  expect refusals.Refusal.all.map(reason => reason.code) == [1, 2, 3, 4, 5, 6, 7, 8, 9, 10, 11]
+  expect refusals.Refusal.all.map(reason => reason.code) == [1, 2, 3, 4, 5, 6, 7, 8, 9, 10, 11, 12]
 }
 
 test "a reading that can't be right is refused, and the connection stays open" {

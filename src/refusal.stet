@@ -11,4 +11,5 @@ pub table Refusal | code: u8 {
   unknown_reel    | 9  // No turn-up has named that reel.
   not_reached     | 10  // The scanners' readings haven't reached the reel's start yet.
   still_winding   | 11  // The reel has no outside yet.
+  unknown_defect  | 12  // The reel lists no defect at just that place.
 }

@@ -24,9 +24,8 @@ data Origin {
 // `after` is the position and the distance across of the last defect on the page before.
 pub fn from_outside(state: State, setup: Setup, number: ReelNumber, after: Place?) -> Page
     fails Refusal {
+  (reel, end) = finished_reel(state, number)
   summary = queries.summary(state, setup, number)
-  reel = state.reels.reel(number)
-  end = reel.next else fail Refusal.still_winding
 
   // Nobody measured a torn end.
   status: Status = if summary.status is :broke { :broke } else { :certain }
@@ -38,6 +37,36 @@ pub fn from_outside(state: State, setup: Setup, number: ReelNumber, after: Place
     Origin { time: end.time, core_um: summary.length_um, status },
     after,
   )
+}
+
+// The crew has found the defect at `place`, with their counter at `counter_mm`.
+pub fn from_found(
+  state: State,
+  setup: Setup,
+  number: ReelNumber,
+  place: Place,
+  counter_mm: u32,
+  after: Place?,
+) -> Page fails Refusal {
+  (reel, end) = finished_reel(state, number)
+  found = state.defects.get((reel.cut.position + place.0, place.1)) else fail Refusal.unknown_defect
+  if not scrap.extent_of(state, reel).has(found) { fail Refusal.unknown_defect }
+
+  origin = Origin {
+    time: found.last_seen,
+    core_um: 1000 * Int(counter_mm) + place.0,
+    status: if state.defects.find_twins([found], setup.tolerance)[0] { :slipped } else { :certain },
+  }
+
+  page(state, setup, reel, end, origin, min(after else place, place))
+}
+
+// Returns a reel, and the cut at its outside.
+fn finished_reel(state: State, number: ReelNumber) -> (Reel, Cut) fails Refusal {
+  reel = state.reels.reel(number)
+  if reel.next is some(end) { return (reel, end) }
+  if state.track.end() is none { fail Refusal.not_reached }
+  fail Refusal.still_winding
 }
 
 fn page(state: State, setup: Setup, reel: Reel, end: Cut, origin: Origin, after: Place?) -> Page

@@ -23,6 +23,19 @@ fn Bench.unwind(self, reel: ReelNumber) -> Distances {
   distances(from_outside(@state, @setup, reel, none))
 }
 
+// What follows the flaw that's this far from reel 1's core, and 500 mm across.
+fn Shift.found(self, order: Order, position_m: Int, at_m: u32) -> Distances {
+  distances(
+    from_found(@deliver(order), @setup, 1, (1_000_000 * position_m, 500), 1000 * at_m, none)
+  )
+}
+
+// What follows a reel's outermost flaw, if the counter is cleared there.
+fn Bench.found_first(self, reel: ReelNumber) -> Distances {
+  first = from_outside(@state, @setup, reel, none).defects[0].defect
+  distances(from_found(@state, @setup, reel, (first.position_um, first.across_mm), 0, none))
+}
+
 const flaws_ms: List<Int> = [4_500, 7_000, 49_500, 97_000]
 
 fn good_shift() -> Shift {
@@ -237,4 +250,98 @@ test "flaws come 1,000 to a page from the outside" {
   expect second.defects.size == 500 and not second.has_more
   expect ends(second) == [(1_472, 900), (1_970, 500)]
   expect (first.defects + second.defects).all(item => item.defect.status is :certain)
+}
+
+// ## After a flaw is found
+
+test "the flaws that follow one that's found are measured from it" {
+  order = each(Order.all)
+  expect good_shift().found(order, 1_950, at_m: 42) == all_of(:certain, [992, 1_842, 1_892])
+  expect good_shift().found(order, 100, at_m: 1_900) == []
+}
+
+test "the found flaw has to be one that a finished reel lists" {
+  line = good_shift()
+  state = line.deliver(:first_leads)
+  place = each((1_950_000_000, u16(501)), (1_950_000_001, u16(500)), (1 << 61, u16(500)))
+  expect from_found(state, line.setup, 1, place, 0, none) fails :unknown_defect
+  expect from_found(state, line.setup, 2, place, 0, none) fails :still_winding
+  expect from_found(state, line.setup, 99, place, 0, none) fails :unknown_reel
+  expect from_found(State(), line.setup, 0, place, 0, none) fails :not_reached
+}
+
+test "a flaw that was thrown away is found on its own reel, and not on the next" {
+  var line = Shift(flaws_ms)
+  line.run(100_000, 20, 20)
+  line.break_sheet()
+  line.run(15_000, -10, -10)
+  line.finish()
+  line.finish()
+
+  // Reel 2 starts at 1,900.2 m on the track.
+  state = line.deliver(:first_leads)
+  expect from_found(state, line.setup, 2, (49_800_000, 500), 0, none) fails :unknown_defect
+  expect line.found(:first_leads, 1_950, at_m: 0) == all_of(:certain, [950, 1_800, 1_850])
+}
+
+test "only a doubt between the two flaws counts" {
+  line = slipped_shift(has_silence: each(false, true))
+  order = each(prompt_orders)
+  expect line.found(order, 985, at_m: 1_000) == all_of(:slipped, [1_835, 1_885])
+  expect line.found(order, 150, at_m: 1_850) == all_of(:certain, [1_900])
+}
+
+test "a doubt counts whichever of the two flaws was seen first" {
+  var bench = Bench {}
+  bench.turn_up(1, 0)
+  bench.turn_up(2, 30_000)
+  for ms in 0..=30_000 by 100 {
+    _ = bench.read(near, ms, 10 * ms, if [6_000, 9_000].has(ms) { [1] } else { [] })
+    _ = bench.read(
+      far,
+      ms,
+      10 * ms - if ms < 8_000 { 0 } else { 900 },
+      if ms == 7_000 { [2] } else { [] },
+    )
+  }
+
+  expect bench.found_first(1) == [(20_000, :slipped), (50_000, :certain)]
+}
+
+test "a found flaw gets the crew back in step on a broken reel" {
+  expect broken_shift().found(each(Order.all), 1_950, at_m: 35)
+    == all_of(:certain, [985, 1_835, 1_885])
+}
+
+test "a flaw that may never have been wound stays so after another is found" {
+  var bench = Bench { flaws: [(90_000, 1), (120_000, 1), (130_000, 1)] }
+  bench.turn_up(1, 0)
+  bench.run(0, 10_000)
+  bench.read_both(10_100, 120_000)
+  bench.turn_up(2, 10_100)
+  expect bench.found_first(1) == [(10_000, :broke), (40_000, :certain)]
+}
+
+test "a flaw at the turn-up is as good as any to measure from" {
+  expect close_shift().found(each(Order.all), 1_990, at_m: 0)
+    == all_of(:certain, [40, 990, 1_840, 1_890])
+}
+
+test "all that follows a found flaw is slipped if another scanner puts it close by" {
+  bench = bench_with_twins()
+  expect bench.found_first(1).map(flaw => flaw.1) == [:slipped, :slipped, :certain]
+  expect distances(from_found(bench.state, bench.setup, 1, (49_680_000, 5), 0, none))
+    == [(29_760, :slipped)]
+}
+
+test "no page after a found flaw strays before it" {
+  line = crowded_shift()
+  state = line.deliver(:first_leads)
+  found = (1_428_000_000, u16(900))
+  first = from_found(state, line.setup, 1, found, 572_000, none)
+  expect ends(first) == [(572, 500), (1_572, 900)] and first.has_more
+  expect from_found(state, line.setup, 1, found, 572_000, (1_500_000_000, 0)) == first
+
+  second = from_found(state, line.setup, 1, found, 572_000, (428_000_000, 900))
+  expect ends(second) == [(1_572, 500), (1_970, 500)] and not second.has_more
 }
