@@ -121,6 +121,9 @@ pub fn unmeasured(
   }
 }
 
+// The furthest that the track got in this step.
+fn Doubt.reached(self) -> Position { @from + @overstated_um - @reversal_um }
+
 // Adds another doubt about the same step.
 fn Doubt.widened_by(self, other: Doubt) -> Doubt {
   claim result.until == @until and result.includes(self) and result.cause.code >= other.cause.code
@@ -205,6 +208,28 @@ pub fn Doubts.worst_between(self, origin: Time, times: [Time]) -> List<Status> {
 fn worst_among(nearest: [Doubt], a: Time, b: Time) -> Status {
   worst = nearest.filter(doubt => doubt.is_between(a, b)).max_by(doubt => doubt.cause.code)
   if worst is some(doubt) { doubt.cause } else { :certain }
+}
+
+// The most by which the track may overstate the sheet's travel in this time.
+pub fn Doubts.overstated_um(self, since: Time, until: Time) -> Int {
+  var total_um = 0
+  for row in @rows.all().after(since) {
+    if row.value().since >= until { break }
+    total_um += row.value().overstated_um
+  }
+
+  total_um
+}
+
+// Only the two ends of a stop that may have been a stall are saved as doubts. So it may have been
+// one wherever the track got no further between two that are unclear or worse.
+pub fn Doubts.may_have_stalled_at(self, time: Time, tolerance: Tolerance) -> Bool {
+  before = @last_through(time) else return false
+  after = @rows.all().after(time).next()?.value() else return false
+  if before.cause is :slipped or after.cause is :slipped { return false }
+
+  // A wheel may tremble by the tolerance either way.
+  before.until < after.since and after.from <= before.reached() + 2 * tolerance.along_um()
 }
 
 // All that bears on how certain the positions on one reel are.
@@ -349,7 +374,7 @@ fn Tally.add_threading(edit self, doubt: Doubt, lag_um: Int) {
     (@broken_at, @spans.get(:broke)?.from) else panic("the sheet has broken")
 
   // A lag never takes off more than has been wound since the reel was at its shortest.
-  reached = doubt.from + doubt.overstated_um - doubt.reversal_um
+  reached = doubt.reached()
   @skipped_um += max(min(lag_um, reached - @skipped_um - end), 0)
   @overstated_um += max(min(lag_um, reached - @overstated_um - sure_to), 0)
 }

@@ -345,3 +345,64 @@ test "no page after a found flaw strays before it" {
   second = from_found(state, line.setup, 1, found, 572_000, (428_000_000, 900))
   expect ends(second) == [(1_572, 500), (1_970, 500)] and not second.has_more
 }
+
+test "a flaw that a later doubt may have put on the reel before isn't certain" {
+  (start_ms, status) =
+    each((10_000, Status.certain), (11_000, Status.unclear), (13_500, Status.unclear))
+  var bench = Bench { flaws: [(137_000, 1), (139_000, 1)] }
+  bench.turn_up(1, start_ms)
+  bench.turn_up(2, 40_000)
+  bench.run(0, 10_000)
+  bench.run(13_000, 40_000)
+  expect bench.found_first(1) == [(2_000, status)]
+}
+
+test "a later doubt can only put a flaw on the next reel if it's close to the found one" {
+  (end_ms, status) = each((14_000, Status.unclear), (40_000, Status.certain))
+  var bench = Bench { flaws: [(99_600, 100), (99_700, 200), (100_000, 300), (100_000, 400)] }
+  bench.turn_up(1, 0)
+  bench.turn_up(2, end_ms)
+  for ms in 0..=10_000 by 10 { bench.read_both(ms, 10 * ms) }
+  bench.run(13_000, 40_000)
+  expect bench.found_first(1) == [(0, :certain), (300, status), (400, :certain)]
+}
+
+test "threading after a break casts no doubt on a flaw that's close to the found one" {
+  var line = Shift([9_000, 9_100])
+  line.run(9_000, 20, 20)
+  line.run(100, 3, 3)
+  line.run(1_000, 20, 20)
+  line.break_sheet()
+  line.run(10_000, 0, 20)
+  line.finish()
+  listing = from_found(line.deliver(each(Order.all)), line.setup, 1, (190_300_000, 500), 0, none)
+  expect distances(listing) == [(300, :certain)]
+}
+
+test "flaws that passed while a wheel may have stalled aren't said to be side by side" {
+  var bench = Bench {}
+  bench.turn_up(1, 0)
+  bench.turn_up(2, 70_000)
+  bench.run(0, 1_000)
+
+  // The near wheel stands from 3 s to 9 s, which only shows when the far scanner is back.
+  for ms in 1_100..=70_000 by 100 {
+    flaws: List<u16> = if ms == 5_000 { [100] } else if ms == 7_000 { [900] } else { [] }
+    _ = bench.read(near, ms, 10 * (min(ms, 3_000) + max(ms - 9_000, 0)), flaws)
+  }
+
+  expect bench.found_first(1) == [(0, :certain)]
+  _ = bench.read(far, 70_000, 700_000)
+  expect bench.found_first(1) == [(0, :unclear)]
+}
+
+test "flaws between two guesses are certain if the sheet ran on between them" {
+  var bench = Bench { flaws: [(145_000, 1), (150_000, 1)] }
+  bench.turn_up(1, 0)
+  bench.turn_up(2, 20_000)
+  for (from_ms, to_ms) in [(0, 1_000), (13_000, 14_000), (17_000, 20_000)] {
+    bench.run(from_ms, to_ms)
+  }
+
+  expect bench.found_first(1) == [(5_000, :certain)]
+}
