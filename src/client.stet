@@ -59,27 +59,54 @@ pub data Defect { position_um: Int, across_mm: u16, scanners: u64, kinds: u64, s
 
 pub data Page { defects: List<Defect>, has_more: Bool }
 
+fn place_of(defect: Defect?) -> List<u8> {
+  named = defect else return []
+  concat([u64.wrap(named.position_um).be_bytes(), named.across_mm.be_bytes()])
+}
+
 pub fn ask_defects(reel: u32, after: Defect? = none) -> List<u8> {
-  last = after else return frame(0x04, reel.be_bytes())
-  frame(0x04, concat([
-    reel.be_bytes(),
-    u64.wrap(last.position_um).be_bytes(),
-    last.across_mm.be_bytes(),
-  ]))
+  frame(0x04, concat([reel.be_bytes(), place_of(after)]))
+}
+
+fn read_defect(edit fields: cursor.Cursor) -> Defect {
+  Defect {
+    position_um: Int.wrap(fields.be64()),
+    across_mm: fields.be16(),
+    scanners: fields.be64(),
+    kinds: fields.be64(),
+    status: fields.u8(),
+  }
 }
 
 pub fn parse_defects(reply: [u8]) -> Page {
   var fields = cursor.new(body_of(reply, 0x84)), defects = List<Defect>()
   has_more = fields.u8() == 1
+  while not fields.is_at_end() { defects.push(read_defect(edit fields)) }
+  Page { defects, has_more }
+}
+
+pub fn ask_unwind(reel: u32, after: Defect? = none) -> List<u8> {
+  frame(0x05, concat([reel.be_bytes(), place_of(after)]))
+}
+
+pub fn ask_found(reel: u32, found: Defect, counter_mm: u32, after: Defect? = none) -> List<u8> {
+  frame(0x06, concat([reel.be_bytes(), place_of(found), counter_mm.be_bytes(), place_of(after)]))
+}
+
+pub data Counted { distance_um: Int, defect: Defect }
+
+pub data CountedPage { defects: List<Counted>, has_more: Bool }
+
+pub fn parse_unwind(reply: [u8]) -> CountedPage { parse_counted(body_of(reply, 0x85)) }
+
+pub fn parse_found(reply: [u8]) -> CountedPage { parse_counted(body_of(reply, 0x86)) }
+
+fn parse_counted(body: [u8]) -> CountedPage {
+  var fields = cursor.new(body), defects = List<Counted>()
+  has_more = fields.u8() == 1
   while not fields.is_at_end() {
-    defects.push(Defect {
-      position_um: Int.wrap(fields.be64()),
-      across_mm: fields.be16(),
-      scanners: fields.be64(),
-      kinds: fields.be64(),
-      status: fields.u8(),
-    })
+    defects.push(Counted { distance_um: Int.wrap(fields.be64()), defect: read_defect(edit fields) })
   }
 
-  Page { defects, has_more }
+  CountedPage { defects, has_more }
 }

@@ -5,9 +5,10 @@ import server/scenarios { checkpoint, power_loss, send_sigterm, set_disk_fault, 
 import ./breaks
 import ./doubts { Status }
 import ./refusal as refusals
-import ./shift { Answer }
+import ./shift { Answer, Shift }
 import ./silences
-import ./client { ask_defects, ask_reel, frame, reading, refusal, turn_up }
+import ./unwinding
+import ./client { ask_defects, ask_found, ask_reel, ask_unwind, frame, reading, refusal, turn_up }
 
 with scenarios
 
@@ -162,6 +163,12 @@ test "a malformed frame closes the connection, and the frames behind it aren't r
       reading(1, 1_000, 0, [(0, 64)]),
       reading(1, 1_000, 0, List.filled(257, (u16(0), u8(0)))),
       frame(0x04, [0, 0, 0, 0, 0x7F, 0, 0, 0, 0, 0, 0, 0, 0, 0]),
+      frame(0x05, []),
+      frame(0x05, List.filled(13, u8(0))),
+      ask_unwind(1, after: flaw_at(1 << 62)),
+      frame(0x06, List.filled(14, u8(0))),
+      frame(0x06, List.filled(29, u8(0))),
+      ask_found(1, flaw_at(1 << 62), 0),
     ] {
       reply = write_bytes("stranger-{index}", bad + reading(1, 9_000, 0), 1s)
       expect reply.bytes() == refusal(1)
@@ -302,15 +309,8 @@ fn answer(connection: Str, number: u32) -> Answer {
   }
 }
 
-test "power failures change no answer about a slip in a silence, or about a broken reel" {
-  set_time_limit(120s)
-  line = match each(0..3) {
-    0 => silences.slip_in_silence(3_000, 15, 100_000)
-    1 => breaks.after_break([(30_000, -1, -1), (10_000, 20, 20)])
-    else => breaks.after_break([(10_000, -10, -10), (60_000, 0, 20)])
-  }
-
-  frames = line.frames_in(:second_leads).map(sent => match sent {
+fn frames_of(line: Shift) -> List<List<u8>> {
+  line.frames_in(:second_leads).map(sent => match sent {
     :reading(id, seen) => reading(
       u8(id),
       seen.time,
@@ -319,15 +319,85 @@ test "power failures change no answer about a slip in a silence, or about a brok
     )
     :turn_up(reel, time) => turn_up(reel, time)
   })
+}
+
+test "power failures change no answer about a slip in a silence, or about a broken reel" {
+  set_time_limit(120s)
+  line = match each(0..3) {
+    0 => silences.slip_in_silence(3_000, 15, 100_000)
+    1 => breaks.after_break([(30_000, -1, -1), (10_000, 20, 20)])
+    else => breaks.after_break([(10_000, -10, -10), (60_000, 0, 20)])
+  }
 
   with_server_for(json.encode(line.setup), () => {
     // The power fails every 11.5 s, which is in the silence and in what follows the break.
-    for index, batch in frames.chunks(230) {
+    for index, batch in frames_of(line).chunks(230) {
       _ = send("line-{index}", batch.flat_map(bytes => bytes))
       power_loss()
       start([])
     }
 
     expect [answer("office", 1), answer("office", 2)] == line.answers(:first_leads)
+  })
+}
+
+// ## Unwinding
+
+// Only a defect's place is sent in a request.
+fn flaw_at(position_um: Int, across_mm: u16 = 500) -> client.Defect {
+  client.Defect { position_um, across_mm, scanners: 0b10, kinds: 1, status: 0 }
+}
+
+// Each flaw is its meters on the crew's counter and from the core, and its status.
+fn last_page(flaws: [(Int, Int, Status)]) -> client.CountedPage {
+  defects = flaws.map(((distance_m, position_m, status)) => client.Counted {
+    distance_um: 1_000_000 * distance_m,
+    defect: client.Defect { ..flaw_at(1_000_000 * position_m), status: status.code },
+  })
+
+  client.CountedPage { defects, has_more: false }
+}
+
+fn after_restart(line: Shift, scenario: fn()) {
+  with_server_for(json.encode(line.setup), () => {
+    for batch in frames_of(line).chunks(230) { _ = send("line", batch.flat_map(bytes => bytes)) }
+    power_loss()
+    start([])
+    scenario()
+  })
+}
+
+test "the crew gets a reel's flaws from the outside, and no refusal closes their connection" {
+  set_time_limit(120s)
+  after_restart(unwinding.slipped_shift(has_silence: true), () => {
+    found = flaw_at(985_000_000)
+    _ = send("winder", turn_up(3, 200_000_000))
+    for (reel, code) in [(99, 9), (3, 10), (2, 11)] {
+      expect send("crew", ask_unwind(u32(reel))) == refusal(u8(code))
+      expect send("crew", ask_found(u32(reel), found, 0)) == refusal(u8(code))
+    }
+
+    expect send("crew", ask_found(1, flaw_at(985_000_000, 501), 0)) == refusal(12)
+
+    outer: List<(Int, Int, Status)> = [(50, 1_935, :certain), (1_000, 985, :unclear)]
+    inner: List<(Int, Int, Status)> = [(1_835, 150, :unclear), (1_885, 100, :unclear)]
+    expect client.parse_unwind(send("crew", ask_unwind(1))) == last_page(outer + inner)
+    expect client.parse_unwind(send("crew", ask_unwind(1, after: found))) == last_page(inner)
+
+    expect client.parse_found(send("crew", ask_found(1, found, 1_000_000)))
+      == last_page([(1_835, 150, :slipped), (1_885, 100, :slipped)])
+    expect client.parse_found(send("crew", ask_found(1, found, 7_000, flaw_at(150_000_000))))
+      == last_page([(892, 100, :slipped)])
+    expect send("crew", ask_found(1, flaw_at(100_000_000), u32.max_value())) == frame(0x86, [0])
+  })
+}
+
+test "the crew can work through a broken reel, with distances that may be negative" {
+  set_time_limit(120s)
+  after_restart(unwinding.broken_shift(), () => {
+    expect client.parse_unwind(send("crew", ask_unwind(1)))
+      == last_page([1_980, 1_950, 1_000, 150, 100].map(m => (1_970 - m, m, Status.broke)))
+    expect client.parse_found(send("crew", ask_found(1, flaw_at(1_950_000_000), 35_000)))
+      == last_page([(985, 1_000, :certain), (1_835, 150, :certain), (1_885, 100, :certain)])
   })
 }

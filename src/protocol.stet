@@ -1,11 +1,12 @@
 // Turns frames into requests, and replies into frames. README.md has the layout.
 import cursor { Cursor }
 import ./defects { Place }
-import ./queries { Page, Summary }
+import ./queries { Listed, Page, Summary }
 import ./reels { ReelNumber }
 import ./refusal { Refusal }
 import ./scanners { Flaw, FlawKind, Flaws, Reading, Verdict }
 import ./units { Time }
+import ./unwinding
 
 // No protocol that a browser speaks begins with this byte.
 const magic: u8 = 0xA5
@@ -17,6 +18,8 @@ table Kind | request: u8 | reply: u8 {
   turn_up  | 0x02        | 0x82
   reel     | 0x03        | 0x83
   defects  | 0x04        | 0x84
+  unwind   | 0x05        | 0x85
+  found    | 0x06        | 0x86
 }
 
 // This is further than the sheet can go at any speed before times run out.
@@ -31,6 +34,8 @@ pub type Request =
   | turn_up(reel: ReelNumber, time: Time)
   | reel(ReelNumber?)
   | defects(reel: ReelNumber, after: Place?)
+  | unwind(reel: ReelNumber, after: Place?)
+  | found(reel: ReelNumber, place: Place, counter_mm: u32, after: Place?)
 
 // ## Requests
 
@@ -62,10 +67,9 @@ fn read_request(kind: Kind, edit fields: Cursor) -> Request {
     }
     :turn_up => :turn_up(fields.be32(), read_time(edit fields))
     :reel => :reel(if fields.is_at_end() { none } else { fields.be32() })
-    :defects => {
-      reel = fields.be32()
-      :defects(reel, if fields.is_at_end() { none } else { read_place(edit fields) })
-    }
+    :defects => :defects(fields.be32(), read_after(edit fields))
+    :unwind => :unwind(fields.be32(), read_after(edit fields))
+    :found => :found(fields.be32(), read_place(edit fields), fields.be32(), read_after(edit fields))
   }
 }
 
@@ -87,6 +91,11 @@ fn read_place(edit fields: Cursor) -> Place {
   position_um = Int.wrap(fields.be64())
   if not -max_position_um <= position_um <= max_position_um { fail Refusal.malformed }
   (position_um, fields.be16())
+}
+
+// A request for a later page ends with the last defect on the page before.
+fn read_after(edit fields: Cursor) -> Place? {
+  if fields.is_at_end() { none } else { read_place(edit fields) }
 }
 
 // ## Replies
@@ -115,13 +124,32 @@ pub fn reel_reply(summary: Summary) -> List<u8> {
 
 pub fn defects_reply(page: Page) -> List<u8> {
   var body: List<u8> = [if page.has_more { 1 } else { 0 }]
-  for defect in page.defects {
-    body.put_be64(u64.wrap(defect.position_um))
-    body.put_be16(defect.across_mm)
-    body.put_be64(defect.scanners)
-    body.put_be64(defect.kinds)
-    body.push(defect.status.code)
+  for defect in page.defects { put_defect(edit body, defect) }
+  frame(Kind.defects.reply, body)
+}
+
+pub fn unwind_reply(page: unwinding.Page) -> List<u8> {
+  frame(Kind.unwind.reply, distances_body(page))
+}
+
+pub fn found_reply(page: unwinding.Page) -> List<u8> {
+  frame(Kind.found.reply, distances_body(page))
+}
+
+fn distances_body(page: unwinding.Page) -> List<u8> {
+  var body: List<u8> = [if page.has_more { 1 } else { 0 }]
+  for counted in page.defects {
+    body.put_be64(u64.wrap(counted.distance_um))
+    put_defect(edit body, counted.defect)
   }
 
-  frame(Kind.defects.reply, body)
+  body
+}
+
+fn put_defect(edit body: List<u8>, defect: Listed) {
+  body.put_be64(u64.wrap(defect.position_um))
+  body.put_be16(defect.across_mm)
+  body.put_be64(defect.scanners)
+  body.put_be64(defect.kinds)
+  body.push(defect.status.code)
 }

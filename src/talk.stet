@@ -11,6 +11,7 @@ import ./refusal { Refusal }
 import ./setup { Setup }
 import ./state { database, State }
 import ./units { Time }
+import ./unwinding
 
 // Times never go back, so one frame from a clock that's set years ahead would shut out the rest.
 const max_clock_lead = 5s
@@ -73,6 +74,11 @@ fn respond(request: Request, setup: Setup) -> List<u8> {
     :reel(number) => read(state => protocol.reel_reply(queries.summary(state, setup, number)))
     :defects(reel, after) =>
       read(state => protocol.defects_reply(queries.defects_on(state, setup, reel, after)))
+    :unwind(reel, after) =>
+      read(state => protocol.unwind_reply(unwinding.from_outside(state, setup, reel, after)))
+    :found(reel, place, counter_mm, after) => read(state => {
+      protocol.found_reply(unwinding.from_found(state, setup, reel, place, counter_mm, after))
+    })
   }
 }
 

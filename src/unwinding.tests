@@ -3,7 +3,7 @@ import ./helpers { Bench, far, near }
 import ./shift { Order, Shift, prompt_orders }
 
 // Each defect's distance and status.
-pub type Distances = List<(Int, Status)>
+type Distances = List<(Int, Status)>
 
 fn distances(listing: Page) -> Distances {
   listing.defects.map(item => (item.distance_um / 1000, item.defect.status))

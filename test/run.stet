@@ -81,6 +81,30 @@ fn check_reel(port: net.Port) {
   }))
 
   if defects != expected { panic("the defects are wrong") }
+  check_unwinding(socket, Int(reel.length_um), expected.reversed())
+}
+
+fn check_unwinding(socket: net.Conn, length_um: Int, defects: [client.Defect]) {
+  expected =
+    defects.map(defect => client.Counted { distance_um: length_um - defect.position_um, defect })
+  unwound = all_pages(after => client.parse_unwind(ask(socket, client.ask_unwind(1, after))))
+  if unwound != expected { panic("the distances from the outside are wrong") }
+
+  counter_mm = u32(expected[0].distance_um / 1000)
+  rest = all_pages(after => {
+    client.parse_found(ask(socket, client.ask_found(1, defects[0], counter_mm, after)))
+  })
+
+  if rest != expected[1..] { panic("the distances from the first flaw are wrong") }
+}
+
+fn all_pages<E>(fetch: fn(client.Defect?) -> client.CountedPage fails E) -> List<client.Counted> {
+  var defects = List<client.Counted>()
+  loop {
+    page = fetch(defects.last()?.defect)
+    defects.append(page.defects)
+    if not page.has_more { return defects }
+  }
 }
 
 fn main() {
@@ -90,6 +114,7 @@ fn main() {
   first = start_server(port)
   _ = ask(net.connect("127.0.0.1", port), client.turn_up(1, 0))
   _ = tasks.map_index(scanner_count, id => scan(port, id))
+  _ = ask(net.connect("127.0.0.1", port), client.turn_up(2, period_us * (reading_count - 1)))
   check_reel(port)
   _ = exec.stop(first, :kill, 10s)
 
