@@ -6,6 +6,7 @@ import ./queries
 import ./scanners { Flaw, FlawKind, Reading }
 import ./setup { Encoder, ScannerSetup, Setup }
 import ./state { State }
+import ./unwinding { Counted }
 
 const tick_us = 10_000
 const run_us = 150_000_000
@@ -34,7 +35,9 @@ data Watcher {
 }
 
 // Flaws take the kinds in turn, so a defect's kinds show which flaws it came from.
-data TrueFlaw { position_um: Int, across_mm: u16, kind: FlawKind, is_seen: Bool = false }
+data TrueFlaw { position_um: Int, across_mm: u16, kind: FlawKind, seen_at: List<Int> = [] }
+
+fn TrueFlaw.is_seen(self) -> Bool { not @seen_at.is_empty() }
 
 data Mill {
   line: Line,
@@ -172,7 +175,7 @@ fn Mill.watch(edit self, index: Int, travel_um: Int) {
     into_tick = min((flaw.position_um - from) * tick_us / travel_um, tick_us - 1)
     across_mm = flaw.across_mm + u16(@rng.below(10))
     sightings.get_or_insert(into_tick, []).push(Flaw { across_mm, kind: flaw.kind })
-    flaw.is_seen = true
+    flaw.seen_at.push(@now + into_tick + watcher.clock_lead_us)
   }
 
   if sightings.is_empty() and @now >= watcher.due { sightings[0] = [] }
@@ -339,6 +342,46 @@ fn expect_certain_answers_are_right(mill: Mill, state: State) {
     if summary.status is :certain {
       expect (summary.length_um - true_length_um).abs() <= mill.slack_um(true_length_um)
     }
+
+    expect_crew_reaches_certain_flaws(mill, state, summary)
+  }
+}
+
+// The crew counts from the reel's outside, and then from each flaw that they could find on it.
+fn expect_crew_reaches_certain_flaws(mill: Mill, state: State, reel: queries.Summary) {
+  on_reel = mill.flaws.filter(flaw => mill.reel_of(flaw) == reel.reel)
+  listing = unwinding.from_outside(state, mill.setup, reel.reel, none).defects
+  mill.expect_reached(reel, on_reel, listing, from_um: mill.cuts_um[reel.reel], extra_um: 0)
+
+  core_um = state.reels.reel(reel.reel).cut.position
+  for Counted { defect: listed, .. } in listing {
+    saved = state.defects.get((core_um + listed.position_um, listed.across_mm))
+      else panic("a listed defect is saved")
+    found = on_reel.first_where(flaw => {
+      Found { listed, reel }.includes(flaw) and flaw.seen_at.has(saved.last_seen)
+    }) else continue
+
+    place = (listed.position_um, listed.across_mm)
+    rest = unwinding.from_found(state, mill.setup, reel.reel, place, 0, none).defects
+    mill.expect_reached(reel, on_reel, rest, found.position_um, extra_um: mill.tolerance_um())
+  }
+}
+
+// The crew's counter is cleared at `from_um` on the sheet.
+fn Mill.expect_reached(
+  self,
+  reel: queries.Summary,
+  on_reel: [TrueFlaw],
+  listing: [Counted],
+  from_um: Int,
+  extra_um: Int,
+) {
+  for Counted { distance_um, defect: listed } in listing {
+    if listed.status is not :certain { continue }
+    expect on_reel.filter(flaw => Found { listed, reel }.includes(flaw)).any(flaw => {
+      counter_um = from_um - flaw.position_um
+      (distance_um - counter_um).abs() <= @slack_um(counter_um) + extra_um
+    })
   }
 }
 
@@ -357,7 +400,7 @@ test "each flaw is listed once and with certainty, as long as some scanner repor
     mill.watchers.any(watcher => watcher.silent_until == 0 and watcher.delay_us < late_us)
   if not is_covered and fault is not none { return }
 
-  expect defects.size <= mill.flaws.count(flaw => flaw.is_seen)
+  expect defects.size <= mill.flaws.count(flaw => flaw.is_seen())
   for defect in defects {
     status = defect.listed.status
     expect if mill.is_near_a_cut(defect) {
@@ -371,7 +414,7 @@ test "each flaw is listed once and with certainty, as long as some scanner repor
 
   // The last few meters may still be waiting for a scanner's next reading.
   for flaw in mill.flaws.filter(
-    flaw => flaw.is_seen and flaw.position_um < mill.wound_um + mill.length_um - 11_000_000
+    flaw => flaw.is_seen() and flaw.position_um < mill.wound_um + mill.length_um - 11_000_000
   ) {
     cluster = mill.cluster_of(flaw)
     listings = defects.count(
