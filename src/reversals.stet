@@ -22,8 +22,26 @@ pub Reversals is store.Tables
 
 pub fn Reversals.new() -> Reversals { Reversals {} }
 
+pub spec fn Reversals.at(self, until: Time) -> Reversal? { @rows.row(until) }
+
+// They don't overlap, and `highest_top` leaves none out.
+pub spec fn Reversals.is_valid(self) -> Bool {
+  (every until: Time {
+    if @at(until) is some(reversal) {
+      reversal.since < until and reversal.to.time == until and reversal.top <= reversal.highest_top
+    }
+  })
+    and every until: Time, later: Time {
+      if until < later and @at(until) is some(reversal) and @at(later) is some(next) {
+        until <= next.since and reversal.highest_top <= next.highest_top
+      }
+    }
+}
+
 // Takes in the steps that have been added to the track.
 pub fn Reversals.follow(edit self, track: Track, slack_um: Int) {
+  claim if (old self).is_valid() { @is_valid() }
+
   track.each_step(@followed_until, units.max_time, (from, to) => {
     if to.position < from.position { @add(from, to, slack_um) }
     @followed_until = to.time
@@ -31,7 +49,12 @@ pub fn Reversals.follow(edit self, track: Track, slack_um: Int) {
 }
 
 fn Reversals.add(edit self, from: Point, to: Point, slack_um: Int) {
+  require from.time < to.time
+  claim if (old self).is_valid() { @is_valid() }
+
   previous = @rows.all().reversed().next()?.value()
+  if previous is some(last) and last.to.time > from.time { panic("steps are followed in order") }
+
   var since = from.time, top = from.position
   if previous is some(last) and from.position <= last.to.position + slack_um {
     // A wheel may tremble for hours while the line is stopped.
@@ -50,6 +73,12 @@ fn Reversals.add(edit self, from: Point, to: Point, slack_um: Int) {
 
 // Whether any that began before `until` started from past this position.
 pub fn Reversals.reach_past(self, position: Position, until: Time) -> Bool {
+  claim every time: Time {
+    if @is_valid() and @at(time) is some(one) and one.since < until and one.top > position {
+      result
+    }
+  }
+
   around = [
     @rows.all().before(until).reversed().next()?.value(),
     @rows.all().from(until).next()?.value(),

@@ -45,9 +45,9 @@ pub const database = saved_state.Database<State>.new()
 
 pub fn State.new() -> State { State {} }
 
-// What the claims about reels, defects and doubts take for granted. Every change keeps it true.
+// What the claims about the saved state take for granted. Every change keeps it true.
 pub spec fn State.is_valid(self) -> Bool {
-  @reels.is_valid() and @defects.is_valid() and @doubts.is_valid()
+  @reels.is_valid() and @defects.is_valid() and @doubts.is_valid() and @reversals.is_valid()
 }
 
 pub proof fn new_state_is_valid() { claim State {}.is_valid() }
