@@ -266,9 +266,24 @@ spec fn Doubts.is_threading(self, doubt: Doubt, reel: Reel) -> Bool {
   doubt.lag_um is not none and @has_break_on(reel, through: doubt.since)
 }
 
+// Whether the sheet broke after this reel's turn-up, and before both the next one and `time`.
+pub spec fn Doubts.has_broken_before(self, reel: Reel, time: Time) -> Bool {
+  any until: Time {
+    @at(until) is some(doubt)
+      and doubt.cause is :broke
+      and doubt.is_on(reel)
+      and reel.cut.time <= doubt.since < time
+  }
+}
+
 // When the sheet first broke after this reel's turn-up, if that was before the next.
 pub fn Doubts.first_break(self, reel: Reel) -> Time? {
   claim if @is_valid() and result is not none { @has_break_on(reel, units.max_time) }
+  claim every time: Time {
+    if @is_valid() {
+      @has_broken_before(reel, time) == (result is some(first) and first < time)
+    }
+  }
 
   for row in @rows.all().after(reel.cut.time) {
     doubt = row.value()

@@ -118,8 +118,7 @@ pub fn defects_on(state: State, setup: Setup, number: ReelNumber, after: Place?)
     every item in result.defects {
       any defect: Defect {
         state.defects.at(defect.place()) == defect
-          and (state.reels.holds(number, defect.position)
-            or scrap.may_be_from(state, number, defect.position, defect.last_match))
+          and scrap.belongs_to(state, defect, number)
           and item.shows(state, setup, asked, defect)
       }
     }
@@ -133,15 +132,13 @@ pub fn defects_on(state: State, setup: Setup, number: ReelNumber, after: Place?)
     }
   }
 
-  // Each of the reel's defects is on an earlier page, on this one, or on one that's still to come,
-  // unless it was thrown away from an earlier reel.
+  // Each of the reel's defects is on an earlier page, on this one, or on one that's still to come.
   claim every place: Place {
     if state.is_valid()
         and succeeds
         and state.reels.reel(number) returns asked
         and state.defects.at(place) is some(defect)
-        and state.reels.holds(number, place.0)
-        and not scrap.may_be_scrap(state, place.0, defect.last_match) {
+        and scrap.belongs_to(state, defect, number) {
       (after is some(last) and place <= (asked.cut.position + last.0, last.1))
         or (any item in result.defects { item.is_at(asked, place) })
         or (result.has_more and every item in result.defects { item.is_before(asked, place) })
@@ -149,22 +146,12 @@ pub fn defects_on(state: State, setup: Setup, number: ReelNumber, after: Place?)
   }
 
   claim if succeeds and result.has_more { result.defects.size == 1_000 }
-  claim if state.reels.reel(number) returns _ and state.track.end() is not none { succeeds }
+  claim if state.reels.has_begun(number) and state.track.end() is not none { succeeds }
 
   reel = state.reels.reel(number)
   start = reel.cut.position
-  extent = scrap.extent_of(state, reel)
-  prove every place: Place {
-    if state.is_valid()
-        and state.defects.at(place) is some(defect)
-        and state.reels.holds(number, place.0)
-        and not scrap.may_be_scrap(state, place.0, defect.last_match) {
-      extent.has(defect)
-    }
-  }
-
   var found = state.defects.within(
-    extent,
+    scrap.extent_of(state, reel),
     after: after.map(((position_um, across_mm)) => (start + position_um, across_mm)),
     limit: page_size + 1,
   )

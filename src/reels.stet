@@ -185,6 +185,12 @@ pub fn Reels.current(self) -> ReelNumber { @latest_cut().reel }
 
 // The start of the reel that was being wound just before this time.
 pub fn Reels.cut_before(self, time: Time) -> Cut {
+  claim if @is_valid() {
+    @rank(result.reel) < time and every other: Time {
+      if @rank(result.reel) < other < time { @cuts.row(other) is none }
+    }
+  }
+
   @cuts.all().before(time).reversed().next()?.value() else reel_zero
 }
 
@@ -193,7 +199,9 @@ pub spec fn Reels.describes(self, number: ReelNumber, reel: Reel) -> Bool {
   (if number == 0 {
     reel.cut == reel_zero
   } else {
-    reel.cut.reel == number and @cuts.row(reel.cut.time) == reel.cut
+    reel.cut.reel == number
+      and @cuts.row(reel.cut.time) == reel.cut
+      and @are_adjacent(reel.previous, number)
   })
     and (if reel.next is some(next) {
       @cuts.row(next.time) == next and (number == 0 or next.time > reel.cut.time)
@@ -205,7 +213,24 @@ pub spec fn Reels.describes(self, number: ReelNumber, reel: Reel) -> Bool {
     }
 }
 
+pub spec fn Reels.has_begun(self, number: ReelNumber) -> Bool {
+  number == 0 or (@turn_ups.row(number) is some(time) and @cuts.row(time) is not none)
+}
+
+// Reels are wound in this order, starting with reel 0.
+pub spec fn Reels.rank(self, number: ReelNumber) -> Int {
+  if @turn_ups.row(number) is some(time) { time } else { -1 }
+}
+
+// Whether these reels were wound one straight after the other.
+spec fn Reels.are_adjacent(self, earlier: ReelNumber, later: ReelNumber) -> Bool {
+  @rank(earlier) < @rank(later) and every time: Time {
+    if @rank(earlier) < time < @rank(later) { @cuts.row(time) is none }
+  }
+}
+
 pub fn Reels.reel(self, number: ReelNumber) -> Reel fails Refusal {
+  claim succeeds == @has_begun(number)
   claim if @is_valid() and succeeds { @describes(number, result) }
   claim every position: Position {
     if @is_valid() {

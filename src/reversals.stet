@@ -88,22 +88,31 @@ pub fn Reversals.reach_past(self, position: Position, until: Time) -> Bool {
   )
 }
 
-// Whether paper was unwound from this position while this reel was being wound.
-pub spec fn Reversals.has_top_on(self, reel: Reel, top: Position) -> Bool {
-  any until: Time {
-    @rows.row(until) is some(reversal)
-      and reversal.top == top
-      and until > reel.cut.time
-      and if reel.next is some(next) { reversal.since < next.time }
-  }
+// Whether any of it was while this reel was being wound.
+pub spec fn Reversal.is_on(self, reel: Reel) -> Bool {
+  @to.time > reel.cut.time and if reel.next is some(next) { @since < next.time }
 }
 
 // Those that went on at any time while this reel was being wound, in order.
 pub fn Reversals.on(self, reel: Reel) -> List<Reversal> {
-  claim every reversal in result { @has_top_on(reel, reversal.top) }
+  claim if @is_valid() {
+    every reversal in result { @at(reversal.to.time) == reversal and reversal.is_on(reel) }
+  }
+
+  claim every until: Time {
+    if @is_valid() and @at(until) is some(reversal) and reversal.is_on(reel) {
+      result.has(reversal)
+    }
+  }
 
   var found = List<Reversal>()
   for row in @rows.all().after(reel.cut.time) {
+    invariant every until: Time {
+      if @is_valid() and @at(until) is some(seen) and seen.is_on(reel) {
+        _rest.rows_left().has(until) or found.has(seen)
+      }
+    }
+
     reversal = row.value()
     if reel.next is some(next) and reversal.since >= next.time { break }
     found.push(reversal)

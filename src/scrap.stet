@@ -5,6 +5,8 @@ import ./reels { Reel, ReelNumber }
 import ./state { State }
 import ./units { Position, Time }
 
+part proofs/scrap
+
 // The paper in `from..to` that was seen by `until` was thrown away from this reel.
 pub data Scrap { reel: ReelNumber, from: Position, to: Position, until: Time }
 
@@ -40,70 +42,147 @@ pub fn Extent.end(self) -> Position? {
   max(to, @scraps.max_by(scrap => scrap.to)?.to else to)
 }
 
-// Whether it's past the end of a reel whose sheet broke, and was unwound before that end.
-spec fn Scrap.follows_a_break(self, state: State) -> Bool {
-  any reel: Reel {
-    state.reels.describes(@reel, reel)
-      and (reel.next is some(next) and @from == next.position and @until <= next.time)
-      and state.doubts.has_break_on(reel, units.max_time)
-      and state.reversals.has_top_on(reel, @to)
+// Whether it's past this reel's end, and was unwound after the sheet broke.
+spec fn Scrap.is_from(self, state: State, reel: Reel) -> Bool {
+  @reel == reel.cut.reel
+    and reel.next is some(next)
+    and @from == next.position
+    and any until: Time {
+      state.reversals.at(until) is some(reversal)
+        and reversal.is_on(reel)
+        and state.doubts.has_broken_before(reel, until)
+        and @to == reversal.top
+        and @from < @to
+        and @until == min(until, next.time)
+    }
+}
+
+spec fn Scrap.is_real(self, state: State) -> Bool {
+  any reel: Reel { state.reels.describes(@reel, reel) and @is_from(state, reel) }
+}
+
+// Whether even the defect's latest sighting was of this paper.
+spec fn Scrap.took(self, state: State, defect: Defect) -> Bool {
+  @is_real(state) and @covers(defect.position, defect.last_match)
+}
+
+spec fn Scrap.rank(self, state: State) -> Int { state.reels.rank(@reel) }
+
+// Whether no reel before this rank threw the defect away.
+spec fn is_kept_until(state: State, defect: Defect, rank: Int) -> Bool {
+  every scrap: Scrap {
+    if scrap.took(state, defect) { scrap.rank(state) >= rank }
   }
 }
 
-// What has to be so for a sighting to be of paper that was thrown away from this reel.
-pub spec fn may_be_from(state: State, number: ReelNumber, position: Position, seen: Time) -> Bool {
-  any scrap: Scrap {
-    scrap.reel == number and scrap.follows_a_break(state) and scrap.covers(position, seen)
+// A defect belongs to the first reel that threw it away, or else to the one that holds it.
+pub spec fn belongs_to(state: State, defect: Defect, number: ReelNumber) -> Bool {
+  if any scrap: Scrap { scrap.took(state, defect) } {
+    is_kept_until(state, defect, state.reels.rank(number))
+      and any scrap: Scrap { scrap.took(state, defect) and scrap.reel == number }
+  } else {
+    state.reels.holds(number, defect.position)
   }
 }
 
-// The same, for any reel.
-pub spec fn may_be_scrap(state: State, position: Position, seen: Time) -> Bool {
-  any scrap: Scrap {
-    scrap.follows_a_break(state) and scrap.covers(position, seen)
+pub proof fn a_defect_belongs_to_just_one_reel(state: State, defect: Defect) {
+  require state.is_valid()
+  claim any number: ReelNumber { belongs_to(state, defect, number) }
+  claim every a: ReelNumber, b: ReelNumber {
+    if belongs_to(state, defect, a) and belongs_to(state, defect, b) { a == b }
+  }
+
+  // It's a reel that can be asked for.
+  claim every number: ReelNumber {
+    if belongs_to(state, defect, number) { state.reels.has_begun(number) }
+  }
+
+  reels.paper_is_on_just_one_reel(state.reels, defect.position)
+  search_forward(state, defect, -1)
+}
+
+// Whether these are just the scraps of the reels from `first` to `last`, in the reels' order.
+spec fn are_scraps_of(state: State, scraps: [Scrap], first: Reel, last: Reel) -> Bool {
+  (low, high) = (state.reels.rank(first.cut.reel), state.reels.rank(last.cut.reel))
+  low <= high
+    and (every scrap in scraps { scrap.is_real(state) and low <= scrap.rank(state) <= high })
+    and (every scrap: Scrap {
+      if scrap.is_real(state) and low <= scrap.rank(state) <= high { scraps.has(scrap) }
+    })
+    and every later in 0..scraps.size, index in 0..later {
+      scraps[index].rank(state) <= scraps[later].rank(state)
+    }
+}
+
+spec fn is_saved(state: State, reel: Reel) -> Bool {
+  state.is_valid() and state.reels.describes(reel.cut.reel, reel)
+}
+
+// Whether the scraps of the reels before `earliest` all end before this reel starts.
+spec fn is_out_of_reach(state: State, reel: Reel, earliest: Reel) -> Bool {
+  every scrap: Scrap {
+    if scrap.is_real(state) and scrap.rank(state) < state.reels.rank(earliest.cut.reel) {
+      reel.cut.reel != 0 and scrap.to <= reel.cut.position
+    }
   }
 }
 
 pub fn extent_of(state: State, reel: Reel) -> Extent {
   claim result.reel == reel.cut.reel and result.to == reel.next?.position
   claim if reel.cut.reel == 0 { result.from is none } else { result.from == reel.cut.position }
-  claim if state.is_valid() and state.reels.describes(reel.cut.reel, reel) {
-    every scrap in result.scraps { scrap.follows_a_break(state) }
-  }
-
-  // A defect on the reel is only left out if even its latest sighting may be of scrap.
   claim every defect: Defect {
-    if state.is_valid()
-        and state.reels.describes(reel.cut.reel, reel)
-        and (reel.cut.reel == 0 or reel.cut.position <= defect.position)
-        and (if reel.next is some(next) { defect.position < next.position })
-        and not result.has(defect) {
-      may_be_scrap(state, defect.position, defect.last_match)
+    if is_saved(state, reel) {
+      result.has(defect) == belongs_to(state, defect, reel.cut.reel)
     }
   }
 
   var scraps = scraps_of(state, reel), earliest = reel
   while earliest.cut.reel != 0
       and state.reversals.reach_past(reel.cut.position, until: earliest.cut.time) {
-    invariant if state.is_valid() and state.reels.describes(reel.cut.reel, reel) {
-      every scrap in scraps { scrap.follows_a_break(state) }
+    invariant if is_saved(state, reel) {
+      is_saved(state, earliest) and are_scraps_of(state, scraps, earliest, reel)
     }
 
-    earliest = state.reels.reel(earliest.previous) catch _ { panic("a reel's previous one exists") }
-    scraps = scraps_of(state, earliest) + scraps
+    previous = state.reels.reel(earliest.previous) catch _ { panic("a reel's previous one exists") }
+    earlier = scraps_of(state, previous)
+    prove if is_saved(state, reel) { are_scraps_of(state, earlier + scraps, previous, reel) } by {
+      scraps_join(state, earlier, scraps, previous, earliest, reel)
+    }
+
+    earliest = previous
+    scraps = earlier + scraps
   }
 
-  Extent {
+  extent = Extent {
     reel: reel.cut.reel,
     from: if reel.cut.reel == 0 { none } else { reel.cut.position },
     to: reel.next?.position,
     scraps,
   }
+
+  prove if is_saved(state, reel) { is_out_of_reach(state, reel, earliest) }
+  prove every defect: Defect {
+    if is_saved(state, reel) {
+      extent.has(defect) == belongs_to(state, defect, reel.cut.reel)
+    }
+  } by {
+    extent_has_what_belongs(state, reel, earliest, extent, defect)
+  }
+
+  extent
 }
 
 fn scraps_of(state: State, reel: Reel) -> List<Scrap> {
-  claim if state.is_valid() and state.reels.describes(reel.cut.reel, reel) {
-    every scrap in result { scrap.follows_a_break(state) }
+  claim if state.is_valid() {
+    every scrap in result { scrap.is_from(state, reel) }
+  }
+
+  claim every scrap: Scrap {
+    if state.is_valid() and scrap.is_from(state, reel) { result.has(scrap) }
+  }
+
+  claim if is_saved(state, reel) { are_scraps_of(state, result, reel, reel) } by {
+    a_scrap_is_from_the_reel_of_its_rank(state, reel)
   }
 
   next = reel.next else return []
