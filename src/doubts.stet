@@ -185,7 +185,9 @@ pub fn Doubts.gaps_um(self, since: Time, until: Time) -> Int {
 }
 
 // Whether any of the doubt's step is between these moments, whichever comes first.
-fn Doubt.is_between(self, a: Time, b: Time) -> Bool { @since < max(a, b) and @until > min(a, b) }
+fn Doubt.is_between(self, a: Time, b: Time) -> Bool {
+  a != b and @since < max(a, b) and @until > min(a, b)
+}
 
 // Returns the worst doubt over the travel between `origin` and each of these times.
 pub fn Doubts.worst_between(self, origin: Time, times: [Time]) -> List<Status> {

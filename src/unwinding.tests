@@ -308,6 +308,19 @@ test "a doubt counts whichever of the two flaws was seen first" {
   expect bench.found_first(1) == [(20_000, :slipped), (50_000, :certain)]
 }
 
+test "there's no travel to doubt between flaws that were seen at one moment" {
+  var bench = Bench {}
+  bench.turn_up(1, 0)
+  bench.turn_up(2, 30_000)
+  bench.run(0, 10_000)
+
+  // The far wheel is 400 mm behind, partway through one of the near wheel's steps.
+  _ = bench.read(far, 10_050, 100_100, [100, 900])
+  bench.run(10_100, 30_000)
+  expect bench.unwind(1).map(flaw => flaw.1) == [:slipped, :slipped]
+  expect bench.found_first(1) == [(0, :certain)]
+}
+
 test "a found flaw gets the crew back in step on a broken reel" {
   expect broken_shift().found(each(Order.all), 1_950, at_m: 35)
     == all_of(:certain, [985, 1_835, 1_885])
