@@ -189,25 +189,112 @@ fn Doubt.is_between(self, a: Time, b: Time) -> Bool {
   a != b and @since < max(a, b) and @until > min(a, b)
 }
 
+spec fn Doubts.has_between(self, cause: Status, a: Time, b: Time) -> Bool {
+  any until: Time {
+    @at(until) is some(doubt) and doubt.cause == cause and doubt.is_between(a, b)
+  }
+}
+
+pub spec fn Doubts.worst_over(self, a: Time, b: Time) -> Status {
+  if @has_between(:broke, a, b) { return :broke }
+  if @has_between(:unclear, a, b) { return :unclear }
+  if @has_between(:slipped, a, b) { :slipped } else { :certain }
+}
+
 // Returns the worst doubt over the travel between `origin` and each of these times.
 pub fn Doubts.worst_between(self, origin: Time, times: [Time]) -> List<Status> {
+  claim result.size == times.size
+  claim if @is_valid() {
+    every index, time in times { result[index] == @worst_over(origin, time) }
+  }
+
   earliest = min(times.min() else origin, origin)
   latest = max(times.max() else origin, origin)
+  nearest = @nearest_to(origin, earliest, latest)
+  prove every time in times {
+    every cause: Status {
+      if @is_valid() {
+        @has_between(cause, origin, time) == has_among(nearest, cause, origin, time)
+      }
+    }
+  }
 
-  // Of each cause, only the nearest doubt on either side of the origin matters.
+  times.map(time => worst_among(nearest, origin, time))
+}
+
+// Whether it has the other's cause, and is passed on any way from `origin` that the other is.
+spec fn Doubt.screens(self, other: Doubt, origin: Time) -> Bool {
+  @cause == other.cause
+    and (if other.since < origin { @since < origin and @until >= other.until })
+    and if other.until > origin { @until > origin and @since <= other.since }
+}
+
+// Of each cause, only the nearest doubt on either side of the origin matters.
+fn Doubts.nearest_to(self, origin: Time, earliest: Time, latest: Time) -> List<Doubt> {
+  claim if @is_valid() {
+    every doubt in result { @at(doubt.until) == doubt }
+  }
+
+  claim every until: Time {
+    if @is_valid() and @at(until) is some(other) and until > earliest and other.since < latest {
+      any doubt in result { doubt.screens(other, origin) }
+    }
+  }
+
   var before = Map<Status, Doubt>(), after = Map<Status, Doubt>()
   for row in @rows.all().after(earliest) {
+    invariant every cause: Status {
+      if @is_valid() and before.get(cause) is some(kept) {
+        @at(kept.until) == kept
+          and kept.cause == cause
+          and kept.since < origin
+          and every until: Time {
+            if _rest.rows_left().has(until) { kept.until < until }
+          }
+      }
+    }
+
+    invariant every cause: Status {
+      if @is_valid() and after.get(cause) is some(kept) {
+        @at(kept.until) == kept
+          and kept.cause == cause
+          and kept.until > origin
+          and every until: Time {
+            if _rest.rows_left().has(until) { kept.until < until }
+          }
+      }
+    }
+
+    invariant every until: Time {
+      if @is_valid()
+          and @at(until) is some(seen)
+          and until > earliest
+          and not _rest.rows_left().has(until) {
+        (if seen.since < origin { before.get(seen.cause) is some(kept) and kept.until >= until })
+          and if until > origin { after.get(seen.cause) is some(kept) and kept.until <= until }
+      }
+    }
+
     doubt = row.value()
     if doubt.since >= latest { break }
     if doubt.since < origin { before[doubt.cause] = doubt }
     if doubt.until > origin and not after.has(doubt.cause) { after[doubt.cause] = doubt }
   }
 
-  nearest = before.values() + after.values()
-  times.map(time => worst_among(nearest, origin, time))
+  before.values() + after.values()
+}
+
+spec fn has_among(doubts: [Doubt], cause: Status, a: Time, b: Time) -> Bool {
+  any doubt in doubts { doubt.cause == cause and doubt.is_between(a, b) }
 }
 
 fn worst_among(nearest: [Doubt], a: Time, b: Time) -> Status {
+  claim result is :certain
+    or (result is :slipped | :unclear | :broke and has_among(nearest, result, a, b))
+  claim every cause: Status {
+    if has_among(nearest, cause, a, b) { cause.code <= result.code }
+  }
+
   worst = nearest.filter(doubt => doubt.is_between(a, b)).max_by(doubt => doubt.cause.code)
   if worst is some(doubt) { doubt.cause } else { :certain }
 }
@@ -246,6 +333,10 @@ pub data Evidence {
   unbroken_to: Position,  // where the reel's good paper ends
 }
 
+pub spec fn Evidence.has_break(self) -> Bool {
+  any doubt in @during { doubt.cause is :broke }
+}
+
 // Whether any of the doubt's step was while this reel was being wound.
 pub spec fn Doubt.is_on(self, reel: Reel) -> Bool {
   @until > reel.cut.time and if reel.next is some(next) { @since < next.time }
@@ -277,6 +368,8 @@ pub spec fn Doubts.has_broken_before(self, reel: Reel, time: Time) -> Bool {
       and reel.cut.time <= doubt.since < time
   }
 }
+
+pub spec fn Doubts.has_broken(self, reel: Reel) -> Bool { @has_broken_before(reel, units.max_time) }
 
 // When the sheet first broke after this reel's turn-up, if that was before the next.
 pub fn Doubts.first_break(self, reel: Reel) -> Time? {
@@ -333,6 +426,12 @@ spec fn Tally.covers(self, doubt: Doubt) -> Bool {
     and @overstated_um >= doubt.overstated_um
 }
 
+spec fn Tally.is_unbroken(self) -> Bool {
+  @broken_at is none
+    and @skipped_um == 0
+    and every cause: Status { @spans.get(cause)?.cause != Status.broke }
+}
+
 // No doubt has been dropped since `earlier`, and a broken reel has got no longer.
 spec fn Tally.extends(self, earlier: Tally) -> Bool {
   (every doubt: Doubt {
@@ -343,6 +442,7 @@ spec fn Tally.extends(self, earlier: Tally) -> Bool {
 fn Tally.add(edit self, doubt: Doubt) {
   require doubt.overstated_um >= 0
   claim @covers(doubt)
+  claim if (old self).is_unbroken() and doubt.cause is not :broke { @is_unbroken() }
   claim @extends(old self)
   claim @overstated_um == old @overstated_um + doubt.overstated_um
   claim doubt.cause is :slipped
@@ -375,6 +475,7 @@ fn Tally.may_have_unwound_to(edit self, position: Position) {
   claim identical(self, Tally { ..old self, spans: @spans })
   claim @extends(old self)
   claim if (old @spans).is_empty() { @spans.is_empty() }
+  claim if (old self).is_unbroken() { @is_unbroken() }
   claim if @spans.get(:broke) is some(lost) { lost.from <= position - @overstated_um }
 
   span = @spans.get(:broke) else return
@@ -414,6 +515,10 @@ fn Tally.unwind_through(edit self, lows: [Point], time: Time) -> [Point] {
 // off again.
 fn Tally.spans_at(self, wound_to: Position) -> List<Doubt> {
   claim result.size == @spans.size
+  claim if @is_unbroken() {
+    every span in result { span.cause is not :broke }
+  }
+
   claim every doubt: Doubt {
     if @covers(doubt) {
       any span in result {
@@ -465,6 +570,10 @@ pub fn Doubts.evidence(self, reel: Reel, wound_to: Position, lows: [Point]) -> E
       and result.unbroken_to == wound_to
   }
 
+  claim if @is_valid() and not @has_broken(reel) {
+    not result.has_break() and result.unbroken_to == wound_to
+  }
+
   started = reel.cut.time
   finished = reel.next?.time
   var is_start_known = reel.cut.is_known, tally = Tally {}, later_lows = lows
@@ -492,6 +601,7 @@ pub fn Doubts.evidence(self, reel: Reel, wound_to: Position, lows: [Point]) -> E
         }
     }
 
+    invariant if @is_valid() and not @has_broken(reel) { tally.is_unbroken() }
     invariant if @is_valid() and @has_none_on(reel) {
       is_start_known == reel.cut.is_known
         and tally.spans.is_empty()
@@ -561,6 +671,11 @@ pub fn Evidence.status_of(self, defect: Defect, tolerance: Tolerance) -> Status 
     if doubt.cause is :broke and defect.position + margin >= doubt.from { result is :broke }
   }
 
+  claim if result is :broke {
+    @has_break()
+      or (@earlier is some(doubt) and doubt.cause is :broke and defect.last_seen < doubt.until)
+  }
+
   lowest = defect.position - tolerance.along_um()
   highest = defect.position + tolerance.along_um()
   var status: Status = if not @is_start_known {
@@ -593,7 +708,7 @@ pub fn Evidence.status(self, tolerance: Tolerance) -> Status {
       and @is_start_known
       and @is_end_known
       and (@finished is none or @wound_to - @start > 2000 * tolerance.along_mm))
-  claim (result is :broke) == @during.any(doubt => doubt.cause is :broke)
+  claim (result is :broke) == @has_break()
 
   if @during.max_by(doubt => doubt.cause.code) is some(doubt) { return doubt.cause }
   if not @is_start_known { return :unknown_start }

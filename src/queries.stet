@@ -35,6 +35,20 @@ pub fn summary(state: State, setup: Setup, number: ReelNumber?) -> Summary fails
       }
   }
 
+  claim if state.is_valid()
+      and succeeds
+      and state.reels.reel(number else state.reels.current()) returns asked {
+    (result.status is :broke) == state.doubts.has_broken(asked)
+      and if result.status is not :broke and asked.next is some(next) {
+        result.length_um == max(next.position - asked.cut.position, 0)
+      }
+  }
+
+  claim if state.reels.reel(number else state.reels.current()) returns asked
+      and asked.next is not none {
+    succeeds
+  }
+
   reel = state.reels.reel(number else state.reels.current())
   end = end_of(state, reel)
   evidence = evidence_on(state, reel)
@@ -74,11 +88,11 @@ pub fn Listed.new(reel: Reel, defect: Defect, status: Status) -> Listed {
   }
 }
 
-spec fn Listed.place(self) -> Place { (@position_um, @across_mm) }
+pub spec fn Listed.place(self) -> Place { (@position_um, @across_mm) }
 
 pub data Page { defects: List<Listed>, has_more: Bool }
 
-spec fn Listed.is_at(self, reel: Reel, place: Place) -> Bool {
+pub spec fn Listed.is_at(self, reel: Reel, place: Place) -> Bool {
   reel.cut.position + @position_um == place.0 and @across_mm == place.1
 }
 
@@ -103,11 +117,12 @@ spec fn is_beyond_doubt(state: State, setup: Setup, reel: Reel, defect: Defect) 
     }
 }
 
+pub spec fn Listed.is_of(self, reel: Reel, defect: Defect) -> Bool {
+  @is_at(reel, defect.place()) and @scanners == defect.scanners and @kinds == defect.kinds
+}
+
 spec fn Listed.shows(self, state: State, setup: Setup, reel: Reel, defect: Defect) -> Bool {
-  @is_at(reel, defect.place())
-    and @scanners == defect.scanners
-    and @kinds == defect.kinds
-    and if @status is :certain { is_beyond_doubt(state, setup, reel, defect) }
+  @is_of(reel, defect) and if @status is :certain { is_beyond_doubt(state, setup, reel, defect) }
 }
 
 // `after` is the position and the distance across of the last defect on the page before.

@@ -114,7 +114,7 @@ spec fn are_scraps_of(state: State, scraps: [Scrap], first: Reel, last: Reel) ->
     }
 }
 
-spec fn is_saved(state: State, reel: Reel) -> Bool {
+pub spec fn is_saved(state: State, reel: Reel) -> Bool {
   state.is_valid() and state.reels.describes(reel.cut.reel, reel)
 }
 

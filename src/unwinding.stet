@@ -25,9 +25,87 @@ data Origin {
 // The found defect is on the reel, and so is the paper before `surely_wound_to`.
 data Found { defect: Defect, surely_wound_to: Position }
 
+// Whether it's a page of just the defects that DEFECTS lists, in reverse order.
+spec fn Page.lists(self, state: State, reel: Reel, after: Place?) -> Bool {
+  (every item in @defects {
+    item.saved(state, reel) is some(defect)
+      and scrap.belongs_to(state, defect, reel.cut.reel)
+      and item.defect.is_of(reel, defect)
+      and if after is some(last) { item.defect.place() < last }
+  })
+    and (every later in 0..@defects.size, index in 0..later {
+      @defects[index].defect.place() > @defects[later].defect.place()
+    })
+    and (if @has_more { @defects.size == 1_000 } else { @defects.size <= 1_000 })
+    and every place: Place {
+      if state.defects.at(place) is some(defect)
+          and scrap.belongs_to(state, defect, reel.cut.reel) {
+        (after is some(last) and place >= (reel.cut.position + last.0, last.1))
+          or (any item in @defects { item.defect.is_at(reel, place) })
+          or (@has_more and every item in @defects {
+            (reel.cut.position + item.defect.position_um, item.defect.across_mm) > place
+          })
+      }
+    }
+}
+
+spec fn Counted.saved(self, state: State, reel: Reel) -> Defect? {
+  state.defects.at((reel.cut.position + @defect.position_um, @defect.across_mm))
+}
+
+// Whether only a doubt about the sheet's travel could put a defect elsewhere, or on another reel.
+spec fn is_surely_on(state: State, setup: Setup, reel: Reel, defect: Defect) -> Bool {
+  margin = 1000 * setup.tolerance.along_mm
+  reel.cut.reel != 0
+    and reel.next is some(end)
+    and reel.cut.position + margin <= defect.position < end.position - margin
+    and defect.last_seen <= end.time
+    and not state.defects.has_twin(defect, setup.tolerance)
+}
+
+// Whether its status admits to every doubt since `time`, and to any about which reel it's on.
+spec fn Counted.is_honest(self, state: State, setup: Setup, reel: Reel, time: Time) -> Bool {
+  @saved(state, reel) is some(defect)
+    and @defect.status.code >= state.doubts.worst_over(time, defect.last_seen).code
+    and if @defect.status is :certain {
+      is_surely_on(state, setup, reel, defect)
+        and (defect.last_seen >= reel.cut.time
+          or state.doubts.worst_over(reel.cut.time, defect.last_seen) is :certain)
+    }
+}
+
+// Whether a defect that's surely on the reel has just the worst doubt on the way to its end.
+spec fn Counted.ignores_earlier_doubts(self, state: State, setup: Setup, reel: Reel) -> Bool {
+  if @saved(state, reel) is some(defect)
+      and reel.next is some(end)
+      and is_surely_on(state, setup, reel, defect) {
+    @defect.status == state.doubts.worst_over(end.time, defect.last_seen)
+  }
+}
+
 // `after` is the position and the distance across of the last defect on the page before.
 pub fn from_outside(state: State, setup: Setup, number: ReelNumber, after: Place?) -> Page
     fails Refusal {
+  claim succeeds == (state.reels.reel(number) returns asked and asked.next is not none)
+  claim if state.is_valid() and succeeds and state.reels.reel(number) returns asked {
+    result.lists(state, asked, after)
+  }
+
+  claim if state.is_valid()
+      and succeeds
+      and state.reels.reel(number) returns asked
+      and asked.next is some(next) {
+    every item in result.defects {
+      item.is_honest(state, setup, asked, next.time)
+        and if state.doubts.has_broken(asked) {
+          item.defect.status is :broke
+        } else {
+          item.distance_um == max(next.position - asked.cut.position, 0) - item.defect.position_um
+            and item.ignores_earlier_doubts(state, setup, asked)
+        }
+    }
+  }
+
   (reel, end) = finished_reel(state, number)
   summary = queries.summary(state, setup, number)
 
@@ -52,6 +130,28 @@ pub fn from_found(
   counter_mm: u32,
   after: Place?,
 ) -> Page fails Refusal {
+  claim if state.is_valid() and state.reels.reel(number) returns asked {
+    succeeds
+      == (asked.next is not none
+        and state.defects.at((asked.cut.position + place.0, place.1)) is some(named)
+        and scrap.belongs_to(state, named, number))
+  }
+
+  claim if state.is_valid() and succeeds and state.reels.reel(number) returns asked {
+    result.lists(state, asked, if after is some(last) and last < place { last } else { place })
+  }
+
+  claim if state.is_valid()
+      and succeeds
+      and state.reels.reel(number) returns asked
+      and state.defects.at((asked.cut.position + place.0, place.1)) is some(named) {
+    every item in result.defects {
+      item.distance_um == 1000 * counter_mm + place.0 - item.defect.position_um
+        and item.is_honest(state, setup, asked, named.last_seen)
+        and if state.defects.has_twin(named, setup.tolerance) { item.defect.status is not :certain }
+    }
+  }
+
   (reel, end) = finished_reel(state, number)
   found = state.defects.get((reel.cut.position + place.0, place.1)) else fail Refusal.unknown_defect
   if not scrap.extent_of(state, reel).has(found) { fail Refusal.unknown_defect }
@@ -81,8 +181,27 @@ fn finished_reel(state: State, number: ReelNumber) -> (Reel, Cut) fails Refusal 
   fail Refusal.still_winding
 }
 
+spec fn Counted.is_from(self, state: State, setup: Setup, reel: Reel, origin: Origin) -> Bool {
+  @distance_um == origin.core_um - @defect.position_um
+    and @defect.status.code >= origin.status.code
+    and @is_honest(state, setup, reel, origin.time)
+    and if origin.time == reel.next?.time
+        and origin.status is :certain
+        and origin.found is none
+        and not state.doubts.has_broken(reel) {
+          @ignores_earlier_doubts(state, setup, reel)
+        }
+}
+
 fn page(state: State, setup: Setup, reel: Reel, end: Cut, origin: Origin, after: Place?) -> Page
     fails Refusal {
+  spec is_finished = scrap.is_saved(state, reel) and reel.next == end
+  claim if reel.next == end { succeeds }
+  claim if is_finished and succeeds { result.lists(state, reel, after) }
+  claim if is_finished and succeeds {
+    every item in result.defects { item.is_from(state, setup, reel, origin) }
+  }
+
   var defects = state.defects.within(
     scrap.extent_of(state, reel),
     after: after.map(((position_um, across_mm)) => (reel.cut.position + position_um, across_mm)),
@@ -103,6 +222,20 @@ fn count(
   origin: Origin,
   defects: [Defect],
 ) -> List<Counted> fails Refusal {
+  claim if reel.next == end { succeeds }
+  claim if succeeds { result.size == defects.size }
+  claim if succeeds {
+    every index, item in result { item.defect.is_of(reel, defects[index]) }
+  }
+
+  claim if scrap.is_saved(state, reel) and reel.next == end and succeeds {
+    every index, item in result {
+      if state.defects.at(defects[index].place()) == defects[index] {
+        item.is_from(state, setup, reel, origin)
+      }
+    }
+  }
+
   evidence = queries.evidence_on(state, reel)
   has_twin = state.defects.find_twins(defects, setup.tolerance)
   sightings = defects.map(defect => defect.last_seen)
