@@ -177,6 +177,7 @@ pub fn defects_on(state: State, setup: Setup, number: ReelNumber, after: Place?)
 }
 
 fn list(state: State, setup: Setup, reel: Reel, found: [Defect]) -> List<Listed> fails Refusal {
+  claim if state.track.end() is not none { succeeds }
   claim if succeeds { result.size == found.size }
   claim if state.is_valid() and succeeds {
     every index, item in result { item.shows(state, setup, reel, found[index]) }

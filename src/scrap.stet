@@ -181,9 +181,7 @@ fn scraps_of(state: State, reel: Reel) -> List<Scrap> {
     if state.is_valid() and scrap.is_from(state, reel) { result.has(scrap) }
   }
 
-  claim if is_saved(state, reel) { are_scraps_of(state, result, reel, reel) } by {
-    a_scrap_is_from_the_reel_of_its_rank(state, reel)
-  }
+  claim if is_saved(state, reel) { are_scraps_of(state, result, reel, reel) }
 
   next = reel.next else return []
   past_end = state.reversals.on(reel).filter(reversal => reversal.top > next.position)

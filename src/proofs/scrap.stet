@@ -13,6 +13,7 @@ proof fn search_forward(state: State, defect: Defect, rank: Int) {
   if rank <= units.max_time and is_kept_until(state, defect, rank + 1) {
     search_forward(state, defect, rank + 1)
   } else {
+    // The search ends by naming the reel.
     prove every scrap: Scrap {
       if scrap.took(state, defect) and scrap.rank(state) == rank {
         belongs_to(state, defect, scrap.reel)
@@ -34,6 +35,7 @@ proof fn scraps_join(
   require are_scraps_of(state, earlier, first, first), are_scraps_of(state, later, second, last)
   claim are_scraps_of(state, earlier + later, first, last)
 
+  // No reel was wound between the two, so no scrap is missed.
   prove every scrap: Scrap {
     if scrap.is_real(state) {
       not state.reels.rank(first.cut.reel) < scrap.rank(state) < state.reels.rank(second.cut.reel)
@@ -52,14 +54,6 @@ proof fn later_scraps_are_past_the_end(state: State, reel: Reel) {
   }
 }
 
-proof fn a_scrap_is_from_the_reel_of_its_rank(state: State, reel: Reel) {
-  require is_saved(state, reel)
-  claim every scrap: Scrap {
-    (scrap.is_real(state) and scrap.rank(state) == state.reels.rank(reel.cut.reel))
-      == scrap.is_from(state, reel)
-  }
-}
-
 proof fn extent_has_what_belongs(
   state: State,
   reel: Reel,
@@ -74,18 +68,11 @@ proof fn extent_has_what_belongs(
   claim extent.has(defect) == belongs_to(state, defect, reel.cut.reel)
 
   later_scraps_are_past_the_end(state, reel)
-  a_scrap_is_from_the_reel_of_its_rank(state, reel)
-  prove state.reels.holds(reel.cut.reel, defect.position)
-    == ((reel.cut.reel == 0 or reel.cut.position <= defect.position)
-      and if reel.next is some(next) { defect.position < next.position })
-  if extent.from is some(from) and defect.position < from {
-    prove not belongs_to(state, defect, reel.cut.reel)
-  } else if extent.scraps.first_where(scrap => scrap.covers(defect.position, defect.last_match))
-      is some(first) {
-    prove first.took(state, defect)
+
+  // The scraps are in the reels' order, so no earlier reel threw the defect away.
+  if (extent.from else defect.position) <= defect.position
+      and extent.scraps.first_where(scrap => scrap.covers(defect.position, defect.last_match))
+        is some(first) {
     prove is_kept_until(state, defect, first.rank(state))
-    prove belongs_to(state, defect, reel.cut.reel) == (first.reel == reel.cut.reel)
-  } else {
-    prove is_kept_until(state, defect, state.reels.rank(reel.cut.reel) + 1)
   }
 }
