@@ -9,13 +9,19 @@ Build it with `stet build`, and then:
 
     tmp/main --listen 127.0.0.1:7400 --setup examples/line.json --data data
 
-In another terminal, `python3 examples/demo.py 7400` plays two scanners through rollovers, a reversal, a turn-up and a break. It needs a new data folder, and prints:
+In another terminal, `python3 examples/demo.py 7400` plays two scanners through rollovers, a reversal, a turn-up and a break, and then a crew that unwinds the first reel. It needs a new data folder, and prints:
 
     reel 7: 100.0 m, certain
+      60.0 m in, 800 mm across, seen by [1, 2], certain
       95.0 m in, 1200 mm across, seen by [1, 2], certain
     reel 8: 60.0 m, broke
       20.0 m in, 300 mm across, seen by [1, 2], certain
       90.0 m in, 2500 mm across, seen by [2], broke
+    unwinding reel 7:
+      counter at 5.0 m, 1200 mm across, certain
+      counter at 40.0 m, 800 mm across, certain
+    after finding the first flaw at 2.0 m:
+      counter at 37.0 m, 800 mm across, certain
 
 There's no sign-in, so listen only on a network that you trust. The setup file is read at startup:
 
@@ -47,6 +53,13 @@ A `certain` answer can still be wrong, or a flaw be listed twice, in these ways.
 
 A flaw that's seen on both sides of a guess, a marked slip or a break may also be listed twice, as far apart as the track was out or skipped.
 
+The crew's counter reaches a `certain` flaw within the tolerance of its distance in UNWIND, and within twice that in FOUND. These limits come on top:
+- A wheel's size, a slip that isn't marked and a break that no count shows all apply, but only over the paper that the crew counts: from the outside for UNWIND, and from the found flaw for FOUND. So a FOUND clears what has built up.
+- Clocks and changes of speed apply to both.
+- A missing or mistimed TURN_UP puts UNWIND's distances out if it's the one that ends the reel. It changes none of FOUND's, but at either end it can put flaws on the wrong reel.
+- The two limits on paper that's gone after a break put no `certain` distance out. UNWIND calls all of that reel `broke`, and the flaws under one that's found are still there.
+- The server takes the crew's word. UNWIND needs a true counter that's cleared at the very outside, before any wraps are torn off. If FOUND names the wrong flaw, every distance is out by the gap between the two.
+
 ## The protocol
 A frame is the byte `A5`, a type (u8), the size of its body (u16), and the body. Numbers are big-endian. A time is in microseconds since 1970, on a clock that all the scanners and the winder share. Each request gets one reply, in order, and a write gets its reply once it's on disk.
 
@@ -56,6 +69,8 @@ A frame is the byte `A5`, a type (u8), the size of its body (u16), and the body.
 | `02` TURN_UP | new reel u32 (not 0), time u64 | `82` | empty |
 | `03` REEL | reel u32, or empty for the one being wound | `83` | reel u32, previous reel u32, start time u64, time measured up to u64, length in µm u64, finished u8, status u8 |
 | `04` DEFECTS | reel u32, and for a later page the last defect's position i64 and mm across u16 | `84` | more pages u8, and up to 1,000 of: position in µm from the core i64, mm across u16, scanners u64, kinds u64, status u8 |
+| `05` UNWIND | reel u32, and for a later page as in DEFECTS | `85` | more pages u8, and up to 1,000 of: distance in µm i64, and then a defect as in `84` |
+| `06` FOUND | reel u32, a defect's position i64 and mm across u16, the crew's counter in mm u32, and for a later page as in DEFECTS | `86` | as in `85` |
 
 A scanner sends a READING at the moment that it sees flaws, and otherwise about every 100 ms, even while the line is stopped. Its times have to increase. If a connection drops, it sends again all that wasn't acknowledged, in order, and code 4 then means that the reading was saved already. A defect's `scanners` and `kinds` have a bit for each scanner that saw it, and each kind that it was reported as.
 
@@ -79,14 +94,30 @@ A refusal is type `FF`, with a code (u8). The connection is closed after 1 and 6
 
 | Code | Meaning | Code | Meaning |
 |-|-|-|-|
-| 1 | The frame is malformed | 6 | The server is full or its store failed. A write may have been saved |
-| 2 | There's no such scanner | 7 | The time is before the track's start |
-| 3 | The count doesn't fit the counter | 8 | The reel's number is taken |
-| 4 | Something as late was saved already | 9 | There's no such reel |
-| 5 | The time is over 5 s in the future | 10 | The readings haven't reached that reel |
+| 1 | The frame is malformed | 7 | The time is before the track's start |
+| 2 | There's no such scanner | 8 | The reel's number is taken |
+| 3 | The count doesn't fit the counter | 9 | There's no such reel |
+| 4 | Something as late was saved already | 10 | The readings haven't reached that reel |
+| 5 | The time is over 5 s in the future | 11 | The reel is still being wound |
+| 6 | The server is full or its store failed. A write may have been saved | 12 | DEFECTS lists nothing on that reel at just that position and mm across |
+
+### Unwinding a reel
+The crew meets a reel's last flaw first. UNWIND and FOUND list a finished reel's flaws in that order, each with a *distance*, which is what the crew's counter will show there. The status is about that distance, so it can differ from the one in DEFECTS. Neither request saves anything, and late frames change them as they do DEFECTS.
+
+| | UNWIND | FOUND |
+|-|-|-|
+| Lists | all that DEFECTS does, in reverse order | those that follow the flaw that the crew has found |
+| Distance | the length that REEL gives, less the position. It may be negative | the counter, plus the found flaw's position, less the defect's |
+| Status | the worst doubt from the flaw's last sighting to the reel's end | the worst doubt between the two flaws' last sightings |
+| On a reel that's `broke` | all are `broke`, since nobody measured the torn end | the good paper can still be `certain` |
+
+In both, the highest of these codes is given too:
+- A flaw that DEFECTS calls `broke` stays so.
+- A flaw that may be on another reel is never certain, and within the tolerance of either turn-up it's `unclear`. Nothing on reel 0 is certain. NOTES.md has the rarer cases.
+- A defect that other scanners put close by is `slipped`. If the found flaw is such a one, all after it are.
 
 ## What's proved, and what's tested
-The numbers are those of the rules in NOTES.md. The proofs are about calls that return, and take the store's word for what its tables do. They rely on the saved reels, defects and doubts being well formed, which is proved of a new server and of every change to it.
+The numbers are those of the rules in NOTES.md. The proofs are about calls that return, and take the store's word for what its tables do. They rely on the saved reels, defects, doubts and reversals being well formed, which is proved of a new server and of every change to it.
 
 **One position for a flaw (1 and 2)**
 - The track gives a moment just one position, and growing never changes that. A flaw that leaves the backlog has a defect within the tolerance of that position plus its scanner's distance.
@@ -110,11 +141,21 @@ The numbers are those of the rules in NOTES.md. The proofs are about calls that 
 
 **Nothing lost, and one reel for each flaw (5)**
 - A flaw only leaves the backlog once it has a defect at its place, and no defect is ever removed.
-- Each position is on just one reel, and placing a cut moves no other. A reel's pages list just the saved defects that are on it, once each and in order, apart from those that may have been unwound from a reel with a break. That those are listed on the broken reel instead is only tested.
+- Each position is on just one reel, and placing a cut moves no other.
+- Every saved defect belongs to just one reel: the first that threw its paper away after a break, or else the one that holds its position. A reel's pages list just the defects that belong to it, once each and in order.
+- What was thrown away is worked out from the saved reversals. That they match what the sheet did is only tested, and that they don't overlap is checked as each is added.
 - That each accepted flaw gets into the backlog, that the backlog empties, and that a write survives a crash, are only tested.
 
 **Brief silences, unwinding and threading (7 to 9)**
 - These are only tested, with drawn cases, late frames and power failures.
+
+**Listing from the outside (10 to 12)**
+- UNWIND answers just for a finished reel, and FOUND just for a defect that belongs to one. UNWIND's pages list the same defects as DEFECTS, once each and in reverse order. FOUND's list just those after the found flaw, whatever page is asked for.
+- The distances follow the table above. UNWIND's on a broken reel are only tested.
+- No status is milder than the worst saved doubt over the travel that the table names, and on a broken reel UNWIND says `broke` of every flaw.
+- A certain flaw isn't on reel 0, is at least the tolerance from either cut, was last seen by the reel's end, and has no defect nearby that only other scanners saw. On an unbroken reel, UNWIND gives such a flaw just the worst doubt since its last sighting, so an earlier one never counts.
+- If a certain flaw was last seen before its reel's turn-up, no saved doubt falls between the two. After a found flaw with such a defect nearby, nothing is certain.
+- That the crew's counter really reaches a certain flaw is only tested. So are that FOUND's answers come out certain, that a flaw which DEFECTS calls `broke` stays so, FOUND's other rules in NOTES.md, which status a flaw gets near a cut or another defect, and the refusals' codes.
 
 **Frames that change nothing (6)**
 - A reading or a turn-up that's sent again, or refused with code 2, 3, 4, 7 or 8, leaves the saved state as it was. A new reading gets none of those codes if its scanner is in the setup, its count fits and it isn't before the track's start.
@@ -122,4 +163,4 @@ The numbers are those of the rules in NOTES.md. The proofs are about calls that 
 - No bytes can crash the frame parser.
 - The frames' layout, and refusals with codes 1, 5 and 6, are only tested.
 
-A made-up mill that knows where its flaws are tests that the parts add up. It runs four setups, including the defaults, with wheels that are off their size, clocks that differ, and flaws in rows and clusters. They go through rollovers, reversals and late frames, and through breaks, silences and stalled wheels, both singly and in bursts. One run with a small slip is held to the limit above. Other tests cut the power and fail the disk at each write, and run the built server with 64 scanners and full frames.
+A made-up mill that knows where its flaws are tests that the parts add up. It runs four setups, including the defaults, with wheels that are off their size, clocks that differ, and flaws in rows and clusters. They go through rollovers, reversals and late frames, and through breaks, silences and stalled wheels, both singly and in bursts. Its crew counts to each certain flaw, from the outside and from the other flaws. One run with a small slip is held to the limit above. Other tests cut the power and fail the disk at each write, and run the built server with 64 scanners and full frames.

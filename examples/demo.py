@@ -4,7 +4,7 @@ import struct
 import sys
 
 STATUSES = ["certain", "not wound", "unknown start", "slipped", "unclear", "broke"]
-FLAWS = {95_000: 1200, 120_000: 300, 190_000: 2500}  # mm along the sheet: mm across it
+FLAWS = {60_000: 800, 95_000: 1200, 120_000: 300, 190_000: 2500}  # mm along the sheet: mm across it
 
 server = socket.create_connection(("127.0.0.1", int(sys.argv[1]))).makefile("rwb")
 
@@ -22,6 +22,13 @@ def ask(kind, body):
 def report(scanner, time, count, paper_mm):
     flaw = struct.pack(">HB", FLAWS[paper_mm], 0) if paper_mm in FLAWS else b""
     ask(0x01, struct.pack(">BQI", scanner, time, count) + flaw)
+
+
+def show_distances(page):
+    flaws = list(struct.iter_unpack(">qqHQQB", page[1:]))
+    for distance, _, across, _, _, status in flaws:
+        print(f"  counter at {distance / 1e6} m, {across} mm across, {STATUSES[status]}")
+    return flaws
 
 
 # The sheet runs 50 m, backs up 10 m, and runs on to 160 m. Scanner 1's counter rolls over twice.
@@ -45,3 +52,11 @@ for reel in (7, 8):
     for position, across, scanners, _, status in struct.iter_unpack(">qHQQB", page[1:]):
         seen_by = [scanner for scanner in range(64) if scanners >> scanner & 1]
         print(f"  {position / 1e6} m in, {across} mm across, seen by {seen_by}, {STATUSES[status]}")
+
+print("unwinding reel 7:")
+flaws = show_distances(ask(0x05, struct.pack(">I", 7)))
+
+# The crew tore off an outer wrap before they cleared their counter, so the first flaw comes early.
+_, position, across, *_ = flaws[0]
+print("after finding the first flaw at 2.0 m:")
+show_distances(ask(0x06, struct.pack(">IqHI", 7, position, across, 2_000)))
