@@ -186,6 +186,9 @@ pub fn Doubts.gaps_um(self, since: Time, until: Time) -> Int {
 
 // Whether any of the doubt's step is between these moments, whichever comes first.
 fn Doubt.is_between(self, a: Time, b: Time) -> Bool {
+  // The two spans share some time.
+  claim if @since < @until { result == (max(@since, min(a, b)) < min(@until, max(a, b))) }
+
   a != b and @since < max(a, b) and @until > min(a, b)
 }
 
