@@ -54,7 +54,7 @@ A `certain` answer can still be wrong, or a flaw be listed twice, in these ways.
 A flaw that's seen on both sides of a guess, a marked slip or a break may also be listed twice, as far apart as the track was out or skipped.
 
 The crew's counter reaches a `certain` flaw within the tolerance of its distance in UNWIND, and within twice that in FOUND. These limits come on top:
-- A wheel's size, a slip that isn't marked and a break that no count shows all apply, but only over the paper that the crew counts: from the outside for UNWIND, and from the found flaw for FOUND. So a FOUND clears what has built up.
+- A wheel's size, a slip that isn't marked and a break that no count shows all apply, but only from the flaw's last sighting to the reel's end for UNWIND, and between the two flaws' last sightings for FOUND. So a FOUND clears what has built up.
 - Clocks and changes of speed apply to both.
 - A missing or mistimed TURN_UP puts UNWIND's distances out if it's the one that ends the reel. It changes none of FOUND's, but at either end it can put flaws on the wrong reel.
 - The two limits on paper that's gone after a break put no `certain` distance out. UNWIND calls all of that reel `broke`, and the flaws under one that's found are still there.
@@ -154,7 +154,7 @@ The numbers are those of the rules in NOTES.md. The proofs are about calls that 
 - The distances follow the table above. UNWIND's on a broken reel are only tested.
 - No status is milder than the worst saved doubt over the travel that the table names, and on a broken reel UNWIND says `broke` of every flaw.
 - A certain flaw isn't on reel 0, is at least the tolerance from either cut, was last seen by the reel's end, and has no defect nearby that only other scanners saw. On an unbroken reel, UNWIND gives such a flaw just the worst doubt since its last sighting, so an earlier one never counts.
-- If a certain flaw was last seen before its reel's turn-up, no saved doubt falls between the two. After a found flaw with such a defect nearby, nothing is certain.
+- If a certain flaw was last seen before its reel's turn-up, no saved doubt falls between the two. If only other scanners saw a defect near the found flaw, nothing after it is certain.
 - That the crew's counter really reaches a certain flaw is only tested. So are that FOUND's answers come out certain, that a flaw which DEFECTS calls `broke` stays so, FOUND's other rules in NOTES.md, which status a flaw gets near a cut or another defect, and the refusals' codes.
 
 **Frames that change nothing (6)**
