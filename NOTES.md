@@ -1,7 +1,7 @@
 # Notes
 
 ## Open questions
-- **Does a doubt after both flaws count in FOUND, if it could put one on another reel?** Only where finding the other doesn't settle it, by rule 11. The last lines below have the cases.
+- **Should a reel be correctable back to a time that it had before?** That frame is byte for byte an earlier TURN_UP that's sent again, so taking it would let a resend undo a correction, against rules 6 and 14. It's refused with 8, and a time that's 1 µs different is taken. Allowing it would take a frame of its own for corrections.
 
 ## Rules that must always hold
 1. A flaw that two scanners see is listed once, at one position.
@@ -16,6 +16,8 @@
 10. UNWIND lists every flaw that DEFECTS does, once. FOUND lists every one after the found flaw, once.
 11. A flaw that UNWIND or FOUND calls certain is on that reel. Within README.md's limits, the crew's counter reaches it within the tolerance of its distance, or twice that after FOUND.
 12. A doubt that was over before a flaw was first seen never makes it uncertain in UNWIND, on a reel that hasn't broken and surely holds it.
+13. After a turn-up is corrected, both reels' lengths and positions are those that the right time would have given, and no status is milder.
+14. An acknowledged correction is never lost, even if the power fails.
 
 ## Other rules
 - Only a TURN_UP starts a reel. The scanners and the winder share a clock, which isn't checked.
@@ -24,9 +26,11 @@
 - A count may imply 2% more time than passed at top speed, plus 5 ms and one count, before it's a break.
 - Lengths are as the wheel nearest the reel measures them. Another scanner takes over while that one is silent or its counts are unclear.
 - A reading shows in answers once every scanner has reported on that moment. A scanner that's more than twice `max_silence_ms` behind isn't waited for, and nor is any once 10,000 readings and flaws are waiting.
-- A late frame can change an answer, even for a finished reel: a turn-up moves defects to the new reel, and a reading can add a defect or a doubt.
+- A late frame can change an answer, even for a finished reel: a turn-up moves defects to the new reel, its correction moves them either way, and a reading can add a defect or a doubt.
 - A defect keeps the position of the first sighting that's placed. Flaws of any kinds within the tolerance of it are that defect.
 - Reel 0 holds whatever was wound before the first turn-up, and nothing on it is certain. Reel numbers needn't increase, but can't be used twice. Turn-ups come in order of time, and can't be taken back.
+- The newest reel's turn-up can be moved by up to 60 s at a time, but has to stay after the one before. Any other new time for a reel is refused with 8, even if it's in the future or too old as well.
+- A correction lifts a doubt that was only raised because the counts backed up past the wrong start. It stays if that step is in doubt for another reason too, or if it was saved by a version that had no corrections.
 - One scanner's impossible jump is a break for the whole line. The reel's length stops there. Flaws that weren't wound yet, or are seen before the next reel's paper, stay listed on that reel as `broke`, at positions past its end. Some can land on the next reel instead, never as certain, if the break is reported late, follows a reversal, or shares its step with the turn-up.
 - A scanner that returns from a silence of up to 60 s with a possible count that doesn't fit the track has slipped, all through that silence. One whose count is impossible, or doesn't fit after a longer silence, is taken to have restarted, if another measured meanwhile. But any stop in that time is unclear, even after a break, and an impossible count is a break if all were silent together for over `max_silence_ms`.
 - A broken reel ends at the furthest that it's unwound before the next turn-up. Travel that every wheel counts is taken as wound, and travel that one didn't count isn't. Flaws on the unwound paper stay listed on that reel, at the same positions, as `broke`. But one that a flaw in the new sheet happens to match is listed on the new reel alone, by rule 5.
