@@ -247,7 +247,7 @@ test "frames that are refused or sent again leave no trace in the answers" {
         (reading(1, future, 0, [(9, 0)]), 5),
         (turn_up(2, 0), 4),
         (turn_up(2, future), 5),
-        (turn_up(1, time + 1), 8),
+        (turn_up(1, time + 60_000_001), 8),
       ] {
         expect send("again", request) == refusal(u8(code))
       }
@@ -260,9 +260,12 @@ test "frames that are refused or sent again leave no trace in the answers" {
   })
 }
 
-test "of two winders that give one number to different turn-ups, just one succeeds" {
+test "of two winders that give one number to turn-ups over 60 s apart, just one succeeds" {
   with_server(() => {
-    replies = simulate(only: [], () => tasks.map_index(2, i => send("winder-{i}", turn_up(7, i))))
+    replies = simulate(only: [], () => tasks.map_index(2, i => {
+      send("winder-{i}", turn_up(7, 60_000_001 * i))
+    }))
+
     expect replies.sorted() == [frame(0x82, []), refusal(8)]
   })
 }

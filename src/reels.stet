@@ -7,6 +7,9 @@ import ./units { Position, Time }
 // The mill's own number for a reel. Reel 0 is whatever was wound before the first turn-up.
 pub type ReelNumber = u32
 
+// How far one correction may move a turn-up, in microseconds.
+const max_correction = 60_000_000
+
 // Where a reel starts.
 pub data Cut { reel: ReelNumber, time: Time, position: Position, is_known: Bool }
 
@@ -99,25 +102,43 @@ pub spec fn Reels.has_turn_up(self, reel: ReelNumber, time: Time) -> Bool {
   @turn_ups.row(reel) == time
 }
 
-// A turn-up may be sent again, which changes nothing. Returns whether it was new.
-pub fn Reels.turn_up(edit self, track: Track, reel: ReelNumber, time: Time) -> Bool fails Refusal {
+// The first reel that's turned up at this time or later.
+fn Reels.first_from(self, time: Time) -> ReelNumber? {
+  @cuts.all().from(time).next()?.value().reel else @ahead.all().from(time).next()?.value()
+}
+
+// The reel with the latest turn-up, whether or not the track has reached it.
+fn Reels.newest(self) -> ReelNumber { @ahead.all().reversed().next()?.value() else @current() }
+
+// Whether the reel has been turned up at another time, which can't be corrected to this one.
+fn Reels.is_taken(self, reel: ReelNumber, time: Time) -> Bool {
+  was = @turn_ups.get(reel) else return false
+  time != was and (reel != @newest() or (time - was).abs() > max_correction)
+}
+
+// Starts a new reel, or corrects the newest one's start. Returns the time from which the track is
+// divided differently, or none if the turn-up was only sent again.
+pub fn Reels.turn_up(edit self, track: Track, reel: ReelNumber, time: Time) -> Time? fails Refusal {
   claim if (old self).is_valid() { @is_valid() }
   claim if fails or (old self).has_turn_up(reel, time) { identical(self, old self) }
   claim succeeds == @has_turn_up(reel, time)
-  claim if succeeds { result == not (old self).has_turn_up(reel, time) }
+  claim if succeeds { (result is none) == (old self).has_turn_up(reel, time) }
 
-  if @turn_ups.get(reel) == time { return false }
-  if reel == 0 or @turn_ups.has(reel) { fail Refusal.reel_taken }
-  if @ahead.all().from(time).next() is not none or @cuts.all().from(time).next() is not none {
-    fail Refusal.out_of_order
-  }
-
+  was = @turn_ups.get(reel)
+  if was == time { return none }
+  if reel == 0 or @is_taken(reel, time) { fail Refusal.reel_taken }
+  if @first_from(time) is some(other) and other != reel { fail Refusal.out_of_order }
   if track.has_forgotten(time) { fail Refusal.too_old }
 
-  @turn_ups.insert(reel, time)
+  if was is some(wrong) {
+    @ahead.remove(wrong)
+    @cuts.remove(wrong)
+  }
+
+  @turn_ups.put(reel, time)
   @ahead.insert(time, reel)
   @place_cuts(track)
-  true
+  min(was else time, time)
 }
 
 // Finds where the sheet was cut, for each turn-up that the track has reached.

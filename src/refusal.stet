@@ -7,7 +7,7 @@ pub table Refusal | code: u8 {
   in_the_future   | 5  // The time is well ahead of the server's clock.
   unavailable     | 6  // The store failed, or the server is full. A write may have been saved.
   too_old         | 7  // The server no longer knows, or never knew, where the sheet was at that time.
-  reel_taken      | 8  // An earlier reel has that number.
+  reel_taken      | 8  // A reel has that number, and can't be corrected to that time.
   unknown_reel    | 9  // No turn-up has named that reel.
   not_reached     | 10  // The scanners' readings haven't reached the reel's start yet.
   still_winding   | 11  // The reel has no outside yet.

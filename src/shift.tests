@@ -110,10 +110,17 @@ pub fn Shift.frames_in(self, order: Order) -> List<Frame> {
 // A reel's length and status, and each defect's position and status.
 pub data Answer { length: (Int, Status), flaws: List<(Int, Status)> }
 
-// A new server's state, once it has all the frames.
-pub fn Shift.deliver(self, order: Order) -> State {
-  var state = State()
-  for frame in @frames_in(order) {
+pub fn Answer.new(state: State, setup: Setup, reel: u32) -> Answer {
+  summary = queries.summary(state, setup, reel)
+  page = queries.defects_on(state, setup, reel, none)
+  Answer {
+    length: (summary.length_um / 1000, summary.status),
+    flaws: page.defects.map(defect => (defect.position_um / 1000, defect.status)),
+  }
+}
+
+pub fn Shift.send(self, edit state: State, frames: [Frame]) {
+  for frame in frames {
     match frame {
       :reading(id, reading) => {
         count = u32(Int(reading.count) % @setup.scanners[id - 1].encoder.lap())
@@ -122,19 +129,17 @@ pub fn Shift.deliver(self, order: Order) -> State {
       :turn_up(reel, time) => state.turn_up(@setup, reel, time)
     }
   }
+}
 
+// A new server's state, once it has all the frames.
+pub fn Shift.deliver(self, order: Order) -> State {
+  var state = State()
+  @send(edit state, @frames_in(order))
   state
 }
 
 // What that server says of reel 1, reel 2 and so on.
 pub fn Shift.answers(self, order: Order) -> List<Answer> {
   state = @deliver(order)
-  List.filled_by(Int(@reel), index => {
-    summary = queries.summary(state, @setup, u32(index + 1))
-    page = queries.defects_on(state, @setup, summary.reel, none)
-    Answer {
-      length: (summary.length_um / 1000, summary.status),
-      flaws: page.defects.map(defect => (defect.position_um / 1000, defect.status)),
-    }
-  })
+  List.filled_by(Int(@reel), index => Answer(state, @setup, u32(index + 1)))
 }

@@ -163,8 +163,9 @@ pub fn State.turn_up(edit self, setup: Setup, reel: ReelNumber, time: Time) fail
   claim identical(self, State { ..old self, reels: @reels, doubts: @doubts })
   claim succeeds == @reels.has_turn_up(reel, time)
 
-  is_new = @reels.turn_up(@track, reel, time)
-  if is_new { @doubt_overruns(setup, since: time) }
+  // After a correction, that can be up to 60 s before the history, in the track's spare points.
+  since = @reels.turn_up(@track, reel, time) else return
+  @doubt_overruns(setup, since)
 }
 
 // Takes the track as far as the scanners' readings allow, and places what it has reached.
