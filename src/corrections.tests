@@ -78,6 +78,22 @@ test "a correction moves a turn-up by 60 s at most, from the time that it has no
   for ms in [220_000, 160_001, 100_001, 40_001] { bench.turn_up(2, ms) }
 }
 
+test "a frame that's sent again doesn't undo a correction" {
+  var bench = mistimed_shift().bench(:first_leads)
+  for ms in [102_500, 110_000, 110_000] { bench.turn_up(2, ms) }
+  for ms in [100_000, 102_500] { expect bench.turn_up(2, ms) fails :reel_taken }
+  expect bench.answers() == at_110
+
+  bench.state.turn_up(bench.setup, 2, 100_000_001)
+  expect bench.answers()[0] == reel_of(2_000, [100, 150, 1_000, 1_950])
+}
+
+test "a time that one reel has had is free for the next" {
+  var bench = mistimed_shift().bench(:first_leads)
+  for (reel, ms) in [(2, 95_000), (3, 101_000), (3, 100_000)] { bench.turn_up(u32(reel), ms) }
+  expect bench.answers()[1] == reel_of(100, [50])
+}
+
 test "only the newest reel can be corrected, and it stays after the one before" {
   var bench = mistimed_shift().bench(each(Order.all))
   bench.turn_up(3, 130_000)

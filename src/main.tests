@@ -3,6 +3,7 @@ import json
 import tasks
 import server/scenarios { checkpoint, power_loss, send_sigterm, set_disk_fault, start, write_bytes }
 import ./breaks
+import ./corrections { at_110, mistimed_shift }
 import ./doubts { Status }
 import ./refusal as refusals
 import ./shift { Answer, Shift }
@@ -402,5 +403,57 @@ test "the crew can work through a broken reel, with distances that may be negati
       == last_page([1_980, 1_950, 1_000, 150, 100].map(m => (1_970 - m, m, Status.broke)))
     expect client.parse_found(send("crew", ask_found(1, flaw_at(1_950_000_000), 35_000)))
       == last_page([(985, 1_000, :certain), (1_835, 150, :certain), (1_885, 100, :certain)])
+  })
+}
+
+// ## Corrections
+
+const accepted: List<u8> = frame(0x82, [])
+
+test "a correction outlasts a power failure, and the frame that it corrected being sent again" {
+  set_time_limit(120s)
+  after_restart(mistimed_shift(), () => {
+    expect send("operator", turn_up(2, 160_000_001)) == refusal(8)
+    expect send("operator", turn_up(2, 110_000_000)) == accepted
+
+    power_loss()
+    start([])
+    expect send("winder", turn_up(2, 100_000_000)) == refusal(8)
+    expect send("winder", turn_up(2, 110_000_000)) == accepted
+    expect [answer("office", 1), answer("office", 2)] == at_110
+  })
+}
+
+fn start_of(reel: u32) -> u64 { client.parse_reel(send("office", ask_reel(reel))).started }
+
+// This runs many times, with a crash, a power loss or a failed disk at each write and sync in turn.
+test "whatever fails, an acknowledged correction is kept, and none is half made" {
+  set_time_limit(120s)
+  with_server(() => {
+    readings = [0, 1, 2, 3].flat_map(second => reading_at(1, second) + reading_at(2, second))
+    _ = send("setup", turn_up(1, 0) + turn_up(2, 2_000_000) + readings)
+    reply = simulate(() => send("operator", turn_up(2, 2_750_000)))
+
+    power_loss()
+    start([])
+    is_kept = reply == accepted or start_of(2) != 2_000_000
+    expect (start_of(2), listing(1), listing(2))
+      == if is_kept {
+        (2_750_000, [(50_000, 0b110)], [])
+      } else {
+        (2_000_000, [], [(10_000, 0b110)])
+      }
+
+    expect send("winder", turn_up(2, 2_000_000)) == if is_kept { refusal(8) } else { accepted }
+  })
+}
+
+test "of a correction and a turn-up that would come before it, just one succeeds" {
+  with_server(() => {
+    readings = [0, 1, 2, 3].flat_map(second => reading_at(1, second) + reading_at(2, second))
+    _ = send("setup", turn_up(1, 0) + readings)
+    requests = [turn_up(1, 2_000_000), turn_up(2, 1_000_000)]
+    replies = simulate(only: [], () => tasks.map_index(2, i => send("winder-{i}", requests[i])))
+    expect replies == if start_of(1) == 0 { [refusal(8), accepted] } else { [accepted, refusal(4)] }
   })
 }

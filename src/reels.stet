@@ -24,6 +24,8 @@ pub type Reels {
   // A turn-up is in `ahead` until the track reaches it, and from then on in `cuts`.
   ahead: store.Table<Time, ReelNumber> = store.Table(),
   cuts: store.Table<Time, Cut> = store.Table(),
+  // The times that have been corrected, each with the one that replaced it.
+  corrected: store.Table<(ReelNumber, Time), Time> = store.Table(),
 }
 
 pub Reels is store.Tables
@@ -113,7 +115,10 @@ fn Reels.newest(self) -> ReelNumber { @ahead.all().reversed().next()?.value() el
 // Whether the reel has been turned up at another time, which can't be corrected to this one.
 fn Reels.is_taken(self, reel: ReelNumber, time: Time) -> Bool {
   was = @turn_ups.get(reel) else return false
-  time != was and (reel != @newest() or (time - was).abs() > max_correction)
+  if time == was { return false }
+
+  // A time that the reel has had before may be an old frame that's sent again.
+  reel != @newest() or (time - was).abs() > max_correction or @corrected.has((reel, time))
 }
 
 // Starts a new reel, or corrects the newest one's start. Returns the time from which the track is
@@ -133,6 +138,7 @@ pub fn Reels.turn_up(edit self, track: Track, reel: ReelNumber, time: Time) -> T
   if was is some(wrong) {
     @ahead.remove(wrong)
     @cuts.remove(wrong)
+    @corrected.put((reel, wrong), time)
   }
 
   @turn_ups.put(reel, time)
