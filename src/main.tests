@@ -424,6 +424,17 @@ test "a correction outlasts a power failure, and the frame that it corrected bei
   })
 }
 
+test "a correction that's in the future is refused with 5, unless it couldn't be made anyway" {
+  with_server(() => {
+    now = Clock.now().micros()
+    _ = send("winder", turn_up(1, now - 1_000_000) + turn_up(2, now))
+    expect send("winder", turn_up(2, now + 60_000_000)) == refusal(5)
+    expect send("winder", turn_up(2, now + 60_000_001)) == refusal(8)
+    expect send("winder", turn_up(1, now + 50_000_000)) == refusal(8)
+    expect send("winder", turn_up(2, now + 4_000_000)) == accepted
+  })
+}
+
 fn start_of(reel: u32) -> u64 { client.parse_reel(send("office", ask_reel(reel))).started }
 
 // This runs many times, with a crash, a power loss or a failed disk at each write and sync in turn.

@@ -113,7 +113,7 @@ fn Reels.first_from(self, time: Time) -> ReelNumber? {
 fn Reels.newest(self) -> ReelNumber { @ahead.all().reversed().next()?.value() else @current() }
 
 // Whether the reel has been turned up at another time, which can't be corrected to this one.
-fn Reels.is_taken(self, reel: ReelNumber, time: Time) -> Bool {
+pub fn Reels.is_taken(self, reel: ReelNumber, time: Time) -> Bool {
   was = @turn_ups.get(reel) else return false
   if time == was { return false }
 

@@ -61,12 +61,14 @@ fn read_request(edit connection: listener.Connection) -> Request? {
 fn respond(request: Request, setup: Setup) -> List<u8> {
   match request {
     :reading(scanner, reading) => {
-      check_not_in_future(reading.time)
+      if is_in_future(reading.time) { fail Refusal.in_the_future }
       change(state => protocol.reading_reply(state.report(setup, scanner, reading)))
     }
     :turn_up(reel, time) => {
-      check_not_in_future(time)
+      is_too_soon = is_in_future(time)
       change(state => {
+        // A reel that can't be corrected to this time is refused for that, whatever the clock says.
+        if is_too_soon and not state.reels.is_taken(reel, time) { fail Refusal.in_the_future }
         state.turn_up(setup, reel, time)
         protocol.turn_up_reply()
       })
@@ -82,9 +84,7 @@ fn respond(request: Request, setup: Setup) -> List<u8> {
   }
 }
 
-fn check_not_in_future(time: Time) {
-  if time > (Clock.now() + max_clock_lead).micros() { fail Refusal.in_the_future }
-}
+fn is_in_future(time: Time) -> Bool { time > (Clock.now() + max_clock_lead).micros() }
 
 fn read(answer: pure fn(State) -> List<u8> fails Refusal allowing marks.Rows) -> List<u8> {
   store.read_state(database.state(), state => answer(state))
