@@ -3,7 +3,7 @@ import ./doubts { Status }
 import ./helpers { Bench, two_scanners }
 import ./queries
 import ./setup { Setup }
-import ./shift { Answer, Order, Shift, prompt_orders }
+import ./shift { Answer, Frame, Order, Shift, prompt_orders }
 import ./unwinding
 
 const flaws_ms: List<Int> = [4_500, 7_000, 49_500, 97_000, 104_500, 114_500]
@@ -188,4 +188,131 @@ test "a turn-up can't be moved to before the oldest point that's remembered" {
   expect bench.turn_up(1, 3_999) fails :too_old
   bench.turn_up(1, 4_000)
   expect Answer(bench.state, bench.setup, 1) == reel_of(10, [])
+}
+
+// ## Against a server that was told the right time
+
+// The same frames for two servers, but one is first told the wrong time for reel 2.
+data Twins { corrected: Bench, right: Bench }
+
+// The shift has reel 2's wrong turn-up. Its corrections arrive this many frames after that.
+fn Shift.twins(self, order: Order, times_ms: [Int], delay: Int = 1_000_000) -> Twins {
+  frames = @frames_in(order)
+  wrong = frames.find_where(frame => frame is :turn_up(2, _)) else panic("reel 2 is turned up")
+  later = min(wrong + 1 + delay, frames.size)
+  corrections = times_ms.map(ms => Frame.turn_up(2, 1000 * ms))
+
+  var twins = Twins { corrected: Bench { setup: @setup }, right: Bench { setup: @setup } }
+  @send(edit twins.corrected.state, frames[..later] + corrections + frames[later..])
+  @send(edit twins.right.state, frames[..wrong] + corrections.last_items(1) + frames[wrong + 1..])
+
+  // Reel 2 has to be finished for UNWIND and FOUND.
+  twins.corrected.turn_up(3, @now)
+  twins.right.turn_up(3, @now)
+  twins
+}
+
+// Each length, position and distance that the four requests give, with its status.
+fn Bench.all_answers(self) -> List<(Int, Status)> {
+  var answers = List<(Int, Status)>()
+  for reel in u32(0)..=@state.reels.current() {
+    summary = queries.summary(@state, @setup, reel)
+    defects = queries.defects_on(@state, @setup, reel, none).defects
+    answers.push((summary.length_um, summary.status))
+    answers.append(defects.map(defect => (defect.position_um, defect.status)))
+    if not summary.is_finished { continue }
+
+    pages = [unwinding.from_outside(@state, @setup, reel, none)] + defects.map(defect => {
+      unwinding.from_found(@state, @setup, reel, (defect.position_um, defect.across_mm), 0, none)
+    })
+
+    for page in pages {
+      answers.append(page.defects.map(item => (item.distance_um, item.defect.status)))
+    }
+  }
+
+  answers
+}
+
+fn Twins.expect_none_milder(self) {
+  (answers, right) = (@corrected.all_answers(), @right.all_answers())
+  expect answers.map(answer => answer.0) == right.map(answer => answer.0)
+  for index, (_, status) in answers { expect status.code >= right[index].1.code }
+}
+
+fn Twins.expect_same(self) { expect @corrected.all_answers() == @right.all_answers() }
+
+// Reel 2 is said to have begun at 5 s, and from 6 s to 8 s the counts back up past that.
+fn overrun_shift(speed_2: Int) -> Shift {
+  var line = Shift([4_300, 4_400, 4_500, 4_600, 12_000])
+  line.run(5_000, 20, 20)
+  line.turn_up()
+  line.run(1_000, 20, 20)
+  line.run(2_000, -20, speed_2)
+  line.run(12_000, 20, 20)
+  line
+}
+
+test "a doubt that only the wrong start raised is lifted" {
+  twins = overrun_shift(speed_2: -20).twins(each(Order.all), [11_000])
+  expect twins.corrected.answers() == [reel_of(140, [96, 98, 100, 102]), reel_of(180, [30])]
+}
+
+test "that doubt stays if its step has another" {
+  twins = overrun_shift(speed_2: 0).twins(each(prompt_orders), [11_000])
+  expect twins.right.answers()[0].length == (140_000, :slipped)
+  expect twins.corrected.answers()[0].length == (140_000, :unclear)
+  twins.expect_none_milder()
+}
+
+// If that doubt stayed, it would turn the first flaw's `unclear` into `unknown start`.
+test "a turn-up can be corrected into the step that backed up past the wrong start" {
+  var line = Shift([4_400])
+  line.run(5_000, 20, 20)
+  line.turn_up()
+  line.run(100, -21, -21)
+  line.run(6_000, 20, 20)
+  twins = line.twins(each(Order.all), [5_099])
+  expect twins.corrected.answers()[1].flaws == [(79, :unclear)]
+  twins.expect_same()
+}
+
+type Tenths = Int where 1 <= it <= 15   // of a second
+type Speed = Int where -25 <= it <= 25  // in meters a second
+type Thousandths = Int where 1 <= it <= 1_000
+
+type Event = runs(Tenths, Speed) | slips(Tenths, Speed, Speed) | breaks(is_first_jumping: Bool)
+type Events = List<Event> where it.size <= 6
+
+fn Shift.undergo(edit self, event: Event) {
+  match event {
+    :runs(tenths, speed) => @run(100 * tenths, speed, speed)
+    :slips(tenths, speed_1, speed_2) => @run(100 * tenths, speed_1, speed_2)
+    :breaks(is_first_jumping) => @break_sheet(if is_first_jumping { 1 } else { 2 })
+  }
+}
+
+test "whatever the sheet does, corrections give what the right time would have, and none milder" (
+  before: Events,
+  after: Events,
+  attempt: Thousandths?,
+  right: Thousandths,
+  order: Order,
+  delay: u8,
+) {
+  var line = Shift(List.filled_by(60, index => 300 * (index + 1)))
+  line.run(1_000, 20, 20)
+  for event in before { line.undergo(event) }
+  line.turn_up()
+  var times_ms: List<Int> = [line.now]
+  for event in after { line.undergo(event) }
+
+  // Each correction is to that share of the time so far.
+  for share in [attempt else right, right] { times_ms.push_unique(line.now * share / 1_000) }
+  if times_ms.size == 1 { return }
+  line.run(5_000, 20, 20)
+
+  twins = line.twins(order, times_ms[1..], delay)
+  twins.expect_none_milder()
+  if (before + after).all(event => event is :runs(_, _)) { twins.expect_same() }
 }

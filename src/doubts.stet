@@ -1,7 +1,7 @@
 // The steps of the track that can't be trusted, and which positions they make uncertain.
 import server/store
 import ./defects { Defect }
-import ./reels { Reel }
+import ./reels { Reel, ReelNumber }
 import ./setup { Setup, Tolerance }
 import ./track { Point }
 import ./units { Position, Time }
@@ -39,6 +39,10 @@ pub data Doubt {
 
   // For a slip in which no wheel counted backward, how far wheels fell behind the track.
   lag_um: Int? = none,
+
+  // If the step is only in doubt for backing up past a cut, the newest reel when that was found.
+  // Correcting that reel's turn-up may lift the doubt.
+  overrun: ReelNumber? = none,
 }
 
 // Each row is one step of the track, under the time that it ends. So rows never overlap.
@@ -75,6 +79,7 @@ spec fn Doubt.includes(self, other: Doubt) -> Bool {
     and @cause.code >= other.cause.code
     and @from <= other.from
     and @overstated_um >= other.overstated_um
+    and if other.overrun is none { @overrun is none }
 }
 
 spec fn Doubt.is_about(self, from: Point, to: Point) -> Bool {
@@ -143,6 +148,7 @@ fn Doubt.widened_by(self, other: Doubt) -> Doubt {
     reversal_um: if other.cause is :broke { lost_um } else { max(@reversal_um, other.reversal_um) },
     gap_um: other.gap_um,
     lag_um: if @lag_um is some(lag) and other.lag_um is some(more) { lag + more } else { none },
+    overrun: if other.overrun is none { none } else { @overrun },
   }
 }
 
@@ -167,6 +173,13 @@ pub fn Doubts.add(edit self, doubt: Doubt) {
   }
 
   @rows.put(doubt.until, doubt)
+}
+
+// Lifts the overruns after this time that were found while this reel was the newest.
+pub fn Doubts.lift_overruns(edit self, reel: ReelNumber, since: Time) {
+  for (until, doubt) in @rows.all().after(since).to_list() {
+    if doubt.overrun == reel { @rows.remove(until) }
+  }
 }
 
 pub fn Doubts.has_any_after(self, time: Time) -> Bool { @rows.all().after(time).next() is not none }

@@ -110,7 +110,7 @@ fn Reels.first_from(self, time: Time) -> ReelNumber? {
 }
 
 // The reel with the latest turn-up, whether or not the track has reached it.
-fn Reels.newest(self) -> ReelNumber { @ahead.all().reversed().next()?.value() else @current() }
+pub fn Reels.newest(self) -> ReelNumber { @ahead.all().reversed().next()?.value() else @current() }
 
 // Whether the reel has been turned up at another time, which can't be corrected to this one.
 pub fn Reels.is_taken(self, reel: ReelNumber, time: Time) -> Bool {

@@ -3,7 +3,7 @@ import server/saved_state
 import server/store
 import ./backlog { Backlog, Entry }
 import ./defects { Defects }
-import ./doubts { Doubts }
+import ./doubts { Doubt, Doubts }
 import ./drift { Drifts }
 import ./reels { ReelNumber, Reels }
 import ./refusal { Refusal }
@@ -165,6 +165,7 @@ pub fn State.turn_up(edit self, setup: Setup, reel: ReelNumber, time: Time) fail
 
   // After a correction, that can be up to 60 s before the history, in the track's spare points.
   since = @reels.turn_up(@track, reel, time) else return
+  @doubts.lift_overruns(reel, since)
   @doubt_overruns(setup, since)
 }
 
@@ -389,7 +390,10 @@ fn State.doubt_overruns(edit self, setup: Setup, since: Time) {
     if to.position >= from.position { return }
     cut = @reels.cut_before(to.time)
     if cut.is_known and to.position < cut.position - setup.tolerance.along_um() <= from.position {
-      @doubts.add(doubts.unmeasured(setup, from, to, :unclear))
+      @doubts.add(Doubt {
+        ..doubts.unmeasured(setup, from, to, :unclear),
+        overrun: @reels.newest(),
+      })
     }
   })
 }
