@@ -277,11 +277,30 @@ test "a turn-up can be corrected into the step that backed up past the wrong sta
   twins.expect_same()
 }
 
+test "backing up past the wrong start doesn't change how another scanner takes over" {
+  var line = Shift([])
+  line.wheels[1].period_ms = 700
+  line.run(5_000, 20, 20)
+  line.turn_up()
+  line.run(100, -20, -20)
+  line.silence(1, 10_000)
+  line.run(6_000, 20, 20)
+  twins = line.twins(:first_leads, [7_000])
+  expect twins.corrected.answers()[0] == reel_of(136, [])
+  twins.expect_same()
+}
+
 type Tenths = Int where 1 <= it <= 15   // of a second
 type Speed = Int where -25 <= it <= 25  // in meters a second
 type Thousandths = Int where 1 <= it <= 1_000
 
-type Event = runs(Tenths, Speed) | slips(Tenths, Speed, Speed) | breaks(is_first_jumping: Bool)
+type Event =
+  | runs(Tenths, Speed)
+  | slips(Tenths, Speed, Speed)
+  | breaks(is_first_jumping: Bool)
+  | goes_silent(is_first: Bool, Tenths)
+  | reports_every(is_first: Bool, Tenths)
+
 type Events = List<Event> where it.size <= 6
 
 fn Shift.undergo(edit self, event: Event) {
@@ -289,6 +308,9 @@ fn Shift.undergo(edit self, event: Event) {
     :runs(tenths, speed) => @run(100 * tenths, speed, speed)
     :slips(tenths, speed_1, speed_2) => @run(100 * tenths, speed_1, speed_2)
     :breaks(is_first_jumping) => @break_sheet(if is_first_jumping { 1 } else { 2 })
+    :goes_silent(is_first, tenths) => @silence(if is_first { 1 } else { 2 }, 300 * tenths)
+    :reports_every(is_first, tenths) =>
+      @wheels[if is_first { 0 } else { 1 }].period_ms = 100 * tenths
   }
 }
 
@@ -310,7 +332,7 @@ test "whatever the sheet does, corrections give what the right time would have, 
   // Each correction is to that share of the time so far.
   for share in [attempt else right, right] { times_ms.push_unique(line.now * share / 1_000) }
   if times_ms.size == 1 { return }
-  line.run(5_000, 20, 20)
+  line.run(10_000, 20, 20)
 
   twins = line.twins(order, times_ms[1..], delay)
   twins.expect_none_milder()

@@ -182,7 +182,10 @@ pub fn Doubts.lift_overruns(edit self, reel: ReelNumber, since: Time) {
   }
 }
 
-pub fn Doubts.has_any_after(self, time: Time) -> Bool { @rows.all().after(time).next() is not none }
+// Overruns don't count, so that the track never depends on a turn-up that may be corrected.
+pub fn Doubts.is_measured_after(self, time: Time) -> Bool {
+  @rows.all().after(time).all(row => row.value().overrun is not none)
+}
 
 // How far the track skipped for breaks in this time.
 pub fn Doubts.gaps_um(self, since: Time, until: Time) -> Int {

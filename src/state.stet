@@ -231,7 +231,7 @@ fn State.follow(edit self, setup: Setup, step: Step, candidates: [Entry]) {
     or (not is_measured and candidates.any(entry => entry.step.verdict is :broke))
 
   if is_measured and not has_broken {
-    is_clean_handover = step.since < start.time and not @doubts.has_any_after(step.since)
+    is_clean_handover = step.since < start.time and @doubts.is_measured_after(step.since)
     @track.extend(step, if is_clean_handover { @track.handover_correction(step) } else { 0 })
   } else {
     // The track skips the paper that was on its way to the reel at a break. So that paper's defects
