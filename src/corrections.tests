@@ -290,6 +290,19 @@ test "backing up past the wrong start doesn't change how another scanner takes o
   twins.expect_same()
 }
 
+test "a break in the step that backs up past the start loses as much, whichever is known first" {
+  var line = Shift([4_200, 4_300])
+  line.run(5_000, 20, 20)
+  line.wheels[1].count += 500_000
+  line.run(100, -20, -20)
+  line.run(1_000, 20, 20)
+  line.turn_up()
+  line.run(6_000, 20, 20)
+  twins = line.twins(:second_is_late, [5_040, 5_050].last_items(each(1, 2)))
+  expect twins.right.answers()[0].flaws == [(94_000, :certain), (96_000, :broke)]
+  twins.expect_same()
+}
+
 type Tenths = Int where 1 <= it <= 15   // of a second
 type Speed = Int where -25 <= it <= 25  // in meters a second
 type Thousandths = Int where 1 <= it <= 1_000

@@ -134,8 +134,19 @@ fn Doubt.widened_by(self, other: Doubt) -> Doubt {
   claim result.until == @until and result.includes(self) and result.cause.code >= other.cause.code
   claim @since != other.since or @cause is :broke or result.includes(other)
 
-  // The wheels are bound to disagree with the track in a break.
-  if @cause is :broke { return self }
+  if @cause is :broke {
+    // The wheels are bound to disagree with the track in a break.
+    if other.overrun is none { return self }
+
+    // A correction can bring an overrun late, and it loses as much as if it had come first.
+    more_um = max(other.overstated_um - @overstated_um, 0)
+    return Doubt {
+      ..self,
+      from: @from - more_um,
+      overstated_um: @overstated_um + more_um,
+      reversal_um: @reversal_um + more_um,
+    }
+  }
 
   // Paper that may have been off the reel when the sheet broke is lost for good.
   overstated_um = max(@overstated_um, other.overstated_um)
