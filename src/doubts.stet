@@ -57,7 +57,10 @@ pub spec fn Doubts.at(self, until: Time) -> Doubt? { @rows.row(until) }
 pub spec fn Doubts.is_valid(self) -> Bool {
   (every until: Time {
     if @at(until) is some(doubt) {
-      doubt.since < doubt.until and doubt.until == until and doubt.overstated_um >= 0
+      doubt.since < doubt.until
+        and doubt.until == until
+        and doubt.overstated_um >= 0
+        and (doubt.overrun is none or doubt.cause is :unclear)
     }
   })
     and every until: Time, later: Time {
@@ -71,6 +74,15 @@ pub spec fn Doubts.is_valid(self) -> Bool {
 pub spec fn Doubts.extends(self, earlier: Doubts) -> Bool {
   every until: Time {
     if earlier.at(until) is some(was) { @at(until) is some(now) and now.includes(was) }
+  }
+}
+
+// The same, apart from the overruns that were found while this reel was the newest.
+pub spec fn Doubts.extends_but_overruns(self, earlier: Doubts, reel: ReelNumber) -> Bool {
+  every until: Time {
+    if earlier.at(until) is some(was) and was.overrun != reel {
+      @at(until) is some(now) and now.includes(was)
+    }
   }
 }
 
@@ -165,12 +177,14 @@ fn Doubt.widened_by(self, other: Doubt) -> Doubt {
 
 pub fn Doubts.add(edit self, doubt: Doubt) {
   require doubt.since < doubt.until, doubt.overstated_um >= 0
+  require doubt.overrun is none or doubt.cause is :unclear
   claim if (old self).is_valid() { @is_valid() and @extends(old self) }
   claim if (old self).is_valid() {
     @at(doubt.until) is some(kept)
       and kept.since == doubt.since
       and ((old self).at(doubt.until)?.cause == Status.broke or kept.includes(doubt))
       and kept.cause.code >= doubt.cause.code
+      and if doubt.overrun is none { kept.overrun is none }
   }
 
   if @rows.all().after(doubt.since).next()?.value() is some(known) and known.since < doubt.until {
@@ -188,8 +202,27 @@ pub fn Doubts.add(edit self, doubt: Doubt) {
 
 // Lifts the overruns after this time that were found while this reel was the newest.
 pub fn Doubts.lift_overruns(edit self, reel: ReelNumber, since: Time) {
-  for (until, doubt) in @rows.all().after(since).to_list() {
-    if doubt.overrun == reel { @rows.remove(until) }
+  claim every until: Time {
+    was = (old self).at(until)
+    @at(until) == if until > since and was?.overrun == reel { none } else { was }
+  }
+
+  var lifted = List<Time>()
+  for row in @rows.all().after(since) {
+    invariant every until: Time {
+      lifted.has(until)
+        == (until > since and @at(until)?.overrun == reel and not _rest.rows_left().has(until))
+    }
+
+    if row.value().overrun == reel { lifted.push(row.key()) }
+  }
+
+  for done, time in lifted {
+    invariant every until: Time {
+      @at(until) == if lifted[..done].has(until) { none } else { (old self).at(until) }
+    }
+
+    @rows.remove(time)
   }
 }
 

@@ -32,7 +32,7 @@ pub Reels is store.Tables
 
 pub fn Reels.new() -> Reels { Reels {} }
 
-// The three tables agree, and cuts are in the same order on the sheet as they are in time.
+// The tables agree, and cuts are in the same order on the sheet as they are in time.
 pub spec fn Reels.is_valid(self) -> Bool {
   @turn_ups.row(0) is none
     and (every reel: ReelNumber {
@@ -45,6 +45,9 @@ pub spec fn Reels.is_valid(self) -> Bool {
     })
     and (every time: Time {
       if @cuts.row(time) is some(cut) { cut.time == time and @turn_ups.row(cut.reel) == time }
+    })
+    and (every reel: ReelNumber, time: Time {
+      if @corrected.row((reel, time)) is not none { @turn_ups.row(reel) is not none }
     })
     and (every time: Time, other: Time {
       if @cuts.row(time) is not none and @ahead.row(other) is not none { time < other }
@@ -104,16 +107,74 @@ pub spec fn Reels.has_turn_up(self, reel: ReelNumber, time: Time) -> Bool {
   @turn_ups.row(reel) == time
 }
 
+pub fn Reels.has(self, reel: ReelNumber) -> Bool { @turn_ups.has(reel) }
+
+// Whether this turn-up was ever accepted, even if it has been corrected since.
+pub spec fn Reels.has_accepted(self, reel: ReelNumber, time: Time) -> Bool {
+  @has_turn_up(reel, time) or @corrected.row((reel, time)) is not none
+}
+
+// Whether README.md has the server accept this turn-up, as long as it isn't in the future.
+pub spec fn Reels.allows(self, track: Track, reel: ReelNumber, time: Time) -> Bool {
+  if @has_turn_up(reel, time) { return true }
+
+  reel != 0
+    and not track.has_forgotten(time)
+    and @follows_others(reel, time)
+    and (@turn_ups.row(reel) is none or @is_correctable(reel, time))
+}
+
+spec fn Reels.is_correctable(self, reel: ReelNumber, time: Time) -> Bool {
+  @turn_ups.row(reel) is some(was)
+    and @follows_others(reel, was)
+    and -60_000_000 <= time - was <= 60_000_000
+    and not @has_accepted(reel, time)
+}
+
+spec fn Reels.follows_others(self, reel: ReelNumber, time: Time) -> Bool {
+  every other: ReelNumber { other == reel or @rank(other) < time }
+}
+
+// No other reel's turn-up or cut has moved since `earlier`, and no turn-up has been forgotten.
+pub spec fn Reels.keeps_all_but(self, earlier: Reels, reel: ReelNumber) -> Bool {
+  (every other: ReelNumber {
+    other == reel or @turn_ups.row(other) == earlier.turn_ups.row(other)
+  })
+    and (every time: Time {
+      if earlier.cuts.row(time) is some(cut) and cut.reel != reel { @cuts.row(time) == cut }
+    })
+    and every number: ReelNumber, time: Time {
+      if earlier.has_accepted(number, time) { @has_accepted(number, time) }
+    }
+}
+
 // The first reel that's turned up at this time or later.
 fn Reels.first_from(self, time: Time) -> ReelNumber? {
+  claim if @is_valid() and result is some(first) { @rank(first) >= time }
+  claim every other: ReelNumber {
+    if @is_valid() and @rank(other) >= time {
+      result is some(first) and (first == other or @rank(first) < @rank(other))
+    }
+  }
+
   @cuts.all().from(time).next()?.value().reel else @ahead.all().from(time).next()?.value()
 }
 
 // The reel with the latest turn-up, whether or not the track has reached it.
-pub fn Reels.newest(self) -> ReelNumber { @ahead.all().reversed().next()?.value() else @current() }
+pub fn Reels.newest(self) -> ReelNumber {
+  claim every other: ReelNumber {
+    if @is_valid() and @has(other) { other == result or @rank(other) < @rank(result) }
+  }
+
+  @ahead.all().reversed().next()?.value() else @current()
+}
 
 // Whether the reel has been turned up at another time, which can't be corrected to this one.
 pub fn Reels.is_taken(self, reel: ReelNumber, time: Time) -> Bool {
+  claim if @is_valid() {
+    result == (@has(reel) and not @has_turn_up(reel, time) and not @is_correctable(reel, time))
+  }
+
   was = @turn_ups.get(reel) else return false
   if time == was { return false }
 
@@ -126,8 +187,19 @@ pub fn Reels.is_taken(self, reel: ReelNumber, time: Time) -> Bool {
 pub fn Reels.turn_up(edit self, track: Track, reel: ReelNumber, time: Time) -> Time? fails Refusal {
   claim if (old self).is_valid() { @is_valid() }
   claim if fails or (old self).has_turn_up(reel, time) { identical(self, old self) }
+  claim if (old self).is_valid() and (old self).has_accepted(reel, time) {
+    identical(self, old self)
+  }
+
   claim succeeds == @has_turn_up(reel, time)
+  claim if (old self).is_valid() { succeeds == (old self).allows(track, reel, time) }
+  claim if (old self).is_valid() { @keeps_all_but(old self, reel) }
   claim if succeeds { (result is none) == (old self).has_turn_up(reel, time) }
+
+  // The wrong time leaves no trace in the reel's cut.
+  claim if (old self).is_valid() and succeeds and result is not none {
+    if @cuts.row(time) is some(cut) and cut.is_known { track.position_at(time) == cut.position }
+  }
 
   was = @turn_ups.get(reel)
   if was == time { return none }
@@ -150,7 +222,7 @@ pub fn Reels.turn_up(edit self, track: Track, reel: ReelNumber, time: Time) -> T
 // Finds where the sheet was cut, for each turn-up that the track has reached.
 pub fn Reels.place_cuts(edit self, track: Track) {
   claim if (old self).is_valid() { @is_valid() }
-  claim identical(@turn_ups, old @turn_ups)
+  claim identical(@turn_ups, old @turn_ups) and identical(@corrected, old @corrected)
 
   // A cut never moves, and one that's called known is where the track was at its time.
   claim every time: Time {

@@ -158,14 +158,26 @@ pub fn State.report(edit self, setup: Setup, id: Int, reading: Reading) -> Verdi
 }
 
 pub fn State.turn_up(edit self, setup: Setup, reel: ReelNumber, time: Time) fails Refusal {
-  claim if (old self).is_valid() { @extends(old self, setup) }
+  claim if (old self).is_valid() and not (old @reels).has(reel) { @extends(old self, setup) }
+  claim if (old self).is_valid() {
+    @is_valid() and @doubts.extends_but_overruns(old @doubts, reel)
+  }
+
   claim if fails or (old @reels).has_turn_up(reel, time) { identical(self, old self) }
+  claim if (old self).is_valid() and (old @reels).has_accepted(reel, time) {
+    identical(self, old self)
+  }
+
+  claim if (old self).is_valid() { @reels.keeps_all_but(old @reels, reel) }
+  claim if (old self).is_valid() { succeeds == (old @reels).allows(@track, reel, time) }
   claim identical(self, State { ..old self, reels: @reels, doubts: @doubts })
   claim succeeds == @reels.has_turn_up(reel, time)
 
-  // After a correction, that can be up to 60 s before the history, in the track's spare points.
+  is_correction = @reels.has(reel)
   since = @reels.turn_up(@track, reel, time) else return
-  @doubts.lift_overruns(reel, since)
+  if is_correction { @doubts.lift_overruns(reel, since) }
+
+  // A wrong time can be up to 60 s before the history, where the track still has its spare points.
   @doubt_overruns(setup, since)
 }
 
@@ -202,7 +214,7 @@ fn State.follow(edit self, setup: Setup, step: Step, candidates: [Entry]) {
 
   // A guess is always marked. Otherwise, while one scanner leads, the track moves just as it does.
   claim if (old self).is_valid() and not step.verdict.is_measured {
-    @doubts.at(step.until) is not none
+    @doubts.at(step.until) is some(doubt) and doubt.overrun is none
   }
 
   claim every last: Point {
