@@ -114,7 +114,13 @@ fn main() {
   first = start_server(port)
   _ = ask(net.connect("127.0.0.1", port), client.turn_up(1, 0))
   _ = tasks.map_index(scanner_count, id => scan(port, id))
-  _ = ask(net.connect("127.0.0.1", port), client.turn_up(2, period_us * (reading_count - 1)))
+
+  // The turn-up's first time puts most of the flaws on reel 2, until it's corrected.
+  for step in [70, reading_count - 1] {
+    reply = ask(net.connect("127.0.0.1", port), client.turn_up(2, period_us * step))
+    if reply != client.frame(0x82, []) { panic("a turn-up was refused") }
+  }
+
   check_reel(port)
   _ = exec.stop(first, :kill, 10s)
 
