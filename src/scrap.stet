@@ -145,6 +145,8 @@ pub fn extent_of(state: State, reel: Reel) -> Extent {
 
     previous = state.reels.reel(earliest.previous) catch _ { panic("a reel's previous one exists") }
     earlier = scraps_of(state, previous)
+
+    // Going back one reel at a time misses no scrap.
     prove if is_saved(state, reel) { are_scraps_of(state, earlier + scraps, previous, reel) } by {
       scraps_join(state, earlier, scraps, previous, earliest, reel)
     }
@@ -160,6 +162,7 @@ pub fn extent_of(state: State, reel: Reel) -> Extent {
     scraps,
   }
 
+  // The search only stops once no earlier reel's scrap can reach this one.
   prove if is_saved(state, reel) { is_out_of_reach(state, reel, earliest) }
   prove every defect: Defect {
     if is_saved(state, reel) {
