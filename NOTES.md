@@ -29,7 +29,7 @@
 - A late frame can change an answer, even for a finished reel: a turn-up moves defects to the new reel, its correction moves them either way, and a reading can add a defect or a doubt.
 - A defect keeps the position of the first sighting that's placed. Flaws of any kinds within the tolerance of it are that defect.
 - Reel 0 holds whatever was wound before the first turn-up, and nothing on it is certain. Reel numbers needn't increase, but can't be used twice. Turn-ups come in order of time, and can't be taken back.
-- The newest reel's turn-up can be moved by up to 60 s at a time, but has to stay after the one before. Any other new time for a reel is refused with 8, even if it's in the future or too old as well.
+- The newest reel's turn-up can be moved by up to 60 s at a time, but has to stay after the one before. Any other new time for a reel is refused with 8, even if it's in the future or too old as well. A time that was refused isn't remembered, so it's taken once another correction has brought it within reach.
 - A correction lifts a doubt that was only raised because the counts backed up past the wrong start. It stays if that step is in doubt for another reason too, or if it was saved by a version that had no corrections.
 - One scanner's impossible jump is a break for the whole line. The reel's length stops there. Flaws that weren't wound yet, or are seen before the next reel's paper, stay listed on that reel as `broke`, at positions past its end. Some can land on the next reel instead, never as certain, if the break is reported late, follows a reversal, or shares its step with the turn-up.
 - A scanner that returns from a silence of up to 60 s with a possible count that doesn't fit the track has slipped, all through that silence. One whose count is impossible, or doesn't fit after a longer silence, is taken to have restarted, if another measured meanwhile. But any stop in that time is unclear, even after a break, and an impossible count is a break if all were silent together for over `max_silence_ms`.

@@ -45,7 +45,7 @@ A `certain` answer can still be wrong, or a flaw be listed twice, in these ways.
 | A slip is too small to be marked | Each slip adds up to one more tolerance (200 mm), or two just after a slip the other way, plus the 0.4% that wheels may differ by over the paper that ran meanwhile. In a reversal, a flaw can be listed twice, that far apart | Keep wheels clean and pressed to the sheet. Cut wider than the tolerance |
 | A wheel slips with no other to check it: it's alone, all slip alike, or the others restart or are silent for over 60 s | All of the slip. A stall shows once another scanner is back, unless it's under 0.4% of the travel | Run two scanners or more. Wait until a silent one is back before using a list |
 | A clock is out | The speed × the error: 100 ms at 10 m/s lists a flaw twice, 1 m apart | Keep the scanners and the winder within 1 ms |
-| A TURN_UP is missing or mistimed | The whole reel, by the speed × the error | Compare the reel's start time with the winder's |
+| A TURN_UP is missing or mistimed | The whole reel, by the speed × the error | Compare the reel's start time with the winder's, and correct it before the next turn-up |
 | No count jumps at a break, or a lone counter is cleared near zero | Lost paper is listed as wound, or later flaws are out by the count that was lost | See that each reel with a break says `broke` |
 | The sheet backs up and breaks in one silence, and no count shows it | Flaws within top speed × the silence may be gone | Search by eye if the sheet broke while the scanners were off |
 | After a break, paper comes off the reel uncounted, or all wheels first count paper that isn't wound | The reel is too long by that much, and those flaws are gone | Unwind through the wheels, before threading |
@@ -66,7 +66,7 @@ A frame is the byte `A5`, a type (u8), the size of its body (u16), and the body.
 | Request | Body | Reply | Body |
 |-|-|-|-|
 | `01` READING | scanner u8, time u64, count u32, and up to 256 of: mm across u16, kind u8 (0 to 63) | `81` | verdict u8 |
-| `02` TURN_UP | new reel u32 (not 0), time u64 | `82` | empty |
+| `02` TURN_UP | new reel u32 (not 0), or the newest to correct it, time u64 | `82` | empty |
 | `03` REEL | reel u32, or empty for the one being wound | `83` | reel u32, previous reel u32, start time u64, time measured up to u64, length in µm u64, finished u8, status u8 |
 | `04` DEFECTS | reel u32, and for a later page the last defect's position i64 and mm across u16 | `84` | more pages u8, and up to 1,000 of: position in µm from the core i64, mm across u16, scanners u64, kinds u64, status u8 |
 | `05` UNWIND | reel u32, and for a later page as in DEFECTS | `85` | more pages u8, and up to 1,000 of: distance in µm i64, and then a defect as in `84` |
@@ -95,11 +95,26 @@ A refusal is type `FF`, with a code (u8). The connection is closed after 1 and 6
 | Code | Meaning | Code | Meaning |
 |-|-|-|-|
 | 1 | The frame is malformed | 7 | The time is before the track's start |
-| 2 | There's no such scanner | 8 | The reel's number is taken |
+| 2 | There's no such scanner | 8 | The reel's number is taken, and it can't be corrected to that time |
 | 3 | The count doesn't fit the counter | 9 | There's no such reel |
 | 4 | Something as late was saved already | 10 | The readings haven't reached that reel |
 | 5 | The time is over 5 s in the future | 11 | The reel is still being wound |
 | 6 | The server is full or its store failed. A write may have been saved | 12 | DEFECTS lists nothing on that reel at just that position and mm across |
+
+### Correcting a turn-up
+If a turn-up missed, or the button was pressed late, send TURN_UP again with the same reel and the right time. REEL, DEFECTS, UNWIND and FOUND then answer for that reel and the one before as if that time had been given in the first place, so fetch their lists again. A step that backed up past the wrong start may stay in doubt, as NOTES.md says. The next turn-up has to come after the corrected time.
+
+The time may be earlier or later, and may be corrected more than once. If it's past the readings, the reel before is being wound again until they get there.
+
+| What can't be corrected | Code |
+|-|-|
+| Any reel but the newest, which is the one with the latest turn-up, even if the readings haven't reached it | 8 |
+| A time that's over 60 s from the one that the reel has now | 8 |
+| Back to just a time that the reel had before. That may be an old frame that's sent again, so add 1 µs | 8 |
+| A time that isn't later than the turn-up of the reel before | 4 |
+| A time that's over 5 s in the future, or older than the `history_steps` that are kept | 5, 7 |
+
+A reel's number can't be changed, and a turn-up can't be taken back.
 
 ### Unwinding a reel
 The crew meets a reel's last flaw first. UNWIND and FOUND list a finished reel's flaws in that order, each with a *distance*, which is what the crew's counter will show there. The status is about that distance, so it can differ from the one in DEFECTS. Neither request saves anything, and late frames change them as they do DEFECTS.
@@ -128,7 +143,7 @@ The numbers are those of the rules in NOTES.md. The proofs are about calls that 
 **Rollovers, reversals and breaks (3)**
 - If the sheet keeps to its top speed, a count is never called a break. If it's called forward, rollover or backward, that's what happened.
 - A count is a break just when no movement within the margins in NOTES.md explains it. It's measured just when one does, and the gap was at most `max_silence_ms`. Otherwise it's unclear.
-- A guess that goes on the track is always saved as a doubt, which allows for a reversal at top speed unless the count was a sudden jump. A doubt is never removed, given a milder cause, or made to cover less paper.
+- A guess that goes on the track is always saved as a doubt, which allows for a reversal at top speed unless the count was a sudden jump. A doubt is never removed, given a milder cause, or made to cover less paper, except that a correction may lift one that's marked as only backing up past a reel's start. A guess, a slip or a break never has that mark.
 - A wheel is said to disagree with the track just when its differences, beyond what's allowed for its size, add up to more than the tolerance.
 - That a scanner is sent this verdict is only tested.
 - Which steps are put in doubt when another scanner jumps, disagrees or comes back from a silence, or when a reel backs up past its start, is only tested. That doubts don't overlap is checked as each is added.
@@ -156,6 +171,12 @@ The numbers are those of the rules in NOTES.md. The proofs are about calls that 
 - A certain flaw isn't on reel 0, is at least the tolerance from either cut, was last seen by the reel's end, and has no defect nearby that only other scanners saw. On an unbroken reel, UNWIND gives such a flaw just the worst doubt since its last sighting, so an earlier one never counts.
 - If a certain flaw was last seen before its reel's turn-up, no saved doubt falls between the two. If only other scanners saw a defect near the found flaw, nothing after it is certain.
 - That the crew's counter really reaches a certain flaw is only tested. So are that FOUND's answers come out certain, that a flaw which DEFECTS calls `broke` stays so, FOUND's other rules in NOTES.md, which status a flaw gets near a cut or another defect, and the refusals' codes.
+
+**Correcting a turn-up (13 and 14)**
+- A turn-up is accepted just when it's the one that the reel has, or the rules above allow it. The check against the clock is only tested, as is which code a refusal gets.
+- A correction gives the reel its new time, and a start that's called measured is where the track was at that time. It moves no other reel's turn-up or cut, no defect and no part of the track.
+- A turn-up that was ever accepted changes nothing if it's sent again, so it can't undo a correction.
+- That the answers then match those of a server that was told the right time, with no status milder, is only tested, on drawn shifts with reversals, slips, breaks, silences and late frames. So is that a correction survives a crash.
 
 **Frames that change nothing (6)**
 - A reading or a turn-up that's sent again, or refused with code 2, 3, 4, 7 or 8, leaves the saved state as it was. A new reading gets none of those codes if its scanner is in the setup, its count fits and it isn't before the track's start.
