@@ -132,33 +132,37 @@ In both, the highest of these codes is given too:
 - A defect that other scanners put close by is `slipped`. If the found flaw is such a one, all after it are.
 
 ## What's proved, and what's tested
-The numbers are those of the rules in NOTES.md. The proofs are about calls that return, and take the store's word for what its tables do. They rely on the saved reels, defects, doubts and reversals being well formed, which is proved of a new server and of every change to it.
+The numbers are those of the rules in NOTES.md. A *step* is the travel between two readings, a *cut* is a turn-up's place on the track, and a *doubt* is a saved mark on a step that can't be trusted. Readings wait in a *backlog* until the track reaches them.
+
+The proofs are about the track and what's saved. That these match the real sheet is only tested, and REVIEWS.md has cases where they don't. The proofs don't rule out a request failing, and take the store's word for what its tables do. They rely on the saved reels, defects, doubts and reversals being well formed, which is proved of a new server and of every change to it.
 
 **One position for a flaw (1 and 2)**
 - The track gives a moment just one position, and growing never changes that. A flaw that leaves the backlog has a defect within the tolerance of that position plus its scanner's distance.
 - Recording a sighting adds a defect only where it was seen. No defect is added within the tolerance of another, or moved, or removed.
-- A measured step's length is exact, with no rounding that builds up. While one scanner does the measuring, a step that isn't in doubt moves the track by just its length. So backing up takes off what passing again puts on.
-- That the track stays close enough to the real sheet for two sightings to match is only tested. So are getting each step from its scanner to the track, handing over to another scanner, and forgetting old steps.
+- A measured step's length is just what its counts say, with no rounding that builds up. While one scanner does the measuring, a step that isn't in doubt moves the track by just its length. So backing up takes off what passing again puts on.
+- That two sightings of a flaw come out close enough to match is only tested. So are getting each step from its scanner to the track, forgetting old steps, and handing over to another scanner. With a coarse encoder, many handovers can add up to more than the tolerance, unmarked.
 
 **Rollovers, reversals and breaks (3)**
-- If the sheet keeps to its top speed, a count is never called a break. If it's called forward, rollover or backward, that's what happened.
-- A count is a break just when no movement within the margins in NOTES.md explains it. It's measured just when one does, and the gap was at most `max_silence_ms`. Otherwise it's unclear.
-- A guess that goes on the track is always saved as a doubt, which allows for a reversal at top speed unless the count was a sudden jump. A doubt is never removed, given a milder cause, or made to cover less paper, except that a correction may lift one that's marked as only backing up past a reel's start. A guess, a slip or a break never has that mark.
+- If the sheet keeps to its top speed and the counter follows it, a count is never called a break. If it's called forward, rollover or backward, that's what happened.
+- A count is a break just when no movement within the margins in NOTES.md explains it. It's measured just when one does, and the gap was at most `max_silence_ms`. Otherwise it's unclear. That the scanner is sent this verdict is only tested.
+- A guess that goes on the track is always saved as a doubt, which allows for a reversal at top speed unless the count was a sudden jump.
+- A doubt is never removed, given a milder cause, or made to cover less paper. The exception is that a correction may lift one that was only for backing up past a reel's start, but never a guess, a slip or a break.
 - A wheel is said to disagree with the track just when its differences, beyond what's allowed for its size, add up to more than the tolerance.
-- That a scanner is sent this verdict is only tested.
 - Which steps are put in doubt when another scanner jumps, disagrees or comes back from a silence, or when a reel backs up past its start, is only tested. That doubts don't overlap is checked as each is added.
 
 **What's called certain (4)**
-- A certain defect is on a reel whose start was measured, and at least the tolerance from either cut. No saved doubt falls between that start and its last sighting, or reaches back to its paper on that reel. No defect nearby was seen only by other scanners.
+- A defect that DEFECTS calls certain is listed on a reel whose start was measured, and at least the tolerance from either cut. No saved doubt falls between that start and its last sighting. By the track, it was already wound during each of that reel's doubts. No defect nearby was seen only by other scanners.
 - Only a sighting within half the tolerance counts as a defect's last.
 - A finished reel's length is only certain if it runs between two measured cuts, with no saved doubt between them.
-- That such a defect really is within the tolerance of its flaw is only tested, as is that a good run's answers come out certain, and the length of a reel that's broken or unfinished. Limits, above, has the cases that can go unnoticed.
+- That a certain flaw really is on that reel, and within the tolerance, is only tested. Limits, above, and REVIEWS.md have the cases that can go unnoticed.
+- Also only tested: that enough was wound to make up for all the reversals that a reel's doubts may hide, that a good run's answers come out certain, and the length of a reel that's broken or unfinished.
 
 **Nothing lost, and one reel for each flaw (5)**
-- A flaw only leaves the backlog once it has a defect at its place, and no defect is ever removed.
+- A flaw only leaves the backlog once it has a defect at its place on the track, and no defect is ever removed. Flaws that pass while the track is stalled can share one defect.
 - Each position is on just one reel, and placing a cut moves no other.
 - Every saved defect belongs to just one reel: the first that threw its paper away after a break, or else the one that holds its position. A reel's pages list just the defects that belong to it, once each and in order.
-- What was thrown away is worked out from the saved reversals. That they match what the sheet did is only tested, and that they don't overlap is checked as each is added.
+- Which paper counts as thrown away is worked out from the saved reversals, and that it's the right paper is only tested. A flaw that wasn't wound yet at a break, and passes a scanner as the reel is unwound, can be listed on the next reel as certain.
+- That reversals don't overlap is checked as each is added.
 - That each accepted flaw gets into the backlog, that the backlog empties, and that a write survives a crash, are only tested.
 
 **Brief silences, unwinding and threading (7 to 9)**
@@ -173,13 +177,13 @@ The numbers are those of the rules in NOTES.md. The proofs are about calls that 
 - That the crew's counter really reaches a certain flaw is only tested. So are that FOUND's answers come out certain, that a flaw which DEFECTS calls `broke` stays so, FOUND's other rules in NOTES.md, which status a flaw gets near a cut or another defect, and the refusals' codes.
 
 **Correcting a turn-up (13 and 14)**
-- A turn-up is accepted just when it's the one that the reel has, or the rules above allow it. The check against the clock is only tested, as is which code a refusal gets.
-- A correction gives the reel its new time, and a start that's called measured is where the track was at that time. It moves no other reel's turn-up or cut, no defect and no part of the track.
+- A turn-up is accepted just when it's the one that the reel has, or the rules above allow it. The checks that it isn't in the future or older than the history are only tested, as is which code a refusal gets.
+- A correction gives the reel its new time, and a start that's called measured is where the track was at that time. It changes no other reel's turn-up or cut, no part of the track, and no defect's place on the sheet.
 - A turn-up that was ever accepted changes nothing if it's sent again, so it can't undo a correction.
 - That the answers then match those of a server that was told the right time, with no status milder, is only tested, on drawn shifts with reversals, slips, breaks, silences and late frames. So is that a correction survives a crash.
 
 **Frames that change nothing (6)**
-- A reading or a turn-up that's sent again, or refused with code 2, 3, 4, 7 or 8, leaves the saved state as it was. A new reading gets none of those codes if its scanner is in the setup, its count fits and it isn't before the track's start.
+- A reading or a turn-up leaves the saved state as it was if it was accepted before, or is refused with code 2, 3, 4, 7 or 8. A new reading gets none of those codes if its scanner is in the setup, its count fits and it isn't before the track's start.
 - No change sets a scanner's time back.
 - No bytes can crash the frame parser.
 - The frames' layout, and refusals with codes 1, 5 and 6, are only tested.
