@@ -45,3 +45,46 @@ These look deliberate, and most are named in README.md or NOTES.md. Each was tri
 - Two scanners and the winder sending at once through 11 kills: all 289 flaws were listed once, in place. A second server on the same data folder is refused.
 - 3,000 random frames, extreme page positions, 257 flaws, a half-closed connection, a clock that starts in 1970, and setups with mistakes.
 - 64 scanners with full frames. Also an hour with a dead wheel and 359,000 defects, whose pages took 6 s in all for DEFECTS and 15 s for UNWIND.
+
+## 2027-01-07, a second review, at 5b652d7
+Five more bugs, all seen on the built server. The code is the same as above, so those four stand, and these are numbered on from them. The cases have the same defaults and the same *jump*. Every frame was accepted.
+
+### Bugs, worst first
+**5. If a turn-up shares its step with a break, the new reel isn't `broke`, and paper that was never kept has `certain` flaws.**
+- Input: both wheels run at 20 m/s until 50.1 s. Reel 2 is turned up at 50.02 s, and the sheet breaks just after it, with a jump. The wheels stand until 60 s, and run at 20 m/s until 120 s. Up to reel 3's turn-up at 75 s, that paper is only being threaded. Scanner 2 reports a flaw in it at 63 s, and scanner 1 at 65 s.
+- Right: the flaw isn't certain in any list. The counts can't tell whether the sheet broke before or after the turn-up, so rules 3 and 11 apply.
+- Seen: **UNWIND for reel 2 gives the flaw as `certain`**, at 190 m. REEL says 341.76 m and `unknown start`, for a reel that holds under 2 m. With the turn-up at 49.98 s, the reel is 0.4 m, and it and the flaw are `broke`.
+- A silence makes the step longer. Both wheels run at 20 m/s until 60 s, stand until 70 s, unwind at 5 m/s until 90 s, stand until 95 s, and run at 20 m/s until 140 s. Both scanners send nothing between their readings at 48 s and 62 s, and scanner 2 comes back with the jump. Reels 2, 3 and 4 are turned up at 50 s, 95 s and 130 s. Scanner 1 reports a flaw at 82 s, in the paper that's unwound from reel 2 and thrown away. It's **`certain` at 50 m on reel 3**, against rules 4 and 8, and reel 2 doesn't list it. With reel 2 turned up at 47.9 s, it's `broke` on reel 2.
+
+**6. If the scanner that jumps at a break is silent for 3 s, a flaw that was thrown away is `certain` on the next reel.**
+- Input: both wheels run at 20 m/s until 50 s, when the sheet breaks. Scanner 2 sends nothing between its readings at 50 s and 53 s, and comes back with the jump. The wheels stand until 55 s, unwind at 5 m/s until 75 s, stand until 85 s, and run at 20 m/s until 130 s. Reel 2 is turned up at 85 s, and reel 3 at 120 s. One flaw was wound 950 m into reel 1. Scanner 2 reports it at 45 s and 75 s, and scanner 1 at 47 s and 67 s.
+- Right: reel 2 has no certain flaw. NOTES.md takes this count for a restart, but marks the stop since it may have been a break. Which reel the flaw is on depends on that, so SPEC.md and rules 3, 4 and 8 have it uncertain.
+- Seen: it's **`certain` at 50 m on reel 2**, and UNWIND sends the crew to 650 m, as `certain`. Reel 1 is 900 m and `unclear`, and lists nothing. Without the silence, the flaw is `broke` on reel 1, and reel 2 has none.
+
+**7. A jog forward while a broken reel is unwound puts a thrown-away flaw on the next reel, as `certain`.** Unlike bug 1, this flaw had been wound.
+- Input: both wheels run at 20 m/s until 50 s, and there's a jump. They unwind at 5 m/s from 55 s to 62 s, run forward at 5 m/s from 63 s to 65 s, and unwind at 5 m/s from 66 s to 81 s, standing in between. They run at 20 m/s from 85 s to 130 s. Reel 2 is turned up at 85 s, and reel 3 at 120 s. One flaw was wound 980 m into reel 1, and is reported each time it passes: by scanner 1 at 48.5, 61, 64 and 67 s, and by scanner 2 at 46.5 and 75 s.
+- Right: it's `broke` on reel 1, which is 900 m, and reel 2 has no certain flaw (rules 4 and 8).
+- Seen: reel 1 lists it as `broke`, and reel 2 lists it too, at **80 m as `certain`**. If the same 100 m is unwound in one go, reel 2 has none.
+
+**8. Changing a scanner's `nm_per_count` hides a stall that happened while it was away.**
+- Input: the sheet runs at 20 m/s until 120 s, and reel 2 is turned up at 100 s. Scanner 1's wheel stands from 40 s to 50 s. Scanner 2 sends nothing between its readings at 30 s and 60 s, and its count stays true. At 55 s, the server is restarted with scanner 2's `nm_per_count` at 1,000,001, as README.md advises when a wheel wears. Scanner 2 reports a flaw at 78 s, and scanner 1 at 80 s.
+- Right: the reel is 2,000 m with the flaw at 1,610 m, or they aren't certain. README.md's Limits say that "a stall shows once another scanner is back". NOTES.md has the scanner start afresh, but even one that restarts casts doubt on a stop.
+- Seen: the reel is 1,800 m and the flaw is at 1,410 m, **both `certain` and 200 m out**. With the setup unchanged, both are `slipped`. It's the same if scanner 2 is away for five minutes and comes back counting from 0, where an unchanged setup gives `unclear`.
+
+**9. After a break, travel that two wheels didn't count is taken off the reel twice.**
+- Input: there's also a scanner 3 at 30 m, whose wheel moves as scanner 2's does. All run at 20 m/s until 50 s, and there's a jump. All run forward at 5 m/s from 55 s to 75 s, and scanner 1's alone goes on until 85 s. All unwind at 5 m/s from 90 s to 114 s. They stand in between, and run at 20 m/s from reel 2's turn-up at 120 s until 130 s. Scanner 1 reports a flaw at 47 s.
+- Right: reel 1 is 1,000 + 100 − 120 = 980 m. By NOTES.md, the 100 m that every wheel counted was wound, and the other 50 m wasn't. The flaw at 950 m is `certain`. That's the answer without scanner 3.
+- Seen: it's **930 m**, and the flaw is `broke`.
+
+### For the owner to decide
+- **A wheel that counts backward spoils later reels too.** Scanner 1's did for 100 s on reel 2, while scanner 2's ran true. Both were true all through reel 3, which was 1,400 m. It came out as 0 m and `unknown start`, with no flaws, and its flaw was listed on reel 1, as `unclear`. Reels only get a length again once the lost travel has been made up.
+- **A correction between two pages drops flaws from a list.** A client fetched the first page of 1,500 flaws, the winder moved that reel's start 10 s later, and the last page had 400 and not 500. README.md says to fetch lists again, but nothing in a page tells another client that it has to.
+- **Scanners that differ across the sheet list a flaw twice, both `certain`.** At 500 mm and 525 mm across, one flaw was two. A sheet that wanders would do that, and Limits doesn't name it.
+
+### Tried, with nothing found
+- 1,000 random runs with odd setups: one to four scanners, 1 to 32 bits, extreme speeds, distances, tolerances and histories. They had jumps, late frames, silences of months, corrections, and kills followed by another setup. Nothing panicked. Each of 154,000 acknowledged flaws was listed just once, and UNWIND and FOUND listed the same ones as DEFECTS.
+- 17 hours of readings, which is past the default history. Every reel was right, and the server stayed near 22 MB and restarted in 0.5 s. Lowering `history_steps` to 100 then changed none of the three reels that were asked for again.
+- A scanner that came back after 14 hours of crawling with a coarse encoder. Its one reading marked 250,000 steps, in 3 s.
+- Data that was saved by the versions at ffd47f5 and efb18bb, taken over before and after a break and its unwinding.
+- Each file of the data folder cut short, emptied, removed or with a bit flipped. The server gave the same answers or refused to start. The exception is a journal that's cut short after a kill, which it logs and takes for a torn write. Also a data folder behind a link, and a disk with no room, which got code 6.
+- Clean runs with both encoders at 50 to 200 mm a count, which stayed `certain`.
