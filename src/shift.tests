@@ -5,6 +5,7 @@ import ./queries
 import ./scanners { Flaw, Reading }
 import ./setup { Encoder, ScannerSetup, Setup }
 import ./state { State }
+import ./unwinding
 
 const encoder = Encoder { nm_per_count: 1_000_000, counter_bits: 32 }
 
@@ -73,6 +74,22 @@ pub fn Shift.run(edit self, ms: Int, speed_1: Int, speed_2: Int) {
   }
 }
 
+// Runs both wheels at each speed in turn, until the time that goes with it.
+pub fn Shift.run_until(edit self, stages: [(Int, Int)]) {
+  for (until_ms, speed) in stages { @run(until_ms - @now, speed, speed) }
+}
+
+// Adds a flaw to the scanner's reading at this time.
+pub fn Shift.see(edit self, scanner: Int, ms: Int, across_mm: u16 = 500) {
+  index = @frames.find_last_where(frame => {
+    frame is :reading(id, reading) and id == scanner and reading.time == 1000 * ms
+  }) else panic("the scanner reported then")
+
+  :reading(_, reading) = @frames[index] else panic("it's a reading")
+  flaws = reading.flaws + [Flaw { across_mm, kind: 0 }]
+  @frames[index] = :reading(scanner, Reading { ..reading, flaws })
+}
+
 // For 100 ms, one count stands and the other jumps.
 pub fn Shift.break_sheet(edit self, jumper: Int = 2) {
   @wheels[jumper - 1].count += 500_000
@@ -117,6 +134,12 @@ pub fn Answer.new(state: State, setup: Setup, reel: u32) -> Answer {
     length: (summary.length_um / 1000, summary.status),
     flaws: page.defects.map(defect => (defect.position_um / 1000, defect.status)),
   }
+}
+
+// Each of a finished reel's flaws in UNWIND, with its distance and status.
+pub fn unwound(state: State, setup: Setup, reel: u32) -> List<(Int, Status)> {
+  page = unwinding.from_outside(state, setup, reel, none)
+  page.defects.map(item => (item.distance_um / 1000, item.defect.status))
 }
 
 pub fn Shift.send(self, edit state: State, frames: [Frame]) {
