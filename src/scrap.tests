@@ -1,6 +1,9 @@
 // Flaws that may have been thrown away are never certain on a later reel. Times are in
 // milliseconds, and lengths in millimeters.
+import ./queries
+import ./setup { Setup }
 import ./shift { Answer, Order, Shift, prompt_orders, unwound }
+import ./unwinding
 
 // A flaw is 30 m short of the reel at a break, and passes scanner 2 as the tail is pulled back.
 pub fn pulled_back(turn_up_ms: Int) -> Shift {
@@ -57,4 +60,90 @@ test "a jog forward in the unwinding doesn't make a flaw certain on the next ree
   for ms in [46_500, 75_000] { line.see(2, ms) }
   expect line.answers(each(prompt_orders)).map(reel => reel.flaws)
     == [[(980_000, :broke)], [(80_000, :unclear)]]
+}
+
+// ## Whatever the crew does before the next turn-up
+
+type Tenths = Int where 1 <= it <= 20  // of a second
+type Speed = Int where -8 <= it <= 8   // in meters a second
+
+// A creep is for 100 ms at 1 m/s, so it takes three to back up by more than the tolerance.
+type Move = runs(Tenths, Speed) | creeps_back | creeps_on | pauses
+
+type Moves = List<Move> where it.size <= 10
+
+// The speed in each 100 ms.
+fn Move.speeds(self) -> List<Int> {
+  match self {
+    :runs(tenths, speed) => List.filled(tenths, Int(speed))
+    :creeps_back => [-1]
+    :creeps_on => [1]
+    :pauses => [0]
+  }
+}
+
+// Whether the sheet has just backed up further, to more than the tolerance behind where it was.
+fn is_unwinding(places_mm: [Int]) -> Bool {
+  now = places_mm[places_mm.size - 1]
+  since = places_mm[..places_mm.size - 1].find_last_where(mm => mm <= now) else -1
+  places_mm[since + 1..].any(mm => mm - now > 200)
+}
+
+// What DEFECTS, UNWIND and FOUND say of a finished reel's flaws, apart from those at a cut.
+fn listings(state: State, setup: Setup, reel: ReelNumber) -> List<queries.Listed> {
+  listed = queries.defects_on(state, setup, reel, none).defects
+  outermost = listed.last() else return []
+  counted = unwinding.from_outside(state, setup, reel, none).defects
+    + unwinding.from_found(
+      state,
+      setup,
+      reel,
+      (outermost.position_um, outermost.across_mm),
+      0,
+      none,
+    ).defects
+
+  length_um = queries.summary(state, setup, reel).length_um
+  (listed + counted.map(item => item.defect)).filter(
+    flaw => 200_000 <= flaw.position_um < length_um - 200_000
+  )
+}
+
+// The sheet has just stopped. As it moves, each scanner sees a flaw in every reading, and never
+// sees it again. Then a short reel is wound, and a long one.
+fn Shift.expect_doubt_until_unwound(edit self, moves: Moves, short_reel: Tenths, order: Order) {
+  var places_mm: List<Int> = [0], seen_at = Map<u16, Int>(), unwound_at = 0
+  for speed in moves.flat_map(move => move.speeds()) {
+    @run(100, speed, speed)
+    places_mm.push(places_mm[places_mm.size - 1] + 100 * speed)
+    if is_unwinding(places_mm) { unwound_at = @now }
+    for scanner in [1, 2] {
+      across_mm = u16(30 * seen_at.size)
+      @see(scanner, @now, across_mm)
+      seen_at[across_mm] = @now
+    }
+  }
+
+  for ms in [100 * short_reel, 11_000] {
+    @turn_up()
+    @run(ms, 20, 20)
+  }
+
+  @finish()
+  state = @deliver(order)
+  for flaw in [@reel - 2, @reel - 1].flat_map(reel => listings(state, @setup, reel)) {
+    expect (flaw.status is :certain) == (seen_at[flaw.across_mm] > unwound_at)
+  }
+}
+
+test "after a break, a flaw is certain on a later reel just if it's been seen since the unwinding" (
+  moves: Moves,
+  short_reel: Tenths,
+  is_first_jumping: Bool,
+  order: Order,
+) {
+  var line = Shift([])
+  line.run(10_000, 20, 20)
+  line.break_sheet(if is_first_jumping { 1 } else { 2 })
+  line.expect_doubt_until_unwound(moves, short_reel, order)
 }
