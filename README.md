@@ -87,7 +87,7 @@ A scanner sends a READING at the moment that it sees flaws, and otherwise about 
 | 1 not wound | was measured, but isn't on the reel by more than the tolerance yet, and may land on the next |
 | 2 unknown start | is uncertain, because the reel's start wasn't measured |
 | 3 slipped | is uncertain, because two scanners' wheels disagree, or other scanners put what may be the same flaw close by |
-| 4 unclear | is uncertain, because some travel had to be guessed or can't have happened, or it's within the tolerance of a turn-up and may be on the other reel |
+| 4 unclear | is uncertain, because some travel had to be guessed or can't have happened, or it's within the tolerance of a turn-up and may be on the other reel, or it may have been thrown away from an earlier reel |
 | 5 broke | is past a break or within the tolerance of one, and may never have been wound |
 
 A refusal is type `FF`, with a code (u8). The connection is closed after 1 and 6.
@@ -161,7 +161,7 @@ The proofs are about the track and what's saved. That these match the real sheet
 - A flaw only leaves the backlog once it has a defect at its place on the track, and no defect is ever removed. Flaws that pass while the track is stalled can share one defect.
 - Each position is on just one reel, and placing a cut moves no other.
 - Every saved defect belongs to just one reel: the first that threw its paper away after a break, or else the one that holds its position. A reel's pages list just the defects that belong to it, once each and in order.
-- Which paper counts as thrown away is worked out from the saved reversals, and that it's the right paper is only tested. A flaw that wasn't wound yet at a break, and passes a scanner as the reel is unwound, can be listed on the next reel as certain.
+- Which paper counts as thrown away is worked out from the saved reversals, and that it's the right paper is only tested.
 - That reversals don't overlap is checked as each is added.
 - That each accepted flaw gets into the backlog, that the backlog empties, and that a write survives a crash, are only tested.
 

@@ -17,11 +17,16 @@ pub data Defect {
   last_seen: Time,  // at this position, or very near it
 
   // Its latest sighting, however near. The default is for a defect that was saved without one,
-  // which is never taken to have been thrown away.
+  // which stays on the reel that holds its position.
   last_match: Time = units.max_time,
 }
 
 pub fn Defect.place(self) -> Place { (@position, @across_mm) }
+
+// Nothing is known to have seen it since this time.
+pub fn Defect.unseen_since(self) -> Time {
+  if @last_match == units.max_time { @last_seen } else { @last_match }
+}
 
 pub type Defects { rows: store.Table<Place, Defect, store.OnDisk> = store.Table() }
 

@@ -185,9 +185,12 @@ fn list(state: State, setup: Setup, reel: Reel, found: [Defect]) -> List<Listed>
 
   evidence = evidence_on(state, reel)
   has_twin = state.defects.find_twins(found, setup.tolerance)
+  is_suspect = scrap.find_suspects(state, setup.tolerance, reel, found)
   List.filled_by(found.size, index => {
     defect = found[index]
-    status = evidence.status_of(defect, setup.tolerance)
-    Listed(reel, defect, if has_twin[index] { doubts.worse(status, :slipped) } else { status })
+    var status = evidence.status_of(defect, setup.tolerance)
+    if has_twin[index] { status = doubts.worse(status, :slipped) }
+    if is_suspect[index] { status = doubts.worse(status, :unclear) }
+    Listed(reel, defect, status)
   })
 }

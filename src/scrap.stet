@@ -2,6 +2,7 @@
 // unwound after a break and thrown away. Later reels then take up the same stretch of the track.
 import ./defects { Defect }
 import ./reels { Reel, ReelNumber }
+import ./setup { Tolerance }
 import ./state { State }
 import ./units { Position, Time }
 
@@ -197,4 +198,34 @@ fn scraps_of(state: State, reel: Reel) -> List<Scrap> {
     to: reversal.top,
     until: min(reversal.to.time, next.time),
   })
+}
+
+// Returns whether each of this reel's defects may have been thrown away from an earlier one. The
+// track can't say which paper was, since the torn tail moves on its own, and the crew may jog it.
+pub fn find_suspects(state: State, tolerance: Tolerance, reel: Reel, page: [Defect]) -> List<Bool> {
+  earliest = page.map(defect => defect.unseen_since()).min() else return []
+  unwound_at = last_unwinding_before(state, tolerance, reel, since: earliest)
+  page.map(defect => unwound_at is some(time) and defect.unseen_since() <= time)
+}
+
+// It leaves out the reels that were finished before `since`.
+fn last_unwinding_before(state: State, tolerance: Tolerance, reel: Reel, since: Time) -> Time? {
+  var later = reel
+  while later.cut.reel != 0 and later.cut.time >= since {
+    previous = state.reels.reel(later.previous) catch _ { panic("a reel's previous one exists") }
+    if last_unwinding_on(state, tolerance, previous) is some(time) { return time }
+    later = previous
+  }
+
+  none
+}
+
+// When the sheet last backed up by more than the tolerance, between this reel's break and its end.
+fn last_unwinding_on(state: State, tolerance: Tolerance, reel: Reel) -> Time? {
+  next = try reel.next
+  last = try state.reversals.on(reel)
+    .last_where(reversal => { reversal.top - reversal.to.position > tolerance.along_um() })
+
+  broke_at = try state.doubts.first_break(reel)
+  if last.to.time > broke_at { min(last.to.time, next.time) } else { none }
 }

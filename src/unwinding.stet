@@ -238,6 +238,7 @@ fn count(
 
   evidence = queries.evidence_on(state, reel)
   has_twin = state.defects.find_twins(defects, setup.tolerance)
+  is_suspect = scrap.find_suspects(state, setup.tolerance, reel, defects)
   sightings = defects.map(defect => defect.last_seen)
   to_origin = state.doubts.worst_between(origin.time, sightings)
   to_start = state.doubts.worst_between(reel.cut.time, sightings)
@@ -246,6 +247,7 @@ fn count(
     var status = worse(origin.status, to_origin[index])
     status = worse(status, status_at_cuts(reel.cut, end, defect, setup.tolerance))
     if has_twin[index] { status = worse(status, :slipped) }
+    if is_suspect[index] { status = worse(status, :unclear) }
     if evidence.status_of(defect, setup.tolerance) is :broke { status = :broke }
 
     // Only the travel since it was seen says that it missed the reel before.
