@@ -1,6 +1,8 @@
 // What a scanner's count shows when it comes back from a silence.
 import ./doubts { Status }
+import ./setup { Encoder, Setup }
 import ./shift { Answer, Order, Shift, prompt_orders }
+import ./state { State }
 
 // Scanner 2 goes silent at 10 s, and wheel 1 counts this speed for the next 3 s.
 pub fn slip_in_silence(silent_ms: Int, speed: Int, turn_up_ms: Int) -> Shift {
@@ -101,4 +103,59 @@ test "a break in a brief silence isn't taken for a slip all through it" {
   line.finish()
   expect line.answers(each(prompt_orders))[0]
     == Answer { length: (1_000_000, :broke), flaws: [(800_000, :certain)] }
+}
+
+// ## A scanner whose encoder is changed while it's away
+
+const worn = Encoder { nm_per_count: 1_000_001, counter_bits: 32 }
+
+// The server has this encoder for the scanner, from its first reading after `ms`.
+fn Shift.deliver_changed(self, order: Order, scanner: Int, ms: Int, encoder: Encoder) -> State {
+  var changed = copy self, scanners = copy @setup.scanners, state = State()
+  scanners[scanner - 1].encoder = encoder
+  changed.setup = Setup { ..@setup, scanners }
+
+  frames = @frames_in(order)
+  first = frames.find_where(frame => {
+    frame is :reading(id, reading) and id == scanner and reading.time > 1000 * ms
+  }) else panic("the scanner comes back")
+
+  @send(edit state, frames[..first])
+  changed.send(edit state, frames[first..])
+  state
+}
+
+test "changing a scanner's length per count doesn't hide a stall while it was away" {
+  (speed, mm, status) = each((0, 1_800_000, Status.unclear), (20, 2_000_000, Status.certain))
+  var line = Shift([80_000])
+  line.run(30_000, 20, 20)
+  line.silence(2, 30_000)
+  line.run(10_000, 20, 20)
+  line.run(10_000, speed, 20)
+  line.run(50_000, 20, 20)
+  line.finish()
+  line.see(2, 78_000)
+
+  state = line.deliver_changed(each(prompt_orders), 2, 55_000, worn)
+  expect Answer(state, line.setup, 1)
+    == Answer { length: (mm, status), flaws: [(mm - 390_000, status)] }
+}
+
+test "nor does it hide one in a gap that's too short to be a silence" {
+  var line = Shift([])
+  line.run(30_000, 20, 20)
+  line.silence(2, 2_000)
+  line.run(2_000, 0, 20)
+  line.run(10_000, 20, 20)
+  line.finish()
+  state = line.deliver_changed(each(prompt_orders), 2, 30_000, worn)
+  expect Answer(state, line.setup, 1).length == (800_000, :unclear)
+}
+
+test "a change while the line stands casts no doubt, if the scanner is never silent" {
+  var line = Shift([])
+  line.run_until([(30_000, 20), (40_000, 0), (50_000, 20)])
+  line.finish()
+  state = line.deliver_changed(each(prompt_orders), 2, 35_000, worn)
+  expect Answer(state, line.setup, 1).length == (800_000, :certain)
 }
