@@ -159,3 +159,34 @@ test "a change while the line stands casts no doubt, if the scanner is never sil
   state = line.deliver_changed(each(prompt_orders), 2, 35_000, worn)
   expect Answer(state, line.setup, 1).length == (800_000, :certain)
 }
+
+type Tenths = Int where 1 <= it <= 300                   // of a second
+type Stages = List<(Tenths, Speed?)> where it.size <= 4  // With no speed, the wheel stands.
+
+test "a scanner whose encoder was changed casts just the doubt of one that restarted" (
+  stages: Stages,
+  is_first_away: Bool,
+  is_narrowed: Bool,
+  history: History?,
+) {
+  away = if is_first_away { 1 } else { 2 }
+  var line = Shift([])
+  if history is some(steps) { line.setup.history_steps = steps }
+  line.run(20_000, 20, 20)
+  line.silence(away, 2_100 + 100 * stages.sum(stage => stage.0))
+  for (tenths, speed) in stages { line.run(100 * tenths, speed else 0, speed else 0) }
+
+  var shifts = [copy line, line]
+  shifts[0].wheels[away - 1].count += 1_000_000_000
+  for edit shift in shifts {
+    shift.run(5_000, 20, 20)
+    shift.finish()
+    for ms in [500, 15_000, 19_000] { shift.see(3 - away, ms) }
+  }
+
+  order = each(Order.first_leads, Order.second_leads)
+  encoder = if is_narrowed { Encoder { nm_per_count: 1_000_000, counter_bits: 31 } } else { worn }
+  changed = shifts[1].deliver_changed(order, away, 20_000, encoder)
+  (answer, restarted) = (Answer(changed, shifts[1].setup, 1), shifts[0].answers(order)[0])
+  expect (answer.length.1, answer.flaws) == (restarted.length.1, restarted.flaws)
+}
