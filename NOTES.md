@@ -19,6 +19,7 @@
 13. After a turn-up is corrected, both reels' lengths and positions are those that the right time would have given, and no status is milder.
 14. An acknowledged correction is never lost, even if the power fails.
 15. After a break, a flaw that nothing has seen since the reel was unwound is never certain on a later reel.
+16. A change of encoder settings never makes certain a stop that a restart would have put in doubt.
 
 ## Other rules
 - Only a TURN_UP starts a reel. The scanners and the winder share a clock, which isn't checked.
@@ -42,7 +43,7 @@
 - Paper that was wound before a guess or a slip is certain only when enough has been wound since to make up for a reversal at top speed all through it. That has to come before the reel's next break or guess, and after a break no winding makes up for it. If the sheet is found to have broken in a guess, all that could have been unwound in it is `broke` for good. The sheet isn't taken to back up during a sudden jump.
 - Wheels may differ by the tolerance over the line's length, and by 1% at most. Once they differ by the tolerance beyond that, the rest of the reel is marked as slipped. Take a faulty scanner out of the setup to stop that.
 - A smaller slip can still list a flaw twice. So two defects with no scanner in common are both marked as slipped, if they're within three times the tolerance along the sheet and within it across.
-- A scanner starts afresh if its encoder's settings change. Saved positions stay as they are when the setup changes.
+- A scanner starts afresh if its encoder's settings change, and any stop since its last reading is unclear. The exception is a gap that's no silence, and in which its last speed would have moved the sheet by no more than the tolerance. Saved positions stay as they are when the setup changes.
 - Defects and reels are kept for good.
 - The statuses above are those of REEL and DEFECTS. UNWIND and FOUND go by the same doubts, as README.md says. On reel 0 they give `unknown start` at best. A flaw that was last seen after the reel ended is unclear in both.
 - FOUND takes the crew's word that the found flaw is on the reel, so a later doubt doesn't put those under it on the next. But if it could put one within twice the tolerance of the found flaw there, that one is unclear, unless the two were seen side by side.

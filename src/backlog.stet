@@ -9,7 +9,13 @@ import ./units { Position, ScannerId, Time }
 // behind.
 const max_load = 10_000
 
-pub data Entry { scanner: ScannerId, distance_um: Position, step: Step, flaws: Flaws }
+pub data Entry {
+  scanner: ScannerId,
+  distance_um: Position,
+  step: Step,
+  flaws: Flaws,
+  away_since: Time? = none,  // if its encoder was changed while it was away
+}
 
 fn Entry.load(self) -> Int { 1 + @flaws.size }
 

@@ -155,6 +155,14 @@ pub fn Scanner.advance(edit self, setup: Setup, reading: Reading) {
   @last = reading
 }
 
+// Whether it could have missed a stall by this time: it's been silent, or at its last speed the
+// sheet has moved by more than the tolerance.
+pub fn Scanner.has_been_away(self, setup: Setup, time: Time) -> Bool {
+  elapsed = time - @last.time
+  elapsed > setup.max_silence()
+    or @expected_counts(elapsed).abs() * @encoder.nm_per_count > 1000 * setup.tolerance.along_um()
+}
+
 fn Scanner.expected_counts(self, elapsed: Int) -> i128 { i128(@counts_per_s) * elapsed / 1_000_000 }
 
 // The margins are for a wheel that's a little off its size, a time that's stamped a little late,

@@ -125,7 +125,7 @@ pub fn State.report(edit self, setup: Setup, id: Int, reading: Reading) -> Verdi
   scanner_setup = setup.scanner(id) else fail Refusal.unknown_scanner
   if reading.count >= scanner_setup.encoder.lap() { fail Refusal.count_too_large }
 
-  var scanner = Scanner(scanner_setup.encoder, reading)
+  var scanner = Scanner(scanner_setup.encoder, reading), away_since: Time? = none
   if @scanners.get(scanner_setup.id) is some(known) {
     if reading == known.last { return known.step.verdict }
     if reading.time <= known.last.time { fail Refusal.out_of_order }
@@ -134,6 +134,8 @@ pub fn State.report(edit self, setup: Setup, id: Int, reading: Reading) -> Verdi
     if known.encoder == scanner.encoder {
       scanner = known
       scanner.advance(setup, reading)
+    } else if known.has_been_away(setup, reading.time) {
+      away_since = known.last.time
     }
   }
 
@@ -145,6 +147,7 @@ pub fn State.report(edit self, setup: Setup, id: Int, reading: Reading) -> Verdi
     distance_um: scanner_setup.distance_um(),
     step: scanner.step,
     flaws: reading.flaws,
+    away_since,
   }
 
   known_until = @track.end()?.time else 0
@@ -299,7 +302,7 @@ fn State.check_against_track(edit self, setup: Setup, entry: Entry, at_reel: Pos
 
   Step { since, until, verdict, .. } = entry.step
   match verdict {
-    :first => {}
+    :first => if entry.away_since is some(time) { @doubt_stops(setup, time, until) }
     :broke if entry.step.is_sudden_break(setup) =>
       @track.each_step(since, until, (from, to) => @doubts.add(doubts.broken(from, to)))
     :broke => {
@@ -372,8 +375,8 @@ fn State.doubt_slip(edit self, setup: Setup, since: Time, until: Time, lag_um: I
   })
 }
 
-// A scanner has come back with a count that doesn't fit the track. It may only have restarted, but
-// a break or a stalled wheel would also explain that, and either would have looked like a stop.
+// A scanner has come back with a count that doesn't fit the track, or can't be compared with it.
+// That leaves room for a break or a stalled wheel, and either would have looked like a stop.
 fn State.doubt_stops(edit self, setup: Setup, since: Time, until: Time) {
   claim identical(self, State { ..old self, doubts: @doubts })
   claim if (old self).is_valid() { @extends(old self, setup) }
