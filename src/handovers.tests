@@ -1,0 +1,150 @@
+// Scanners that drop out and come back, on a sheet that runs at a steady speed. No wheel slips,
+// and the clocks are exact. Times are in microseconds, and lengths in micrometers.
+import ./doubts { Status }
+import ./queries
+import ./scanners { Flaw, Reading }
+import ./setup { Encoder, ScannerSetup, Setup }
+import ./shift { Answer, Frame, Shift }
+import ./state { State }
+import ./unwinding
+
+const second = 1_000_000
+const meter = 1_000_000
+const tolerance_um = 200_000
+
+// Nothing is sent between these times. If it restarts, its count is then impossible.
+data Dropout { since: Int, until: Int, restarts: Bool = false }
+
+data Wheel {
+  distance_m: Int,
+  count_mm: Int,
+  zero_um: Int = 0,  // what it has measured at the start
+  error_ppm: Int = 0,
+  starts_at: Int = 0,
+  dropouts: List<Dropout> = [],
+}
+
+// Each flaw has a lane of its own across the sheet, and is seen by each scanner that's there.
+data Run {
+  mm_per_s: Int,
+  wheels: List<Wheel>,
+  flaws_um: List<Int>,
+  turn_ups: List<Int>,  // of reel 1, reel 2 and so on
+}
+
+fn Run.setup(self) -> Setup {
+  Setup {
+    top_speed_mm_per_s: 30_000,
+    scanners: List.filled_by(@wheels.size, index => ScannerSetup {
+      id: index + 1,
+      distance_mm: 1000 * @wheels[index].distance_m,
+      encoder: Encoder { nm_per_count: 1_000_000 * @wheels[index].count_mm, counter_bits: 32 },
+    }),
+  }
+}
+
+fn Run.travel_um(self, time: Int) -> Int { @mm_per_s * time / 1000 }
+
+fn Run.readings(self, wheel: Wheel) -> List<Reading> {
+  var sightings = Map<Int, List<Flaw>>()
+  for time in wheel.starts_at..=@turn_ups[@turn_ups.size - 1] + 5 * second by second / 10 {
+    sightings[time] = []
+  }
+
+  for lane, flaw_um in @flaws_um {
+    time = (flaw_um - wheel.distance_m * meter) * 1000 / @mm_per_s
+    if time < wheel.starts_at { continue }
+    sightings.get_or_insert(time, []).push(Flaw { across_mm: u16(30 * lane), kind: 0 })
+  }
+
+  var readings = List<Reading>()
+  for time, flaws in sightings {
+    if wheel.dropouts.any(dropout => dropout.since < time < dropout.until) { continue }
+    wheel_um = wheel.zero_um + @travel_um(time) * (1_000_000 + wheel.error_ppm) / 1_000_000
+    restarts = wheel.dropouts.count(dropout => dropout.restarts and dropout.until <= time)
+    count = u32.wrap(1_000_000 + wheel_um / (1000 * wheel.count_mm) + 100_000_000 * restarts)
+    readings.push(Reading { time, count, flaws })
+  }
+
+  readings
+}
+
+fn Run.shift(self) -> Shift {
+  var frames = List.filled_by(@turn_ups.size, at => Frame.turn_up(u32(at + 1), @turn_ups[at]))
+  for index, wheel in @wheels {
+    frames.append(@readings(wheel).map(reading => Frame.reading(index + 1, reading)))
+  }
+
+  Shift { setup: @setup(), flaws_ms: [], frames }
+}
+
+// Checks all that's called certain on the finished reels, and returns each length's status.
+fn Run.check(self) -> List<Status> {
+  (setup, state) = (@setup(), @shift().deliver(:first_leads))
+  List.filled_by(@turn_ups.size - 1, index => @check_reel(state, setup, u32(index + 1)))
+}
+
+fn Run.check_reel(self, state: State, setup: Setup, reel: u32) -> Status {
+  (start_um, end_um) = (@travel_um(@turn_ups[reel - 1]), @travel_um(@turn_ups[reel]))
+  summary = queries.summary(state, setup, reel)
+  @expect_within(summary.status, summary.length_um, end_um - start_um)
+
+  for flaw in queries.defects_on(state, setup, reel, none).defects {
+    @expect_within(flaw.status, flaw.position_um, @place_of(flaw) - start_um)
+  }
+
+  from_outside = unwinding.from_outside(state, setup, reel, none).defects
+  for item in from_outside {
+    @expect_within(item.defect.status, item.distance_um, end_um - @place_of(item.defect))
+  }
+
+  if from_outside.first()?.defect is some(found) {
+    place = (found.position_um, found.across_mm)
+    for item in unwinding.from_found(state, setup, reel, place, 0, none).defects {
+      true_um = @place_of(found) - @place_of(item.defect)
+      @expect_within(item.defect.status, item.distance_um, true_um, 2 * tolerance_um)
+    }
+  }
+
+  summary.status
+}
+
+fn Run.place_of(self, flaw: queries.Listed) -> Int { @flaws_um[flaw.across_mm / 30] }
+
+// README.md allows for the wheels' sizes on top, and for a time that's rounded to a microsecond.
+fn Run.expect_within(
+  self,
+  status: Status,
+  given_um: Int,
+  true_um: Int,
+  limit_um: Int = tolerance_um,
+) {
+  worst_ppm = @wheels.map(wheel => wheel.error_ppm.abs()).max() else 0
+  limits_um = true_um.abs() * worst_ppm / 1_000_000 + @travel_um(1)
+  if status is :certain { expect (given_um - true_um).abs() <= limit_um + limits_um }
+}
+
+// Scanner 1 is away from 1.5 s to 5.2 s, and likewise every 10 s. It sees a flaw at 99 s.
+fn coarse_run(dropouts: Int) -> Run {
+  away = List.filled_by(dropouts, index => Dropout {
+    since: 1_500_000 + 10 * second * index,
+    until: 5_200_000 + 10 * second * index,
+  })
+
+  Run {
+    mm_per_s: 13_330,
+    wheels: [
+      Wheel { distance_m: 10, count_mm: 100, dropouts: away },
+      Wheel { distance_m: 50, count_mm: 1 },
+    ],
+    flaws_um: [1_329_670_000],
+    turn_ups: [0, 105 * second],
+  }
+}
+
+test "a coarse encoder's dropouts leave a reel and its flaw certain, and within the tolerance" {
+  run = coarse_run(dropouts: each(0, 10))
+  expect run.check() == [:certain]
+  expect Answer(run.shift().deliver(:first_leads), run.setup(), 1).flaws.map(flaw => flaw.1)
+    == [:certain]
+}
