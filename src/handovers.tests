@@ -148,3 +148,84 @@ test "a coarse encoder's dropouts leave a reel and its flaw certain, and within 
   expect Answer(run.shift().deliver(:first_leads), run.setup(), 1).flaws.map(flaw => flaw.1)
     == [:certain]
 }
+
+// ## Drawn lines
+
+type Speed = Int where 5_000 <= it <= 29_000  // in millimeters a second
+type CountLength = Int where 1 <= it <= 200   // in millimeters
+type SizeError = Int where it.abs() <= 1_500  // in parts per million
+type Tenths = Int where 1 <= it <= 60         // of a second
+
+// It's away for 2 s and `away` more, and then back for `back`, over and over.
+data Habit { away: Tenths, back: Tenths, restarts: Bool }
+
+data DrawnWheel { count_mm: CountLength, phase: u8, error_ppm: SizeError?, habit: Habit? }
+
+type DrawnWheels = List<DrawnWheel> where 2 <= it.size <= 3
+
+// Three reels are wound in a minute, with a flaw about every 10 m.
+fn drawn_run(speed: Speed, drawn: [DrawnWheel]) -> Run {
+  wheels = List.filled_by(drawn.size, index => {
+    DrawnWheel { count_mm, phase, error_ppm, habit } = drawn[index]
+    Wheel {
+      distance_m: [10, 50, 30][index],
+      count_mm,
+      zero_um: 1000 * count_mm * Int(phase) / 256,
+      error_ppm: error_ppm else 0,
+      starts_at: 10_000 * (Int(phase) % 10),
+      dropouts: if habit is some(known) { known.dropouts() } else { [] },
+    }
+  })
+
+  Run {
+    mm_per_s: speed,
+    wheels,
+    flaws_um: List.filled_by(6 * speed / 1000, lane => 55 * meter + 9_876_543 * lane),
+    turn_ups: [1, 40, 52, 61].map(seconds => seconds * second),
+  }
+}
+
+fn Habit.dropouts(self) -> List<Dropout> {
+  var dropouts = List<Dropout>()
+  for tenth in @back..700 by 20 + @away + @back {
+    since = tenth * second / 10
+    dropouts.push(Dropout { since, until: since + (20 + @away) * second / 10, restarts: @restarts })
+  }
+
+  dropouts
+}
+
+test "what's called certain is within the tolerance, whoever drops out and however often" (
+  speed: Speed,
+  wheels: DrawnWheels,
+) {
+  _ = drawn_run(speed, wheels).check()
+}
+
+test "dropouts cast no doubt if one count is up to half the tolerance, and the other is fine" (
+  speed: Speed,
+  near: DrawnWheel,
+  far: DrawnWheel,
+  is_far_coarse: Bool,
+  habit: Habit,
+) {
+  (coarse_mm, fine_mm) = (near.count_mm.ceil_div(2), far.count_mm.ceil_div(10))
+  (near_mm, far_mm) = if is_far_coarse { (fine_mm, coarse_mm) } else { (coarse_mm, fine_mm) }
+  run = drawn_run(speed, [
+    DrawnWheel { ..near, count_mm: near_mm, habit: Habit { ..habit, restarts: false } },
+    DrawnWheel { ..far, count_mm: far_mm, habit: none },
+  ])
+
+  expect run.check() == [:certain, :certain, :certain]
+}
+
+test "a run with no dropouts is certain with the coarsest encoders, whoever reports first" {
+  (near_at, far_at) = each((0, 0), (0, 50_000), (50_000, 0), (250_000, 0))
+  var run = coarse_run(dropouts: 0)
+  run.wheels = [
+    Wheel { distance_m: 10, count_mm: 200, starts_at: near_at },
+    Wheel { distance_m: 50, count_mm: each(1, 200), starts_at: far_at },
+  ]
+
+  expect Answer(run.shift().deliver(:first_leads), run.setup(), 1).length.1 is :certain
+}
