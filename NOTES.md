@@ -20,6 +20,7 @@
 14. An acknowledged correction is never lost, even if the power fails.
 15. After a break, a flaw that nothing has seen since the reel was unwound is never certain on a later reel.
 16. A change of encoder settings never makes certain a stop that a restart would have put in doubt.
+17. Scanners that drop out and come back never put a certain flaw beyond the tolerance, within README.md's limits.
 
 ## Other rules
 - Only a TURN_UP starts a reel. The scanners and the winder share a clock, which isn't checked.
@@ -27,6 +28,8 @@
 - A setup with an encoder coarser than the tolerance is refused.
 - A count may imply 2% more time than passed at top speed, plus 5 ms and one count, before it's a break.
 - Lengths are as the wheel nearest the reel measures them. Another scanner takes over while that one is silent or its counts are unclear.
+- When a scanner takes over again, the track goes back toward its own count, by up to half of the two wheels' counts together. So rounding doesn't add up, however often that happens.
+- A handover is unclear if rounding could still put a length out by more than the tolerance. That's always so if either count is over half the tolerance, and may be if the two add up to over two thirds of it. Each restart can add a count as well, until the next guess, break or unclear handover. A flaw that was placed before an unclear handover keeps that doubt, even if it's seen again. The nearest scanner taking over as the track begins is never unclear.
 - A reading shows in answers once every scanner has reported on that moment. A scanner that's more than twice `max_silence_ms` behind isn't waited for, and nor is any once 10,000 readings and flaws are waiting.
 - A late frame can change an answer, even for a finished reel: a turn-up moves defects to the new reel, its correction moves them either way, and a reading can add a defect or a doubt.
 - A defect keeps the position of the first sighting that's placed. Flaws of any kinds within the tolerance of it are that defect.

@@ -30,7 +30,7 @@ There's no sign-in, so listen only on a network that you trust. The setup file i
 | `top_speed_mm_per_s` | The line's top speed in either direction, up to 100 m/s |
 | `scanners[].id` | 0 to 63 |
 | `scanners[].distance_mm` | The length of sheet between the scanner and the reel |
-| `scanners[].encoder.nm_per_count` | The length of finished paper for each count, up to `tolerance.along_mm` |
+| `scanners[].encoder.nm_per_count` | The length of finished paper for each count, up to `tolerance.along_mm`. Keep it within a third of that, or a scanner's dropout can make a reel `unclear` |
 | `scanners[].encoder.counter_bits` | Up to 32. A wider counter sends its low 32 bits |
 | `tolerance.along_mm`, `tolerance.across_mm` | Sightings this close are of one flaw. The defaults are 200 and 20 |
 | `max_silence_ms` | The longest gap between a scanner's readings that's trusted, 2,000 by default. The speed is taken as steady in a gap, so keep acceleration × gap² / 8 under `along_mm` |
@@ -87,7 +87,7 @@ A scanner sends a READING at the moment that it sees flaws, and otherwise about 
 | 1 not wound | was measured, but isn't on the reel by more than the tolerance yet, and may land on the next |
 | 2 unknown start | is uncertain, because the reel's start wasn't measured |
 | 3 slipped | is uncertain, because two scanners' wheels disagree, or other scanners put what may be the same flaw close by |
-| 4 unclear | is uncertain, because some travel had to be guessed or can't have happened, or it's within the tolerance of a turn-up and may be on the other reel, or it may have been thrown away from an earlier reel |
+| 4 unclear | is uncertain, because some travel had to be guessed, was rounded too far or can't have happened, or it's within the tolerance of a turn-up and may be on the other reel, or it may have been thrown away from an earlier reel |
 | 5 broke | is past a break or within the tolerance of one, and may never have been wound |
 
 A refusal is type `FF`, with a code (u8). The connection is closed after 1 and 6.
@@ -140,7 +140,7 @@ The proofs are about the track and what's saved. That these match the real sheet
 - The track gives a moment just one position, and growing never changes that. A flaw that leaves the backlog has a defect within the tolerance of that position plus its scanner's distance.
 - Recording a sighting adds a defect only where it was seen. No defect is added within the tolerance of another, or moved, or removed.
 - A measured step's length is just what its counts say, with no rounding that builds up. While one scanner does the measuring, a step that isn't in doubt moves the track by just its length. So backing up takes off what passing again puts on.
-- That two sightings of a flaw come out close enough to match is only tested. So are getting each step from its scanner to the track, forgetting old steps, and handing over to another scanner. With a coarse encoder, many handovers can add up to more than the tolerance, unmarked.
+- That two sightings of a flaw come out close enough to match is only tested. So are getting each step from its scanner to the track, forgetting old steps, and handing over to another scanner.
 
 **Rollovers, reversals and breaks (3)**
 - If the sheet keeps to its top speed and the counter follows it, a count is never called a break. If it's called forward, rollover or backward, that's what happened.

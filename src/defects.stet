@@ -94,7 +94,8 @@ spec fn is_dated_fairly(
     or (defect.last_seen == time and is_close(defect.position, position, tolerance))
 }
 
-// Records the flaws that a scanner saw in the paper at `position`.
+// Records the flaws that a scanner saw in the paper at `position`. A defect that was last seen
+// before `vouch_from` keeps that time, since rounding may have used up the tolerance since then.
 pub fn Defects.record(
   edit self,
   tolerance: Tolerance,
@@ -102,6 +103,7 @@ pub fn Defects.record(
   time: Time,
   position: Position,
   flaws: [Flaw],
+  vouch_from: Time,
 ) {
   spec was_valid = (old self).is_valid()
   claim if was_valid { @is_valid() }
@@ -160,7 +162,7 @@ pub fn Defects.record(
       last_match: time,
     }
 
-    defect = nearby[merge(edit nearby, sighting, tolerance)]
+    defect = nearby[merge(edit nearby, sighting, tolerance, vouch_from)]
     @rows.put(defect.place(), defect)
   }
 }
@@ -171,19 +173,31 @@ spec fn are_within(a: Defect, b: Defect, tolerance: Tolerance) -> Bool {
 
 // A later `last_seen` can make a defect certain, so only a sighting within half the tolerance
 // counts.
-spec fn is_merged(known: Defect, sighting: Defect, tolerance: Tolerance, merged: Defect) -> Bool {
+spec fn is_merged(
+  known: Defect,
+  sighting: Defect,
+  tolerance: Tolerance,
+  vouch_from: Time,
+  merged: Defect,
+) -> Bool {
   merged.scanners == (known.scanners | sighting.scanners)
     and merged.kinds == (known.kinds | sighting.kinds)
     and merged.last_seen
-      == if is_close(known.position, sighting.position, tolerance) {
-        max(known.last_seen, sighting.last_seen)
-      } else {
-        known.last_seen
-      }
+      == if is_close(known.position, sighting.position, tolerance)
+          and known.last_seen >= vouch_from {
+            max(known.last_seen, sighting.last_seen)
+          } else {
+            known.last_seen
+          }
 }
 
 // Adds a sighting to the nearest defect that it matches, or else as a new one. Returns its index.
-fn merge(edit defects: List<Defect>, sighting: Defect, tolerance: Tolerance) -> Size {
+fn merge(
+  edit defects: List<Defect>,
+  sighting: Defect,
+  tolerance: Tolerance,
+  vouch_from: Time,
+) -> Size {
   // No sighting is lost.
   claim result < defects.size and are_within(defects[result], sighting, tolerance)
 
@@ -202,7 +216,7 @@ fn merge(edit defects: List<Defect>, sighting: Defect, tolerance: Tolerance) -> 
   }
 
   claim match (old defects).get(result) {
-    some(known) => is_merged(known, sighting, tolerance, defects[result])
+    some(known) => is_merged(known, sighting, tolerance, vouch_from, defects[result])
     none => defects[result] == sighting
   }
 
@@ -219,7 +233,8 @@ fn merge(edit defects: List<Defect>, sighting: Defect, tolerance: Tolerance) -> 
   defect.last_match = max(defect.last_match, sighting.last_match)
 
   // A sighting only vouches for the position if it leaves half the tolerance for its own error.
-  if 2 * separation_um(defect, sighting).0 <= tolerance.along_um() {
+  if 2 * separation_um(defect, sighting).0 <= tolerance.along_um()
+      and defect.last_seen >= vouch_from {
     defect.last_seen = max(defect.last_seen, sighting.last_seen)
   }
 

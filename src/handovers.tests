@@ -4,7 +4,7 @@ import ./doubts { Status }
 import ./queries
 import ./scanners { Flaw, Reading }
 import ./setup { Encoder, ScannerSetup, Setup }
-import ./shift { Answer, Frame, Shift }
+import ./shift { Answer, Frame, Shift, unwound }
 import ./state { State }
 import ./unwinding
 
@@ -47,7 +47,7 @@ fn Run.travel_um(self, time: Int) -> Int { @mm_per_s * time / 1000 }
 
 fn Run.readings(self, wheel: Wheel) -> List<Reading> {
   var sightings = Map<Int, List<Flaw>>()
-  for time in wheel.starts_at..=@turn_ups[@turn_ups.size - 1] + 5 * second by second / 10 {
+  for time in wheel.starts_at..=@turn_ups[@turn_ups.size - 1] + 9 * second by second / 10 {
     sightings[time] = []
   }
 
@@ -75,7 +75,7 @@ fn Run.shift(self) -> Shift {
     frames.append(@readings(wheel).map(reading => Frame.reading(index + 1, reading)))
   }
 
-  Shift { setup: @setup(), flaws_ms: [], frames }
+  Shift { setup: @setup(), flaws_ms: [], reel: u32(@turn_ups.size), frames }
 }
 
 // Checks all that's called certain on the finished reels, and returns each length's status.
@@ -111,7 +111,8 @@ fn Run.check_reel(self, state: State, setup: Setup, reel: u32) -> Status {
 
 fn Run.place_of(self, flaw: queries.Listed) -> Int { @flaws_um[flaw.across_mm / 30] }
 
-// README.md allows for the wheels' sizes on top, and for a time that's rounded to a microsecond.
+// README.md allows for the wheels' sizes on top, over the travel since a sighting up to 50 m from
+// the reel. A sighting's time is also rounded to a microsecond.
 fn Run.expect_within(
   self,
   status: Status,
@@ -120,7 +121,7 @@ fn Run.expect_within(
   limit_um: Int = tolerance_um,
 ) {
   worst_ppm = @wheels.map(wheel => wheel.error_ppm.abs()).max() else 0
-  limits_um = true_um.abs() * worst_ppm / 1_000_000 + @travel_um(1)
+  limits_um = (true_um.abs() + 50 * meter) * worst_ppm / 1_000_000 + @travel_um(1)
   if status is :certain { expect (given_um - true_um).abs() <= limit_um + limits_um }
 }
 
@@ -147,6 +148,33 @@ test "a coarse encoder's dropouts leave a reel and its flaw certain, and within 
   expect run.check() == [:certain]
   expect Answer(run.shift().deliver(:first_leads), run.setup(), 1).flaws.map(flaw => flaw.1)
     == [:certain]
+}
+
+pub fn coarse_shift() -> Shift { coarse_run(dropouts: 10).shift() }
+
+test "a fine encoder's rounding doesn't add up either, over 300 dropouts" {
+  var run = Run { ..coarse_run(dropouts: 300), mm_per_s: 13_333, turn_ups: [0, 3_000 * second] }
+  run.wheels[0].count_mm = 10
+  expect run.check() == [:certain]
+}
+
+test "a restart loses a wheel's reckoning, so the reel is unclear once those could add up" {
+  (count_mm, status) = each((5, Status.certain), (50, Status.unclear))
+  var run = coarse_run(dropouts: 10)
+  run.wheels[0].count_mm = count_mm
+  for edit dropout in run.wheels[0].dropouts { dropout.restarts = true }
+  expect run.check() == [status]
+}
+
+test "a handover is unclear if one count is the whole tolerance, and so is a flaw seen across it" {
+  var run = Run { ..coarse_run(dropouts: 1), flaws_um: [100 * meter, 130 * meter] }
+  run.wheels[0].count_mm = 200
+  run.turn_ups.push(110 * second)
+  expect run.check() == [:unclear, :certain]
+
+  // Scanner 1 sees both flaws once it's back, but scanner 2 placed the first before that.
+  listing = unwound(run.shift().deliver(:first_leads), run.setup(), 1)
+  expect listing.map(flaw => flaw.1) == [:certain, :unclear]
 }
 
 // ## Drawn lines

@@ -5,6 +5,7 @@ import server/scenarios { checkpoint, power_loss, send_sigterm, set_disk_fault, 
 import ./breaks
 import ./corrections { at_110, mistimed_shift }
 import ./doubts { Status }
+import ./handovers
 import ./refusal as refusals
 import ./shift { Answer, Shift }
 import ./silences
@@ -325,11 +326,12 @@ fn frames_of(line: Shift) -> List<List<u8>> {
   })
 }
 
-test "power failures change no answer about a slip in a silence, or about a broken reel" {
+test "power failures change no answer about a silence, a handover or a broken reel" {
   set_time_limit(120s)
-  line = match each(0..3) {
+  line = match each(0..4) {
     0 => silences.slip_in_silence(3_000, 15, 100_000)
     1 => breaks.after_break([(30_000, -1, -1), (10_000, 20, 20)])
+    2 => handovers.coarse_shift()
     else => breaks.after_break([(10_000, -10, -10), (60_000, 0, 20)])
   }
 

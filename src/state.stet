@@ -5,11 +5,12 @@ import ./backlog { Backlog, Entry }
 import ./defects { Defects }
 import ./doubts { Doubt, Doubts }
 import ./drift { Drifts }
+import ./handovers { Handovers, Leader }
 import ./reels { ReelNumber, Reels }
 import ./refusal { Refusal }
 import ./reversals { Reversals }
 import ./scanners { Reading, Scanner, Step, Verdict }
-import ./setup { Setup }
+import ./setup { Encoder, Setup }
 import ./track { Point, Track }
 import ./units { Position, ScannerId, Time }
 
@@ -17,6 +18,7 @@ pub type State {
   scanners: store.Table<ScannerId, Scanner> = store.Table(),
   backlog: Backlog = Backlog(),
   drifts: Drifts = Drifts(),
+  handovers: Handovers = Handovers(),
   pub readonly track: Track = Track(),
   pub readonly reels: Reels = Reels(),
   pub readonly defects: Defects = Defects(),
@@ -201,16 +203,25 @@ fn State.catch_up(edit self, setup: Setup) {
     invariant if (old self).is_valid() { @carries_on_from(old self, setup) }
 
     candidates = @backlog.next_entries(@track_end().time)
-    step = backlog.choose(candidates)?.step else break
-    if step.until > horizon { break }
-    @follow(setup, step.without_wild_guess(), candidates)
+    chosen = backlog.choose(candidates) else break
+    if chosen.step.until > horizon { break }
+    @follow(setup, @wheel_of(chosen), chosen.step.without_wild_guess(), candidates)
   }
 }
 
 fn State.track_end(self) -> Point { @track.end() else panic("the track has begun") }
 
-// Extends the track by the step that was chosen from the candidates.
-fn State.follow(edit self, setup: Setup, step: Step, candidates: [Entry]) {
+fn State.encoder_of(self, entry: Entry) -> Encoder {
+  @scanners.get(entry.scanner)?.encoder else panic("the scanner has reported")
+}
+
+fn State.wheel_of(self, entry: Entry) -> Leader {
+  count_um = @encoder_of(entry).nm_per_count.ceil_div(1000)
+  Leader { scanner: entry.scanner, distance_um: entry.distance_um, count_um }
+}
+
+// Extends the track by the wheel's step, which was chosen from the candidates.
+fn State.follow(edit self, setup: Setup, wheel: Leader, step: Step, candidates: [Entry]) {
   claim identical(@scanners, old @scanners)
   claim if (old self).is_valid() { @extends(old self, setup) }
   claim if (old self).is_valid() { @carries_on_from(old self, setup) }
@@ -221,7 +232,10 @@ fn State.follow(edit self, setup: Setup, step: Step, candidates: [Entry]) {
   }
 
   claim every last: Point {
-    if (old self).is_valid() and (old @track).ends_at(last) and last.time == step.since {
+    if (old self).is_valid()
+        and (old @track).ends_at(last)
+        and last.time == step.since
+        and ((old @handovers).leader else wheel).scanner == wheel.scanner {
       @doubts.at(step.until) is not none or @track.ends_after(last, step, 0)
     }
   }
@@ -246,9 +260,10 @@ fn State.follow(edit self, setup: Setup, step: Step, candidates: [Entry]) {
     or (not is_measured and candidates.any(entry => entry.step.verdict is :broke))
 
   if is_measured and not has_broken {
-    is_clean_handover = step.since < start.time and @doubts.is_measured_after(step.since)
-    @track.extend(step, if is_clean_handover { @track.handover_correction(step) } else { 0 })
+    @follow_measured(setup, wheel, step)
   } else {
+    @handovers.start_again()
+
     // The track skips the paper that was on its way to the reel at a break. So that paper's defects
     // are never matched with the new sheet's, and don't land on the next reel.
     gap_um = if has_broken { setup.span_um() } else { 0 }
@@ -265,8 +280,33 @@ fn State.follow(edit self, setup: Setup, step: Step, candidates: [Entry]) {
   @place_all(setup, reached)
 }
 
+fn State.follow_measured(edit self, setup: Setup, wheel: Leader, step: Step) {
+  start = @track_end()
+  is_clean_handover = step.since < start.time and @doubts.is_measured_after(step.since)
+  correction_um = if is_clean_handover { @track.handover_correction(step) } else { 0 }
+
+  // A scanner further up the line may just have been the first to report. That's no dropout.
+  is_starting_up = @handovers.leader is some(previous)
+    and (wheel.distance_um, wheel.scanner) < (previous.distance_um, previous.scanner)
+    and @track.began_after(step.since - setup.max_silence())
+
+  to = track.position_after(start, step) + correction_um
+  shift_um = @handovers.lead(setup.tolerance, wheel, step, start, to)
+  @track.extend(step, correction_um + (shift_um else 0))
+  if shift_um is none and not is_starting_up {
+    @doubts.add(doubts.unmeasured(setup, start, @track_end(), :unclear))
+  }
+}
+
 fn State.place_all(edit self, setup: Setup, entries: [Entry]) {
-  claim identical(self, State { ..old self, defects: @defects, doubts: @doubts, drifts: @drifts })
+  claim identical(self, State {
+    ..old self,
+    defects: @defects,
+    doubts: @doubts,
+    drifts: @drifts,
+    handovers: @handovers,
+  })
+
   claim if (old self).is_valid() { @extends(old self, setup) }
   claim if (old self).is_valid() {
     every entry in entries { @has_placed(setup, entry) }
@@ -283,7 +323,14 @@ fn State.place_all(edit self, setup: Setup, entries: [Entry]) {
 }
 
 fn State.place(edit self, setup: Setup, entry: Entry) {
-  claim identical(self, State { ..old self, defects: @defects, doubts: @doubts, drifts: @drifts })
+  claim identical(self, State {
+    ..old self,
+    defects: @defects,
+    doubts: @doubts,
+    drifts: @drifts,
+    handovers: @handovers,
+  })
+
   claim if (old self).is_valid() { @has_placed(setup, entry) }
   claim if (old self).is_valid() { @extends(old self, setup) }
 
@@ -292,12 +339,25 @@ fn State.place(edit self, setup: Setup, entry: Entry) {
   @check_against_track(setup, entry, at_reel)
 
   // The paper under the scanner is that much further along the sheet than the paper at the reel.
-  @defects.record(setup.tolerance, entry.scanner, time, at_reel + entry.distance_um, entry.flaws)
+  @defects.record(
+    setup.tolerance,
+    entry.scanner,
+    time,
+    at_reel + entry.distance_um,
+    entry.flaws,
+    vouch_from: @handovers.last_overflow,
+  )
 }
 
 // Marks the track wherever a scanner's own step casts doubt on it.
 fn State.check_against_track(edit self, setup: Setup, entry: Entry, at_reel: Position) {
-  claim identical(self, State { ..old self, doubts: @doubts, drifts: @drifts })
+  claim identical(self, State {
+    ..old self,
+    doubts: @doubts,
+    drifts: @drifts,
+    handovers: @handovers,
+  })
+
   claim if (old self).is_valid() { @extends(old self, setup) }
 
   Step { since, until, verdict, .. } = entry.step
@@ -321,7 +381,13 @@ fn State.check_against_track(edit self, setup: Setup, entry: Entry, at_reel: Pos
 
 // Compares a count that's possible with the track's travel in the same time.
 fn State.check_wheel(edit self, setup: Setup, entry: Entry, at_reel: Position) {
-  claim identical(self, State { ..old self, doubts: @doubts, drifts: @drifts })
+  claim identical(self, State {
+    ..old self,
+    doubts: @doubts,
+    drifts: @drifts,
+    handovers: @handovers,
+  })
+
   claim if (old self).is_valid() { @extends(old self, setup) }
 
   Step { since, until, verdict, .. } = entry.step
@@ -338,7 +404,7 @@ fn State.check_wheel(edit self, setup: Setup, entry: Entry, at_reel: Position) {
     (entry.step, at_reel - earlier - @doubts.gaps_um(since, until))
   }
 
-  encoder = @scanners.get(entry.scanner)?.encoder else panic("the scanner has reported")
+  encoder = @encoder_of(entry)
   wheel_um = if verdict.is_measured {
     step.travel_um
   } else {
@@ -347,6 +413,8 @@ fn State.check_wheel(edit self, setup: Setup, entry: Entry, at_reel: Position) {
 
   lag_um = max(track_um - wheel_um - @drifts.lead_um(entry.scanner), 0)
   if @drifts.agrees(setup, entry.scanner, wheel_um, track_um) {
+    @handovers.reckon(entry.scanner, step, wheel_um)
+
     // A silence that outlasts the history can show a slip, but doesn't vouch for a stop.
     if verdict is :unclear and @track.has_forgotten(since) { @doubt_stops(setup, since, until) }
   } else if may_have_restarted {

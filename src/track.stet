@@ -172,7 +172,7 @@ pub fn Track.extend(edit self, step: Step, extra_um: Int) {
   @points.insert(step.until, position_after(end, step) + extra_um)
 }
 
-fn position_after(end: Point, step: Step) -> Position {
+pub fn position_after(end: Point, step: Step) -> Position {
   require step.since <= end.time < step.until
 
   // While one scanner does the measuring, the track is its net travel: backing up subtracts exactly
@@ -220,6 +220,10 @@ pub fn Track.forget_old_points(edit self, keep: Int) {
   earliest = Time.of(@start_time - max_brief_silence) else return
   needed = first_point(@points.all().through(earliest).reversed()) else return
   @spare_points -= @points.remove_range(:before(needed.time), limit: 10_000).size
+}
+
+pub fn Track.began_after(self, time: Int) -> Bool {
+  not @is_trimmed and @start() is some(start) and start.time > time
 }
 
 pub fn Track.has_forgotten(self, time: Time) -> Bool {
