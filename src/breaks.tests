@@ -1,6 +1,6 @@
 // What's left on a reel, whatever the crew does between a break and the next turn-up.
 import ./doubts { Status }
-import ./shift { Answer, Order, Shift, prompt_orders }
+import ./shift { Answer, Order, Shift, prompt_orders, unwound }
 
 const flaws_mm: List<Int> = [100_000, 1_000_000, 1_950_000, 1_980_000]
 
@@ -236,4 +236,50 @@ test "wheels that still disagree after the turn-up cast their full doubt on the 
   line.finish()
   expect line.answers(each(Order.first_leads, Order.second_is_late, Order.winder_is_late))[1]
     == Answer { length: (40_000, :slipped), flaws: [(12_000, :slipped)] }
+}
+
+// ## A turn-up between the two readings that show a break
+
+// Reel 2 is turned up at this many microseconds, and the jump is from 50 s to 50.1 s.
+pub fn break_at_turn_up(time: Int) -> Shift {
+  var line = Shift([65_000])
+  line.run(50_000, 20, 20)
+  line.turn_up_at(time)
+  line.wheels[1].count += 500_000
+  line.run_until([(50_100, 20), (60_000, 0), (75_000, 20)])
+  line.turn_up()
+  line.run_until([(110_000, 20)])
+  line.finish()
+  line.see(2, 63_000)
+  line
+}
+
+test "a break just after a turn-up breaks the new reel too" {
+  line = break_at_turn_up(50_020_000)
+  state = line.deliver(each(prompt_orders))
+  expect [1, 2, 3].map(reel => Answer(state, line.setup, u32(reel))) == [
+    Answer { length: (1_000_000, :broke), flaws: [] },
+    Answer { length: (0, :broke), flaws: [(151_760, :broke)] },
+    Answer { length: (700_000, :certain), flaws: [] },
+  ]
+
+  expect unwound(state, line.setup, 2) == [(-151_760, :broke)]
+}
+
+test "what's unwound after a turn-up and a break in one silence stays on the new reel" {
+  var line = Shift([82_000])
+  line.run(48_000, 20, 20)
+  for scanner in [1, 2] { line.silence(scanner, 14_000) }
+  line.run_until([(50_000, 20)])
+  line.turn_up()
+  line.wheels[1].count += 500_000
+  line.run_until([(60_000, 20), (70_000, 0), (90_000, -5), (95_000, 0)])
+  line.turn_up()
+  line.run_until([(130_000, 20)])
+  line.finish()
+  expect line.answers(each(Order.first_leads, Order.second_is_late, Order.winder_is_late))[..3] == [
+    Answer { length: (960_000, :broke), flaws: [] },
+    Answer { length: (0, :broke), flaws: [(155_714, :broke)] },
+    Answer { length: (700_000, :certain), flaws: [] },
+  ]
 }

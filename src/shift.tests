@@ -44,9 +44,12 @@ pub fn Shift.use_16_bits(edit self) {
   @setup.scanners = @setup.scanners.map(scanner => ScannerSetup { ..scanner, encoder: small })
 }
 
-pub fn Shift.turn_up(edit self) {
+pub fn Shift.turn_up(edit self) { @turn_up_at(1000 * @now) }
+
+// This time is in microseconds.
+pub fn Shift.turn_up_at(edit self, time: Int) {
   @reel += 1
-  @frames.push(:turn_up(@reel, 1000 * @now))
+  @frames.push(:turn_up(@reel, time))
 }
 
 fn Shift.report(edit self) {
