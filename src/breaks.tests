@@ -283,3 +283,39 @@ test "what's unwound after a turn-up and a break in one silence stays on the new
     Answer { length: (700_000, :certain), flaws: [] },
   ]
 }
+
+type Offset = Int where -2_500 <= it <= 2_500  // in milliseconds from the break
+
+test "a new reel is broken just if it's turned up before the reading that shows the break" (
+  turn_up_ms: Offset,
+  periods: [Period; 2],
+  is_first_jumping: Bool,
+  order: Order,
+) {
+  jumper = if is_first_jumping { 1 } else { 2 }
+  var line = Shift([])
+  for index, period in periods { line.wheels[index].period_ms = 100 * period }
+  line.run(10_000, 20, 20)
+  line.turn_up_at(1000 * (10_000 + turn_up_ms))
+
+  shown_ms = line.wheels[jumper - 1].silent_until
+  line.wheels[jumper - 1].count += 500_000
+  line.run(5_000, 20, 20)
+  seen_ms = line.wheels[0].silent_until
+  line.run(5_000, 20, 20)
+  line.finish()
+  line.see(1, seen_ms)
+
+  state = line.deliver(order)
+  new_reel = Answer(state, line.setup, 2)
+  is_broken = 10_000 + turn_up_ms < shown_ms
+  expect (new_reel.length.1 is :broke) == is_broken
+  expect unwound(state, line.setup, 2).map(flaw => flaw.1)
+    == [if is_broken { Status.broke } else { Status.certain }]
+
+  if is_broken { expect new_reel.flaws.map(flaw => flaw.1) == [:broke] }
+  if is_broken and 10_000 + turn_up_ms > shown_ms - line.wheels[jumper - 1].period_ms {
+    expect new_reel.length.0 == 0
+    expect Answer(state, line.setup, 1).length.1 is :broke
+  }
+}

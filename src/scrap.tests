@@ -147,3 +147,16 @@ test "after a break, a flaw is certain on a later reel just if it's been seen si
   line.break_sheet(if is_first_jumping { 1 } else { 2 })
   line.expect_doubt_until_unwound(moves, short_reel, order)
 }
+
+test "so it is after a break that shares its step with a turn-up" (
+  moves: Moves,
+  short_reel: Tenths,
+  order: Order,
+) {
+  var line = Shift([])
+  line.run(1_000, 20, 20)
+  line.turn_up_at(1_050_000)
+  line.break_sheet()
+  line.run(10_000, 20, 20)
+  line.expect_doubt_until_unwound(moves, short_reel, order)
+}
