@@ -37,6 +37,7 @@
 - The newest reel's turn-up can be moved by up to 60 s at a time, but has to stay after the one before. Any other new time for a reel is refused with 8, even if it's in the future or too old as well. A time that was refused isn't remembered, so it's taken once another correction has brought it within reach.
 - A correction lifts a doubt that was only raised because the counts backed up past the wrong start. It stays if that step is in doubt for another reason too, or if it was saved by a version that had no corrections.
 - One scanner's impossible jump is a break for the whole line. The reel's length stops there. Flaws that weren't wound yet, or are seen before the next reel's paper, stay listed on that reel as `broke`, at positions past its end. Some can land on the next reel instead, never as certain, if the break is reported late, follows a reversal, or shares its step with the turn-up.
+- A turn-up strictly between the two readings that show a break breaks both reels, and the new one's length is 0. For a break in a silence, that's only while every scanner was silent, since the others show what the sheet did for the rest of it.
 - A scanner that returns from a silence of up to 60 s with a possible count that doesn't fit the track has slipped, all through that silence. One whose count is impossible, or doesn't fit after a longer silence, is taken to have restarted, if another measured meanwhile. But any stop in that time is unclear, even after a break, and an impossible count is a break if all were silent together for over `max_silence_ms`.
 - A broken reel ends at the furthest that it's unwound before the next turn-up. Travel that every wheel counts is taken as wound, and travel that one didn't count isn't. Flaws on the unwound paper stay listed on that reel, at the same positions, as `broke`. But one that a flaw in the new sheet happens to match is listed on the new reel alone, by rule 5.
 - For rule 15, the reel is unwound whenever the sheet backs up by more than the tolerance between the break and the next turn-up, in one go or several. Running forward by more than the tolerance starts that sum again. A flaw that was last seen by the end of the last such unwinding may be listed on either reel, and on a later one it's `unclear` at best.

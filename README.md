@@ -51,6 +51,8 @@ A `certain` answer can still be wrong, or a flaw be listed twice, in these ways.
 | After a break, paper comes off the reel uncounted, or all wheels first count paper that isn't wound | The reel is too long by that much, and those flaws are gone | Unwind through the wheels, before threading |
 | The speed changes between readings | Acceleration × gap² / 8 | Report every 100 ms, and keep `max_silence_ms` short |
 
+If a turn-up falls between the two readings that show a break, nobody can tell which came first, so both reels are `broke`. That can cost a good reel its list: the new one has a length of 0, and all its flaws are `broke`.
+
 A flaw that's seen on both sides of a guess, a marked slip or a break may also be listed twice, as far apart as the track was out or skipped.
 
 The crew's counter reaches a `certain` flaw within the tolerance of its distance in UNWIND, and within twice that in FOUND. These limits come on top:

@@ -43,6 +43,9 @@ pub data Doubt {
   // If the step is only in doubt for backing up past a cut, the newest reel when that was found.
   // Correcting that reel's turn-up may lift the doubt.
   overrun: ReelNumber? = none,
+
+  // For a break, the time of the reading that showed it, which needn't be at the step's end.
+  shown_at: Time = units.max_time,
 }
 
 // Each row is one step of the track, under the time that it ends. So rows never overlap.
@@ -99,7 +102,7 @@ spec fn Doubt.is_about(self, from: Point, to: Point) -> Bool {
 }
 
 // The sheet broke in this step. `gap_um` is the part of it that the track skipped.
-pub fn broken(from: Point, to: Point, gap_um: Int = 0) -> Doubt {
+pub fn broken(from: Point, to: Point, shown_at: Time, gap_um: Int = 0) -> Doubt {
   claim result.is_about(from, to) and result.cause is :broke
   claim result.from <= to.position - gap_um and to.position - result.overstated_um == result.from
 
@@ -111,6 +114,7 @@ pub fn broken(from: Point, to: Point, gap_um: Int = 0) -> Doubt {
     from: lowest,
     overstated_um: to.position - lowest,
     gap_um,
+    shown_at,
   }
 }
 
@@ -141,12 +145,21 @@ pub fn unmeasured(
 // The furthest that the track got in this step.
 fn Doubt.reached(self) -> Position { @from + @overstated_um - @reversal_um }
 
+// Whether it's a break that may have come after this time.
+fn Doubt.is_break_after(self, time: Time) -> Bool {
+  @cause is :broke and (time <= @since or time < @shown_at)
+}
+
 // Adds another doubt about the same step.
 fn Doubt.widened_by(self, other: Doubt) -> Doubt {
   claim result.until == @until and result.includes(self) and result.cause.code >= other.cause.code
   claim @since != other.since or @cause is :broke or result.includes(other)
 
   if @cause is :broke {
+    if other.cause is :broke {
+      return Doubt { ..self, shown_at: max(@shown_at, other.shown_at) }
+    }
+
     // The wheels are bound to disagree with the track in a break.
     if other.overrun is none { return self }
 
@@ -172,6 +185,7 @@ fn Doubt.widened_by(self, other: Doubt) -> Doubt {
     gap_um: other.gap_um,
     lag_um: if @lag_um is some(lag) and other.lag_um is some(more) { lag + more } else { none },
     overrun: if other.overrun is none { none } else { @overrun },
+    shown_at: other.shown_at,
   }
 }
 
@@ -422,19 +436,20 @@ spec fn Doubts.is_threading(self, doubt: Doubt, reel: Reel) -> Bool {
   doubt.lag_um is not none and @has_break_on(reel, through: doubt.since)
 }
 
-// Whether the sheet broke after this reel's turn-up, and before both the next one and `time`.
+// Whether the sheet broke on this reel before `time`. A break that may have come on either side of
+// a turn-up is on both reels.
 pub spec fn Doubts.has_broken_before(self, reel: Reel, time: Time) -> Bool {
   any until: Time {
     @at(until) is some(doubt)
-      and doubt.cause is :broke
+      and doubt.is_break_after(reel.cut.time)
       and doubt.is_on(reel)
-      and reel.cut.time <= doubt.since < time
+      and doubt.since < time
   }
 }
 
 pub spec fn Doubts.has_broken(self, reel: Reel) -> Bool { @has_broken_before(reel, units.max_time) }
 
-// When the sheet first broke after this reel's turn-up, if that was before the next.
+// The start of the step in which the sheet first broke on this reel.
 pub fn Doubts.first_break(self, reel: Reel) -> Time? {
   claim if @is_valid() and result is not none { @has_break_on(reel, units.max_time) }
   claim every time: Time {
@@ -446,7 +461,7 @@ pub fn Doubts.first_break(self, reel: Reel) -> Time? {
   for row in @rows.all().after(reel.cut.time) {
     doubt = row.value()
     if reel.next is some(next) and doubt.since >= next.time { break }
-    if doubt.cause is :broke and doubt.since >= reel.cut.time { return doubt.since }
+    if doubt.is_break_after(reel.cut.time) { return doubt.since }
   }
 
   none
@@ -610,15 +625,14 @@ pub fn Doubts.evidence(self, reel: Reel, wound_to: Position, lows: [Point]) -> E
 
   claim every until: Time {
     if @is_valid() and @at(until) is some(doubt) and doubt.is_on(reel) {
-      if doubt.since < reel.cut.time {
-        not result.is_start_known
-      } else {
-        share = doubt.part_on(reel, wound_to)
-        any span in result.during {
-          span.stands_for(share)
-            and (@is_threading(doubt, reel) or span.from <= wound_to - share.overstated_um)
+      share = doubt.part_on(reel, wound_to)
+      (if doubt.since < reel.cut.time { not result.is_start_known })
+        and if doubt.since >= reel.cut.time or doubt.is_break_after(reel.cut.time) {
+          any span in result.during {
+            span.stands_for(share)
+              and (@is_threading(doubt, reel) or span.from <= wound_to - share.overstated_um)
+          }
         }
-      }
     }
   }
 
@@ -648,12 +662,11 @@ pub fn Doubts.evidence(self, reel: Reel, wound_to: Position, lows: [Point]) -> E
           and @at(until) is some(seen)
           and until > started
           and not _rest.rows_left().has(until) {
-        if seen.since < started {
-          not is_start_known
-        } else {
-          tally.covers(seen.part_on(reel, wound_to))
-            or (@is_threading(seen, reel) and tally.covers(Doubt { ..seen, overstated_um: 0 }))
-        }
+        (if seen.since < started { not is_start_known })
+          and if seen.since >= started or seen.is_break_after(started) {
+            tally.covers(seen.part_on(reel, wound_to))
+              or (@is_threading(seen, reel) and tally.covers(Doubt { ..seen, overstated_um: 0 }))
+          }
       }
     }
 
@@ -674,9 +687,8 @@ pub fn Doubts.evidence(self, reel: Reel, wound_to: Position, lows: [Point]) -> E
 
     doubt = row.value()
     if finished is some(time) and doubt.since >= time { break }
-    if doubt.since < started {
-      is_start_known = false
-    } else {
+    if doubt.since < started { is_start_known = false }
+    if doubt.since >= started or doubt.is_break_after(started) {
       later_lows = tally.unwind_through(later_lows, doubt.since)
       if tally.broken_at is not none and doubt.lag_um is some(lag_um) {
         prove if @is_valid() { broke_until <= doubt.since }

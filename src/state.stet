@@ -254,10 +254,13 @@ fn State.follow(edit self, setup: Setup, wheel: Leader, step: Step, candidates: 
   start = @track_end()
   reached = @backlog.take_through(step.until)
   is_measured = step.verdict.is_measured
-  is_jump = step.is_sudden_break(setup)
-  has_broken = is_jump
-    or reached.any(entry => entry.step.is_sudden_break(setup))
-    or (not is_measured and candidates.any(entry => entry.step.verdict is :broke))
+  var breaks = reached.filter(entry => entry.step.is_sudden_break(setup))
+  if not is_measured {
+    breaks.append(candidates.filter(entry => entry.step.verdict is :broke))
+  }
+
+  shown_at = breaks.map(entry => entry.step.until).max()
+  has_broken = shown_at is not none
 
   if is_measured and not has_broken {
     @follow_measured(setup, wheel, step)
@@ -269,12 +272,14 @@ fn State.follow(edit self, setup: Setup, wheel: Leader, step: Step, candidates: 
     gap_um = if has_broken { setup.span_um() } else { 0 }
     @track.extend(step, gap_um)
 
-    is_guess = not is_measured and not is_jump
+    is_guess = not is_measured and not step.is_sudden_break(setup)
     if is_guess {
       @doubts.add(doubts.unmeasured(setup, start, @track_end(), :unclear))
     }
 
-    if has_broken { @doubts.add(doubts.broken(start, @track_end(), gap_um)) }
+    if shown_at is some(time) {
+      @doubts.add(doubts.broken(start, @track_end(), time, gap_um))
+    }
   }
 
   @place_all(setup, reached)
@@ -364,11 +369,11 @@ fn State.check_against_track(edit self, setup: Setup, entry: Entry, at_reel: Pos
   match verdict {
     :first => if entry.away_since is some(time) { @doubt_stops(setup, time, until) }
     :broke if entry.step.is_sudden_break(setup) =>
-      @track.each_step(since, until, (from, to) => @doubts.add(doubts.broken(from, to)))
+      @track.each_step(since, until, (from, to) => @doubts.add(doubts.broken(from, to, until)))
     :broke => {
       // A step this long was a silence of every scanner, so nothing shows that the sheet ran on.
       @track.each_step(since, until, (from, to) => {
-        if to.time - from.time > setup.max_silence() { @doubts.add(doubts.broken(from, to)) }
+        if to.time - from.time > setup.max_silence() { @doubts.add(doubts.broken(from, to, until)) }
       })
 
       // The prover can do without this, but only by a long search.
