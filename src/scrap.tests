@@ -1,5 +1,6 @@
 // Flaws that may have been thrown away are never certain on a later reel. Times are in
 // milliseconds, and lengths in millimeters.
+import ./doubts { Status }
 import ./queries
 import ./setup { Setup }
 import ./shift { Answer, Order, Shift, prompt_orders, unwound }
@@ -60,6 +61,53 @@ test "a jog forward in the unwinding doesn't make a flaw certain on the next ree
   for ms in [46_500, 75_000] { line.see(2, ms) }
   expect line.answers(each(prompt_orders)).map(reel => reel.flaws)
     == [[(980_000, :broke)], [(80_000, :unclear)]]
+}
+
+// The sheet stops at 50 s, and scanner 2 is silent for this long. Its count gains this much.
+pub fn stop_in_silence(silent_ms: Int, gain: Int) -> Shift {
+  var line = Shift([47_000, 67_000])
+  line.run_until([(50_000, 20)])
+  line.silence(2, silent_ms)
+  line.wheels[1].count += gain
+  line.run_until([(55_000, 0), (75_000, -5), (85_000, 0)])
+  line.turn_up()
+  line.run_until([(120_000, 20)])
+  line.finish()
+  for ms in [45_000, 75_000] { line.see(2, ms) }
+  line
+}
+
+test "a flaw that's unwound after a stop that may have been a break isn't certain on the next reel" {
+  // After 20 s, the jump is a count that's possible.
+  (silent_ms, status) = each((3_000, Status.unclear), (20_000, Status.slipped))
+  line = stop_in_silence(silent_ms, gain: 500_000)
+  state = line.deliver(each(prompt_orders))
+  expect Answer(state, line.setup, 1) == Answer { length: (900_000, status), flaws: [] }
+  expect Answer(state, line.setup, 2)
+    == Answer { length: (700_000, :certain), flaws: [(50_000, :unclear)] }
+  expect unwound(state, line.setup, 2) == [(650_000, :unclear)]
+}
+
+test "it is if it's seen again, or if the count shows that the sheet didn't break" {
+  is_seen_again = each(false, true)
+  var line = stop_in_silence(3_000, gain: if is_seen_again { 500_000 } else { 0 })
+  if is_seen_again { line.see(1, 87_000) }
+  state = line.deliver(each(prompt_orders))
+  expect [1, 2].map(reel => Answer(state, line.setup, u32(reel)).flaws)
+    == [[], [(50_000, :certain)]]
+  expect unwound(state, line.setup, 2) == [(650_000, :certain)]
+}
+
+test "a slip or a guess that hides no break leaves an unwound flaw certain on the next reel" {
+  var line = Shift([])
+  line.run(10_000, 20, 20)
+  (silent, speed_1) = each((0, 0), (1, 15), (2, 20))
+  for scanner in [1, 2].last_items(silent) { line.silence(scanner, 3_000) }
+  line.run(3_000, speed_1, 20)
+  line.run_until([(50_000, 20), (70_000, -5)])
+  line.finish()
+  line.see(1, 47_000)
+  expect line.answers(each(prompt_orders))[1].flaws == [(50_000, :certain)]
 }
 
 // ## Whatever the crew does before the next turn-up
