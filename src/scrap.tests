@@ -208,3 +208,26 @@ test "so it is after a break that shares its step with a turn-up" (
   line.run(10_000, 20, 20)
   line.expect_doubt_until_unwound(moves, short_reel, order)
 }
+
+type SilentFor = Int where 21 <= it <= 900  // in tenths of a second
+
+// In millimeters. It's more than wheels may differ by, and may or may not be possible in the time.
+type Gain = Int where 10_000 <= it <= 3_000_000
+
+test "so it is after a stop in which a silent scanner's count jumped, however far and whoever's away" (
+  silence: SilentFor,
+  gain: Gain,
+  is_first_jumping: Bool,
+  are_both_silent: Bool,
+  moves: Moves,
+  order: Order,
+) {
+  jumper = if is_first_jumping { 1 } else { 2 }
+  var line = Shift([])
+  line.run(10_000, 20, 20)
+  line.silence(jumper, 100 * silence)
+  if are_both_silent { line.silence(3 - jumper, 100 * silence) }
+  line.wheels[jumper - 1].count += gain
+  line.run(100 * silence + 100, 0, 0)
+  line.expect_doubt_until_unwound(moves, short_reel: 10, order)
+}
