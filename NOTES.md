@@ -18,7 +18,7 @@
 12. A doubt that was over before a flaw was first seen never makes it uncertain in UNWIND, on a reel that hasn't broken and surely holds it.
 13. After a turn-up is corrected, both reels' lengths and positions are those that the right time would have given, and no status is milder.
 14. An acknowledged correction is never lost, even if the power fails.
-15. After a break, a flaw that nothing has seen since the reel was unwound is never certain on a later reel.
+15. After a break, or a stop that may have been one, a flaw that nothing has seen since the reel was unwound is never certain on a later reel.
 16. A change of encoder settings never makes certain a stop that a restart would have put in doubt.
 17. Scanners that drop out and come back never put a certain flaw beyond the tolerance, within README.md's limits.
 
@@ -41,6 +41,7 @@
 - A scanner that returns from a silence of up to 60 s with a possible count that doesn't fit the track has slipped, all through that silence. One whose count is impossible, or doesn't fit after a longer silence, is taken to have restarted, if another measured meanwhile. But any stop in that time is unclear, even after a break, and an impossible count is a break if all were silent together for over `max_silence_ms`.
 - A broken reel ends at the furthest that it's unwound before the next turn-up. Travel that every wheel counts is taken as wound, and travel that one didn't count isn't. Flaws on the unwound paper stay listed on that reel, at the same positions, as `broke`. But one that a flaw in the new sheet happens to match is listed on the new reel alone, by rule 5.
 - For rule 15, the reel is unwound whenever the sheet backs up by more than the tolerance between the break and the next turn-up, in one go or several. Running forward by more than the tolerance starts that sum again. A flaw that was last seen by the end of the last such unwinding may be listed on either reel, and on a later one it's `unclear` at best.
+- A stop may have been a break if it's in doubt because of how a silent scanner came back: restarted, with another encoder, with a slip, or too late to be checked. So may a silence of every scanner that a wheel disagrees with, and any `unclear` step that a version without rule 15 saved. The reel keeps its length and its status.
 - Between a break and the next turn-up, wheels that only stand or run forward cast no doubt on earlier paper. By rules 3 and 4, a disagreement still does if its count could also mean a reversal, or runs from before the break.
 - A finished reel that's no longer than twice the tolerance is unclear. So is all of a reel whose counts back up past its start by more than the tolerance.
 - If no scanner can measure a stretch, its length is guessed from the speed before it, and the rest of the reel is unclear. A flaw that's seen on both sides of a guess may be listed twice, but at most once as certain.

@@ -46,6 +46,9 @@ pub data Doubt {
 
   // For a break, the time of the reading that showed it, which needn't be at the step's end.
   shown_at: Time = units.max_time,
+
+  // Whether a break would explain it too. None is for a doubt that was saved without saying.
+  hides_break: Bool? = none,
 }
 
 // Each row is one step of the track, under the time that it ends. So rows never overlap.
@@ -126,6 +129,7 @@ pub fn unmeasured(
   to: Point,
   cause: Cause,
   stopped_for: Int = 0,
+  hides_break: Bool = false,
 ) -> Doubt {
   claim result.is_about(from, to) and result.cause == cause and result.from <= to.position
   claim to.position - result.overstated_um
@@ -139,6 +143,7 @@ pub fn unmeasured(
     from: min(from.position, to.position),
     overstated_um: max(to.position - from.position, 0) + reversal_um,
     reversal_um,
+    hides_break,
   }
 }
 
@@ -148,6 +153,10 @@ fn Doubt.reached(self) -> Position { @from + @overstated_um - @reversal_um }
 // Whether it's a break that may have come after this time.
 fn Doubt.is_break_after(self, time: Time) -> Bool {
   @cause is :broke and (time <= @since or time < @shown_at)
+}
+
+fn Doubt.may_hide_break(self) -> Bool {
+  @hides_break else (@cause is :unclear and @overrun is none)
 }
 
 // Adds another doubt about the same step.
@@ -186,6 +195,7 @@ fn Doubt.widened_by(self, other: Doubt) -> Doubt {
     lag_um: if @lag_um is some(lag) and other.lag_um is some(more) { lag + more } else { none },
     overrun: if other.overrun is none { none } else { @overrun },
     shown_at: other.shown_at,
+    hides_break: @may_hide_break() or other.may_hide_break(),
   }
 }
 
@@ -462,6 +472,17 @@ pub fn Doubts.first_break(self, reel: Reel) -> Time? {
     doubt = row.value()
     if reel.next is some(next) and doubt.since >= next.time { break }
     if doubt.is_break_after(reel.cut.time) { return doubt.since }
+  }
+
+  none
+}
+
+// The start of the first step in which the sheet broke on this reel, or may have.
+pub fn Doubts.first_possible_break(self, reel: Reel) -> Time? {
+  for row in @rows.all().after(reel.cut.time) {
+    doubt = row.value()
+    if reel.next is some(next) and doubt.since >= next.time { break }
+    if doubt.is_break_after(reel.cut.time) or doubt.may_hide_break() { return doubt.since }
   }
 
   none

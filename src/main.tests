@@ -7,6 +7,7 @@ import ./corrections { at_110, mistimed_shift }
 import ./doubts { Status }
 import ./handovers
 import ./refusal as refusals
+import ./scrap
 import ./shift { Answer, Shift }
 import ./silences
 import ./unwinding
@@ -328,10 +329,13 @@ fn frames_of(line: Shift) -> List<List<u8>> {
 
 test "power failures change no answer about a silence, a handover or a broken reel" {
   set_time_limit(120s)
-  line = match each(0..4) {
+  line = match each(0..7) {
     0 => silences.slip_in_silence(3_000, 15, 100_000)
     1 => breaks.after_break([(30_000, -1, -1), (10_000, 20, 20)])
     2 => handovers.coarse_shift()
+    3 => scrap.pulled_back(turn_up_ms: 80_000)
+    4 => scrap.stop_in_silence(3_000, gain: 500_000)
+    5 => breaks.break_at_turn_up(50_020_000)
     else => breaks.after_break([(10_000, -10, -10), (60_000, 0, 20)])
   }
 
@@ -343,7 +347,8 @@ test "power failures change no answer about a silence, a handover or a broken re
       start([])
     }
 
-    expect [answer("office", 1), answer("office", 2)] == line.answers(:first_leads)
+    answers = List.filled_by(Int(line.reel), index => answer("office", u32(index + 1)))
+    expect answers == line.answers(:first_leads)
   })
 }
 

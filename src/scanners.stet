@@ -32,7 +32,7 @@ pub table Verdict | code: u8 | is_measured: Bool {
 pub data Step { since: Time, until: Time, travel_um: Int, verdict: Verdict }
 
 // A scanner that comes back from a silence with an impossible count may only have been restarted.
-fn Step.is_silence(self, setup: Setup) -> Bool { @until - @since > setup.max_silence() }
+pub fn Step.is_silence(self, setup: Setup) -> Bool { @until - @since > setup.max_silence() }
 
 // After a long one, so may a scanner with any count that doesn't fit the track.
 pub fn Step.is_long_silence(self, setup: Setup) -> Bool {

@@ -220,12 +220,13 @@ fn last_unwinding_before(state: State, tolerance: Tolerance, reel: Reel, since: 
   none
 }
 
-// When the sheet last backed up by more than the tolerance, between this reel's break and its end.
+// When this reel last backed up by more than the tolerance, after a break or what may have been
+// one.
 fn last_unwinding_on(state: State, tolerance: Tolerance, reel: Reel) -> Time? {
   next = try reel.next
   last = try state.reversals.on(reel)
     .last_where(reversal => { reversal.top - reversal.to.position > tolerance.along_um() })
 
-  broke_at = try state.doubts.first_break(reel)
+  broke_at = try state.doubts.first_possible_break(reel)
   if last.to.time > broke_at { min(last.to.time, next.time) } else { none }
 }

@@ -371,9 +371,8 @@ fn State.check_against_track(edit self, setup: Setup, entry: Entry, at_reel: Pos
     :broke if entry.step.is_sudden_break(setup) =>
       @track.each_step(since, until, (from, to) => @doubts.add(doubts.broken(from, to, until)))
     :broke => {
-      // A step this long was a silence of every scanner, so nothing shows that the sheet ran on.
       @track.each_step(since, until, (from, to) => {
-        if to.time - from.time > setup.max_silence() { @doubts.add(doubts.broken(from, to, until)) }
+        if is_silence_of_all(setup, from, to) { @doubts.add(doubts.broken(from, to, until)) }
       })
 
       // The prover can do without this, but only by a long search.
@@ -382,6 +381,11 @@ fn State.check_against_track(edit self, setup: Setup, entry: Entry, at_reel: Pos
     }
     :forward | :rollover | :backward | :unclear => @check_wheel(setup, entry, at_reel)
   }
+}
+
+// In a step of the track that's this long, nothing shows that the sheet ran on.
+fn is_silence_of_all(setup: Setup, from: Point, to: Point) -> Bool {
+  to.time - from.time > setup.max_silence()
 }
 
 // Compares a count that's possible with the track's travel in the same time.
@@ -423,21 +427,32 @@ fn State.check_wheel(edit self, setup: Setup, entry: Entry, at_reel: Position) {
     // A silence that outlasts the history can show a slip, but doesn't vouch for a stop.
     if verdict is :unclear and @track.has_forgotten(since) { @doubt_stops(setup, since, until) }
   } else if may_have_restarted {
+    @track.each_step(since, until, (from, to) => {
+      if is_silence_of_all(setup, from, to) {
+        @doubts.add(doubts.unmeasured(setup, from, to, :unclear, hides_break: true))
+      }
+    })
+
     @doubt_stops(setup, since, until)
   } else {
     is_backward = step.may_be_backward(setup, encoder) or @track.backs_up(since, until)
-    @doubt_slip(setup, since, until, if is_backward { none } else { lag_um })
+    @doubt_slip(setup, step, if is_backward { none } else { lag_um })
   }
 }
 
-// A wheel has disagreed with the track all through this time. Its lag is shared among the steps.
-fn State.doubt_slip(edit self, setup: Setup, since: Time, until: Time, lag_um: Int?) {
+// A wheel has disagreed with the track all through its step. Its lag is shared among the track's.
+fn State.doubt_slip(edit self, setup: Setup, step: Step, lag_um: Int?) {
   claim identical(self, State { ..old self, doubts: @doubts })
   claim if (old self).is_valid() { @extends(old self, setup) }
 
+  Step { since, until, .. } = step
   var left_um = lag_um
   @track.each_step(since, until, (from, to) => {
-    var doubt = doubts.unmeasured(setup, from, to, :slipped)
+    // In a silence, the jump at a break can be a count that's possible.
+    hides_break = is_silence_of_all(setup, from, to)
+      or (step.is_silence(setup) and to.position <= from.position)
+
+    var doubt = doubts.unmeasured(setup, from, to, :slipped, hides_break: hides_break)
     if left_um is some(left) {
       share = if to.time < until { min(left, to.position - from.position) } else { left }
       doubt.lag_um = share
@@ -460,9 +475,8 @@ fn State.doubt_stops(edit self, setup: Setup, since: Time, until: Time) {
 
     for edge in [stop.from.time, stop.until] {
       @track.each_step(max(edge - 1, 0), min(edge + 1, units.max_time), (from, to) => {
-        @doubts.add(
-          doubts.unmeasured(setup, from, to, :unclear, stopped_for: max(stop.until - to.time, 0))
-        )
+        stopped_for = max(stop.until - to.time, 0)
+        @doubts.add(doubts.unmeasured(setup, from, to, :unclear, stopped_for, hides_break: true))
       })
     }
   }
