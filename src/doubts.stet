@@ -97,7 +97,9 @@ spec fn Doubt.includes(self, other: Doubt) -> Bool {
     and @cause.code >= other.cause.code
     and @from <= other.from
     and @overstated_um >= other.overstated_um
-    and if other.overrun is none { @overrun is none }
+    and (if other.overrun is none { @overrun is none })
+    and (if other.cause is :broke { @shown_at >= other.shown_at })
+    and if other.may_hide_break() { @may_hide_break() }
 }
 
 spec fn Doubt.is_about(self, from: Point, to: Point) -> Bool {
@@ -477,8 +479,23 @@ pub fn Doubts.first_break(self, reel: Reel) -> Time? {
   none
 }
 
+pub spec fn Doubts.may_have_broken_before(self, reel: Reel, time: Time) -> Bool {
+  @has_broken_before(reel, time) or any until: Time {
+    @at(until) is some(doubt)
+      and doubt.may_hide_break()
+      and doubt.is_on(reel)
+      and doubt.since < time
+  }
+}
+
 // The start of the first step in which the sheet broke on this reel, or may have.
 pub fn Doubts.first_possible_break(self, reel: Reel) -> Time? {
+  claim every time: Time {
+    if @is_valid() {
+      @may_have_broken_before(reel, time) == (result is some(first) and first < time)
+    }
+  }
+
   for row in @rows.all().after(reel.cut.time) {
     doubt = row.value()
     if reel.next is some(next) and doubt.since >= next.time { break }

@@ -43,6 +43,17 @@ pub fn Handovers.lead(
   from: Point,
   to: Position,
 ) -> Int? {
+  // A shift is only for a handover, and is no more than the two wheels could have rounded off.
+  claim if (old @leader) is some(previous) and previous.scanner != wheel.scanner {
+    spec both_um = previous.count_um + wheel.count_um
+    if result is some(shift_um) {
+      2 * shift_um.abs() <= max(both_um + 1, 0)
+        and both_um + shift_um.abs() <= 1000 * tolerance.along_mm
+    }
+  } else {
+    result == 0
+  }
+
   previous = replace(edit @leader, wheel) else return 0
   if previous.scanner == wheel.scanner { return 0 }
 

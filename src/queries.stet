@@ -105,6 +105,7 @@ spec fn is_beyond_doubt(state: State, setup: Setup, reel: Reel, defect: Defect) 
   margin = 1000 * setup.tolerance.along_mm
   reel.cut.is_known
     and not state.defects.has_twin(defect, setup.tolerance)
+    and not scrap.is_suspect(state, setup.tolerance, reel, defect)
     and reel.cut.position <= defect.position - margin
     and (if reel.next is some(next) { defect.position + margin < next.position })
     and every until: Time {
@@ -179,7 +180,7 @@ pub fn defects_on(state: State, setup: Setup, number: ReelNumber, after: Place?)
 fn list(state: State, setup: Setup, reel: Reel, found: [Defect]) -> List<Listed> fails Refusal {
   claim if state.track.end() is not none { succeeds }
   claim if succeeds { result.size == found.size }
-  claim if state.is_valid() and succeeds {
+  claim if scrap.is_saved(state, reel) and succeeds {
     every index, item in result { item.shows(state, setup, reel, found[index]) }
   }
 

@@ -254,12 +254,7 @@ fn State.follow(edit self, setup: Setup, wheel: Leader, step: Step, candidates: 
   start = @track_end()
   reached = @backlog.take_through(step.until)
   is_measured = step.verdict.is_measured
-  var breaks = reached.filter(entry => entry.step.is_sudden_break(setup))
-  if not is_measured {
-    breaks.append(candidates.filter(entry => entry.step.verdict is :broke))
-  }
-
-  shown_at = breaks.map(entry => entry.step.until).max()
+  shown_at = break_shown_at(setup, step, reached, candidates)
   has_broken = shown_at is not none
 
   if is_measured and not has_broken {
@@ -285,12 +280,36 @@ fn State.follow(edit self, setup: Setup, wheel: Leader, step: Step, candidates: 
   @place_all(setup, reached)
 }
 
+// If the sheet broke in this step, returns the time of the latest reading that shows it.
+fn break_shown_at(setup: Setup, step: Step, reached: [Entry], candidates: [Entry]) -> Time? {
+  claim if step.is_sudden_break(setup) { result is not none }
+
+  var breaks = reached.map(entry => entry.step).filter(other => other.is_sudden_break(setup))
+  if not step.verdict.is_measured {
+    steps = [step] + candidates.map(entry => entry.step)
+    breaks.append(steps.filter(other => other.verdict is :broke))
+  }
+
+  breaks.map(other => other.until).max()
+}
+
 fn State.follow_measured(edit self, setup: Setup, wheel: Leader, step: Step) {
+  claim identical(self, State { ..old self, track: @track, doubts: @doubts, handovers: @handovers })
+  claim if (old self).is_valid() { @extends(old self, setup) }
+  claim @track.extends(old @track)
+  claim every last: Point {
+    if (old @track).ends_at(last)
+        and last.time == step.since
+        and ((old @handovers).leader else wheel).scanner == wheel.scanner {
+      @track.ends_after(last, step, 0)
+    }
+  }
+
   start = @track_end()
   is_clean_handover = step.since < start.time and @doubts.is_measured_after(step.since)
   correction_um = if is_clean_handover { @track.handover_correction(step) } else { 0 }
 
-  // A scanner further up the line may just have been the first to report. That's no dropout.
+  // As the track begins, one further up the line may just have been the first to report.
   is_starting_up = @handovers.leader is some(previous)
     and (wheel.distance_um, wheel.scanner) < (previous.distance_um, previous.scanner)
     and @track.began_after(step.since - setup.max_silence())
@@ -427,12 +446,7 @@ fn State.check_wheel(edit self, setup: Setup, entry: Entry, at_reel: Position) {
     // A silence that outlasts the history can show a slip, but doesn't vouch for a stop.
     if verdict is :unclear and @track.has_forgotten(since) { @doubt_stops(setup, since, until) }
   } else if may_have_restarted {
-    @track.each_step(since, until, (from, to) => {
-      if is_silence_of_all(setup, from, to) {
-        @doubts.add(doubts.unmeasured(setup, from, to, :unclear, hides_break: true))
-      }
-    })
-
+    @doubt_silences(setup, since, until)
     @doubt_stops(setup, since, until)
   } else {
     is_backward = step.may_be_backward(setup, encoder) or @track.backs_up(since, until)
@@ -460,6 +474,18 @@ fn State.doubt_slip(edit self, setup: Setup, step: Step, lag_um: Int?) {
     }
 
     @doubts.add(doubt)
+  })
+}
+
+// A count doesn't fit the track, so the sheet may have broken while every scanner was silent.
+fn State.doubt_silences(edit self, setup: Setup, since: Time, until: Time) {
+  claim identical(self, State { ..old self, doubts: @doubts })
+  claim if (old self).is_valid() { @extends(old self, setup) }
+
+  @track.each_step(since, until, (from, to) => {
+    if is_silence_of_all(setup, from, to) {
+      @doubts.add(doubts.unmeasured(setup, from, to, :unclear, hides_break: true))
+    }
   })
 }
 

@@ -61,6 +61,7 @@ spec fn is_surely_on(state: State, setup: Setup, reel: Reel, defect: Defect) -> 
     and reel.cut.position + margin <= defect.position < end.position - margin
     and defect.last_seen <= end.time
     and not state.defects.has_twin(defect, setup.tolerance)
+    and not scrap.is_suspect(state, setup.tolerance, reel, defect)
 }
 
 // Whether its status admits to every doubt since `time`, and to any about which reel it's on.
