@@ -1,7 +1,7 @@
 # Notes
 
 ## Open questions
-- **Should a reel be correctable back to a time that it had before?** That frame is byte for byte an earlier TURN_UP that's sent again, so taking it would let a resend undo a correction, against rules 6 and 14. It's refused with 8, and a time that's 1 µs different is taken. Allowing it would take a frame of its own for corrections.
+- **Should a stop that may have been a break also put its own reel's UNWIND in doubt?** Rule 15 is about later reels. If the crew unwinds and then threads before the turn-up, a flaw that was last seen in between can be on the `unclear` reel, and UNWIND calls it certain. Marking it would go against rule 12 after every harmless restart in a stop, so it isn't marked.
 
 ## Rules that must always hold
 1. A flaw that two scanners see is listed once, at one position.
@@ -34,14 +34,14 @@
 - A late frame can change an answer, even for a finished reel: a turn-up moves defects to the new reel, its correction moves them either way, and a reading can add a defect or a doubt.
 - A defect keeps the position of the first sighting that's placed. Flaws of any kinds within the tolerance of it are that defect.
 - Reel 0 holds whatever was wound before the first turn-up, and nothing on it is certain. Reel numbers needn't increase, but can't be used twice. Turn-ups come in order of time, and can't be taken back.
-- The newest reel's turn-up can be moved by up to 60 s at a time, but has to stay after the one before. Any other new time for a reel is refused with 8, even if it's in the future or too old as well. A time that was refused isn't remembered, so it's taken once another correction has brought it within reach.
+- The newest reel's turn-up can be moved by up to 60 s at a time, but has to stay after the one before. Any other new time for a reel, or one that it had before, is refused with 8, even if it's in the future or too old as well. A time that was refused isn't remembered, so it's taken once another correction has brought it within reach.
 - A correction lifts a doubt that was only raised because the counts backed up past the wrong start. It stays if that step is in doubt for another reason too, or if it was saved by a version that had no corrections.
-- One scanner's impossible jump is a break for the whole line. The reel's length stops there. Flaws that weren't wound yet, or are seen before the next reel's paper, stay listed on that reel as `broke`, at positions past its end. Some can land on the next reel instead, never as certain, if the break is reported late, follows a reversal, or shares its step with the turn-up.
+- One scanner's impossible jump is a break for the whole line. The reel's length stops there. Flaws that weren't wound yet, or are seen before the next reel's paper, stay listed on that reel as `broke`, at positions past its end. Some can land on the next reel instead, never as certain, if the break is reported late, follows a reversal, shares its step with the turn-up, or is followed by unwinding.
 - A turn-up strictly between the two readings that show a break breaks both reels, and the new one's length is 0. For a break in a silence, that's only while every scanner was silent, since the others show what the sheet did for the rest of it.
 - A scanner that returns from a silence of up to 60 s with a possible count that doesn't fit the track has slipped, all through that silence. One whose count is impossible, or doesn't fit after a longer silence, is taken to have restarted, if another measured meanwhile. But any stop in that time is unclear, even after a break, and an impossible count is a break if all were silent together for over `max_silence_ms`.
 - A broken reel ends at the furthest that it's unwound before the next turn-up. Travel that every wheel counts is taken as wound, and travel that one didn't count isn't. Flaws on the unwound paper stay listed on that reel, at the same positions, as `broke`. But one that a flaw in the new sheet happens to match is listed on the new reel alone, by rule 5.
 - For rule 15, the reel is unwound whenever the sheet backs up by more than the tolerance between the break and the next turn-up, in one go or several. Running forward by more than the tolerance starts that sum again. A flaw that was last seen by the end of the last such unwinding may be listed on either reel, and on a later one it's `unclear` at best.
-- A stop may have been a break if it's in doubt because of how a silent scanner came back: restarted, with another encoder, with a slip, or too late to be checked. So may a silence of every scanner that a wheel disagrees with, and any `unclear` step that a version without rule 15 saved. The reel keeps its length and its status.
+- A stop may have been a break if it's in doubt because of how a silent scanner came back: restarted, with another encoder, with a slip, or too late to be checked. So may a silence of every scanner that a wheel disagrees with, and any `unclear` step that a version without rule 15 saved. That doesn't make the reel `broke`, or change its length.
 - Between a break and the next turn-up, wheels that only stand or run forward cast no doubt on earlier paper. By rules 3 and 4, a disagreement still does if its count could also mean a reversal, or runs from before the break.
 - A finished reel that's no longer than twice the tolerance is unclear. So is all of a reel whose counts back up past its start by more than the tolerance.
 - If no scanner can measure a stretch, its length is guessed from the speed before it, and the rest of the reel is unclear. A flaw that's seen on both sides of a guess may be listed twice, but at most once as certain.

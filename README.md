@@ -130,7 +130,7 @@ The crew meets a reel's last flaw first. UNWIND and FOUND list a finished reel's
 
 In both, the highest of these codes is given too:
 - A flaw that DEFECTS calls `broke` stays so.
-- A flaw that may be on another reel is never certain, and within the tolerance of either turn-up it's `unclear`. Nothing on reel 0 is certain. NOTES.md has the rarer cases.
+- A flaw that may be on another reel, or thrown away from one, is never certain, and within the tolerance of either turn-up it's `unclear`. Nothing on reel 0 is certain. NOTES.md has the rarer cases.
 - A defect that other scanners put close by is `slipped`. If the found flaw is such a one, all after it are.
 
 ## What's proved, and what's tested
@@ -142,7 +142,7 @@ The proofs are about the track and what's saved. That these match the real sheet
 - The track gives a moment just one position, and growing never changes that. A flaw that leaves the backlog has a defect within the tolerance of that position plus its scanner's distance.
 - Recording a sighting adds a defect only where it was seen. No defect is added within the tolerance of another, or moved, or removed.
 - A measured step's length is just what its counts say, with no rounding that builds up. While one scanner does the measuring, a step that isn't in doubt moves the track by just its length. So backing up takes off what passing again puts on.
-- That two sightings of a flaw come out close enough to match is only tested. So are getting each step from its scanner to the track, forgetting old steps, and handing over to another scanner.
+- That two sightings of a flaw come out close enough to match is only tested. So are getting each step from its scanner to the track, and forgetting old steps.
 
 **Rollovers, reversals and breaks (3)**
 - If the sheet keeps to its top speed and the counter follows it, a count is never called a break. If it's called forward, rollover or backward, that's what happened.
@@ -154,8 +154,9 @@ The proofs are about the track and what's saved. That these match the real sheet
 
 **What's called certain (4)**
 - A defect that DEFECTS calls certain is listed on a reel whose start was measured, and at least the tolerance from either cut. No saved doubt falls between that start and its last sighting. By the track, it was already wound during each of that reel's doubts. No defect nearby was seen only by other scanners.
-- Only a sighting within half the tolerance counts as a defect's last.
+- Only a sighting within half the tolerance counts as a defect's last. That none counts across an unclear handover is only tested.
 - A finished reel's length is only certain if it runs between two measured cuts, with no saved doubt between them.
+- A reel is `broke` just when a saved break overlaps it, and either began or was shown after its turn-up. That a break is saved with the time of the right reading is only tested.
 - That a certain flaw really is on that reel, and within the tolerance, is only tested. Limits, above, and REVIEWS.md have the cases that can go unnoticed.
 - Also only tested: that enough was wound to make up for all the reversals that a reel's doubts may hide, that a good run's answers come out certain, and the length of a reel that's broken or unfinished.
 
@@ -167,14 +168,23 @@ The proofs are about the track and what's saved. That these match the real sheet
 - That reversals don't overlap is checked as each is added.
 - That each accepted flaw gets into the backlog, that the backlog empties, and that a write survives a crash, are only tested.
 
-**Brief silences, unwinding and threading (7 to 9)**
-- These are only tested, with drawn cases, late frames and power failures.
+**Brief silences, unwinding, threading and changed encoders (7 to 9, and 16)**
+- These are only tested, with drawn cases and late frames. 7 to 9 are also tested with power failures.
+
+**Flaws that may have been thrown away (15)**
+- DEFECTS, UNWIND and FOUND never call a flaw certain if an earlier reel has a saved reversal of more than the tolerance, which ended after a break or a doubt that may hide one, and nothing has seen the flaw since then or that reel's end, whichever came first.
+- No later reading clears the mark that a doubt may hide a break.
+- Which doubts may hide a break, when a flaw was last seen, and that the saved reversals add up the sheet's backing in several goes, are only tested.
+
+**Dropouts (17)**
+- The shift that takes the track back toward a wheel's own count is 0 except at a handover, and is at most half of the two counts together, rounded up.
+- That the track is given this shift, that it keeps a certain answer within the tolerance, and that a handover is unclear when it can't, are only tested. The drawn lines have counts of up to the tolerance, wheels that are off their size, and restarts.
 
 **Listing from the outside (10 to 12)**
 - UNWIND answers just for a finished reel, and FOUND just for a defect that belongs to one. UNWIND's pages list the same defects as DEFECTS, once each and in reverse order. FOUND's list just those after the found flaw, whatever page is asked for.
 - The distances follow the table above. UNWIND's on a broken reel are only tested.
 - No status is milder than the worst saved doubt over the travel that the table names, and on a broken reel UNWIND says `broke` of every flaw.
-- A certain flaw isn't on reel 0, is at least the tolerance from either cut, was last seen by the reel's end, and has no defect nearby that only other scanners saw. On an unbroken reel, UNWIND gives such a flaw just the worst doubt since its last sighting, so an earlier one never counts.
+- A certain flaw isn't on reel 0, is at least the tolerance from either cut, was last seen by the reel's end, and has no defect nearby that only other scanners saw. On an unbroken reel, unless rule 15 applies, UNWIND gives such a flaw just the worst doubt since its last sighting, so an earlier one never counts.
 - If a certain flaw was last seen before its reel's turn-up, no saved doubt falls between the two. If only other scanners saw a defect near the found flaw, nothing after it is certain.
 - That the crew's counter really reaches a certain flaw is only tested. So are that FOUND's answers come out certain, that a flaw which DEFECTS calls `broke` stays so, FOUND's other rules in NOTES.md, which status a flaw gets near a cut or another defect, and the refusals' codes.
 

@@ -1,4 +1,5 @@
 # Reviews
+Bugs 1, 2, 5, 6, 7 and 8 have since been fixed, and the question on correcting back to an earlier time is settled. Bugs 3, 4 and 9 stand.
 
 ## 2027-01-07, at b7c6588
 Four bugs, all seen on the built server. None is in correcting a turn-up.

@@ -154,6 +154,8 @@ fn Doubt.reached(self) -> Position { @from + @overstated_um - @reversal_um }
 
 // Whether it's a break that may have come after this time.
 fn Doubt.is_break_after(self, time: Time) -> Bool {
+  claim result == (@cause is :broke and time < max(@shown_at, @since + 1))
+
   @cause is :broke and (time <= @since or time < @shown_at)
 }
 

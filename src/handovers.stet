@@ -73,8 +73,11 @@ pub fn Handovers.lead(
   @reckonings.put(previous.scanner, from)
   @coarsest_um = max(@coarsest_um, max(previous.count_um, wheel.count_um))
 
-  // Wheels that differ in size can get a whole count apart, and the shift may then be all error.
+  // A length is out by the gap between the reckonings at its two ends, plus up to a count.
+  // Wheels that differ in size can put two reckonings a whole count apart, whatever the spread.
   over_many_um = max(@spread_um, @coarsest_um) + @coarsest_um
+
+  // A length across just this step has both wheels' rounding, and the shift may be all error.
   over_this_um = both_um + shift_um.abs()
   if max(over_many_um, over_this_um) <= tolerance.along_um() { return shift_um }
 
