@@ -1,5 +1,6 @@
 // What's left on a reel, whatever the crew does between a break and the next turn-up.
 import ./doubts { Status }
+import ./queries
 import ./shift { Answer, Order, Shift, prompt_orders, unwound }
 
 const flaws_mm: List<Int> = [100_000, 1_000_000, 1_950_000, 1_980_000]
@@ -220,9 +221,13 @@ test "only what both wheels counted after a break is unwound before the good pap
   // The wheels can differ unnoticed by the tolerance, and by 0.4% for their sizes.
   left_mm = min(250_000 + 100 * tenths * min(speed_1, speed_2), 300_000)
   unnoticed_mm = 200 + 100 * tenths * max(speed_1, speed_2) * 4 / 1000
-  broken = line.answers(order)[0]
-  expect left_mm <= broken.length.0 <= left_mm + unnoticed_mm
-  expect broken == flawed_reel_ending_at(broken.length.0)
+  state = line.deliver(order)
+  broken = Answer(state, line.setup, 1)
+  expect left_mm <= broken.length.0 <= left_mm + unnoticed_mm and broken.length.1 is :broke
+
+  // Part of a millimeter can be what puts a flaw more than the tolerance from the end.
+  length_um = queries.summary(state, line.setup, 1).length_um
+  expect broken.flaws == flawed_reel_ending_at(length_um.ceil_div(1000)).flaws
 }
 
 test "wheels that still disagree after the turn-up cast their full doubt on the new reel" {

@@ -239,11 +239,13 @@ test "dropouts cast no doubt if one count is up to half the tolerance, and the o
 ) {
   (coarse_mm, fine_mm) = (near.count_mm.ceil_div(2), far.count_mm.ceil_div(10))
   (near_mm, far_mm) = if is_far_coarse { (fine_mm, coarse_mm) } else { (coarse_mm, fine_mm) }
-  run = drawn_run(speed, [
+  var run = drawn_run(speed, [
     DrawnWheel { ..near, count_mm: near_mm, habit: Habit { ..habit, restarts: false } },
     DrawnWheel { ..far, count_mm: far_mm, habit: none },
   ])
 
+  // If it began after the other's last reading, that much of the first dropout would be a guess.
+  run.wheels[1].starts_at = 0
   expect run.check() == [:certain, :certain, :certain]
 }
 
