@@ -63,6 +63,16 @@ test "a jog forward in the unwinding doesn't make a flaw certain on the next ree
     == [[(980_000, :broke)], [(80_000, :unclear)]]
 }
 
+test "backing up counts from the furthest that the sheet got, even just after a smaller one" {
+  var line = Shift([])
+  line.run(10_000, 20, 20)
+  line.break_sheet()
+  for speed in [-1, 1, 1, -1, -1, -1] { line.run(100, speed, speed) }
+  line.see(2, 10_400)
+  line.finish()
+  expect line.answers(each(Order.all))[1].flaws == [(50_300, :unclear)]
+}
+
 // The sheet stops at 50 s, and scanner 2 is silent for this long. Its count gains this much.
 pub fn stop_in_silence(silent_ms: Int, gain: Int) -> Shift {
   var line = Shift([47_000, 67_000])
