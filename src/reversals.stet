@@ -57,8 +57,8 @@ fn Reversals.add(edit self, from: Point, to: Point, slack_um: Int) {
 
   var since = from.time, top = from.position
   if previous is some(last) and from.position <= last.to.position + slack_um {
-    // A wheel may tremble for hours while the line is stopped.
-    if to.position >= last.to.position { return }
+    // A wheel may tremble for hours while the line is stopped, within what's saved already.
+    if to.position >= last.to.position and from.position <= last.top { return }
 
     top = max(top, last.top)
     if last.to == from {
