@@ -2,7 +2,7 @@
 
 A TCP server that turns defect reports from scanners along a paper line into positions on the finished reel. It allows for counter rollover, sheet breaks and reversals, and marks a position uncertain when the counts and timing don't settle it.
 
-The server joins the scanners' counts into one *track* of the sheet's net travel over time. A flaw's place on the sheet is the track at the moment it was seen, plus that scanner's distance from the reel. A *turn-up*, when the sheet is cut over to a new reel, is placed on the same track. NOTES.md has the rules that follow from this.
+The server joins the scanners' counts into one *track* of the sheet's net travel over time. A flaw's place on the sheet is the track at the moment it was seen, plus that scanner's distance from the reel. A *turn-up*, when the sheet is cut over to a new reel, is placed on the same track. Only a turn-up starts a reel, and reel 0 holds whatever was wound before the first. NOTES.md has the rules that follow from this.
 
 ## Running it
 Build it with `stet build`, and then:
@@ -42,7 +42,7 @@ A `certain` answer can still be wrong, or a flaw be listed twice, in these ways.
 | Cause | By how much | What to check |
 |-|-|-|
 | A wheel is off its size | 0.1% puts a flaw 1 m out after 1 km, on top of the tolerance | Set `nm_per_count` from a measured length, and again as wheels wear |
-| A slip is too small to be marked | Each slip adds up to one more tolerance (200 mm), or two just after a slip the other way, plus the 0.4% that wheels may differ by over the paper that ran meanwhile. In a reversal, a flaw can be listed twice, that far apart | Keep wheels clean and pressed to the sheet. Cut wider than the tolerance |
+| A slip is too small to be marked | Each slip adds up to one more tolerance (200 mm), or two just after a slip the other way, plus the 0.4% that wheels may differ by over the paper that ran meanwhile. In a reversal, a flaw can be listed twice, that far apart | Keep wheels clean and pressed to the sheet, and take a faulty scanner out of the setup. Cut wider than the tolerance |
 | A wheel slips with no other to check it: it's alone, all slip alike, or the others restart or are silent for over 60 s | All of the slip. A stall shows once another scanner is back, unless it's under 0.4% of the travel | Run two scanners or more. Wait until a silent one is back before using a list |
 | A clock is out | The speed × the error: 100 ms at 10 m/s lists a flaw twice, 1 m apart | Keep the scanners and the winder within 1 ms |
 | A TURN_UP is missing or mistimed | The whole reel, by the speed × the error | Compare the reel's start time with the winder's, and correct it before the next turn-up |
@@ -60,10 +60,11 @@ The crew's counter reaches a `certain` flaw within the tolerance of its distance
 - Clocks and changes of speed apply to both.
 - A missing or mistimed TURN_UP puts UNWIND's distances out if it's the one that ends the reel. It changes none of FOUND's, but at either end it can put flaws on the wrong reel.
 - The two limits on paper that's gone after a break put no `certain` distance out. UNWIND calls all of that reel `broke`, and the flaws under one that's found are still there.
+- On a reel that's `unclear` or `slipped` after a stop that may have been a break, UNWIND can call a thrown-away flaw certain. That happens if the crew unwinds the reel and then threads new sheet before the turn-up.
 - The server takes the crew's word. UNWIND needs a true counter that's cleared at the very outside, before any wraps are torn off. If FOUND names the wrong flaw, every distance is out by the gap between the two.
 
 ## The protocol
-A frame is the byte `A5`, a type (u8), the size of its body (u16), and the body. Numbers are big-endian. A time is in microseconds since 1970, on a clock that all the scanners and the winder share. Each request gets one reply, in order, and a write gets its reply once it's on disk.
+A frame is the byte `A5`, a type (u8), the size of its body (u16), and the body. Numbers are big-endian. A time is in microseconds since 1970, on a clock that all the scanners and the winder share, which the server doesn't check. Each request gets one reply, in order, and a write gets its reply once it's on disk.
 
 | Request | Body | Reply | Body |
 |-|-|-|-|
@@ -134,17 +135,17 @@ In both, the highest of these codes is given too:
 - A defect that other scanners put close by is `slipped`. If the found flaw is such a one, all after it are.
 
 ## What's proved, and what's tested
-The numbers are those of the rules in NOTES.md. A *step* is the travel between two readings, a *cut* is a turn-up's place on the track, and a *doubt* is a saved mark on a step that can't be trusted. Readings wait in a *backlog* until the track reaches them.
+A *step* is the travel between two readings, a *cut* is a turn-up's place on the track, and a *doubt* is a saved mark on a step that can't be trusted. Readings wait in a *backlog* until the track reaches them.
 
 The proofs are about the track and what's saved. That these match the real sheet is only tested, and REVIEWS.md has cases where they don't. The proofs don't rule out a request failing, and take the store's word for what its tables do. They rely on the saved reels, defects, doubts and reversals being well formed, which is proved of a new server and of every change to it.
 
-**One position for a flaw (1 and 2)**
+**One position for a flaw**
 - The track gives a moment just one position, and growing never changes that. A flaw that leaves the backlog has a defect within the tolerance of that position plus its scanner's distance.
 - Recording a sighting adds a defect only where it was seen. No defect is added within the tolerance of another, or moved, or removed.
 - A measured step's length is just what its counts say, with no rounding that builds up. While one scanner does the measuring, a step that isn't in doubt moves the track by just its length. So backing up takes off what passing again puts on.
 - That two sightings of a flaw come out close enough to match is only tested. So are getting each step from its scanner to the track, and forgetting old steps.
 
-**Rollovers, reversals and breaks (3)**
+**Rollovers, reversals and breaks**
 - If the sheet keeps to its top speed and the counter follows it, a count is never called a break. If it's called forward, rollover or backward, that's what happened.
 - A count is a break just when no movement within the margins in NOTES.md explains it. It's measured just when one does, and the gap was at most `max_silence_ms`. Otherwise it's unclear. That the scanner is sent this verdict is only tested.
 - A guess that goes on the track is always saved as a doubt, which allows for a reversal at top speed unless the count was a sudden jump.
@@ -152,7 +153,7 @@ The proofs are about the track and what's saved. That these match the real sheet
 - A wheel is said to disagree with the track just when its differences, beyond what's allowed for its size, add up to more than the tolerance.
 - Which steps are put in doubt when another scanner jumps, disagrees or comes back from a silence, or when a reel backs up past its start, is only tested. That doubts don't overlap is checked as each is added.
 
-**What's called certain (4)**
+**What's called certain**
 - A defect that DEFECTS calls certain is listed on a reel whose start was measured, and at least the tolerance from either cut. No saved doubt falls between that start and its last sighting. By the track, it was already wound during each of that reel's doubts. No defect nearby was seen only by other scanners.
 - Only a sighting within half the tolerance counts as a defect's last. That none counts across an unclear handover is only tested.
 - A finished reel's length is only certain if it runs between two measured cuts, with no saved doubt between them.
@@ -160,7 +161,7 @@ The proofs are about the track and what's saved. That these match the real sheet
 - That a certain flaw really is on that reel, and within the tolerance, is only tested. Limits, above, and REVIEWS.md have the cases that can go unnoticed.
 - Also only tested: that enough was wound to make up for all the reversals that a reel's doubts may hide, that a good run's answers come out certain, and the length of a reel that's broken or unfinished.
 
-**Nothing lost, and one reel for each flaw (5)**
+**Nothing lost, and one reel for each flaw**
 - A flaw only leaves the backlog once it has a defect at its place on the track, and no defect is ever removed. Flaws that pass while the track is stalled can share one defect.
 - Each position is on just one reel, and placing a cut moves no other.
 - Every saved defect belongs to just one reel: the first that threw its paper away after a break, or else the one that holds its position. A reel's pages list just the defects that belong to it, once each and in order.
@@ -168,33 +169,33 @@ The proofs are about the track and what's saved. That these match the real sheet
 - That reversals don't overlap is checked as each is added.
 - That each accepted flaw gets into the backlog, that the backlog empties, and that a write survives a crash, are only tested.
 
-**Brief silences, unwinding, threading and changed encoders (7 to 9, and 16)**
-- These are only tested, with drawn cases and late frames. 7 to 9 are also tested with power failures.
+**Brief silences, unwinding, threading and changed encoders**
+- These are only tested, with drawn cases and late frames. All but the changed encoders are also tested with power failures.
 
-**Flaws that may have been thrown away (15)**
+**Flaws that may have been thrown away**
 - DEFECTS, UNWIND and FOUND never call a flaw certain if an earlier reel has a saved reversal of more than the tolerance, which ended after a break or a doubt that may hide one, and nothing has seen the flaw since then or that reel's end, whichever came first.
 - No later reading clears the mark that a doubt may hide a break.
 - Which doubts may hide a break, when a flaw was last seen, and that the saved reversals add up the sheet's backing in several goes, are only tested.
 
-**Dropouts (17)**
+**Dropouts**
 - The shift that takes the track back toward a wheel's own count is 0 except at a handover, and is at most half of the two counts together, rounded up.
 - That the track is given this shift, that it keeps a certain answer within the tolerance, and that a handover is unclear when it can't, are only tested. The drawn lines have counts of up to the tolerance, wheels that are off their size, and restarts.
 
-**Listing from the outside (10 to 12)**
+**Listing from the outside**
 - UNWIND answers just for a finished reel, and FOUND just for a defect that belongs to one. UNWIND's pages list the same defects as DEFECTS, once each and in reverse order. FOUND's list just those after the found flaw, whatever page is asked for.
 - The distances follow the table above. UNWIND's on a broken reel are only tested.
 - No status is milder than the worst saved doubt over the travel that the table names, and on a broken reel UNWIND says `broke` of every flaw.
-- A certain flaw isn't on reel 0, is at least the tolerance from either cut, was last seen by the reel's end, and has no defect nearby that only other scanners saw. On an unbroken reel, unless rule 15 applies, UNWIND gives such a flaw just the worst doubt since its last sighting, so an earlier one never counts.
+- A certain flaw isn't on reel 0, is at least the tolerance from either cut, was last seen by the reel's end, and has no defect nearby that only other scanners saw. On an unbroken reel, unless it may have been thrown away from an earlier one, UNWIND gives such a flaw just the worst doubt since its last sighting, so an earlier one never counts.
 - If a certain flaw was last seen before its reel's turn-up, no saved doubt falls between the two. If only other scanners saw a defect near the found flaw, nothing after it is certain.
 - That the crew's counter really reaches a certain flaw is only tested. So are that FOUND's answers come out certain, that a flaw which DEFECTS calls `broke` stays so, FOUND's other rules in NOTES.md, which status a flaw gets near a cut or another defect, and the refusals' codes.
 
-**Correcting a turn-up (13 and 14)**
+**Correcting a turn-up**
 - A turn-up is accepted just when it's the one that the reel has, or the rules above allow it. The checks that it isn't in the future or older than the history are only tested, as is which code a refusal gets.
 - A correction gives the reel its new time, and a start that's called measured is where the track was at that time. It changes no other reel's turn-up or cut, no part of the track, and no defect's place on the sheet.
 - A turn-up that was ever accepted changes nothing if it's sent again, so it can't undo a correction.
 - That the answers then match those of a server that was told the right time, with no status milder, is only tested, on drawn shifts with reversals, slips, breaks, silences and late frames. So is that a correction survives a crash.
 
-**Frames that change nothing (6)**
+**Frames that change nothing**
 - A reading or a turn-up leaves the saved state as it was if it was accepted before, or is refused with code 2, 3, 4, 7 or 8. A new reading gets none of those codes if its scanner is in the setup, its count fits and it isn't before the track's start.
 - No change sets a scanner's time back.
 - No bytes can crash the frame parser.
