@@ -1,7 +1,8 @@
 // What's left on a reel, whatever the crew does between a break and the next turn-up.
+import ./answers { Answer, unwound }
 import ./doubts { Status }
 import ./queries
-import ./shift { Answer, Order, Shift, prompt_orders, unwound }
+import ./shift { Order, Shift, prompt_orders }
 
 const flaws_mm: List<Int> = [100_000, 1_000_000, 1_950_000, 1_980_000]
 

@@ -1,9 +1,10 @@
 // Correcting the time of the newest turn-up. Lengths are in millimeters, and times in milliseconds.
+import ./answers { Answer, Figure, figures, unwound }
 import ./doubts { Status }
 import ./helpers { Bench, two_scanners }
 import ./queries
 import ./setup { Setup }
-import ./shift { Answer, Frame, Order, Shift, prompt_orders }
+import ./shift { Frame, Order, Shift, prompt_orders }
 import ./unwinding
 
 const flaws_ms: List<Int> = [4_500, 7_000, 49_500, 97_000, 104_500, 114_500]
@@ -31,7 +32,7 @@ pub const at_110: List<Answer> = [
 // A server that has had all of a shift's frames.
 fn Shift.bench(self, order: Order) -> Bench { Bench { setup: @setup, state: @deliver(order) } }
 
-fn Bench.answers(self) -> List<Answer> { [1, 2].map(reel => Answer(@state, @setup, u32(reel))) }
+fn Bench.answers(self) -> List<Answer> { [1, 2].map(reel => @answer(u32(reel))) }
 
 test "a turn-up can be moved later" {
   var bench = mistimed_shift().bench(each(Order.all))
@@ -39,8 +40,7 @@ test "a turn-up can be moved later" {
   expect bench.answers() == at_110
   expect queries.summary(bench.state, bench.setup, 2).started == 110_000_000
 
-  unwound = unwinding.from_outside(bench.state, bench.setup, 1, none).defects
-  expect unwound.map(item => (item.distance_um / 1000, item.defect.status))
+  expect unwound(bench.state, bench.setup, 1)
     == [100, 250, 1_200, 2_050, 2_100].map(m => (1000 * m, Status.certain))
 }
 
@@ -187,7 +187,7 @@ test "a turn-up can't be moved to before the oldest point that's remembered" {
   bench.run(0, 5_000)
   expect bench.turn_up(1, 3_999) fails :too_old
   bench.turn_up(1, 4_000)
-  expect Answer(bench.state, bench.setup, 1) == reel_of(10, [])
+  expect bench.answer(1) == reel_of(10, [])
 }
 
 // ## Against a server that was told the right time
@@ -212,35 +212,19 @@ fn Shift.twins(self, order: Order, times_ms: [Int], delay: Int = 1_000_000) -> T
   twins
 }
 
-// Each length, position and distance that the four requests give, with its status.
-fn Bench.all_answers(self) -> List<(Int, Status)> {
-  var answers = List<(Int, Status)>()
-  for reel in u32(0)..=@state.reels.current() {
-    summary = queries.summary(@state, @setup, reel)
-    defects = queries.defects_on(@state, @setup, reel, none).defects
-    answers.push((summary.length_um, summary.status))
-    answers.append(defects.map(defect => (defect.position_um, defect.status)))
-    if not summary.is_finished { continue }
-
-    pages = [unwinding.from_outside(@state, @setup, reel, none)] + defects.map(defect => {
-      unwinding.from_found(@state, @setup, reel, (defect.position_um, defect.across_mm), 0, none)
-    })
-
-    for page in pages {
-      answers.append(page.defects.map(item => (item.distance_um, item.defect.status)))
-    }
-  }
-
-  answers
+fn Bench.all_figures(self) -> List<Figure> {
+  var all = List<Figure>()
+  for reel in u32(0)..=@state.reels.current() { all.append(figures(@state, @setup, reel)) }
+  all
 }
 
 fn Twins.expect_none_milder(self) {
-  (answers, right) = (@corrected.all_answers(), @right.all_answers())
-  expect answers.map(answer => answer.0) == right.map(answer => answer.0)
-  for index, (_, status) in answers { expect status.code >= right[index].1.code }
+  (corrected, right) = (@corrected.all_figures(), @right.all_figures())
+  expect corrected.map(figure => figure.um) == right.map(figure => figure.um)
+  for index, figure in corrected { expect figure.status.code >= right[index].status.code }
 }
 
-fn Twins.expect_same(self) { expect @corrected.all_answers() == @right.all_answers() }
+fn Twins.expect_same(self) { expect @corrected.all_figures() == @right.all_figures() }
 
 // Reel 2 is said to have begun at 5 s, and from 6 s to 8 s the counts back up past that.
 fn overrun_shift(speed_2: Int) -> Shift {

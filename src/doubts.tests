@@ -1,25 +1,12 @@
 import ./helpers { Bench, far, near, two_scanners }
-import ./queries
 import ./setup { Setup }
-
-// Each defect's millimeters into the reel, and its status.
-fn Bench.statuses(self, reel: u32) -> List<(Int, Status)> {
-  page = queries.defects_on(@state, @setup, reel, none)
-  page.defects.map(defect => (defect.position_um / 1000, defect.status))
-}
-
-// A reel's length in millimeters, and its status.
-fn Bench.length(self, reel: u32) -> (Int, Status) {
-  summary = queries.summary(@state, @setup, reel)
-  (summary.length_um / 1000, summary.status)
-}
 
 test "a defect is certain once it's on the reel" {
   var bench = Bench { flaws: [(99_000, 1), (100_000, 1)] }
   bench.turn_up(1, 0)
   bench.run(0, 10_000)
-  expect bench.statuses(1) == [(99_000, :certain), (100_000, :not_wound)]
-  expect bench.length(1) == (100_000, :certain)
+  expect bench.answer(1).flaws == [(99_000, :certain), (100_000, :not_wound)]
+  expect bench.answer(1).length == (100_000, :certain)
 }
 
 test "a defect within the tolerance of a cut may be on either reel, so it isn't certain" {
@@ -33,7 +20,7 @@ test "a defect within the tolerance of a cut may be on either reel, so it isn't 
     bench.turn_up(1, 0)
     bench.turn_up(2, cut_ms)
     bench.run(0, 11_000)
-    expect bench.statuses(u32(reel)) == [expected]
+    expect bench.answer(u32(reel)).flaws == [expected]
   }
 }
 
@@ -42,22 +29,22 @@ test "a defect within the tolerance of a break may not have been wound" {
   bench.turn_up(1, 0)
   bench.run(0, 10_000)
   bench.read_both(10_010, 100_100)
-  expect bench.statuses(1) == [(100_000, :not_wound)]
+  expect bench.answer(1).flaws == [(100_000, :not_wound)]
 
   bench.read_both(10_100, 120_000)
-  expect bench.statuses(1) == [(100_000, :broke)]
+  expect bench.answer(1).flaws == [(100_000, :broke)]
 }
 
 test "nothing is certain on a reel whose start wasn't measured" {
   var bench = Bench { flaws: [(70_000, 1), (170_000, 1)] }
   bench.run(1_000, 20_000)
-  expect bench.statuses(0) == [(60_000, :unknown_start), (160_000, :unknown_start)]
+  expect bench.answer(0).flaws == [(60_000, :unknown_start), (160_000, :unknown_start)]
 
   bench.turn_up(1, 500)
   bench.turn_up(2, 10_000)
-  expect bench.statuses(1) == [(60_000, :unknown_start)]
-  expect bench.length(1) == (90_000, :unknown_start)
-  expect bench.statuses(2) == [(70_000, :certain)]
+  expect bench.answer(1).flaws == [(60_000, :unknown_start)]
+  expect bench.answer(1).length == (90_000, :unknown_start)
+  expect bench.answer(2).flaws == [(70_000, :certain)]
 }
 
 test "a break ends the reel's good paper, and the next reel is certain again" {
@@ -78,21 +65,21 @@ test "a break ends the reel's good paper, and the next reel is certain again" {
   }
 
   bench.turn_up(2, 21_000)
-  expect bench.statuses(1) == [(90_000, :certain), (140_000, :broke)]
-  expect bench.length(1) == (100_000, :broke)
-  expect bench.statuses(2) == [(60_000, :certain)]
-  expect bench.length(2) == (90_000, :certain)
+  expect bench.answer(1).flaws == [(90_000, :certain), (140_000, :broke)]
+  expect bench.answer(1).length == (100_000, :broke)
+  expect bench.answer(2).flaws == [(60_000, :certain)]
+  expect bench.answer(2).length == (90_000, :certain)
 }
 
 test "a break counts even if the scanner that saw it reports it late" {
   var bench = Bench { flaws: [(40_000, 1), (60_000, 1)] }
   bench.turn_up(1, 0)
   for ms in 0..=20_000 by 100 { bench.scan(near, ms, 10 * ms) }
-  expect bench.statuses(1) == [(40_000, :certain), (60_000, :certain)]
+  expect bench.answer(1).flaws == [(40_000, :certain), (60_000, :certain)]
 
   _ = bench.read(far, 5_000, 50_000)
   expect bench.read(far, 5_100, 0) is :broke
-  expect bench.statuses(1) == [(40_000, :certain), (60_000, :broke)]
+  expect bench.answer(1).flaws == [(40_000, :certain), (60_000, :broke)]
 }
 
 test "when every scanner is silent, what wasn't on the reel yet is uncertain" {
@@ -102,13 +89,13 @@ test "when every scanner is silent, what wasn't on the reel yet is uncertain" {
   bench.run(20_000, 40_000)
 
   // In those 10 s the sheet could have backed up 300 m, and only 200 m has been wound since.
-  expect bench.statuses(1)[0] == (90_000, :unclear)
+  expect bench.answer(1).flaws[0] == (90_000, :unclear)
 
   bench.run(40_100, 60_000)
   bench.turn_up(2, 50_000)
-  expect bench.statuses(1) == [(90_000, :certain), (140_000, :unclear), (230_000, :unclear)]
-  expect bench.length(1) == (500_000, :unclear)
-  expect bench.statuses(2) == [(20_000, :certain)]
+  expect bench.answer(1).flaws == [(90_000, :certain), (140_000, :unclear), (230_000, :unclear)]
+  expect bench.answer(1).length == (500_000, :unclear)
+  expect bench.answer(2).flaws == [(20_000, :certain)]
 }
 
 test "a turn-up during a silence leaves both of its reels uncertain" {
@@ -117,8 +104,8 @@ test "a turn-up during a silence leaves both of its reels uncertain" {
   bench.run(0, 10_000)
   bench.turn_up(2, 15_000)
   bench.run(20_000, 40_000)
-  expect bench.length(1) == (150_000, :unclear)
-  expect bench.statuses(2) == [(150_000, :unknown_start)]
+  expect bench.answer(1).length == (150_000, :unclear)
+  expect bench.answer(2).flaws == [(150_000, :unknown_start)]
 }
 
 test "a defect that was on its way during a silence is uncertain until it's seen again" {
@@ -127,7 +114,7 @@ test "a defect that was on its way during a silence is uncertain until it's seen
   bench.run(0, 10_000)
   bench.run(13_000, 20_000)
   bench.turn_up(2, 13_500)
-  expect bench.statuses(2) == [(3_000, :unclear), (14_000, :certain)]
+  expect bench.answer(2).flaws == [(3_000, :unclear), (14_000, :certain)]
 }
 
 test "a counter that's too small to tell forward from backward makes positions uncertain" {
@@ -140,7 +127,7 @@ test "a counter that's too small to tell forward from backward makes positions u
     _ = bench.read(near, 2_500 + 1_000 * second, 62_500 + 25_000 * second)
   }
 
-  expect bench.statuses(1) == [(10_000, :certain), (35_000, :unclear)]
+  expect bench.answer(1).flaws == [(10_000, :certain), (35_000, :unclear)]
 }
 
 test "a scanner that restarts casts no doubt, unless the sheet stopped while it was away" {
@@ -153,7 +140,7 @@ test "a scanner that restarts casts no doubt, unless the sheet stopped while it 
   }
 
   expect bench.read(far, 9_000, 5_000_000) is :broke
-  expect bench.length(1) == if has_stopped { (50_000, :unclear) } else { (90_000, :certain) }
+  expect bench.answer(1).length == if has_stopped { (50_000, :unclear) } else { (90_000, :certain) }
 }
 
 // The line runs at 10 m/s. One scanner is silent from 1 s to 9 s, and from 3 s to 6 s the other's
@@ -183,15 +170,15 @@ test "a scanner that comes back shows whether a stop was a stalled wheel" {
 
   // The sheet could have backed up 90 m in the stall, so even the flaw before it is in doubt.
   expected: Status = if not has_stalled { :certain } else if is_long { :unclear } else { :slipped }
-  expect bench.length(1) == (90_000, expected)
-  expect bench.statuses(1).map(defect => defect.1) == [expected]
+  expect bench.answer(1).length == (90_000, expected)
+  expect bench.answer(1).flaws.map(defect => defect.1) == [expected]
 }
 
 test "a stalled wheel casts doubt on each reel that was being wound" {
   var bench = Bench {}
   for index, ms in [0, 2_000, 4_000, 5_100, 7_000] { bench.turn_up(u32(index + 1), ms) }
   bench.pause_in_silence(silent: each(near, far), has_stalled: true, is_long: true)
-  expect [1, 2, 3, 4, 5].map(reel => bench.length(u32(reel)).1)
+  expect [1, 2, 3, 4, 5].map(reel => bench.answer(u32(reel)).length.1)
     == [:certain, :unclear, :unclear, :unclear, :certain]
 }
 
@@ -199,7 +186,7 @@ test "a stall may begin or end in the step beside it" {
   var bench = Bench {}
   for index, ms in [0, 2_900, 2_950, 5_950, 6_050, 6_100] { bench.turn_up(u32(index + 1), ms) }
   bench.pause_in_silence(silent: far, has_stalled: true, is_long: true)
-  expect [1, 2, 3, 4, 5, 6].map(reel => bench.length(u32(reel)).1)
+  expect [1, 2, 3, 4, 5, 6].map(reel => bench.answer(u32(reel)).length.1)
     == [:certain, :unclear, :unclear, :unclear, :unknown_start, :certain]
 }
 
@@ -207,7 +194,7 @@ test "a stop is unclear if the track has forgotten where a scanner went silent" 
   var bench = Bench { setup: Setup { ..two_scanners, history_steps: 70 } }
   bench.turn_up(1, 0)
   bench.pause_in_silence(silent: far, has_stalled: false, is_long: each(false, true))
-  expect bench.length(1) == (90_000, :unclear)
+  expect bench.answer(1).length == (90_000, :unclear)
 
   // However long the wheel trembles, only the two steps at each end are saved.
   expect bench.state.doubts.rows.size() == 4
@@ -218,7 +205,7 @@ test "an impossible count after every scanner was silent is a break" {
   bench.turn_up(1, 0)
   bench.run(0, 1_000)
   expect bench.read(far, 60_000, 5_000_000) is :broke
-  expect bench.length(1) == (10_000, :broke)
+  expect bench.answer(1).length == (10_000, :broke)
 }
 
 test "counts that back up into a finished reel aren't believed" {
@@ -228,9 +215,9 @@ test "counts that back up into a finished reel aren't believed" {
   bench.turn_up(2, 5_000)
   for step in 1..=40 { bench.read_both(5_000 + 100 * step, 50_000 - 1_000 * step) }
   bench.turn_up(3, 9_000)
-  expect bench.statuses(1) == [(25_000, :unclear)]
-  expect bench.length(2) == (0, :unclear)
-  expect bench.length(3) == (0, :unknown_start)
+  expect bench.answer(1).flaws == [(25_000, :unclear)]
+  expect bench.answer(2).length == (0, :unclear)
+  expect bench.answer(3).length == (0, :unknown_start)
 }
 
 test "a wheel that stops while the other turns makes positions uncertain, even at a crawl" {
@@ -253,7 +240,7 @@ test "a wheel that stops while the other turns makes positions uncertain, even a
     }
   }
 
-  expect bench.statuses(1) == [(60_000, :certain), (140_000, :slipped)]
+  expect bench.answer(1).flaws == [(60_000, :certain), (140_000, :slipped)]
 }
 
 test "wheels may differ by the tolerance over the length of the line, however long the reel" {
@@ -272,8 +259,8 @@ test "wheels may differ by the tolerance over the length of the line, however lo
   }
 
   expected: Status = if extra_mm_per_s.abs() < 40 { :certain } else { :slipped }
-  expect bench.length(1).1 == expected
-  expect bench.statuses(1).map(defect => defect.1) == [expected]
+  expect bench.answer(1).length.1 == expected
+  expect bench.answer(1).flaws.map(defect => defect.1) == [expected]
 }
 
 test "a flaw that an unnoticed slip splits in two isn't certain, but two real flaws are" {
@@ -291,9 +278,9 @@ test "a flaw that an unnoticed slip splits in two isn't certain, but two real fl
   }
 
   if has_slipped {
-    expect bench.statuses(1) == [(49_680, :slipped), (50_000, :slipped)]
+    expect bench.answer(1).flaws == [(49_680, :slipped), (50_000, :slipped)]
   } else {
-    expect bench.statuses(1) == [(50_000, :certain), (50_400, :certain)]
+    expect bench.answer(1).flaws == [(50_000, :certain), (50_400, :certain)]
   }
 }
 
@@ -307,8 +294,8 @@ test "paper that's unwound after a break isn't said to be on the reel" {
   }
 
   bench.turn_up(2, 12_000)
-  expect bench.statuses(1) == [(70_000, :certain), (90_000, :broke)]
-  expect bench.length(1) == (80_000, :broke)
+  expect bench.answer(1).flaws == [(70_000, :certain), (90_000, :broke)]
+  expect bench.answer(1).length == (80_000, :broke)
 }
 
 test "paper that's unwound between two breaks stays off the reel, however much is wound later" {
@@ -325,8 +312,8 @@ test "paper that's unwound between two breaks stays off the reel, however much i
     _ = bench.read(far, 12_100 + 100 * step, 900_000 + 1_000 * step)
   }
 
-  expect bench.statuses(1) == [(70_000, :certain), (90_000, :broke)]
-  expect bench.length(1) == (80_000, :broke)
+  expect bench.answer(1).flaws == [(70_000, :certain), (90_000, :broke)]
+  expect bench.answer(1).length == (80_000, :broke)
 }
 
 test "a silence after a break takes nothing off the reel's length" {
@@ -334,7 +321,7 @@ test "a silence after a break takes nothing off the reel's length" {
   bench.turn_up(1, 0)
   bench.run(0, 10_000)
   for ms in [10_100, 10_200, 70_000] { bench.read_both(ms, 120_000) }
-  expect bench.length(1) == (100_000, :broke)
+  expect bench.answer(1).length == (100_000, :broke)
 }
 
 // The sheet runs to 100 m, backs up to 40 m, stops from 16 s to 20 s, and then runs on.
@@ -347,14 +334,14 @@ test "a break that's reported late doesn't make paper certain that a guess had p
   bench.turn_up(1, 0)
   bench.run(0, 10_000)
   for ms in 20_000..=25_000 by 100 { _ = bench.read(near, ms, backs_up_mm(ms)) }
-  expect bench.statuses(1) == [(90_000, :unclear)]
+  expect bench.answer(1).flaws == [(90_000, :unclear)]
 
   for ms in 10_100..=25_000 by 100 {
     _ = bench.read(far, ms, backs_up_mm(ms) + if ms >= 17_000 { 500_000 } else { 0 })
   }
 
-  expect bench.statuses(1) == [(90_000, :broke)]
-  expect bench.length(1) == (100_000, :broke)
+  expect bench.answer(1).flaws == [(90_000, :broke)]
+  expect bench.answer(1).length == (100_000, :broke)
 }
 
 test "a break in a silence loses all that the sheet could have backed up first" {
@@ -365,8 +352,8 @@ test "a break in a silence loses all that the sheet could have backed up first" 
   // In these 10 s it could have backed up 300 m.
   expect bench.read(far, 50_000, 5_000_000) is :broke
   for ms in 50_100..=99_000 by 100 { _ = bench.read(far, ms, 4_500_000 + 10 * ms) }
-  expect bench.statuses(1) == [(90_000, :certain), (110_000, :broke)]
-  expect bench.length(1) == (400_000, :broke)
+  expect bench.answer(1).flaws == [(90_000, :certain), (110_000, :broke)]
+  expect bench.answer(1).length == (400_000, :broke)
 }
 
 test "a count with several explanations still shows a slip that fits none of them" {
@@ -380,8 +367,8 @@ test "a count with several explanations still shows a slip that fits none of the
     _ = bench.read(far, ms, 25 * ms - lost_mm, if ms == 22_000 { [1] } else { [] })
   }
 
-  expect bench.statuses(1) == [(570_000, :slipped)]
-  expect bench.length(1) == (1_470_000, :slipped)
+  expect bench.answer(1).flaws == [(570_000, :slipped)]
+  expect bench.answer(1).length == (1_470_000, :slipped)
 }
 
 type Period = Int where 1 <= it <= 20     // in tenths of a second, so never a silence
@@ -408,7 +395,7 @@ test "a slip is noticed, however fast the line runs and however seldom the other
     _ = bench.read(far, ms, mm + if slipping == far { slipped_mm } else { 0 })
   }
 
-  expect bench.length(1).1 == if slip_mm is none { :certain } else { :slipped }
+  expect bench.answer(1).length.1 == if slip_mm is none { :certain } else { :slipped }
 }
 
 test "a cleared counter isn't taken for a reversal of more paper than the reel holds" {
@@ -421,8 +408,8 @@ test "a cleared counter isn't taken for a reversal of more paper than the reel h
     _ = bench.read(near, 1_000 * second, mm, if second == 17 { [1] } else { [] })
   }
 
-  expect bench.statuses(1) == [(65_000, :unclear)]
-  expect bench.length(1) == (185_000, :unclear)
+  expect bench.answer(1).flaws == [(65_000, :unclear)]
+  expect bench.answer(1).length == (185_000, :unclear)
 }
 
 type Move = Int where -30 <= it <= 30  // in tenths of a meter, over 100 ms
@@ -446,7 +433,7 @@ test "a reel is certain just when its counts never back up past its start, to th
 
   if is_turn_up_late { bench.turn_up(1, 100 * before.size) }
   expected: Status = if lowest_mm >= start_mm - 200 { :certain } else { :unclear }
-  expect bench.length(1) == (mm - start_mm, expected)
+  expect bench.answer(1).length == (mm - start_mm, expected)
 }
 
 test "a break at a turn-up leaves the finished reel its length" {
@@ -455,8 +442,8 @@ test "a break at a turn-up leaves the finished reel its length" {
   bench.run(0, 10_000)
   bench.turn_up(2, 10_010)
   bench.read_both(10_100, 120_000)
-  expect bench.length(1) == (100_000, :broke)
-  expect bench.statuses(1) == [(90_000, :certain)]
+  expect bench.answer(1).length == (100_000, :broke)
+  expect bench.answer(1).flaws == [(90_000, :certain)]
 }
 
 type Milliseconds = Int where 1 <= it <= 1_500
@@ -475,8 +462,8 @@ test "a broken reel ends at the break, however soon the turn-up comes and whoeve
     }
   }
 
-  expect bench.length(1) == (100_000, :broke)
-  expect bench.statuses(1) == [(99_000, :certain)]
+  expect bench.answer(1).length == (100_000, :broke)
+  expect bench.answer(1).flaws == [(99_000, :certain)]
 }
 
 test "an impossible count after every scanner was silent is a break, even if it comes second" {
@@ -485,7 +472,7 @@ test "an impossible count after every scanner was silent is a break, even if it 
   bench.run(0, 1_000)
   expect bench.read(near, 60_000, 10_000) is :unclear
   expect bench.read(far, 60_000, 5_000_000) is :broke
-  expect bench.length(1) == (10_000, :broke)
+  expect bench.answer(1).length == (10_000, :broke)
 }
 
 type SilentFor = Int where 2_001 <= it <= 100_000  // in milliseconds
@@ -505,7 +492,7 @@ test "a break in a silence of every scanner ends the reel, whichever comes back 
     }
   }
 
-  expect bench.length(1) == (100_000, :broke)
+  expect bench.answer(1).length == (100_000, :broke)
 }
 
 test "an unclear step that was saved without saying is taken to hide a break, unless it's an overrun" {

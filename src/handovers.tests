@@ -1,12 +1,11 @@
 // Scanners that drop out and come back, on a sheet that runs at a steady speed. No wheel slips,
 // and the clocks are exact. Times are in microseconds, and lengths in micrometers.
+import ./answers { Answer, Figure, figures, unwound }
 import ./doubts { Status }
 import ./queries
 import ./scanners { Flaw, Reading }
 import ./setup { Encoder, ScannerSetup, Setup }
-import ./shift { Answer, Frame, Shift, unwound }
-import ./state { State }
-import ./unwinding
+import ./shift { Frame, Shift }
 
 const second = 1_000_000
 const meter = 1_000_000
@@ -81,48 +80,32 @@ fn Run.shift(self) -> Shift {
 // Checks all that's called certain on the finished reels, and returns each length's status.
 fn Run.check(self) -> List<Status> {
   (setup, state) = (@setup(), @shift().deliver(:first_leads))
-  List.filled_by(@turn_ups.size - 1, index => @check_reel(state, setup, u32(index + 1)))
-}
-
-fn Run.check_reel(self, state: State, setup: Setup, reel: u32) -> Status {
-  (start_um, end_um) = (@travel_um(@turn_ups[reel - 1]), @travel_um(@turn_ups[reel]))
-  summary = queries.summary(state, setup, reel)
-  @expect_within(summary.status, summary.length_um, end_um - start_um)
-
-  for flaw in queries.defects_on(state, setup, reel, none).defects {
-    @expect_within(flaw.status, flaw.position_um, @place_of(flaw) - start_um)
-  }
-
-  from_outside = unwinding.from_outside(state, setup, reel, none).defects
-  for item in from_outside {
-    @expect_within(item.defect.status, item.distance_um, end_um - @place_of(item.defect))
-  }
-
-  if from_outside.first()?.defect is some(found) {
-    place = (found.position_um, found.across_mm)
-    for item in unwinding.from_found(state, setup, reel, place, 0, none).defects {
-      true_um = @place_of(found) - @place_of(item.defect)
-      @expect_within(item.defect.status, item.distance_um, true_um, 2 * tolerance_um)
+  List.filled_by(@turn_ups.size - 1, index => {
+    reel = u32(index + 1)
+    for figure in figures(state, setup, reel, finds: 1) {
+      if figure.status is :certain { @expect_true(figure, reel) }
     }
-  }
 
-  summary.status
+    Answer(state, setup, reel).length.1
+  })
 }
 
 fn Run.place_of(self, flaw: queries.Listed) -> Int { @flaws_um[flaw.across_mm / 30] }
 
-// README.md allows for the wheels' sizes on top, over the travel since a sighting up to 50 m from
-// the reel. A sighting's time is also rounded to a microsecond.
-fn Run.expect_within(
-  self,
-  status: Status,
-  given_um: Int,
-  true_um: Int,
-  limit_um: Int = tolerance_um,
-) {
+fn Run.expect_true(self, figure: Figure, reel: u32) {
+  (start_um, end_um) = (@travel_um(@turn_ups[reel - 1]), @travel_um(@turn_ups[reel]))
+  (true_um, limit_um) = match figure.measure {
+    :length => (end_um - start_um, tolerance_um)
+    :from_core(flaw) => (@place_of(flaw) - start_um, tolerance_um)
+    :from_outside(flaw) => (end_um - @place_of(flaw), tolerance_um)
+    :from_found(found, flaw) => (@place_of(found) - @place_of(flaw), 2 * tolerance_um)
+  }
+
+  // README.md allows for the wheels' sizes on top, over the travel since a sighting up to 50 m from
+  // the reel. A sighting's time is also rounded to a microsecond.
   worst_ppm = @wheels.map(wheel => wheel.error_ppm.abs()).max() else 0
-  limits_um = (true_um.abs() + 50 * meter) * worst_ppm / 1_000_000 + @travel_um(1)
-  if status is :certain { expect (given_um - true_um).abs() <= limit_um + limits_um }
+  on_top_um = (true_um.abs() + 50 * meter) * worst_ppm / 1_000_000 + @travel_um(1)
+  expect (figure.um - true_um).abs() <= limit_um + on_top_um
 }
 
 // Scanner 1 is away from 1.5 s to 5.2 s, and likewise every 10 s. It sees a flaw at 99 s.

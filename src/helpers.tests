@@ -1,5 +1,6 @@
 // A line with two scanners, for tests that call a State directly. Times are in milliseconds, and
 // lengths in millimeters.
+import ./answers { Answer }
 import ./scanners { Flaw, Reading, Verdict }
 import ./setup { Encoder, ScannerSetup, Setup }
 import ./state { State }
@@ -52,3 +53,5 @@ pub fn Bench.run(edit self, from_ms: Int, to_ms: Int) {
 }
 
 pub fn Bench.turn_up(edit self, reel: u32, ms: Int) { @state.turn_up(@setup, reel, ms * 1000) }
+
+pub fn Bench.answer(self, reel: u32) -> Answer { Answer(@state, @setup, reel) }

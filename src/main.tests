@@ -2,13 +2,14 @@
 import json
 import tasks
 import server/scenarios { checkpoint, power_loss, send_sigterm, set_disk_fault, start, write_bytes }
+import ./answers { Answer }
 import ./breaks
 import ./corrections { at_110, mistimed_shift }
 import ./doubts { Status }
 import ./handovers
 import ./refusal as refusals
 import ./scrap
-import ./shift { Answer, Shift }
+import ./shift { Shift }
 import ./silences
 import ./unwinding
 import ./client { ask_defects, ask_found, ask_reel, ask_unwind, frame, reading, refusal, turn_up }

@@ -1,8 +1,6 @@
 import ./helpers { Bench, far, near, two_scanners }
 import ./setup { Setup }
 
-fn Bench.length_mm(self, reel: ReelNumber) -> Int { summary(@state, @setup, reel).length_um / 1000 }
-
 test "a reel runs from its turn-up to the next, whenever those arrive" {
   var bench = Bench {}
   bench.turn_up(71, 1_050)
@@ -21,7 +19,7 @@ test "a reel runs from its turn-up to the next, whenever those arrive" {
   bench.turn_up(5, 21_075)
   expect summary(bench.state, bench.setup, 71).is_finished
   expect summary(bench.state, bench.setup, none).previous == 71
-  expect [0, 71, 5].map(reel => bench.length_mm(u32(reel))) == [10_500, 200_250, 89_250]
+  expect [0, 71, 5].map(reel => bench.answer(u32(reel)).length.0) == [10_500, 200_250, 89_250]
   expect summary(bench.state, bench.setup, 6) fails :unknown_reel
 }
 
@@ -30,9 +28,9 @@ test "paper that's unwound comes off the reel's length, and goes back on once" {
   bench.turn_up(1, 0)
   bench.run(0, 5_000)
   for step in 1..=10 { bench.read_both(5_000 + 100 * step, 50_000 - 1_000 * step) }
-  expect bench.length_mm(1) == 40_000
+  expect bench.answer(1).length.0 == 40_000
   for step in 1..=10 { bench.read_both(6_000 + 100 * step, 40_000 + 1_000 * step) }
-  expect bench.length_mm(1) == 50_000
+  expect bench.answer(1).length.0 == 50_000
 }
 
 test "turn-ups come in order, each with a new number, and may be sent again" {
@@ -52,7 +50,7 @@ test "a turn-up from before the oldest point that's remembered is refused" {
   bench.run(0, 5_000)
   expect bench.turn_up(1, 3_999) fails :too_old
   bench.turn_up(1, 4_000)
-  expect bench.length_mm(1) == 10_000
+  expect bench.answer(1).length.0 == 10_000
 }
 
 // Each defect's millimeters into the reel, millimeters across, and scanners.

@@ -1,10 +1,10 @@
 // Flaws that may have been thrown away are never certain on a later reel. Times are in
 // milliseconds, and lengths in millimeters.
+import ./answers { Answer, figures, unwound }
 import ./doubts { Status }
 import ./queries
 import ./setup { Setup }
-import ./shift { Answer, Order, Shift, prompt_orders, unwound }
-import ./unwinding
+import ./shift { Order, Shift, prompt_orders }
 
 // A flaw is 30 m short of the reel at a break, and passes scanner 2 as the tail is pulled back.
 pub fn pulled_back(turn_up_ms: Int) -> Shift {
@@ -148,23 +148,11 @@ fn is_unwinding(places_mm: [Int]) -> Bool {
 }
 
 // What DEFECTS, UNWIND and FOUND say of a finished reel's flaws, apart from those at a cut.
-fn listings(state: State, setup: Setup, reel: ReelNumber) -> List<queries.Listed> {
-  listed = queries.defects_on(state, setup, reel, none).defects
-  outermost = listed.last() else return []
-  counted = unwinding.from_outside(state, setup, reel, none).defects
-    + unwinding.from_found(
-      state,
-      setup,
-      reel,
-      (outermost.position_um, outermost.across_mm),
-      0,
-      none,
-    ).defects
-
+fn away_from_cuts(state: State, setup: Setup, reel: ReelNumber) -> List<queries.Listed> {
   length_um = queries.summary(state, setup, reel).length_um
-  (listed + counted.map(item => item.defect)).filter(
-    flaw => 200_000 <= flaw.position_um < length_um - 200_000
-  )
+  figures(state, setup, reel, finds: 1)
+    .filter_map(figure => figure.flaw())
+    .filter(flaw => 200_000 <= flaw.position_um < length_um - 200_000)
 }
 
 // The sheet has just stopped. As it moves, each scanner sees a flaw in every reading, and never
@@ -189,7 +177,7 @@ fn Shift.expect_doubt_until_unwound(edit self, moves: Moves, short_reel: Tenths,
 
   @finish()
   state = @deliver(order)
-  for flaw in [@reel - 2, @reel - 1].flat_map(reel => listings(state, @setup, reel)) {
+  for flaw in [@reel - 2, @reel - 1].flat_map(reel => away_from_cuts(state, @setup, reel)) {
     expect (flaw.status is :certain) == (seen_at[flaw.across_mm] > unwound_at)
   }
 }

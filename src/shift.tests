@@ -1,11 +1,9 @@
 // A shift on a line with two scanners, told as what each wheel does. Its frames can then be given
 // to a server in several orders. Times are in milliseconds, and lengths in millimeters.
-import ./doubts { Status }
-import ./queries
+import ./answers { Answer }
 import ./scanners { Flaw, Reading }
 import ./setup { Encoder, ScannerSetup, Setup }
 import ./state { State }
-import ./unwinding
 
 const encoder = Encoder { nm_per_count: 1_000_000, counter_bits: 32 }
 
@@ -125,24 +123,6 @@ pub fn Shift.frames_in(self, order: Order) -> List<Frame> {
     is_late = (order, sender) is (:winder_is_late, 0) | (:first_is_late, 1) | (:second_is_late, 2)
     (is_late and time > 0, time, if order is :second_leads { -sender } else { sender })
   })
-}
-
-// A reel's length and status, and each defect's position and status.
-pub data Answer { length: (Int, Status), flaws: List<(Int, Status)> }
-
-pub fn Answer.new(state: State, setup: Setup, reel: u32) -> Answer {
-  summary = queries.summary(state, setup, reel)
-  page = queries.defects_on(state, setup, reel, none)
-  Answer {
-    length: (summary.length_um / 1000, summary.status),
-    flaws: page.defects.map(defect => (defect.position_um / 1000, defect.status)),
-  }
-}
-
-// Each of a finished reel's flaws in UNWIND, with its distance and status.
-pub fn unwound(state: State, setup: Setup, reel: u32) -> List<(Int, Status)> {
-  page = unwinding.from_outside(state, setup, reel, none)
-  page.defects.map(item => (item.distance_um / 1000, item.defect.status))
 }
 
 pub fn Shift.send(self, edit state: State, frames: [Frame]) {

@@ -1,7 +1,8 @@
 // What a scanner's count shows when it comes back from a silence.
+import ./answers { Answer }
 import ./doubts { Status }
 import ./setup { Encoder, Setup }
-import ./shift { Answer, Order, Shift, prompt_orders }
+import ./shift { Order, Shift, prompt_orders }
 import ./state { State }
 
 // Scanner 2 goes silent at 10 s, and wheel 1 counts this speed for the next 3 s.

@@ -1,13 +1,10 @@
 // Lengths are in millimeters, and times in milliseconds.
+import ./answers { distances, unwound }
 import ./helpers { Bench, far, near }
 import ./shift { Order, Shift, prompt_orders }
 
 // Each defect's distance and status.
 type Distances = List<(Int, Status)>
-
-fn distances(listing: Page) -> Distances {
-  listing.defects.map(item => (item.distance_um / 1000, item.defect.status))
-}
 
 fn positions(listing: Page) -> List<Int> {
   listing.defects.map(item => item.defect.position_um / 1000)
@@ -19,9 +16,7 @@ fn Shift.unwind(self, order: Order, reel: ReelNumber = 1) -> Page {
   from_outside(@deliver(order), @setup, reel, none)
 }
 
-fn Bench.unwind(self, reel: ReelNumber) -> Distances {
-  distances(from_outside(@state, @setup, reel, none))
-}
+fn Bench.unwind(self, reel: ReelNumber) -> Distances { unwound(@state, @setup, reel) }
 
 // What follows the flaw that's this far from reel 1's core, and 500 mm across.
 fn Shift.found(self, order: Order, position_m: Int, at_m: u32) -> Distances {
