@@ -8,8 +8,9 @@ const flaws_mm: List<Int> = [100_000, 1_000_000, 1_950_000, 1_980_000]
 
 // It has wound 2,000 m, with those flaws.
 fn full_reel() -> Shift {
-  var line = Shift([4_500, 49_500, 97_000, 98_500])
+  var line = Shift()
   line.run(100_000, 20, 20)
+  line.see(1, [4_500, 49_500, 97_000, 98_500])
   line
 }
 
@@ -43,8 +44,9 @@ type Stages = List<(Tenths, Speed)> where it.size <= 6
 
 // It has wound 300 m, with a flaw every 2 m from 12 m to 298 m.
 fn flawed_reel() -> Shift {
-  var line = Shift(List.filled_by(144, index => 100 * (index + 1)))
+  var line = Shift()
   line.run(15_000, 20, 20)
+  line.see(1, List.filled_by(144, index => 100 * (index + 1)))
   line
 }
 
@@ -110,7 +112,7 @@ test "the flaws on paper that's thrown away stay on their reel, though the next 
 }
 
 test "a flaw that's seen as it's pulled off a broken reel isn't put on the next" {
-  var line = Shift([55_100])
+  var line = Shift()
   line.run(10_000, 20, 20)
   line.break_sheet()
   for (ms, speed) in [(40_000, -1), (1_000, 0), (100, 1), (5_000, -1)] {
@@ -118,6 +120,7 @@ test "a flaw that's seen as it's pulled off a broken reel isn't put on the next"
   }
 
   line.finish()
+  line.see(1, [55_100])
   statuses = line.answers(each(Order.all)).map(reel => reel.flaws.map(flaw => flaw.1))
   expect statuses == [[:broke], []]
 }
@@ -138,8 +141,9 @@ test "each reel lists its own flaws, wherever the turn-ups after a break fall" (
   // The new sheet's flaws are often just where old ones were on the track.
   line.turn_up()
   line.run(100 * second_reel, 10, 10)
-  line.flaws_ms.extend([line.now + 100, line.now + 200])
+  flaws_ms = [line.now + 100, line.now + 200]
   line.finish()
+  line.see(1, flaws_ms)
 
   // Such a pair is one defect, on the new reel. The track only skips for a break that's on time.
   first_mm = mm + 1_000 * second_reel + 12_000 + if order is :second_is_late { 0 } else { 50_200 }
@@ -236,8 +240,9 @@ test "wheels that still disagree after the turn-up cast their full doubt on the 
   line.break_sheet()
   line.run(1_000, 20, 20)
   line.turn_up()
-  line.flaws_ms.push(line.now + 100)
-  line.run(2_000, 20, 20)
+  line.run(100, 20, 20)
+  line.see(1, [line.now])
+  line.run(1_900, 20, 20)
   line.run(1_000, 0, 20)
   line.finish()
   expect line.answers(each(Order.first_leads, Order.second_is_late, Order.winder_is_late))[1]
@@ -248,7 +253,7 @@ test "wheels that still disagree after the turn-up cast their full doubt on the 
 
 // Reel 2 is turned up at this many microseconds, and the jump is from 50 s to 50.1 s.
 pub fn break_at_turn_up(time: Int) -> Shift {
-  var line = Shift([65_000])
+  var line = Shift()
   line.run(50_000, 20, 20)
   line.turn_up_at(time)
   line.wheels[1].count += 500_000
@@ -256,7 +261,8 @@ pub fn break_at_turn_up(time: Int) -> Shift {
   line.turn_up()
   line.run_until([(110_000, 20)])
   line.finish()
-  line.see(2, 63_000)
+  line.see(1, [65_000])
+  line.see(2, [63_000])
   line
 }
 
@@ -273,7 +279,7 @@ test "a break just after a turn-up breaks the new reel too" {
 }
 
 test "what's unwound after a turn-up and a break in one silence stays on the new reel" {
-  var line = Shift([82_000])
+  var line = Shift()
   line.run(48_000, 20, 20)
   for scanner in [1, 2] { line.silence(scanner, 14_000) }
   line.run_until([(50_000, 20)])
@@ -283,6 +289,7 @@ test "what's unwound after a turn-up and a break in one silence stays on the new
   line.turn_up()
   line.run_until([(130_000, 20)])
   line.finish()
+  line.see(1, [82_000])
   expect line.answers(each(Order.first_leads, Order.second_is_late, Order.winder_is_late))[..3] == [
     Answer { length: (960_000, :broke), flaws: [] },
     Answer { length: (0, :broke), flaws: [(155_714, :broke)] },
@@ -299,7 +306,7 @@ test "a new reel is broken just if it's turned up before the reading that shows 
   order: Order,
 ) {
   jumper = if is_first_jumping { 1 } else { 2 }
-  var line = Shift([])
+  var line = Shift()
   for index, period in periods { line.wheels[index].period_ms = 100 * period }
   line.run(10_000, 20, 20)
   line.turn_up_at(1000 * (10_000 + turn_up_ms))
@@ -310,7 +317,7 @@ test "a new reel is broken just if it's turned up before the reading that shows 
   seen_ms = line.wheels[0].silent_until
   line.run(5_000, 20, 20)
   line.finish()
-  line.see(1, seen_ms)
+  line.see(1, [seen_ms])
 
   state = line.deliver(order)
   new_reel = Answer(state, line.setup, 2)

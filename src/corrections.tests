@@ -11,10 +11,11 @@ const flaws_ms: List<Int> = [4_500, 7_000, 49_500, 97_000, 104_500, 114_500]
 
 // It runs for 200 s, and reel 2 is said to have been turned up at 100 s.
 pub fn mistimed_shift() -> Shift {
-  var line = Shift(flaws_ms)
+  var line = Shift()
   line.run(100_000, 20, 20)
   line.turn_up()
   line.run(100_000, 20, 20)
+  line.see(1, flaws_ms)
   line
 }
 
@@ -141,12 +142,13 @@ test "a turn-up can be moved past the readings, and waits for them" {
 }
 
 test "a doubt goes to the reel that the corrected time puts it on" {
-  var line = Shift(flaws_ms)
+  var line = Shift()
   line.run(100_000, 20, 20)
   line.turn_up()
   line.run(6_000, 20, 20)
   for scanner in [1, 2] { line.silence(scanner, 3_000) }
   line.run(94_000, 20, 20)
+  line.see(1, flaws_ms)
 
   var bench = line.bench(each(prompt_orders))
   bench.turn_up(2, 110_000)
@@ -155,10 +157,11 @@ test "a doubt goes to the reel that the corrected time puts it on" {
 }
 
 test "a reel is unclear if the counts back up past its corrected start" {
-  var line = Shift(flaws_ms)
+  var line = Shift()
   for (ms, speed) in [(60_000, 20), (1_000, -20), (39_000, 20)] { line.run(ms, speed, speed) }
   line.turn_up()
   line.run(100_000, 20, 20)
+  line.see(1, flaws_ms)
 
   var bench = line.bench(each(Order.all))
   bench.turn_up(2, 59_500)
@@ -166,7 +169,7 @@ test "a reel is unclear if the counts back up past its corrected start" {
 }
 
 test "a reel is unclear if the counts backed up past its start in the time that it gains" {
-  var line = Shift([])
+  var line = Shift()
   line.run(1_000, 20, 20)
   line.turn_up()
   line.run(1_000, 20, 20)
@@ -228,12 +231,13 @@ fn Twins.expect_same(self) { expect @corrected.all_figures() == @right.all_figur
 
 // Reel 2 is said to have begun at 5 s, and from 6 s to 8 s the counts back up past that.
 fn overrun_shift(speed_2: Int) -> Shift {
-  var line = Shift([4_300, 4_400, 4_500, 4_600, 12_000])
+  var line = Shift()
   line.run(5_000, 20, 20)
   line.turn_up()
   line.run(1_000, 20, 20)
   line.run(2_000, -20, speed_2)
   line.run(12_000, 20, 20)
+  line.see(1, [4_300, 4_400, 4_500, 4_600, 12_000])
   line
 }
 
@@ -251,18 +255,19 @@ test "that doubt stays if its step has another" {
 
 // If that doubt stayed, it would turn the first flaw's `unclear` into `unknown start`.
 test "a turn-up can be corrected into the step that backed up past the wrong start" {
-  var line = Shift([4_400])
+  var line = Shift()
   line.run(5_000, 20, 20)
   line.turn_up()
   line.run(100, -21, -21)
   line.run(6_000, 20, 20)
+  line.see(1, [4_400])
   twins = line.twins(each(Order.all), [5_099])
   expect twins.corrected.answers()[1].flaws == [(79, :unclear)]
   twins.expect_same()
 }
 
 test "backing up past the wrong start doesn't change how another scanner takes over" {
-  var line = Shift([])
+  var line = Shift()
   line.wheels[1].period_ms = 700
   line.run(5_000, 20, 20)
   line.turn_up()
@@ -275,13 +280,14 @@ test "backing up past the wrong start doesn't change how another scanner takes o
 }
 
 test "a break in the step that backs up past the start loses as much, whichever is known first" {
-  var line = Shift([4_200, 4_300])
+  var line = Shift()
   line.run(5_000, 20, 20)
   line.wheels[1].count += 500_000
   line.run(100, -20, -20)
   line.run(1_000, 20, 20)
   line.turn_up()
   line.run(6_000, 20, 20)
+  line.see(1, [4_200, 4_300])
   twins = line.twins(:second_is_late, [5_040, 5_050].last_items(each(1, 2)))
   expect twins.right.answers()[0].flaws == [(94_000, :certain), (96_000, :broke)]
   twins.expect_same()
@@ -319,7 +325,7 @@ test "whatever the sheet does, corrections give what the right time would have, 
   order: Order,
   delay: u8,
 ) {
-  var line = Shift(List.filled_by(60, index => 300 * (index + 1)))
+  var line = Shift()
   line.run(1_000, 20, 20)
   for event in before { line.undergo(event) }
   line.turn_up()
@@ -330,6 +336,7 @@ test "whatever the sheet does, corrections give what the right time would have, 
   for share in [attempt else right, right] { times_ms.push_unique(line.now * share / 1_000) }
   if times_ms.size == 1 { return }
   line.run(10_000, 20, 20)
+  line.see(1, List.filled_by(60, index => 300 * (index + 1)).filter(ms => line.has_reported(1, ms)))
 
   twins = line.twins(order, times_ms[1..], delay)
   twins.expect_none_milder()

@@ -74,7 +74,7 @@ fn Run.shift(self) -> Shift {
     frames.append(@readings(wheel).map(reading => Frame.reading(index + 1, reading)))
   }
 
-  Shift { setup: @setup(), flaws_ms: [], reel: u32(@turn_ups.size), frames }
+  Shift { setup: @setup(), reel: u32(@turn_ups.size), frames }
 }
 
 // Checks all that's called certain on the finished reels, and returns each length's status.

@@ -8,7 +8,7 @@ import ./shift { Order, Shift, prompt_orders }
 
 // A flaw is 30 m short of the reel at a break, and passes scanner 2 as the tail is pulled back.
 pub fn pulled_back(turn_up_ms: Int) -> Shift {
-  var line = Shift([])
+  var line = Shift()
   line.run_until([(50_000, 20)])
   line.break_sheet()
   line.run_until([(55_000, 0), (75_000, -5), (80_000, 0), (turn_up_ms, 20)])
@@ -16,7 +16,7 @@ pub fn pulled_back(turn_up_ms: Int) -> Shift {
   line.run_until([(110_000, 20)])
   line.turn_up()
   line.run_until([(120_000, 20)])
-  for ms in [49_000, 59_000] { line.see(2, ms) }
+  line.see(2, [49_000, 59_000])
   line
 }
 
@@ -45,7 +45,7 @@ test "nor is it if the break is reported late" {
 
 test "a flaw that's seen in threading after that is certain" {
   var line = pulled_back(turn_up_ms: 82_500)
-  line.see(2, 81_000)
+  line.see(2, [81_000])
   state = line.deliver(each(prompt_orders))
   expect Answer(state, line.setup, 2)
     == Answer { length: (550_000, :certain), flaws: [(20_000, :certain), (80_000, :unclear)] }
@@ -53,29 +53,30 @@ test "a flaw that's seen in threading after that is certain" {
 }
 
 test "a jog forward in the unwinding doesn't make a flaw certain on the next reel" {
-  var line = Shift([48_500, 61_000, 64_000, 67_000])
+  var line = Shift()
   line.run_until([(50_000, 20)])
   line.break_sheet()
   line.run_until([(55_000, 0), (62_000, -5), (63_000, 0), (65_000, 5), (66_000, 0), (81_000, -5)])
   line.finish()
-  for ms in [46_500, 75_000] { line.see(2, ms) }
+  line.see(1, [48_500, 61_000, 64_000, 67_000])
+  line.see(2, [46_500, 75_000])
   expect line.answers(each(prompt_orders)).map(reel => reel.flaws)
     == [[(980_000, :broke)], [(80_000, :unclear)]]
 }
 
 test "backing up counts from the furthest that the sheet got, even just after a smaller one" {
-  var line = Shift([])
+  var line = Shift()
   line.run(10_000, 20, 20)
   line.break_sheet()
   for speed in [-1, 1, 1, -1, -1, -1] { line.run(100, speed, speed) }
-  line.see(2, 10_400)
+  line.see(2, [10_400])
   line.finish()
   expect line.answers(each(Order.all))[1].flaws == [(50_300, :unclear)]
 }
 
 // The sheet stops at 50 s, and scanner 2 is silent for this long. Its count gains this much.
 pub fn stop_in_silence(silent_ms: Int, gain: Int) -> Shift {
-  var line = Shift([47_000, 67_000])
+  var line = Shift()
   line.run_until([(50_000, 20)])
   line.silence(2, silent_ms)
   line.wheels[1].count += gain
@@ -83,7 +84,8 @@ pub fn stop_in_silence(silent_ms: Int, gain: Int) -> Shift {
   line.turn_up()
   line.run_until([(120_000, 20)])
   line.finish()
-  for ms in [45_000, 75_000] { line.see(2, ms) }
+  line.see(1, [47_000, 67_000])
+  line.see(2, [45_000, 75_000])
   line
 }
 
@@ -101,7 +103,7 @@ test "a flaw that's unwound after a stop that may have been a break isn't certai
 test "it is if it's seen again, or if the count shows that the sheet didn't break" {
   is_seen_again = each(false, true)
   var line = stop_in_silence(3_000, gain: if is_seen_again { 500_000 } else { 0 })
-  if is_seen_again { line.see(1, 87_000) }
+  if is_seen_again { line.see(1, [87_000]) }
   state = line.deliver(each(prompt_orders))
   expect [1, 2].map(reel => Answer(state, line.setup, u32(reel)).flaws)
     == [[], [(50_000, :certain)]]
@@ -109,14 +111,14 @@ test "it is if it's seen again, or if the count shows that the sheet didn't brea
 }
 
 test "a slip or a guess that hides no break leaves an unwound flaw certain on the next reel" {
-  var line = Shift([])
+  var line = Shift()
   line.run(10_000, 20, 20)
   (silent, speed_1) = each((0, 0), (1, 15), (2, 20))
   for scanner in [1, 2].last_items(silent) { line.silence(scanner, 3_000) }
   line.run(3_000, speed_1, 20)
   line.run_until([(50_000, 20), (70_000, -5)])
   line.finish()
-  line.see(1, 47_000)
+  line.see(1, [47_000])
   expect line.answers(each(prompt_orders))[1].flaws == [(50_000, :certain)]
 }
 
@@ -165,7 +167,7 @@ fn Shift.expect_doubt_until_unwound(edit self, moves: Moves, short_reel: Tenths,
     if is_unwinding(places_mm) { unwound_at = @now }
     for scanner in [1, 2] {
       across_mm = u16(30 * seen_at.size)
-      @see(scanner, @now, across_mm)
+      @see(scanner, [@now], across_mm)
       seen_at[across_mm] = @now
     }
   }
@@ -188,7 +190,7 @@ test "after a break, a flaw is certain on a later reel just if it's been seen si
   is_first_jumping: Bool,
   order: Order,
 ) {
-  var line = Shift([])
+  var line = Shift()
   line.run(10_000, 20, 20)
   line.break_sheet(if is_first_jumping { 1 } else { 2 })
   line.expect_doubt_until_unwound(moves, short_reel, order)
@@ -199,7 +201,7 @@ test "so it is after a break that shares its step with a turn-up" (
   short_reel: Tenths,
   order: Order,
 ) {
-  var line = Shift([])
+  var line = Shift()
   line.run(1_000, 20, 20)
   line.turn_up_at(1_050_000)
   line.break_sheet()
@@ -221,7 +223,7 @@ test "so it is after a stop in which a silent scanner's count jumped, however fa
   order: Order,
 ) {
   jumper = if is_first_jumping { 1 } else { 2 }
-  var line = Shift([])
+  var line = Shift()
   line.run(10_000, 20, 20)
   line.silence(jumper, 100 * silence)
   if are_both_silent { line.silence(3 - jumper, 100 * silence) }

@@ -21,8 +21,6 @@ pub data Wheel { count: Int = 1_000_000, period_ms: Int = 100, silent_until: Int
 
 pub data Shift {
   setup: Setup = line,
-  flaws_ms: List<Int>,           // when scanner 1 sees a flaw
-  across_mm: List<u16> = [500],  // where it sees one, each time
   now: Int = 0,
   reel: u32 = 0,
   wheels: List<Wheel> = [Wheel {}, Wheel {}],
@@ -30,8 +28,8 @@ pub data Shift {
 }
 
 // Reel 1 is turned up at once.
-pub fn Shift.new(take flaws_ms: List<Int>) -> Shift {
-  var shift = Shift { flaws_ms }
+pub fn Shift.new() -> Shift {
+  var shift = Shift {}
   shift.turn_up()
   shift.report()
   shift
@@ -56,11 +54,7 @@ fn Shift.report(edit self) {
     if @now < wheel.silent_until { continue }
     wheel.silent_until = @now + wheel.period_ms
 
-    var reading = Reading { time: 1000 * @now, count: u32.wrap(wheel.count) }
-    if index == 0 and @flaws_ms.has(@now) {
-      reading.flaws = @across_mm.map(across_mm => Flaw { across_mm, kind: 0 })
-    }
-
+    reading = Reading { time: 1000 * @now, count: u32.wrap(wheel.count) }
     @frames.push(:reading(index + 1, reading))
   }
 }
@@ -80,15 +74,24 @@ pub fn Shift.run_until(edit self, stages: [(Int, Int)]) {
   for (until_ms, speed) in stages { @run(until_ms - @now, speed, speed) }
 }
 
-// Adds a flaw to the scanner's reading at this time.
-pub fn Shift.see(edit self, scanner: Int, ms: Int, across_mm: u16 = 500) {
-  index = @frames.find_last_where(frame => {
-    frame is :reading(id, reading) and id == scanner and reading.time == 1000 * ms
-  }) else panic("the scanner reported then")
+// Adds a flaw to each of the readings that the scanner has sent at these times.
+pub fn Shift.see(edit self, scanner: Int, times_ms: [Int], across_mm: u16 = 500) {
+  for ms in times_ms {
+    index = @find_reading(scanner, ms) else panic("the scanner reported then")
+    :reading(_, reading) = @frames[index] else panic("it's a reading")
+    flaws = reading.flaws + [Flaw { across_mm, kind: 0 }]
+    @frames[index] = :reading(scanner, Reading { ..reading, flaws })
+  }
+}
 
-  :reading(_, reading) = @frames[index] else panic("it's a reading")
-  flaws = reading.flaws + [Flaw { across_mm, kind: 0 }]
-  @frames[index] = :reading(scanner, Reading { ..reading, flaws })
+pub fn Shift.has_reported(self, scanner: Int, ms: Int) -> Bool {
+  @find_reading(scanner, ms) is not none
+}
+
+fn Shift.find_reading(self, scanner: Int, ms: Int) -> Size? {
+  @frames.find_last_where(frame => {
+    frame is :reading(id, reading) and id == scanner and reading.time == 1000 * ms
+  })
 }
 
 // For 100 ms, one count stands and the other jumps.

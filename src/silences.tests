@@ -7,12 +7,13 @@ import ./state { State }
 
 // Scanner 2 goes silent at 10 s, and wheel 1 counts this speed for the next 3 s.
 pub fn slip_in_silence(silent_ms: Int, speed: Int, turn_up_ms: Int) -> Shift {
-  var line = Shift([4_500, 49_500])
+  var line = Shift()
   line.run(10_000, 20, 20)
   line.silence(2, silent_ms)
   line.run(3_000, speed, 20)
   line.run(turn_up_ms - line.now, 20, 20)
   line.finish()
+  line.see(1, [4_500, 49_500])
   line
 }
 
@@ -31,12 +32,13 @@ test "a brief silence with no slip casts no doubt" {
 }
 
 test "an impossible count after a brief silence is a restart" {
-  var line = Shift([4_500, 49_500])
+  var line = Shift()
   line.run(10_000, 20, 20)
   line.silence(2, 3_000)
   line.wheels[1].count = -60_000  // so that it comes back with 0
   line.run(90_000, 20, 20)
   line.finish()
+  line.see(1, [4_500, 49_500])
   expect line.answers(each(prompt_orders))[0] == good_reel
 }
 
@@ -62,7 +64,7 @@ test "a reel is slipped just when a wheel slipped, whoever is silent for up to 6
   has_small_counters: Bool,
   history: History?,
 ) {
-  var line = Shift([])
+  var line = Shift()
   if history is some(steps) { line.setup.history_steps = steps }
   if has_small_counters { line.use_16_bits() }
 
@@ -80,7 +82,7 @@ test "a reel is slipped just when a wheel slipped, whoever is silent for up to 6
 }
 
 test "a wheel that stalls through a long reversal is shown up by the scanner that comes back" {
-  var line = Shift([])
+  var line = Shift()
   line.run(50_000, 20, 20)
   line.silence(2, 15_000)
   line.run(15_000, 0, -10)
@@ -95,13 +97,14 @@ test "a slip in a brief silence is marked, however little history is kept" {
 }
 
 test "a break in a brief silence isn't taken for a slip all through it" {
-  var line = Shift([39_500])
+  var line = Shift()
   line.run(40_000, 20, 20)
   line.silence(1, 20_000)
   line.run(10_000, 20, 20)
   line.break_sheet()
   line.run(10_000, 0, 0)
   line.finish()
+  line.see(1, [39_500])
   expect line.answers(each(prompt_orders))[0]
     == Answer { length: (1_000_000, :broke), flaws: [(800_000, :certain)] }
 }
@@ -128,14 +131,15 @@ fn Shift.deliver_changed(self, order: Order, scanner: Int, ms: Int, encoder: Enc
 
 test "changing a scanner's length per count doesn't hide a stall while it was away" {
   (speed, mm, status) = each((0, 1_800_000, Status.unclear), (20, 2_000_000, Status.certain))
-  var line = Shift([80_000])
+  var line = Shift()
   line.run(30_000, 20, 20)
   line.silence(2, 30_000)
   line.run(10_000, 20, 20)
   line.run(10_000, speed, 20)
   line.run(50_000, 20, 20)
   line.finish()
-  line.see(2, 78_000)
+  line.see(1, [80_000])
+  line.see(2, [78_000])
 
   state = line.deliver_changed(each(prompt_orders), 2, 55_000, worn)
   expect Answer(state, line.setup, 1)
@@ -143,7 +147,7 @@ test "changing a scanner's length per count doesn't hide a stall while it was aw
 }
 
 test "nor does it hide one in a gap that's too short to be a silence" {
-  var line = Shift([])
+  var line = Shift()
   line.run(30_000, 20, 20)
   line.silence(2, 2_000)
   line.run(2_000, 0, 20)
@@ -154,7 +158,7 @@ test "nor does it hide one in a gap that's too short to be a silence" {
 }
 
 test "a change while the line stands casts no doubt, if the scanner is never silent" {
-  var line = Shift([])
+  var line = Shift()
   line.run_until([(30_000, 20), (40_000, 0), (50_000, 20)])
   line.finish()
   state = line.deliver_changed(each(prompt_orders), 2, 35_000, worn)
@@ -171,7 +175,7 @@ test "a scanner whose encoder was changed casts just the doubt of one that resta
   history: History?,
 ) {
   away = if is_first_away { 1 } else { 2 }
-  var line = Shift([])
+  var line = Shift()
   if history is some(steps) { line.setup.history_steps = steps }
   line.run(20_000, 20, 20)
   line.silence(away, 2_100 + 100 * stages.sum(stage => stage.0))
@@ -182,7 +186,7 @@ test "a scanner whose encoder was changed casts just the doubt of one that resta
   for edit shift in shifts {
     shift.run(5_000, 20, 20)
     shift.finish()
-    for ms in [500, 15_000, 19_000] { shift.see(3 - away, ms) }
+    shift.see(3 - away, [500, 15_000, 19_000])
   }
 
   order = each(Order.first_leads, Order.second_leads)

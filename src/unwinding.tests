@@ -34,15 +34,16 @@ fn Bench.found_first(self, reel: ReelNumber) -> Distances {
 const flaws_ms: List<Int> = [4_500, 7_000, 49_500, 97_000]
 
 fn good_shift() -> Shift {
-  var line = Shift(flaws_ms)
+  var line = Shift()
   line.run(100_000, 20, 20)
   line.finish()
+  line.see(1, flaws_ms)
   line
 }
 
 // Wheel 1 loses 15 m from 10 s to 13 s, and both scanners may be silent from 60 s to 63 s.
 pub fn slipped_shift(has_silence: Bool) -> Shift {
-  var line = Shift(flaws_ms)
+  var line = Shift()
   line.run(10_000, 20, 20)
   line.run(3_000, 15, 20)
   line.run(47_000, 20, 20)
@@ -52,34 +53,38 @@ pub fn slipped_shift(has_silence: Bool) -> Shift {
 
   line.run(40_000, 20, 20)
   line.finish()
+  line.see(1, flaws_ms)
   line
 }
 
 // The sheet breaks at 2,000 m, and 30 m is pulled off the reel.
 pub fn broken_shift() -> Shift {
-  var line = Shift(flaws_ms + [98_500])
+  var line = Shift()
   line.run(100_000, 20, 20)
   line.break_sheet()
   line.run(30_000, -1, -1)
   line.finish()
+  line.see(1, flaws_ms + [98_500])
   line
 }
 
 // The turn-up comes 100 mm after the last flaw.
 fn close_shift() -> Shift {
-  var line = Shift(flaws_ms + [99_000])
+  var line = Shift()
   line.run(99_500, 20, 20)
   line.frames.push(:turn_up(2, 99_505_000))
   line.run(6_100, 20, 20)
+  line.see(1, flaws_ms + [99_000])
   line
 }
 
 // It has 1,500 flaws, in pairs across the sheet.
 fn crowded_shift() -> Shift {
-  var line = Shift(List.filled_by(750, index => 1_000 + 100 * index))
-  line.across_mm = [500, 900]
+  var line = Shift()
   line.run(100_000, 20, 20)
   line.finish()
+  times_ms = List.filled_by(750, index => 1_000 + 100 * index)
+  for across_mm in [500, 900] { line.see(1, times_ms, u16(across_mm)) }
   line
 }
 
@@ -131,11 +136,12 @@ test "a start that wasn't measured doesn't matter from the outside" {
 }
 
 test "a reversal changes no distance" {
-  var line = Shift([4_500, 7_000, 49_500, 50_500, 51_500, 99_000])
+  var line = Shift()
   line.run(50_000, 20, 20)
   line.run(1_000, -20, -20)
   line.run(51_000, 20, 20)
   line.finish()
+  line.see(1, [4_500, 7_000, 49_500, 50_500, 51_500, 99_000])
   expect line.unwind(each(Order.all)) == good_shift().unwind(:first_leads)
 }
 
@@ -266,12 +272,13 @@ test "the found flaw has to be one that a finished reel lists" {
 }
 
 test "a flaw that was thrown away is found on its own reel, and not on the next" {
-  var line = Shift(flaws_ms)
+  var line = Shift()
   line.run(100_000, 20, 20)
   line.break_sheet()
   line.run(15_000, -10, -10)
   line.finish()
   line.finish()
+  line.see(1, flaws_ms)
 
   // Reel 2 starts at 1,900.2 m on the track.
   state = line.deliver(:first_leads)
@@ -376,13 +383,14 @@ test "a later doubt can only put a flaw on the next reel if it's close to the fo
 }
 
 test "threading after a break casts no doubt on a flaw that's close to the found one" {
-  var line = Shift([9_000, 9_100])
+  var line = Shift()
   line.run(9_000, 20, 20)
   line.run(100, 3, 3)
   line.run(1_000, 20, 20)
   line.break_sheet()
   line.run(10_000, 0, 20)
   line.finish()
+  line.see(1, [9_000, 9_100])
   listing = from_found(line.deliver(each(Order.all)), line.setup, 1, (190_300_000, 500), 0, none)
   expect distances(listing) == [(300, :certain)]
 }
