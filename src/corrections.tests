@@ -11,12 +11,12 @@ const flaws_ms: List<Int> = [4_500, 7_000, 49_500, 97_000, 104_500, 114_500]
 
 // It runs for 200 s, and reel 2 is said to have been turned up at 100 s.
 pub fn mistimed_shift() -> Shift {
-  var line = Shift()
-  line.run(100_000, 20, 20)
-  line.turn_up()
-  line.run(100_000, 20, 20)
-  line.see(1, flaws_ms)
-  line
+  var shift = Shift()
+  shift.run(100_000, 20, 20)
+  shift.turn_up()
+  shift.run(100_000, 20, 20)
+  shift.see(1, flaws_ms)
+  shift
 }
 
 // The reel and all its flaws have one status.
@@ -125,60 +125,60 @@ test "a later turn-up has to come after the corrected time" {
 }
 
 test "a turn-up can be moved past the readings, and waits for them" {
-  var line = mistimed_shift()
-  reached = line.frames.find_where(
+  var shift = mistimed_shift()
+  reached = shift.frames.find_where(
     frame => frame is :reading(_, reading) and reading.time > 105_000_000
   ) else panic("the shift runs for longer")
-  rest = line.frames.split_off(reached)
+  rest = shift.frames.split_off(reached)
 
-  var bench = line.bench(:first_leads)
+  var bench = shift.bench(:first_leads)
   bench.turn_up(2, 110_000)
   expect queries.summary(bench.state, bench.setup, 2) fails :not_reached
   expect queries.summary(bench.state, bench.setup, none).reel == 1
   expect unwinding.from_outside(bench.state, bench.setup, 1, none) fails :still_winding
 
-  line.send(edit bench.state, rest)
+  shift.send(edit bench.state, rest)
   expect bench.answers() == at_110
 }
 
 test "a doubt goes to the reel that the corrected time puts it on" {
-  var line = Shift()
-  line.run(100_000, 20, 20)
-  line.turn_up()
-  line.run(6_000, 20, 20)
-  for scanner in [1, 2] { line.silence(scanner, 3_000) }
-  line.run(94_000, 20, 20)
-  line.see(1, flaws_ms)
+  var shift = Shift()
+  shift.run(100_000, 20, 20)
+  shift.turn_up()
+  shift.run(6_000, 20, 20)
+  for scanner in [1, 2] { shift.silence(scanner, 3_000) }
+  shift.run(94_000, 20, 20)
+  shift.see(1, flaws_ms)
 
-  var bench = line.bench(each(prompt_orders))
+  var bench = shift.bench(each(prompt_orders))
   bench.turn_up(2, 110_000)
   flaws = at_110[0].flaws[..4] + [(2_100_000, Status.unclear)]
   expect bench.answers() == [Answer { length: (2_200_000, :unclear), flaws }, at_110[1]]
 }
 
 test "a reel is unclear if the counts back up past its corrected start" {
-  var line = Shift()
-  for (ms, speed) in [(60_000, 20), (1_000, -20), (39_000, 20)] { line.run(ms, speed, speed) }
-  line.turn_up()
-  line.run(100_000, 20, 20)
-  line.see(1, flaws_ms)
+  var shift = Shift()
+  for (ms, speed) in [(60_000, 20), (1_000, -20), (39_000, 20)] { shift.run(ms, speed, speed) }
+  shift.turn_up()
+  shift.run(100_000, 20, 20)
+  shift.see(1, flaws_ms)
 
-  var bench = line.bench(each(Order.all))
+  var bench = shift.bench(each(Order.all))
   bench.turn_up(2, 59_500)
   expect bench.answers()[1] == reel_of(2_770, [720, 870, 1_070], :unclear)
 }
 
 test "a reel is unclear if the counts backed up past its start in the time that it gains" {
-  var line = Shift()
-  line.run(1_000, 20, 20)
-  line.turn_up()
-  line.run(1_000, 20, 20)
-  line.run(3_000, -20, -20)
-  line.run(56_000, 20, 20)
+  var shift = Shift()
+  shift.run(1_000, 20, 20)
+  shift.turn_up()
+  shift.run(1_000, 20, 20)
+  shift.run(3_000, -20, -20)
+  shift.run(56_000, 20, 20)
 
   // With the short history, only the corrected time is still in it.
-  line.setup.history_steps = each(1, 500_000)
-  var bench = line.bench(each(Order.first_leads, Order.second_leads))
+  shift.setup.history_steps = each(1, 500_000)
+  var bench = shift.bench(each(Order.first_leads, Order.second_leads))
   expect bench.answers()[0] == reel_of(20, [])
   bench.turn_up(2, 61_000)
   expect bench.answers()[0] == reel_of(1_100, [], :unclear)
@@ -231,14 +231,14 @@ fn Twins.expect_same(self) { expect @corrected.all_figures() == @right.all_figur
 
 // Reel 2 is said to have begun at 5 s, and from 6 s to 8 s the counts back up past that.
 fn overrun_shift(speed_2: Int) -> Shift {
-  var line = Shift()
-  line.run(5_000, 20, 20)
-  line.turn_up()
-  line.run(1_000, 20, 20)
-  line.run(2_000, -20, speed_2)
-  line.run(12_000, 20, 20)
-  line.see(1, [4_300, 4_400, 4_500, 4_600, 12_000])
-  line
+  var shift = Shift()
+  shift.run(5_000, 20, 20)
+  shift.turn_up()
+  shift.run(1_000, 20, 20)
+  shift.run(2_000, -20, speed_2)
+  shift.run(12_000, 20, 20)
+  shift.see(1, [4_300, 4_400, 4_500, 4_600, 12_000])
+  shift
 }
 
 test "a doubt that only the wrong start raised is lifted" {
@@ -255,40 +255,40 @@ test "that doubt stays if its step has another" {
 
 // If that doubt stayed, it would turn the first flaw's `unclear` into `unknown start`.
 test "a turn-up can be corrected into the step that backed up past the wrong start" {
-  var line = Shift()
-  line.run(5_000, 20, 20)
-  line.turn_up()
-  line.run(100, -21, -21)
-  line.run(6_000, 20, 20)
-  line.see(1, [4_400])
-  twins = line.twins(each(Order.all), [5_099])
+  var shift = Shift()
+  shift.run(5_000, 20, 20)
+  shift.turn_up()
+  shift.run(100, -21, -21)
+  shift.run(6_000, 20, 20)
+  shift.see(1, [4_400])
+  twins = shift.twins(each(Order.all), [5_099])
   expect twins.corrected.answers()[1].flaws == [(79, :unclear)]
   twins.expect_same()
 }
 
 test "backing up past the wrong start doesn't change how another scanner takes over" {
-  var line = Shift()
-  line.wheels[1].period_ms = 700
-  line.run(5_000, 20, 20)
-  line.turn_up()
-  line.run(100, -20, -20)
-  line.silence(1, 10_000)
-  line.run(6_000, 20, 20)
-  twins = line.twins(:first_leads, [7_000])
+  var shift = Shift()
+  shift.wheels[1].period_ms = 700
+  shift.run(5_000, 20, 20)
+  shift.turn_up()
+  shift.run(100, -20, -20)
+  shift.silence(1, 10_000)
+  shift.run(6_000, 20, 20)
+  twins = shift.twins(:first_leads, [7_000])
   expect twins.corrected.answers()[0] == reel_of(136, [])
   twins.expect_same()
 }
 
 test "a break in the step that backs up past the start loses as much, whichever is known first" {
-  var line = Shift()
-  line.run(5_000, 20, 20)
-  line.wheels[1].count += 500_000
-  line.run(100, -20, -20)
-  line.run(1_000, 20, 20)
-  line.turn_up()
-  line.run(6_000, 20, 20)
-  line.see(1, [4_200, 4_300])
-  twins = line.twins(:second_is_late, [5_040, 5_050].last_items(each(1, 2)))
+  var shift = Shift()
+  shift.run(5_000, 20, 20)
+  shift.wheels[1].count += 500_000
+  shift.run(100, -20, -20)
+  shift.run(1_000, 20, 20)
+  shift.turn_up()
+  shift.run(6_000, 20, 20)
+  shift.see(1, [4_200, 4_300])
+  twins = shift.twins(:second_is_late, [5_040, 5_050].last_items(each(1, 2)))
   expect twins.right.answers()[0].flaws == [(94_000, :certain), (96_000, :broke)]
   twins.expect_same()
 }
@@ -325,20 +325,23 @@ test "whatever the sheet does, corrections give what the right time would have, 
   order: Order,
   delay: u8,
 ) {
-  var line = Shift()
-  line.run(1_000, 20, 20)
-  for event in before { line.undergo(event) }
-  line.turn_up()
-  var times_ms: List<Int> = [line.now]
-  for event in after { line.undergo(event) }
+  var shift = Shift()
+  shift.run(1_000, 20, 20)
+  for event in before { shift.undergo(event) }
+  shift.turn_up()
+  var times_ms: List<Int> = [shift.now]
+  for event in after { shift.undergo(event) }
 
   // Each correction is to that share of the time so far.
-  for share in [attempt else right, right] { times_ms.push_unique(line.now * share / 1_000) }
+  for share in [attempt else right, right] { times_ms.push_unique(shift.now * share / 1_000) }
   if times_ms.size == 1 { return }
-  line.run(10_000, 20, 20)
-  line.see(1, List.filled_by(60, index => 300 * (index + 1)).filter(ms => line.has_reported(1, ms)))
+  shift.run(10_000, 20, 20)
+  shift.see(
+    1,
+    List.filled_by(60, index => 300 * (index + 1)).filter(ms => shift.has_reported(1, ms)),
+  )
 
-  twins = line.twins(order, times_ms[1..], delay)
+  twins = shift.twins(order, times_ms[1..], delay)
   twins.expect_none_milder()
   if (before + after).all(event => event is :runs(_, _)) { twins.expect_same() }
 }

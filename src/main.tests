@@ -316,8 +316,8 @@ fn answer(connection: Str, number: u32) -> Answer {
   }
 }
 
-fn frames_of(line: Shift) -> List<List<u8>> {
-  line.frames_in(:second_leads).map(sent => match sent {
+fn frames_of(shift: Shift) -> List<List<u8>> {
+  shift.frames_in(:second_leads).map(sent => match sent {
     :reading(id, seen) => reading(
       u8(id),
       seen.time,
@@ -330,7 +330,7 @@ fn frames_of(line: Shift) -> List<List<u8>> {
 
 test "power failures change no answer about a silence, a handover or a broken reel" {
   set_time_limit(120s)
-  line = match each(0..7) {
+  shift = match each(0..7) {
     0 => silences.slip_in_silence(3_000, 15, 100_000)
     1 => breaks.after_break([(30_000, -1, -1), (10_000, 20, 20)])
     2 => handovers.coarse_shift()
@@ -340,16 +340,16 @@ test "power failures change no answer about a silence, a handover or a broken re
     else => breaks.after_break([(10_000, -10, -10), (60_000, 0, 20)])
   }
 
-  with_server_for(json.encode(line.setup), () => {
+  with_server_for(json.encode(shift.setup), () => {
     // The power fails every 11.5 s, which is in the silence and in what follows the break.
-    for index, batch in frames_of(line).chunks(230) {
+    for index, batch in frames_of(shift).chunks(230) {
       _ = send("line-{index}", batch.flat_map(bytes => bytes))
       power_loss()
       start([])
     }
 
-    answers = List.filled_by(Int(line.reel), index => answer("office", u32(index + 1)))
-    expect answers == line.answers(:first_leads)
+    answers = List.filled_by(Int(shift.reel), index => answer("office", u32(index + 1)))
+    expect answers == shift.answers(:first_leads)
   })
 }
 
@@ -370,9 +370,9 @@ fn last_page(flaws: [(Int, Int, Status)]) -> client.CountedPage {
   client.CountedPage { defects, has_more: false }
 }
 
-fn after_restart(line: Shift, scenario: fn()) {
-  with_server_for(json.encode(line.setup), () => {
-    for batch in frames_of(line).chunks(230) { _ = send("line", batch.flat_map(bytes => bytes)) }
+fn after_restart(shift: Shift, scenario: fn()) {
+  with_server_for(json.encode(shift.setup), () => {
+    for batch in frames_of(shift).chunks(230) { _ = send("line", batch.flat_map(bytes => bytes)) }
     power_loss()
     start([])
     scenario()

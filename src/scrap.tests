@@ -8,118 +8,118 @@ import ./shift { Order, Shift, prompt_orders }
 
 // A flaw is 30 m short of the reel at a break, and passes scanner 2 as the tail is pulled back.
 pub fn pulled_back(turn_up_ms: Int) -> Shift {
-  var line = Shift()
-  line.run_until([(50_000, 20)])
-  line.break_sheet()
-  line.run_until([(55_000, 0), (75_000, -5), (80_000, 0), (turn_up_ms, 20)])
-  line.turn_up()
-  line.run_until([(110_000, 20)])
-  line.turn_up()
-  line.run_until([(120_000, 20)])
-  line.see(2, [49_000, 59_000])
-  line
+  var shift = Shift()
+  shift.run_until([(50_000, 20)])
+  shift.break_sheet()
+  shift.run_until([(55_000, 0), (75_000, -5), (80_000, 0), (turn_up_ms, 20)])
+  shift.turn_up()
+  shift.run_until([(110_000, 20)])
+  shift.turn_up()
+  shift.run_until([(120_000, 20)])
+  shift.see(2, [49_000, 59_000])
+  shift
 }
 
 test "a flaw that wasn't wound at a break, and is seen as it's pulled back, isn't certain" {
-  line = pulled_back(turn_up_ms: 80_000)
-  state = line.deliver(each(prompt_orders))
-  expect Answer(state, line.setup, 1)
+  shift = pulled_back(turn_up_ms: 80_000)
+  state = shift.deliver(each(prompt_orders))
+  expect Answer(state, shift.setup, 1)
     == Answer { length: (900_000, :broke), flaws: [(1_030_000, :broke)] }
-  expect Answer(state, line.setup, 2)
+  expect Answer(state, shift.setup, 2)
     == Answer { length: (600_000, :certain), flaws: [(130_000, :unclear)] }
-  expect unwound(state, line.setup, 2) == [(470_000, :unclear)]
+  expect unwound(state, shift.setup, 2) == [(470_000, :unclear)]
 }
 
 test "nor is it if the break is reported late" {
-  line = pulled_back(turn_up_ms: 80_000)
+  shift = pulled_back(turn_up_ms: 80_000)
   var state = State()
-  line.send(edit state, line.frames.sorted_by(frame => match frame {
+  shift.send(edit state, shift.frames.sorted_by(frame => match frame {
     :reading(2, reading) if 49_600_000 <= reading.time <= 57_900_000 => 57_900_001
     :reading(_, reading) => Int(reading.time)
     :turn_up(_, time) => time
   }))
 
-  expect [1, 2].map(reel => Answer(state, line.setup, u32(reel)).flaws)
+  expect [1, 2].map(reel => Answer(state, shift.setup, u32(reel)).flaws)
     == [[], [(130_000, :unclear)]]
 }
 
 test "a flaw that's seen in threading after that is certain" {
-  var line = pulled_back(turn_up_ms: 82_500)
-  line.see(2, [81_000])
-  state = line.deliver(each(prompt_orders))
-  expect Answer(state, line.setup, 2)
+  var shift = pulled_back(turn_up_ms: 82_500)
+  shift.see(2, [81_000])
+  state = shift.deliver(each(prompt_orders))
+  expect Answer(state, shift.setup, 2)
     == Answer { length: (550_000, :certain), flaws: [(20_000, :certain), (80_000, :unclear)] }
-  expect unwound(state, line.setup, 2) == [(470_000, :unclear), (530_000, :certain)]
+  expect unwound(state, shift.setup, 2) == [(470_000, :unclear), (530_000, :certain)]
 }
 
 test "a jog forward in the unwinding doesn't make a flaw certain on the next reel" {
-  var line = Shift()
-  line.run_until([(50_000, 20)])
-  line.break_sheet()
-  line.run_until([(55_000, 0), (62_000, -5), (63_000, 0), (65_000, 5), (66_000, 0), (81_000, -5)])
-  line.finish()
-  line.see(1, [48_500, 61_000, 64_000, 67_000])
-  line.see(2, [46_500, 75_000])
-  expect line.answers(each(prompt_orders)).map(reel => reel.flaws)
+  var shift = Shift()
+  shift.run_until([(50_000, 20)])
+  shift.break_sheet()
+  shift.run_until([(55_000, 0), (62_000, -5), (63_000, 0), (65_000, 5), (66_000, 0), (81_000, -5)])
+  shift.finish()
+  shift.see(1, [48_500, 61_000, 64_000, 67_000])
+  shift.see(2, [46_500, 75_000])
+  expect shift.answers(each(prompt_orders)).map(reel => reel.flaws)
     == [[(980_000, :broke)], [(80_000, :unclear)]]
 }
 
 test "backing up counts from the furthest that the sheet got, even just after a smaller one" {
-  var line = Shift()
-  line.run(10_000, 20, 20)
-  line.break_sheet()
-  for speed in [-1, 1, 1, -1, -1, -1] { line.run(100, speed, speed) }
-  line.see(2, [10_400])
-  line.finish()
-  expect line.answers(each(Order.all))[1].flaws == [(50_300, :unclear)]
+  var shift = Shift()
+  shift.run(10_000, 20, 20)
+  shift.break_sheet()
+  for speed in [-1, 1, 1, -1, -1, -1] { shift.run(100, speed, speed) }
+  shift.see(2, [10_400])
+  shift.finish()
+  expect shift.answers(each(Order.all))[1].flaws == [(50_300, :unclear)]
 }
 
 // The sheet stops at 50 s, and scanner 2 is silent for this long. Its count gains this much.
 pub fn stop_in_silence(silent_ms: Int, gain: Int) -> Shift {
-  var line = Shift()
-  line.run_until([(50_000, 20)])
-  line.silence(2, silent_ms)
-  line.wheels[1].count += gain
-  line.run_until([(55_000, 0), (75_000, -5), (85_000, 0)])
-  line.turn_up()
-  line.run_until([(120_000, 20)])
-  line.finish()
-  line.see(1, [47_000, 67_000])
-  line.see(2, [45_000, 75_000])
-  line
+  var shift = Shift()
+  shift.run_until([(50_000, 20)])
+  shift.silence(2, silent_ms)
+  shift.wheels[1].count += gain
+  shift.run_until([(55_000, 0), (75_000, -5), (85_000, 0)])
+  shift.turn_up()
+  shift.run_until([(120_000, 20)])
+  shift.finish()
+  shift.see(1, [47_000, 67_000])
+  shift.see(2, [45_000, 75_000])
+  shift
 }
 
 test "a flaw that's unwound after a stop that may have been a break isn't certain on the next reel" {
   // After 20 s, the jump is a count that's possible.
   (silent_ms, status) = each((3_000, Status.unclear), (20_000, Status.slipped))
-  line = stop_in_silence(silent_ms, gain: 500_000)
-  state = line.deliver(each(prompt_orders))
-  expect Answer(state, line.setup, 1) == Answer { length: (900_000, status), flaws: [] }
-  expect Answer(state, line.setup, 2)
+  shift = stop_in_silence(silent_ms, gain: 500_000)
+  state = shift.deliver(each(prompt_orders))
+  expect Answer(state, shift.setup, 1) == Answer { length: (900_000, status), flaws: [] }
+  expect Answer(state, shift.setup, 2)
     == Answer { length: (700_000, :certain), flaws: [(50_000, :unclear)] }
-  expect unwound(state, line.setup, 2) == [(650_000, :unclear)]
+  expect unwound(state, shift.setup, 2) == [(650_000, :unclear)]
 }
 
 test "it is if it's seen again, or if the count shows that the sheet didn't break" {
   is_seen_again = each(false, true)
-  var line = stop_in_silence(3_000, gain: if is_seen_again { 500_000 } else { 0 })
-  if is_seen_again { line.see(1, [87_000]) }
-  state = line.deliver(each(prompt_orders))
-  expect [1, 2].map(reel => Answer(state, line.setup, u32(reel)).flaws)
+  var shift = stop_in_silence(3_000, gain: if is_seen_again { 500_000 } else { 0 })
+  if is_seen_again { shift.see(1, [87_000]) }
+  state = shift.deliver(each(prompt_orders))
+  expect [1, 2].map(reel => Answer(state, shift.setup, u32(reel)).flaws)
     == [[], [(50_000, :certain)]]
-  expect unwound(state, line.setup, 2) == [(650_000, :certain)]
+  expect unwound(state, shift.setup, 2) == [(650_000, :certain)]
 }
 
 test "a slip or a guess that hides no break leaves an unwound flaw certain on the next reel" {
-  var line = Shift()
-  line.run(10_000, 20, 20)
+  var shift = Shift()
+  shift.run(10_000, 20, 20)
   (silent, speed_1) = each((0, 0), (1, 15), (2, 20))
-  for scanner in [1, 2].last_items(silent) { line.silence(scanner, 3_000) }
-  line.run(3_000, speed_1, 20)
-  line.run_until([(50_000, 20), (70_000, -5)])
-  line.finish()
-  line.see(1, [47_000])
-  expect line.answers(each(prompt_orders))[1].flaws == [(50_000, :certain)]
+  for scanner in [1, 2].last_items(silent) { shift.silence(scanner, 3_000) }
+  shift.run(3_000, speed_1, 20)
+  shift.run_until([(50_000, 20), (70_000, -5)])
+  shift.finish()
+  shift.see(1, [47_000])
+  expect shift.answers(each(prompt_orders))[1].flaws == [(50_000, :certain)]
 }
 
 // ## Whatever the crew does before the next turn-up
@@ -190,10 +190,10 @@ test "after a break, a flaw is certain on a later reel just if it's been seen si
   is_first_jumping: Bool,
   order: Order,
 ) {
-  var line = Shift()
-  line.run(10_000, 20, 20)
-  line.break_sheet(if is_first_jumping { 1 } else { 2 })
-  line.expect_doubt_until_unwound(moves, short_reel, order)
+  var shift = Shift()
+  shift.run(10_000, 20, 20)
+  shift.break_sheet(if is_first_jumping { 1 } else { 2 })
+  shift.expect_doubt_until_unwound(moves, short_reel, order)
 }
 
 test "so it is after a break that shares its step with a turn-up" (
@@ -201,12 +201,12 @@ test "so it is after a break that shares its step with a turn-up" (
   short_reel: Tenths,
   order: Order,
 ) {
-  var line = Shift()
-  line.run(1_000, 20, 20)
-  line.turn_up_at(1_050_000)
-  line.break_sheet()
-  line.run(10_000, 20, 20)
-  line.expect_doubt_until_unwound(moves, short_reel, order)
+  var shift = Shift()
+  shift.run(1_000, 20, 20)
+  shift.turn_up_at(1_050_000)
+  shift.break_sheet()
+  shift.run(10_000, 20, 20)
+  shift.expect_doubt_until_unwound(moves, short_reel, order)
 }
 
 type SilentFor = Int where 21 <= it <= 900  // in tenths of a second
@@ -223,11 +223,11 @@ test "so it is after a stop in which a silent scanner's count jumped, however fa
   order: Order,
 ) {
   jumper = if is_first_jumping { 1 } else { 2 }
-  var line = Shift()
-  line.run(10_000, 20, 20)
-  line.silence(jumper, 100 * silence)
-  if are_both_silent { line.silence(3 - jumper, 100 * silence) }
-  line.wheels[jumper - 1].count += gain
-  line.run(100 * silence + 100, 0, 0)
-  line.expect_doubt_until_unwound(moves, short_reel: 10, order)
+  var shift = Shift()
+  shift.run(10_000, 20, 20)
+  shift.silence(jumper, 100 * silence)
+  if are_both_silent { shift.silence(3 - jumper, 100 * silence) }
+  shift.wheels[jumper - 1].count += gain
+  shift.run(100 * silence + 100, 0, 0)
+  shift.expect_doubt_until_unwound(moves, short_reel: 10, order)
 }

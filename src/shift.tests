@@ -7,7 +7,7 @@ import ./state { State }
 
 const encoder = Encoder { nm_per_count: 1_000_000, counter_bits: 32 }
 
-const line = Setup {
+const default_setup = Setup {
   top_speed_mm_per_s: 30_000,
   scanners: [
     ScannerSetup { id: 1, distance_mm: 10_000, encoder },
@@ -20,7 +20,7 @@ pub type Frame = reading(Int, Reading) | turn_up(u32, Int)
 pub data Wheel { count: Int = 1_000_000, period_ms: Int = 100, silent_until: Int = 0 }
 
 pub data Shift {
-  setup: Setup = line,
+  setup: Setup = default_setup,
   now: Int = 0,
   reel: u32 = 0,
   wheels: List<Wheel> = [Wheel {}, Wheel {}],

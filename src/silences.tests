@@ -7,14 +7,14 @@ import ./state { State }
 
 // Scanner 2 goes silent at 10 s, and wheel 1 counts this speed for the next 3 s.
 pub fn slip_in_silence(silent_ms: Int, speed: Int, turn_up_ms: Int) -> Shift {
-  var line = Shift()
-  line.run(10_000, 20, 20)
-  line.silence(2, silent_ms)
-  line.run(3_000, speed, 20)
-  line.run(turn_up_ms - line.now, 20, 20)
-  line.finish()
-  line.see(1, [4_500, 49_500])
-  line
+  var shift = Shift()
+  shift.run(10_000, 20, 20)
+  shift.silence(2, silent_ms)
+  shift.run(3_000, speed, 20)
+  shift.run(turn_up_ms - shift.now, 20, 20)
+  shift.finish()
+  shift.see(1, [4_500, 49_500])
+  shift
 }
 
 const good_reel = Answer {
@@ -32,14 +32,14 @@ test "a brief silence with no slip casts no doubt" {
 }
 
 test "an impossible count after a brief silence is a restart" {
-  var line = Shift()
-  line.run(10_000, 20, 20)
-  line.silence(2, 3_000)
-  line.wheels[1].count = -60_000  // so that it comes back with 0
-  line.run(90_000, 20, 20)
-  line.finish()
-  line.see(1, [4_500, 49_500])
-  expect line.answers(each(prompt_orders))[0] == good_reel
+  var shift = Shift()
+  shift.run(10_000, 20, 20)
+  shift.silence(2, 3_000)
+  shift.wheels[1].count = -60_000  // so that it comes back with 0
+  shift.run(90_000, 20, 20)
+  shift.finish()
+  shift.see(1, [4_500, 49_500])
+  expect shift.answers(each(prompt_orders))[0] == good_reel
 }
 
 test "a count that doesn't fit is a slip after a silence of 60 s, and a restart after more" {
@@ -64,48 +64,48 @@ test "a reel is slipped just when a wheel slipped, whoever is silent for up to 6
   has_small_counters: Bool,
   history: History?,
 ) {
-  var line = Shift()
-  if history is some(steps) { line.setup.history_steps = steps }
-  if has_small_counters { line.use_16_bits() }
+  var shift = Shift()
+  if history is some(steps) { shift.setup.history_steps = steps }
+  if has_small_counters { shift.use_16_bits() }
 
-  line.run(50_000, 20, 20)
-  line.silence(if is_first_silent { 1 } else { 2 }, 100 * silence)
+  shift.run(50_000, 20, 20)
+  shift.silence(if is_first_silent { 1 } else { 2 }, 100 * silence)
   wrong = speed + (slip else 0)
-  if is_first_slipping { line.run(2_000, wrong, speed) } else { line.run(2_000, speed, wrong) }
-  line.run(100 * silence - 2_000, speed, speed)
-  line.finish()
+  if is_first_slipping { shift.run(2_000, wrong, speed) } else { shift.run(2_000, speed, wrong) }
+  shift.run(100 * silence - 2_000, speed, speed)
+  shift.finish()
 
   // A stop or a reversal is unclear in a silence that outlasts the history.
-  status = line.answers(each(Order.first_leads, Order.second_leads))[0].length.1
+  status = shift.answers(each(Order.first_leads, Order.second_leads))[0].length.1
   expect (status is :slipped) == (slip is not none)
   if slip is none and (speed > 0 or history is none) { expect status is :certain }
 }
 
 test "a wheel that stalls through a long reversal is shown up by the scanner that comes back" {
-  var line = Shift()
-  line.run(50_000, 20, 20)
-  line.silence(2, 15_000)
-  line.run(15_000, 0, -10)
-  line.finish()
-  expect line.answers(each(prompt_orders))[0].length == (1_000_000, :slipped)
+  var shift = Shift()
+  shift.run(50_000, 20, 20)
+  shift.silence(2, 15_000)
+  shift.run(15_000, 0, -10)
+  shift.finish()
+  expect shift.answers(each(prompt_orders))[0].length == (1_000_000, :slipped)
 }
 
 test "a slip in a brief silence is marked, however little history is kept" {
-  var line = slip_in_silence(60_000, 15, 300_000)
-  line.setup.history_steps = 1
-  expect line.answers(:first_leads)[0].flaws == [(100_000, :certain), (985_000, :slipped)]
+  var shift = slip_in_silence(60_000, 15, 300_000)
+  shift.setup.history_steps = 1
+  expect shift.answers(:first_leads)[0].flaws == [(100_000, :certain), (985_000, :slipped)]
 }
 
 test "a break in a brief silence isn't taken for a slip all through it" {
-  var line = Shift()
-  line.run(40_000, 20, 20)
-  line.silence(1, 20_000)
-  line.run(10_000, 20, 20)
-  line.break_sheet()
-  line.run(10_000, 0, 0)
-  line.finish()
-  line.see(1, [39_500])
-  expect line.answers(each(prompt_orders))[0]
+  var shift = Shift()
+  shift.run(40_000, 20, 20)
+  shift.silence(1, 20_000)
+  shift.run(10_000, 20, 20)
+  shift.break_sheet()
+  shift.run(10_000, 0, 0)
+  shift.finish()
+  shift.see(1, [39_500])
+  expect shift.answers(each(prompt_orders))[0]
     == Answer { length: (1_000_000, :broke), flaws: [(800_000, :certain)] }
 }
 
@@ -131,38 +131,38 @@ fn Shift.deliver_changed(self, order: Order, scanner: Int, ms: Int, encoder: Enc
 
 test "changing a scanner's length per count doesn't hide a stall while it was away" {
   (speed, mm, status) = each((0, 1_800_000, Status.unclear), (20, 2_000_000, Status.certain))
-  var line = Shift()
-  line.run(30_000, 20, 20)
-  line.silence(2, 30_000)
-  line.run(10_000, 20, 20)
-  line.run(10_000, speed, 20)
-  line.run(50_000, 20, 20)
-  line.finish()
-  line.see(1, [80_000])
-  line.see(2, [78_000])
+  var shift = Shift()
+  shift.run(30_000, 20, 20)
+  shift.silence(2, 30_000)
+  shift.run(10_000, 20, 20)
+  shift.run(10_000, speed, 20)
+  shift.run(50_000, 20, 20)
+  shift.finish()
+  shift.see(1, [80_000])
+  shift.see(2, [78_000])
 
-  state = line.deliver_changed(each(prompt_orders), 2, 55_000, worn)
-  expect Answer(state, line.setup, 1)
+  state = shift.deliver_changed(each(prompt_orders), 2, 55_000, worn)
+  expect Answer(state, shift.setup, 1)
     == Answer { length: (mm, status), flaws: [(mm - 390_000, status)] }
 }
 
 test "nor does it hide one in a gap that's too short to be a silence" {
-  var line = Shift()
-  line.run(30_000, 20, 20)
-  line.silence(2, 2_000)
-  line.run(2_000, 0, 20)
-  line.run(10_000, 20, 20)
-  line.finish()
-  state = line.deliver_changed(each(prompt_orders), 2, 30_000, worn)
-  expect Answer(state, line.setup, 1).length == (800_000, :unclear)
+  var shift = Shift()
+  shift.run(30_000, 20, 20)
+  shift.silence(2, 2_000)
+  shift.run(2_000, 0, 20)
+  shift.run(10_000, 20, 20)
+  shift.finish()
+  state = shift.deliver_changed(each(prompt_orders), 2, 30_000, worn)
+  expect Answer(state, shift.setup, 1).length == (800_000, :unclear)
 }
 
 test "a change while the line stands casts no doubt, if the scanner is never silent" {
-  var line = Shift()
-  line.run_until([(30_000, 20), (40_000, 0), (50_000, 20)])
-  line.finish()
-  state = line.deliver_changed(each(prompt_orders), 2, 35_000, worn)
-  expect Answer(state, line.setup, 1).length == (800_000, :certain)
+  var shift = Shift()
+  shift.run_until([(30_000, 20), (40_000, 0), (50_000, 20)])
+  shift.finish()
+  state = shift.deliver_changed(each(prompt_orders), 2, 35_000, worn)
+  expect Answer(state, shift.setup, 1).length == (800_000, :certain)
 }
 
 type Tenths = Int where 1 <= it <= 300                   // of a second
@@ -175,18 +175,18 @@ test "a scanner whose encoder was changed casts just the doubt of one that resta
   history: History?,
 ) {
   away = if is_first_away { 1 } else { 2 }
-  var line = Shift()
-  if history is some(steps) { line.setup.history_steps = steps }
-  line.run(20_000, 20, 20)
-  line.silence(away, 2_100 + 100 * stages.sum(stage => stage.0))
-  for (tenths, speed) in stages { line.run(100 * tenths, speed else 0, speed else 0) }
+  var shift = Shift()
+  if history is some(steps) { shift.setup.history_steps = steps }
+  shift.run(20_000, 20, 20)
+  shift.silence(away, 2_100 + 100 * stages.sum(stage => stage.0))
+  for (tenths, speed) in stages { shift.run(100 * tenths, speed else 0, speed else 0) }
 
-  var shifts = [copy line, line]
+  var shifts = [copy shift, shift]
   shifts[0].wheels[away - 1].count += 1_000_000_000
-  for edit shift in shifts {
-    shift.run(5_000, 20, 20)
-    shift.finish()
-    shift.see(3 - away, [500, 15_000, 19_000])
+  for edit version in shifts {
+    version.run(5_000, 20, 20)
+    version.finish()
+    version.see(3 - away, [500, 15_000, 19_000])
   }
 
   order = each(Order.first_leads, Order.second_leads)

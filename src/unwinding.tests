@@ -34,58 +34,58 @@ fn Bench.found_first(self, reel: ReelNumber) -> Distances {
 const flaws_ms: List<Int> = [4_500, 7_000, 49_500, 97_000]
 
 fn good_shift() -> Shift {
-  var line = Shift()
-  line.run(100_000, 20, 20)
-  line.finish()
-  line.see(1, flaws_ms)
-  line
+  var shift = Shift()
+  shift.run(100_000, 20, 20)
+  shift.finish()
+  shift.see(1, flaws_ms)
+  shift
 }
 
 // Wheel 1 loses 15 m from 10 s to 13 s, and both scanners may be silent from 60 s to 63 s.
 pub fn slipped_shift(has_silence: Bool) -> Shift {
-  var line = Shift()
-  line.run(10_000, 20, 20)
-  line.run(3_000, 15, 20)
-  line.run(47_000, 20, 20)
+  var shift = Shift()
+  shift.run(10_000, 20, 20)
+  shift.run(3_000, 15, 20)
+  shift.run(47_000, 20, 20)
   if has_silence {
-    for scanner in [1, 2] { line.silence(scanner, 3_000) }
+    for scanner in [1, 2] { shift.silence(scanner, 3_000) }
   }
 
-  line.run(40_000, 20, 20)
-  line.finish()
-  line.see(1, flaws_ms)
-  line
+  shift.run(40_000, 20, 20)
+  shift.finish()
+  shift.see(1, flaws_ms)
+  shift
 }
 
 // The sheet breaks at 2,000 m, and 30 m is pulled off the reel.
 pub fn broken_shift() -> Shift {
-  var line = Shift()
-  line.run(100_000, 20, 20)
-  line.break_sheet()
-  line.run(30_000, -1, -1)
-  line.finish()
-  line.see(1, flaws_ms + [98_500])
-  line
+  var shift = Shift()
+  shift.run(100_000, 20, 20)
+  shift.break_sheet()
+  shift.run(30_000, -1, -1)
+  shift.finish()
+  shift.see(1, flaws_ms + [98_500])
+  shift
 }
 
 // The turn-up comes 100 mm after the last flaw.
 fn close_shift() -> Shift {
-  var line = Shift()
-  line.run(99_500, 20, 20)
-  line.frames.push(:turn_up(2, 99_505_000))
-  line.run(6_100, 20, 20)
-  line.see(1, flaws_ms + [99_000])
-  line
+  var shift = Shift()
+  shift.run(99_500, 20, 20)
+  shift.frames.push(:turn_up(2, 99_505_000))
+  shift.run(6_100, 20, 20)
+  shift.see(1, flaws_ms + [99_000])
+  shift
 }
 
 // It has 1,500 flaws, in pairs across the sheet.
 fn crowded_shift() -> Shift {
-  var line = Shift()
-  line.run(100_000, 20, 20)
-  line.finish()
+  var shift = Shift()
+  shift.run(100_000, 20, 20)
+  shift.finish()
   times_ms = List.filled_by(750, index => 1_000 + 100 * index)
-  for across_mm in [500, 900] { line.see(1, times_ms, u16(across_mm)) }
-  line
+  for across_mm in [500, 900] { shift.see(1, times_ms, u16(across_mm)) }
+  shift
 }
 
 test "a reel's flaws are listed from the outside" {
@@ -107,11 +107,11 @@ test "only a finished reel can be unwound" {
 }
 
 test "a slip only casts doubt on the flaws that were seen before it" {
-  line = slipped_shift(has_silence: false)
+  shift = slipped_shift(has_silence: false)
   order = each(Order.first_leads, Order.second_leads, Order.second_is_late, Order.winder_is_late)
-  expect distances(line.unwind(order))
+  expect distances(shift.unwind(order))
     == all_of(:certain, [50, 1_000]) + all_of(:slipped, [1_835, 1_885])
-  expect line.answers(order)[0].flaws
+  expect shift.answers(order)[0].flaws
     == all_of(:certain, [100, 150]) + all_of(:slipped, [985, 1_935])
 }
 
@@ -126,23 +126,23 @@ test "nothing is measured from a torn end" {
 }
 
 test "a start that wasn't measured doesn't matter from the outside" {
-  var line = good_shift()
-  line.frames.retain(frame => not (frame is :reading(_, reading) and reading.time < 1_000_000))
+  var shift = good_shift()
+  shift.frames.retain(frame => not (frame is :reading(_, reading) and reading.time < 1_000_000))
   order = each(prompt_orders)
-  expect line.answers(order)[0].length.1 is :unknown_start
-  expect line.answers(order)[0].flaws == all_of(:unknown_start, [80, 130, 980, 1_930])
-  expect distances(line.unwind(order)) == all_of(:certain, [50, 1_000, 1_850, 1_900])
-  expect positions(line.unwind(order)) == [1_930_000, 980_000, 130_000, 80_000]
+  expect shift.answers(order)[0].length.1 is :unknown_start
+  expect shift.answers(order)[0].flaws == all_of(:unknown_start, [80, 130, 980, 1_930])
+  expect distances(shift.unwind(order)) == all_of(:certain, [50, 1_000, 1_850, 1_900])
+  expect positions(shift.unwind(order)) == [1_930_000, 980_000, 130_000, 80_000]
 }
 
 test "a reversal changes no distance" {
-  var line = Shift()
-  line.run(50_000, 20, 20)
-  line.run(1_000, -20, -20)
-  line.run(51_000, 20, 20)
-  line.finish()
-  line.see(1, [4_500, 7_000, 49_500, 50_500, 51_500, 99_000])
-  expect line.unwind(each(Order.all)) == good_shift().unwind(:first_leads)
+  var shift = Shift()
+  shift.run(50_000, 20, 20)
+  shift.run(1_000, -20, -20)
+  shift.run(51_000, 20, 20)
+  shift.finish()
+  shift.see(1, [4_500, 7_000, 49_500, 50_500, 51_500, 99_000])
+  expect shift.unwind(each(Order.all)) == good_shift().unwind(:first_leads)
 }
 
 test "a flaw at the very outside may be on the next reel" {
@@ -240,14 +240,14 @@ fn ends(listing: Page) -> List<(Int, u16)> {
 }
 
 test "flaws come 1,000 to a page from the outside" {
-  line = crowded_shift()
-  state = line.deliver(each(prompt_orders))
-  first = from_outside(state, line.setup, 1, none)
+  shift = crowded_shift()
+  state = shift.deliver(each(prompt_orders))
+  first = from_outside(state, shift.setup, 1, none)
   expect first.defects.size == 1_000 and first.has_more
   expect ends(first) == [(472, 900), (1_470, 500)]
-  expect from_outside(state, line.setup, 1, (9_000_000_000, 0)) == first
+  expect from_outside(state, shift.setup, 1, (9_000_000_000, 0)) == first
 
-  second = from_outside(state, line.setup, 1, (first.defects[999].defect.position_um, 500))
+  second = from_outside(state, shift.setup, 1, (first.defects[999].defect.position_um, 500))
   expect second.defects.size == 500 and not second.has_more
   expect ends(second) == [(1_472, 900), (1_970, 500)]
   expect (first.defects + second.defects).all(item => item.defect.status is :certain)
@@ -262,35 +262,35 @@ test "the flaws that follow one that's found are measured from it" {
 }
 
 test "the found flaw has to be one that a finished reel lists" {
-  line = good_shift()
-  state = line.deliver(:first_leads)
+  shift = good_shift()
+  state = shift.deliver(:first_leads)
   place = each((1_950_000_000, u16(501)), (1_950_000_001, u16(500)), (1 << 61, u16(500)))
-  expect from_found(state, line.setup, 1, place, 0, none) fails :unknown_defect
-  expect from_found(state, line.setup, 2, place, 0, none) fails :still_winding
-  expect from_found(state, line.setup, 99, place, 0, none) fails :unknown_reel
-  expect from_found(State(), line.setup, 0, place, 0, none) fails :not_reached
+  expect from_found(state, shift.setup, 1, place, 0, none) fails :unknown_defect
+  expect from_found(state, shift.setup, 2, place, 0, none) fails :still_winding
+  expect from_found(state, shift.setup, 99, place, 0, none) fails :unknown_reel
+  expect from_found(State(), shift.setup, 0, place, 0, none) fails :not_reached
 }
 
 test "a flaw that was thrown away is found on its own reel, and not on the next" {
-  var line = Shift()
-  line.run(100_000, 20, 20)
-  line.break_sheet()
-  line.run(15_000, -10, -10)
-  line.finish()
-  line.finish()
-  line.see(1, flaws_ms)
+  var shift = Shift()
+  shift.run(100_000, 20, 20)
+  shift.break_sheet()
+  shift.run(15_000, -10, -10)
+  shift.finish()
+  shift.finish()
+  shift.see(1, flaws_ms)
 
   // Reel 2 starts at 1,900.2 m on the track.
-  state = line.deliver(:first_leads)
-  expect from_found(state, line.setup, 2, (49_800_000, 500), 0, none) fails :unknown_defect
-  expect line.found(:first_leads, 1_950, at_m: 0) == all_of(:certain, [950, 1_800, 1_850])
+  state = shift.deliver(:first_leads)
+  expect from_found(state, shift.setup, 2, (49_800_000, 500), 0, none) fails :unknown_defect
+  expect shift.found(:first_leads, 1_950, at_m: 0) == all_of(:certain, [950, 1_800, 1_850])
 }
 
 test "only a doubt between the two flaws counts" {
-  line = slipped_shift(has_silence: each(false, true))
+  shift = slipped_shift(has_silence: each(false, true))
   order = each(prompt_orders)
-  expect line.found(order, 985, at_m: 1_000) == all_of(:slipped, [1_835, 1_885])
-  expect line.found(order, 150, at_m: 1_850) == all_of(:certain, [1_900])
+  expect shift.found(order, 985, at_m: 1_000) == all_of(:slipped, [1_835, 1_885])
+  expect shift.found(order, 150, at_m: 1_850) == all_of(:certain, [1_900])
 }
 
 test "a doubt counts whichever of the two flaws was seen first" {
@@ -350,14 +350,14 @@ test "all that follows a found flaw is slipped if another scanner puts it close 
 }
 
 test "no page after a found flaw strays before it" {
-  line = crowded_shift()
-  state = line.deliver(:first_leads)
+  shift = crowded_shift()
+  state = shift.deliver(:first_leads)
   found = (1_428_000_000, u16(900))
-  first = from_found(state, line.setup, 1, found, 572_000, none)
+  first = from_found(state, shift.setup, 1, found, 572_000, none)
   expect ends(first) == [(572, 500), (1_572, 900)] and first.has_more
-  expect from_found(state, line.setup, 1, found, 572_000, (1_500_000_000, 0)) == first
+  expect from_found(state, shift.setup, 1, found, 572_000, (1_500_000_000, 0)) == first
 
-  second = from_found(state, line.setup, 1, found, 572_000, (428_000_000, 900))
+  second = from_found(state, shift.setup, 1, found, 572_000, (428_000_000, 900))
   expect ends(second) == [(1_572, 500), (1_970, 500)] and not second.has_more
 }
 
@@ -383,15 +383,15 @@ test "a later doubt can only put a flaw on the next reel if it's close to the fo
 }
 
 test "threading after a break casts no doubt on a flaw that's close to the found one" {
-  var line = Shift()
-  line.run(9_000, 20, 20)
-  line.run(100, 3, 3)
-  line.run(1_000, 20, 20)
-  line.break_sheet()
-  line.run(10_000, 0, 20)
-  line.finish()
-  line.see(1, [9_000, 9_100])
-  listing = from_found(line.deliver(each(Order.all)), line.setup, 1, (190_300_000, 500), 0, none)
+  var shift = Shift()
+  shift.run(9_000, 20, 20)
+  shift.run(100, 3, 3)
+  shift.run(1_000, 20, 20)
+  shift.break_sheet()
+  shift.run(10_000, 0, 20)
+  shift.finish()
+  shift.see(1, [9_000, 9_100])
+  listing = from_found(shift.deliver(each(Order.all)), shift.setup, 1, (190_300_000, 500), 0, none)
   expect distances(listing) == [(300, :certain)]
 }
 
