@@ -89,7 +89,7 @@ test "a frame that's sent again doesn't undo a correction" {
   expect bench.answers()[0] == reel_of(2_000, [100, 150, 1_000, 1_950])
 }
 
-test "a time that one reel has had is free for the next" {
+test "a turn-up time that one reel was corrected from is free for the next" {
   var bench = mistimed_shift().bench(:first_leads)
   for (reel, ms) in [(2, 95_000), (3, 101_000), (3, 100_000)] { bench.turn_up(u32(reel), ms) }
   expect bench.answers()[1] == reel_of(100, [50])
@@ -246,14 +246,14 @@ test "a doubt that only the wrong start raised is lifted" {
   expect twins.corrected.answers() == [reel_of(140, [96, 98, 100, 102]), reel_of(180, [30])]
 }
 
-test "that doubt stays if its step has another" {
+test "a doubt that the wrong start raised stays if its step is in doubt for another reason" {
   twins = overrun_shift(speed_2: 0).twins(each(prompt_orders), [11_000])
   expect twins.right.answers()[0].length == (140_000, :slipped)
   expect twins.corrected.answers()[0].length == (140_000, :unclear)
   twins.expect_none_milder()
 }
 
-// If that doubt stayed, it would turn the first flaw's `unclear` into `unknown start`.
+// If the step stayed in doubt, it would turn the first flaw's `unclear` into `unknown start`.
 test "a turn-up can be corrected into the step that backed up past the wrong start" {
   var shift = Shift()
   shift.run(5_000, 20, 20)

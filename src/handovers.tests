@@ -135,7 +135,7 @@ test "a coarse encoder's dropouts leave a reel and its flaw certain, and within 
 
 pub fn coarse_shift() -> Shift { coarse_run(dropouts: 10).shift() }
 
-test "a fine encoder's rounding doesn't add up either, over 300 dropouts" {
+test "a fine encoder's rounding doesn't add up over 300 dropouts" {
   var run = Run { ..coarse_run(dropouts: 300), mm_per_s: 13_333, turn_ups: [0, 3_000 * second] }
   run.wheels[0].count_mm = 10
   expect run.check() == [:certain]

@@ -463,7 +463,7 @@ test "what's called certain is right, however faults pile up" {
   expect_certain_answers_are_right(mill, state)
 }
 
-test "the bad days that once found mistakes" {
+test "what's called certain is right on the bad days that once found mistakes" {
   set_time_limit(120s)
   (line, seed) = each(
     (Line.fast, 72),

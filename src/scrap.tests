@@ -30,7 +30,7 @@ test "a flaw that wasn't wound at a break, and is seen as it's pulled back, isn'
   expect unwound(state, shift.setup, 2) == [(470_000, :unclear)]
 }
 
-test "nor is it if the break is reported late" {
+test "a flaw that's pulled back after a break isn't certain, even if the break is reported late" {
   shift = pulled_back(turn_up_ms: 80_000)
   var state = State()
   shift.send(edit state, shift.frames.sorted_by(frame => match frame {
@@ -43,7 +43,7 @@ test "nor is it if the break is reported late" {
     == [[], [(130_000, :unclear)]]
 }
 
-test "a flaw that's seen in threading after that is certain" {
+test "a flaw that's seen in threading, after a broken reel was unwound, is certain on the next" {
   var shift = pulled_back(turn_up_ms: 82_500)
   shift.see(2, [81_000])
   state = shift.deliver(each(prompt_orders))
@@ -64,7 +64,7 @@ test "a jog forward in the unwinding doesn't make a flaw certain on the next ree
     == [[(980_000, :broke)], [(80_000, :unclear)]]
 }
 
-test "backing up counts from the furthest that the sheet got, even just after a smaller one" {
+test "a reversal counts from the furthest that the sheet got, even just after a smaller reversal" {
   var shift = Shift()
   shift.run(10_000, 20, 20)
   shift.break_sheet()
@@ -100,7 +100,7 @@ test "a flaw that's unwound after a stop that may have been a break isn't certai
   expect unwound(state, shift.setup, 2) == [(650_000, :unclear)]
 }
 
-test "it is if it's seen again, or if the count shows that the sheet didn't break" {
+test "a flaw that's unwound after a silent stop is certain if it's seen again, or no count jumped" {
   is_seen_again = each(false, true)
   var shift = stop_in_silence(3_000, gain: if is_seen_again { 500_000 } else { 0 })
   if is_seen_again { shift.see(1, [87_000]) }
@@ -196,7 +196,7 @@ test "after a break, a flaw is certain on a later reel just if it's been seen si
   shift.expect_doubt_until_unwound(moves, short_reel, order)
 }
 
-test "so it is after a break that shares its step with a turn-up" (
+test "after a break at a turn-up, a flaw is certain later just if it's been seen since the unwinding" (
   moves: Moves,
   short_reel: Tenths,
   order: Order,
@@ -214,7 +214,7 @@ type SilentFor = Int where 21 <= it <= 900  // in tenths of a second
 // In millimeters. It's more than wheels may differ by, and may or may not be possible in the time.
 type Gain = Int where 10_000 <= it <= 3_000_000
 
-test "so it is after a stop in which a silent scanner's count jumped, however far and whoever's away" (
+test "after a jump in a silent stop, a flaw is certain later just if it's seen since the unwinding" (
   silence: SilentFor,
   gain: Gain,
   is_first_jumping: Bool,

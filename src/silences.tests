@@ -146,7 +146,7 @@ test "changing a scanner's length per count doesn't hide a stall while it was aw
     == Answer { length: (mm, status), flaws: [(mm - 390_000, status)] }
 }
 
-test "nor does it hide one in a gap that's too short to be a silence" {
+test "changing an encoder doesn't hide a stall in a gap that's too short to be a silence" {
   var shift = Shift()
   shift.run(30_000, 20, 20)
   shift.silence(2, 2_000)
@@ -157,7 +157,7 @@ test "nor does it hide one in a gap that's too short to be a silence" {
   expect Answer(state, shift.setup, 1).length == (800_000, :unclear)
 }
 
-test "a change while the line stands casts no doubt, if the scanner is never silent" {
+test "changing an encoder while the line stands casts no doubt, if the scanner is never silent" {
   var shift = Shift()
   shift.run_until([(30_000, 20), (40_000, 0), (50_000, 20)])
   shift.finish()

@@ -106,7 +106,7 @@ test "only a finished reel can be unwound" {
   expect bench.unwind(1) fails :not_reached
 }
 
-test "a slip only casts doubt on the flaws that were seen before it" {
+test "in UNWIND, a slip only casts doubt on the flaws that were seen before it" {
   shift = slipped_shift(has_silence: false)
   order = each(Order.first_leads, Order.second_leads, Order.second_is_late, Order.winder_is_late)
   expect distances(shift.unwind(order))
@@ -180,7 +180,7 @@ test "a doubt counts from a flaw's last sighting, even if that's before its reel
   expect bench.unwind(1) == [(51_000, :certain), (62_000, :unclear)]
 }
 
-test "a doubt counts just if some of it is before the reel's end" {
+test "in UNWIND, a doubt counts just if some of it is before the reel's end" {
   (end_ms, expected) = each((10_000, (10_000, Status.certain)), (10_001, (10_010, Status.unclear)))
   var bench = Bench { flaws: [(90_000, 1)] }
   bench.turn_up(1, 0)
@@ -286,14 +286,14 @@ test "a flaw that was thrown away is found on its own reel, and not on the next"
   expect shift.found(:first_leads, 1_950, at_m: 0) == all_of(:certain, [950, 1_800, 1_850])
 }
 
-test "only a doubt between the two flaws counts" {
+test "in FOUND, only a doubt between the found flaw and the listed one counts" {
   shift = slipped_shift(has_silence: each(false, true))
   order = each(prompt_orders)
   expect shift.found(order, 985, at_m: 1_000) == all_of(:slipped, [1_835, 1_885])
   expect shift.found(order, 150, at_m: 1_850) == all_of(:certain, [1_900])
 }
 
-test "a doubt counts whichever of the two flaws was seen first" {
+test "in FOUND, a doubt between two flaws counts whichever was seen first" {
   var bench = Bench {}
   bench.turn_up(1, 0)
   bench.turn_up(2, 30_000)
@@ -337,7 +337,7 @@ test "a flaw that may never have been wound stays so after another is found" {
   expect bench.found_first(1) == [(10_000, :broke), (40_000, :certain)]
 }
 
-test "a flaw at the turn-up is as good as any to measure from" {
+test "a found flaw at the turn-up is as good as any to measure from" {
   expect close_shift().found(each(Order.all), 1_990, at_m: 0)
     == all_of(:certain, [40, 990, 1_840, 1_890])
 }
@@ -361,7 +361,7 @@ test "no page after a found flaw strays before it" {
   expect ends(second) == [(1_572, 500), (1_970, 500)] and not second.has_more
 }
 
-test "a flaw that a later doubt may have put on the reel before isn't certain" {
+test "in FOUND, a flaw that a later doubt may have put on the reel before isn't certain" {
   (start_ms, status) =
     each((10_000, Status.certain), (11_000, Status.unclear), (13_500, Status.unclear))
   var bench = Bench { flaws: [(137_000, 1), (139_000, 1)] }
@@ -412,7 +412,7 @@ test "flaws that passed while a wheel may have stalled aren't said to be side by
   expect bench.found_first(1) == [(0, :unclear)]
 }
 
-test "flaws between two guesses are certain if the sheet ran on between them" {
+test "in FOUND, flaws between two guesses are certain if the sheet ran on between them" {
   var bench = Bench { flaws: [(145_000, 1), (150_000, 1)] }
   bench.turn_up(1, 0)
   bench.turn_up(2, 20_000)
