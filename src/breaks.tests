@@ -2,7 +2,9 @@
 import ./answers { Answer, unwound }
 import ./doubts { Status }
 import ./queries
+import ./setup { Setup }
 import ./shift { Order, Shift, prompt_orders }
+import ./state { State }
 
 const flaws_mm: List<Int> = [100_000, 1_000_000, 1_950_000, 1_980_000]
 
@@ -296,6 +298,40 @@ test "what's unwound after a turn-up and a break in one silence stays on the new
       Answer { length: (0, :broke), flaws: [(155_714, :broke)] },
       Answer { length: (700_000, :certain), flaws: [] },
     ]
+}
+
+// The sheet stands from 50 s to 60 s, with a jump at 50.1 s. These turn-ups, in microseconds, are
+// sent for reel 2: the first on time, and any other after the last reading.
+fn turned_up_near_a_break(times: [Int], order: Order) -> (State, Setup) {
+  var shift = Shift()
+  shift.run_until([(50_000, 20)])
+  shift.break_sheet()
+  shift.run_until([(60_000, 0), (100_000, 20)])
+  shift.turn_up_at(times[0])
+  shift.see(1, [70_000])
+
+  var state = shift.deliver(order)
+  for time in times[1..] { state.turn_up(shift.setup, 2, time) }
+  state.turn_up(shift.setup, 3, 90_000_000)
+  (state, shift.setup)
+}
+
+test "a reel that's turned up at the reading that shows a break, or corrected to later, is good" {
+  times: List<Int> = each([50_100_000], [50_050_000, 60_000_000])
+  (state, setup) = turned_up_near_a_break(times, each(prompt_orders))
+  expect Answer(state, setup, 1).length == (1_000_000, :broke)
+  expect Answer(state, setup, 2)
+    == Answer { length: (600_000, :certain), flaws: [(210_000, :certain)] }
+  expect unwound(state, setup, 2) == [(390_000, :certain)]
+}
+
+test "a reel that's turned up just before a break shows, or corrected to then, is broken" {
+  times: List<Int> = each([50_099_999], [60_000_000, 50_050_000])
+  (state, setup) = turned_up_near_a_break(times, each(prompt_orders))
+  expect [1, 2].map(reel => Answer(state, setup, u32(reel)).length)
+    == [(1_000_000, :broke), (0, :broke)]
+  expect Answer(state, setup, 2).flaws.map(flaw => flaw.1) == [:broke]
+  expect unwound(state, setup, 2).map(flaw => flaw.1) == [:broke]
 }
 
 type Offset = Int where -2_500 <= it <= 2_500  // in milliseconds from the break

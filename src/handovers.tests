@@ -160,6 +160,39 @@ test "a handover is unclear if one count is the whole tolerance, and so is a fla
   expect listing.map(flaw => flaw.1) == [:certain, :unclear]
 }
 
+test "a handover is certain if a count is half the tolerance, and unclear if it's any longer" {
+  (count_mm, status) = each((100, Status.certain), (101, Status.unclear))
+  var shift = Shift()
+  shift.run_until([(20_000, 20)])
+  shift.silence(1, 5_000)
+  shift.run_until([(50_000, 20)])
+  shift.turn_up()
+  shift.run_until([(60_000, 20)])
+  shift.see(1, [10_000, 40_000])
+  shift.coarsen(1, count_mm)
+
+  state = shift.deliver(:first_leads)
+  reel = Answer(state, shift.setup, 1)
+  given = [reel.length] + reel.flaws + unwound(state, shift.setup, 1)
+  expect given.map(figure => figure.1) == [status, :certain, status, :certain, status]
+  for index, true_m in [1_000, 210, 810, 190, 790] {
+    expect (given[index].0 - 1000 * true_m).abs() <= if count_mm == 100 { 0 } else { 200 }
+  }
+}
+
+// Gives a scanner longer counts, in all the readings that it has sent.
+fn Shift.coarsen(edit self, scanner: Int, count_mm: Int) {
+  var scanners = copy @setup.scanners
+  scanners[scanner - 1].encoder.nm_per_count = 1_000_000 * count_mm
+  @setup = Setup { ..@setup, scanners }
+  for edit frame in @frames {
+    if frame is :reading(id, reading) and id == scanner {
+      count = 1_000_000 + (reading.count - 1_000_000) / u32(count_mm)
+      frame = :reading(id, Reading { ..reading, count })
+    }
+  }
+}
+
 // ## Drawn lines
 
 type Speed = Int where 5_000 <= it <= 29_000  // in millimeters a second

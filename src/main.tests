@@ -2,7 +2,7 @@
 import json
 import tasks
 import server/scenarios { checkpoint, power_loss, send_sigterm, set_disk_fault, start, write_bytes }
-import ./answers { Answer }
+import ./answers { Answer, unwound }
 import ./breaks
 import ./corrections { at_110, mistimed_shift }
 import ./doubts { Status }
@@ -330,13 +330,14 @@ fn frames_of(shift: Shift) -> List<List<u8>> {
 
 test "power failures change no answer about a silence, a handover or a broken reel" {
   set_time_limit(120s)
-  shift = match each(0..7) {
+  shift = match each(0..8) {
     0 => silences.slip_in_silence(3_000, 15, 100_000)
     1 => breaks.after_break([(30_000, -1, -1), (10_000, 20, 20)])
     2 => handovers.coarse_shift()
-    3 => scrap.pulled_back(turn_up_ms: 80_000)
+    3 => scrap.pulled_back(turn_ups_ms: [80_000, 110_000])
     4 => scrap.stop_in_silence(3_000, gain: 500_000)
     5 => breaks.break_at_turn_up(50_020_000)
+    6 => scrap.stop_in_silence(3_000, gain: 500_000, turn_up_ms: 90_000)
     else => breaks.after_break([(10_000, -10, -10), (60_000, 0, 20)])
   }
 
@@ -348,8 +349,16 @@ test "power failures change no answer about a silence, a handover or a broken re
       start([])
     }
 
-    answers = List.filled_by(Int(shift.reel), index => answer("office", u32(index + 1)))
-    expect answers == shift.answers(:first_leads)
+    state = shift.deliver(:first_leads)
+    for reel in 1..=shift.reel {
+      expect answer("office", reel) == Answer(state, shift.setup, reel)
+    }
+
+    for reel in 1..shift.reel {
+      page = client.parse_unwind(send("crew", ask_unwind(reel)))
+      expect page.defects.map(item => (item.distance_um / 1000, Status.all[item.defect.status]))
+        == unwound(state, shift.setup, reel)
+    }
   })
 }
 

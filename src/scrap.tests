@@ -1,27 +1,31 @@
 // Flaws that may have been thrown away are never certain on a later reel. Times are in
 // milliseconds, and lengths in millimeters.
-import ./answers { Answer, figures, unwound }
+import ./answers { Answer, distances, figures, unwound }
 import ./doubts { Status }
 import ./queries
+import ./scanners { Reading }
 import ./setup { Setup }
 import ./shift { Order, Shift, prompt_orders }
+import ./unwinding
 
 // A flaw is 30 m short of the reel at a break, and passes scanner 2 as the tail is pulled back.
-pub fn pulled_back(turn_up_ms: Int) -> Shift {
+pub fn pulled_back(turn_ups_ms: [Int]) -> Shift {
   var shift = Shift()
   shift.run_until([(50_000, 20)])
   shift.break_sheet()
-  shift.run_until([(55_000, 0), (75_000, -5), (80_000, 0), (turn_up_ms, 20)])
-  shift.turn_up()
-  shift.run_until([(110_000, 20)])
-  shift.turn_up()
+  shift.run_until([(55_000, 0), (75_000, -5), (80_000, 0)])
+  for ms in turn_ups_ms {
+    shift.run_until([(ms, 20)])
+    shift.turn_up()
+  }
+
   shift.run_until([(120_000, 20)])
   shift.see(2, [49_000, 59_000])
   shift
 }
 
 test "a flaw that wasn't wound at a break, and is seen as it's pulled back, isn't certain" {
-  shift = pulled_back(turn_up_ms: 80_000)
+  shift = pulled_back(turn_ups_ms: [80_000, 110_000])
   state = shift.deliver(each(prompt_orders))
   expect Answer(state, shift.setup, 1)
     == Answer { length: (900_000, :broke), flaws: [(1_030_000, :broke)] }
@@ -31,7 +35,7 @@ test "a flaw that wasn't wound at a break, and is seen as it's pulled back, isn'
 }
 
 test "a flaw that's pulled back after a break isn't certain, even if the break is reported late" {
-  shift = pulled_back(turn_up_ms: 80_000)
+  shift = pulled_back(turn_ups_ms: [80_000, 110_000])
   var state = State()
   shift.send(edit state, shift.frames.sorted_by(frame => match frame {
     :reading(2, reading) if 49_600_000 <= reading.time <= 57_900_000 => 57_900_001
@@ -44,12 +48,65 @@ test "a flaw that's pulled back after a break isn't certain, even if the break i
 }
 
 test "a flaw that's seen in threading, after a broken reel was unwound, is certain on the next" {
-  var shift = pulled_back(turn_up_ms: 82_500)
+  var shift = pulled_back(turn_ups_ms: [82_500, 110_000])
   shift.see(2, [81_000])
   state = shift.deliver(each(prompt_orders))
   expect Answer(state, shift.setup, 2)
     == Answer { length: (550_000, :certain), flaws: [(20_000, :certain), (80_000, :unclear)] }
   expect unwound(state, shift.setup, 2) == [(470_000, :unclear), (530_000, :certain)]
+}
+
+test "each list marks both a flaw that may have been thrown away and one that's listed twice" {
+  var shift = pulled_back(turn_ups_ms: [80_000, 110_000])
+  shift.frames.push(:reading(1, Reading { time: 92_020_000, count: 2_140_400 }))
+  shift.see(1, [92_020, 102_000])
+  shift.see(2, [90_000, 100_000])
+
+  state = shift.deliver(each(prompt_orders))
+  expect Answer(state, shift.setup, 2) == Answer {
+    length: (600_000, :certain),
+    flaws: [(130_000, :unclear), (250_000, :slipped), (250_400, :slipped), (450_000, :certain)],
+  }
+
+  inner: List<(Int, Status)> = [(349_600, :slipped), (350_000, :slipped), (470_000, :unclear)]
+  expect unwound(state, shift.setup, 2) == [(150_000, Status.certain)] + inner
+  expect distances(unwinding.from_found(state, shift.setup, 2, (450_000_000, 500), 0, none))
+    == [(199_600, :slipped), (200_000, :slipped), (320_000, :unclear)]
+}
+
+test "a flaw that may have been thrown away is unclear two reels after the break" {
+  shift = pulled_back(turn_ups_ms: [80_000, 83_000, 110_000])
+  state = shift.deliver(each(prompt_orders))
+  expect [2, 3].map(reel => Answer(state, shift.setup, u32(reel))) == [
+    Answer { length: (60_000, :certain), flaws: [] },
+    Answer { length: (540_000, :certain), flaws: [(70_000, :unclear)] },
+  ]
+
+  expect unwound(state, shift.setup, 3) == [(470_000, :unclear)]
+}
+
+test "backing up after a break is only an unwinding if it's by more than the tolerance" {
+  (back_mm, status) = each((200, Status.certain), (201, Status.unclear))
+  var shift = Shift()
+  shift.run_until([(50_000, 20)])
+  shift.break_sheet()
+  shift.run_until([(55_000, 0)])
+  for tenth in 0..10 {
+    step_mm = back_mm * (tenth + 1) / 10 - back_mm * tenth / 10
+    for edit wheel in shift.wheels { wheel.count -= step_mm }
+    shift.run(100, 0, 0)
+  }
+
+  shift.run_until([(60_000, 0)])
+  shift.turn_up()
+  shift.run_until([(90_000, 20)])
+  shift.finish()
+  shift.see(2, [53_000])
+
+  state = shift.deliver(each(prompt_orders))
+  expect Answer(state, shift.setup, 2)
+    == Answer { length: (600_000, :certain), flaws: [(50_000 + back_mm, status)] }
+  expect unwound(state, shift.setup, 2) == [(550_000 - back_mm, status)]
 }
 
 test "a jog forward in the unwinding doesn't make a flaw certain on the next reel" {
@@ -75,12 +132,12 @@ test "a reversal counts from the furthest that the sheet got, even just after a 
 }
 
 // The sheet stops at 50 s, and scanner 2 is silent for this long. Its count gains this much.
-pub fn stop_in_silence(silent_ms: Int, gain: Int) -> Shift {
+pub fn stop_in_silence(silent_ms: Int, gain: Int, turn_up_ms: Int = 85_000) -> Shift {
   var shift = Shift()
   shift.run_until([(50_000, 20)])
   shift.silence(2, silent_ms)
   shift.wheels[1].count += gain
-  shift.run_until([(55_000, 0), (75_000, -5), (85_000, 0)])
+  shift.run_until([(55_000, 0), (75_000, -5), (85_000, 0), (turn_up_ms, 20)])
   shift.turn_up()
   shift.run_until([(120_000, 20)])
   shift.finish()
@@ -108,6 +165,18 @@ test "a flaw that's unwound after a silent stop is certain if it's seen again, o
   expect [1, 2].map(reel => Answer(state, shift.setup, u32(reel)).flaws)
     == [[], [(50_000, :certain)]]
   expect unwound(state, shift.setup, 2) == [(650_000, :certain)]
+}
+
+// README.md gives this as a limit.
+test "after a stop that may have been a break, UNWIND can call a flaw on that same reel certain" {
+  shift = stop_in_silence(3_000, gain: 500_000, turn_up_ms: 90_000)
+  state = shift.deliver(each(prompt_orders))
+  expect [1, 2].map(reel => Answer(state, shift.setup, u32(reel))) == [
+    Answer { length: (1_000_000, :unclear), flaws: [(950_000, :unclear)] },
+    Answer { length: (600_000, :certain), flaws: [] },
+  ]
+
+  expect unwound(state, shift.setup, 1) == [(50_000, :certain)]
 }
 
 test "a slip or a guess that hides no break leaves an unwound flaw certain on the next reel" {
