@@ -1,8 +1,8 @@
 // How tests read a State's answers about a reel.
-import ./doubts { Status }
 import ./queries { Listed }
 import ./setup { Setup }
 import ./state { State }
+import ./statuses { Status }
 import ./unwinding
 
 // A reel's length and status, and each defect's position and status, in millimeters.

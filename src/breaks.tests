@@ -1,10 +1,10 @@
 // What's left on a reel, whatever the crew does between a break and the next turn-up.
 import ./answers { Answer, unwound }
-import ./doubts { Status }
 import ./queries
 import ./setup { Setup }
 import ./shift { Order, Shift, prompt_orders }
 import ./state { State }
+import ./statuses { Status }
 
 const flaws_mm: List<Int> = [100_000, 1_000_000, 1_950_000, 1_980_000]
 

@@ -1,10 +1,10 @@
 // Correcting the time of the newest turn-up. Lengths are in millimeters, and times in milliseconds.
 import ./answers { Answer, Figure, figures, unwound }
-import ./doubts { Status }
 import ./helpers { Bench, two_scanners }
 import ./queries
 import ./setup { Setup }
 import ./shift { Frame, Order, Shift, prompt_orders }
+import ./statuses { Status }
 import ./unwinding
 
 const flaws_ms: List<Int> = [4_500, 7_000, 49_500, 97_000, 104_500, 114_500]

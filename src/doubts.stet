@@ -3,25 +3,9 @@ import server/store
 import ./defects { Defect }
 import ./reels { Reel, ReelNumber }
 import ./setup { Setup, Tolerance }
+import ./statuses { Cause, Status, worse }
 import ./track { Point }
 import ./units { Position, Time }
-
-// How far a position can be trusted, and the code that the client is sent. If several apply, the
-// one with the highest code is given.
-pub table Status | code: u8 {
-  certain        | 0
-  not_wound      | 1  // It hasn't got to the reel yet, so a turn-up could still put it on the next.
-  unknown_start  | 2  // Where the reel starts isn't known.
-  slipped        | 3  // Two scanners' wheels disagree about the sheet's travel.
-  unclear        | 4  // Some travel had to be guessed, or it's too near a cut to say which reel.
-  broke          | 5  // It's past a break, and may never have been wound.
-}
-
-pub type Cause = Status where it is :slipped | :unclear | :broke
-
-pub fn worse(a: Status, b: Status) -> Status {
-  if a.code >= b.code { a } else { b }
-}
 
 pub data Doubt {
   since: Time,
@@ -52,7 +36,7 @@ pub data Doubt {
 }
 
 // Each row is one step of the track, under the time that it ends. So rows never overlap.
-pub type Doubts { rows: store.Table<Time, Doubt, store.OnDisk> = store.Table() }
+pub type Doubts { pub readonly rows: store.Table<Time, Doubt, store.OnDisk> = store.Table() }
 
 pub Doubts is store.Tables
 
@@ -150,7 +134,7 @@ pub fn unmeasured(
 }
 
 // The furthest that the track got in this step.
-fn Doubt.reached(self) -> Position { @from + @overstated_um - @reversal_um }
+pub fn Doubt.reached(self) -> Position { @from + @overstated_um - @reversal_um }
 
 // Whether it's a break that may have come after this time.
 fn Doubt.is_break_after(self, time: Time) -> Bool {
@@ -270,146 +254,6 @@ pub fn Doubts.gaps_um(self, since: Time, until: Time) -> Int {
   }
 
   total_um
-}
-
-// Whether any of the doubt's step is between these moments, whichever comes first.
-fn Doubt.is_between(self, a: Time, b: Time) -> Bool {
-  // The two spans share some time.
-  claim if @since < @until { result == (max(@since, min(a, b)) < min(@until, max(a, b))) }
-
-  a != b and @since < max(a, b) and @until > min(a, b)
-}
-
-spec fn Doubts.has_between(self, cause: Status, a: Time, b: Time) -> Bool {
-  any until: Time {
-    @at(until) is some(doubt) and doubt.cause == cause and doubt.is_between(a, b)
-  }
-}
-
-pub spec fn Doubts.worst_over(self, a: Time, b: Time) -> Status {
-  if @has_between(:broke, a, b) { return :broke }
-  if @has_between(:unclear, a, b) { return :unclear }
-  if @has_between(:slipped, a, b) { :slipped } else { :certain }
-}
-
-// Returns the worst doubt over the travel between `origin` and each of these times.
-pub fn Doubts.worst_between(self, origin: Time, times: [Time]) -> List<Status> {
-  claim result.size == times.size
-  claim if @is_valid() {
-    every index, time in times { result[index] == @worst_over(origin, time) }
-  }
-
-  earliest = min(times.min() else origin, origin)
-  latest = max(times.max() else origin, origin)
-  nearest = @nearest_to(origin, earliest, latest)
-  prove every time in times {
-    every cause: Status {
-      if @is_valid() {
-        @has_between(cause, origin, time) == has_among(nearest, cause, origin, time)
-      }
-    }
-  }
-
-  times.map(time => worst_among(nearest, origin, time))
-}
-
-// Whether it has the other's cause, and is passed on any way from `origin` that the other is.
-spec fn Doubt.screens(self, other: Doubt, origin: Time) -> Bool {
-  @cause == other.cause
-    and (if other.since < origin { @since < origin and @until >= other.until })
-    and if other.until > origin { @until > origin and @since <= other.since }
-}
-
-// Of each cause, only the nearest doubt on either side of the origin matters.
-fn Doubts.nearest_to(self, origin: Time, earliest: Time, latest: Time) -> List<Doubt> {
-  claim if @is_valid() {
-    every doubt in result { @at(doubt.until) == doubt }
-  }
-
-  claim every until: Time {
-    if @is_valid() and @at(until) is some(other) and until > earliest and other.since < latest {
-      any doubt in result { doubt.screens(other, origin) }
-    }
-  }
-
-  var before = Map<Status, Doubt>(), after = Map<Status, Doubt>()
-  for row in @rows.all().after(earliest) {
-    invariant every cause: Status {
-      if @is_valid() and before.get(cause) is some(kept) {
-        @at(kept.until) == kept
-          and kept.cause == cause
-          and kept.since < origin
-          and every until: Time {
-            if _rest.rows_left().has(until) { kept.until < until }
-          }
-      }
-    }
-
-    invariant every cause: Status {
-      if @is_valid() and after.get(cause) is some(kept) {
-        @at(kept.until) == kept
-          and kept.cause == cause
-          and kept.until > origin
-          and every until: Time {
-            if _rest.rows_left().has(until) { kept.until < until }
-          }
-      }
-    }
-
-    invariant every until: Time {
-      if @is_valid()
-          and @at(until) is some(seen)
-          and until > earliest
-          and not _rest.rows_left().has(until) {
-        (if seen.since < origin { before.get(seen.cause) is some(kept) and kept.until >= until })
-          and if until > origin { after.get(seen.cause) is some(kept) and kept.until <= until }
-      }
-    }
-
-    doubt = row.value()
-    if doubt.since >= latest { break }
-    if doubt.since < origin { before[doubt.cause] = doubt }
-    if doubt.until > origin and not after.has(doubt.cause) { after[doubt.cause] = doubt }
-  }
-
-  before.values() + after.values()
-}
-
-spec fn has_among(doubts: [Doubt], cause: Status, a: Time, b: Time) -> Bool {
-  any doubt in doubts { doubt.cause == cause and doubt.is_between(a, b) }
-}
-
-fn worst_among(nearest: [Doubt], a: Time, b: Time) -> Status {
-  claim result is :certain
-    or (result is :slipped | :unclear | :broke and has_among(nearest, result, a, b))
-  claim every cause: Status {
-    if has_among(nearest, cause, a, b) { cause.code <= result.code }
-  }
-
-  worst = nearest.filter(doubt => doubt.is_between(a, b)).max_by(doubt => doubt.cause.code)
-  if worst is some(doubt) { doubt.cause } else { :certain }
-}
-
-// The most by which the track may overstate the sheet's travel in this time.
-pub fn Doubts.overstated_um(self, since: Time, until: Time) -> Int {
-  var total_um = 0
-  for row in @rows.all().after(since) {
-    if row.value().since >= until { break }
-    total_um += row.value().overstated_um
-  }
-
-  total_um
-}
-
-// Only the two ends of a stop that may have been a stall are saved as doubts. So it may have been
-// one wherever the track got no further between two that are unclear or worse.
-pub fn Doubts.may_have_stalled_at(self, time: Time, tolerance: Tolerance) -> Bool {
-  before = @last_through(time) else return false
-  after = @rows.all().after(time).next()?.value() else return false
-  if before.cause is :slipped or after.cause is :slipped { return false }
-
-  // A wheel may tremble by the tolerance either way.
-  before.until < after.since and after.from <= before.reached() + 2 * tolerance.along_um()
 }
 
 // All that bears on how certain the positions on one reel are.
@@ -756,7 +600,7 @@ pub fn Doubts.evidence(self, reel: Reel, wound_to: Position, lows: [Point]) -> E
   }
 }
 
-fn Doubts.last_through(self, time: Time) -> Doubt? {
+pub fn Doubts.last_through(self, time: Time) -> Doubt? {
   claim if @is_valid() and result is some(last) { @at(last.until) == last and last.until <= time }
   claim every until: Time {
     if @is_valid() and @at(until) is not none and until <= time {

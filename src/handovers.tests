@@ -1,11 +1,11 @@
 // Scanners that drop out and come back, on a sheet that runs at a steady speed. No wheel slips,
 // and the clocks are exact. Times are in microseconds, and lengths in micrometers.
 import ./answers { Answer, Figure, figures, unwound }
-import ./doubts { Status }
 import ./queries
 import ./scanners { Flaw, Reading }
 import ./setup { Encoder, ScannerSetup, Setup }
 import ./shift { Frame, Shift }
+import ./statuses { Status }
 
 const second = 1_000_000
 const meter = 1_000_000

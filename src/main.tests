@@ -5,12 +5,12 @@ import server/scenarios { checkpoint, power_loss, send_sigterm, set_disk_fault, 
 import ./answers { Answer, unwound }
 import ./breaks
 import ./corrections { at_110, mistimed_shift }
-import ./doubts { Status }
 import ./handovers
 import ./refusal as refusals
 import ./scrap
 import ./shift { Shift }
 import ./silences
+import ./statuses { Status }
 import ./unwinding
 import ./client { ask_defects, ask_found, ask_reel, ask_unwind, frame, reading, refusal, turn_up }
 

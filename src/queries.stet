@@ -1,11 +1,12 @@
 // Answers questions about a reel.
 import ./defects { Defect, Place }
-import ./doubts { Evidence, Status }
+import ./doubts { Evidence }
 import ./reels { Reel, ReelNumber }
 import ./refusal { Refusal }
 import ./scrap
 import ./setup { Setup }
 import ./state { State }
+import ./statuses { Status, worse }
 import ./track { Point }
 import ./units { Time }
 
@@ -190,8 +191,8 @@ fn list(state: State, setup: Setup, reel: Reel, found: [Defect]) -> List<Listed>
   List.filled_by(found.size, index => {
     defect = found[index]
     var status = evidence.status_of(defect, setup.tolerance)
-    if has_twin[index] { status = doubts.worse(status, :slipped) }
-    if is_suspect[index] { status = doubts.worse(status, :unclear) }
+    if has_twin[index] { status = worse(status, :slipped) }
+    if is_suspect[index] { status = worse(status, :unclear) }
     Listed(reel, defect, status)
   })
 }

@@ -1,11 +1,11 @@
 // Flaws that may have been thrown away are never certain on a later reel. Times are in
 // milliseconds, and lengths in millimeters.
 import ./answers { Answer, distances, figures, unwound }
-import ./doubts { Status }
 import ./queries
 import ./scanners { Reading }
 import ./setup { Setup }
 import ./shift { Order, Shift, prompt_orders }
+import ./statuses { Status }
 import ./unwinding
 
 // A flaw is 30 m short of the reel at a break, and passes scanner 2 as the tail is pulled back.

@@ -1,9 +1,9 @@
 // What a scanner's count shows when it comes back from a silence.
 import ./answers { Answer }
-import ./doubts { Status }
 import ./setup { Encoder, Setup }
 import ./shift { Order, Shift, prompt_orders }
 import ./state { State }
+import ./statuses { Status }
 
 // Scanner 2 goes silent at 10 s, and wheel 1 counts this speed for the next 3 s.
 pub fn slip_in_silence(silent_ms: Int, speed: Int, turn_up_ms: Int) -> Shift {

@@ -1,12 +1,13 @@
 // Lists a finished reel's defects as the crew meets them, from the outside in.
 import ./defects { Defect, Place }
-import ./doubts { Status, worse }
 import ./queries { Listed, page_size }
 import ./reels { Cut, Reel, ReelNumber }
 import ./refusal { Refusal }
 import ./scrap
 import ./setup { Setup, Tolerance }
 import ./state { State }
+import ./statuses { Status, worse }
+import ./travel
 import ./units { Position, Time }
 
 // What the crew's counter will show at a defect. The defect's status is about that distance.
@@ -67,11 +68,11 @@ spec fn is_surely_on(state: State, setup: Setup, reel: Reel, defect: Defect) -> 
 // Whether its status admits to every doubt since `time`, and to any about which reel it's on.
 spec fn Counted.is_honest(self, state: State, setup: Setup, reel: Reel, time: Time) -> Bool {
   @saved(state, reel) is some(defect)
-    and @defect.status.code >= state.doubts.worst_over(time, defect.last_seen).code
+    and @defect.status.code >= travel.worst_over(state.doubts, time, defect.last_seen).code
     and if @defect.status is :certain {
       is_surely_on(state, setup, reel, defect)
         and (defect.last_seen >= reel.cut.time
-          or state.doubts.worst_over(reel.cut.time, defect.last_seen) is :certain)
+          or travel.worst_over(state.doubts, reel.cut.time, defect.last_seen) is :certain)
     }
 }
 
@@ -80,7 +81,7 @@ spec fn Counted.ignores_earlier_doubts(self, state: State, setup: Setup, reel: R
   if @saved(state, reel) is some(defect)
       and reel.next is some(end)
       and is_surely_on(state, setup, reel, defect) {
-    @defect.status == state.doubts.worst_over(end.time, defect.last_seen)
+    @defect.status == travel.worst_over(state.doubts, end.time, defect.last_seen)
   }
 }
 
@@ -159,11 +160,18 @@ pub fn from_found(
 
   var status = Status.certain
   if state.defects.find_twins([found], setup.tolerance)[0] { status = :slipped }
-  if state.doubts.may_have_stalled_at(found.last_seen, setup.tolerance) { status = :unclear }
+  if travel.may_have_stalled_at(state.doubts, found.last_seen, setup.tolerance) {
+    status = :unclear
+  }
 
   // On a broken reel, all the paper that may not have been wound is `broke` already.
   is_broken = state.doubts.first_break(reel) is not none
-  overstated_um = if is_broken { 0 } else { state.doubts.overstated_um(found.last_seen, end.time) }
+  overstated_um = if is_broken {
+    0
+  } else {
+    travel.overstated_um(state.doubts, found.last_seen, end.time)
+  }
+
   origin = Origin {
     time: found.last_seen,
     core_um: 1000 * Int(counter_mm) + place.0,
@@ -241,8 +249,8 @@ fn count(
   has_twin = state.defects.find_twins(defects, setup.tolerance)
   is_suspect = scrap.find_suspects(state, setup.tolerance, reel, defects)
   sightings = defects.map(defect => defect.last_seen)
-  to_origin = state.doubts.worst_between(origin.time, sightings)
-  to_start = state.doubts.worst_between(reel.cut.time, sightings)
+  to_origin = travel.worst_between(state.doubts, origin.time, sightings)
+  to_start = travel.worst_between(state.doubts, reel.cut.time, sightings)
   List.filled_by(defects.size, index => {
     defect = defects[index]
     var status = worse(origin.status, to_origin[index])
