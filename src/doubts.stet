@@ -1,9 +1,8 @@
-// The steps of the track that can't be trusted, and which positions they make uncertain.
+// Saves the steps of the track that can't be trusted.
 import server/store
-import ./defects { Defect }
 import ./reels { Reel, ReelNumber }
-import ./setup { Setup, Tolerance }
-import ./statuses { Cause, Status, worse }
+import ./setup { Setup }
+import ./statuses { Cause, Status }
 import ./track { Point }
 import ./units { Position, Time }
 
@@ -137,13 +136,13 @@ pub fn unmeasured(
 pub fn Doubt.reached(self) -> Position { @from + @overstated_um - @reversal_um }
 
 // Whether it's a break that may have come after this time.
-fn Doubt.is_break_after(self, time: Time) -> Bool {
+pub fn Doubt.is_break_after(self, time: Time) -> Bool {
   claim result == (@cause is :broke and time < max(@shown_at, @since + 1))
 
   @cause is :broke and (time <= @since or time < @shown_at)
 }
 
-fn Doubt.may_hide_break(self) -> Bool {
+pub fn Doubt.may_hide_break(self) -> Bool {
   @hides_break else (@cause is :unclear and @overrun is none)
 }
 
@@ -256,22 +255,6 @@ pub fn Doubts.gaps_um(self, since: Time, until: Time) -> Int {
   total_um
 }
 
-// All that bears on how certain the positions on one reel are.
-pub data Evidence {
-  is_start_known: Bool,
-  earlier: Doubt?,      // the last doubt before the reel's turn-up
-  during: List<Doubt>,  // one for each cause on this reel, with the lowest `since` and `from`
-  finished: Time?,
-  is_end_known: Bool,
-  start: Position,
-  wound_to: Position,
-  unbroken_to: Position,  // where the reel's good paper ends
-}
-
-pub spec fn Evidence.has_break(self) -> Bool {
-  any doubt in @during { doubt.cause is :broke }
-}
-
 // Whether any of the doubt's step was while this reel was being wound.
 pub spec fn Doubt.is_on(self, reel: Reel) -> Bool {
   @until > reel.cut.time and if reel.next is some(next) { @since < next.time }
@@ -280,323 +263,6 @@ pub spec fn Doubt.is_on(self, reel: Reel) -> Bool {
 pub spec fn Doubts.has_none_on(self, reel: Reel) -> Bool {
   every until: Time {
     if @at(until) is some(doubt) { not doubt.is_on(reel) }
-  }
-}
-
-pub spec fn Doubts.has_break_on(self, reel: Reel, through: Time) -> Bool {
-  any until: Time {
-    until <= through and @at(until) is some(doubt) and doubt.cause is :broke and doubt.is_on(reel)
-  }
-}
-
-// Whether it's only that wheels disagree as they stand or run forward, after this reel's break.
-spec fn Doubts.is_threading(self, doubt: Doubt, reel: Reel) -> Bool {
-  doubt.lag_um is not none and @has_break_on(reel, through: doubt.since)
-}
-
-// Whether the sheet broke on this reel before `time`. A break that may have come on either side of
-// a turn-up is on both reels.
-pub spec fn Doubts.has_broken_before(self, reel: Reel, time: Time) -> Bool {
-  any until: Time {
-    @at(until) is some(doubt)
-      and doubt.is_break_after(reel.cut.time)
-      and doubt.is_on(reel)
-      and doubt.since < time
-  }
-}
-
-pub spec fn Doubts.has_broken(self, reel: Reel) -> Bool { @has_broken_before(reel, units.max_time) }
-
-// The start of the step in which the sheet first broke on this reel.
-pub fn Doubts.first_break(self, reel: Reel) -> Time? {
-  claim if @is_valid() and result is not none { @has_break_on(reel, units.max_time) }
-  claim every time: Time {
-    if @is_valid() {
-      @has_broken_before(reel, time) == (result is some(first) and first < time)
-    }
-  }
-
-  for row in @rows.all().after(reel.cut.time) {
-    doubt = row.value()
-    if reel.next is some(next) and doubt.since >= next.time { break }
-    if doubt.is_break_after(reel.cut.time) { return doubt.since }
-  }
-
-  none
-}
-
-pub spec fn Doubts.may_have_broken_before(self, reel: Reel, time: Time) -> Bool {
-  @has_broken_before(reel, time) or any until: Time {
-    @at(until) is some(doubt)
-      and doubt.may_hide_break()
-      and doubt.is_on(reel)
-      and doubt.since < time
-  }
-}
-
-// The start of the first step in which the sheet broke on this reel, or may have.
-pub fn Doubts.first_possible_break(self, reel: Reel) -> Time? {
-  claim every time: Time {
-    if @is_valid() {
-      @may_have_broken_before(reel, time) == (result is some(first) and first < time)
-    }
-  }
-
-  for row in @rows.all().after(reel.cut.time) {
-    doubt = row.value()
-    if reel.next is some(next) and doubt.since >= next.time { break }
-    if doubt.is_break_after(reel.cut.time) or doubt.may_hide_break() { return doubt.since }
-  }
-
-  none
-}
-
-// Whether this is a break, and the next reel was started partway through it.
-fn Doubt.is_break_at_end_of(self, reel: Reel) -> Bool {
-  @cause is :broke and reel.next is some(next) and next.time < @until
-}
-
-// The rest of a break that goes on past the reel's end overstates the next reel, and not this one.
-fn Doubt.part_on(self, reel: Reel, wound_to: Position) -> Doubt {
-  claim never panics
-  claim result == Doubt { ..self, overstated_um: result.overstated_um }
-  claim result == self
-    or (@is_break_at_end_of(reel)
-      and result.overstated_um >= max(min(@overstated_um, wound_to - @from), 0))
-
-  if not @is_break_at_end_of(reel) { return self }
-  on_reel_um = min(i128(wound_to) - @from, @overstated_um)
-  Doubt { ..self, overstated_um: Int(max(on_reel_um, 0)) }
-}
-
-// Whether a span casts doubt on all that this doubt does.
-spec fn Doubt.stands_for(self, doubt: Doubt) -> Bool {
-  @cause == doubt.cause and @since <= doubt.since and @from <= doubt.from
-}
-
-// Sums up a reel's doubts, which are added in order of time.
-type Tally {
-  spans: Map<Status, Doubt> = Map(),
-  overstated_um: Int = 0,
-  skipped_um: Int = 0,          // the part of that which the track skipped in breaks
-  broken_at: Position? = none,  // or the furthest that the reel has been unwound since
-} where overstated_um >= 0
-
-spec fn Tally.covers(self, doubt: Doubt) -> Bool {
-  @spans.get(doubt.cause) is some(span)
-    and span.stands_for(doubt)
-    and @overstated_um >= doubt.overstated_um
-}
-
-spec fn Tally.is_unbroken(self) -> Bool {
-  @broken_at is none
-    and @skipped_um == 0
-    and every cause: Status { @spans.get(cause)?.cause != Status.broke }
-}
-
-// No doubt has been dropped since `earlier`, and a broken reel has got no longer.
-spec fn Tally.extends(self, earlier: Tally) -> Bool {
-  (every doubt: Doubt {
-    if earlier.covers(doubt) { @covers(doubt) }
-  }) and if earlier.broken_at is some(was) { @broken_at is some(now) and now <= was }
-}
-
-fn Tally.add(edit self, doubt: Doubt) {
-  require doubt.overstated_um >= 0
-  claim @covers(doubt)
-  claim if (old self).is_unbroken() and doubt.cause is not :broke { @is_unbroken() }
-  claim @extends(old self)
-  claim @overstated_um == old @overstated_um + doubt.overstated_um
-  claim doubt.cause is :slipped
-    or (@spans.get(doubt.cause) is some(widened)
-      and widened.from <= doubt.from - old @overstated_um)
-
-  // Paper that's off the reel at a break is lost for good, and a guess may hide a break. By then,
-  // earlier doubts may have put the track ahead of the sheet.
-  from = if doubt.cause is :slipped { doubt.from } else { doubt.from - @overstated_um }
-  span = @spans.get(doubt.cause) else doubt
-  @spans[doubt.cause] = Doubt {
-    ..doubt,
-    since: min(span.since, doubt.since),
-    from: min(span.from, from),
-  }
-
-  if doubt.cause is :broke {
-    broke_at = doubt.from + doubt.reversal_um
-    @broken_at = min(@broken_at else broke_at, broke_at - @skipped_um)
-    @skipped_um += doubt.overstated_um - doubt.reversal_um
-  } else {
-    @may_have_unwound_to(doubt.from - doubt.reversal_um)
-  }
-
-  @overstated_um += doubt.overstated_um
-}
-
-// Once the sheet has broken, no winding makes up for paper that may have come off the reel.
-fn Tally.may_have_unwound_to(edit self, position: Position) {
-  claim identical(self, Tally { ..old self, spans: @spans })
-  claim @extends(old self)
-  claim if (old @spans).is_empty() { @spans.is_empty() }
-  claim if (old self).is_unbroken() { @is_unbroken() }
-  claim if @spans.get(:broke) is some(lost) { lost.from <= position - @overstated_um }
-
-  span = @spans.get(:broke) else return
-  @spans[:broke] = Doubt { ..span, from: min(span.from, position - @overstated_um) }
-}
-
-// The sheet is being threaded, so the reel isn't unwinding. But travel that a wheel didn't count
-// isn't taken to have been wound either, or it would hide that much of any later unwinding.
-fn Tally.add_threading(edit self, doubt: Doubt, lag_um: Int) {
-  claim @extends(old self) and @covers(Doubt { ..doubt, overstated_um: 0 })
-
-  @add(Doubt { ..doubt, overstated_um: 0, reversal_um: 0 })
-  (some(end), some(sure_to)) =
-    (@broken_at, @spans.get(:broke)?.from) else panic("the sheet has broken")
-
-  // A lag never takes off more than has been wound since the reel was at its shortest.
-  reached = doubt.reached()
-  @skipped_um += max(min(lag_um, reached - @skipped_um - end), 0)
-  @overstated_um += max(min(lag_um, reached - @overstated_um - sure_to), 0)
-}
-
-// Takes in the lows up to `time`, and returns the rest.
-fn Tally.unwind_through(edit self, lows: [Point], time: Time) -> [Point] {
-  claim @extends(old self)
-  claim if (old @broken_at) is none { identical(self, old self) }
-
-  reached = lows.partition_point(low => low.time <= time)
-  if @broken_at is some(end) and lows[..reached].min_by(low => low.position) is some(lowest) {
-    @broken_at = min(end, lowest.position - @skipped_um)
-    @may_have_unwound_to(lowest.position)
-  }
-
-  lows[reached..]
-}
-
-// If the sheet backed up in a doubt or after it, paper that was on the reel before may have come
-// off again.
-fn Tally.spans_at(self, wound_to: Position) -> List<Doubt> {
-  claim result.size == @spans.size
-  claim if @is_unbroken() {
-    every span in result { span.cause is not :broke }
-  }
-
-  claim every doubt: Doubt {
-    if @covers(doubt) {
-      any span in result {
-        span.stands_for(doubt) and span.from <= wound_to - doubt.overstated_um
-      }
-    }
-  }
-
-  surely_wound_to = wound_to - @overstated_um
-  @spans.values().map(span => Doubt { ..span, from: min(span.from, surely_wound_to) })
-}
-
-// `lows` are the points that the reel was unwound to, in order of time.
-pub fn Doubts.evidence(self, reel: Reel, wound_to: Position, lows: [Point]) -> Evidence {
-  claim result.start == reel.cut.position and result.wound_to == wound_to
-  claim result.finished == reel.next?.time
-    and result.is_end_known == (reel.next?.is_known else true)
-  claim reel.cut.is_known or not result.is_start_known
-
-  // No doubt is overlooked, whether it's before the turn-up, across it or after it.
-  claim every until: Time {
-    if @is_valid() and @at(until) is not none and until <= reel.cut.time {
-      result.earlier is some(last) and last.until >= until
-    }
-  }
-
-  claim every until: Time {
-    if @is_valid() and @at(until) is some(doubt) and doubt.is_on(reel) {
-      share = doubt.part_on(reel, wound_to)
-      (if doubt.since < reel.cut.time { not result.is_start_known })
-        and if doubt.since >= reel.cut.time or doubt.is_break_after(reel.cut.time) {
-          any span in result.during {
-            span.stands_for(share)
-              and (@is_threading(doubt, reel) or span.from <= wound_to - share.overstated_um)
-          }
-        }
-    }
-  }
-
-  // And none is made up.
-  claim if @is_valid() and result.earlier is some(last) {
-    @at(last.until) == last and last.until <= reel.cut.time
-  }
-
-  claim if @is_valid() and @has_none_on(reel) {
-    result.during.is_empty()
-      and result.is_start_known == reel.cut.is_known
-      and result.unbroken_to == wound_to
-  }
-
-  claim if @is_valid() and not @has_broken(reel) {
-    not result.has_break() and result.unbroken_to == wound_to
-  }
-
-  started = reel.cut.time
-  finished = reel.next?.time
-  var is_start_known = reel.cut.is_known, tally = Tally {}, later_lows = lows
-  spec var broke_until: Time = 0
-  for row in @rows.all().after(started) {
-    invariant reel.cut.is_known or not is_start_known
-    invariant every until: Time {
-      if @is_valid()
-          and @at(until) is some(seen)
-          and until > started
-          and not _rest.rows_left().has(until) {
-        (if seen.since < started { not is_start_known })
-          and if seen.since >= started or seen.is_break_after(started) {
-            tally.covers(seen.part_on(reel, wound_to))
-              or (@is_threading(seen, reel) and tally.covers(Doubt { ..seen, overstated_um: 0 }))
-          }
-      }
-    }
-
-    invariant if @is_valid() and tally.broken_at is not none {
-      (@at(broke_until) is some(seen) and seen.cause is :broke and seen.is_on(reel))
-        and every until: Time {
-          if _rest.rows_left().has(until) { broke_until < until }
-        }
-    }
-
-    invariant if @is_valid() and not @has_broken(reel) { tally.is_unbroken() }
-    invariant if @is_valid() and @has_none_on(reel) {
-      is_start_known == reel.cut.is_known
-        and tally.spans.is_empty()
-        and tally.broken_at is none
-        and tally.skipped_um == 0
-    }
-
-    doubt = row.value()
-    if finished is some(time) and doubt.since >= time { break }
-    if doubt.since < started { is_start_known = false }
-    if doubt.since >= started or doubt.is_break_after(started) {
-      later_lows = tally.unwind_through(later_lows, doubt.since)
-      if tally.broken_at is not none and doubt.lag_um is some(lag_um) {
-        prove if @is_valid() { broke_until <= doubt.since }
-        prove if @is_valid() { @is_threading(doubt, reel) }
-        is_cut_short = finished is some(time) and time < doubt.until
-        tally.add_threading(doubt, if is_cut_short { 0 } else { lag_um })
-      } else {
-        tally.add(doubt.part_on(reel, wound_to))
-        spec broke_until = if doubt.cause is :broke { doubt.until } else { broke_until }
-      }
-    }
-  }
-
-  _ = tally.unwind_through(later_lows, units.max_time)
-
-  Evidence {
-    is_start_known,
-    earlier: @last_through(started),
-    during: tally.spans_at(wound_to),
-    finished,
-    is_end_known: reel.next?.is_known else true,
-    start: reel.cut.position,
-    wound_to,
-    unbroken_to: min(tally.broken_at else wound_to, wound_to - tally.skipped_um),
   }
 }
 
@@ -609,70 +275,4 @@ pub fn Doubts.last_through(self, time: Time) -> Doubt? {
   }
 
   @rows.all().through(time).reversed().next()?.value()
-}
-
-// A defect's position is the sheet's travel between the reel's turn-up and when it was seen. So
-// it's certain if all of that was measured, and it then got to the reel with no doubt on the way.
-// The flaw may be anywhere within the tolerance, so that has to hold of all that paper.
-pub fn Evidence.status_of(self, defect: Defect, tolerance: Tolerance) -> Status {
-  spec margin = 1000 * tolerance.along_mm
-  claim (result is :certain)
-    == (@is_start_known
-      and @start + margin <= defect.position < @wound_to - margin
-      and (@earlier is none or (@earlier is some(doubt) and doubt.until <= defect.last_seen))
-      and (@finished is none or (@finished is some(time) and defect.last_seen <= time))
-      and every doubt in @during {
-        defect.position + margin < doubt.from and defect.last_seen <= doubt.since
-      })
-
-  // Paper that wasn't on the reel when the sheet broke is never said to be there.
-  claim every doubt in @during {
-    if doubt.cause is :broke and defect.position + margin >= doubt.from { result is :broke }
-  }
-
-  claim if result is :broke {
-    @has_break()
-      or (@earlier is some(doubt) and doubt.cause is :broke and defect.last_seen < doubt.until)
-  }
-
-  lowest = defect.position - tolerance.along_um()
-  highest = defect.position + tolerance.along_um()
-  var status: Status = if not @is_start_known {
-    :unknown_start
-  } else if lowest < @start or (highest >= @wound_to and @finished is not none) {
-    :unclear
-  } else if highest >= @wound_to {
-    :not_wound
-  } else {
-    :certain
-  }
-
-  if @earlier is some(doubt) and defect.last_seen < doubt.until {
-    status = worse(status, doubt.cause)
-  }
-
-  // Paper that has been cut off can't pass a scanner again.
-  if @finished is some(time) and defect.last_seen > time { status = worse(status, :unclear) }
-
-  worst = @during
-    .filter(doubt => highest >= doubt.from or defect.last_seen > doubt.since)
-    .max_by(doubt => doubt.cause.code)
-  if worst is some(doubt) { worse(status, doubt.cause) } else { status }
-}
-
-// How certain the reel's length is.
-pub fn Evidence.status(self, tolerance: Tolerance) -> Status {
-  claim (result is :certain)
-    == (@during.is_empty()
-      and @is_start_known
-      and @is_end_known
-      and (@finished is none or @wound_to - @start > 2000 * tolerance.along_mm))
-  claim (result is :broke) == @has_break()
-
-  if @during.max_by(doubt => doubt.cause.code) is some(doubt) { return doubt.cause }
-  if not @is_start_known { return :unknown_start }
-
-  // A reel that began and ended in one stop suggests a stalled wheel.
-  is_empty = @finished is not none and @wound_to - @start <= 2 * tolerance.along_um()
-  if @is_end_known and not is_empty { :certain } else { :unclear }
 }

@@ -1,6 +1,7 @@
 // Answers questions about a reel.
+import ./breaks
 import ./defects { Defect, Place }
-import ./doubts { Evidence }
+import ./evidence { Evidence }
 import ./reels { Reel, ReelNumber }
 import ./refusal { Refusal }
 import ./scrap
@@ -39,7 +40,7 @@ pub fn summary(state: State, setup: Setup, number: ReelNumber?) -> Summary fails
   claim if state.is_valid()
       and succeeds
       and state.reels.reel(number else state.reels.current()) returns asked {
-    (result.status is :broke) == state.doubts.has_broken(asked)
+    (result.status is :broke) == breaks.has_broken(state.doubts, asked)
       and if result.status is not :broke and asked.next is some(next) {
         result.length_um == max(next.position - asked.cut.position, 0)
       }
@@ -73,7 +74,7 @@ fn end_of(state: State, reel: Reel) -> Point fails Refusal {
 }
 
 pub fn evidence_on(state: State, reel: Reel) -> Evidence fails Refusal {
-  state.doubts.evidence(reel, end_of(state, reel).position, state.reversals.lows(reel))
+  Evidence(state.doubts, reel, end_of(state, reel).position, state.reversals.lows(reel))
 }
 
 // A defect's `position_um` is from the start of its reel, at the core.

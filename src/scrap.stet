@@ -1,5 +1,6 @@
 // Which reel a defect is listed on. That's the one that holds its position, unless its paper was
 // unwound after a break and thrown away. Later reels then take up the same stretch of the track.
+import ./breaks
 import ./defects { Defect }
 import ./reels { Reel, ReelNumber }
 import ./setup { Tolerance }
@@ -51,7 +52,7 @@ spec fn Scrap.is_from(self, state: State, reel: Reel) -> Bool {
     and any until: Time {
       state.reversals.at(until) is some(reversal)
         and reversal.is_on(reel)
-        and state.doubts.has_broken_before(reel, until)
+        and breaks.has_broken_before(state.doubts, reel, until)
         and @to == reversal.top
         and @from < @to
         and @until == min(until, next.time)
@@ -191,7 +192,7 @@ fn scraps_of(state: State, reel: Reel) -> List<Scrap> {
   past_end = state.reversals.on(reel).filter(reversal => reversal.top > next.position)
   if past_end.is_empty() { return [] }
 
-  broke_at = state.doubts.first_break(reel) else return []
+  broke_at = breaks.first(state.doubts, reel, :shown) else return []
   past_end.filter(reversal => reversal.to.time > broke_at).map(reversal => Scrap {
     reel: reel.cut.reel,
     from: next.position,
@@ -207,7 +208,7 @@ spec fn is_unwound_since(state: State, tolerance: Tolerance, reel: Reel, time: T
     state.reversals.at(until) is some(reversal)
       and reversal.is_on(reel)
       and reversal.top - reversal.to.position > 1000 * tolerance.along_mm
-      and state.doubts.may_have_broken_before(reel, until)
+      and breaks.may_have_broken_before(state.doubts, reel, until)
       and time <= min(until, next.time)
   }
 }
@@ -276,6 +277,6 @@ fn last_unwinding_on(state: State, tolerance: Tolerance, reel: Reel) -> Time? {
     .filter(reversal => reversal.top - reversal.to.position > tolerance.along_um())
     .max_by(reversal => reversal.to.time)
 
-  broke_at = try state.doubts.first_possible_break(reel)
+  broke_at = try breaks.first(state.doubts, reel, :possible)
   if last.to.time > broke_at { min(last.to.time, next.time) } else { none }
 }

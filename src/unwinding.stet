@@ -1,4 +1,5 @@
 // Lists a finished reel's defects as the crew meets them, from the outside in.
+import ./breaks
 import ./defects { Defect, Place }
 import ./queries { Listed, page_size }
 import ./reels { Cut, Reel, ReelNumber }
@@ -99,7 +100,7 @@ pub fn from_outside(state: State, setup: Setup, number: ReelNumber, after: Place
       and asked.next is some(next) {
     every item in result.defects {
       item.is_honest(state, setup, asked, next.time)
-        and if state.doubts.has_broken(asked) {
+        and if breaks.has_broken(state.doubts, asked) {
           item.defect.status is :broke
         } else {
           item.distance_um == max(next.position - asked.cut.position, 0) - item.defect.position_um
@@ -165,7 +166,7 @@ pub fn from_found(
   }
 
   // On a broken reel, all the paper that may not have been wound is `broke` already.
-  is_broken = state.doubts.first_break(reel) is not none
+  is_broken = breaks.first(state.doubts, reel, :shown) is not none
   overstated_um = if is_broken {
     0
   } else {
@@ -197,7 +198,7 @@ spec fn Counted.is_from(self, state: State, setup: Setup, reel: Reel, origin: Or
     and if origin.time == reel.next?.time
         and origin.status is :certain
         and origin.found is none
-        and not state.doubts.has_broken(reel) {
+        and not breaks.has_broken(state.doubts, reel) {
           @ignores_earlier_doubts(state, setup, reel)
         }
 }
