@@ -5,10 +5,7 @@ import ./units { Time }
 
 pub spec fn has_break_on(doubts: Doubts, reel: Reel, through: Time) -> Bool {
   any until: Time {
-    until <= through
-      and doubts.at(until) is some(doubt)
-      and doubt.cause is :broke
-      and doubt.is_on(reel)
+    until <= through and doubts.at(until) is some(doubt) and doubt.is_break() and doubt.is_on(reel)
   }
 }
 
@@ -30,7 +27,7 @@ pub spec fn has_broken(doubts: Doubts, reel: Reel) -> Bool {
 pub spec fn may_have_broken_before(doubts: Doubts, reel: Reel, time: Time) -> Bool {
   has_broken_before(doubts, reel, time) or any until: Time {
     doubts.at(until) is some(doubt)
-      and doubt.may_hide_break()
+      and doubt.hides_break
       and doubt.is_on(reel)
       and doubt.since < time
   }
@@ -57,7 +54,7 @@ pub fn first(doubts: Doubts, reel: Reel, which: Which) -> Time? {
   for row in doubts.rows.all().after(reel.cut.time) {
     doubt = row.value()
     if reel.next is some(next) and doubt.since >= next.time { break }
-    if doubt.is_break_after(reel.cut.time) or (which is :possible and doubt.may_hide_break()) {
+    if doubt.is_break_after(reel.cut.time) or (which is :possible and doubt.hides_break) {
       return doubt.since
     }
   }

@@ -1,10 +1,23 @@
 // Saves the steps of the track that can't be trusted.
 import server/store
+import ./old_rows { DoubtV1 }
 import ./reels { Reel, ReelNumber }
 import ./setup { Setup }
-import ./statuses { Cause, Status }
+import ./statuses { Severity }
 import ./track { Point }
 import ./units { Position, Time }
+
+pub type Cause =
+  // Wheels disagree. If none counted backward, `lag_um` is how far they fell behind the track.
+  | slip(lag_um: Int?)
+  // The travel was guessed or rounded too far, or it's a stop that a scanner can't vouch for.
+  | guess
+  // The track only backed up past a cut. Correcting the turn-up of the reel that was the newest
+  // when that was found may lift the doubt.
+  | overrun(newest: ReelNumber)
+  // The track skipped `gap_um`, which no wheel counts. The reading that showed the break needn't be
+  // at the step's end.
+  | sheet_break(gap_um: Int, shown_at: Time)
 
 pub data Doubt {
   since: Time,
@@ -15,24 +28,37 @@ pub data Doubt {
 
   // The part of that which only allows for the sheet having backed up, or for a break, done so
   // first.
-  reversal_um: Int = 0,
+  reversal_um: Int,
 
-  // For a break, how far the track skipped. No wheel counts that.
-  gap_um: Int = 0,
-
-  // For a slip in which no wheel counted backward, how far wheels fell behind the track.
-  lag_um: Int? = none,
-
-  // If the step is only in doubt for backing up past a cut, the newest reel when that was found.
-  // Correcting that reel's turn-up may lift the doubt.
-  overrun: ReelNumber? = none,
-
-  // For a break, the time of the reading that showed it, which needn't be at the step's end.
-  shown_at: Time = units.max_time,
-
-  // Whether a break would explain it too. None is for a doubt that was saved without saying.
-  hides_break: Bool? = none,
+  hides_break: Bool,  // whether a break that no count showed would explain it too
 }
+
+pub Doubt is store.Row {
+  version = 2
+  fn upgrade(take old: DoubtV1) -> Doubt { old.upgraded() }
+}
+
+pub fn Doubt.severity(self) -> Severity {
+  match @cause {
+    :slip(_) => :slipped
+    :guess | :overrun(_) => :unclear
+    :sheet_break(_, _) => :broke
+  }
+}
+
+pub fn Doubt.is_break(self) -> Bool { @cause is :sheet_break(_, _) }
+
+pub fn Doubt.is_overrun(self) -> Bool { @cause is :overrun(_) }
+
+// Whether it's a break that may have come after this time.
+pub fn Doubt.is_break_after(self, time: Time) -> Bool {
+  claim result == (@cause is :sheet_break(_, shown_at) and time < max(shown_at, @since + 1))
+
+  @cause is :sheet_break(_, shown_at) and (time <= @since or time < shown_at)
+}
+
+// The furthest that the track got in this step.
+pub fn Doubt.reached(self) -> Position { @from + @overstated_um - @reversal_um }
 
 // Each row is one step of the track, under the time that it ends. So rows never overlap.
 pub type Doubts { pub readonly rows: store.Table<Time, Doubt, store.OnDisk> = store.Table() }
@@ -46,10 +72,7 @@ pub spec fn Doubts.at(self, until: Time) -> Doubt? { @rows.row(until) }
 pub spec fn Doubts.is_valid(self) -> Bool {
   (every until: Time {
     if @at(until) is some(doubt) {
-      doubt.since < doubt.until
-        and doubt.until == until
-        and doubt.overstated_um >= 0
-        and (doubt.overrun is none or doubt.cause is :unclear)
+      doubt.since < doubt.until and doubt.until == until and doubt.overstated_um >= 0
     }
   })
     and every until: Time, later: Time {
@@ -69,7 +92,7 @@ pub spec fn Doubts.extends(self, earlier: Doubts) -> Bool {
 // The same, apart from the overruns that were found while this reel was the newest.
 pub spec fn Doubts.extends_but_overruns(self, earlier: Doubts, reel: ReelNumber) -> Bool {
   every until: Time {
-    if earlier.at(until) is some(was) and was.overrun != reel {
+    if earlier.at(until) is some(was) and was.cause != Cause.overrun(reel) {
       @at(until) is some(now) and now.includes(was)
     }
   }
@@ -77,12 +100,14 @@ pub spec fn Doubts.extends_but_overruns(self, earlier: Doubts, reel: ReelNumber)
 
 spec fn Doubt.includes(self, other: Doubt) -> Bool {
   @since == other.since
-    and @cause.code >= other.cause.code
+    and @severity().code >= other.severity().code
     and @from <= other.from
     and @overstated_um >= other.overstated_um
-    and (if other.overrun is none { @overrun is none })
-    and (if other.cause is :broke { @shown_at >= other.shown_at })
-    and if other.may_hide_break() { @may_hide_break() }
+    and (if @is_overrun() { other.is_overrun() })
+    and (if other.cause is :sheet_break(_, was_at) {
+      @cause is :sheet_break(_, shown_at) and shown_at >= was_at
+    })
+    and if other.hides_break { @hides_break }
 }
 
 spec fn Doubt.is_about(self, from: Point, to: Point) -> Bool {
@@ -91,18 +116,18 @@ spec fn Doubt.is_about(self, from: Point, to: Point) -> Bool {
 
 // The sheet broke in this step. `gap_um` is the part of it that the track skipped.
 pub fn broken(from: Point, to: Point, shown_at: Time, gap_um: Int = 0) -> Doubt {
-  claim result.is_about(from, to) and result.cause is :broke
+  claim result.is_about(from, to) and result.is_break()
   claim result.from <= to.position - gap_um and to.position - result.overstated_um == result.from
 
   lowest = min(from.position, to.position - gap_um)
   Doubt {
     since: from.time,
     until: to.time,
-    cause: :broke,
+    cause: :sheet_break(gap_um, shown_at),
     from: lowest,
     overstated_um: to.position - lowest,
-    gap_um,
-    shown_at,
+    reversal_um: 0,
+    hides_break: false,
   }
 }
 
@@ -132,70 +157,73 @@ pub fn unmeasured(
   }
 }
 
-// The furthest that the track got in this step.
-pub fn Doubt.reached(self) -> Position { @from + @overstated_um - @reversal_um }
-
-// Whether it's a break that may have come after this time.
-pub fn Doubt.is_break_after(self, time: Time) -> Bool {
-  claim result == (@cause is :broke and time < max(@shown_at, @since + 1))
-
-  @cause is :broke and (time <= @since or time < @shown_at)
-}
-
-pub fn Doubt.may_hide_break(self) -> Bool {
-  @hides_break else (@cause is :unclear and @overrun is none)
-}
-
 // Adds another doubt about the same step.
 fn Doubt.widened_by(self, other: Doubt) -> Doubt {
-  claim result.until == @until and result.includes(self) and result.cause.code >= other.cause.code
-  claim @since != other.since or @cause is :broke or result.includes(other)
+  require other.since == @since, other.until == @until
+  claim result.until == @until and result.includes(self)
+  claim result.severity().code >= other.severity().code
+  claim @is_break() or result.includes(other)
 
-  if @cause is :broke {
-    if other.cause is :broke {
-      return Doubt { ..self, shown_at: max(@shown_at, other.shown_at) }
-    }
+  if @is_break() { return @break_widened_by(other) }
 
-    // The wheels are bound to disagree with the track in a break.
-    if other.overrun is none { return self }
-
-    // A correction can bring an overrun late, and it loses as much as if it had come first.
-    more_um = max(other.overstated_um - @overstated_um, 0)
-    return Doubt {
-      ..self,
-      from: @from - more_um,
-      overstated_um: @overstated_um + more_um,
-      reversal_um: @reversal_um + more_um,
+  // Paper that may have been off the reel when the sheet broke is lost for good.
+  wider = if other.is_break() {
+    other.losing(@overstated_um)
+  } else {
+    Doubt {
+      ..other,
+      cause: @cause.joined_with(other.cause),
+      overstated_um: max(@overstated_um, other.overstated_um),
+      reversal_um: max(@reversal_um, other.reversal_um),
     }
   }
 
-  // Paper that may have been off the reel when the sheet broke is lost for good.
-  overstated_um = max(@overstated_um, other.overstated_um)
-  lost_um = if other.cause is :broke { overstated_um - other.overstated_um } else { 0 }
+  Doubt { ..wider, from: min(@from, wider.from), hides_break: @hides_break or other.hides_break }
+}
+
+fn Doubt.break_widened_by(self, other: Doubt) -> Doubt {
+  match (@cause, other.cause) {
+    (:sheet_break(gap_um, shown_at), :sheet_break(_, also_at)) => Doubt {
+      ..self,
+      cause: :sheet_break(gap_um, max(shown_at, also_at)),
+    }
+    // A correction can bring an overrun late, and it loses as much as if it had come first.
+    (_, :overrun(_)) => @losing(other.overstated_um)
+    // The wheels are bound to disagree with the track in a break.
+    else => self
+  }
+}
+
+// Has a break overstate the travel by at least this much, as if the sheet had backed up first.
+fn Doubt.losing(self, overstated_um: Int) -> Doubt {
+  more_um = max(overstated_um - @overstated_um, 0)
   Doubt {
     ..self,
-    cause: if other.cause.code > @cause.code { other.cause } else { @cause },
-    from: min(@from, other.from - lost_um),
-    overstated_um,
-    reversal_um: if other.cause is :broke { lost_um } else { max(@reversal_um, other.reversal_um) },
-    gap_um: other.gap_um,
-    lag_um: if @lag_um is some(lag) and other.lag_um is some(more) { lag + more } else { none },
-    overrun: if other.overrun is none { none } else { @overrun },
-    shown_at: other.shown_at,
-    hides_break: @may_hide_break() or other.may_hide_break(),
+    from: @from - more_um,
+    overstated_um: @overstated_um + more_um,
+    reversal_um: @reversal_um + more_um,
+  }
+}
+
+// The cause of a step that's in doubt for two, neither of which is a break.
+fn Cause.joined_with(self, other: Cause) -> Cause {
+  match (self, other) {
+    (:slip(some(lag_um)), :slip(some(more_um))) => :slip(lag_um + more_um)
+    (:slip(_), :slip(_)) => :slip(none)
+    (:overrun(_), :overrun(_)) => self
+    else => :guess
   }
 }
 
 pub fn Doubts.add(edit self, doubt: Doubt) {
   require doubt.since < doubt.until, doubt.overstated_um >= 0
-  require doubt.overrun is none or doubt.cause is :unclear
   claim if (old self).is_valid() { @is_valid() and @extends(old self) }
   claim if (old self).is_valid() {
     @at(doubt.until) is some(kept)
       and kept.since == doubt.since
-      and ((old self).at(doubt.until)?.cause == Status.broke or kept.includes(doubt))
-      and kept.cause.code >= doubt.cause.code
-      and if doubt.overrun is none { kept.overrun is none }
+      and (((old self).at(doubt.until) is some(was) and was.is_break()) or kept.includes(doubt))
+      and kept.severity().code >= doubt.severity().code
+      and if kept.is_overrun() { doubt.is_overrun() }
   }
 
   if @rows.all().after(doubt.since).next()?.value() is some(known) and known.since < doubt.until {
@@ -215,17 +243,19 @@ pub fn Doubts.add(edit self, doubt: Doubt) {
 pub fn Doubts.lift_overruns(edit self, reel: ReelNumber, since: Time) {
   claim every until: Time {
     was = (old self).at(until)
-    @at(until) == if until > since and was?.overrun == reel { none } else { was }
+    @at(until) == if until > since and was?.cause == Cause.overrun(reel) { none } else { was }
   }
 
   var lifted = List<Time>()
   for row in @rows.all().after(since) {
     invariant every until: Time {
       lifted.has(until)
-        == (until > since and @at(until)?.overrun == reel and not _rest.rows_left().has(until))
+        == (until > since
+          and @at(until)?.cause == Cause.overrun(reel)
+          and not _rest.rows_left().has(until))
     }
 
-    if row.value().overrun == reel { lifted.push(row.key()) }
+    if row.value().cause == Cause.overrun(reel) { lifted.push(row.key()) }
   }
 
   for done, time in lifted {
@@ -239,7 +269,7 @@ pub fn Doubts.lift_overruns(edit self, reel: ReelNumber, since: Time) {
 
 // Overruns don't count, so that the track never depends on a turn-up that may be corrected.
 pub fn Doubts.is_measured_after(self, time: Time) -> Bool {
-  @rows.all().after(time).all(row => row.value().overrun is not none)
+  @rows.all().after(time).all(row => row.value().is_overrun())
 }
 
 // How far the track skipped for breaks in this time.
@@ -248,8 +278,9 @@ pub fn Doubts.gaps_um(self, since: Time, until: Time) -> Int {
   for row in @rows.all().after(since) {
     doubt = row.value()
     if doubt.since >= until { break }
+    :sheet_break(gap_um, _) = doubt.cause else continue
     overlap = min(until, doubt.until) - max(since, doubt.since)
-    total_um += Int(i128(doubt.gap_um) * overlap / (doubt.until - doubt.since))
+    total_um += Int(i128(gap_um) * overlap / (doubt.until - doubt.since))
   }
 
   total_um

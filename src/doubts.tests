@@ -1,5 +1,6 @@
 import ./helpers { Bench, far, near, two_scanners }
 import ./setup { Setup }
+import ./statuses { Status }
 
 test "a defect is certain once it's on the reel" {
   var bench = Bench { flaws: [(99_000, 1), (100_000, 1)] }
@@ -493,11 +494,4 @@ test "a break in a silence of every scanner ends the reel, whichever comes back 
   }
 
   expect bench.answer(1).length == (100_000, :broke)
-}
-
-test "an unclear step that was saved without saying is taken to hide a break, unless it's an overrun" {
-  saved = Doubt { since: 0, until: 1, cause: :unclear, from: 0, overstated_um: 0 }
-  expect saved.may_hide_break()
-  expect not Doubt { ..saved, overrun: 1 }.may_hide_break()
-  expect not Doubt { ..saved, cause: :slipped }.may_hide_break()
 }

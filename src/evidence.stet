@@ -4,24 +4,24 @@ import ./defects { Defect }
 import ./doubts { Doubt, Doubts }
 import ./reels { Reel }
 import ./setup { Tolerance }
-import ./statuses { Cause, Status, worse }
+import ./statuses { Severity, Status, worse }
 import ./track { Point }
 import ./units { Position, Time }
 
-// All of a reel's doubts that have one cause: when the first began, and the first paper that any
+// All of a reel's doubts that have one severity: when the first began, and the first paper that any
 // of them reaches.
-pub data Span { cause: Cause, since: Time, from: Position }
+pub data Span { severity: Severity, since: Time, from: Position }
 
 // Whether it casts doubt on all that this doubt does.
 spec fn Span.stands_for(self, doubt: Doubt) -> Bool {
-  @cause == doubt.cause and @since <= doubt.since and @from <= doubt.from
+  @severity == doubt.severity() and @since <= doubt.since and @from <= doubt.from
 }
 
 // All that bears on how certain the positions on one reel are.
 pub data Evidence {
   is_start_known: Bool,
   earlier: Doubt?,     // the last doubt before the reel's turn-up
-  during: List<Span>,  // one for each cause on this reel
+  during: List<Span>,  // one for each severity on this reel
   finished: Time?,
   is_end_known: Bool,
   start: Position,
@@ -30,17 +30,17 @@ pub data Evidence {
 }
 
 pub spec fn Evidence.has_break(self) -> Bool {
-  any span in @during { span.cause is :broke }
+  any span in @during { span.severity is :broke }
 }
 
 // Whether it's only that wheels disagree as they stand or run forward, after this reel's break.
 spec fn is_threading(doubts: Doubts, doubt: Doubt, reel: Reel) -> Bool {
-  doubt.lag_um is not none and has_break_on(doubts, reel, through: doubt.since)
+  doubt.cause is :slip(some(_)) and has_break_on(doubts, reel, through: doubt.since)
 }
 
 // Whether this is a break, and the next reel was started partway through it.
 fn is_break_at_end_of(doubt: Doubt, reel: Reel) -> Bool {
-  doubt.cause is :broke and reel.next is some(next) and next.time < doubt.until
+  doubt.is_break() and reel.next is some(next) and next.time < doubt.until
 }
 
 // The rest of a break that goes on past the reel's end overstates the next reel, and not this one.
@@ -65,7 +65,7 @@ type Tally {
 } where overstated_um >= 0
 
 spec fn Tally.covers(self, doubt: Doubt) -> Bool {
-  @spans.get(doubt.cause) is some(span)
+  @spans.get(doubt.severity()) is some(span)
     and span.stands_for(doubt)
     and @overstated_um >= doubt.overstated_um
 }
@@ -73,7 +73,7 @@ spec fn Tally.covers(self, doubt: Doubt) -> Bool {
 spec fn Tally.is_unbroken(self) -> Bool {
   @broken_at is none
     and @skipped_um == 0
-    and every cause: Status { @spans.get(cause)?.cause != Status.broke }
+    and every severity: Status { @spans.get(severity)?.severity != Status.broke }
 }
 
 // No doubt has been dropped since `earlier`, and a broken reel has got no longer.
@@ -86,24 +86,24 @@ spec fn Tally.extends(self, earlier: Tally) -> Bool {
 fn Tally.add(edit self, doubt: Doubt) {
   require doubt.overstated_um >= 0
   claim @covers(doubt)
-  claim if (old self).is_unbroken() and doubt.cause is not :broke { @is_unbroken() }
+  claim if (old self).is_unbroken() and not doubt.is_break() { @is_unbroken() }
   claim @extends(old self)
   claim @overstated_um == old @overstated_um + doubt.overstated_um
-  claim doubt.cause is :slipped
-    or (@spans.get(doubt.cause) is some(widened)
+  claim doubt.cause is :slip(_)
+    or (@spans.get(doubt.severity()) is some(widened)
       and widened.from <= doubt.from - old @overstated_um)
 
   // Paper that's off the reel at a break is lost for good, and a guess may hide a break. By then,
   // earlier doubts may have put the track ahead of the sheet.
-  from = if doubt.cause is :slipped { doubt.from } else { doubt.from - @overstated_um }
-  span = @spans.get(doubt.cause)
-  @spans[doubt.cause] = Span {
-    cause: doubt.cause,
+  from = if doubt.cause is :slip(_) { doubt.from } else { doubt.from - @overstated_um }
+  span = @spans.get(doubt.severity())
+  @spans[doubt.severity()] = Span {
+    severity: doubt.severity(),
     since: min(span?.since else doubt.since, doubt.since),
     from: min(span?.from else from, from),
   }
 
-  if doubt.cause is :broke {
+  if doubt.is_break() {
     broke_at = doubt.from + doubt.reversal_um
     @broken_at = min(@broken_at else broke_at, broke_at - @skipped_um)
     @skipped_um += doubt.overstated_um - doubt.reversal_um
@@ -160,7 +160,7 @@ fn Tally.unwind_through(edit self, lows: [Point], time: Time) -> [Point] {
 fn Tally.spans_at(self, wound_to: Position) -> List<Span> {
   claim result.size == @spans.size
   claim if @is_unbroken() {
-    every span in result { span.cause is not :broke }
+    every span in result { span.severity is not :broke }
   }
 
   claim every doubt: Doubt {
@@ -238,7 +238,7 @@ pub fn Evidence.new(doubts: Doubts, reel: Reel, wound_to: Position, lows: [Point
     }
 
     invariant if doubts.is_valid() and tally.broken_at is not none {
-      (doubts.at(broke_until) is some(seen) and seen.cause is :broke and seen.is_on(reel))
+      (doubts.at(broke_until) is some(seen) and seen.is_break() and seen.is_on(reel))
         and every until: Time {
           if _rest.rows_left().has(until) { broke_until < until }
         }
@@ -257,14 +257,14 @@ pub fn Evidence.new(doubts: Doubts, reel: Reel, wound_to: Position, lows: [Point
     if doubt.since < started { is_start_known = false }
     if doubt.since >= started or doubt.is_break_after(started) {
       later_lows = tally.unwind_through(later_lows, doubt.since)
-      if tally.broken_at is not none and doubt.lag_um is some(lag_um) {
+      if tally.broken_at is not none and doubt.cause is :slip(some(lag_um)) {
         prove if doubts.is_valid() { broke_until <= doubt.since }
         prove if doubts.is_valid() { is_threading(doubts, doubt, reel) }
         is_cut_short = finished is some(time) and time < doubt.until
         tally.add_threading(doubt, if is_cut_short { 0 } else { lag_um })
       } else {
         tally.add(part_on(doubt, reel, wound_to))
-        spec broke_until = if doubt.cause is :broke { doubt.until } else { broke_until }
+        spec broke_until = if doubt.is_break() { doubt.until } else { broke_until }
       }
     }
   }
@@ -299,12 +299,12 @@ pub fn Evidence.status_of(self, defect: Defect, tolerance: Tolerance) -> Status 
 
   // Paper that wasn't on the reel when the sheet broke is never said to be there.
   claim every span in @during {
-    if span.cause is :broke and defect.position + margin >= span.from { result is :broke }
+    if span.severity is :broke and defect.position + margin >= span.from { result is :broke }
   }
 
   claim if result is :broke {
     @has_break()
-      or (@earlier is some(doubt) and doubt.cause is :broke and defect.last_seen < doubt.until)
+      or (@earlier is some(doubt) and doubt.is_break() and defect.last_seen < doubt.until)
   }
 
   lowest = defect.position - tolerance.along_um()
@@ -320,7 +320,7 @@ pub fn Evidence.status_of(self, defect: Defect, tolerance: Tolerance) -> Status 
   }
 
   if @earlier is some(doubt) and defect.last_seen < doubt.until {
-    status = worse(status, doubt.cause)
+    status = worse(status, doubt.severity())
   }
 
   // Paper that has been cut off can't pass a scanner again.
@@ -328,8 +328,8 @@ pub fn Evidence.status_of(self, defect: Defect, tolerance: Tolerance) -> Status 
 
   worst = @during
     .filter(span => highest >= span.from or defect.last_seen > span.since)
-    .max_by(span => span.cause.code)
-  if worst is some(span) { worse(status, span.cause) } else { status }
+    .max_by(span => span.severity.code)
+  if worst is some(span) { worse(status, span.severity) } else { status }
 }
 
 // How certain the reel's length is.
@@ -341,7 +341,7 @@ pub fn Evidence.status(self, tolerance: Tolerance) -> Status {
       and (@finished is none or @wound_to - @start > 2000 * tolerance.along_mm))
   claim (result is :broke) == @has_break()
 
-  if @during.max_by(span => span.cause.code) is some(span) { return span.cause }
+  if @during.max_by(span => span.severity.code) is some(span) { return span.severity }
   if not @is_start_known { return :unknown_start }
 
   // A reel that began and ended in one stop suggests a stalled wheel.

@@ -3,7 +3,7 @@ import server/saved_state
 import server/store
 import ./backlog { Backlog, Entry }
 import ./defects { Defects }
-import ./doubts { Doubt, Doubts }
+import ./doubts { Doubts }
 import ./drift { Drifts }
 import ./handovers { Handovers, Leader }
 import ./reels { ReelNumber, Reels }
@@ -228,7 +228,7 @@ fn State.follow(edit self, setup: Setup, wheel: Leader, step: Step, candidates: 
 
   // A guess is always marked. Otherwise, while one scanner leads, the track moves just as it does.
   claim if (old self).is_valid() and not step.verdict.is_measured {
-    @doubts.at(step.until) is some(doubt) and doubt.overrun is none
+    @doubts.at(step.until) is some(doubt) and not doubt.is_overrun()
   }
 
   claim every last: Point {
@@ -269,7 +269,7 @@ fn State.follow(edit self, setup: Setup, wheel: Leader, step: Step, candidates: 
 
     is_guess = not is_measured and not step.is_sudden_break(setup)
     if is_guess {
-      @doubts.add(doubts.unmeasured(setup, start, @track_end(), :unclear))
+      @doubts.add(doubts.unmeasured(setup, start, @track_end(), :guess))
     }
 
     if shown_at is some(time) {
@@ -318,7 +318,7 @@ fn State.follow_measured(edit self, setup: Setup, wheel: Leader, step: Step) {
   shift_um = @handovers.lead(setup.tolerance, wheel, step, start, to)
   @track.extend(step, correction_um + (shift_um else 0))
   if shift_um is none and not is_starting_up {
-    @doubts.add(doubts.unmeasured(setup, start, @track_end(), :unclear))
+    @doubts.add(doubts.unmeasured(setup, start, @track_end(), :guess))
   }
 }
 
@@ -466,14 +466,13 @@ fn State.doubt_slip(edit self, setup: Setup, step: Step, lag_um: Int?) {
     hides_break = is_silence_of_all(setup, from, to)
       or (step.is_silence(setup) and to.position <= from.position)
 
-    var doubt = doubts.unmeasured(setup, from, to, :slipped, hides_break: hides_break)
+    var share_um: Int? = none
     if left_um is some(left) {
       share = if to.time < until { min(left, to.position - from.position) } else { left }
-      doubt.lag_um = share
-      left_um = left - share
+      (share_um, left_um) = (some(share), some(left - share))
     }
 
-    @doubts.add(doubt)
+    @doubts.add(doubts.unmeasured(setup, from, to, :slip(share_um), hides_break: hides_break))
   })
 }
 
@@ -484,7 +483,7 @@ fn State.doubt_silences(edit self, setup: Setup, since: Time, until: Time) {
 
   @track.each_step(since, until, (from, to) => {
     if is_silence_of_all(setup, from, to) {
-      @doubts.add(doubts.unmeasured(setup, from, to, :unclear, hides_break: true))
+      @doubts.add(doubts.unmeasured(setup, from, to, :guess, hides_break: true))
     }
   })
 }
@@ -502,7 +501,7 @@ fn State.doubt_stops(edit self, setup: Setup, since: Time, until: Time) {
     for edge in [stop.from.time, stop.until] {
       @track.each_step(max(edge - 1, 0), min(edge + 1, units.max_time), (from, to) => {
         stopped_for = max(stop.until - to.time, 0)
-        @doubts.add(doubts.unmeasured(setup, from, to, :unclear, stopped_for, hides_break: true))
+        @doubts.add(doubts.unmeasured(setup, from, to, :guess, stopped_for, hides_break: true))
       })
     }
   }
@@ -518,10 +517,7 @@ fn State.doubt_overruns(edit self, setup: Setup, since: Time) {
     if to.position >= from.position { return }
     cut = @reels.cut_before(to.time)
     if cut.is_known and to.position < cut.position - setup.tolerance.along_um() <= from.position {
-      @doubts.add(Doubt {
-        ..doubts.unmeasured(setup, from, to, :unclear),
-        overrun: @reels.newest(),
-      })
+      @doubts.add(doubts.unmeasured(setup, from, to, :overrun(@reels.newest())))
     }
   })
 }

@@ -10,7 +10,8 @@ pub table Status | code: u8 {
   broke          | 5  // It's past a break, and may never have been wound.
 }
 
-pub type Cause = Status where it is :slipped | :unclear | :broke
+// The statuses that a doubt can give.
+pub type Severity = Status where it is :slipped | :unclear | :broke
 
 pub fn worse(a: Status, b: Status) -> Status {
   if a.code >= b.code { a } else { b }

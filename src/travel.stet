@@ -15,9 +15,9 @@ fn is_between(doubt: Doubt, a: Time, b: Time) -> Bool {
   a != b and doubt.since < max(a, b) and doubt.until > min(a, b)
 }
 
-spec fn has_between(doubts: Doubts, cause: Status, a: Time, b: Time) -> Bool {
+spec fn has_between(doubts: Doubts, severity: Status, a: Time, b: Time) -> Bool {
   any until: Time {
-    doubts.at(until) is some(doubt) and doubt.cause == cause and is_between(doubt, a, b)
+    doubts.at(until) is some(doubt) and doubt.severity() == severity and is_between(doubt, a, b)
   }
 }
 
@@ -38,9 +38,9 @@ pub fn worst_between(doubts: Doubts, origin: Time, times: [Time]) -> List<Status
   latest = max(times.max() else origin, origin)
   nearest = nearest_to(doubts, origin, earliest, latest)
   prove every time in times {
-    every cause: Status {
+    every severity: Status {
       if doubts.is_valid() {
-        has_between(doubts, cause, origin, time) == has_among(nearest, cause, origin, time)
+        has_between(doubts, severity, origin, time) == has_among(nearest, severity, origin, time)
       }
     }
   }
@@ -48,14 +48,15 @@ pub fn worst_between(doubts: Doubts, origin: Time, times: [Time]) -> List<Status
   times.map(time => worst_among(nearest, origin, time))
 }
 
-// Whether a doubt has the other's cause, and is passed on any way from `origin` that the other is.
+// Whether a doubt has the other's severity, and is passed on any way from `origin` that the other
+// is.
 spec fn screens(doubt: Doubt, other: Doubt, origin: Time) -> Bool {
-  doubt.cause == other.cause
+  doubt.severity() == other.severity()
     and (if other.since < origin { doubt.since < origin and doubt.until >= other.until })
     and if other.until > origin { doubt.until > origin and doubt.since <= other.since }
 }
 
-// Of each cause, only the nearest doubt on either side of the origin matters.
+// Of each severity, only the nearest doubt on either side of the origin matters.
 fn nearest_to(doubts: Doubts, origin: Time, earliest: Time, latest: Time) -> List<Doubt> {
   claim if doubts.is_valid() {
     every doubt in result { doubts.at(doubt.until) == doubt }
@@ -72,10 +73,10 @@ fn nearest_to(doubts: Doubts, origin: Time, earliest: Time, latest: Time) -> Lis
 
   var before = Map<Status, Doubt>(), after = Map<Status, Doubt>()
   for row in doubts.rows.all().after(earliest) {
-    invariant every cause: Status {
-      if doubts.is_valid() and before.get(cause) is some(kept) {
+    invariant every severity: Status {
+      if doubts.is_valid() and before.get(severity) is some(kept) {
         doubts.at(kept.until) == kept
-          and kept.cause == cause
+          and kept.severity() == severity
           and kept.since < origin
           and every until: Time {
             if _rest.rows_left().has(until) { kept.until < until }
@@ -83,10 +84,10 @@ fn nearest_to(doubts: Doubts, origin: Time, earliest: Time, latest: Time) -> Lis
       }
     }
 
-    invariant every cause: Status {
-      if doubts.is_valid() and after.get(cause) is some(kept) {
+    invariant every severity: Status {
+      if doubts.is_valid() and after.get(severity) is some(kept) {
         doubts.at(kept.until) == kept
-          and kept.cause == cause
+          and kept.severity() == severity
           and kept.until > origin
           and every until: Time {
             if _rest.rows_left().has(until) { kept.until < until }
@@ -99,33 +100,38 @@ fn nearest_to(doubts: Doubts, origin: Time, earliest: Time, latest: Time) -> Lis
           and doubts.at(until) is some(seen)
           and until > earliest
           and not _rest.rows_left().has(until) {
-        (if seen.since < origin { before.get(seen.cause) is some(kept) and kept.until >= until })
-          and if until > origin { after.get(seen.cause) is some(kept) and kept.until <= until }
+        (if seen.since < origin {
+          before.get(seen.severity()) is some(kept) and kept.until >= until
+        })
+          and if until > origin {
+            after.get(seen.severity()) is some(kept) and kept.until <= until
+          }
       }
     }
 
     doubt = row.value()
     if doubt.since >= latest { break }
-    if doubt.since < origin { before[doubt.cause] = doubt }
-    if doubt.until > origin and not after.has(doubt.cause) { after[doubt.cause] = doubt }
+    status: Status = doubt.severity()
+    if doubt.since < origin { before[status] = doubt }
+    if doubt.until > origin and not after.has(status) { after[status] = doubt }
   }
 
   before.values() + after.values()
 }
 
-spec fn has_among(doubts: [Doubt], cause: Status, a: Time, b: Time) -> Bool {
-  any doubt in doubts { doubt.cause == cause and is_between(doubt, a, b) }
+spec fn has_among(doubts: [Doubt], severity: Status, a: Time, b: Time) -> Bool {
+  any doubt in doubts { doubt.severity() == severity and is_between(doubt, a, b) }
 }
 
 fn worst_among(nearest: [Doubt], a: Time, b: Time) -> Status {
   claim result is :certain
     or (result is :slipped | :unclear | :broke and has_among(nearest, result, a, b))
-  claim every cause: Status {
-    if has_among(nearest, cause, a, b) { cause.code <= result.code }
+  claim every severity: Status {
+    if has_among(nearest, severity, a, b) { severity.code <= result.code }
   }
 
-  worst = nearest.filter(doubt => is_between(doubt, a, b)).max_by(doubt => doubt.cause.code)
-  if worst is some(doubt) { doubt.cause } else { :certain }
+  worst = nearest.filter(doubt => is_between(doubt, a, b)).max_by(doubt => doubt.severity().code)
+  if worst is some(doubt) { doubt.severity() } else { :certain }
 }
 
 // The most by which the track may overstate the sheet's travel in this time.
@@ -144,7 +150,7 @@ pub fn overstated_um(doubts: Doubts, since: Time, until: Time) -> Int {
 pub fn may_have_stalled_at(doubts: Doubts, time: Time, tolerance: Tolerance) -> Bool {
   before = doubts.last_through(time) else return false
   after = doubts.rows.all().after(time).next()?.value() else return false
-  if before.cause is :slipped or after.cause is :slipped { return false }
+  if before.severity() is :slipped or after.severity() is :slipped { return false }
 
   // A wheel may tremble by the tolerance either way.
   before.until < after.since and after.from <= before.reached() + 2 * tolerance.along_um()
