@@ -1,7 +1,9 @@
-// All that the server saves, and the changes that requests make to it.
+// All that the server saves, and the changes that requests make to it. checks.stet decides which
+// steps are in doubt.
 import server/saved_state
 import server/store
 import ./backlog { Backlog, Entry }
+import ./checks
 import ./defects { Defects }
 import ./doubts { Doubts }
 import ./drift { Drifts }
@@ -156,7 +158,7 @@ pub fn State.report(edit self, setup: Setup, id: Int, reading: Reading) -> Verdi
   @backlog.add(entry)
   @catch_up(setup)
   @reels.place_cuts(@track)
-  @doubt_overruns(setup, since: known_until)
+  checks.check_overruns(edit @doubts, setup, @track, @reels, since: known_until)
   @reversals.follow(@track, slack_um: setup.tolerance.along_um())
   @track.forget_old_points(keep: setup.history_steps + 1)
   scanner.step.verdict
@@ -183,7 +185,7 @@ pub fn State.turn_up(edit self, setup: Setup, reel: ReelNumber, time: Time) fail
   if is_correction { @doubts.lift_overruns(reel, since) }
 
   // A wrong time can be up to 60 s before the history, where the track still has its spare points.
-  @doubt_overruns(setup, since)
+  checks.check_overruns(edit @doubts, setup, @track, @reels, since)
 }
 
 // Takes the track as far as the scanners' readings allow, and places what it has reached.
@@ -253,11 +255,10 @@ fn State.follow(edit self, setup: Setup, wheel: Leader, step: Step, candidates: 
 
   start = @track_end()
   reached = @backlog.take_through(step.until)
-  is_measured = step.verdict.is_measured
-  shown_at = break_shown_at(setup, step, reached, candidates)
+  shown_at = checks.break_shown_at(setup, step, reached, candidates)
   has_broken = shown_at is not none
 
-  if is_measured and not has_broken {
+  if step.verdict.is_measured and not has_broken {
     @follow_measured(setup, wheel, step)
   } else {
     @handovers.start_again()
@@ -266,31 +267,10 @@ fn State.follow(edit self, setup: Setup, wheel: Leader, step: Step, candidates: 
     // are never matched with the new sheet's, and don't land on the next reel.
     gap_um = if has_broken { setup.span_um() } else { 0 }
     @track.extend(step, gap_um)
-
-    is_guess = not is_measured and not step.is_sudden_break(setup)
-    if is_guess {
-      @doubts.add(doubts.unmeasured(setup, start, @track_end(), :guess))
-    }
-
-    if shown_at is some(time) {
-      @doubts.add(doubts.broken(start, @track_end(), time, gap_um))
-    }
+    checks.check_guess_or_break(edit @doubts, setup, step, start, @track_end(), shown_at, gap_um)
   }
 
   @place_all(setup, reached)
-}
-
-// If the sheet broke in this step, returns the time of the latest reading that shows it.
-fn break_shown_at(setup: Setup, step: Step, reached: [Entry], candidates: [Entry]) -> Time? {
-  claim if step.is_sudden_break(setup) { result is not none }
-
-  var breaks = reached.map(entry => entry.step).filter(other => other.is_sudden_break(setup))
-  if not step.verdict.is_measured {
-    steps = [step] + candidates.map(entry => entry.step)
-    breaks.append(steps.filter(other => other.verdict is :broke))
-  }
-
-  breaks.map(other => other.until).max()
 }
 
 fn State.follow_measured(edit self, setup: Setup, wheel: Leader, step: Step) {
@@ -360,7 +340,16 @@ fn State.place(edit self, setup: Setup, entry: Entry) {
 
   time = entry.step.until
   at_reel = @track.position_at(time) else panic("the track covers an entry that it has reached")
-  @check_against_track(setup, entry, at_reel)
+  fitting_um = checks.check_scanner(
+    edit @doubts,
+    edit @drifts,
+    setup,
+    @track,
+    entry,
+    @encoder_of(entry),
+    at_reel,
+  )
+  if fitting_um is some(wheel_um) { @handovers.reckon(entry.scanner, entry.step, wheel_um) }
 
   // The paper under the scanner is that much further along the sheet than the paper at the reel.
   @defects.record(
@@ -371,153 +360,4 @@ fn State.place(edit self, setup: Setup, entry: Entry) {
     entry.flaws,
     vouch_from: @handovers.last_overflow,
   )
-}
-
-// Marks the track wherever a scanner's own step casts doubt on it.
-fn State.check_against_track(edit self, setup: Setup, entry: Entry, at_reel: Position) {
-  claim identical(self, State {
-    ..old self,
-    doubts: @doubts,
-    drifts: @drifts,
-    handovers: @handovers,
-  })
-
-  claim if (old self).is_valid() { @extends(old self, setup) }
-
-  Step { since, until, verdict, .. } = entry.step
-  match verdict {
-    :first => if entry.away_since is some(time) { @doubt_stops(setup, time, until) }
-    :broke if entry.step.is_sudden_break(setup) =>
-      @track.each_step(since, until, (from, to) => @doubts.add(doubts.broken(from, to, until)))
-    :broke => {
-      @track.each_step(since, until, (from, to) => {
-        if is_silence_of_all(setup, from, to) { @doubts.add(doubts.broken(from, to, until)) }
-      })
-
-      // The prover can do without this, but only by a long search.
-      prove if (old self).is_valid() { @extends(old self, setup) }
-      @doubt_stops(setup, since, until)
-    }
-    :forward | :rollover | :backward | :unclear => @check_wheel(setup, entry, at_reel)
-  }
-}
-
-// In a step of the track that's this long, nothing shows that the sheet ran on.
-fn is_silence_of_all(setup: Setup, from: Point, to: Point) -> Bool {
-  to.time - from.time > setup.max_silence()
-}
-
-// Compares a count that's possible with the track's travel in the same time.
-fn State.check_wheel(edit self, setup: Setup, entry: Entry, at_reel: Position) {
-  claim identical(self, State {
-    ..old self,
-    doubts: @doubts,
-    drifts: @drifts,
-    handovers: @handovers,
-  })
-
-  claim if (old self).is_valid() { @extends(old self, setup) }
-
-  Step { since, until, verdict, .. } = entry.step
-  earlier = @track.position_at(since) else {  // It has been forgotten.
-    if verdict is :unclear { @doubt_stops(setup, since, until) }
-    return
-  }
-
-  // After a long silence, a count isn't believed across a break or a long reversal.
-  may_have_restarted = entry.step.is_long_silence(setup)
-  (step, track_um) = if may_have_restarted {
-    (entry.step.without_wild_guess(), at_reel - earlier)
-  } else {
-    (entry.step, at_reel - earlier - @doubts.gaps_um(since, until))
-  }
-
-  encoder = @encoder_of(entry)
-  wheel_um = if verdict.is_measured {
-    step.travel_um
-  } else {
-    step.travel_nearest(encoder, track_um)
-  }
-
-  lag_um = max(track_um - wheel_um - @drifts.lead_um(entry.scanner), 0)
-  if @drifts.agrees(setup, entry.scanner, wheel_um, track_um) {
-    @handovers.reckon(entry.scanner, step, wheel_um)
-
-    // A silence that outlasts the history can show a slip, but doesn't vouch for a stop.
-    if verdict is :unclear and @track.has_forgotten(since) { @doubt_stops(setup, since, until) }
-  } else if may_have_restarted {
-    @doubt_silences(setup, since, until)
-    @doubt_stops(setup, since, until)
-  } else {
-    is_backward = step.may_be_backward(setup, encoder) or @track.backs_up(since, until)
-    @doubt_slip(setup, step, if is_backward { none } else { lag_um })
-  }
-}
-
-// A wheel has disagreed with the track all through its step. Its lag is shared among the track's.
-fn State.doubt_slip(edit self, setup: Setup, step: Step, lag_um: Int?) {
-  claim identical(self, State { ..old self, doubts: @doubts })
-  claim if (old self).is_valid() { @extends(old self, setup) }
-
-  Step { since, until, .. } = step
-  var left_um = lag_um
-  @track.each_step(since, until, (from, to) => {
-    // In a silence, the jump at a break can be a count that's possible.
-    hides_break = is_silence_of_all(setup, from, to)
-      or (step.is_silence(setup) and to.position <= from.position)
-
-    var share_um: Int? = none
-    if left_um is some(left) {
-      share = if to.time < until { min(left, to.position - from.position) } else { left }
-      (share_um, left_um) = (some(share), some(left - share))
-    }
-
-    @doubts.add(doubts.unmeasured(setup, from, to, :slip(share_um), hides_break: hides_break))
-  })
-}
-
-// A count doesn't fit the track, so the sheet may have broken while every scanner was silent.
-fn State.doubt_silences(edit self, setup: Setup, since: Time, until: Time) {
-  claim identical(self, State { ..old self, doubts: @doubts })
-  claim if (old self).is_valid() { @extends(old self, setup) }
-
-  @track.each_step(since, until, (from, to) => {
-    if is_silence_of_all(setup, from, to) {
-      @doubts.add(doubts.unmeasured(setup, from, to, :guess, hides_break: true))
-    }
-  })
-}
-
-// A scanner has come back with a count that doesn't fit the track, or can't be compared with it.
-// That leaves room for a break or a stalled wheel, and either would have looked like a stop.
-fn State.doubt_stops(edit self, setup: Setup, since: Time, until: Time) {
-  claim identical(self, State { ..old self, doubts: @doubts })
-  claim if (old self).is_valid() { @extends(old self, setup) }
-
-  // A stop can last for hours, so only the steps on either side of its two ends are marked.
-  for stop in @track.stops(since, until, slack_um: setup.tolerance.along_um()) {
-    invariant if (old self).is_valid() { @extends(old self, setup) }
-
-    for edge in [stop.from.time, stop.until] {
-      @track.each_step(max(edge - 1, 0), min(edge + 1, units.max_time), (from, to) => {
-        stopped_for = max(stop.until - to.time, 0)
-        @doubts.add(doubts.unmeasured(setup, from, to, :guess, stopped_for, hides_break: true))
-      })
-    }
-  }
-}
-
-// A reel can't give back more paper than it holds. So where the track backs up past a cut, either
-// the counts are wrong or the sheet has come off the core.
-fn State.doubt_overruns(edit self, setup: Setup, since: Time) {
-  claim identical(self, State { ..old self, doubts: @doubts })
-  claim if (old self).is_valid() { @extends(old self, setup) }
-
-  @track.each_step(since, units.max_time, (from, to) => {
-    if to.position >= from.position { return }
-    cut = @reels.cut_before(to.time)
-    if cut.is_known and to.position < cut.position - setup.tolerance.along_um() <= from.position {
-      @doubts.add(doubts.unmeasured(setup, from, to, :overrun(@reels.newest())))
-    }
-  })
 }
