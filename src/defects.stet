@@ -95,7 +95,7 @@ spec fn is_dated_fairly(
 }
 
 // Records the flaws that a scanner saw in the paper at `position`. A defect that was last seen
-// before `vouch_from` keeps that time, since rounding may have used up the tolerance since then.
+// before `precise_since` keeps that time, since rounding may have used up the tolerance since then.
 pub fn Defects.record(
   edit self,
   tolerance: Tolerance,
@@ -103,7 +103,7 @@ pub fn Defects.record(
   time: Time,
   position: Position,
   flaws: [Flaw],
-  vouch_from: Time,
+  precise_since: Time,
 ) {
   spec was_valid = (old self).is_valid()
   claim if was_valid { @is_valid() }
@@ -162,7 +162,7 @@ pub fn Defects.record(
       last_match: time,
     }
 
-    defect = nearby[merge(edit nearby, sighting, tolerance, vouch_from)]
+    defect = nearby[merge(edit nearby, sighting, tolerance, precise_since)]
     @rows.put(defect.place(), defect)
   }
 }
@@ -177,14 +177,14 @@ spec fn is_merged(
   known: Defect,
   sighting: Defect,
   tolerance: Tolerance,
-  vouch_from: Time,
+  precise_since: Time,
   merged: Defect,
 ) -> Bool {
   merged.scanners == (known.scanners | sighting.scanners)
     and merged.kinds == (known.kinds | sighting.kinds)
     and merged.last_seen
       == if is_close(known.position, sighting.position, tolerance)
-          and known.last_seen >= vouch_from {
+          and known.last_seen >= precise_since {
             max(known.last_seen, sighting.last_seen)
           } else {
             known.last_seen
@@ -196,7 +196,7 @@ fn merge(
   edit defects: List<Defect>,
   sighting: Defect,
   tolerance: Tolerance,
-  vouch_from: Time,
+  precise_since: Time,
 ) -> Size {
   // No sighting is lost.
   claim result < defects.size and are_within(defects[result], sighting, tolerance)
@@ -216,7 +216,7 @@ fn merge(
   }
 
   claim match (old defects).get(result) {
-    some(known) => is_merged(known, sighting, tolerance, vouch_from, defects[result])
+    some(known) => is_merged(known, sighting, tolerance, precise_since, defects[result])
     none => defects[result] == sighting
   }
 
@@ -234,7 +234,7 @@ fn merge(
 
   // A sighting only vouches for the position if it leaves half the tolerance for its own error.
   if 2 * separation_um(defect, sighting).0 <= tolerance.along_um()
-      and defect.last_seen >= vouch_from {
+      and defect.last_seen >= precise_since {
     defect.last_seen = max(defect.last_seen, sighting.last_seen)
   }
 

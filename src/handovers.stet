@@ -1,10 +1,10 @@
-// Keeps rounding from adding up as scanners take turns to measure. A wheel is always partway
-// through a count, so one that carries on from another's last reading keeps both their fractions.
-// But one that has led before can go back to its own reckoning, which drops them again.
+// Keeps errors from adding up as scanners take turns to measure. The *leader* is the one whose step
+// goes on the track, and a *handover* is a change of leader.
 import server/store
+import ./doubts { Doubts }
 import ./scanners { Step }
-import ./setup { Tolerance }
-import ./track { Point }
+import ./setup { Setup, Tolerance }
+import ./track { Point, Track, interpolate, position_after }
 import ./units { Position, ScannerId, Time }
 
 pub data Leader { scanner: ScannerId, distance_um: Int, count_um: Int }
@@ -18,10 +18,10 @@ pub type Handovers {
   spread_um: Int = 0,    // how far apart rounding may have put those
   coarsest_um: Int = 0,  // the longest count that has led
 
-  pub readonly last_overflow: Time = 0,  // when the track was last rounded too far
+  pub readonly precise_since: Time = 0,  // The track hasn't been rounded too far since then.
 }
 
-pub Handovers is store.Tables
+pub Handovers is store.Tables { precise_since as "last_overflow" }
 
 pub fn Handovers.new() -> Handovers { Handovers {} }
 
@@ -33,19 +33,97 @@ pub fn Handovers.start_again(edit self) {
   @coarsest_um = 0
 }
 
-// The wheel's step would take the track from `from` to `to`. Returns how far to shift that end, or
-// none if a length across this step could be out by more than the tolerance.
+// How a measured step joins the track.
+pub data Joint {
+  shift_um: Int,     // how much further than the step itself the track goes
+  is_unclear: Bool,  // whether a length across the step could be out by more than the tolerance
+}
+
+// Takes in the measured step that's about to go on the track.
 pub fn Handovers.lead(
   edit self,
+  setup: Setup,
+  track: Track,
+  doubts: Doubts,
+  leader: Leader,
+  step: Step,
+) -> Joint {
+  // While one scanner leads, the track moves just as it does.
+  claim every last: Point {
+    if track.ends_at(last)
+        and last.time == step.since
+        and ((old @leader) else leader).scanner == leader.scanner {
+      result.shift_um == 0
+    }
+  }
+
+  previous = @leader
+  end = track.end() else panic("the track has begun")
+  is_overlap_measured = step.since < end.time and doubts.is_measured_after(step.since)
+  speed_um = if is_overlap_measured { shift_for_speed(track, end, step) } else { 0 }
+
+  match @shift_for_rounding(
+    setup.tolerance,
+    leader,
+    step,
+    end,
+    position_after(end, step) + speed_um,
+  ) {
+    some(rounding_um) => Joint { shift_um: speed_um + rounding_um, is_unclear: false }
+    none => Joint {
+      shift_um: speed_um,
+      is_unclear: not is_starting_up(setup, track, previous, leader, step),
+    }
+  }
+}
+
+// As the track begins, a scanner further up the line may just have been the first to report.
+fn is_starting_up(
+  setup: Setup,
+  track: Track,
+  previous: Leader?,
+  leader: Leader,
+  step: Step,
+) -> Bool {
+  previous is some(first)
+    and (leader.distance_um, leader.scanner) < (first.distance_um, first.scanner)
+    and track.began_after(step.since - setup.max_silence())
+}
+
+// A step that overlaps the track can be added from the track's end, or from where the track was
+// when the step began. Each way takes one step's speed as steady. If the speed is changing they err
+// in opposite directions, so a weighted mean keeps many handovers from adding up to an error.
+// Returns how far that mean is past the first way's answer.
+fn shift_for_speed(track: Track, end: Point, step: Step) -> Int {
+  (before, after) = track.step_at(step.since) else return 0
+
+  from_end = position_after(end, step)
+  from_start = interpolate(before, after, step.since) + step.travel_um
+  end_error = interpolation_error(step.since, end.time, step.until)
+  start_error = interpolation_error(before.time, step.since, after.time)
+  Int((from_start - from_end) * end_error / (end_error + start_error))
+}
+
+// Interpolating at `time` is out by this much, times half the acceleration.
+fn interpolation_error(since: Time, time: Time, until: Time) -> i128 {
+  i128(time - since) * (until - time)
+}
+
+// A wheel is always partway through a count, so one that carries on from another's last reading
+// keeps both their fractions. But one that has led before can go back to its own reckoning, which
+// drops them again. The step would take the track from `from` to `to`. Returns how far to shift
+// that end, or none if a length across this step could be out by more than the tolerance.
+fn Handovers.shift_for_rounding(
+  edit self,
   tolerance: Tolerance,
-  wheel: Leader,
+  leader: Leader,
   step: Step,
   from: Point,
   to: Position,
 ) -> Int? {
   // A shift is only for a handover, and is no more than the two wheels could have rounded off.
-  claim if (old @leader) is some(previous) and previous.scanner != wheel.scanner {
-    spec both_um = previous.count_um + wheel.count_um
+  claim if (old @leader) is some(previous) and previous.scanner != leader.scanner {
+    spec both_um = previous.count_um + leader.count_um
     if result is some(shift_um) {
       2 * shift_um.abs() <= max(both_um + 1, 0)
         and both_um + shift_um.abs() <= 1000 * tolerance.along_mm
@@ -54,24 +132,24 @@ pub fn Handovers.lead(
     result == 0
   }
 
-  previous = replace(edit @leader, wheel) else return 0
-  if previous.scanner == wheel.scanner { return 0 }
+  previous = replace(edit @leader, leader) else return 0
+  if previous.scanner == leader.scanner { return 0 }
 
   // Rounding explains this much either way. The rest of a difference is the wheels' sizes, and is
   // left on the track. So a shift only ever moves one reckoning toward another.
-  both_um = previous.count_um + wheel.count_um
+  both_um = previous.count_um + leader.count_um
   rounding_um = both_um.ceil_div(2)
 
   var shift_um = 0
-  if @reckonings.get(wheel.scanner) is some(own) and own.time == step.since {
+  if @reckonings.get(leader.scanner) is some(own) and own.time == step.since {
     shift_um = (own.position + step.travel_um - to).clamp(-rounding_um, rounding_um)
   } else {
     @spread_um += rounding_um
   }
 
-  @reckonings.remove(wheel.scanner)
+  @reckonings.remove(leader.scanner)
   @reckonings.put(previous.scanner, from)
-  @coarsest_um = max(@coarsest_um, max(previous.count_um, wheel.count_um))
+  @coarsest_um = max(@coarsest_um, max(previous.count_um, leader.count_um))
 
   // A length is out by the gap between the reckonings at its two ends, plus up to a count.
   // Wheels that differ in size can put two reckonings a whole count apart, whatever the spread.
@@ -82,8 +160,8 @@ pub fn Handovers.lead(
   if max(over_many_um, over_this_um) <= tolerance.along_um() { return shift_um }
 
   @start_again()
-  @leader = wheel
-  @last_overflow = step.until
+  @leader = leader
+  @precise_since = step.until
   none
 }
 

@@ -207,7 +207,7 @@ fn State.catch_up(edit self, setup: Setup) {
     candidates = @backlog.next_entries(@track_end().time)
     chosen = backlog.choose(candidates) else break
     if chosen.step.until > horizon { break }
-    @follow(setup, @wheel_of(chosen), chosen.step.without_wild_guess(), candidates)
+    @follow(setup, @leader_of(chosen), chosen.step.without_wild_guess(), candidates)
   }
 }
 
@@ -217,13 +217,13 @@ fn State.encoder_of(self, entry: Entry) -> Encoder {
   @scanners.get(entry.scanner)?.encoder else panic("the scanner has reported")
 }
 
-fn State.wheel_of(self, entry: Entry) -> Leader {
+fn State.leader_of(self, entry: Entry) -> Leader {
   count_um = @encoder_of(entry).nm_per_count.ceil_div(1000)
   Leader { scanner: entry.scanner, distance_um: entry.distance_um, count_um }
 }
 
-// Extends the track by the wheel's step, which was chosen from the candidates.
-fn State.follow(edit self, setup: Setup, wheel: Leader, step: Step, candidates: [Entry]) {
+// Extends the track by the leader's step, which was chosen from the candidates.
+fn State.follow(edit self, setup: Setup, leader: Leader, step: Step, candidates: [Entry]) {
   claim identical(@scanners, old @scanners)
   claim if (old self).is_valid() { @extends(old self, setup) }
   claim if (old self).is_valid() { @carries_on_from(old self, setup) }
@@ -237,7 +237,7 @@ fn State.follow(edit self, setup: Setup, wheel: Leader, step: Step, candidates: 
     if (old self).is_valid()
         and (old @track).ends_at(last)
         and last.time == step.since
-        and ((old @handovers).leader else wheel).scanner == wheel.scanner {
+        and ((old @handovers).leader else leader).scanner == leader.scanner {
       @doubts.at(step.until) is not none or @track.ends_after(last, step, 0)
     }
   }
@@ -259,7 +259,7 @@ fn State.follow(edit self, setup: Setup, wheel: Leader, step: Step, candidates: 
   has_broken = shown_at is not none
 
   if step.verdict.is_measured and not has_broken {
-    @follow_measured(setup, wheel, step)
+    @follow_measured(setup, leader, step)
   } else {
     @handovers.start_again()
 
@@ -273,31 +273,22 @@ fn State.follow(edit self, setup: Setup, wheel: Leader, step: Step, candidates: 
   @place_all(setup, reached)
 }
 
-fn State.follow_measured(edit self, setup: Setup, wheel: Leader, step: Step) {
+fn State.follow_measured(edit self, setup: Setup, leader: Leader, step: Step) {
   claim identical(self, State { ..old self, track: @track, doubts: @doubts, handovers: @handovers })
   claim if (old self).is_valid() { @extends(old self, setup) }
   claim @track.extends(old @track)
   claim every last: Point {
     if (old @track).ends_at(last)
         and last.time == step.since
-        and ((old @handovers).leader else wheel).scanner == wheel.scanner {
+        and ((old @handovers).leader else leader).scanner == leader.scanner {
       @track.ends_after(last, step, 0)
     }
   }
 
   start = @track_end()
-  is_clean_handover = step.since < start.time and @doubts.is_measured_after(step.since)
-  correction_um = if is_clean_handover { @track.handover_correction(step) } else { 0 }
-
-  // As the track begins, one further up the line may just have been the first to report.
-  is_starting_up = @handovers.leader is some(previous)
-    and (wheel.distance_um, wheel.scanner) < (previous.distance_um, previous.scanner)
-    and @track.began_after(step.since - setup.max_silence())
-
-  to = track.position_after(start, step) + correction_um
-  shift_um = @handovers.lead(setup.tolerance, wheel, step, start, to)
-  @track.extend(step, correction_um + (shift_um else 0))
-  if shift_um is none and not is_starting_up {
+  joint = @handovers.lead(setup, @track, @doubts, leader, step)
+  @track.extend(step, joint.shift_um)
+  if joint.is_unclear {
     @doubts.add(doubts.unmeasured(setup, start, @track_end(), :guess))
   }
 }
@@ -358,6 +349,6 @@ fn State.place(edit self, setup: Setup, entry: Entry) {
     time,
     at_reel + entry.distance_um,
     entry.flaws,
-    vouch_from: @handovers.last_overflow,
+    @handovers.precise_since,
   )
 }

@@ -83,6 +83,12 @@ pub fn Track.position_at(self, time: Time) -> Position? {
   interpolate(before, after, time)
 }
 
+// The two ends of the step that the track was in just after this time.
+pub fn Track.step_at(self, time: Time) -> (Point, Point)? {
+  before = try first_point(@points.all().through(time).reversed())
+  (before, try first_point(@points.all().after(time)))
+}
+
 // Visits the two ends of each step that overlaps a span of time.
 pub fn Track.each_step(self, since: Time, until: Time, visit: fn(Point, Point)) {
   var from = first_point(@points.all().through(since).reversed()) else @start() else return
@@ -128,7 +134,7 @@ pub fn Track.stops(self, since: Time, until: Time, slack_um: Int) -> List<Stop> 
 }
 
 // The sheet is taken to move steadily between two points.
-fn interpolate(from: Point, to: Point, time: Time) -> Position {
+pub fn interpolate(from: Point, to: Point, time: Time) -> Position {
   require from.time <= time < to.time
   claim min(from.position, to.position) <= result <= max(from.position, to.position)
   claim if time == from.time {
@@ -185,27 +191,6 @@ pub fn position_after(end: Point, step: Step) -> Position {
     end.time,
   )
   end.position + step.travel_um - already_counted
-}
-
-// When another scanner takes over, its step can be added from the track's end, or from where the
-// track was when the step began. Each way takes one step's speed as steady. If the speed is
-// changing they err in opposite directions, so a weighted mean keeps many handovers from adding up
-// to an error. Returns how far that mean is past the first way's answer.
-pub fn Track.handover_correction(self, step: Step) -> Int {
-  end = @end() else panic("the track has begun")
-  before = first_point(@points.all().through(step.since).reversed()) else return 0
-  after = first_point(@points.all().after(step.since)) else return 0
-
-  from_end = position_after(end, step)
-  from_start = interpolate(before, after, step.since) + step.travel_um
-  end_error = interpolation_error(step.since, end.time, step.until)
-  start_error = interpolation_error(before.time, step.since, after.time)
-  Int((from_start - from_end) * end_error / (end_error + start_error))
-}
-
-// Interpolating at `time` is out by this much, times half the acceleration.
-fn interpolation_error(since: Time, time: Time, until: Time) -> i128 {
-  i128(time - since) * (until - time)
 }
 
 // Forgets the oldest points beyond `keep`. It takes a few at a time, in case `keep` has been
