@@ -1,6 +1,7 @@
 // The flaws on the sheet. Each is kept once, by its place on the paper, whichever scanners saw it
 // and however many times it passed them.
 import server/store
+import ./old_rows { DefectV1 }
 import ./scanners { Flaw }
 import ./scrap { Extent }
 import ./setup { Tolerance }
@@ -12,21 +13,23 @@ pub type Place = (Position, u16)
 pub data Defect {
   position: Position,
   across_mm: u16,
-  scanners: u64,    // a bit for each scanner that saw it
-  kinds: u64,       // a bit for each kind that it was reported as
-  last_seen: Time,  // at this position, or very near it
+  scanners: u64,  // a bit for each scanner that saw it
+  kinds: u64,     // a bit for each kind that it was reported as
 
-  // Its latest sighting, however near. The default is for a defect that was saved without one,
-  // which stays on the reel that holds its position.
-  last_match: Time = units.max_time,
+  // When a sighting last confirmed its position. Doubts about the travel count from then.
+  confirmed_at: Time,
+
+  // When it was last seen at all, which says whether its paper was thrown away. A defect that was
+  // first saved without this never has it, and stays on the reel that holds its position.
+  latest_sighting: Time?,
+}
+
+pub Defect is store.Row {
+  version = 2
+  fn upgrade(take old: DefectV1) -> Defect { old.upgraded() }
 }
 
 pub fn Defect.place(self) -> Place { (@position, @across_mm) }
-
-// Nothing is known to have seen it since this time.
-pub fn Defect.unseen_since(self) -> Time {
-  if @last_match == units.max_time { @last_seen } else { @last_match }
-}
 
 pub type Defects { rows: store.Table<Place, Defect, store.OnDisk> = store.Table() }
 
@@ -81,8 +84,7 @@ spec fn Defects.adds_only(self, earlier: Defects, position: Position, flaws: [Fl
   }
 }
 
-// Whether a defect's `last_seen` is as it was, or else is from this sighting, which was close to
-// it.
+// Whether a defect's `confirmed_at` is as it was, or else is from this sighting, which was close.
 spec fn is_dated_fairly(
   defect: Defect,
   earlier: Defects,
@@ -90,11 +92,11 @@ spec fn is_dated_fairly(
   position: Position,
   tolerance: Tolerance,
 ) -> Bool {
-  earlier.at(defect.place())?.last_seen == defect.last_seen
-    or (defect.last_seen == time and is_close(defect.position, position, tolerance))
+  earlier.at(defect.place())?.confirmed_at == defect.confirmed_at
+    or (defect.confirmed_at == time and is_close(defect.position, position, tolerance))
 }
 
-// Records the flaws that a scanner saw in the paper at `position`. A defect that was last seen
+// Records the flaws that a scanner saw in the paper at `position`. A defect that was confirmed
 // before `precise_since` keeps that time, since rounding may have used up the tolerance since then.
 pub fn Defects.record(
   edit self,
@@ -158,8 +160,8 @@ pub fn Defects.record(
       across_mm: flaw.across_mm,
       scanners: u64(1) << scanner,
       kinds: u64(1) << flaw.kind,
-      last_seen: time,
-      last_match: time,
+      confirmed_at: time,
+      latest_sighting: time,
     }
 
     defect = nearby[merge(edit nearby, sighting, tolerance, precise_since)]
@@ -171,7 +173,7 @@ spec fn are_within(a: Defect, b: Defect, tolerance: Tolerance) -> Bool {
   are_near(a.place(), b.place(), tolerance)
 }
 
-// A later `last_seen` can make a defect certain, so only a sighting within half the tolerance
+// A later `confirmed_at` can make a defect certain, so only a sighting within half the tolerance
 // counts.
 spec fn is_merged(
   known: Defect,
@@ -182,12 +184,12 @@ spec fn is_merged(
 ) -> Bool {
   merged.scanners == (known.scanners | sighting.scanners)
     and merged.kinds == (known.kinds | sighting.kinds)
-    and merged.last_seen
+    and merged.confirmed_at
       == if is_close(known.position, sighting.position, tolerance)
-          and known.last_seen >= precise_since {
-            max(known.last_seen, sighting.last_seen)
+          and known.confirmed_at >= precise_since {
+            max(known.confirmed_at, sighting.confirmed_at)
           } else {
-            known.last_seen
+            known.confirmed_at
           }
 }
 
@@ -230,12 +232,12 @@ fn merge(
   edit defect = defects[index]
   defect.scanners |= sighting.scanners
   defect.kinds |= sighting.kinds
-  defect.last_match = max(defect.last_match, sighting.last_match)
+  defect.latest_sighting = defect.latest_sighting.map(time => max(time, sighting.confirmed_at))
 
-  // A sighting only vouches for the position if it leaves half the tolerance for its own error.
+  // A sighting only confirms the position if it leaves half the tolerance for its own error.
   if 2 * separation_um(defect, sighting).0 <= tolerance.along_um()
-      and defect.last_seen >= precise_since {
-    defect.last_seen = max(defect.last_seen, sighting.last_seen)
+      and defect.confirmed_at >= precise_since {
+    defect.confirmed_at = max(defect.confirmed_at, sighting.confirmed_at)
   }
 
   index

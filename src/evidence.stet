@@ -291,10 +291,10 @@ pub fn Evidence.status_of(self, defect: Defect, tolerance: Tolerance) -> Status 
   claim (result is :certain)
     == (@is_start_known
       and @start + margin <= defect.position < @wound_to - margin
-      and (@earlier is none or (@earlier is some(doubt) and doubt.until <= defect.last_seen))
-      and (@finished is none or (@finished is some(time) and defect.last_seen <= time))
+      and (@earlier is none or (@earlier is some(doubt) and doubt.until <= defect.confirmed_at))
+      and (@finished is none or (@finished is some(time) and defect.confirmed_at <= time))
       and every span in @during {
-        defect.position + margin < span.from and defect.last_seen <= span.since
+        defect.position + margin < span.from and defect.confirmed_at <= span.since
       })
 
   // Paper that wasn't on the reel when the sheet broke is never said to be there.
@@ -304,7 +304,7 @@ pub fn Evidence.status_of(self, defect: Defect, tolerance: Tolerance) -> Status 
 
   claim if result is :broke {
     @has_break()
-      or (@earlier is some(doubt) and doubt.is_break() and defect.last_seen < doubt.until)
+      or (@earlier is some(doubt) and doubt.is_break() and defect.confirmed_at < doubt.until)
   }
 
   lowest = defect.position - tolerance.along_um()
@@ -319,15 +319,15 @@ pub fn Evidence.status_of(self, defect: Defect, tolerance: Tolerance) -> Status 
     :certain
   }
 
-  if @earlier is some(doubt) and defect.last_seen < doubt.until {
+  if @earlier is some(doubt) and defect.confirmed_at < doubt.until {
     status = worse(status, doubt.severity())
   }
 
   // Paper that has been cut off can't pass a scanner again.
-  if @finished is some(time) and defect.last_seen > time { status = worse(status, :unclear) }
+  if @finished is some(time) and defect.confirmed_at > time { status = worse(status, :unclear) }
 
   worst = @during
-    .filter(span => highest >= span.from or defect.last_seen > span.since)
+    .filter(span => highest >= span.from or defect.confirmed_at > span.since)
     .max_by(span => span.severity.code)
   if worst is some(span) { worse(status, span.severity) } else { status }
 }

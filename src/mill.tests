@@ -358,7 +358,7 @@ fn expect_crew_reaches_certain_flaws(mill: Mill, state: State, reel: queries.Sum
     saved = state.defects.get((core_um + listed.position_um, listed.across_mm))
       else panic("a listed defect is saved")
     found = on_reel.first_where(flaw => {
-      Found { listed, reel }.includes(flaw) and flaw.seen_at.has(saved.last_seen)
+      Found { listed, reel }.includes(flaw) and flaw.seen_at.has(saved.confirmed_at)
     }) else continue
 
     place = (listed.position_um, listed.across_mm)

@@ -1,11 +1,12 @@
 // Rows as earlier versions of the server saved them. The store upgrades each one as it's read.
+// Each field with a default was added later, so the oldest rows don't have it.
 import server/store
+import ./defects { Defect }
 import ./doubts { Cause, Doubt }
 import ./reels { ReelNumber }
 import ./statuses { Severity }
 import ./units { Position, Time }
 
-// Each field with a default was added later, so older rows don't have it.
 pub data DoubtV1 {
   since: Time,
   until: Time,
@@ -45,5 +46,29 @@ pub fn DoubtV1.upgraded(self) -> Doubt {
     overstated_um: @overstated_um,
     reversal_um: @reversal_um,
     hides_break: @hides_break else (cause is :guess),
+  }
+}
+
+pub data DefectV1 {
+  position: Position,
+  across_mm: u16,
+  scanners: u64,
+  kinds: u64,
+  last_seen: Time,
+  last_match: Time = units.max_time,
+}
+
+pub DefectV1 is store.Row
+
+pub fn DefectV1.upgraded(self) -> Defect {
+  claim result.place() == (@position, @across_mm)
+
+  Defect {
+    position: @position,
+    across_mm: @across_mm,
+    scanners: @scanners,
+    kinds: @kinds,
+    confirmed_at: @last_seen,
+    latest_sighting: if @last_match == units.max_time { none } else { @last_match },
   }
 }

@@ -22,3 +22,18 @@ test "an old doubt keeps all that was saved of it" {
   expect DoubtV1 { ..saved, reversal_um: 4, hides_break }.upgraded()
     == Doubt { since: 10, until: 20, cause, from: 0, overstated_um: 9, reversal_um: 4, hides_break }
 }
+
+test "an old defect keeps all that was saved of it, and has no latest sighting unless that was" {
+  saved = DefectV1 { position: 1, across_mm: 2, scanners: 3, kinds: 4, last_seen: 5 }
+  defect = Defect {
+    position: 1,
+    across_mm: 2,
+    scanners: 3,
+    kinds: 4,
+    confirmed_at: 5,
+    latest_sighting: none,
+  }
+
+  expect saved.upgraded() == defect
+  expect DefectV1 { ..saved, last_match: 6 }.upgraded() == Defect { ..defect, latest_sighting: 6 }
+}

@@ -112,8 +112,8 @@ spec fn is_beyond_doubt(state: State, setup: Setup, reel: Reel, defect: Defect) 
     and (if reel.next is some(next) { defect.position + margin < next.position })
     and every until: Time {
       if state.doubts.at(until) is some(doubt) {
-        is_between_cut_and_sighting = doubt.since < max(reel.cut.time, defect.last_seen)
-          and doubt.until > min(reel.cut.time, defect.last_seen)
+        is_between_cut_and_sighting = doubt.since < max(reel.cut.time, defect.confirmed_at)
+          and doubt.until > min(reel.cut.time, defect.confirmed_at)
         not is_between_cut_and_sighting
           and if doubt.is_on(reel) { defect.position + margin < doubt.from }
       }

@@ -12,8 +12,8 @@ part proofs/scrap
 // The paper in `from..to` that was seen by `until` was thrown away from this reel.
 pub data Scrap { reel: ReelNumber, from: Position, to: Position, until: Time }
 
-pub fn Scrap.covers(self, position: Position, seen: Time) -> Bool {
-  @from <= position < @to and seen <= @until
+pub fn Scrap.covers(self, position: Position, seen: Time?) -> Bool {
+  @from <= position < @to and seen is some(time) and time <= @until
 }
 
 // The paper in `from..to`, where none means no bound, with this reel's scraps and without other
@@ -22,10 +22,10 @@ pub data Extent { from: Position?, to: Position?, reel: ReelNumber = 0, scraps: 
 
 // A new flaw may have matched one that was thrown away, and then it's on the new reel.
 pub fn Extent.has(self, defect: Defect) -> Bool {
-  @has_sighting(defect.position, defect.last_match)
+  @has_sighting(defect.position, defect.latest_sighting)
 }
 
-fn Extent.has_sighting(self, position: Position, seen: Time) -> Bool {
+fn Extent.has_sighting(self, position: Position, seen: Time?) -> Bool {
   if @from is some(from) and position < from { return false }
   if @scraps.first_where(scrap => scrap.covers(position, seen)) is some(first) {
     return first.reel == @reel
@@ -65,7 +65,7 @@ spec fn Scrap.is_real(self, state: State) -> Bool {
 
 // Whether even the defect's latest sighting was of this paper.
 spec fn Scrap.took(self, state: State, defect: Defect) -> Bool {
-  @is_real(state) and @covers(defect.position, defect.last_match)
+  @is_real(state) and @covers(defect.position, defect.latest_sighting)
 }
 
 spec fn Scrap.rank(self, state: State) -> Int { state.reels.rank(@reel) }
@@ -224,7 +224,7 @@ spec fn follows_unwinding(state: State, tolerance: Tolerance, reel: Reel, since:
 // Whether nothing has seen the defect since a reel before this one was unwound. The track can't say
 // just which paper was thrown away then, since a torn tail moves on its own and may be jogged.
 pub spec fn is_suspect(state: State, tolerance: Tolerance, reel: Reel, defect: Defect) -> Bool {
-  follows_unwinding(state, tolerance, reel, defect.unseen_since())
+  follows_unwinding(state, tolerance, reel, defect.latest_sighting else defect.confirmed_at)
 }
 
 // Returns whether each of this reel's defects may have been thrown away from an earlier one.
@@ -234,9 +234,10 @@ pub fn find_suspects(state: State, tolerance: Tolerance, reel: Reel, page: [Defe
     every index, defect in page { result[index] == is_suspect(state, tolerance, reel, defect) }
   }
 
-  earliest = page.map(defect => defect.unseen_since()).min() else return []
+  sightings = page.map(defect => defect.latest_sighting else defect.confirmed_at)
+  earliest = sightings.min() else return []
   unwound_at = last_unwinding_before(state, tolerance, reel, since: earliest)
-  page.map(defect => unwound_at is some(time) and defect.unseen_since() <= time)
+  sightings.map(seen => unwound_at is some(time) and seen <= time)
 }
 
 // It leaves out the reels that were finished before `since`.

@@ -61,7 +61,7 @@ spec fn is_surely_on(state: State, setup: Setup, reel: Reel, defect: Defect) -> 
   reel.cut.reel != 0
     and reel.next is some(end)
     and reel.cut.position + margin <= defect.position < end.position - margin
-    and defect.last_seen <= end.time
+    and defect.confirmed_at <= end.time
     and not state.defects.has_twin(defect, setup.tolerance)
     and not scrap.is_suspect(state, setup.tolerance, reel, defect)
 }
@@ -69,11 +69,11 @@ spec fn is_surely_on(state: State, setup: Setup, reel: Reel, defect: Defect) -> 
 // Whether its status admits to every doubt since `time`, and to any about which reel it's on.
 spec fn Counted.is_honest(self, state: State, setup: Setup, reel: Reel, time: Time) -> Bool {
   @saved(state, reel) is some(defect)
-    and @defect.status.code >= travel.worst_over(state.doubts, time, defect.last_seen).code
+    and @defect.status.code >= travel.worst_over(state.doubts, time, defect.confirmed_at).code
     and if @defect.status is :certain {
       is_surely_on(state, setup, reel, defect)
-        and (defect.last_seen >= reel.cut.time
-          or travel.worst_over(state.doubts, reel.cut.time, defect.last_seen) is :certain)
+        and (defect.confirmed_at >= reel.cut.time
+          or travel.worst_over(state.doubts, reel.cut.time, defect.confirmed_at) is :certain)
     }
 }
 
@@ -82,7 +82,7 @@ spec fn Counted.ignores_earlier_doubts(self, state: State, setup: Setup, reel: R
   if @saved(state, reel) is some(defect)
       and reel.next is some(end)
       and is_surely_on(state, setup, reel, defect) {
-    @defect.status == travel.worst_over(state.doubts, end.time, defect.last_seen)
+    @defect.status == travel.worst_over(state.doubts, end.time, defect.confirmed_at)
   }
 }
 
@@ -150,7 +150,7 @@ pub fn from_found(
       and state.defects.at((asked.cut.position + place.0, place.1)) is some(named) {
     every item in result.defects {
       item.distance_um == 1000 * counter_mm + place.0 - item.defect.position_um
-        and item.is_honest(state, setup, asked, named.last_seen)
+        and item.is_honest(state, setup, asked, named.confirmed_at)
         and if state.defects.has_twin(named, setup.tolerance) { item.defect.status is not :certain }
     }
   }
@@ -161,7 +161,7 @@ pub fn from_found(
 
   var status = Status.certain
   if state.defects.find_twins([found], setup.tolerance)[0] { status = :slipped }
-  if travel.may_have_stalled_at(state.doubts, found.last_seen, setup.tolerance) {
+  if travel.may_have_stalled_at(state.doubts, found.confirmed_at, setup.tolerance) {
     status = :unclear
   }
 
@@ -170,11 +170,11 @@ pub fn from_found(
   overstated_um = if is_broken {
     0
   } else {
-    travel.overstated_um(state.doubts, found.last_seen, end.time)
+    travel.overstated_um(state.doubts, found.confirmed_at, end.time)
   }
 
   origin = Origin {
-    time: found.last_seen,
+    time: found.confirmed_at,
     core_um: 1000 * Int(counter_mm) + place.0,
     status,
     found: Found { defect: found, surely_wound_to: end.position - overstated_um },
@@ -249,7 +249,7 @@ fn count(
   evidence = queries.evidence_on(state, reel)
   has_twin = state.defects.find_twins(defects, setup.tolerance)
   is_suspect = scrap.find_suspects(state, setup.tolerance, reel, defects)
-  sightings = defects.map(defect => defect.last_seen)
+  sightings = defects.map(defect => defect.confirmed_at)
   to_origin = travel.worst_between(state.doubts, origin.time, sightings)
   to_start = travel.worst_between(state.doubts, reel.cut.time, sightings)
   List.filled_by(defects.size, index => {
@@ -261,7 +261,7 @@ fn count(
     if evidence.status_of(defect, setup.tolerance) is :broke { status = :broke }
 
     // Only the travel since it was seen says that it missed the reel before.
-    if defect.last_seen < reel.cut.time { status = worse(status, to_start[index]) }
+    if defect.confirmed_at < reel.cut.time { status = worse(status, to_start[index]) }
     if origin.found is some(found) and found.may_be_cut_from(defect, setup.tolerance) {
       status = worse(status, :unclear)
     }
@@ -277,13 +277,13 @@ fn status_at_cuts(start: Cut, end: Cut, defect: Defect, tolerance: Tolerance) ->
   is_near_end = defect.position + tolerance.along_um() >= end.position
 
   // Paper that has been cut off can't pass a scanner again.
-  if is_near_start or is_near_end or defect.last_seen > end.time { return :unclear }
+  if is_near_start or is_near_end or defect.confirmed_at > end.time { return :unclear }
   if start.reel == 0 { :unknown_start } else { :certain }
 }
 
 // Whether a defect that follows the found one may really be just outside it, and on the next reel.
 fn Found.may_be_cut_from(self, other: Defect, tolerance: Tolerance) -> Bool {
-  is_beside = (other.position, other.last_seen) == (@defect.position, @defect.last_seen)
+  is_beside = (other.position, other.confirmed_at) == (@defect.position, @defect.confirmed_at)
   not is_beside
     and other.position + 2 * tolerance.along_um() > @defect.position
     and other.position + tolerance.along_um() >= @surely_wound_to

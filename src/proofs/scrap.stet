@@ -71,7 +71,7 @@ proof fn extent_has_what_belongs(
 
   // The scraps are in the reels' order, so no earlier reel threw the defect away.
   if (extent.from else defect.position) <= defect.position
-      and extent.scraps.first_where(scrap => scrap.covers(defect.position, defect.last_match))
+      and extent.scraps.first_where(scrap => scrap.covers(defect.position, defect.latest_sighting))
         is some(first) {
     prove is_kept_until(state, defect, first.rank(state))
   }
