@@ -7,10 +7,10 @@ import ./breaks
 import ./corrections { at_110, mistimed_shift }
 import ./handovers
 import ./refusal as refusals
-import ./scrap
 import ./shift { Shift }
 import ./silences
 import ./statuses { Status }
+import ./suspects
 import ./unwinding
 import ./client { ask_defects, ask_found, ask_reel, ask_unwind, frame, reading, refusal, turn_up }
 
@@ -334,10 +334,10 @@ test "power failures change no answer about a silence, a handover or a broken re
     0 => silences.slip_in_silence(3_000, 15, 100_000)
     1 => breaks.after_break([(30_000, -1, -1), (10_000, 20, 20)])
     2 => handovers.coarse_shift()
-    3 => scrap.pulled_back(turn_ups_ms: [80_000, 110_000])
-    4 => scrap.stop_in_silence(3_000, gain: 500_000)
+    3 => suspects.pulled_back(turn_ups_ms: [80_000, 110_000])
+    4 => suspects.stop_in_silence(3_000, gain: 500_000)
     5 => breaks.break_at_turn_up(50_020_000)
-    6 => scrap.stop_in_silence(3_000, gain: 500_000, turn_up_ms: 90_000)
+    6 => suspects.stop_in_silence(3_000, gain: 500_000, turn_up_ms: 90_000)
     else => breaks.after_break([(10_000, -10, -10), (60_000, 0, 20)])
   }
 

@@ -8,6 +8,7 @@ import ./scrap
 import ./setup { Setup }
 import ./state { State }
 import ./statuses { Status, worse }
+import ./suspects
 import ./track { Point }
 import ./units { Time }
 
@@ -107,7 +108,7 @@ spec fn is_beyond_doubt(state: State, setup: Setup, reel: Reel, defect: Defect) 
   margin = 1000 * setup.tolerance.along_mm
   reel.cut.is_known
     and not state.defects.has_twin(defect, setup.tolerance)
-    and not scrap.is_suspect(state, setup.tolerance, reel, defect)
+    and not suspects.is_suspect(state, setup.tolerance, reel, defect)
     and reel.cut.position <= defect.position - margin
     and (if reel.next is some(next) { defect.position + margin < next.position })
     and every until: Time {
@@ -188,7 +189,7 @@ fn list(state: State, setup: Setup, reel: Reel, found: [Defect]) -> List<Listed>
 
   evidence = evidence_on(state, reel)
   has_twin = state.defects.find_twins(found, setup.tolerance)
-  is_suspect = scrap.find_suspects(state, setup.tolerance, reel, found)
+  is_suspect = suspects.find(state, setup.tolerance, reel, found)
   List.filled_by(found.size, index => {
     defect = found[index]
     var status = evidence.status_of(defect, setup.tolerance)

@@ -8,6 +8,7 @@ import ./scrap
 import ./setup { Setup, Tolerance }
 import ./state { State }
 import ./statuses { Status, worse }
+import ./suspects
 import ./travel
 import ./units { Position, Time }
 
@@ -63,7 +64,7 @@ spec fn is_surely_on(state: State, setup: Setup, reel: Reel, defect: Defect) -> 
     and reel.cut.position + margin <= defect.position < end.position - margin
     and defect.confirmed_at <= end.time
     and not state.defects.has_twin(defect, setup.tolerance)
-    and not scrap.is_suspect(state, setup.tolerance, reel, defect)
+    and not suspects.is_suspect(state, setup.tolerance, reel, defect)
 }
 
 // Whether its status admits to every doubt since `time`, and to any about which reel it's on.
@@ -248,7 +249,7 @@ fn count(
 
   evidence = queries.evidence_on(state, reel)
   has_twin = state.defects.find_twins(defects, setup.tolerance)
-  is_suspect = scrap.find_suspects(state, setup.tolerance, reel, defects)
+  is_suspect = suspects.find(state, setup.tolerance, reel, defects)
   sightings = defects.map(defect => defect.confirmed_at)
   to_origin = travel.worst_between(state.doubts, origin.time, sightings)
   to_start = travel.worst_between(state.doubts, reel.cut.time, sightings)

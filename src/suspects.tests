@@ -219,7 +219,7 @@ fn is_unwinding(places_mm: [Int]) -> Bool {
 }
 
 // What DEFECTS, UNWIND and FOUND say of a finished reel's flaws, apart from those at a cut.
-fn away_from_cuts(state: State, setup: Setup, reel: ReelNumber) -> List<queries.Listed> {
+fn away_from_cuts(state: State, setup: Setup, reel: u32) -> List<queries.Listed> {
   length_um = queries.summary(state, setup, reel).length_um
   figures(state, setup, reel, finds: 1)
     .filter_map(figure => figure.flaw())
