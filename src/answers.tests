@@ -1,9 +1,10 @@
 // How tests read a State's answers about a reel.
+import ./pages { Page }
 import ./queries { Listed }
 import ./setup { Setup }
 import ./state { State }
 import ./statuses { Status }
-import ./unwinding
+import ./unwinding { Counted }
 
 // A reel's length and status, and each defect's position and status, in millimeters.
 pub data Answer { length: (Int, Status), flaws: List<(Int, Status)> }
@@ -18,7 +19,7 @@ pub fn Answer.new(state: State, setup: Setup, reel: u32) -> Answer {
 }
 
 // Each defect's distance in millimeters, and its status, on a page of UNWIND or FOUND.
-pub fn distances(page: unwinding.Page) -> List<(Int, Status)> {
+pub fn distances(page: Page<Counted>) -> List<(Int, Status)> {
   page.defects.map(item => (item.distance_um / 1000, item.defect.status))
 }
 

@@ -1,12 +1,13 @@
 // Turns frames into requests, and replies into frames. README.md has the layout.
 import cursor { Cursor }
 import ./defects { Place }
-import ./queries { Listed, Page, Summary }
+import ./pages { Page }
+import ./queries { Listed, Summary }
 import ./reels { ReelNumber }
 import ./refusal { Refusal }
 import ./scanners { Flaw, FlawKind, Flaws, Reading, Verdict }
 import ./units { Time }
-import ./unwinding
+import ./unwinding { Counted }
 
 // No protocol that a browser speaks begins with this byte.
 const magic: u8 = 0xA5
@@ -122,21 +123,21 @@ pub fn reel_reply(summary: Summary) -> List<u8> {
   frame(Kind.reel.reply, body)
 }
 
-pub fn defects_reply(page: Page) -> List<u8> {
+pub fn defects_reply(page: Page<Listed>) -> List<u8> {
   var body: List<u8> = [if page.has_more { 1 } else { 0 }]
   for defect in page.defects { put_defect(edit body, defect) }
   frame(Kind.defects.reply, body)
 }
 
-pub fn unwind_reply(page: unwinding.Page) -> List<u8> {
+pub fn unwind_reply(page: Page<Counted>) -> List<u8> {
   frame(Kind.unwind.reply, distances_body(page))
 }
 
-pub fn found_reply(page: unwinding.Page) -> List<u8> {
+pub fn found_reply(page: Page<Counted>) -> List<u8> {
   frame(Kind.found.reply, distances_body(page))
 }
 
-fn distances_body(page: unwinding.Page) -> List<u8> {
+fn distances_body(page: Page<Counted>) -> List<u8> {
   var body: List<u8> = [if page.has_more { 1 } else { 0 }]
   for counted in page.defects {
     body.put_be64(u64.wrap(counted.distance_um))

@@ -2,6 +2,7 @@
 import ./breaks
 import ./defects { Defect, Place }
 import ./evidence { Evidence }
+import ./pages { Marked, Page }
 import ./reels { Reel, ReelNumber }
 import ./refusal { Refusal }
 import ./scrap
@@ -11,8 +12,6 @@ import ./statuses { Status, worse }
 import ./suspects
 import ./track { Point }
 import ./units { Time }
-
-pub const page_size = 1_000
 
 pub data Summary {
   reel: ReelNumber,
@@ -93,8 +92,6 @@ pub fn Listed.new(reel: Reel, defect: Defect, status: Status) -> Listed {
 
 pub spec fn Listed.place(self) -> Place { (@position_um, @across_mm) }
 
-pub data Page { defects: List<Listed>, has_more: Bool }
-
 pub spec fn Listed.is_at(self, reel: Reel, place: Place) -> Bool {
   reel.cut.position + @position_um == place.0 and @across_mm == place.1
 }
@@ -103,7 +100,7 @@ spec fn Listed.is_before(self, reel: Reel, place: Place) -> Bool {
   (reel.cut.position + @position_um, @across_mm) < place
 }
 
-// What rule 4 needs of a defect that's called certain, in terms of the saved cuts and doubts.
+// What has to hold of a defect that's called certain, in terms of the saved cuts and doubts.
 spec fn is_beyond_doubt(state: State, setup: Setup, reel: Reel, defect: Defect) -> Bool {
   margin = 1000 * setup.tolerance.along_mm
   reel.cut.is_known
@@ -130,7 +127,7 @@ spec fn Listed.shows(self, state: State, setup: Setup, reel: Reel, defect: Defec
 }
 
 // `after` is the position and the distance across of the last defect on the page before.
-pub fn defects_on(state: State, setup: Setup, number: ReelNumber, after: Place?) -> Page
+pub fn defects_on(state: State, setup: Setup, number: ReelNumber, after: Place?) -> Page<Listed>
     fails Refusal {
   // All that's listed is a saved defect that's on this reel, or was thrown away from it.
   claim if state.is_valid() and succeeds and state.reels.reel(number) returns asked {
@@ -168,33 +165,24 @@ pub fn defects_on(state: State, setup: Setup, number: ReelNumber, after: Place?)
   claim if state.reels.has_begun(number) and state.track.end() is not none { succeeds }
 
   reel = state.reels.reel(number)
-  start = reel.cut.position
-  var found = state.defects.within(
-    scrap.extent_of(state, reel),
-    after: after.map(((position_um, across_mm)) => (start + position_um, across_mm)),
-    limit: page_size + 1,
-  )
-  has_more = found.size > page_size
-  found.truncate(page_size)
-
-  Page { defects: list(state, setup, reel, found), has_more }
+  page = pages.fetch(state, setup, reel, :from_core, after)
+  Page { defects: list(state, setup, reel, page.defects), has_more: page.has_more }
 }
 
-fn list(state: State, setup: Setup, reel: Reel, found: [Defect]) -> List<Listed> fails Refusal {
+// Gives each defect its position from the core, and the status of that position.
+fn list(state: State, setup: Setup, reel: Reel, marked: [Marked]) -> List<Listed> fails Refusal {
   claim if state.track.end() is not none { succeeds }
-  claim if succeeds { result.size == found.size }
+  claim if succeeds { result.size == marked.size }
   claim if scrap.is_saved(state, reel) and succeeds {
-    every index, item in result { item.shows(state, setup, reel, found[index]) }
+    every index, item in result {
+      if marked[index].is_right(state, setup, reel) {
+        item.shows(state, setup, reel, marked[index].defect)
+      }
+    }
   }
 
   evidence = evidence_on(state, reel)
-  has_twin = state.defects.find_twins(found, setup.tolerance)
-  is_suspect = suspects.find(state, setup.tolerance, reel, found)
-  List.filled_by(found.size, index => {
-    defect = found[index]
-    var status = evidence.status_of(defect, setup.tolerance)
-    if has_twin[index] { status = worse(status, :slipped) }
-    if is_suspect[index] { status = worse(status, :unclear) }
-    Listed(reel, defect, status)
+  marked.map(item => {
+    Listed(reel, item.defect, worse(item.status, evidence.status_of(item.defect, setup.tolerance)))
   })
 }

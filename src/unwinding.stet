@@ -1,7 +1,8 @@
 // Lists a finished reel's defects as the crew meets them, from the outside in.
 import ./breaks
 import ./defects { Defect, Place }
-import ./queries { Listed, page_size }
+import ./pages { Marked, Page }
+import ./queries { Listed }
 import ./reels { Cut, Reel, ReelNumber }
 import ./refusal { Refusal }
 import ./scrap
@@ -15,8 +16,6 @@ import ./units { Position, Time }
 // What the crew's counter will show at a defect. The defect's status is about that distance.
 pub data Counted { distance_um: Int, defect: Listed }
 
-pub data Page { defects: List<Counted>, has_more: Bool }
-
 // What distances are measured from.
 data Origin {
   time: Time,      // when the track measured it
@@ -29,23 +28,23 @@ data Origin {
 data Found { defect: Defect, surely_wound_to: Position }
 
 // Whether it's a page of just the defects that DEFECTS lists, in reverse order.
-spec fn Page.lists(self, state: State, reel: Reel, after: Place?) -> Bool {
-  (every item in @defects {
+spec fn lists(page: Page<Counted>, state: State, reel: Reel, after: Place?) -> Bool {
+  (every item in page.defects {
     item.saved(state, reel) is some(defect)
       and scrap.belongs_to(state, defect, reel.cut.reel)
       and item.defect.is_of(reel, defect)
       and if after is some(last) { item.defect.place() < last }
   })
-    and (every later in 0..@defects.size, index in 0..later {
-      @defects[index].defect.place() > @defects[later].defect.place()
+    and (every later in 0..page.defects.size, index in 0..later {
+      page.defects[index].defect.place() > page.defects[later].defect.place()
     })
-    and (if @has_more { @defects.size == 1_000 } else { @defects.size <= 1_000 })
+    and (if page.has_more { page.defects.size == 1_000 } else { page.defects.size <= 1_000 })
     and every place: Place {
       if state.defects.at(place) is some(defect)
           and scrap.belongs_to(state, defect, reel.cut.reel) {
         (after is some(last) and place >= (reel.cut.position + last.0, last.1))
-          or (any item in @defects { item.defect.is_at(reel, place) })
-          or (@has_more and every item in @defects {
+          or (any item in page.defects { item.defect.is_at(reel, place) })
+          or (page.has_more and every item in page.defects {
             (reel.cut.position + item.defect.position_um, item.defect.across_mm) > place
           })
       }
@@ -88,11 +87,11 @@ spec fn Counted.ignores_earlier_doubts(self, state: State, setup: Setup, reel: R
 }
 
 // `after` is the position and the distance across of the last defect on the page before.
-pub fn from_outside(state: State, setup: Setup, number: ReelNumber, after: Place?) -> Page
+pub fn from_outside(state: State, setup: Setup, number: ReelNumber, after: Place?) -> Page<Counted>
     fails Refusal {
   claim succeeds == (state.reels.reel(number) returns asked and asked.next is not none)
   claim if state.is_valid() and succeeds and state.reels.reel(number) returns asked {
-    result.lists(state, asked, after)
+    lists(result, state, asked, after)
   }
 
   claim if state.is_valid()
@@ -115,14 +114,8 @@ pub fn from_outside(state: State, setup: Setup, number: ReelNumber, after: Place
 
   // Nobody measured a torn end.
   status: Status = if summary.status is :broke { :broke } else { :certain }
-  page(
-    state,
-    setup,
-    reel,
-    end,
-    Origin { time: end.time, core_um: summary.length_um, status },
-    after,
-  )
+  origin = Origin { time: end.time, core_um: summary.length_um, status }
+  page_from(state, setup, reel, end, origin, after)
 }
 
 // The crew has found the defect at `place`, with their counter at `counter_mm`.
@@ -133,7 +126,7 @@ pub fn from_found(
   place: Place,
   counter_mm: u32,
   after: Place?,
-) -> Page fails Refusal {
+) -> Page<Counted> fails Refusal {
   claim if state.is_valid() and state.reels.reel(number) returns asked {
     succeeds
       == (asked.next is not none
@@ -142,7 +135,7 @@ pub fn from_found(
   }
 
   claim if state.is_valid() and succeeds and state.reels.reel(number) returns asked {
-    result.lists(state, asked, if after is some(last) and last < place { last } else { place })
+    lists(result, state, asked, if after is some(last) and last < place { last } else { place })
   }
 
   claim if state.is_valid()
@@ -181,7 +174,7 @@ pub fn from_found(
     found: Found { defect: found, surely_wound_to: end.position - overstated_um },
   }
 
-  page(state, setup, reel, end, origin, min(after else place, place))
+  page_from(state, setup, reel, end, origin, min(after else place, place))
 }
 
 // Returns a reel, and the cut at its outside.
@@ -204,61 +197,55 @@ spec fn Counted.is_from(self, state: State, setup: Setup, reel: Reel, origin: Or
         }
 }
 
-fn page(state: State, setup: Setup, reel: Reel, end: Cut, origin: Origin, after: Place?) -> Page
-    fails Refusal {
-  spec is_finished = scrap.is_saved(state, reel) and reel.next == end
-  claim if reel.next == end { succeeds }
-  claim if is_finished and succeeds { result.lists(state, reel, after) }
-  claim if is_finished and succeeds {
-    every item in result.defects { item.is_from(state, setup, reel, origin) }
-  }
-
-  var defects = state.defects.within(
-    scrap.extent_of(state, reel),
-    after: after.map(((position_um, across_mm)) => (reel.cut.position + position_um, across_mm)),
-    limit: page_size + 1,
-    order: :from_outside,
-  )
-  has_more = defects.size > page_size
-  defects.truncate(page_size)
-
-  Page { defects: count(state, setup, reel, end, origin, defects), has_more }
-}
-
-fn count(
+fn page_from(
   state: State,
   setup: Setup,
   reel: Reel,
   end: Cut,
   origin: Origin,
-  defects: [Defect],
+  after: Place?,
+) -> Page<Counted> fails Refusal {
+  spec is_finished = scrap.is_saved(state, reel) and reel.next == end
+  claim if reel.next == end { succeeds }
+  claim if is_finished and succeeds { lists(result, state, reel, after) }
+  claim if is_finished and succeeds {
+    every item in result.defects { item.is_from(state, setup, reel, origin) }
+  }
+
+  page = pages.fetch(state, setup, reel, :from_outside, after)
+  Page { defects: measure(state, setup, reel, end, origin, page.defects), has_more: page.has_more }
+}
+
+// Gives each defect its distance from the origin, and the status of that distance.
+fn measure(
+  state: State,
+  setup: Setup,
+  reel: Reel,
+  end: Cut,
+  origin: Origin,
+  marked: [Marked],
 ) -> List<Counted> fails Refusal {
   claim if reel.next == end { succeeds }
-  claim if succeeds { result.size == defects.size }
+  claim if succeeds { result.size == marked.size }
   claim if succeeds {
-    every index, item in result { item.defect.is_of(reel, defects[index]) }
+    every index, item in result { item.defect.is_of(reel, marked[index].defect) }
   }
 
   claim if scrap.is_saved(state, reel) and reel.next == end and succeeds {
     every index, item in result {
-      if state.defects.at(defects[index].place()) == defects[index] {
-        item.is_from(state, setup, reel, origin)
-      }
+      if marked[index].is_right(state, setup, reel) { item.is_from(state, setup, reel, origin) }
     }
   }
 
   evidence = queries.evidence_on(state, reel)
-  has_twin = state.defects.find_twins(defects, setup.tolerance)
-  is_suspect = suspects.find(state, setup.tolerance, reel, defects)
-  sightings = defects.map(defect => defect.confirmed_at)
+  sightings = marked.map(item => item.defect.confirmed_at)
   to_origin = travel.worst_between(state.doubts, origin.time, sightings)
   to_start = travel.worst_between(state.doubts, reel.cut.time, sightings)
-  List.filled_by(defects.size, index => {
-    defect = defects[index]
-    var status = worse(origin.status, to_origin[index])
+  List.filled_by(marked.size, index => {
+    defect = marked[index].defect
+    var status = worse(marked[index].status, origin.status)
+    status = worse(status, to_origin[index])
     status = worse(status, status_at_cuts(reel.cut, end, defect, setup.tolerance))
-    if has_twin[index] { status = worse(status, :slipped) }
-    if is_suspect[index] { status = worse(status, :unclear) }
     if evidence.status_of(defect, setup.tolerance) is :broke { status = :broke }
 
     // Only the travel since it was seen says that it missed the reel before.

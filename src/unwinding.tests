@@ -6,13 +6,13 @@ import ./shift { Order, Shift, prompt_orders }
 // Each defect's distance and status.
 type Distances = List<(Int, Status)>
 
-fn positions(listing: Page) -> List<Int> {
+fn positions(listing: Page<Counted>) -> List<Int> {
   listing.defects.map(item => item.defect.position_um / 1000)
 }
 
 fn all_of(status: Status, meters: [Int]) -> Distances { meters.map(m => (1000 * m, status)) }
 
-fn Shift.unwind(self, order: Order, reel: ReelNumber = 1) -> Page {
+fn Shift.unwind(self, order: Order, reel: ReelNumber = 1) -> Page<Counted> {
   from_outside(@deliver(order), @setup, reel, none)
 }
 
@@ -233,7 +233,7 @@ test "an old reel can be unwound, and a late frame can still add a doubt" {
 }
 
 // Each defect's meters on the counter, and millimeters across.
-fn ends(listing: Page) -> List<(Int, u16)> {
+fn ends(listing: Page<Counted>) -> List<(Int, u16)> {
   (listing.defects.first_items(1) + listing.defects.last_items(1)).map(
     item => (item.distance_um / 1_000_000, item.defect.across_mm)
   )
