@@ -52,7 +52,7 @@ pub fn first(doubts: Doubts, reel: Reel, which: Which) -> Time? {
   }
 
   for row in doubts.rows.all().after(reel.cut.time) {
-    doubt = row.value()
+    doubt = row.value().doubt()
     if reel.next is some(next) and doubt.since >= next.time { break }
     if doubt.is_break_after(reel.cut.time) or (which is :possible and doubt.hides_break) {
       return doubt.since

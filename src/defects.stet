@@ -1,7 +1,7 @@
 // The flaws on the sheet. Each is kept once, by its place on the paper, whichever scanners saw it
 // and however many times it passed them.
 import server/store
-import ./old_rows { DefectV1 }
+import ./rows { DefectRow }
 import ./scanners { Flaw }
 import ./scrap { Extent }
 import ./setup { Tolerance }
@@ -24,22 +24,17 @@ pub data Defect {
   latest_sighting: Time?,
 }
 
-pub Defect is store.Row {
-  version = 2
-  fn upgrade(take old: DefectV1) -> Defect { old.upgraded() }
-}
-
 pub fn Defect.place(self) -> Place { (@position, @across_mm) }
 
-pub type Defects { rows: store.Table<Place, Defect, store.OnDisk> = store.Table() }
+pub type Defects { rows: store.Table<Place, DefectRow, store.OnDisk> = store.Table() }
 
 pub Defects is store.Tables
 
 pub fn Defects.new() -> Defects { Defects {} }
 
-pub spec fn Defects.at(self, place: Place) -> Defect? { @rows.row(place) }
+pub spec fn Defects.at(self, place: Place) -> Defect? { @rows.row(place)?.defect() }
 
-pub fn Defects.get(self, place: Place) -> Defect? { @rows.get(place) }
+pub fn Defects.get(self, place: Place) -> Defect? { @rows.get(place)?.defect() }
 
 pub spec fn Defects.has(self, place: Place) -> Bool { @at(place) is not none }
 
@@ -124,7 +119,8 @@ pub fn Defects.record(
   if flaws.is_empty() { return }
 
   along = tolerance.along_um()
-  var nearby = @rows.all().from(position - along).through(position + along).values()
+  var nearby =
+    @rows.all().from(position - along).through(position + along).values().map(row => row.defect())
   for done, flaw in flaws {
     invariant if was_valid { @is_valid() }
     invariant if was_valid {
@@ -165,7 +161,7 @@ pub fn Defects.record(
     }
 
     defect = nearby[merge(edit nearby, sighting, tolerance, precise_since)]
-    @rows.put(defect.place(), defect)
+    @rows.put(defect.place(), DefectRow(defect))
   }
 }
 
@@ -346,7 +342,8 @@ pub fn Defects.within(
     }
 
     if found.size == limit { break }
-    if extent.has(row.value()) { found.push(row.value()) }
+    saved = row.value().defect()
+    if extent.has(saved) { found.push(saved) }
   }
 
   found

@@ -1,7 +1,7 @@
 // Saves the steps of the track that can't be trusted.
 import server/store
-import ./old_rows { DoubtV1 }
 import ./reels { Reel, ReelNumber }
+import ./rows { DoubtRow }
 import ./setup { Setup }
 import ./statuses { Severity }
 import ./track { Point }
@@ -33,11 +33,6 @@ pub data Doubt {
   hides_break: Bool,  // whether a break that no count showed would explain it too
 }
 
-pub Doubt is store.Row {
-  version = 2
-  fn upgrade(take old: DoubtV1) -> Doubt { old.upgraded() }
-}
-
 pub fn Doubt.severity(self) -> Severity {
   match @cause {
     :slip(_) => :slipped
@@ -61,13 +56,13 @@ pub fn Doubt.is_break_after(self, time: Time) -> Bool {
 pub fn Doubt.reached(self) -> Position { @from + @overstated_um - @reversal_um }
 
 // Each row is one step of the track, under the time that it ends. So rows never overlap.
-pub type Doubts { pub readonly rows: store.Table<Time, Doubt, store.OnDisk> = store.Table() }
+pub type Doubts { pub readonly rows: store.Table<Time, DoubtRow, store.OnDisk> = store.Table() }
 
 pub Doubts is store.Tables
 
 pub fn Doubts.new() -> Doubts { Doubts {} }
 
-pub spec fn Doubts.at(self, until: Time) -> Doubt? { @rows.row(until) }
+pub spec fn Doubts.at(self, until: Time) -> Doubt? { @rows.row(until)?.doubt() }
 
 pub spec fn Doubts.is_valid(self) -> Bool {
   (every until: Time {
@@ -226,17 +221,18 @@ pub fn Doubts.add(edit self, doubt: Doubt) {
       and if kept.is_overrun() { doubt.is_overrun() }
   }
 
-  if @rows.all().after(doubt.since).next()?.value() is some(known) and known.since < doubt.until {
+  if @rows.all().after(doubt.since).next()?.value().doubt() is some(known)
+      and known.since < doubt.until {
     if (known.since, known.until) != (doubt.since, doubt.until) {
       panic("the track's steps don't overlap")
     }
 
     widened = known.widened_by(doubt)
-    if widened != known { @rows.put(doubt.until, widened) }
+    if widened != known { @rows.put(doubt.until, DoubtRow(widened)) }
     return
   }
 
-  @rows.put(doubt.until, doubt)
+  @rows.put(doubt.until, DoubtRow(doubt))
 }
 
 // Lifts the overruns after this time that were found while this reel was the newest.
@@ -255,7 +251,7 @@ pub fn Doubts.lift_overruns(edit self, reel: ReelNumber, since: Time) {
           and not _rest.rows_left().has(until))
     }
 
-    if row.value().cause == Cause.overrun(reel) { lifted.push(row.key()) }
+    if row.value().doubt().cause == Cause.overrun(reel) { lifted.push(row.key()) }
   }
 
   for done, time in lifted {
@@ -269,14 +265,14 @@ pub fn Doubts.lift_overruns(edit self, reel: ReelNumber, since: Time) {
 
 // Overruns don't count, so that the track never depends on a turn-up that may be corrected.
 pub fn Doubts.is_measured_after(self, time: Time) -> Bool {
-  @rows.all().after(time).all(row => row.value().is_overrun())
+  @rows.all().after(time).all(row => row.value().doubt().is_overrun())
 }
 
 // How far the track skipped for breaks in this time.
 pub fn Doubts.gaps_um(self, since: Time, until: Time) -> Int {
   var total_um = 0
   for row in @rows.all().after(since) {
-    doubt = row.value()
+    doubt = row.value().doubt()
     if doubt.since >= until { break }
     :sheet_break(gap_um, _) = doubt.cause else continue
     overlap = min(until, doubt.until) - max(since, doubt.since)
@@ -305,5 +301,5 @@ pub fn Doubts.last_through(self, time: Time) -> Doubt? {
     }
   }
 
-  @rows.all().through(time).reversed().next()?.value()
+  @rows.all().through(time).reversed().next()?.value().doubt()
 }

@@ -252,7 +252,7 @@ pub fn Evidence.new(doubts: Doubts, reel: Reel, wound_to: Position, lows: [Point
         and tally.skipped_um == 0
     }
 
-    doubt = row.value()
+    doubt = row.value().doubt()
     if finished is some(time) and doubt.since >= time { break }
     if doubt.since < started { is_start_known = false }
     if doubt.since >= started or doubt.is_break_after(started) {

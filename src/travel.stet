@@ -109,7 +109,7 @@ fn nearest_to(doubts: Doubts, origin: Time, earliest: Time, latest: Time) -> Lis
       }
     }
 
-    doubt = row.value()
+    doubt = row.value().doubt()
     if doubt.since >= latest { break }
     status: Status = doubt.severity()
     if doubt.since < origin { before[status] = doubt }
@@ -138,8 +138,8 @@ fn worst_among(nearest: [Doubt], a: Time, b: Time) -> Status {
 pub fn overstated_um(doubts: Doubts, since: Time, until: Time) -> Int {
   var total_um = 0
   for row in doubts.rows.all().after(since) {
-    if row.value().since >= until { break }
-    total_um += row.value().overstated_um
+    if row.value().doubt().since >= until { break }
+    total_um += row.value().doubt().overstated_um
   }
 
   total_um
@@ -149,7 +149,7 @@ pub fn overstated_um(doubts: Doubts, since: Time, until: Time) -> Int {
 // one wherever the track got no further between two that are unclear or worse.
 pub fn may_have_stalled_at(doubts: Doubts, time: Time, tolerance: Tolerance) -> Bool {
   before = doubts.last_through(time) else return false
-  after = doubts.rows.all().after(time).next()?.value() else return false
+  after = doubts.rows.all().after(time).next()?.value().doubt() else return false
   if before.severity() is :slipped or after.severity() is :slipped { return false }
 
   // A wheel may tremble by the tolerance either way.
