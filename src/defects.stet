@@ -16,7 +16,7 @@ pub data Defect {
   scanners: u64,  // a bit for each scanner that saw it
   kinds: u64,     // a bit for each kind that it was reported as
 
-  // When a sighting last confirmed its position. Doubts about the travel count from then.
+  // When a sighting last confirmed its position, which is the time that doubts are counted from.
   confirmed_at: Time,
 
   // When it was last seen at all, which says whether its paper was thrown away. A defect that was

@@ -62,18 +62,11 @@ pub fn Handovers.lead(
   is_overlap_measured = step.since < end.time and doubts.is_measured_after(step.since)
   speed_um = if is_overlap_measured { shift_for_speed(track, end, step) } else { 0 }
 
-  match @shift_for_rounding(
-    setup.tolerance,
-    leader,
-    step,
-    end,
-    position_after(end, step) + speed_um,
-  ) {
-    some(rounding_um) => Joint { shift_um: speed_um + rounding_um, is_unclear: false }
-    none => Joint {
-      shift_um: speed_um,
-      is_unclear: not is_starting_up(setup, track, previous, leader, step),
-    }
+  to = position_after(end, step) + speed_um
+  rounding_um = @shift_for_rounding(setup.tolerance, leader, step, end, to)
+  Joint {
+    shift_um: speed_um + (rounding_um else 0),
+    is_unclear: rounding_um is none and not is_starting_up(setup, track, previous, leader, step),
   }
 }
 
