@@ -17,7 +17,7 @@ There are none.
 11. After a turn-up is corrected, both reels' lengths and positions are those that the right time would have given, and no status is milder.
 
 ## Other rules
-The statuses here are those of REEL and DEFECTS, except in the last section.
+README.md explains the terms. The statuses here are those of REEL and DEFECTS, except in the last section.
 
 ### Readings and defects
 - A reading shows in answers once every scanner has reported on that moment. A scanner that's more than twice `max_silence_ms` behind isn't waited for, and nor is any once 10,000 readings and flaws are waiting.
@@ -51,7 +51,7 @@ The statuses here are those of REEL and DEFECTS, except in the last section.
 - A stop may have been a break if it's in doubt because of how a silent scanner came back: restarted, with another encoder, with a slip, or too late to be checked. So may a silence of every scanner that a wheel disagrees with, and any `unclear` step that was saved before the server recorded this.
 
 ### UNWIND and FOUND
-- On reel 0, both give `unknown start` at best. A flaw that was last seen after its reel ended is unclear in both.
+- On reel 0, both give `unknown start` at best. A flaw that was last confirmed after its reel ended is unclear in both.
 - FOUND takes the crew's word that the found flaw is on the reel, so a later doubt doesn't put those under it on the next. But if it could put one within twice the tolerance of the found flaw there, that one is unclear, unless the two were seen side by side.
-- A flaw that was last seen before its reel's turn-up may be on the reel before. So FOUND also counts the doubts between that sighting and the turn-up.
-- If the found flaw was last seen between two guesses or breaks, and the track gained no more than twice the tolerance between them, a wheel may have stalled. All that FOUND lists is then unclear.
+- A flaw that was last confirmed before its reel's turn-up may be on the reel before. So FOUND also counts the doubts between that sighting and the turn-up.
+- If the found flaw was last confirmed between two guesses or breaks, and the track gained no more than twice the tolerance between them, a wheel may have stalled. All that FOUND lists is then unclear.
