@@ -149,6 +149,7 @@ pub fn extent_of(state: State, reel: Reel) -> Extent {
 
     // Going back one reel at a time misses no scrap.
     prove if is_saved(state, reel) { are_scraps_of(state, earlier + scraps, previous, reel) } by {
+      // The two reels are adjacent, so their lists join with none in between.
       scraps_join(state, earlier, scraps, previous, earliest, reel)
     }
 
